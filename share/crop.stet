@@ -1,0 +1,17 @@
+// A crop, as the farm manager lists it. A form shows the message that follows each `where`.
+import fields
+import json { Json }
+
+pub type CropName = Text
+  where not it.is_blank() and it.char_count() <= 40, "Enter a name of up to 40 characters."
+
+pub type PollenDistance = Int where 0 <= it <= 100_000, "Enter whole meters, from 0 to 100,000."
+pub type RestDays = Int where 0 <= it <= 7_300, "Enter whole days, from 0 to 7,300."
+
+// How the crop is drawn on the map and the calendar.
+pub type Color = gold | green | blue | violet | orange | teal | pink | brown
+
+pub data Crop { name: CropName, pollen_distance: PollenDistance, rest_days: RestDays, color: Color }
+
+// Everyone may see all of a crop, and a manager sets all of it.
+pub Crop is Json, fields.Fields

@@ -1,0 +1,63 @@
+import test_tabs { css }
+import server/scenarios { anonymous }
+import ./account { joined, signed_in }
+import ./main { play }
+
+with scenarios
+
+pub const maize = Crop { name: "Maize", pollen_distance: 25, rest_days: 365, color: :gold }
+pub const wheat = Crop { name: "Wheat", pollen_distance: 3, rest_days: 30, color: :brown }
+
+test "a manager adds, edits and removes a crop" with test_tabs {
+  play(() => {
+    tab = signed_in("admin").open_tab("/crops")
+    expect tab.is_visible("No crops are listed yet.")
+    tab.click("Add a crop")
+    tab.type("Name", "Maize")
+    tab.type("Pollen travels (m)", "-5")
+    tab.type("Plot rests (days)", "365")
+    tab.click("Save")
+    expect tab.is_visible("Enter whole meters, from 0 to 100,000.")
+    tab.type("Pollen travels (m)", "200")
+    tab.click("Save")
+    expect tab.texts(css("tbody td"))[..3] == ["Maize", "200 m", "365 days"]
+
+    tab.click("Edit Maize")
+    tab.type("Plot rests (days)", "1")
+    tab.click("Save")
+    expect tab.texts(css("tbody td"))[..3] == ["Maize", "200 m", "1 day"]
+
+    tab.click("Remove Maize")
+    tab.click("Remove")
+    expect tab.is_visible("No crops are listed yet.")
+  })
+}
+
+test "a crop can't be listed twice, however its name is typed" {
+  play(() => {
+    manager = signed_in("admin")
+    _ = manager.send(Server.crops.add(maize))
+    wheat_id = manager.send(Server.crops.add(wheat))
+    twin = Crop { ..wheat, name: " MAIZE " }
+    expect manager.send(Server.crops.add(twin)) fails e and e.message == "Maize is already listed."
+    expect manager.send(Server.crops.update(wheat_id, Edit.of(wheat, twin))) fails e
+      and e.message == "Maize is already listed."
+  })
+}
+
+test "a scientist reads the crops but can't change them, and a visitor can't read them"
+    with test_tabs {
+  play(() => {
+    id = signed_in("admin").send(Server.crops.add(maize))
+    ann = joined("ann")
+    tab = ann.open_tab("/crops")
+    expect tab.is_visible("25 m")
+    expect not tab.is_visible("Add a crop") and not tab.is_visible("Edit Maize")
+
+    expect ann.send(Server.crops.add(wheat)) fails e and e.kind is :forbidden
+    expect ann.send(Server.crops.update(id, Edit.of(maize, wheat))) fails e and e.kind is :forbidden
+    expect ann.send(Server.crops.remove(Seen.of(ListedCrop { id, crop: maize }))) fails e
+      and e.kind is :forbidden
+    expect anonymous().send(Server.crops.list()) fails e and e.kind is :signed_out
+  })
+}
