@@ -1,12 +1,10 @@
 import test_tabs { css }
 import server/scenarios { anonymous }
+import ../share/planting { maize, wheat }
 import ./account { joined, signed_in }
 import ./main { play }
 
 with scenarios
-
-pub const maize = Crop { name: "Maize", pollen_distance: 25, rest_days: 365, color: :gold }
-pub const wheat = Crop { name: "Wheat", pollen_distance: 3, rest_days: 30, color: :brown }
 
 test "a manager adds, edits and removes a crop" with test_tabs {
   play(() => {

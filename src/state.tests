@@ -1,6 +1,6 @@
 // These tests break each rule in `State.rules` on purpose. The mutations never do, so nothing else
 // would notice if a rule were weakened or removed.
-import ./crops { maize }
+import ../share/planting { maize }
 
 fn sample_state() -> State {
   var sample = State {}

@@ -1,0 +1,96 @@
+// What grows where and when, and the ways in which two plantings can clash. The server decides by
+// these functions, and the page shades its map by them.
+import json { Json }
+import ./crop { Crop }
+import ./field { Field, Plot }
+import ./schedule { Day, Schedule, Span }
+
+pub type Stage = booked | sown | harvested(Day)
+
+pub data Planting { crop_id: Text, plots: List<Plot>, schedule: Schedule, stage: Stage = :booked }
+
+// Everyone may see all of a planting.
+pub Stage is Json
+pub Planting is Json
+
+pub fn Planting.is_sown(self) -> Bool { @stage is not :booked }
+
+// The day of its harvest, which is the planned one until another is recorded.
+pub fn Planting.last_day(self) -> Day {
+  if @stage is :harvested(day) { day } else { @schedule.harvest }
+}
+
+pub fn Planting.in_ground(self) -> Span { Span { first: @schedule.sowing, last: @last_day() } }
+
+// An early harvest cuts this short, and leaves it empty if the crop never came into flower.
+pub fn Planting.flowering(self) -> Span {
+  Span { first: @schedule.flowering_start, last: min(@schedule.flowering_end, @last_day()) }
+}
+
+// The days on which it keeps other plantings of its crop out of its plots.
+pub fn Planting.with_rest(self, crop: Crop) -> Span {
+  Span { first: @schedule.sowing, last: @last_day() + crop.rest_days }
+}
+
+pub type Clash =
+  | occupied  // They need one plot at the same time.
+  | unrested  // They grow one crop in one plot, without its rest between them.
+  | pollen    // They could cross-pollinate.
+
+// Whether two plantings clash in this way. `crop` is the crop of `a`.
+pub fn clashes(clash: Clash, field: Field, crop: Crop, a: Planting, b: Planting) -> Bool {
+  dates_clash(clash, crop, a, b)
+    and a.plots.any(plot => b.plots.any(other => plots_clash(clash, field, crop, plot, other)))
+}
+
+// A clash takes both time and place. This is the part that doesn't depend on the plots.
+pub fn dates_clash(clash: Clash, crop: Crop, a: Planting, b: Planting) -> Bool {
+  match clash {
+    :occupied => a.in_ground().overlaps(b.in_ground())
+    :unrested => a.crop_id == b.crop_id and a.with_rest(crop).overlaps(b.with_rest(crop))
+    :pollen => a.crop_id == b.crop_id and a.flowering().overlaps(b.flowering())
+  }
+}
+
+pub fn plots_clash(clash: Clash, field: Field, crop: Crop, a: Plot, b: Plot) -> Bool {
+  if clash is :pollen { field.is_within(crop.pollen_distance, a, b) } else { a == b }
+}
+
+// ## What it means not to clash
+// These are worded from the brief, without the helpers above, so that a slip in one is noticed.
+
+spec fn Planting.harvest_day(self) -> Int {
+  match @stage {
+    :harvested(day) => day
+    :booked | :sown => @schedule.harvest
+  }
+}
+
+// Plantings of one crop that are in flower on the same day are farther apart than its pollen
+// travels.
+pub proof fn pollen_never_arrives(
+  field: Field,
+  crop: Crop,
+  a: Planting,
+  b: Planting,
+  day: Int,
+  plot: Plot,
+  other: Plot,
+) {
+  require not clashes(:pollen, field, crop, a, b) and a.crop_id == b.crop_id
+  require a.schedule.flowering_start <= day <= a.schedule.flowering_end and day <= a.harvest_day()
+  require b.schedule.flowering_start <= day <= b.schedule.flowering_end and day <= b.harvest_day()
+  require a.plots.has(plot) and b.plots.has(other)
+  claim not field.is_within(crop.pollen_distance, plot, other)
+}
+
+// A plot is harvested before it's sown again, and has all of its rest first if the crop is the
+// same.
+pub proof fn plots_get_their_rest(field: Field, crop: Crop, a: Planting, b: Planting, plot: Plot) {
+  require not clashes(:occupied, field, crop, a, b) and not clashes(:unrested, field, crop, a, b)
+  require a.schedule.sowing <= a.harvest_day() and b.schedule.sowing <= b.harvest_day()
+  require a.plots.has(plot) and b.plots.has(plot)
+
+  spec idle_days = max(b.schedule.sowing - a.harvest_day(), a.schedule.sowing - b.harvest_day()) - 1
+  claim idle_days >= if a.crop_id == b.crop_id { crop.rest_days } else { 0 }
+}
