@@ -23,6 +23,8 @@
 
 .account { display: flex; align-items: center; gap: 0.5rem; color: inherit; text-decoration: none }
 .pair { display: grid; grid-template-columns: repeat(2, minmax(0, 1fr)); gap: 0.75rem; align-items: start }
+.beside-map { display: grid; grid-template-columns: 21rem minmax(0, 1fr); gap: 1.5rem; align-items: start }
+@media (width < 56rem) { .beside-map { grid-template-columns: minmax(0, 1fr) } }
 .short-form { max-width: 28rem }
 
 .welcome { display: grid; place-content: center; gap: 2rem; min-height: 100dvh; padding: 1.5rem }

@@ -4,6 +4,7 @@ import server/members
 import server/saved_state
 import server/store
 import ../share/crop { Crop }
+import ../share/field { Field }
 import ./roles { Role }
 
 // A form shows the message that follows each `where`.
@@ -13,6 +14,7 @@ pub type UserName = Text
 pub type State {
   // By user id. Show these to others, and not email addresses.
   pub names: store.Table<Text, UserName> = store.Table(),
+  pub field: Field = Field {},
   pub crops: store.Table<Text, Crop> = store.Table(),  // by id
 }
 
@@ -39,14 +41,16 @@ pub State is saved_state.Stored {
   // This runs after every change, whichever mutation, job or sign-up made it. If a rule is broken,
   // nothing is saved. state.tests breaks each of them on purpose.
   fn rules(before: State, after: State, edit tx: saved_state.Tx) {
-    State { names, crops } = after
+    State { names, field, crops } = after
     is_manager = tx.role >= Role.manager.rank()
 
     only_own_name = names.all_changes(before.names, (member_id, _, _) => member_id == tx.user_id)
     tx.guard_rule("only a manager can set someone else's name", only_own_name or is_manager)
 
     same_crops = crops.all_changes(before.crops, (_, _, _) => false)
-    kept_crops = tx.keeps_rule("only a manager changes the crops", same_crops or is_manager)
-    proved require kept_crops
+    same_farm = same_crops and field == before.field
+    kept_farm =
+      tx.keeps_rule("only a manager changes the crops or the field", same_farm or is_manager)
+    proved require kept_farm
   }
 }

@@ -23,8 +23,10 @@ test "only a manager can set someone else's name" {
   expect is_allowed("bo", :manager, db => db.names.put("ann", "Ann"))
 }
 
-test "only a manager changes the crops" {
+test "only a manager changes the crops or the field" {
   changed = Crop { ..maize, pollen_distance: 0 }
   expect is_allowed("mo", :manager, db => db.crops.put(each("maize", "new"), changed))
   expect not is_allowed("ann", db => db.crops.put(each("maize", "new"), changed))
+  expect is_allowed("mo", :manager, db => { db.field.path_width = 9.0 })
+  expect not is_allowed("ann", db => { db.field.path_width = 9.0 })
 }

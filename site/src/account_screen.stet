@@ -1,6 +1,6 @@
 // A user's own account.
 import ../../src/account
-import ./layout { Field, Shell }
+import ./frame { Input, Shell }
 
 view AccountScreen() at "/account" in Shell {
   var is_changed = false
@@ -16,14 +16,14 @@ view AccountScreen() at "/account" in Shell {
       @is_changed = true
     }
   >
-    <Field
+    <Input
       label="Current password"
       name="old_password"
       type="password"
       required
       autocomplete="current-password"
     />
-    <Field
+    <Input
       label="New password"
       name="new_password"
       type="password"

@@ -3,7 +3,8 @@ import calls { CallError }
 import site
 import ./account_screen
 import ./crops_screen
-import ./layout { Layout }
+import ./frame { Layout }
+import ./layout_screen
 import ./people_screen
 import ./reset_screens
 import ./sign_in { Welcome }

@@ -7,7 +7,7 @@ import widgets/dialog
 import ../../share/crop { Color, Crop }
 import ../../src/account
 import ../../src/crops { ListedCrop }
-import ./layout { Field, Shell }
+import ./frame { Input, Shell }
 
 // The crops are the only screen so far.
 view Home() at "/" in Shell { <a href="/crops">"See the crops"</a> }
@@ -128,15 +128,15 @@ view EditCropDialog(row: ListedCrop, on.close) {
 }
 
 view CropFields(edit crop: Draft<Crop>, on.cancel) {
-  <Field label="Name" value={edit @crop.name} required autofocus/>
+  <Input label="Name" value={edit @crop.name} required autofocus/>
   <div class="pair">
-    <Field
+    <Input
       label="Pollen travels (m)"
       inputmode="numeric"
       value={edit @crop.pollen_distance}
       required
     />
-    <Field label="Plot rests (days)" inputmode="numeric" value={edit @crop.rest_days} required/>
+    <Input label="Plot rests (days)" inputmode="numeric" value={edit @crop.rest_days} required/>
   </div>
   <fieldset class="colors">
     <legend>"Color on the map"</legend>

@@ -2,7 +2,7 @@
 import calls
 import ../../share/joining { anyone_may_join }
 import ../../src/account
-import ./layout { Field }
+import ./frame { Input }
 
 pub view Welcome() {
   <main class="welcome">
@@ -23,8 +23,8 @@ view SignInForm() {
       <JoinForm/>
     } else {
       <form on.submit={await Server.account.sign_in(form)}>
-        <Field label="Email" name="email" type="email" required autocomplete="username"/>
-        <Field
+        <Input label="Email" name="email" type="email" required autocomplete="username"/>
+        <Input
           label="Password"
           name="password"
           type="password"
@@ -65,7 +65,7 @@ view JoinForm() {
   }
 
   <form on.submit={join(form)}>
-    <Field
+    <Input
       label="Email"
       name="email"
       type="email"
@@ -74,12 +74,12 @@ view JoinForm() {
       autocomplete="username"
       autofocus
     />
-    <Field label="Name" name="name" required autocomplete="name"/>
-    <Field label="Password" name="password" type="password" required autocomplete="new-password"/>
+    <Input label="Name" name="name" required autocomplete="name"/>
+    <Input label="Password" name="password" type="password" required autocomplete="new-password"/>
     <fieldset name="code">
       if @needs_code {
         <p role="status">"We've emailed you a code."</p>
-        <Field label="Code" name="code" required autocomplete="one-time-code" autofocus/>
+        <Input label="Code" name="code" required autocomplete="one-time-code" autofocus/>
       }
     </fieldset>
     <button class="primary">"Join"</button>

@@ -39,6 +39,7 @@ pub view Shell(children: view()) in Layout {
       <nav>
         <a href="/crops" aria-current={current("crops")}><Icon name={icons.leaf}/>"Crops"</a>
         if @is_manager {
+          <a href="/layout" aria-current={current("layout")}><Icon name={icons.ruler}/>"Layout"</a>
           <a href="/people" aria-current={current("people")}><Icon name={icons.users}/>"People"</a>
         }
       </nav>
@@ -63,4 +64,4 @@ fn current(section: Str) -> Literal? {
 
 // An input and its label. If what's typed is refused, Stet puts the reason after the label, inside
 // the div.
-pub view Field(label: Str, ...input) {<div><label>{label} <input .../></label></div>}
+pub view Input(label: Str, ...input) {<div><label>{label} <input .../></label></div>}

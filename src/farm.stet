@@ -1,0 +1,31 @@
+// The field's layout, which a manager sets, and the farm's calendar.
+import calls { Edit }
+import time
+import tzdata
+import server/backend { Now, Staff, User }
+import ../share/field { Field }
+import ../share/schedule { Day }
+import ./access
+import ./state { State }
+
+// The date at the farm, which may not be the date in UTC or on someone's device.
+pub fn today_at(field: Field, now: Moment) -> Day {
+  (tzdata.load(field.time_zone)?.to_local(now).date else time.date(now)).day_number()
+}
+
+export query layout(user: User, db: State) -> Field { access.field(db, user) }
+
+export query time_zones(_: Staff) -> List<Text> { tzdata.names() }
+
+// allow(mass-assignment): a manager sets all of the field.
+export mutation set_layout(_: Staff, edit db: State, change: Edit<Field>) -> Field {
+  var field = change.over(db.field)
+  if tzdata.load(field.time_zone) is none {
+    fail calls.invalid("Choose a time zone from the list.", field: "time_zone")
+  }
+
+  // This puts them in order, and drops any that are repeated or off the field.
+  field.closed = field.plots().filter(plot => field.closed.has(plot))
+  db.field = field
+  field
+}

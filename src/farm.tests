@@ -1,0 +1,53 @@
+import test_tabs { css, role }
+import server/scenarios
+import ../share/field { plots }
+import ../share/schedule { day }
+import ./account { joined, signed_in }
+import ./main { play }
+
+test "the farm's day begins in its own time zone" {
+  evening = time.parse("2027-03-01T20:00:00Z") else never
+  expect today_at(Field {}, evening) == day("03-01")
+  expect today_at(Field { time_zone: "Pacific/Auckland" }, evening) == day("03-02")
+}
+
+test "a manager resizes the field and closes a plot" with scenarios, test_tabs {
+  play(() => {
+    manager = signed_in("admin")
+    tab = manager.open_tab("/layout")
+    expect tab.count(css(".plot")) == 60
+    tab.click("J6: open")
+    tab.type("Columns", "4")
+    tab.type("Rows", "3")
+    tab.type("Plot width (m)", "1.5")
+    tab.click("B2: open")
+    expect tab.count(css(".plot")) == 12 and tab.is_visible("B2: closed")
+    expect tab.is_visible("11 open plots on 12 m × 34 m")
+    tab.click("Save the layout")
+    expect manager.send(Server.farm.layout())
+      == Field { columns: 4, rows: 3, plot_width: 1.5, closed: plots("B2") }
+  })
+}
+
+test "the arrow keys move among the plots" with scenarios, test_tabs {
+  play(() => {
+    tab = signed_in("admin").open_tab("/layout")
+    tab.focus("A1: open")
+    for key in ["left", "right", "right", "down"] { tab.press(key) }
+    expect tab.is_focused(role(:button, "C2: open"))
+  })
+}
+
+test "the layout is refused from a scientist, a stale screen, or with an unknown zone"
+    with scenarios {
+  play(() => {
+    manager = signed_in("admin")
+    wider = Server.farm.set_layout(Edit.of(Field {}, Field { columns: 12 }))
+    expect joined("ann").send(wider) fails e and e.kind is :forbidden
+    on_mars = Server.farm.set_layout(Edit.of(Field {}, Field { time_zone: "Mars" }))
+    expect manager.send(on_mars) fails e and e.message == "Choose a time zone from the list."
+    _ = manager.send(wider)
+    expect manager.send(Server.farm.set_layout(Edit.of(Field {}, Field { rows: 9 }))) fails e
+      and e.code == "changed_elsewhere"
+  })
+}
