@@ -31,6 +31,13 @@ pub fn Span.overlaps(self, other: Span) -> Bool {
   shared.has(shared.first)
 }
 
+// Such as "Jun 10 to Jun 24, 2027", for a span that's on the calendar.
+pub fn span_text(span: Span) -> Text {
+  is_one_year = date_of(span.first).year == date_of(span.last).year
+  first = if is_one_year { short_day_text(span.first) } else { day_text(span.first) }
+  "{first} to {day_text(span.last)}"
+}
+
 pub data Schedule { sowing: Day, flowering_start: Day, flowering_end: Day, harvest: Day }
   where sowing <= flowering_start <= flowering_end <= harvest
 

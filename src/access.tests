@@ -1,9 +1,13 @@
 import server/access_test { Customer }
 import server/scenarios { anonymous }
 import server/two_worlds
+import ../share/crop { Crop }
+import ../share/planting { maize }
 import ./account { joined, signed_in }
+import ./helpers { booking }
 import ./main { play }
 import ./people { invited }
+import ./crops
 
 // This fails if a user can see or change what's another's, or use what's only for staff. It finds
 // each export by itself, and what the whole farm is meant to see is listed here.
@@ -14,6 +18,7 @@ test "each route keeps users apart" with scenarios {
     :shared("/_calls/reset/*"),
     :shared("/_calls/crops/list"),
     :shared("/_calls/farm/layout"),
+    :shared("/_calls/trials/board"),
   ])
 }
 
@@ -46,6 +51,8 @@ fn set_up_users(name: Str) -> Customer {
   expect signed_out.post("/_calls/sign_out", "").status() == 204
   ((clerk, _), (leaver, leaver_id)) =
     (invited("clerk-{name}", :manager), invited("left-{name}", :manager))
+  crop_id = admin.send(Server.crops.add(Crop { ..maize, name: "Crop of {name}" }))
+  _ = user.send(booking("Trial of {name}", crop_id, if name < "b" { "A1" } else { "J6" }))
   Customer {
     people: [user],
     staff: [copy admin, copy clerk],  // They may see every user's data.

@@ -36,7 +36,12 @@ export mutation update(_: Staff, edit db: State, id: Text, change: Edit<Crop>) -
 // allow(mass-assignment): what was seen is only compared.
 export mutation remove(_: Staff, edit db: State, seen: Seen<ListedCrop>) {
   id = seen.value.id
-  seen.check_unchanged(ListedCrop { id, crop: saved_crop(db, id) })
+  crop = saved_crop(db, id)
+  seen.check_unchanged(ListedCrop { id, crop })
+  if db.trials.all().values().any(trial => trial.planting.crop_id == id) {
+    fail calls.invalid("{crop.name} has trials, so it can't be removed.")
+  }
+
   db.crops.remove(id)
 }
 

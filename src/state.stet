@@ -5,17 +5,25 @@ import server/saved_state
 import server/store
 import ../share/crop { Crop }
 import ../share/field { Field }
+import ../share/plan { TrialName }
+import ../share/planting { Planting }
+import ../share/schedule { Day }
 import ./roles { Role }
+import ./trial_rules
 
 // A form shows the message that follows each `where`.
 pub type UserName = Text
   where not it.is_blank() and it.char_count() <= 100, "Enter a name of up to 100 characters."
 
+// `planned_sowing` is the day that was booked, which stays when a late sowing moves the dates.
+pub data Trial { scientist_id: Text, name: TrialName, planting: Planting, planned_sowing: Day }
+
 pub type State {
   // By user id. Show these to others, and not email addresses.
   pub names: store.Table<Text, UserName> = store.Table(),
   pub field: Field = Field {},
-  pub crops: store.Table<Text, Crop> = store.Table(),  // by id
+  pub crops: store.Table<Text, Crop> = store.Table(),    // by id
+  pub trials: store.Table<Text, Trial> = store.Table(),  // by id
 }
 
 pub State is store.Tables
@@ -41,7 +49,7 @@ pub State is saved_state.Stored {
   // This runs after every change, whichever mutation, job or sign-up made it. If a rule is broken,
   // nothing is saved. state.tests breaks each of them on purpose.
   fn rules(before: State, after: State, edit tx: saved_state.Tx) {
-    State { names, field, crops } = after
+    State { names, field, crops, trials } = after
     is_manager = tx.role >= Role.manager.rank()
 
     only_own_name = names.all_changes(before.names, (member_id, _, _) => member_id == tx.user_id)
@@ -52,5 +60,41 @@ pub State is saved_state.Stored {
     kept_farm =
       tx.keeps_rule("only a manager changes the crops or the field", same_farm or is_manager)
     proved require kept_farm
+
+    only_own_trials = trials.all_old_rows(before.trials, trial => trial.scientist_id == tx.user_id)
+      and trials.all_new_values(before.trials, trial => trial.scientist_id, id => id == tx.user_id)
+    kept_owners = tx.keeps_rule("only its own scientist books or changes a trial", only_own_trials)
+    proved require kept_owners
+
+    booked_apart = trials.all_changes(before.trials, (id, was, now) => {
+      trial_rules.is_booked_apart(after, id, was, now else return true)
+    })
+
+    kept_apart = tx.keeps_rule("a booking clashes with no other trial", booked_apart)
+    proved require kept_apart
+
+    on_open_plots = trials.all_changes(before.trials, (_, was, now) => {
+      trial_rules.is_booked_on_open_plots(after, was, now else return true)
+    })
+
+    kept_open = tx.keeps_rule("only open plots are booked", on_open_plots)
+    proved require kept_open
+  }
+
+  // A release also tests these on the rows that it starts with.
+  fn invariants(before: State, after: State, edit checks: saved_state.Checks) {
+    State { field, crops, trials, .. } = after
+
+    crop_is_listed =
+      trials.all_new_values(before.trials, trial => trial.planting.crop_id, id => crops.has(id))
+    no_trials_left = crops.all_changes(before.crops, (id, _, _) => {
+      crops.has(id) or trials.all().values().all(trial => trial.planting.crop_id != id)
+    })
+
+    checks.guard_rule("a trial's crop is listed", crop_is_listed and no_trials_left)
+
+    plots_exist =
+      trials.all().values().all(trial => trial.planting.plots.all(plot => field.has(plot)))
+    checks.guard_rule("a trial's plots are on the field", plots_exist)
   }
 }

@@ -1,11 +1,20 @@
 // These tests break each rule in `State.rules` on purpose. The mutations never do, so nothing else
 // would notice if a rule were weakened or removed.
-import ../share/planting { maize }
+import ../share/field { plots }
+import ../share/planting { Stage, maize, planted, summer, wheat }
 
+// Ann has booked maize in A1 for the summer, and J1 is closed.
 fn sample_state() -> State {
   var sample = State {}
+  sample.field.closed = plots("J1")
   sample.crops.insert("maize", maize)
+  sample.crops.insert("wheat", wheat)
+  sample.trials.insert("booked", trial_of("ann", planted("maize", "A1")))
   sample
+}
+
+fn trial_of(scientist_id: Str, planting: Planting) -> Trial {
+  Trial { scientist_id, name: "A trial", planting, planned_sowing: planting.schedule.sowing }
 }
 
 // Returns whether the rules let `user_id` make this edit to the sample.
@@ -29,4 +38,50 @@ test "only a manager changes the crops or the field" {
   expect not is_allowed("ann", db => db.crops.put(each("maize", "new"), changed))
   expect is_allowed("mo", :manager, db => { db.field.path_width = 9.0 })
   expect not is_allowed("ann", db => { db.field.path_width = 9.0 })
+}
+
+// Returns whether the rules let Bo save this planting as a trial of his own.
+fn bo_may_save(id: Str, planting: Planting) -> Bool {
+  is_allowed("bo", db => db.trials.put(id, trial_of("bo", planting)))
+}
+
+test "only its own scientist books or changes a trial" {
+  moved = trial_of("ann", planted("maize", "F1"))
+  expect is_allowed("ann", db => db.trials.put(each("booked", "new"), moved))
+  expect not is_allowed(
+    "bo",
+    each(Role.scientist, :admin),
+    db => db.trials.put(each("booked", "new"), moved),
+  )
+  expect not is_allowed("bo", db => db.trials.remove("booked"))
+  expect not bo_may_save("booked", planted("maize", "A1"))
+  expect not is_allowed(
+    "ann",
+    db => db.trials.put("booked", trial_of("bo", planted("maize", "A1"))),
+  )
+}
+
+test "a booking clashes with no other trial" {
+  stage = each(Stage.booked, :sown)
+  expect bo_may_save("new", planted("maize", "D1", summer, stage))
+  expect not bo_may_save("new", planted("maize", "C1", summer, stage))
+  expect not bo_may_save("new", planted("wheat", "A1", summer, stage))
+  expect not bo_may_save("new", planted("maize", "A1", "10-01 11-01 11-09 12-01", stage))
+}
+
+test "two bookings in one change can't clash with each other" {
+  expect not is_allowed("bo", db => {
+    db.trials.put("one", trial_of("bo", planted("maize", "F1")))
+    db.trials.put("two", trial_of("bo", planted("maize", "G1")))
+  })
+}
+
+test "only open plots are booked" {
+  expect not bo_may_save("new", planted("wheat", each("J1", "I1 K1")))
+}
+
+test "a trial's crop is listed, and its plots are on the field" {
+  expect is_allowed("mo", :manager, db => db.crops.remove("wheat"))
+  expect not is_allowed("mo", :manager, db => db.crops.remove("maize"))
+  expect not bo_may_save("new", planted("rice", "F1"))
 }

@@ -1,0 +1,54 @@
+// The whole farm, as one person is shown it. Every screen draws from this.
+import ./crop { Crop }
+import ./field { Field, Plot, plot_names }
+import ./planting { Clash, Planting }
+import ./schedule { Day, day_text, span_text }
+
+pub data ShownTrial {
+  key id: Text,
+  name: Text,
+  scientist: Text,
+  is_mine: Bool,
+  planting: Planting,
+  planned_sowing: Day,
+}
+
+// `crops` is by id, and `trials` is in the order of their sowing.
+pub data Board { today: Day, field: Field, crops: Map<Text, Crop>, trials: List<ShownTrial> }
+
+pub fn Board.crop_of(self, planting: Planting) -> Crop {
+  @crops.get(planting.crop_id) else panic("a crop that has trials is never removed")
+}
+
+pub fn Board.trial(self, id: Str) -> ShownTrial? { @trials.first_where(trial => trial.id == id) }
+
+// Such as “Early hybrids” (Ann).
+pub fn ShownTrial.title(self) -> Text { "“{@name}” ({@scientist})" }
+
+// Says in a sentence or two how a planting clashes with another trial.
+pub fn Board.explain(self, clash: Clash, ours: Planting, other: ShownTrial) -> Text {
+  (crop, theirs) = (@crop_of(ours), other.planting)
+  shared = plot_names(ours.plots.filter(plot => theirs.plots.has(plot)))
+  match clash {
+    :occupied => "{other.title()} holds {shared} from {span_text(theirs.in_ground())}."
+    :unrested if theirs.schedule.sowing < ours.schedule.sowing => {
+      rested = day_text(Day.of(theirs.with_rest(crop).last) else theirs.last_day())
+      "After {other.title()}, {shared} must rest from {crop.name} through {rested}."
+    }
+    :unrested => {
+      (rest, sowing) = (crop.rest_days.with_noun("day", "days"), day_text(theirs.schedule.sowing))
+      "{shared} must rest for {rest} before {other.title()} is sown on {sowing}."
+    }
+    :pollen => {
+      both = span_text(ours.flowering().shared_with(theirs.flowering()))
+      "{other.title()} is {@gap_text(ours.plots, theirs.plots)} away, and also flowers from {both}. "
+        + "{crop.name} pollen travels {crop.pollen_distance.with_commas()} m."
+    }
+  }
+}
+
+// The distance between the nearest plots of two trials.
+fn Board.gap_text(self, ours: [Plot], theirs: [Plot]) -> Text {
+  gaps = ours.flat_map(plot => theirs.map(other => @field.gap(plot, other)))
+  "{(gaps.min() else 0.0).to_fixed(1).replace(".0", "")} m"
+}

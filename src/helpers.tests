@@ -1,0 +1,41 @@
+// A small farm for scenes, which begin on March 1, 2027. Its field has plots of 10 m and paths of
+// 2 m, so maize pollen, which travels 25 m, gets from A1 to C1 (14 m) but not to D1 (26 m).
+import calls { ExportCall }
+import server/scenarios { TestClient }
+import ../share/board { ShownTrial }
+import ../share/plan { Plan }
+import ../share/planting { maize, planted, summer, wheat }
+import ./account { joined, signed_in }
+import ./crops
+import ./trials
+
+pub data Farm { manager: TestClient, ann: TestClient, bo: TestClient, maize: Text, wheat: Text }
+
+pub fn open_farm() -> Farm {
+  manager = signed_in("admin")
+  Farm {
+    maize: manager.send(Server.crops.add(maize)),
+    wheat: manager.send(Server.crops.add(wheat)),
+    ann: joined("ann"),
+    bo: joined("bo"),
+    manager,
+  }
+}
+
+pub fn plan(name: Str, crop_id: Str, plots: Str, dates: Str = summer) -> Plan {
+  Plan.of(name, planted(crop_id, plots, dates))
+}
+
+pub fn booking(name: Str, crop_id: Str, plots: Str, dates: Str = summer) -> ExportCall<Text> {
+  Server.trials.book(plan(name, crop_id, plots, dates), false)
+}
+
+pub fn shown(client: TestClient, id: Str) -> ShownTrial {
+  client.send(Server.trials.board()).trial(id) else panic("there's no such trial")
+}
+
+// Returns the message with which the server refuses a call.
+pub fn refusal<T: Owned>(client: TestClient, call: ExportCall<T>) -> Text {
+  _ = client.send(call) catch error { return error.message }
+  panic("the call wasn't refused")
+}
