@@ -8,6 +8,7 @@ import ./schedule { Day, Schedule, Span }
 pub type Stage = booked | sown | harvested(Day)
 
 pub data Planting { crop_id: Text, plots: List<Plot>, schedule: Schedule, stage: Stage = :booked }
+  where if stage is :harvested(day) { schedule.sowing <= day } else { true }
 
 // Everyone may see all of a planting.
 pub Stage is Json
@@ -30,6 +31,11 @@ pub fn Planting.flowering(self) -> Span {
 // The days on which it keeps other plantings of its crop out of its plots.
 pub fn Planting.with_rest(self, crop: Crop) -> Span {
   Span { first: @schedule.sowing, last: @last_day() + crop.rest_days }
+}
+
+// The whole days between one's harvest and the other's sowing. It's negative if they overlap.
+pub fn Planting.days_apart(self, other: Planting) -> Int {
+  max(other.schedule.sowing - @last_day(), @schedule.sowing - other.last_day()) - 1
 }
 
 pub type Clash =
@@ -88,9 +94,9 @@ pub proof fn pollen_never_arrives(
 // same.
 pub proof fn plots_get_their_rest(field: Field, crop: Crop, a: Planting, b: Planting, plot: Plot) {
   require not clashes(:occupied, field, crop, a, b) and not clashes(:unrested, field, crop, a, b)
-  require a.schedule.sowing <= a.harvest_day() and b.schedule.sowing <= b.harvest_day()
   require a.plots.has(plot) and b.plots.has(plot)
 
   spec idle_days = max(b.schedule.sowing - a.harvest_day(), a.schedule.sowing - b.harvest_day()) - 1
+  claim a.days_apart(b) == idle_days
   claim idle_days >= if a.crop_id == b.crop_id { crop.rest_days } else { 0 }
 }

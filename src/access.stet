@@ -1,9 +1,11 @@
 // Who may see and do what. Queries and mutations get their rows from these functions, and don't
 // test the user themselves. An export that's only for managers takes `Staff`.
+import calls { Seen }
 import server/backend { User }
 import ../share/board { Board, ShownTrial }
 import ../share/crop { Crop }
 import ../share/field { Field }
+import ../share/planting { Planting }
 import ../share/schedule { Day }
 import ./account
 import ./state { State, Trial }
@@ -19,7 +21,7 @@ pub fn board(db: State, user: User, today: Day) -> Board {
   Board { today, field: field(db, user), crops: crops(db, user), trials }
 }
 
-pub fn shown(db: State, user: User, id: Str, trial: Trial) -> ShownTrial {
+fn shown(db: State, user: User, id: Str, trial: Trial) -> ShownTrial {
   ShownTrial {
     id,
     name: trial.name,
@@ -28,4 +30,23 @@ pub fn shown(db: State, user: User, id: Str, trial: Trial) -> ShownTrial {
     planting: trial.planting,
     planned_sowing: trial.planned_sowing,
   }
+}
+
+// Returns a trial for `user` to change. Not even a manager may change someone else's.
+pub fn own_trial(db: State, user: User, id: Str) -> Trial {
+  claim succeeds == (db.trials.row(id)?.scientist_id == user.id)
+
+  trial = db.trials.get(id) else fail calls.not_found("That trial has been canceled.")
+  if trial.scientist_id != user.id {
+    fail calls.forbidden("Only its own scientist can change a trial.")
+  }
+
+  trial
+}
+
+// The same, for a decision that was made from a screen that may be out of date.
+pub fn own_trial_as_seen(db: State, user: User, id: Str, seen: Seen<Planting>) -> Trial {
+  trial = own_trial(db, user, id)
+  seen.check_unchanged(trial.planting)
+  trial
 }

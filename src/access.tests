@@ -1,10 +1,10 @@
 import server/access_test { Customer }
-import server/scenarios { anonymous }
+import server/scenarios { TestClient, anonymous }
 import server/two_worlds
 import ../share/crop { Crop }
 import ../share/planting { maize }
 import ./account { joined, signed_in }
-import ./helpers { booking }
+import ./helpers { booking, canceling, plan, revising }
 import ./main { play }
 import ./people { invited }
 import ./crops
@@ -52,7 +52,7 @@ fn set_up_users(name: Str) -> Customer {
   ((clerk, _), (leaver, leaver_id)) =
     (invited("clerk-{name}", :manager), invited("left-{name}", :manager))
   crop_id = admin.send(Server.crops.add(Crop { ..maize, name: "Crop of {name}" }))
-  _ = user.send(booking("Trial of {name}", crop_id, if name < "b" { "A1" } else { "J6" }))
+  set_up_trials(user, name, crop_id)
   Customer {
     people: [user],
     staff: [copy admin, copy clerk],  // They may see every user's data.
@@ -64,4 +64,13 @@ fn set_up_users(name: Str) -> Customer {
     refused: [(signed_out, "/_calls/account/my_name"), (clerk, only_for_admins)],
     leavers: [(leaver, admin.new_call(Server.people.set_disabled(leaver_id, true)))],
   }
+}
+
+// The test repeats these calls as other people. Each user has a crop and a plot to themselves.
+fn set_up_trials(user: TestClient, name: Str, crop_id: Str) {
+  plot = if name < "b" { "A1" } else { "J6" }
+  canceled = user.send(booking("Canceled by {name}", crop_id, plot))
+  user.send(canceling(user, canceled))
+  id = user.send(booking("Trial of {name}", crop_id, plot))
+  _ = user.send(revising(user, id, plan("Renamed by {name}", crop_id, plot)))
 }

@@ -2,39 +2,61 @@
 import calls
 import server/backend { User }
 import ../share/crop { Crop }
+import ../share/field { Field }
 import ../share/planting { Clash, Planting, clashes }
 import ../share/schedule { Day }
 import ./access
 import ./state { State }
 
-// Fails with the reason if the trial `id` can't have this planting.
-pub fn check(db: State, user: User, today: Day, id: Str, planting: Planting) {
+// A change to where or when the trial `id` grows. `was` is none for a trial that's new.
+pub data Change { id: Text, was: Planting? = none, now: Planting }
+
+// Fails with the reason if the change can't be made.
+pub fn check(db: State, user: User, today: Day, change: Change) {
+  planting = change.now
   crop = db.crops.get(planting.crop_id) else fail calls.invalid("Choose a crop.", field: "crop_id")
-  if planting.plots.first_where(plot => not db.field.is_open(plot)) is some(plot) {
+  if change.is_booking()
+      and planting.plots.first_where(it => not db.field.is_open(it)) is some(plot) {
     fail calls.invalid("{plot.name()} isn't open for booking.")
   }
 
-  if first_obstacle(db, id, crop, planting) is some((clash, other_id)) {
+  if first_obstacle(db, crop, change) is some((clash, other_id)) {
     board = access.board(db, user, today)
     other = board.trial(other_id) else panic("every trial is on the board")
     fail calls.invalid("That doesn't fit. {board.explain(clash, planting, other)}")
   }
 }
 
-// Returns a clash that rules the planting out, and the id of the trial that it's with.
-fn first_obstacle(db: State, id: Str, crop: Crop, planting: Planting) -> (Clash, Text)? {
-  claim (result is none) == every other_id, other in db.trials.contents() {
-    other_id == id
-      or every clash: Clash { not clashes(clash, db.field, crop, planting, other.planting) }
-  }
+fn Change.is_booking(self) -> Bool { @was is none or not @now.is_sown() }
 
-  for other_id, other in db.trials.all().to_map() {
-    if other_id == id { continue }
-    if Clash.all.first_where(clash => clashes(clash, db.field, crop, planting, other.planting))
-        is some(clash) {
-      return (clash, other_id)
+// Returns a clash that rules the change out, and the id of the trial that it's with.
+fn first_obstacle(db: State, crop: Crop, change: Change) -> (Clash, Text)? {
+  claim (result is none) == every id, other in db.trials.contents() {
+    id == change.id or every clash: Clash {
+      not change.is_ruled_out(clash, db.field, crop, other.planting)
     }
   }
 
+  for id, other in db.trials.all().to_map() {
+    if id == change.id { continue }
+    found =
+      Clash.all.first_where(clash => change.is_ruled_out(clash, db.field, crop, other.planting))
+    if found is some(clash) { return (clash, id) }
+  }
+
   none
+}
+
+// A booking may have no clash at all. A sown trial can't move away from one that it already has, so
+// that doesn't stop it from being changed.
+fn Change.is_ruled_out(self, clash: Clash, field: Field, crop: Crop, other: Planting) -> Bool {
+  if not clashes(clash, field, crop, @now, other) { return false }
+  was = @was else return true
+  if @is_booking() { return true }
+
+  // Once both are in the ground, neither can make way for the other.
+  is_closer = not was.is_sown() or @now.days_apart(other) < was.days_apart(other)
+  if clash is not :pollen and other.is_sown() and is_closer { return true }
+
+  not clashes(clash, field, crop, was, other)
 }

@@ -1,6 +1,6 @@
 // A small farm for scenes, which begin on March 1, 2027. Its field has plots of 10 m and paths of
 // 2 m, so maize pollen, which travels 25 m, gets from A1 to C1 (14 m) but not to D1 (26 m).
-import calls { ExportCall }
+import calls { Edit, ExportCall, Seen }
 import server/scenarios { TestClient }
 import ../share/board { ShownTrial }
 import ../share/plan { Plan }
@@ -32,6 +32,16 @@ pub fn booking(name: Str, crop_id: Str, plots: Str, dates: Str = summer) -> Expo
 
 pub fn shown(client: TestClient, id: Str) -> ShownTrial {
   client.send(Server.trials.board()).trial(id) else panic("there's no such trial")
+}
+
+// The call that changes a trial from how `client` sees it now.
+pub fn revising(client: TestClient, id: Str, to: Plan) -> ExportCall<Plan> {
+  trial = shown(client, id)
+  Server.trials.revise(id, Edit.of(Plan.of(trial.name, trial.planting), to))
+}
+
+pub fn canceling(client: TestClient, id: Str) -> ExportCall<()> {
+  Server.trials.cancel(id, Seen.of(shown(client, id).planting))
 }
 
 // Returns the message with which the server refuses a call.

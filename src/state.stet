@@ -79,6 +79,26 @@ pub State is saved_state.Stored {
 
     kept_open = tx.keeps_rule("only open plots are booked", on_open_plots)
     proved require kept_open
+
+    sown_stays =
+      trials.all_changes(before.trials, (_, was, now) => trial_rules.stays_once_sown(was, now))
+    kept_sown = tx.keeps_rule("a sown trial keeps its plots and its crop for good", sown_stays)
+    proved require kept_sown
+
+    plots_rest = trials.all_changes(before.trials, (id, was, now) => {
+      trial_rules.is_sown_in_rested_plots(after, id, was, now else return true)
+    })
+
+    kept_rest = tx.keeps_rule("a plot rests between the trials that are sown in it", plots_rest)
+    proved require kept_rest
+
+    no_new_risk = trials.all_changes(before.trials, (id, was, now) => {
+      (some(earlier), some(later)) = (was, now) else return true
+      trial_rules.adds_no_clash(after, id, earlier.planting, later.planting)
+    })
+
+    kept_no_new_risk = tx.keeps_rule("a change to a trial puts no other at risk", no_new_risk)
+    proved require kept_no_new_risk
   }
 
   // A release also tests these on the rows that it starts with.

@@ -3,13 +3,20 @@
 import ../share/field { plots }
 import ../share/planting { Stage, maize, planted, summer, wheat }
 
-// Ann has booked maize in A1 for the summer, and J1 is closed.
+// For the summer, Ann has booked maize in A1 and Bo has sown it in A6. Cy has sown wheat after
+// that, and J1 is closed.
 fn sample_state() -> State {
   var sample = State {}
   sample.field.closed = plots("J1")
   sample.crops.insert("maize", maize)
   sample.crops.insert("wheat", wheat)
+  sample.crops.insert("unused", Crop { ..wheat, name: "Oats" })
   sample.trials.insert("booked", trial_of("ann", planted("maize", "A1")))
+  sample.trials.insert("sown", trial_of("bo", planted("maize", "A6", summer, :sown)))
+  sample.trials.insert(
+    "next",
+    trial_of("cy", planted("wheat", "A6", "09-05 11-01 11-09 12-01", :sown)),
+  )
   sample
 }
 
@@ -81,7 +88,25 @@ test "only open plots are booked" {
 }
 
 test "a trial's crop is listed, and its plots are on the field" {
-  expect is_allowed("mo", :manager, db => db.crops.remove("wheat"))
+  expect is_allowed("mo", :manager, db => db.crops.remove("unused"))
   expect not is_allowed("mo", :manager, db => db.crops.remove("maize"))
   expect not bo_may_save("new", planted("rice", "F1"))
+}
+
+test "a sown trial keeps its plots and its crop for good" {
+  expect bo_may_save("sown", planted("maize", "A6", "04-01 06-11 06-25 09-04", :sown))
+  expect not bo_may_save("sown", planted("maize", each("F6", "A6 B6"), summer, :sown))
+  expect not bo_may_save("sown", planted("wheat", "A6", "04-01 06-10 06-24 07-01", :sown))
+  expect not bo_may_save("sown", planted("maize", "A6", summer, :booked))
+  expect not is_allowed("bo", db => db.trials.remove("sown"))
+}
+
+test "a plot rests between the trials that are sown in it" {
+  expect not bo_may_save("sown", planted("maize", "A6", "04-05 06-14 06-28 09-05", :sown))
+}
+
+test "a change to a trial puts no other at risk" {
+  expect not is_allowed("ann", db => {
+    db.trials.put("booked", trial_of("ann", planted("maize", "B6", summer, :sown)))
+  })
 }

@@ -25,3 +25,41 @@ fn is_booking(was: Trial?, now: Trial) -> Bool {
   earlier = was else return true
   not now.planting.is_sown() and now.planting != earlier.planting
 }
+
+pub fn stays_once_sown(was: Trial?, now: Trial?) -> Bool {
+  earlier = was else return true
+  if not earlier.planting.is_sown() { return true }
+  later = now else return false
+  later.planting.is_sown()
+    and later.planting.plots == earlier.planting.plots
+    and later.planting.crop_id == earlier.planting.crop_id
+}
+
+// A sown trial shares no plot with another sown trial unless the plot rests between them. If a
+// manager has since asked for more rest than two such trials left, they get no closer.
+pub fn is_sown_in_rested_plots(db: State, id: Str, was: Trial?, now: Trial) -> Bool {
+  if not now.planting.is_sown() or was?.planting == now.planting { return true }
+  crop = db.crops.get(now.planting.crop_id) else return false
+  db.trials.all().to_map().all((other_id, other) => {
+    (ours, theirs) = (now.planting, other.planting)
+    other_id == id
+      or not theirs.is_sown()
+      or not (clashes(:occupied, db.field, crop, ours, theirs)
+        or clashes(:unrested, db.field, crop, ours, theirs))
+      or (was is some(earlier)
+        and earlier.planting.is_sown()
+        and ours.days_apart(theirs) >= earlier.planting.days_apart(theirs))
+  })
+}
+
+// A trial that's changed has no clash that it didn't have before.
+pub fn adds_no_clash(db: State, id: Str, was: Planting, now: Planting) -> Bool {
+  if was == now { return true }
+  crop = db.crops.get(now.crop_id) else return false
+  db.trials.all().to_map().all((other_id, other) => {
+    other_id == id or Clash.all.all(clash => {
+      not clashes(clash, db.field, crop, now, other.planting)
+        or clashes(clash, db.field, crop, was, other.planting)
+    })
+  })
+}

@@ -1,12 +1,12 @@
-// Booking trials, and showing them.
-import calls
+// Showing trials, and booking, changing and canceling them.
+import calls { Edit, Seen }
 import server/backend { Now, Tx, User }
 import ../share/board { Board }
 import ../share/plan { Plan, read_schedule }
 import ../share/planting { Planting, Stage }
 import ../share/schedule { Day }
 import ./access
-import ./booking
+import ./booking { Change }
 import ./farm { today_at }
 import ./state { State, Trial }
 
@@ -41,9 +41,53 @@ export mutation book(
     planned_sowing: planting.schedule.sowing,
   }
 
-  booking.check(db, user, today, id, planting)
+  booking.check(db, user, today, Change { id, now: planting })
   db.trials.insert(id, trial)
   id
+}
+
+export mutation revise(user: User, edit db: State, now: Now, id: Text, change: Edit<Plan>) -> Plan {
+  var trial = access.own_trial(db, user, id)
+  (today, was) = (today_at(db.field, now), copy trial.planting)
+  plan = change.over(Plan.of(trial.name, was))
+  planting = revised(was, read_planting(plan, today), today)
+  if planting != was {
+    booking.check(db, user, today, Change { id, was, now: planting })
+  }
+
+  trial.name = plan.name
+  trial.planting = planting
+  if not was.is_sown() { trial.planned_sowing = planting.schedule.sowing }
+  db.trials.put(id, trial)
+  Plan.of(plan.name, planting)
+}
+
+// Returns what a planting becomes, or fails if it's too late to change what was `asked`.
+fn revised(was: Planting, asked: Planting, today: Day) -> Planting {
+  if asked.crop_id == was.crop_id and asked.plots == was.plots and asked.schedule == was.schedule {
+    return was
+  }
+
+  match was.stage {
+    :booked => check_sowing_is_ahead(asked, today)
+    :sown if asked.plots != was.plots or asked.crop_id != was.crop_id =>
+      fail calls.invalid("This trial has been sown, so it keeps its plots and its crop.")
+    :sown if asked.schedule.sowing != was.schedule.sowing =>
+      fail calls.invalid("To change this, correct the sowing on the trial's page.", field: "sowing")
+    :sown => {}
+    :harvested(_) =>
+      fail calls.invalid("This trial has been harvested, so only its name can change.")
+  }
+
+  Planting { ..asked, stage: was.stage }
+}
+
+export mutation cancel(user: User, edit db: State, id: Text, seen: Seen<Planting>) {
+  if access.own_trial_as_seen(db, user, id, seen).planting.is_sown() {
+    fail calls.invalid("A sown trial stays on record. To end it early, record its harvest.")
+  }
+
+  db.trials.remove(id)
 }
 
 fn read_planting(plan: Plan, today: Day) -> Planting {

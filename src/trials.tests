@@ -6,7 +6,7 @@ import ../share/planting { maize, planted }
 import ../share/schedule { day }
 import ./account { joined }
 import ./crops { ListedCrop }
-import ./helpers { booking, open_farm, plan, refusal, shown }
+import ./helpers { booking, canceling, open_farm, plan, refusal, revising, shown }
 import ./main { play }
 
 with scenarios
@@ -130,5 +130,74 @@ test "a manager can't take a trial's crop or plots from under it" {
 
     _ = farm.manager.send(Server.farm.set_layout(Edit.of(Field {}, Field { closed: plots("A1") })))
     expect refusal(farm.bo, booking("Pond", farm.wheat, "A1")) == "A1 isn't open for booking."
+  })
+}
+
+// ## Changing and canceling
+
+test "a trial moves only to where it fits, and isn't in its own way" {
+  play(() => {
+    farm = open_farm()
+    id = farm.ann.send(booking("Hybrids", farm.maize, "A1"))
+    _ = farm.bo.send(booking("Sweet", farm.maize, "E1"))
+    _ = farm.ann.send(revising(farm.ann, id, plan("Renamed", farm.maize, "A1 B1")))
+    expect shown(farm.bo, id).name == "Renamed"
+    expect refusal(farm.ann, revising(farm.ann, id, plan("Renamed", farm.maize, "C1")))
+      .contains("“Sweet” (bo) is 14 m away")
+    expect refusal(
+      farm.ann,
+      revising(farm.ann, id, plan("Renamed", farm.maize, "A1", "02-01 03-01 03-02 04-01")),
+    ) == "That day has passed."
+    expect shown(farm.bo, id).planting.plots == plots("A1 B1")
+  })
+}
+
+test "only its own scientist changes or cancels a trial, which frees its plots" {
+  play(() => {
+    farm = open_farm()
+    id = farm.ann.send(booking("Hybrids", farm.maize, "A1"))
+    for other in [copy farm.bo, copy farm.manager] {
+      not_yours = "Only its own scientist can change a trial."
+      expect refusal(other, revising(other, id, plan("Mine", farm.maize, "F1"))) == not_yours
+      expect refusal(other, canceling(other, id)) == not_yours
+    }
+
+    farm.ann.send(canceling(farm.ann, id))
+    _ = farm.bo.send(booking("Sweet", farm.maize, "A1"))
+  })
+}
+
+test "a screen that's out of date can't change or cancel a trial" {
+  play(() => {
+    farm = open_farm()
+    id = farm.ann.send(booking("Hybrids", farm.maize, "A1"))
+    stale_move = revising(farm.ann, id, plan("Hybrids", farm.maize, "F1"))
+    stale_cancel = canceling(farm.ann, id)
+    _ = farm.ann.send(revising(farm.ann, id, plan("Hybrids", farm.maize, "B1")))
+    expect farm.ann.send(stale_move) fails e and e.code == "changed_elsewhere"
+    expect farm.ann.send(stale_cancel) fails e and e.code == "changed_elsewhere"
+  })
+}
+
+test "a sown trial keeps its plots, and its later dates change only if they still fit" {
+  play(() => {
+    (farm, dates) = (open_farm(), "02-20 05-10 05-24 09-01")
+    id = farm.ann.send(Server.trials.book(plan("Early", farm.maize, "A1", dates), true))
+    _ = farm.bo.send(booking("Sweet", farm.maize, "B1"))
+    for (changed, reason) in [
+      (plan("Early", farm.maize, "F1", dates), "it keeps its plots and its crop"),
+      (plan("Early", farm.wheat, "A1", dates), "it keeps its plots and its crop"),
+      (plan("Early", farm.maize, "A1", "02-21 05-10 05-24 09-01"), "correct the sowing"),
+      (plan("Early", farm.maize, "A1", "02-20 05-10 06-10 09-01"), "“Sweet” (bo) is 2 m away"),
+    ] {
+      expect refusal(farm.ann, revising(farm.ann, id, changed)).contains(reason)
+    }
+
+    expect refusal(farm.ann, canceling(farm.ann, id)).starts_with("A sown trial stays on record.")
+    _ = farm.ann.send(
+      revising(farm.ann, id, plan("Early", farm.maize, "A1", "02-20 05-10 06-09 09-09"))
+    )
+    expect shown(farm.bo, id).planting
+      == planted(farm.maize, "A1", "02-20 05-10 06-09 09-09", :sown)
   })
 }
