@@ -1,7 +1,7 @@
 // The whole farm, as one person is shown it. Every screen draws from this.
 import ./crop { Crop }
 import ./field { Field, Plot, plot_names }
-import ./planting { Clash, Planting }
+import ./planting { Clash, Planting, clashes }
 import ./schedule { Day, day_text, span_text }
 
 pub data ShownTrial {
@@ -21,6 +21,44 @@ pub fn Board.crop_of(self, planting: Planting) -> Crop {
 }
 
 pub fn Board.trial(self, id: Str) -> ShownTrial? { @trials.first_where(trial => trial.id == id) }
+
+pub data Risk { clash: Clash, other: ShownTrial }
+
+// What threatens a trial. Flags are worked out afresh and never saved, so they can't go stale.
+pub fn Board.risks(self, trial: ShownTrial) -> List<Risk> {
+  crop = @crop_of(trial.planting)
+  var risks = List<Risk>()
+  for other in @trials {
+    if other.id == trial.id { continue }
+    for clash in threats(@field, crop, trial.planting, other.planting) {
+      risks.push(Risk { clash, other })
+    }
+  }
+
+  risks
+}
+
+// The ways in which `other` puts a planting at risk. A clash over a plot is a risk only to a
+// planting that isn't sown yet, since that's the one that has to move or wait.
+pub fn threats(field: Field, crop: Crop, ours: Planting, other: Planting) -> List<Clash> {
+  claim result.has(:pollen) == clashes(:pollen, field, crop, ours, other)
+  claim (result.has(:occupied) or result.has(:unrested))
+    == (ours.stage is :booked
+      and (clashes(:occupied, field, crop, ours, other)
+        or clashes(:unrested, field, crop, ours, other)))
+
+  var found = List<Clash>()
+  if not ours.is_sown() {
+    if clashes(:occupied, field, crop, ours, other) {
+      found.push(:occupied)
+    } else if clashes(:unrested, field, crop, ours, other) {
+      found.push(:unrested)
+    }
+  }
+
+  if clashes(:pollen, field, crop, ours, other) { found.push(:pollen) }
+  found
+}
 
 // Such as “Early hybrids” (Ann).
 pub fn ShownTrial.title(self) -> Text { "“{@name}” ({@scientist})" }

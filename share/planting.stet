@@ -16,6 +16,16 @@ pub Planting is Json
 
 pub fn Planting.is_sown(self) -> Bool { @stage is not :booked }
 
+// What it becomes if it's sown on `day`. Returns none if its dates would run off the calendar.
+pub fn Planting.sown_on(self, day: Day) -> Planting? {
+  Planting { ..self, schedule: try @schedule.sown_on(day), stage: :sown }
+}
+
+// What it becomes if it's harvested on `day`. Returns none if that's before its sowing.
+pub fn Planting.harvested_on(self, day: Day) -> Planting? {
+  if day < @schedule.sowing { none } else { Planting { ..self, stage: :harvested(day) } }
+}
+
 // The day of its harvest, which is the planned one until another is recorded.
 pub fn Planting.last_day(self) -> Day {
   if @stage is :harvested(day) { day } else { @schedule.harvest }

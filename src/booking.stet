@@ -8,8 +8,22 @@ import ../share/schedule { Day }
 import ./access
 import ./state { State }
 
-// A change to where or when the trial `id` grows. `was` is none for a trial that's new.
-pub data Change { id: Text, was: Planting? = none, now: Planting }
+// A change to where or when the trial `id` grows. `was` is none for a trial that's new, and
+// `is_late` says that it records a sowing or a harvest which came after its date.
+pub data Change { id: Text, was: Planting? = none, now: Planting, is_late: Bool = false }
+
+// Ten years. A date that's farther from today is taken for a slip, which would tie up its plots.
+const farthest_days = 3_653
+
+pub fn check_year(day: Day, today: Day, field: Str) {
+  if day > today + farthest_days {
+    fail calls.invalid("That's over ten years away. Check the year.", field: field)
+  }
+
+  if day < today - farthest_days {
+    fail calls.invalid("That's over ten years ago. Check the year.", field: field)
+  }
+}
 
 // Fails with the reason if the change can't be made.
 pub fn check(db: State, user: User, today: Day, change: Change) {
@@ -48,7 +62,7 @@ fn first_obstacle(db: State, crop: Crop, change: Change) -> (Clash, Text)? {
 }
 
 // A booking may have no clash at all. A sown trial can't move away from one that it already has, so
-// that doesn't stop it from being changed.
+// that doesn't stop it from being changed, and being late may give it more.
 fn Change.is_ruled_out(self, clash: Clash, field: Field, crop: Crop, other: Planting) -> Bool {
   if not clashes(clash, field, crop, @now, other) { return false }
   was = @was else return true
@@ -58,5 +72,5 @@ fn Change.is_ruled_out(self, clash: Clash, field: Field, crop: Crop, other: Plan
   is_closer = not was.is_sown() or @now.days_apart(other) < was.days_apart(other)
   if clash is not :pollen and other.is_sown() and is_closer { return true }
 
-  not clashes(clash, field, crop, was, other)
+  not @is_late and not clashes(clash, field, crop, was, other)
 }

@@ -5,8 +5,10 @@ import server/scenarios { TestClient }
 import ../share/board { ShownTrial }
 import ../share/plan { Plan }
 import ../share/planting { maize, planted, summer, wheat }
+import ../share/schedule { date_of, day }
 import ./account { joined, signed_in }
 import ./crops
+import ./fieldwork
 import ./trials
 
 pub data Farm { manager: TestClient, ann: TestClient, bo: TestClient, maize: Text, wheat: Text }
@@ -42,6 +44,14 @@ pub fn revising(client: TestClient, id: Str, to: Plan) -> ExportCall<Plan> {
 
 pub fn canceling(client: TestClient, id: Str) -> ExportCall<()> {
   Server.trials.cancel(id, Seen.of(shown(client, id).planting))
+}
+
+pub fn sowing(client: TestClient, id: Str, on: Str) -> ExportCall<()> {
+  Server.fieldwork.record_sowing(id, Seen.of(shown(client, id).planting), date_of(day(on)))
+}
+
+pub fn harvesting(client: TestClient, id: Str, on: Str) -> ExportCall<()> {
+  Server.fieldwork.record_harvest(id, Seen.of(shown(client, id).planting), date_of(day(on)))
 }
 
 // Returns the message with which the server refuses a call.

@@ -97,7 +97,8 @@ pub State is saved_state.Stored {
       trial_rules.adds_no_clash(after, id, earlier.planting, later.planting)
     })
 
-    kept_no_new_risk = tx.keeps_rule("a change to a trial puts no other at risk", no_new_risk)
+    kept_no_new_risk =
+      tx.keeps_rule("only a late sowing or harvest puts a trial at risk", no_new_risk)
     proved require kept_no_new_risk
   }
 

@@ -4,7 +4,7 @@ import ../share/field { plots }
 import ../share/planting { Stage, maize, planted, summer, wheat }
 
 // For the summer, Ann has booked maize in A1 and Bo has sown it in A6. Cy has sown wheat after
-// that, and J1 is closed.
+// that, and Bo has booked maize in B1 that flowers before Ann's. J1 is closed.
 fn sample_state() -> State {
   var sample = State {}
   sample.field.closed = plots("J1")
@@ -17,6 +17,7 @@ fn sample_state() -> State {
     "next",
     trial_of("cy", planted("wheat", "A6", "09-05 11-01 11-09 12-01", :sown)),
   )
+  sample.trials.insert("early", trial_of("bo", planted("maize", "B1", "03-01 05-22 05-31 08-01")))
   sample
 }
 
@@ -105,7 +106,11 @@ test "a plot rests between the trials that are sown in it" {
   expect not bo_may_save("sown", planted("maize", "A6", "04-05 06-14 06-28 09-05", :sown))
 }
 
-test "a change to a trial puts no other at risk" {
+test "only a late sowing or harvest puts a trial at risk" {
+  expect bo_may_save("early", planted("maize", "B1", "03-11 06-01 06-10 08-11", :sown))
+  expect not bo_may_save("early", planted("maize", "B1", "03-01 06-01 06-10 08-01", :sown))
+  expect not bo_may_save("early", planted("maize", "B1", "03-02 06-01 06-10 08-02", :sown))
+  expect not bo_may_save("early", planted("maize", "B1", "03-11 06-01 06-10 08-11", :booked))
   expect not is_allowed("ann", db => {
     db.trials.put("booked", trial_of("ann", planted("maize", "B6", summer, :sown)))
   })

@@ -52,9 +52,10 @@ pub fn is_sown_in_rested_plots(db: State, id: Str, was: Trial?, now: Trial) -> B
   })
 }
 
-// A trial that's changed has no clash that it didn't have before.
+// A trial that's changed has no clash that it didn't have before, unless it was sown or harvested
+// late.
 pub fn adds_no_clash(db: State, id: Str, was: Planting, now: Planting) -> Bool {
-  if was == now { return true }
+  if was == now or is_sown_late(was, now) or is_harvested_late(was, now) { return true }
   crop = db.crops.get(now.crop_id) else return false
   db.trials.all().to_map().all((other_id, other) => {
     other_id == id or Clash.all.all(clash => {
@@ -62,4 +63,24 @@ pub fn adds_no_clash(db: State, id: Str, was: Planting, now: Planting) -> Bool {
         or clashes(clash, db.field, crop, was, other.planting)
     })
   })
+}
+
+// Every date has moved later by the same number of days, and nothing else has changed.
+fn is_sown_late(was: Planting, now: Planting) -> Bool {
+  (planned, actual) = (was.schedule, now.schedule)
+  delay = actual.sowing - planned.sowing
+  delay > 0
+    and now.stage is :sown
+    and now.plots == was.plots
+    and now.crop_id == was.crop_id
+    and actual.flowering_start == planned.flowering_start + delay
+    and actual.flowering_end == planned.flowering_end + delay
+    and actual.harvest == planned.harvest + delay
+}
+
+fn is_harvested_late(was: Planting, now: Planting) -> Bool {
+  was.is_sown()
+    and now.stage is :harvested(day)
+    and day > was.last_day()
+    and now.schedule == was.schedule
 }

@@ -10,9 +10,6 @@ import ./booking { Change }
 import ./farm { today_at }
 import ./state { State, Trial }
 
-// Ten years. A date that's farther from today is taken for a slip, which would tie up its plots.
-const farthest_days = 3_653
-
 export query board(user: User, db: State, now: Now) -> Board {
   access.board(db, user, today_at(db.field, now))
 }
@@ -92,14 +89,8 @@ export mutation cancel(user: User, edit db: State, id: Text, seen: Seen<Planting
 
 fn read_planting(plan: Plan, today: Day) -> Planting {
   schedule = read_schedule(plan.sowing, plan.flowering_start, plan.flowering_end, plan.harvest)
-  if schedule.harvest > today + farthest_days {
-    fail calls.invalid("That's over ten years away. Check the year.", field: "harvest")
-  }
-
-  if schedule.sowing < today - farthest_days {
-    fail calls.invalid("That's over ten years ago. Check the year.", field: "sowing")
-  }
-
+  booking.check_year(schedule.harvest, today, field: "harvest")
+  booking.check_year(schedule.sowing, today, field: "sowing")
   if plan.plots.is_empty() { fail calls.invalid("Choose at least one plot on the map.") }
   Planting { crop_id: plan.crop_id, plots: Set.of(plan.plots).keys().sorted(), schedule }
 }

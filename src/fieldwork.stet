@@ -1,0 +1,56 @@
+// Recording what was done in the field. A sowing or a harvest that was late has already happened,
+// so it's saved even if it puts other trials at risk. Recording either again corrects its date.
+import calls { Seen }
+import time { Date }
+import server/backend { Tx, User }
+import ../share/planting { Planting }
+import ../share/schedule { Day }
+import ./access
+import ./booking { Change }
+import ./farm { today_at }
+import ./state { State, Trial }
+
+export mutation record_sowing(
+  user: User,
+  edit db: State,
+  edit tx: Tx,
+  id: Text,
+  seen: Seen<Planting>,
+  date: Date,
+) {
+  trial = access.own_trial_as_seen(db, user, id, seen)
+  (was, day) = (trial.planting, day_that_has_come(db, tx.now, date))
+  if was.stage is :harvested(_) { fail calls.invalid("This trial has already been harvested.") }
+  now = was.sown_on(day) else fail calls.invalid("Check the year.", field: "date")
+  record(edit db, edit tx, user, trial, Change { id, was, now, is_late: day > was.schedule.sowing })
+}
+
+export mutation record_harvest(
+  user: User,
+  edit db: State,
+  edit tx: Tx,
+  id: Text,
+  seen: Seen<Planting>,
+  date: Date,
+) {
+  trial = access.own_trial_as_seen(db, user, id, seen)
+  (was, day) = (trial.planting, day_that_has_come(db, tx.now, date))
+  if not was.is_sown() { fail calls.invalid("Record this trial's sowing first.") }
+  now = was.harvested_on(day) else fail calls.invalid("That's before it was sown.", field: "date")
+  record(edit db, edit tx, user, trial, Change { id, was, now, is_late: day > was.last_day() })
+}
+
+fn day_that_has_come(db: State, now: Moment, date: Date) -> Day {
+  (day, today) = (date.day_number(), today_at(db.field, now))
+  if day > today {
+    fail calls.invalid("That day hasn't come yet.", field: "date")
+  }
+
+  booking.check_year(day, today, field: "date")
+  day
+}
+
+fn record(edit db: State, edit tx: Tx, user: User, trial: Trial, change: Change) {
+  booking.check(db, user, today_at(db.field, tx.now), change)
+  db.trials.put(change.id, Trial { ..trial, planting: change.now })
+}

@@ -1,0 +1,134 @@
+import calls { Edit }
+import server/scenarios { TestClient, wait }
+import ../share/crop { Crop }
+import ../share/planting { Clash, maize, planted }
+import ../share/schedule { day }
+import ./account { signed_in }
+import ./helpers { booking, harvesting, open_farm, plan, refusal, revising, shown, sowing }
+import ./main { play }
+import ./trials
+import ./crops
+
+with scenarios
+
+// Ann's maize flowers until June 10, and Bo's, which is next to it, from June 15.
+const anns_dates = "03-02 06-01 06-10 09-01"
+const bos_dates = "03-20 06-15 06-25 09-20"
+
+fn risks(client: TestClient, id: Str) -> List<Clash> {
+  board = client.send(Server.trials.board())
+  board.risks(shown(client, id)).map(risk => risk.clash)
+}
+
+test "a late sowing moves the dates, and flags both trials once they'd flower together" {
+  play(() => {
+    farm = open_farm()
+    anns = farm.ann.send(booking("Hybrids", farm.maize, "A1", anns_dates))
+    bos = farm.bo.send(booking("Sweet", farm.maize, "B1", bos_dates))
+    wait(24h * 7)
+    farm.ann.send(sowing(farm.ann, anns, "03-06"))
+    expect risks(farm.bo, bos) == [] and risks(farm.bo, anns) == []
+
+    farm.ann.send(sowing(farm.ann, anns, "03-07"))
+    expect shown(farm.bo, anns).planting
+      == planted(farm.maize, "A1", "03-07 06-06 06-15 09-06", :sown)
+    expect shown(farm.bo, anns).planned_sowing == day("03-02")
+    expect shown(farm.bo, bos).planting == planted(farm.maize, "B1", bos_dates)
+    expect risks(farm.bo, bos) == [:pollen] and risks(farm.bo, anns) == [:pollen]
+
+    // Bo can still rename his, and moving it clears both flags.
+    _ = farm.bo.send(revising(farm.bo, bos, plan("Sweeter", farm.maize, "B1", bos_dates)))
+    _ = farm.bo.send(revising(farm.bo, bos, plan("Sweeter", farm.maize, "D1", bos_dates)))
+    expect risks(farm.bo, bos) == [] and risks(farm.bo, anns) == []
+  })
+}
+
+test "a trial that has lost its plot's rest is flagged, and can't be sown until the plot has rested" {
+  play(() => {
+    farm = open_farm()
+    anns = farm.ann.send(booking("First", farm.wheat, "A1", "03-01 03-02 03-03 03-04"))
+    bos = farm.bo.send(booking("Second", farm.wheat, "A1", "04-04 05-01 05-02 06-01"))
+    wait(24h * 2)
+    farm.ann.send(sowing(farm.ann, anns, "03-03"))
+    expect risks(farm.bo, bos) == [:unrested] and risks(farm.bo, anns) == []
+
+    wait(24h * 35)
+    bo = signed_in("bo")
+    expect refusal(bo, sowing(bo, bos, each("04-04", "04-05")))
+      == "That doesn't fit. After “First” (ann), A1 must rest from Wheat through Apr 5, 2027."
+    bo.send(sowing(bo, bos, "04-06"))
+    expect risks(bo, bos) == []
+  })
+}
+
+test "an early sowing can't put another trial at risk" {
+  play(() => {
+    farm = open_farm()
+    _ = farm.ann.send(booking("Hybrids", farm.maize, "A1", anns_dates))
+    bos = farm.bo.send(booking("Sweet", farm.maize, "B1", bos_dates))
+    wait(24h * 16)
+    expect refusal(farm.bo, sowing(farm.bo, bos, "03-15")).contains("“Hybrids” (ann) is 2 m away")
+    farm.bo.send(sowing(farm.bo, bos, "03-16"))
+  })
+}
+
+test "a late harvest flags the next booking, unless that's already sown" {
+  play(() => {
+    farm = open_farm()
+    anns = farm.ann.send(booking("First", farm.maize, "A1", "03-01 03-02 03-03 03-04"))
+    bos = farm.bo.send(booking("Second", farm.wheat, "A1", "03-06 05-01 05-02 06-01"))
+    farm.ann.send(sowing(farm.ann, anns, "03-01"))
+    wait(24h * 9)
+    farm.ann.send(harvesting(farm.ann, anns, "03-07"))
+    expect risks(farm.bo, bos) == [:occupied]
+    expect refusal(farm.bo, sowing(farm.bo, bos, "03-07")).contains("“First” (ann) holds A1")
+
+    farm.bo.send(sowing(farm.bo, bos, "03-08"))
+    expect risks(farm.bo, bos) == []
+    expect refusal(farm.ann, harvesting(farm.ann, anns, "03-08")).contains("“Second” (bo) holds A1")
+  })
+}
+
+test "clearing a crop early frees its plot and its neighbors" {
+  play(() => {
+    farm = open_farm()
+    id = farm.ann.send(booking("Frosted", farm.maize, "A1", "03-01 06-10 06-24 09-01"))
+    farm.ann.send(sowing(farm.ann, id, "03-01"))
+    farm.ann.send(harvesting(farm.ann, id, "03-01"))
+    _ = farm.bo.send(booking("Next door", farm.maize, "B1"))
+    _ = farm.bo.send(booking("Same plot", farm.wheat, "A1"))
+  })
+}
+
+test "fieldwork is recorded in order, on days that have come, by the trial's own scientist" {
+  play(() => {
+    farm = open_farm()
+    (ann, id) = (farm.ann, farm.ann.send(booking("Hybrids", farm.maize, "A1", anns_dates)))
+    expect refusal(ann, harvesting(ann, id, "03-01")) == "Record this trial's sowing first."
+    expect refusal(ann, sowing(ann, id, "03-02")) == "That day hasn't come yet."
+    expect refusal(ann, sowing(ann, id, "0027-03-01")).ends_with("Check the year.")
+    expect farm.manager.send(sowing(ann, id, "03-01")) fails e and e.kind is :forbidden
+    stale = sowing(ann, id, "02-27")
+    ann.send(sowing(ann, id, "03-01"))
+    expect ann.send(stale) fails e and e.code == "changed_elsewhere"
+
+    expect refusal(ann, harvesting(ann, id, "02-28")) == "That's before it was sown."
+    expect refusal(ann, harvesting(ann, id, "03-02")) == "That day hasn't come yet."
+    expect farm.bo.send(harvesting(ann, id, "03-01")) fails e and e.kind is :forbidden
+    ann.send(harvesting(ann, id, "03-01"))
+    expect refusal(ann, sowing(ann, id, "03-01")) == "This trial has already been harvested."
+    expect refusal(ann, revising(ann, id, plan("Hybrids", farm.maize, "A1")))
+      .contains("only its name")
+  })
+}
+
+test "raising a crop's pollen distance flags the trials that it now joins" {
+  play(() => {
+    farm = open_farm()
+    anns = farm.ann.send(booking("Hybrids", farm.maize, "A1"))
+    _ = farm.bo.send(booking("Sweet", farm.maize, "D1"))
+    farther = Edit.of(maize, Crop { ..maize, pollen_distance: 26 })
+    _ = farm.manager.send(Server.crops.update(farm.maize, farther))
+    expect risks(farm.ann, anns) == [:pollen]
+  })
+}
