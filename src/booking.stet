@@ -6,7 +6,8 @@ import ../share/field { Field }
 import ../share/planting { Clash, Planting, clashes }
 import ../share/schedule { Day }
 import ./access
-import ./state { State }
+import ./state { State, Trial }
+import ./trial_rules
 
 // A change to where or when the trial `id` grows. `was` is none for a trial that's new, and
 // `is_late` says that it records a sowing or a harvest which came after its date.
@@ -27,6 +28,12 @@ pub fn check_year(day: Day, today: Day, field: Str) {
 
 // Fails with the reason if the change can't be made.
 pub fn check(db: State, user: User, today: Day, change: Change) {
+  claim if succeeds {
+    db.crops.row(change.now.crop_id) is some(listed) and every id, other in db.trials.contents() {
+      id == change.id or change.keeps_rules(db.field, listed, other.planting)
+    }
+  }
+
   planting = change.now
   crop = db.crops.get(planting.crop_id) else fail calls.invalid("Choose a crop.", field: "crop_id")
   if change.is_booking()
@@ -41,24 +48,56 @@ pub fn check(db: State, user: User, today: Day, change: Change) {
   }
 }
 
+// Replaces a trial with what its scientist has changed it to, or fails with the reason.
+pub fn save_revision(edit db: State, user: User, today: Day, id: Str, trial: Trial) {
+  spec was = old db.trials.row(id)
+  claim if succeeds { trial_rules.is_booked_apart(db, id, was, trial) }
+  claim if succeeds {
+    trial_rules.is_sown_in_rested_plots(db, id, was?.planting, trial.planting)
+  }
+
+  claim if succeeds and was is some(earlier) {
+    trial_rules.adds_no_clash(db, id, earlier.planting, trial.planting)
+  }
+
+  check(db, user, today, Change { id, was: db.trials.get(id)?.planting, now: trial.planting })
+
+  db.trials.put(id, trial)
+}
+
 fn Change.is_booking(self) -> Bool { @was is none or not @now.is_sown() }
 
 // Returns a clash that rules the change out, and the id of the trial that it's with.
 fn first_obstacle(db: State, crop: Crop, change: Change) -> (Clash, Text)? {
   claim (result is none) == every id, other in db.trials.contents() {
-    id == change.id or every clash: Clash {
-      not change.is_ruled_out(clash, db.field, crop, other.planting)
-    }
+    id == change.id or change.keeps_rules(db.field, crop, other.planting)
   }
 
   for id, other in db.trials.all().to_map() {
     if id == change.id { continue }
-    found =
-      Clash.all.first_where(clash => change.is_ruled_out(clash, db.field, crop, other.planting))
-    if found is some(clash) { return (clash, id) }
+    if change.obstacle(db.field, crop, other.planting) is some(clash) { return (clash, id) }
   }
 
   none
+}
+
+fn Change.obstacle(self, field: Field, crop: Crop, other: Planting) -> Clash? {
+  claim (result is none) == @keeps_rules(field, crop, other)
+
+  Clash.all.first_where(clash => @is_ruled_out(clash, field, crop, other))
+}
+
+// What the saved rules ask of a change, as it bears on one other trial. A change is refused for a
+// clash exactly when it would break this.
+spec fn Change.keeps_rules(self, field: Field, crop: Crop, other: Planting) -> Bool {
+  opaque
+
+  (not @is_booking() or trial_rules.are_apart(field, crop, @now, other))
+    and trial_rules.leaves_rest(field, crop, @was, @now, other)
+    and (@is_late
+      or if @was is some(was) {
+        trial_rules.has_only_old_clashes(field, crop, was, @now, other)
+      })
 }
 
 // A booking may have no clash at all. A sown trial can't move away from one that it already has, so

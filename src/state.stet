@@ -86,7 +86,7 @@ pub State is saved_state.Stored {
     proved require kept_sown
 
     plots_rest = trials.all_changes(before.trials, (id, was, now) => {
-      trial_rules.is_sown_in_rested_plots(after, id, was, now else return true)
+      trial_rules.is_sown_in_rested_plots(after, id, was?.planting, now?.planting else return true)
     })
 
     kept_rest = tx.keeps_rule("a plot rests between the trials that are sown in it", plots_rest)

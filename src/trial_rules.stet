@@ -1,7 +1,9 @@
 // What `State.rules` asks of each change to a trial. `was` is none for a trial that's new.
 //
-// booking.stet decides the same things in its own way, so that it can say why it refuses. Keep the
-// two apart, since the proof that they agree is worth nothing if one calls the other.
+// booking.stet decides the same things in its own way, so that it can say why it refuses. Only its
+// claims may use this file, or the proof that the two agree would be worth nothing.
+import ../share/crop { Crop }
+import ../share/field { Field }
 import ../share/planting { Clash, Planting, clashes }
 import ./state { State, Trial }
 
@@ -10,11 +12,14 @@ pub fn is_booked_apart(db: State, id: Str, was: Trial?, now: Trial) -> Bool {
   if not is_booking(was, now) { return true }
   crop = db.crops.get(now.planting.crop_id) else return false
   db.trials.all().to_map().all((other_id, other) => {
-    other_id == id
-      or not (clashes(:pollen, db.field, crop, now.planting, other.planting)
-        or clashes(:occupied, db.field, crop, now.planting, other.planting)
-        or clashes(:unrested, db.field, crop, now.planting, other.planting))
+    other_id == id or are_apart(db.field, crop, now.planting, other.planting)
   })
+}
+
+pub fn are_apart(field: Field, crop: Crop, a: Planting, b: Planting) -> Bool {
+  not clashes(:pollen, field, crop, a, b)
+    and not clashes(:occupied, field, crop, a, b)
+    and not clashes(:unrested, field, crop, a, b)
 }
 
 pub fn is_booked_on_open_plots(db: State, was: Trial?, now: Trial) -> Bool {
@@ -35,21 +40,28 @@ pub fn stays_once_sown(was: Trial?, now: Trial?) -> Bool {
     and later.planting.crop_id == earlier.planting.crop_id
 }
 
-// A sown trial shares no plot with another sown trial unless the plot rests between them. If a
-// manager has since asked for more rest than two such trials left, they get no closer.
-pub fn is_sown_in_rested_plots(db: State, id: Str, was: Trial?, now: Trial) -> Bool {
-  if not now.planting.is_sown() or was?.planting == now.planting { return true }
-  crop = db.crops.get(now.planting.crop_id) else return false
+// A sown trial shares no plot with another sown trial unless the plot rests between them.
+pub fn is_sown_in_rested_plots(db: State, id: Str, was: Planting?, now: Planting) -> Bool {
+  if not now.is_sown() or was == now { return true }
+  crop = db.crops.get(now.crop_id) else return false
   db.trials.all().to_map().all((other_id, other) => {
-    (ours, theirs) = (now.planting, other.planting)
-    other_id == id
-      or not theirs.is_sown()
-      or not (clashes(:occupied, db.field, crop, ours, theirs)
-        or clashes(:unrested, db.field, crop, ours, theirs))
-      or (was is some(earlier)
-        and earlier.planting.is_sown()
-        and ours.days_apart(theirs) >= earlier.planting.days_apart(theirs))
+    other_id == id or leaves_rest(db.field, crop, was, now, other.planting)
   })
+}
+
+pub fn leaves_rest(
+  field: Field,
+  crop: Crop,
+  was: Planting?,
+  now: Planting,
+  other: Planting,
+) -> Bool {
+  is_too_close =
+    clashes(:occupied, field, crop, now, other) or clashes(:unrested, field, crop, now, other)
+  if not (now.is_sown() and other.is_sown() and is_too_close) { return true }
+
+  // If a manager has since asked for more rest than two sown trials left, they get no closer.
+  was is some(earlier) and earlier.is_sown() and now.days_apart(other) >= earlier.days_apart(other)
 }
 
 // A trial that's changed has no clash that it didn't have before, unless it was sown or harvested
@@ -58,11 +70,20 @@ pub fn adds_no_clash(db: State, id: Str, was: Planting, now: Planting) -> Bool {
   if was == now or is_sown_late(was, now) or is_harvested_late(was, now) { return true }
   crop = db.crops.get(now.crop_id) else return false
   db.trials.all().to_map().all((other_id, other) => {
-    other_id == id or Clash.all.all(clash => {
-      not clashes(clash, db.field, crop, now, other.planting)
-        or clashes(clash, db.field, crop, was, other.planting)
-    })
+    other_id == id or has_only_old_clashes(db.field, crop, was, now, other.planting)
   })
+}
+
+pub fn has_only_old_clashes(
+  field: Field,
+  crop: Crop,
+  was: Planting,
+  now: Planting,
+  other: Planting,
+) -> Bool {
+  Clash.all.all(
+    clash => not clashes(clash, field, crop, now, other) or clashes(clash, field, crop, was, other)
+  )
 }
 
 // Every date has moved later by the same number of days, and nothing else has changed.

@@ -44,39 +44,47 @@ export mutation book(
 }
 
 export mutation revise(user: User, edit db: State, now: Now, id: Text, change: Edit<Plan>) -> Plan {
-  var trial = access.own_trial(db, user, id)
-  (today, was) = (today_at(db.field, now), copy trial.planting)
+  trial = access.own_trial(db, user, id)
+  (today, was) = (today_at(db.field, now), trial.planting)
   plan = change.over(Plan.of(trial.name, was))
-  planting = revised(was, read_planting(plan, today), today)
-  if planting != was {
-    booking.check(db, user, today, Change { id, was, now: planting })
+  asked = read_planting(plan, today)
+
+  // A trial can always be renamed, even if it's at risk or its sowing date has passed.
+  if asked == (Planting { ..was, stage: :booked }) {
+    db.trials.put(id, Trial { ..trial, name: plan.name })
+  } else {
+    planned_sowing = if was.is_sown() { trial.planned_sowing } else { asked.schedule.sowing }
+    changed = Trial {
+      ..trial,
+      name: plan.name,
+      planting: revised(was, asked, today),
+      planned_sowing,
+    }
+
+    booking.save_revision(edit db, user, today, id, changed)
   }
 
-  trial.name = plan.name
-  trial.planting = planting
-  if not was.is_sown() { trial.planned_sowing = planting.schedule.sowing }
-  db.trials.put(id, trial)
-  Plan.of(plan.name, planting)
+  Plan.of(plan.name, asked)
 }
 
 // Returns what a planting becomes, or fails if it's too late to change what was `asked`.
 fn revised(was: Planting, asked: Planting, today: Day) -> Planting {
-  if asked.crop_id == was.crop_id and asked.plots == was.plots and asked.schedule == was.schedule {
-    return was
-  }
+  require asked.stage is :booked
+  claim if succeeds { result.stage == was.stage }
 
   match was.stage {
-    :booked => check_sowing_is_ahead(asked, today)
+    :booked => {
+      check_sowing_is_ahead(asked, today)
+      asked
+    }
     :sown if asked.plots != was.plots or asked.crop_id != was.crop_id =>
       fail calls.invalid("This trial has been sown, so it keeps its plots and its crop.")
     :sown if asked.schedule.sowing != was.schedule.sowing =>
       fail calls.invalid("To change this, correct the sowing on the trial's page.", field: "sowing")
-    :sown => {}
+    :sown => Planting { ..was, schedule: asked.schedule }
     :harvested(_) =>
       fail calls.invalid("This trial has been harvested, so only its name can change.")
   }
-
-  Planting { ..asked, stage: was.stage }
 }
 
 export mutation cancel(user: User, edit db: State, id: Text, seen: Seen<Planting>) {
@@ -88,6 +96,8 @@ export mutation cancel(user: User, edit db: State, id: Text, seen: Seen<Planting
 }
 
 fn read_planting(plan: Plan, today: Day) -> Planting {
+  claim if succeeds { result.stage is :booked }
+
   schedule = read_schedule(plan.sowing, plan.flowering_start, plan.flowering_end, plan.harvest)
   booking.check_year(schedule.harvest, today, field: "harvest")
   booking.check_year(schedule.sowing, today, field: "sowing")
