@@ -1,0 +1,75 @@
+// Where and when a planting would fit among the other trials. `id` is the trial that it would
+// replace, which isn't in its way, or "" for a new one.
+import ./board { Board, Risk, ShownTrial }
+import ./crop { Crop }
+import ./field { Field, Plot }
+import ./planting { Clash, Planting, clashes, dates_clash, plots_clash }
+import ./schedule { Day }
+
+// The trials that the planting has to keep away from. Most are ruled out by their dates, so this is
+// worked out once for the whole map.
+pub fn rivals(board: Board, id: Str, planting: Planting) -> List<ShownTrial> {
+  crop = board.crop_of(planting)
+  board.trials.filter(other => {
+    other.id != id and Clash.all.any(clash => dates_clash(clash, crop, planting, other.planting))
+  })
+}
+
+// Returns what keeps the planting out of `plot`. A trial that's in the plot comes before pollen.
+pub fn obstacle(board: Board, planting: Planting, among: [ShownTrial], plot: Plot) -> Risk? {
+  (crop, here) = (board.crop_of(planting), Planting { ..planting, plots: [plot] })
+  first_with(:occupied, board.field, crop, here, among)
+    else first_with(:unrested, board.field, crop, here, among)
+    else first_with(:pollen, board.field, crop, here, among)
+}
+
+fn first_with(
+  clash: Clash,
+  field: Field,
+  crop: Crop,
+  ours: Planting,
+  among: [ShownTrial],
+) -> Risk? {
+  other = try among.first_where(it => clashes(clash, field, crop, ours, it.planting))
+  Risk { clash, other }
+}
+
+// A plot is shaded as working exactly when a trial there would clash with no other.
+pub proof fn shading_is_exact(board: Board, id: Str, planting: Planting, plot: Plot) {
+  require board.crops.has(planting.crop_id)
+
+  spec here = Planting { ..planting, plots: [plot] }
+  claim (obstacle(board, planting, rivals(board, id, planting), plot) is none)
+    == every other in board.trials {
+      other.id == id or every clash: Clash {
+        not clashes(clash, board.field, board.crop_of(planting), here, other.planting)
+      }
+    }
+}
+
+// Returns the first of `days` on which the planting could be sown in the plots that it has.
+pub fn first_sowing(board: Board, id: Str, planting: Planting, days: [Day]) -> Day? {
+  crop = board.crop_of(planting)
+  near = neighbors(board, id, planting)
+  days.first_where(day => {
+    moved = planting.sown_on(day) else return false
+    not near.any(it => dates_clash(it.clash, crop, moved, it.other.planting))
+  })
+}
+
+// The trials that are close enough to clash with the planting, if their dates did.
+fn neighbors(board: Board, id: Str, planting: Planting) -> List<Risk> {
+  crop = board.crop_of(planting)
+  var near = List<Risk>()
+  for other in board.trials {
+    for clash in Clash.all {
+      is_near = planting.plots.any(plot => {
+        other.planting.plots.any(theirs => plots_clash(clash, board.field, crop, plot, theirs))
+      })
+
+      if is_near and other.id != id { near.push(Risk { clash, other }) }
+    }
+  }
+
+  near
+}
