@@ -38,6 +38,15 @@ pub fn Board.risks(self, trial: ShownTrial) -> List<Risk> {
   risks
 }
 
+// The other trials that would be put at risk in a new way if `trial` came to have this planting.
+pub fn Board.endangered_by(self, trial: ShownTrial, now: Planting) -> List<ShownTrial> {
+  @trials.filter(other => {
+    crop = @crop_of(other.planting)
+    known = threats(@field, crop, other.planting, trial.planting)
+    other.id != trial.id and threats(@field, crop, other.planting, now).any(it => not known.has(it))
+  })
+}
+
 // The ways in which `other` puts a planting at risk. A clash over a plot is a risk only to a
 // planting that isn't sown yet, since that's the one that has to move or wait.
 pub fn threats(field: Field, crop: Crop, ours: Planting, other: Planting) -> List<Clash> {

@@ -25,6 +25,11 @@
 .pair { display: grid; grid-template-columns: repeat(2, minmax(0, 1fr)); gap: 0.75rem; align-items: start }
 .beside-map { display: grid; grid-template-columns: 21rem minmax(0, 1fr); gap: 1.5rem; align-items: start }
 @media (width < 56rem) { .beside-map { grid-template-columns: minmax(0, 1fr) } }
+.facts { --gap: 0.75rem; margin-top: 0.35rem }
+.details { display: grid; grid-template-columns: auto 1fr; gap: 0.55rem 1rem; margin: 0 }
+.details dt { color: var(--muted-foreground); font-weight: normal }
+.details dd { margin: 0 }
+.risks ul { margin: 0.25rem 0 0; padding: 0; list-style: none }
 .short-form { max-width: 28rem }
 
 .welcome { display: grid; place-content: center; gap: 2rem; min-height: 100dvh; padding: 1.5rem }

@@ -1,8 +1,10 @@
 // A small farm for scenes, which begin on March 1, 2027. Its field has plots of 10 m and paths of
 // 2 m, so maize pollen, which travels 25 m, gets from A1 to C1 (14 m) but not to D1 (26 m).
 import calls { Edit, ExportCall, Seen }
+import test_tabs { BrowserTab, css }
 import server/scenarios { TestClient }
 import ../share/board { ShownTrial }
+import ../share/field { Field }
 import ../share/plan { Plan }
 import ../share/planting { maize, planted, summer, wheat }
 import ../share/schedule { date_of, day }
@@ -58,4 +60,10 @@ pub fn harvesting(client: TestClient, id: Str, on: Str) -> ExportCall<()> {
 pub fn refusal<T: Owned>(client: TestClient, call: ExportCall<T>) -> Text {
   _ = client.send(call) catch error { return error.message }
   panic("the call wasn't refused")
+}
+
+// Names the plots on the page's map that match a selector, a row at a time.
+pub fn plots_that(tab: BrowserTab, selector: Str) -> Text {
+  names = Field {}.plots().map(plot => plot.name())
+  names.filter(name => tab.count(css("[data-plot={name}]{selector}")) == 1).join(" ")
 }

@@ -8,6 +8,7 @@ import ./layout_screen
 import ./people_screen
 import ./reset_screens
 import ./sign_in { Welcome }
+import ./trial_screen
 
 const config = site.Config {}
 

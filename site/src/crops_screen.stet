@@ -8,6 +8,7 @@ import ../../share/crop { Color, Crop }
 import ../../src/account
 import ../../src/crops { ListedCrop }
 import ./frame { Input, Shell }
+import ./status { CropLabel }
 
 // The crops are the only screen so far.
 view Home() at "/" in Shell { <a href="/crops">"See the crops"</a> }
@@ -66,10 +67,6 @@ fn columns(is_manager: Bool) -> List<data_table.Column> {
 // The color that the fewest crops have.
 fn spare_color(listed: [ListedCrop]) -> Color {
   Color.all.min_by(color => listed.count(row => row.crop.color == color)) else :gold
-}
-
-pub view CropLabel(crop: Crop) {
-  <span class="crop-label"><span class="swatch crop-{crop.color.name}"></span>{crop.name}</span>
 }
 
 view CropButtons(row: ListedCrop, on.edit) {

@@ -1,0 +1,99 @@
+// Recording a sowing or a harvest. Each dialog shows what a date would do before it's saved.
+import calls { Seen }
+import time { Date }
+import widgets/dialog
+import widgets/toasts
+import ../../share/board { Board, ShownTrial }
+import ../../share/planting { Planting }
+import ../../share/schedule { Day, date_of, day_text, span_text }
+import ../../src/fieldwork
+import ./frame { Input }
+
+table Work | title: Str       | date_label: Str {
+  sowing   | "Record sowing"  | "Sown on"
+  harvest  | "Record harvest" | "Harvested on"
+}
+
+pub view Fieldwork(board: Board, trial: ShownTrial) {
+  var open: Work? = none
+
+  <div class="row">
+    match trial.planting.stage {
+      :booked => <button class="primary" on.click={@open = :sowing}>"Record sowing"</button>
+      :sown => {
+        <button class="primary" on.click={@open = :harvest}>"Record harvest"</button>
+        <button class="ghost" on.click={@open = :sowing}>"Correct sowing"</button>
+      }
+      :harvested(_) => <button on.click={@open = :harvest}>"Correct harvest"</button>
+    }
+  </div>
+  if @open is some(work) {
+    <WorkDialog work={work} board={board} trial={trial} on.close={@open = none}/>
+  }
+}
+
+view WorkDialog(work: Work, board: Board, trial: ShownTrial, on.close) {
+  var typed: Date? = date_of(likely_day(work, trial.planting, board.today))
+  live decision = calls.deciding_on(trial.planting)
+  live outcome = outcome_of(work, trial.planting, @typed)
+
+  <dialog.Dialog aria-label={work.title} on.close={on.close()}>
+    <h2>{work.title}</h2>
+    <form
+      on.submit={
+        match work {
+          :sowing => await Server.fieldwork.record_sowing(trial.id, @decision.seen, form)
+          :harvest => await Server.fieldwork.record_harvest(trial.id, @decision.seen, form)
+        }
+        toasts.show("The {work.name} is recorded.", kind: :success)
+        await on.close()
+      }
+    >
+      <Input
+        label={work.date_label}
+        name="date"
+        type="date"
+        value={edit @typed}
+        required
+        autofocus
+      />
+      if @outcome is some(now) { <Preview board={board} trial={trial} now={now}/> }
+      if not trial.planting.is_sown() {
+        <p class="muted">"Once it's sown, a trial can't change plots or be canceled."</p>
+      }
+      <footer>
+        <button class="primary">"Save"</button>
+        <button type="button" on.click={on.close()}>"Cancel"</button>
+      </footer>
+    </form>
+  </dialog.Dialog>
+}
+
+// A correction begins from the day that was recorded.
+fn likely_day(work: Work, planting: Planting, today: Day) -> Day {
+  match (work, planting.stage) {
+    (:sowing, :sown) => planting.schedule.sowing
+    (:harvest, :harvested(day)) => day
+    else => today
+  }
+}
+
+fn outcome_of(work: Work, planting: Planting, date: Date?) -> Planting? {
+  day = (try date).day_number()
+  if work is :sowing { planting.sown_on(day) } else { planting.harvested_on(day) }
+}
+
+view Preview(board: Board, trial: ShownTrial, now: Planting) {
+  live endangered = board.endangered_by(trial, now)
+
+  if now.schedule != trial.planting.schedule {
+    <p class="preview">
+      "Flowering moves to {span_text(now.flowering())}, and the harvest to {day_text(now.last_day())}."
+    </p>
+  }
+  if not @endangered.is_empty() {
+    <p class="alert warning preview" role="status">
+      "That date clashes with {@endangered.map(other => other.title()).join(" and ")}."
+    </p>
+  }
+}

@@ -1,0 +1,41 @@
+// Where a trial stands today, and the small views that say so.
+import icons { Icon }
+import ../../share/board { Board, ShownTrial }
+import ../../share/crop { Crop }
+import ../../share/planting { Planting }
+import ../../share/schedule { Day }
+
+pub table Status  | label: Str        | tone: Literal {
+  booked          | "Booked"          | "neutral"
+  sowing_overdue  | "Sowing overdue"  | "warning"
+  growing         | "Growing"         | "success"
+  flowering       | "Flowering"       | "primary"
+  harvest_overdue | "Harvest overdue" | "warning"
+  harvested       | "Harvested"       | "neutral"
+}
+
+pub fn status_of(planting: Planting, today: Day) -> Status {
+  match planting.stage {
+    :booked if planting.schedule.sowing < today => :sowing_overdue
+    :booked => :booked
+    :sown if planting.schedule.harvest < today => :harvest_overdue
+    :sown if planting.flowering().has(today) => :flowering
+    :sown => :growing
+    :harvested(_) => :harvested
+  }
+}
+
+// Once a trial is harvested there's nothing to be done, so only its own page tells of a clash.
+pub fn is_at_risk(board: Board, trial: ShownTrial) -> Bool {
+  trial.planting.stage is not :harvested(_) and not board.risks(trial).is_empty()
+}
+
+pub view StatusBadge(status: Status) { <span class="badge {status.tone}">{status.label}</span> }
+
+pub view RiskBadge() {
+  <span class="badge danger"><Icon name={icons.triangle_alert}/>"At risk"</span>
+}
+
+pub view CropLabel(crop: Crop) {
+  <span class="crop-label"><span class="swatch crop-{crop.color.name}"></span>{crop.name}</span>
+}

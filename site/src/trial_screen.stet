@@ -1,0 +1,191 @@
+// One trial: its dates, its plots, what threatens it, and what its scientist can do next.
+import calls
+import icons { Icon }
+import router
+import widgets/dialog
+import ../../share/board { Board, ShownTrial }
+import ../../share/field { Plot, plot_names }
+import ../../share/schedule { day_text, span_text }
+import ../../src/trials
+import ./field_map { FieldMap, Key, Legend, Tile }
+import ./fieldwork_forms { Fieldwork }
+import ./frame { Shell }
+import ./status { CropLabel, RiskBadge, StatusBadge, is_at_risk, status_of }
+
+view TrialScreen(id: Text) at "/trials/{id}" in Shell {
+  live board = await Server.trials.board()
+
+  if @board.trial(id) is some(trial) {
+    <TrialPage key={trial.id} board={@board} trial={trial}/>
+  } else {
+    <NoSuchTrial/>
+  }
+}
+
+view TrialPage(board: Board, trial: ShownTrial) {
+  <title>{trial.name}</title>
+  <header>
+    <hgroup>
+      <h1>{trial.name}</h1>
+      <p class="row facts">
+        <CropLabel crop={board.crop_of(trial.planting)}/>
+        <span>{trial.scientist}</span>
+        <StatusBadge status={status_of(trial.planting, board.today)}/>
+        if is_at_risk(board, trial) { <RiskBadge/> }
+      </p>
+    </hgroup>
+    if trial.is_mine and not trial.planting.is_sown() { <CancelButton trial={trial}/> }
+  </header>
+  <Risks board={board} trial={trial}/>
+  <div class="beside-map">
+    <div class="stack">
+      <div class="card stack">
+        <Facts board={board} trial={trial}/>
+        if trial.is_mine { <Fieldwork board={board} trial={trial}/> }
+      </div>
+    </div>
+    <TrialMap board={board} trial={trial}/>
+  </div>
+}
+
+pub view NoSuchTrial() {
+  <h1>"There's no such trial"</h1>
+  <p>"It may have been canceled. " <a href="/">"Back to the field"</a></p>
+}
+
+view CancelButton(trial: ShownTrial) {
+  live decision = calls.deciding_on(trial.planting)
+
+  <button
+    class="ghost"
+    on.click={
+      is_sure = await dialog.confirm(
+        "Cancel “{trial.name}”?",
+        detail: "Its plots will be free for others to book.",
+        accept: "Cancel the trial",
+        decline: "Keep it",
+        is_destructive: true,
+      )
+
+      if is_sure {
+        await Server.trials.cancel(trial.id, @decision.seen)
+        router.push("/")
+      }
+    }
+  >
+    "Cancel trial"
+  </button>
+}
+
+view Risks(board: Board, trial: ShownTrial) {
+  live risks = board.risks(trial)
+
+  if @risks.is_empty() { return }
+  <div class="alert danger risks" role="status">
+    <Icon name={icons.triangle_alert}/>
+    <div>
+      <strong>{risk_heading(trial)}</strong>
+      <ul>
+        for risk in @risks key "{risk.other.id} {risk.clash.name}" {
+          <li>
+            <span class="reason">{board.explain(risk.clash, trial.planting, risk.other)}</span>
+            " "
+            <a href="/trials/{risk.other.id}">"See that trial"</a>
+          </li>
+        }
+      </ul>
+    </div>
+  </div>
+}
+
+fn risk_heading(trial: ShownTrial) -> Str {
+  match trial.planting.stage {
+    :booked => "This trial is at risk. It isn't sown yet, so its plots or dates can still change."
+    :sown => "This trial is at risk of cross-pollination."
+    :harvested(_) => "This trial may have been cross-pollinated."
+  }
+}
+
+view Facts(board: Board, trial: ShownTrial) {
+  planting = trial.planting
+  crop = board.crop_of(planting)
+
+  <dl class="details">
+    <dt>
+      if planting.plots.size == 1 { "Plot" } else { "Plots" }
+    </dt>
+    <dd>{plot_names(planting.plots)}</dd>
+    <dt>
+      if planting.is_sown() { "Sown" } else { "Sowing" }
+    </dt>
+    <dd>"{day_text(planting.schedule.sowing)}{lateness(trial)}"</dd>
+    <dt>"Flowering"</dt>
+    <dd>
+      if planting.flowering().is_empty() {
+        "Cleared before it flowered"
+      } else {
+        {span_text(planting.flowering())}
+      }
+    </dd>
+    <dt>
+      if planting.stage is :harvested(_) { "Harvested" } else { "Harvest" }
+    </dt>
+    <dd>{day_text(planting.last_day())}</dd>
+    if crop.rest_days > 0 {
+      <dt>"Rest"</dt>
+      <dd>"No {crop.name} through {day_text(planting.with_rest(crop).last)}"</dd>
+    }
+  </dl>
+}
+
+fn lateness(trial: ShownTrial) -> Text {
+  delay = trial.planting.schedule.sowing - trial.planned_sowing
+  if delay == 0 { return "" }
+  " ({delay.abs().with_noun("day", "days")} {if delay > 0 { "late" } else { "early" }})"
+}
+
+view TrialMap(board: Board, trial: ShownTrial) {
+  live crop = board.crop_of(trial.planting)
+  live rivals = board.risks(trial).map(risk => risk.other)
+  live tiles = board.field.plots().map(plot => tile(board, trial, @rivals, plot))
+
+  <div class="stack">
+    <FieldMap
+      field={board.field}
+      tiles={@tiles}
+      label="This trial's plots"
+      on.pick={if rival_in(@rivals, value) is some(rival) { router.push("/trials/{rival.id}") }}
+    />
+    <Legend>
+      <Key look={:flowering} color={@crop.color} label="This trial"/>
+      <Key look={:pollen} label="Its pollen's reach, {@crop.pollen_distance.with_commas()} m"/>
+      if not @rivals.is_empty() { <Key look={:taken} label="A trial that it clashes with"/> }
+    </Legend>
+  </div>
+}
+
+fn rival_in(rivals: [ShownTrial], plot: Plot) -> ShownTrial? {
+  rivals.first_where(rival => rival.planting.plots.has(plot))
+}
+
+fn tile(board: Board, trial: ShownTrial, rivals: [ShownTrial], plot: Plot) -> Tile {
+  (crop, ours, rival) =
+    (board.crop_of(trial.planting), trial.planting.plots, rival_in(rivals, plot))
+  if ours.has(plot) {
+    Tile {
+      plot,
+      look: :flowering,
+      color: crop.color,
+      description: "this trial",
+      is_at_risk: rival is not none,
+    }
+  } else if rival is some(other) {
+    Tile { plot, look: :taken, description: other.title(), is_at_risk: true }
+  } else if not board.field.is_open(plot) {
+    Tile { plot, look: :closed, description: "closed" }
+  } else if ours.any(source => board.field.is_within(crop.pollen_distance, source, plot)) {
+    Tile { plot, look: :pollen, description: "within reach of its pollen" }
+  } else {
+    Tile { plot, look: :free, description: "out of its pollen's reach" }
+  }
+}

@@ -1,0 +1,91 @@
+// The page of one trial.
+import test_tabs { css }
+import server/scenarios { becomes_true, wait }
+import ./helpers { booking, open_farm, plots_that, shown, sowing }
+import ./main { play }
+
+with scenarios, test_tabs
+
+test "a trial's page shows its dates and how far its pollen reaches" {
+  play(() => {
+    farm = open_farm()
+    id = farm.ann.send(booking("Hybrids", farm.maize, "A1 B1"))
+    tab = farm.bo.open_tab("/trials/{id}")
+    expect tab.texts(css(".facts > *")) == ["Maize", "ann", "Booked"]
+    expect tab.texts(css(".details dd")) == [
+      "A1, B1",
+      "Apr 1, 2027",
+      "Jun 10 to Jun 24, 2027",
+      "Sep 1, 2027",
+      "No Maize through Aug 31, 2028",
+    ]
+    expect plots_that(tab, ".look-flowering") == "A1 B1"
+    expect plots_that(tab, ".look-pollen") == "C1 D1 A2 B2 C2 D2 A3 B3 C3 D3"
+    expect not tab.is_visible("Record sowing") and not tab.is_visible("Cancel trial")
+  })
+}
+
+test "a late sowing is previewed, and then flagged on the other scientist's open page" {
+  play(() => {
+    farm = open_farm()
+    anns = farm.ann.send(booking("Hybrids", farm.maize, "A1", "03-02 06-01 06-10 09-01"))
+    bos = farm.bo.send(booking("Sweet", farm.maize, "B1", "03-20 06-15 06-25 09-20"))
+    wait(24h * 7)
+    (ann, bo) = (farm.ann.open_tab("/trials/{anns}"), farm.bo.open_tab("/trials/{bos}"))
+    expect ann.is_visible("Sowing overdue") and not bo.is_visible("At risk")
+
+    ann.click("Record sowing")
+    ann.type("Sown on", "2027-03-06")
+    expect ann.texts(css(".preview"))
+      == ["Flowering moves to Jun 5 to Jun 14, 2027, and the harvest to Sep 5, 2027."]
+    ann.type("Sown on", "2027-03-09")
+    ann.click("Save")
+    expect ann.is_visible("That day hasn't come yet.")
+    ann.type("Sown on", "2027-03-08")
+    expect ann.is_visible("That date clashes with “Sweet” (bo).")
+    ann.click("Save")
+    expect ann.is_visible("Mar 8, 2027 (6 days late)") and ann.is_visible("Growing")
+    expect ann.is_visible("At risk") and not ann.is_visible("Cancel trial")
+
+    expect becomes_true(15s, () => bo.is_visible("At risk"))
+    expect bo.texts(css(".reason")) == [
+      "“Hybrids” (ann) is 2 m away, and also flowers from Jun 15 to Jun 16, 2027. Maize pollen travels 25 m.",
+    ]
+    expect plots_that(bo, ".at-risk") == "A1"
+  })
+}
+
+test "a harvest is recorded, even if the reply is lost" {
+  play(() => {
+    farm = open_farm()
+    id = farm.ann.send(booking("Frosted", farm.wheat, "A1", "03-01 06-10 06-24 09-01"))
+    farm.ann.send(sowing(farm.ann, id, "02-27"))
+    tab = farm.ann.open_tab("/trials/{id}")
+    tab.click("Record harvest")
+    tab.set_network(:lost_reply(1))
+    tab.click("Save")
+    expect becomes_true(45s, () => tab.is_visible("Correct harvest"))
+    expect tab.texts(css(".details dd")) == [
+      "A1",
+      "Feb 27, 2027 (2 days early)",
+      "Cleared before it flowered",
+      "Mar 1, 2027",
+      "No Wheat through Mar 31, 2027",
+    ]
+  })
+}
+
+test "a scientist cancels a trial, after being asked" {
+  play(() => {
+    farm = open_farm()
+    id = farm.ann.send(booking("Hybrids", farm.maize, "A1"))
+    tab = farm.ann.open_tab("/trials/{id}")
+    tab.click("Cancel trial")
+    tab.click("Keep it")
+    expect shown(farm.ann, id).name == "Hybrids"
+    tab.click("Cancel trial")
+    tab.click("Cancel the trial")
+    tab.visit("/trials/{id}")
+    expect tab.is_visible("There's no such trial")
+  })
+}
