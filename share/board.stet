@@ -25,12 +25,15 @@ pub fn Board.trial(self, id: Str) -> ShownTrial? { @trials.first_where(trial => 
 pub data Risk { clash: Clash, other: ShownTrial }
 
 // What threatens a trial. Flags are worked out afresh and never saved, so they can't go stale.
-pub fn Board.risks(self, trial: ShownTrial) -> List<Risk> {
-  crop = @crop_of(trial.planting)
+pub fn Board.risks(self, trial: ShownTrial) -> List<Risk> { @risks_to(trial.id, trial.planting) }
+
+// What would threaten the trial `id` if it had this planting.
+pub fn Board.risks_to(self, id: Str, planting: Planting) -> List<Risk> {
+  crop = @crop_of(planting)
   var risks = List<Risk>()
   for other in @trials {
-    if other.id == trial.id { continue }
-    for clash in threats(@field, crop, trial.planting, other.planting) {
+    if other.id == id { continue }
+    for clash in threats(@field, crop, planting, other.planting) {
       risks.push(Risk { clash, other })
     }
   }

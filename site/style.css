@@ -30,6 +30,9 @@
 .details dt { color: var(--muted-foreground); font-weight: normal }
 .details dd { margin: 0 }
 .risks ul { margin: 0.25rem 0 0; padding: 0; list-style: none }
+.choice { padding-top: 0.75rem; border-top: 1px solid var(--border) }
+.chosen { flex: 1; font-weight: 500 }
+.advice .stack { --gap: 0.5rem }
 .short-form { max-width: 28rem }
 
 .welcome { display: grid; place-content: center; gap: 2rem; min-height: 100dvh; padding: 1.5rem }

@@ -6,6 +6,7 @@ import ./crops_screen
 import ./frame { Layout }
 import ./layout_screen
 import ./people_screen
+import ./plan_screens
 import ./reset_screens
 import ./sign_in { Welcome }
 import ./trial_screen

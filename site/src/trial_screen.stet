@@ -35,6 +35,9 @@ view TrialPage(board: Board, trial: ShownTrial) {
       </p>
     </hgroup>
     if trial.is_mine and not trial.planting.is_sown() { <CancelButton trial={trial}/> }
+    if trial.is_mine {
+      <a class="button" href="/trials/{trial.id}/edit"><Icon name={icons.pencil}/>"Change"</a>
+    }
   </header>
   <Risks board={board} trial={trial}/>
   <div class="beside-map">

@@ -1,0 +1,170 @@
+// The planner's map, which shades the plots that would work and says why the others wouldn't.
+import editing { Draft }
+import time { Date }
+import ../../share/board { Board, ShownTrial }
+import ../../share/field { Plot, plot_names }
+import ../../share/fit
+import ../../share/plan { Plan, read_schedule }
+import ../../share/planting { Clash, Planting }
+import ../../share/schedule { Day, day_text }
+import ./field_map { FieldMap, Key, Legend, Look, Tile }
+
+// How far ahead to look for dates that would work, which is ten years.
+const days_searched = 3_653
+
+// `saved` is the trial that's being changed, and `children` are the form's buttons.
+pub view PlanMap(
+  edit plan: Draft<Plan>,
+  board: Board,
+  saved: ShownTrial? = none,
+  children: view(),
+) {
+  live id = saved?.id else ""
+  live is_fixed = saved?.planting.is_sown() else false
+  live chosen = @plan.plots.value() else []
+  live reading = read_draft(@plan, board)
+  live tiles = tiles_for(board, @id, @reading, @chosen)
+
+  fn toggle(plot: Plot) {
+    if @is_fixed { return }
+    if @chosen.has(plot) {
+      @plan.plots.set(@chosen.filter(it => it != plot))
+    } else if board.field.is_open(plot) {
+      @plan.plots.set((@chosen + [plot]).sorted())
+    }
+  }
+
+  <div class="stack">
+    <strong class="verdict" role="status">{verdict(@reading, @tiles)}</strong>
+    <FieldMap field={board.field} tiles={@tiles} label="Choose plots" on.pick={toggle(value)}/>
+    <Legend>
+      <Key look={:works} label="Works"/>
+      <Key look={:pollen} label="Too near the same crop in flower"/>
+      <Key look={:resting} label="Needs its rest"/>
+      <Key look={:taken} label="Taken"/>
+    </Legend>
+    if @reading is :complete(planting) {
+      <Advice
+        board={board}
+        id={@id}
+        planting={planting}
+        is_fixed={@is_fixed}
+        on.move={move_dates(edit @plan, value)}
+      />
+    }
+    <div class="row choice">
+      <span class="chosen">
+        if @chosen.is_empty() {
+          "Press the plots that you want."
+        } else {
+          "Chosen: {plot_names(@chosen)}"
+        }
+      </span>
+      children()
+    </div>
+  </div>
+}
+
+type Reading = complete(Planting) | incomplete(hint: Text)
+
+fn read_draft(plan: Draft<Plan>, board: Board) -> Reading {
+  crop_id = plan.crop_id.text()
+  if not board.crops.has(crop_id) {
+    return :incomplete("Choose a crop to see which plots would work.")
+  }
+
+  (some(sowing), some(start), some(end), some(harvest)) = (
+    plan.sowing.value(),
+    plan.flowering_start.value(),
+    plan.flowering_end.value(),
+    plan.harvest.value(),
+  ) else return :incomplete("Enter all four dates to see which plots would work.")
+  schedule = read_schedule(sowing, start, end, harvest) catch error {
+    return :incomplete(error.message)
+  }
+
+  if schedule.harvest > board.today + days_searched { return :incomplete("Check the year.") }
+  :complete(Planting { crop_id, plots: plan.plots.value() else [], schedule })
+}
+
+pub fn move_dates(edit plan: Draft<Plan>, days: Int) {
+  move_date(edit plan.sowing, days)
+  move_date(edit plan.flowering_start, days)
+  move_date(edit plan.flowering_end, days)
+  move_date(edit plan.harvest, days)
+}
+
+fn move_date(edit date: Draft<Date>, days: Int) {
+  if date.value() is some(old_date) and old_date.plus_days(days) is some(moved) { date.set(moved) }
+}
+
+fn verdict(reading: Reading, tiles: [Tile]) -> Text {
+  if reading is :incomplete(hint) { return hint }
+  match tiles.count(tile => tile.look is :works) {
+    0 => "No plot works on these dates. Press one to see when it would."
+    else => "{tiles.count(tile => tile.look is :works)} of {tiles.count(tile => tile.look is not :closed)} plots would work."
+  }
+}
+
+fn tiles_for(board: Board, id: Str, reading: Reading, chosen: [Plot]) -> List<Tile> {
+  rivals = if reading is :complete(planting) { fit.rivals(board, id, planting) } else { [] }
+  board.field.plots().map(plot => {
+    (look, description) = shade(board, reading, rivals, plot)
+    is_chosen = chosen.has(plot)
+    Tile {
+      plot,
+      look,
+      description,
+      is_chosen,
+      is_at_risk: is_chosen and look is not :works | :free,
+    }
+  })
+}
+
+fn shade(board: Board, reading: Reading, rivals: [ShownTrial], plot: Plot) -> (Look, Text) {
+  if not board.field.is_open(plot) { return (:closed, "closed") }
+  :complete(planting) = reading else return (:free, "open")
+  risk = fit.obstacle(board, planting, rivals, plot) else return (:works, "works")
+  (
+    look_of(risk.clash),
+    board.explain(risk.clash, Planting { ..planting, plots: [plot] }, risk.other),
+  )
+}
+
+table look_of(clash: Clash) -> Look {
+  :occupied => :taken
+  :unrested => :resting
+  :pollen   => :pollen
+}
+
+// Says what's wrong with the chosen plots, and offers the nearest dates on which they'd all work.
+view Advice(board: Board, id: Str, planting: Planting, is_fixed: Bool, on.move: Int) {
+  live problems = board.risks_to(id, planting)
+
+  if @problems.is_empty() { return }
+  <div class="alert warning advice" role="status">
+    <div class="stack">
+      for risk in @problems key "{risk.other.id} {risk.clash.name}" {
+        <p class="reason">{board.explain(risk.clash, planting, risk.other)}</p>
+      }
+      if not is_fixed {
+        <div class="row">
+          for day in nearest_sowings(board, id, planting) {
+            shift = day - planting.schedule.sowing
+            <button type="button" class="small" on.click={on.move(shift)}>
+              "Sow {shift.abs().with_noun("day", "days")} {if shift < 0 { "earlier" } else { "later" }}, on {day_text(day)}"
+            </button>
+          }
+        </div>
+      }
+    </div>
+  </div>
+}
+
+// The nearest day before the planting's sowing that would work, and the nearest after it.
+fn nearest_sowings(board: Board, id: Str, planting: Planting) -> List<Day> {
+  days = List.filled_by(days_searched, i => Day(board.today + i))
+  earlier = days.filter(day => day < planting.schedule.sowing).reversed()
+  later = days.filter(day => day > planting.schedule.sowing)
+  [earlier, later].filter_map(choices => fit.first_sowing(board, id, planting, choices))
+}

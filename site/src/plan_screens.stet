@@ -1,0 +1,148 @@
+// Planning a new trial, and changing one. The form is on one side, and the shaded map on the other.
+import editing { Draft }
+import icons { Icon }
+import router
+import ../../share/board { Board, ShownTrial }
+import ../../share/plan { Plan }
+import ../../src/trials
+import ./frame { Input, Shell }
+import ./plan_map { PlanMap, move_dates }
+import ./trial_screen { NoSuchTrial }
+
+// `plot` names a plot to begin with.
+view NewTrialScreen(plot: Text = "") at "/plan" in Shell {
+  live board = await Server.trials.board()
+  var draft = Draft<Plan>.blank()
+    .preset((edit new) => new.plots.set(@board.field.plots().filter(it => it.name() == plot)))
+  live has_begun = @draft.sowing.value() is some(date) and date.day_number() <= @board.today
+
+  <title>"Plan a trial"</title>
+  <header>
+    <hgroup>
+      <h1>"Plan a trial"</h1>
+      <p>"Enter its crop and dates, and the map shades the plots that would work."</p>
+    </hgroup>
+  </header>
+  if @board.crops.size == 0 {
+    <p class="empty">"The farm manager has to list a crop before a trial can be booked."</p>
+    return
+  }
+  <form
+    class="beside-map"
+    edits={edit @draft}
+    key={1}
+    on.submit={
+      id = await Server.trials.book(form)
+      form.reset()
+      router.push("/trials/{id}")
+    }
+  >
+    <div class="card stack">
+      <PlanFields plan={edit @draft} board={@board}/>
+      if @has_begun {
+        <label><input type="checkbox" name="is_sown"/> "It has already been sown"</label>
+      }
+    </div>
+    <PlanMap plan={edit @draft} board={@board}>
+      <button class="primary">"Book these plots"</button>
+    </PlanMap>
+  </form>
+}
+
+view EditTrialScreen(id: Text) at "/trials/{id}/edit" in Shell {
+  live board = await Server.trials.board()
+
+  <title>"Change a trial"</title>
+  match @board.trial(id) {
+    some(trial) if trial.is_mine => <TrialEditor key={trial.id} board={@board} trial={trial}/>
+    some(trial) => <h1>"Only {trial.scientist} can change this trial."</h1>
+    none => <NoSuchTrial/>
+  }
+}
+
+view TrialEditor(board: Board, trial: ShownTrial) {
+  var draft = Draft.of(Plan.of(trial.name, trial.planting))
+
+  <header>
+    <hgroup>
+      <h1>"Change “{trial.name}”"</h1>
+      <p>
+        match trial.planting.stage {
+          :booked => "It keeps its booking until you save."
+          :sown => "It has been sown, so it keeps its plots and its crop."
+          :harvested(_) => "It has been harvested, so only its name can change."
+        }
+      </p>
+    </hgroup>
+  </header>
+  <form
+    class="beside-map"
+    edits={edit @draft}
+    key={trial.id}
+    on.submit={
+      await Server.trials.revise(trial.id, form)
+      router.push("/trials/{trial.id}")
+    }
+  >
+    <div class="card stack"><PlanFields plan={edit @draft} board={board} saved={trial}/></div>
+    <PlanMap plan={edit @draft} board={board} saved={trial}>
+      <button type="button" on.click={router.push("/trials/{trial.id}")}>"Cancel"</button>
+      <button class="primary">"Save changes"</button>
+    </PlanMap>
+  </form>
+}
+
+view PlanFields(edit plan: Draft<Plan>, board: Board, saved: ShownTrial? = none) {
+  live is_sown = saved?.planting.is_sown() else false
+  live is_over = saved?.planting.stage is some(:harvested(_))
+  live crop_ids =
+    board.crops.keys().sorted_by(id => board.crops.get(id)?.name.lower_ascii() else "")
+
+  <Input label="Name" value={edit @plan.name} required/>
+  <div>
+    <label>
+      "Crop"
+      <select value={edit @plan.crop_id} required disabled={@is_sown}>
+        <option value="">"Choose a crop"</option>
+        for id in @crop_ids {
+          <option value={id}>{board.crops.get(id)?.name else ""}</option>
+        }
+      </select>
+    </label>
+    if board.crops.get(@plan.crop_id.text()) is some(crop) {
+      <small class="muted">
+        "Pollen travels {crop.pollen_distance.with_commas()} m. A plot rests {crop.rest_days.with_noun("day", "days")}."
+      </small>
+    }
+  </div>
+  <Input label="Sowing" type="date" value={edit @plan.sowing} required disabled={@is_sown}/>
+  <div class="pair">
+    <Input
+      label="Flowering starts"
+      type="date"
+      value={edit @plan.flowering_start}
+      required
+      disabled={@is_over}
+    />
+    <Input
+      label="Flowering ends"
+      type="date"
+      value={edit @plan.flowering_end}
+      required
+      disabled={@is_over}
+    />
+  </div>
+  <Input label="Harvest" type="date" value={edit @plan.harvest} required disabled={@is_over}/>
+  if not @is_sown {
+    <div class="pair">
+      <button type="button" class="small" on.click={move_dates(edit @plan, -7)}>
+        <Icon name={icons.chevron_left}/>
+        "A week earlier"
+      </button>
+      <button type="button" class="small" on.click={move_dates(edit @plan, 7)}>
+        "A week later"
+        <Icon name={icons.chevron_right}/>
+      </button>
+    </div>
+  }
+}

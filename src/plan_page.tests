@@ -1,0 +1,140 @@
+// The planner.
+import test_tabs { BrowserTab, css }
+import server/scenarios { becomes_true, wait }
+import ../share/planting { planted }
+import ./account { joined }
+import ./helpers { booking, open_farm, plots_that, shown, sowing }
+import ./main { play }
+import ./trials
+
+with scenarios, test_tabs
+
+fn enter_maize(tab: BrowserTab) {
+  tab.type("Name", "Sweet")
+  tab.type("Crop", "Maize")
+  tab.type("Sowing", "2027-04-10")
+  tab.type("Flowering starts", "2027-06-20")
+  tab.type("Flowering ends", "2027-07-04")
+  tab.type("Harvest", "2027-09-10")
+}
+
+fn press_plot(tab: BrowserTab, name: Str) { tab.click(css("[data-plot={name}]")) }
+
+test "the map shades the plots that would work, and books the chosen ones" {
+  play(() => {
+    farm = open_farm()
+    _ = farm.ann.send(booking("Hybrids", farm.maize, "A1"))
+    _ = farm.ann.send(booking("Durum", farm.wheat, "F1"))
+    _ = farm.ann.send(
+      booking("Next year", farm.maize, "J6", "2028-04-01 2028-06-10 2028-06-24 2028-09-01")
+    )
+    tab = farm.bo.open_tab("/plan")
+    expect tab.texts(css(".verdict")) == ["Choose a crop to see which plots would work."]
+    enter_maize(tab)
+    expect tab.texts(css(".verdict")) == ["49 of 60 plots would work."]
+    expect plots_that(tab, ".look-taken") == "A1 F1"
+    expect plots_that(tab, ".look-pollen") == "B1 C1 A2 B2 C2 A3 B3 C3"
+    expect plots_that(tab, ".look-resting") == "J6"
+
+    tab.click("Book these plots")
+    expect tab.is_visible("Choose at least one plot on the map.")
+    for name in ["E2", "D1", "H4", "H4"] { press_plot(tab, name) }
+    expect tab.is_visible("Chosen: D1, E2")
+    tab.click("Book these plots")
+    expect tab.texts(css(".details dd"))[..4]
+      == ["D1, E2", "Apr 10, 2027", "Jun 20 to Jul 4, 2027", "Sep 10, 2027"]
+  })
+}
+
+test "a plot that doesn't work says why, and offers the nearest dates that do" {
+  play(() => {
+    farm = open_farm()
+    _ = farm.ann.send(booking("Hybrids", farm.maize, "A1"))
+    tab = farm.bo.open_tab("/plan?plot=B1")
+    enter_maize(tab)
+    expect tab.texts(css(".reason")) == [
+      "“Hybrids” (ann) is 2 m away, and also flowers from Jun 20 to Jun 24, 2027. Maize pollen travels 25 m.",
+    ]
+    expect tab.texts(css(".advice button"))
+      == ["Sow 25 days earlier, on Mar 16, 2027", "Sow 5 days later, on Apr 15, 2027"]
+
+    tab.click("Sow 5 days later, on Apr 15, 2027")
+    expect tab.value("Flowering starts") == "2027-06-25" and tab.value("Harvest") == "2027-09-15"
+    expect tab.count(css(".advice")) == 0
+      and tab.texts(css(".verdict")) == ["59 of 60 plots would work."]
+    tab.click("A week earlier")
+    expect tab.value("Sowing") == "2027-04-08" and tab.count(css(".advice")) == 1
+  })
+}
+
+test "dates that are out of order or past are explained, and what was typed stays" {
+  play(() => {
+    tab = open_farm().bo.open_tab("/plan?plot=B1")
+    enter_maize(tab)
+    tab.type("Harvest", "2027-07-01")
+    expect tab.texts(css(".verdict")) == ["The harvest can't come before flowering ends."]
+    tab.type("Harvest", "2027-09-10")
+    tab.type("Sowing", "2027-02-20")
+    tab.click("Book these plots")
+    expect tab.is_visible("That day has passed.") and tab.value("Name") == "Sweet"
+    tab.click("It has already been sown")
+    tab.click("Book these plots")
+    expect tab.is_visible("Growing")
+  })
+}
+
+test "of two scientists who both see a plot as free, the second is told who got there first" {
+  play(() => {
+    farm = open_farm()
+    (ann, bo) = (farm.ann.open_tab("/plan?plot=A1"), farm.bo.open_tab("/plan?plot=B1"))
+    enter_maize(ann)
+    enter_maize(bo)
+    bo.set_network(:late_request(2s))
+    bo.click("Book these plots")
+    ann.click("Book these plots")
+    expect becomes_true(
+      10s,
+      () => bo.has_text(css("form"), "That doesn't fit. “Sweet” (ann) is 2 m away"),
+    )
+    expect becomes_true(15s, () => plots_that(bo, ".look-taken") == "A1")
+    expect farm.bo.send(Server.trials.board()).trials.size == 1
+  })
+}
+
+test "a trial is booked once, whatever the network does" {
+  play(() => {
+    farm = open_farm()
+    tab = farm.bo.open_tab("/plan?plot=B1")
+    enter_maize(tab)
+    tab.set_network(each(:lost_request(1), :lost_reply(1), :repeat(5s)))
+    tab.click("Book these plots")
+    wait(45s)
+    expect tab.is_visible("Booked") and farm.bo.send(Server.trials.board()).trials.size == 1
+  })
+}
+
+test "a scientist moves a trial, but not once it's sown, and not someone else's" {
+  play(() => {
+    farm = open_farm()
+    id = farm.ann.send(booking("Hybrids", farm.maize, "A1"))
+    expect farm.bo.open_tab("/trials/{id}/edit").is_visible("Only ann can change this trial.")
+    tab = farm.ann.open_tab("/trials/{id}")
+    tab.click("Change")
+    expect tab.texts(css(".verdict")) == ["60 of 60 plots would work."]
+    for name in ["A1", "B2"] { press_plot(tab, name) }
+    tab.click("Save changes")
+    expect shown(farm.bo, id).planting == planted(farm.maize, "B2")
+
+    farm.ann.send(sowing(farm.ann, id, "03-01"))
+    tab.visit("/trials/{id}/edit")
+    press_plot(tab, "C3")
+    expect tab.is_visible("Chosen: B2") and tab.is_disabled("Crop") and tab.is_disabled("Sowing")
+  })
+}
+
+test "there's nothing to plan until a crop is listed" {
+  play(() => {
+    tab = joined("ann").open_tab("/plan")
+    expect tab.is_visible("The farm manager has to list a crop before a trial can be booked.")
+  })
+}
