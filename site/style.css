@@ -24,7 +24,8 @@
 .account { display: flex; align-items: center; gap: 0.5rem; color: inherit; text-decoration: none }
 .pair { display: grid; grid-template-columns: repeat(2, minmax(0, 1fr)); gap: 0.75rem; align-items: start }
 .beside-map { display: grid; grid-template-columns: 21rem minmax(0, 1fr); gap: 1.5rem; align-items: start }
-@media (width < 56rem) { .beside-map { grid-template-columns: minmax(0, 1fr) } }
+.beside-map.map-first { grid-template-columns: minmax(0, 1fr) 21rem }
+@media (width < 56rem) { .beside-map, .beside-map.map-first { grid-template-columns: minmax(0, 1fr) } }
 .facts { --gap: 0.75rem; margin-top: 0.35rem }
 .details { display: grid; grid-template-columns: auto 1fr; gap: 0.55rem 1rem; margin: 0 }
 .details dt { color: var(--muted-foreground); font-weight: normal }
@@ -33,6 +34,9 @@
 .choice { padding-top: 0.75rem; border-top: 1px solid var(--border) }
 .chosen { flex: 1; font-weight: 500 }
 .advice .stack { --gap: 0.5rem }
+.scrubber { flex-wrap: nowrap }
+.scrubber input { flex: 1; min-width: 0 }
+.scrubber strong { min-width: 6.5rem; text-align: end; font-variant-numeric: tabular-nums }
 .short-form { max-width: 28rem }
 
 .welcome { display: grid; place-content: center; gap: 2rem; min-height: 100dvh; padding: 1.5rem }

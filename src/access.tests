@@ -4,7 +4,7 @@ import server/two_worlds
 import ../share/crop { Crop }
 import ../share/planting { maize }
 import ./account { joined, signed_in }
-import ./helpers { booking, canceling, harvesting, plan, revising, sowing }
+import ./helpers { booking, canceling, harvesting, plan_of, revising, sowing }
 import ./main { play }
 import ./people { invited }
 import ./crops
@@ -72,7 +72,7 @@ fn set_up_trials(user: TestClient, name: Str, crop_id: Str) {
   canceled = user.send(booking("Canceled by {name}", crop_id, plot))
   user.send(canceling(user, canceled))
   id = user.send(booking("Trial of {name}", crop_id, plot))
-  _ = user.send(revising(user, id, plan("Renamed by {name}", crop_id, plot)))
+  _ = user.send(revising(user, id, plan_of("Renamed by {name}", crop_id, plot)))
   sown = user.send(booking("Sown by {name}", crop_id, if name < "b" { "A6" } else { "J1" }))
   user.send(sowing(user, sown, "02-01"))
   user.send(harvesting(user, sown, "02-20"))

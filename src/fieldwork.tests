@@ -4,7 +4,7 @@ import ../share/crop { Crop }
 import ../share/planting { Clash, maize, planted }
 import ../share/schedule { day }
 import ./account { signed_in }
-import ./helpers { booking, harvesting, open_farm, plan, refusal, revising, shown, sowing }
+import ./helpers { booking, harvesting, open_farm, plan_of, refusal, revising, shown, sowing }
 import ./main { play }
 import ./trials
 import ./crops
@@ -37,8 +37,8 @@ test "a late sowing moves the dates, and flags both trials once they'd flower to
     expect risks(farm.bo, bos) == [:pollen] and risks(farm.bo, anns) == [:pollen]
 
     // Bo can still rename his, and moving it clears both flags.
-    _ = farm.bo.send(revising(farm.bo, bos, plan("Sweeter", farm.maize, "B1", bos_dates)))
-    _ = farm.bo.send(revising(farm.bo, bos, plan("Sweeter", farm.maize, "D1", bos_dates)))
+    _ = farm.bo.send(revising(farm.bo, bos, plan_of("Sweeter", farm.maize, "B1", bos_dates)))
+    _ = farm.bo.send(revising(farm.bo, bos, plan_of("Sweeter", farm.maize, "D1", bos_dates)))
     expect risks(farm.bo, bos) == [] and risks(farm.bo, anns) == []
   })
 }
@@ -117,7 +117,7 @@ test "fieldwork is recorded in order, on days that have come, by the trial's own
     expect farm.bo.send(harvesting(ann, id, "03-01")) fails e and e.kind is :forbidden
     ann.send(harvesting(ann, id, "03-01"))
     expect refusal(ann, sowing(ann, id, "03-01")) == "This trial has already been harvested."
-    expect refusal(ann, revising(ann, id, plan("Hybrids", farm.maize, "A1")))
+    expect refusal(ann, revising(ann, id, plan_of("Hybrids", farm.maize, "A1")))
       .contains("only its name")
   })
 }

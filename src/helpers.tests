@@ -26,12 +26,12 @@ pub fn open_farm() -> Farm {
   }
 }
 
-pub fn plan(name: Str, crop_id: Str, plots: Str, dates: Str = summer) -> Plan {
+pub fn plan_of(name: Str, crop_id: Str, plots: Str, dates: Str = summer) -> Plan {
   Plan.of(name, planted(crop_id, plots, dates))
 }
 
 pub fn booking(name: Str, crop_id: Str, plots: Str, dates: Str = summer) -> ExportCall<Text> {
-  Server.trials.book(plan(name, crop_id, plots, dates), false)
+  Server.trials.book(plan_of(name, crop_id, plots, dates), false)
 }
 
 pub fn shown(client: TestClient, id: Str) -> ShownTrial {

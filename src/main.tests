@@ -1,6 +1,8 @@
 // Scenes run the real main on a simulated network, disk and clock.
+import test_tabs { css }
 import server/scenarios
 import ./account { joined }  // so that stet eval has it
+import ./demo { busy_farm }
 
 // Starts the server and runs a scene. Put any settings that the server needs here, as in "LIMIT=5".
 pub fn play(scene: fn()) {
@@ -13,4 +15,17 @@ pub fn play(scene: fn()) {
   ]
 
   scenarios.run(main, settings: settings, scene)
+}
+
+test "no screen spills off a phone" with scenarios, test_tabs {
+  set_time_limit(3m)
+  play(() => {
+    demo = busy_farm()
+    tab = demo.manager.open_tab("/")
+    tab.resize(390, 800)
+    for path in ["/", "/plan", "/trials/{demo.at_risk}", "/crops", "/layout", "/people"] {
+      tab.visit(path)
+      expect tab.count(css("h1")) == 1 and not tab.overflows_horizontally(css("html"))
+    }
+  })
 }

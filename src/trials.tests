@@ -6,7 +6,7 @@ import ../share/planting { maize, planted }
 import ../share/schedule { day }
 import ./account { joined }
 import ./crops { ListedCrop }
-import ./helpers { booking, canceling, open_farm, plan, refusal, revising, shown }
+import ./helpers { booking, canceling, open_farm, plan_of, refusal, revising, shown }
 import ./main { play }
 
 with scenarios
@@ -58,7 +58,7 @@ test "a booking with a mistake in it is refused with the reason" {
       expect refusal(farm.ann, booking("Slip", farm.maize, "A1", dates)) == message
     }
 
-    good = plan("Slip", farm.maize, "A1")
+    good = plan_of("Slip", farm.maize, "A1")
     for (bad, message) in [
       (Plan { ..good, crop_id: "rice" }, "Choose a crop."),
       (Plan { ..good, plots: [] }, "Choose at least one plot on the map."),
@@ -75,11 +75,11 @@ test "a booking with a mistake in it is refused with the reason" {
 test "a trial from before the app can be entered, and its plot then rests" {
   play(() => {
     farm = open_farm()
-    last_year = plan("Old", farm.maize, "A1", "2026-04-01 2026-06-10 2026-06-24 2026-09-01")
+    last_year = plan_of("Old", farm.maize, "A1", "2026-04-01 2026-06-10 2026-06-24 2026-09-01")
     id = farm.ann.send(Server.trials.book(last_year, true))
     expect shown(farm.ann, id).planting.stage == :harvested(day("2026-09-01"))
     expect refusal(farm.bo, booking("New", farm.maize, "A1")).contains("through Sep 1, 2027")
-    expect refusal(farm.ann, Server.trials.book(plan("Soon", farm.wheat, "J6"), true))
+    expect refusal(farm.ann, Server.trials.book(plan_of("Soon", farm.wheat, "J6"), true))
       == "It can't have been sown on a day that hasn't come."
   })
 }
@@ -140,13 +140,13 @@ test "a trial moves only to where it fits, and isn't in its own way" {
     farm = open_farm()
     id = farm.ann.send(booking("Hybrids", farm.maize, "A1"))
     _ = farm.bo.send(booking("Sweet", farm.maize, "E1"))
-    _ = farm.ann.send(revising(farm.ann, id, plan("Renamed", farm.maize, "A1 B1")))
+    _ = farm.ann.send(revising(farm.ann, id, plan_of("Renamed", farm.maize, "A1 B1")))
     expect shown(farm.bo, id).name == "Renamed"
-    expect refusal(farm.ann, revising(farm.ann, id, plan("Renamed", farm.maize, "C1")))
+    expect refusal(farm.ann, revising(farm.ann, id, plan_of("Renamed", farm.maize, "C1")))
       .contains("“Sweet” (bo) is 14 m away")
     expect refusal(
       farm.ann,
-      revising(farm.ann, id, plan("Renamed", farm.maize, "A1", "02-01 03-01 03-02 04-01")),
+      revising(farm.ann, id, plan_of("Renamed", farm.maize, "A1", "02-01 03-01 03-02 04-01")),
     ) == "That day has passed."
     expect shown(farm.bo, id).planting.plots == plots("A1 B1")
   })
@@ -158,7 +158,7 @@ test "only its own scientist changes or cancels a trial, which frees its plots" 
     id = farm.ann.send(booking("Hybrids", farm.maize, "A1"))
     for other in [copy farm.bo, copy farm.manager] {
       not_yours = "Only its own scientist can change a trial."
-      expect refusal(other, revising(other, id, plan("Mine", farm.maize, "F1"))) == not_yours
+      expect refusal(other, revising(other, id, plan_of("Mine", farm.maize, "F1"))) == not_yours
       expect refusal(other, canceling(other, id)) == not_yours
     }
 
@@ -171,9 +171,9 @@ test "a screen that's out of date can't change or cancel a trial" {
   play(() => {
     farm = open_farm()
     id = farm.ann.send(booking("Hybrids", farm.maize, "A1"))
-    stale_move = revising(farm.ann, id, plan("Hybrids", farm.maize, "F1"))
+    stale_move = revising(farm.ann, id, plan_of("Hybrids", farm.maize, "F1"))
     stale_cancel = canceling(farm.ann, id)
-    _ = farm.ann.send(revising(farm.ann, id, plan("Hybrids", farm.maize, "B1")))
+    _ = farm.ann.send(revising(farm.ann, id, plan_of("Hybrids", farm.maize, "B1")))
     expect farm.ann.send(stale_move) fails e and e.code == "changed_elsewhere"
     expect farm.ann.send(stale_cancel) fails e and e.code == "changed_elsewhere"
   })
@@ -182,20 +182,20 @@ test "a screen that's out of date can't change or cancel a trial" {
 test "a sown trial keeps its plots, and its later dates change only if they still fit" {
   play(() => {
     (farm, dates) = (open_farm(), "02-20 05-10 05-24 09-01")
-    id = farm.ann.send(Server.trials.book(plan("Early", farm.maize, "A1", dates), true))
+    id = farm.ann.send(Server.trials.book(plan_of("Early", farm.maize, "A1", dates), true))
     _ = farm.bo.send(booking("Sweet", farm.maize, "B1"))
     for (changed, reason) in [
-      (plan("Early", farm.maize, "F1", dates), "it keeps its plots and its crop"),
-      (plan("Early", farm.wheat, "A1", dates), "it keeps its plots and its crop"),
-      (plan("Early", farm.maize, "A1", "02-21 05-10 05-24 09-01"), "correct the sowing"),
-      (plan("Early", farm.maize, "A1", "02-20 05-10 06-10 09-01"), "“Sweet” (bo) is 2 m away"),
+      (plan_of("Early", farm.maize, "F1", dates), "it keeps its plots and its crop"),
+      (plan_of("Early", farm.wheat, "A1", dates), "it keeps its plots and its crop"),
+      (plan_of("Early", farm.maize, "A1", "02-21 05-10 05-24 09-01"), "correct the sowing"),
+      (plan_of("Early", farm.maize, "A1", "02-20 05-10 06-10 09-01"), "“Sweet” (bo) is 2 m away"),
     ] {
       expect refusal(farm.ann, revising(farm.ann, id, changed)).contains(reason)
     }
 
     expect refusal(farm.ann, canceling(farm.ann, id)).starts_with("A sown trial stays on record.")
     _ = farm.ann.send(
-      revising(farm.ann, id, plan("Early", farm.maize, "A1", "02-20 05-10 06-09 09-09"))
+      revising(farm.ann, id, plan_of("Early", farm.maize, "A1", "02-20 05-10 06-09 09-09"))
     )
     expect shown(farm.bo, id).planting
       == planted(farm.maize, "A1", "02-20 05-10 06-09 09-09", :sown)

@@ -3,6 +3,7 @@ import calls { CallError }
 import site
 import ./account_screen
 import ./crops_screen
+import ./field_screen
 import ./frame { Layout }
 import ./layout_screen
 import ./people_screen

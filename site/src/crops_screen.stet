@@ -10,9 +10,6 @@ import ../../src/crops { ListedCrop }
 import ./frame { Input, Shell }
 import ./status { CropLabel }
 
-// The crops are the only screen so far.
-view Home() at "/" in Shell { <a href="/crops">"See the crops"</a> }
-
 view CropsScreen() at "/crops" in Shell {
   live listed = await Server.crops.list()
   live is_manager = await Server.account.is_manager()

@@ -37,6 +37,7 @@ pub view Shell(children: view()) in Layout {
     <header>
       <a class="brand" href="/"><Icon name={icons.wheat}/>"Field Plots"</a>
       <nav>
+        <a href="/" aria-current={current("")}><Icon name={icons.layout_grid}/>"Field"</a>
         <a href="/crops" aria-current={current("crops")}><Icon name={icons.leaf}/>"Crops"</a>
         if @is_manager {
           <a href="/layout" aria-current={current("layout")}><Icon name={icons.ruler}/>"Layout"</a>
