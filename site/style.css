@@ -12,7 +12,7 @@
 .crop-orange { --crop: #ea8a45 }
 .crop-teal { --crop: #45b5aa }
 .crop-pink { --crop: #e387b0 }
-.crop-brown { --crop: #b79468 }
+.crop-brown { --crop: #c08552 }
 
 .crop-label { display: inline-flex; align-items: center; gap: 0.45em }
 .swatch { flex: none; width: 0.8em; height: 0.8em; border-radius: 0.2em; background: var(--crop) }
@@ -23,11 +23,14 @@
 
 .account { display: flex; align-items: center; gap: 0.5rem; color: inherit; text-decoration: none }
 .pair { display: grid; grid-template-columns: repeat(2, minmax(0, 1fr)); gap: 0.75rem; align-items: start }
-.beside-map { display: grid; grid-template-columns: 21rem minmax(0, 1fr); gap: 1.5rem; align-items: start }
+.beside-map { display: grid; grid-template-columns: 21rem minmax(0, 1fr); gap: 1.5rem; align-items: start; max-width: none }
+.beside-map > .form-error { grid-column: -2 }
+.beside-map .list small { white-space: normal }
+.beside-map section.card { --gap: 0.4rem }
 .beside-map.map-first { grid-template-columns: minmax(0, 1fr) 21rem }
 @media (width < 56rem) { .beside-map, .beside-map.map-first { grid-template-columns: minmax(0, 1fr) } }
 .facts { --gap: 0.75rem; margin-top: 0.35rem }
-.details { display: grid; grid-template-columns: auto 1fr; gap: 0.55rem 1rem; margin: 0 }
+.details { display: grid; grid-template-columns: auto 1fr; gap: 0.55rem 1rem; align-items: baseline; margin: 0 }
 .details dt { color: var(--muted-foreground); font-weight: normal }
 .details dd { margin: 0 }
 .risks ul { margin: 0.25rem 0 0; padding: 0; list-style: none }

@@ -1,4 +1,4 @@
-.map-frame { overflow-x: auto; padding: 0.25rem 0.9rem 0.9rem 0.25rem; border-radius: var(--radius); background: light-dark(#f1ebdd, #211e18) }
+.map-frame { overflow-x: auto; padding: 0.25rem 0.9rem 0.9rem 0.25rem; border-radius: var(--radius); background: light-dark(#f5f1e6, #211e18) }
 
 /* The map shrinks to fit the window's height, until its plots would be too small to press. */
 .map {
@@ -16,13 +16,13 @@
 .plot { container-type: inline-size; gap: 2px; width: 100%; min-width: 0; min-height: 0; padding: 0; aspect-ratio: var(--shape); cursor: pointer; transition: background-color 0.15s }
 .plot :global(svg) { width: min(1.15rem, 55cqw); height: min(1.15rem, 55cqw) }
 .plot:hover { filter: brightness(0.95) }
-.caption { max-width: 94%; overflow: hidden; font-size: 0.68rem; font-weight: 600; line-height: 1.2; text-overflow: ellipsis; white-space: nowrap }
+.caption { max-width: 94%; overflow: hidden; font-size: 0.64rem; font-weight: 600; line-height: 1.2; text-overflow: ellipsis; white-space: nowrap }
 @container (width < 2.6rem) { .caption { display: none } }
 
-.look-free { background: light-dark(#e2d7bf, #363026) }
+.look-free { background: light-dark(#e7e1cf, #363026) }
 .look-closed { background: repeating-linear-gradient(135deg, transparent 0 5px, light-dark(#d3c9b3, #3d382e) 5px 6px) }
 .look-booked { background: color-mix(in srgb, var(--crop) 16%, var(--card)); border: 1.5px dashed var(--crop); color: var(--foreground) }
-.look-growing { background: color-mix(in srgb, var(--crop) 48%, var(--card)); color: var(--foreground) }
+.look-growing { background: color-mix(in srgb, var(--crop) 55%, var(--card)); color: var(--foreground) }
 .look-flowering { background: var(--crop); color: #1d1a12 }
 .look-resting { background: light-dark(#d5d9e2, #2e3340); color: light-dark(#4a5468, #aab4ca) }
 .look-works { background: light-dark(#b5dc97, #35592a); color: light-dark(#2f5a1b, #c4e8ab) }
@@ -35,5 +35,5 @@
 
 .legend { display: flex; flex-wrap: wrap; gap: 0.4rem 1.1rem; margin: 0; padding: 0; list-style: none; font-size: 0.82rem; color: var(--muted-foreground) }
 .legend li { display: flex; align-items: center; gap: 0.4rem; margin: 0 }
-.key { width: 1.25rem; height: 1.25rem }
+.key { flex: none; width: 1.25rem; height: 1.25rem }
 .key :global(svg) { width: 0.75rem; height: 0.75rem }
