@@ -5,6 +5,9 @@ import time
 // A calendar day at the farm, counted from 1970, so that dates can be added and subtracted.
 pub type Day = time.DayNumber
 
+// Ten years. A date that's farther from today is taken for a slip, which would tie up its plots.
+pub const farthest_days = 3_653
+
 pub fn date_of(day: Day) -> time.Date { time.Date.from_day_number(day) }
 
 // Such as "Mar 4, 2027".

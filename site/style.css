@@ -34,7 +34,7 @@
 .details dt { color: var(--muted-foreground); font-weight: normal }
 .details dd { margin: 0 }
 .risks ul { margin: 0.25rem 0 0; padding: 0; list-style: none }
-.choice { padding-top: 0.75rem; border-top: 1px solid var(--border) }
+.choice { padding-block: 0.75rem; border-block: 1px solid var(--border) }
 .chosen { flex: 1; font-weight: 500 }
 .advice .stack { --gap: 0.5rem }
 .scrubber { flex-wrap: nowrap }

@@ -4,7 +4,7 @@ import server/backend { User }
 import ../share/crop { Crop }
 import ../share/field { Field }
 import ../share/planting { Clash, Planting, clashes }
-import ../share/schedule { Day }
+import ../share/schedule { Day, farthest_days }
 import ./access
 import ./state { State, Trial }
 import ./trial_rules
@@ -12,9 +12,6 @@ import ./trial_rules
 // A change to where or when the trial `id` grows. `was` is none for a trial that's new, and
 // `is_late` says that it records a sowing or a harvest which came after its date.
 pub data Change { id: Text, was: Planting? = none, now: Planting, is_late: Bool = false }
-
-// Ten years. A date that's farther from today is taken for a slip, which would tie up its plots.
-const farthest_days = 3_653
 
 pub fn check_year(day: Day, today: Day, field: Str) {
   if day > today + farthest_days {

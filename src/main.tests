@@ -23,7 +23,15 @@ test "no screen spills off a phone" with scenarios, test_tabs {
     demo = busy_farm()
     tab = demo.manager.open_tab("/")
     tab.resize(390, 800)
-    for path in ["/", "/plan", "/trials/{demo.at_risk}", "/crops", "/layout", "/people"] {
+    for path in [
+      "/",
+      "/plan",
+      "/trials/{demo.at_risk}",
+      "/calendar",
+      "/crops",
+      "/layout",
+      "/people",
+    ] {
       tab.visit(path)
       expect tab.count(css("h1")) == 1 and not tab.overflows_horizontally(css("html"))
     }

@@ -2,6 +2,7 @@
 import calls { CallError }
 import site
 import ./account_screen
+import ./calendar_screen
 import ./crops_screen
 import ./field_screen
 import ./frame { Layout }

@@ -38,6 +38,9 @@ pub view Shell(children: view()) in Layout {
       <a class="brand" href="/"><Icon name={icons.wheat}/>"Field Plots"</a>
       <nav>
         <a href="/" aria-current={current("")}><Icon name={icons.layout_grid}/>"Field"</a>
+        <a href="/calendar" aria-current={current("calendar")}>
+          <Icon name={icons.calendar_days}/>"Calendar"
+        </a>
         <a href="/crops" aria-current={current("crops")}><Icon name={icons.leaf}/>"Crops"</a>
         if @is_manager {
           <a href="/layout" aria-current={current("layout")}><Icon name={icons.ruler}/>"Layout"</a>

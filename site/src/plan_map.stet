@@ -6,11 +6,9 @@ import ../../share/field { Plot, plot_names }
 import ../../share/fit
 import ../../share/plan { Plan, read_schedule }
 import ../../share/planting { Clash, Planting }
-import ../../share/schedule { Day, day_text }
+import ../../share/schedule { Day, day_text, farthest_days }
 import ./field_map { FieldMap, Key, Legend, Look, Tile }
-
-// How far ahead to look for dates that would work, which is ten years.
-const days_searched = 3_653
+import ./timeline { SameCropTimeline }
 
 // `saved` is the trial that's being changed, and `children` are the form's buttons.
 pub view PlanMap(
@@ -62,6 +60,9 @@ pub view PlanMap(
       </span>
       children()
     </div>
+    if @reading is :complete(planting) {
+      <SameCropTimeline board={board} id={@id} planting={planting}/>
+    }
   </div>
 }
 
@@ -83,7 +84,11 @@ fn read_draft(plan: Draft<Plan>, board: Board) -> Reading {
     return :incomplete(error.message)
   }
 
-  if schedule.harvest > board.today + days_searched { return :incomplete("Check the year.") }
+  if schedule.sowing < board.today - farthest_days
+      or schedule.harvest > board.today + farthest_days {
+    return :incomplete("Check the year.")
+  }
+
   :complete(Planting { crop_id, plots: plan.plots.value() else [], schedule })
 }
 
@@ -163,7 +168,7 @@ view Advice(board: Board, id: Str, planting: Planting, is_fixed: Bool, on.move: 
 
 // The nearest day before the planting's sowing that would work, and the nearest after it.
 fn nearest_sowings(board: Board, id: Str, planting: Planting) -> List<Day> {
-  days = List.filled_by(days_searched, i => Day(board.today + i))
+  days = List.filled_by(farthest_days, i => Day(board.today + i))
   earlier = days.filter(day => day < planting.schedule.sowing).reversed()
   later = days.filter(day => day > planting.schedule.sowing)
   [earlier, later].filter_map(choices => fit.first_sowing(board, id, planting, choices))

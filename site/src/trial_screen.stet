@@ -11,6 +11,7 @@ import ./field_map { FieldMap, Key, Legend, Tile }
 import ./fieldwork_forms { Fieldwork }
 import ./frame { Shell }
 import ./status { CropLabel, RiskBadge, StatusBadge, is_at_risk, status_of }
+import ./timeline { SameCropTimeline }
 
 view TrialScreen(id: Text) at "/trials/{id}" in Shell {
   live board = await Server.trials.board()
@@ -164,6 +165,7 @@ view TrialMap(board: Board, trial: ShownTrial) {
       <Key look={:pollen} label="Its pollen's reach, {@crop.pollen_distance.with_commas()} m"/>
       if not @rivals.is_empty() { <Key look={:taken} label="A trial that it clashes with"/> }
     </Legend>
+    <SameCropTimeline board={board} id={trial.id} planting={trial.planting}/>
   </div>
 }
 
