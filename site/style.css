@@ -40,6 +40,7 @@
 .scrubber { flex-wrap: nowrap }
 .scrubber input { flex: 1; min-width: 0 }
 .scrubber strong { min-width: 6.5rem; text-align: end; font-variant-numeric: tabular-nums }
+.badges { display: inline-flex; gap: 0.35rem }
 .short-form { max-width: 28rem }
 
 .welcome { display: grid; place-content: center; gap: 2rem; min-height: 100dvh; padding: 1.5rem }

@@ -27,6 +27,7 @@ test "no screen spills off a phone" with scenarios, test_tabs {
       "/",
       "/plan",
       "/trials/{demo.at_risk}",
+      "/trials",
       "/calendar",
       "/crops",
       "/layout",

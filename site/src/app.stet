@@ -12,6 +12,7 @@ import ./plan_screens
 import ./reset_screens
 import ./sign_in { Welcome }
 import ./trial_screen
+import ./trials_screen
 
 const config = site.Config {}
 

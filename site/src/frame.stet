@@ -38,6 +38,9 @@ pub view Shell(children: view()) in Layout {
       <a class="brand" href="/"><Icon name={icons.wheat}/>"Field Plots"</a>
       <nav>
         <a href="/" aria-current={current("")}><Icon name={icons.layout_grid}/>"Field"</a>
+        <a href="/trials" aria-current={current("trials")}>
+          <Icon name={icons.flask_conical}/>"Trials"
+        </a>
         <a href="/calendar" aria-current={current("calendar")}>
           <Icon name={icons.calendar_days}/>"Calendar"
         </a>
