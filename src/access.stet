@@ -2,13 +2,14 @@
 // test the user themselves. An export that's only for managers takes `Staff`.
 import calls { Seen }
 import server/backend { User }
+import server/private_rows { Private }
 import ../share/board { Board, ShownTrial }
 import ../share/crop { Crop }
 import ../share/field { Field }
 import ../share/planting { Planting }
 import ../share/schedule { Day }
 import ./account
-import ./state { State, Trial }
+import ./state { Notebook, Notes, State, Trial }
 
 // Everyone who is signed in sees the field and every crop.
 pub fn field(db: State, _user: User) -> Field { db.field }
@@ -49,4 +50,19 @@ pub fn own_trial_as_seen(db: State, user: User, id: Str, seen: Seen<Planting>) -
   trial = own_trial(db, user, id)
   seen.check_unchanged(trial.planting)
   trial
+}
+
+pub fn own_notes(db: State, user: User, trial_id: Str) -> Notes {
+  _ = own_trial(db, user, trial_id)
+  stored = db.notebooks.get(trial_id) else return ""
+  open_notebook(user, stored)?.text else fail calls.not_found()
+}
+
+// Returns none if the notebook is someone else's.
+pub fn open_notebook(user: User, stored: Private<Notebook>) -> read Notebook? {
+  from stored
+
+  claim if result is not none { stored.owner == user.id }
+
+  stored.read(private_rows.read_as(user.id))
 }

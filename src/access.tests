@@ -1,3 +1,4 @@
+import calls { Edit }
 import server/access_test { Customer }
 import server/scenarios { TestClient, anonymous }
 import server/two_worlds
@@ -6,6 +7,7 @@ import ../share/planting { maize }
 import ./account { joined, signed_in }
 import ./helpers { booking, canceling, harvesting, plan_of, revising, sowing }
 import ./main { play }
+import ./notebook
 import ./people { invited }
 import ./crops
 
@@ -73,6 +75,7 @@ fn set_up_trials(user: TestClient, name: Str, crop_id: Str) {
   user.send(canceling(user, canceled))
   id = user.send(booking("Trial of {name}", crop_id, plot))
   _ = user.send(revising(user, id, plan_of("Renamed by {name}", crop_id, plot)))
+  _ = user.send(Server.notebook.save(id, Edit.of("", "Notes of {name}")))
   sown = user.send(booking("Sown by {name}", crop_id, if name < "b" { "A6" } else { "J1" }))
   user.send(sowing(user, sown, "02-01"))
   user.send(harvesting(user, sown, "02-20"))

@@ -6,6 +6,7 @@ import ./account_mail
 import ./crops
 import ./farm
 import ./fieldwork
+import ./notebook
 import ./people
 import ./reset
 import ./state { database }
@@ -24,6 +25,7 @@ pub fn add(edit router: backend.Router) {
   crops.add_routes(edit router)
   farm.add_routes(edit router)
   fieldwork.add_routes(edit router)
+  notebook.add_routes(edit router)
   people.add_routes(edit router)
   reset.add_routes(edit router)
   trials.add_routes(edit router)

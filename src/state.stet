@@ -1,6 +1,7 @@
 // What the server saves, and the rules that it follows. Rows are held in memory, and each change is
 // synced to a log on disk before the reply is sent.
 import server/members
+import server/private_rows { Private }
 import server/saved_state
 import server/store
 import ../share/crop { Crop }
@@ -18,12 +19,17 @@ pub type UserName = Text
 // `planned_sowing` is the day that was booked, which stays when a late sowing moves the dates.
 pub data Trial { scientist_id: Text, name: TrialName, planting: Planting, planned_sowing: Day }
 
+pub type Notes = Text where it.char_count() <= 20_000, "Keep the notes to 20,000 characters."
+
+pub data Notebook { text: Notes }
+
 pub type State {
   // By user id. Show these to others, and not email addresses.
   pub names: store.Table<Text, UserName> = store.Table(),
   pub field: Field = Field {},
-  pub crops: store.Table<Text, Crop> = store.Table(),    // by id
-  pub trials: store.Table<Text, Trial> = store.Table(),  // by id
+  pub crops: store.Table<Text, Crop> = store.Table(),                   // by id
+  pub trials: store.Table<Text, Trial> = store.Table(),                 // by id
+  pub notebooks: store.Table<Text, Private<Notebook>> = store.Table(),  // by trial id
 }
 
 pub State is store.Tables
@@ -49,7 +55,7 @@ pub State is saved_state.Stored {
   // This runs after every change, whichever mutation, job or sign-up made it. If a rule is broken,
   // nothing is saved. state.tests breaks each of them on purpose.
   fn rules(before: State, after: State, edit tx: saved_state.Tx) {
-    State { names, field, crops, trials } = after
+    State { names, field, crops, trials, notebooks } = after
     is_manager = tx.role >= Role.manager.rank()
 
     only_own_name = names.all_changes(before.names, (member_id, _, _) => member_id == tx.user_id)
@@ -65,6 +71,10 @@ pub State is saved_state.Stored {
       and trials.all_new_values(before.trials, trial => trial.scientist_id, id => id == tx.user_id)
     kept_owners = tx.keeps_rule("only its own scientist books or changes a trial", only_own_trials)
     proved require kept_owners
+
+    only_own_notebooks = notebooks.all_old_rows(before.notebooks, row => row.owner == tx.user_id)
+      and notebooks.all_new_values(before.notebooks, row => row.owner, id => id == tx.user_id)
+    tx.guard_rule("only its own scientist writes in a notebook", only_own_notebooks)
 
     booked_apart = trials.all_changes(before.trials, (id, was, now) => {
       trial_rules.is_booked_apart(after, id, was, now else return true)

@@ -115,3 +115,9 @@ test "only a late sowing or harvest puts a trial at risk" {
     db.trials.put("booked", trial_of("ann", planted("maize", "B6", summer, :sown)))
   })
 }
+
+test "only its own scientist writes in a notebook" {
+  anns = Private("ann", Notebook { text: "Line 7" })
+  expect is_allowed("ann", db => db.notebooks.put("booked", anns))
+  expect not is_allowed("bo", db => db.notebooks.put("booked", anns))
+}

@@ -93,6 +93,7 @@ export mutation cancel(user: User, edit db: State, id: Text, seen: Seen<Planting
   }
 
   db.trials.remove(id)
+  db.notebooks.remove(id)
 }
 
 fn read_planting(plan: Plan, today: Day) -> Planting {

@@ -10,6 +10,7 @@ import ../../src/trials
 import ./field_map { FieldMap, Key, Legend, Tile }
 import ./fieldwork_forms { Fieldwork }
 import ./frame { Shell }
+import ./notebook_form { NotebookCard }
 import ./status { CropLabel, RiskBadge, StatusBadge, is_at_risk, status_of }
 import ./timeline { SameCropTimeline }
 
@@ -47,6 +48,7 @@ view TrialPage(board: Board, trial: ShownTrial) {
         <Facts board={board} trial={trial}/>
         if trial.is_mine { <Fieldwork board={board} trial={trial}/> }
       </div>
+      if trial.is_mine { <NotebookCard trial_id={trial.id}/> }
     </div>
     <TrialMap board={board} trial={trial}/>
   </div>
@@ -65,7 +67,7 @@ view CancelButton(trial: ShownTrial) {
     on.click={
       is_sure = await dialog.confirm(
         "Cancel “{trial.name}”?",
-        detail: "Its plots will be free for others to book.",
+        detail: "Its plots will be free for others to book, and its notebook will be deleted.",
         accept: "Cancel the trial",
         decline: "Keep it",
         is_destructive: true,
