@@ -41,13 +41,28 @@ pub fn Board.risks_to(self, id: Str, planting: Planting) -> List<Risk> {
   risks
 }
 
-// The other trials that would be put at risk in a new way if `trial` came to have this planting.
-pub fn Board.endangered_by(self, trial: ShownTrial, now: Planting) -> List<ShownTrial> {
-  @trials.filter(other => {
-    crop = @crop_of(other.planting)
-    known = threats(@field, crop, other.planting, trial.planting)
-    other.id != trial.id and threats(@field, crop, other.planting, now).any(it => not known.has(it))
+// The trials that are still to be harvested, and have a risk that they didn't have `before`.
+pub fn Board.newly_at_risk(self, before: Board) -> List<ShownTrial> {
+  @trials.filter(trial => {
+    if trial.planting.stage is :harvested(_) { return false }
+    risks = @risks(trial)
+    if risks.is_empty() { return false }
+    known = before.risks(before.trial(trial.id) else return true)
+    risks.any(risk => not known.any(it => it.clash == risk.clash and it.other.id == risk.other.id))
   })
+}
+
+// The board as it would be if the trial `id` had this planting.
+pub fn Board.with_planting(self, id: Str, planting: Planting) -> Board {
+  trials =
+    @trials.map(trial => if trial.id == id { ShownTrial { ..trial, planting } } else { trial })
+  Board { ..self, trials }
+}
+
+pub fn Board.with_crop(self, id: Str, crop: Crop) -> Board {
+  var changed = copy self
+  changed.crops[id] = crop
+  changed
 }
 
 // The ways in which `other` puts a planting at risk. A clash over a plot is a risk only to a

@@ -5,29 +5,27 @@ import server/backend { User }
 import server/private_rows { Private }
 import ../share/board { Board, ShownTrial }
 import ../share/crop { Crop }
-import ../share/field { Field }
 import ../share/planting { Planting }
 import ../share/schedule { Day }
 import ./account
 import ./state { Notebook, Notes, State, Trial }
 
-// Everyone who is signed in sees the field and every crop.
-pub fn field(db: State, _user: User) -> Field { db.field }
+// Everyone who is signed in sees every crop.
 pub fn crops(db: State, _user: User) -> Map<Text, Crop> { db.crops.all().to_map() }
 
-// They see every trial too, since each scientist has to plan around the others.
-pub fn board(db: State, user: User, today: Day) -> Board {
-  var trials = db.trials.all().to_map().map((id, trial) => shown(db, user, id, trial))
+// They see the field and every trial too, since each scientist has to plan around the others.
+pub fn board(db: State, user_id: Str, today: Day) -> Board {
+  var trials = db.trials.all().to_map().map((id, trial) => shown(db, user_id, id, trial))
   trials.sort_by(trial => trial.planting.schedule.sowing)
-  Board { today, field: field(db, user), crops: crops(db, user), trials }
+  Board { today, field: db.field, crops: db.crops.all().to_map(), trials }
 }
 
-fn shown(db: State, user: User, id: Str, trial: Trial) -> ShownTrial {
+fn shown(db: State, user_id: Str, id: Str, trial: Trial) -> ShownTrial {
   ShownTrial {
     id,
     name: trial.name,
     scientist: account.name_of(db, trial.scientist_id),
-    is_mine: trial.scientist_id == user.id,
+    is_mine: trial.scientist_id == user_id,
     planting: trial.planting,
     planned_sowing: trial.planned_sowing,
   }

@@ -19,7 +19,6 @@ test "each route keeps users apart" with scenarios {
     :shared("/_calls/account/join"),
     :shared("/_calls/reset/*"),
     :shared("/_calls/crops/list"),
-    :shared("/_calls/farm/layout"),
     :shared("/_calls/trials/board"),
   ])
 }
@@ -58,11 +57,7 @@ fn set_up_users(name: Str) -> Customer {
   Customer {
     people: [user],
     staff: [copy admin, copy clerk],  // They may see every user's data.
-    staff_only: [
-      "/_calls/people/*",
-      "/_calls/crops/* except /_calls/crops/list",
-      "/_calls/farm/* except /_calls/farm/layout",
-    ],
+    staff_only: ["/_calls/people/*", "/_calls/crops/* except /_calls/crops/list", "/_calls/farm/*"],
     refused: [(signed_out, "/_calls/account/my_name"), (clerk, only_for_admins)],
     leavers: [(leaver, admin.new_call(Server.people.set_disabled(leaver_id, true)))],
   }

@@ -39,7 +39,7 @@ pub fn check(db: State, user: User, today: Day, change: Change) {
   }
 
   if first_obstacle(db, crop, change) is some((clash, other_id)) {
-    board = access.board(db, user, today)
+    board = access.board(db, user.id, today)
     other = board.trial(other_id) else panic("every trial is on the board")
     fail calls.invalid("That doesn't fit. {board.explain(clash, planting, other)}")
   }

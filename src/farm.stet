@@ -2,10 +2,11 @@
 import calls { Edit }
 import time
 import tzdata
-import server/backend { Now, Staff, User }
+import server/backend { Staff, Tx }
 import ../share/field { Field }
 import ../share/schedule { Day }
 import ./access
+import ./alerts
 import ./state { State, Trial }
 
 // The date at the farm, which may not be the date in UTC or on someone's device.
@@ -13,12 +14,15 @@ pub fn today_at(field: Field, now: Moment) -> Day {
   (tzdata.load(field.time_zone)?.to_local(now).date else time.date(now)).day_number()
 }
 
-export query layout(user: User, db: State) -> Field { access.field(db, user) }
-
 export query time_zones(_: Staff) -> List<Text> { tzdata.names() }
 
 // allow(mass-assignment): a manager sets all of the field.
-export mutation set_layout(_: Staff, edit db: State, now: Now, change: Edit<Field>) -> Field {
+export mutation set_layout(
+  staff: Staff,
+  edit db: State,
+  edit tx: Tx,
+  change: Edit<Field>,
+) -> Field {
   var field = change.over(db.field)
   if tzdata.load(field.time_zone) is none {
     fail calls.invalid("Choose a time zone from the list.", field: "time_zone")
@@ -26,8 +30,10 @@ export mutation set_layout(_: Staff, edit db: State, now: Now, change: Edit<Fiel
 
   // This puts them in order, and drops any that are repeated or off the field.
   field.closed = field.plots().filter(plot => field.closed.has(plot))
-  for trial in db.trials.all().values() { check_plots_are_kept(field, trial, today_at(field, now)) }
+  before = access.board(db, staff.id, today_at(db.field, tx.now))
+  for trial in db.trials.all().values() { check_plots_are_kept(field, trial, before.today) }
   db.field = field
+  alerts.warn_scientists(db, edit tx, before)
   field
 }
 

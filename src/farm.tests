@@ -4,6 +4,7 @@ import ../share/field { plots }
 import ../share/schedule { day }
 import ./account { joined, signed_in }
 import ./main { play }
+import ./trials
 
 test "the farm's day begins in its own time zone" {
   evening = time.parse("2027-03-01T20:00:00Z") else never
@@ -24,7 +25,7 @@ test "a manager resizes the field and closes a plot" with scenarios, test_tabs {
     expect tab.count(css(".plot")) == 12 and tab.is_visible("B2: closed")
     expect tab.is_visible("11 open plots on 12 m × 34 m")
     tab.click("Save the layout")
-    expect manager.send(Server.farm.layout())
+    expect manager.send(Server.trials.board()).field
       == Field { columns: 4, rows: 3, plot_width: 1.5, closed: plots("B2") }
   })
 }

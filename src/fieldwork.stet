@@ -6,6 +6,7 @@ import server/backend { Tx, User }
 import ../share/planting { Planting }
 import ../share/schedule { Day }
 import ./access
+import ./alerts
 import ./booking { Change }
 import ./farm { today_at }
 import ./state { State, Trial }
@@ -51,6 +52,8 @@ fn day_that_has_come(db: State, now: Moment, date: Date) -> Day {
 }
 
 fn record(edit db: State, edit tx: Tx, user: User, trial: Trial, change: Change) {
-  booking.check(db, user, today_at(db.field, tx.now), change)
+  before = access.board(db, user.id, today_at(db.field, tx.now))
+  booking.check(db, user, before.today, change)
   db.trials.put(change.id, Trial { ..trial, planting: change.now })
+  alerts.warn_scientists(db, edit tx, before)
 }

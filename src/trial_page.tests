@@ -42,7 +42,7 @@ test "a late sowing is previewed, and then flagged on the other scientist's open
     ann.click("Save")
     expect ann.is_visible("That day hasn't come yet.")
     ann.type("Sown on", "2027-03-08")
-    expect ann.is_visible("That date clashes with “Sweet” (bo).")
+    expect ann.is_visible("This puts “Hybrids” (ann) and “Sweet” (bo) at risk.")
     ann.click("Save")
     expect ann.is_visible("Mar 8, 2027 (6 days late)") and ann.is_visible("Growing")
     expect ann.is_visible("At risk") and not ann.is_visible("Cancel trial")

@@ -11,7 +11,7 @@ import ./farm { today_at }
 import ./state { State, Trial }
 
 export query board(user: User, db: State, now: Now) -> Board {
-  access.board(db, user, today_at(db.field, now))
+  access.board(db, user.id, today_at(db.field, now))
 }
 
 // `is_sown` is for entering a trial that went into the ground before it was booked here.

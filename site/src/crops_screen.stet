@@ -7,8 +7,9 @@ import widgets/dialog
 import ../../share/crop { Color, Crop }
 import ../../src/account
 import ../../src/crops { ListedCrop }
+import ../../src/trials
 import ./frame { Input, Shell }
-import ./status { CropLabel }
+import ./status { CropLabel, RiskWarning }
 
 view CropsScreen() at "/crops" in Shell {
   live listed = await Server.crops.list()
@@ -105,6 +106,7 @@ view NewCropDialog(color: Color, on.close) {
 
 view EditCropDialog(row: ListedCrop, on.close) {
   var draft = Draft.of(row.crop)
+  live board = Server.trials.board()
 
   <dialog.Dialog aria-label="Edit a crop" on.close={on.close()}>
     <h2>"Edit {row.crop.name}"</h2>
@@ -116,12 +118,16 @@ view EditCropDialog(row: ListedCrop, on.close) {
         await on.close()
       }
     >
-      <CropFields crop={edit @draft} on.cancel={on.close()}/>
+      <CropFields crop={edit @draft} on.cancel={on.close()}>
+        if @board is some(board) and @draft.value() is some(crop) {
+          <RiskWarning before={board} after={board.with_crop(row.id, crop)}/>
+        }
+      </CropFields>
     </form>
   </dialog.Dialog>
 }
 
-view CropFields(edit crop: Draft<Crop>, on.cancel) {
+view CropFields(edit crop: Draft<Crop>, on.cancel, children: view()) {
   <Input label="Name" value={edit @crop.name} required autofocus/>
   <div class="pair">
     <Input
@@ -144,6 +150,7 @@ view CropFields(edit crop: Draft<Crop>, on.cancel) {
       />
     }
   </fieldset>
+  children()
   <footer>
     <button class="primary">"Save"</button>
     <button type="button" on.click={on.cancel()}>"Cancel"</button>

@@ -1,5 +1,5 @@
 // Recording a sowing or a harvest. Each dialog shows what a date would do before it's saved.
-import calls { Seen }
+import calls
 import time { Date }
 import widgets/dialog
 import widgets/toasts
@@ -8,6 +8,7 @@ import ../../share/planting { Planting }
 import ../../share/schedule { Day, date_of, day_text, span_text }
 import ../../src/fieldwork
 import ./frame { Input }
+import ./status { RiskWarning }
 
 table Work | title: Str       | date_label: Str {
   sowing   | "Record sowing"  | "Sown on"
@@ -84,16 +85,10 @@ fn outcome_of(work: Work, planting: Planting, date: Date?) -> Planting? {
 }
 
 view Preview(board: Board, trial: ShownTrial, now: Planting) {
-  live endangered = board.endangered_by(trial, now)
-
   if now.schedule != trial.planting.schedule {
     <p class="preview">
       "Flowering moves to {span_text(now.flowering())}, and the harvest to {day_text(now.last_day())}."
     </p>
   }
-  if not @endangered.is_empty() {
-    <p class="alert warning preview" role="status">
-      "That date clashes with {@endangered.map(other => other.title()).join(" and ")}."
-    </p>
-  }
+  <RiskWarning before={board} after={board.with_planting(trial.id, now)}/>
 }

@@ -4,16 +4,19 @@ import locale
 import text_search
 import widgets/combobox
 import widgets/toasts
+import ../../share/board { Board }
 import ../../share/field { Field, Meters, Plot }
 import ../../src/farm
+import ../../src/trials
 import ./field_map { FieldMap, Tile }
 import ./frame { Input, Shell }
+import ./status { RiskWarning }
 
 view LayoutScreen() at "/layout" in Shell {
-  live saved = await Server.farm.layout()
+  live board = await Server.trials.board()
   live zones = await Server.farm.time_zones()
-  var draft = Draft.of(@saved)
-  live shown = @draft.value() else @saved
+  var draft = Draft.of(@board.field)
+  live shown = @draft.value() else @board.field
 
   fn toggle(plot: Plot) {
     closed = @draft.closed.value() else []
@@ -52,6 +55,7 @@ view LayoutScreen() at "/layout" in Shell {
       </div>
       <Input label="Paths between (m)" inputmode="decimal" value={edit @draft.path_width} required/>
       <ZoneField zone={edit @draft.time_zone} zones={@zones}/>
+      <RiskWarning before={@board} after={Board { ..@board, field: @shown }}/>
       <button class="primary">"Save the layout"</button>
     </div>
     <div class="stack">

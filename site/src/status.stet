@@ -1,5 +1,6 @@
 // Where a trial stands today, and the small views that say so.
 import icons { Icon }
+import locale
 import ../../share/board { Board, ShownTrial }
 import ../../share/crop { Crop }
 import ../../share/planting { Planting }
@@ -38,4 +39,15 @@ pub view RiskBadge() {
 
 pub view CropLabel(crop: Crop) {
   <span class="crop-label"><span class="swatch crop-{crop.color.name}"></span>{crop.name}</span>
+}
+
+// Names the trials that a change would put at risk, before it's saved.
+pub view RiskWarning(before: Board, after: Board) {
+  live titles = after.newly_at_risk(before).map(trial => trial.title())
+
+  if not @titles.is_empty() {
+    <p class="alert warning risk-warning" role="status">
+      "This puts {locale.list(@titles)} at risk."
+    </p>
+  }
 }

@@ -1,0 +1,66 @@
+import test_tabs { css }
+import server/scenarios { Checkpoint, checkpoint, last_as_reply, wait }
+import ./helpers { booking, open_farm, sowing }
+import ./main { play }
+
+with scenarios
+
+// How many mails Ann and Bo have each been sent.
+fn mail_counts(since: Checkpoint) -> (Int, Int) {
+  wait(1m)
+  (
+    since.outgoing_calls("MAIL ann@example.com").size,
+    since.outgoing_calls("MAIL bo@example.com").size,
+  )
+}
+
+test "a late sowing mails the other scientist once, when it puts their trial at risk" {
+  play(() => {
+    farm = open_farm()
+    anns = farm.ann.send(booking("Hybrids", farm.maize, "A1", "03-02 06-01 06-10 09-01"))
+    bos = farm.bo.send(booking("Sweet", farm.maize, "B1", "03-20 06-15 06-25 09-20"))
+    wait(24h * 7)
+    since = checkpoint()
+    farm.ann.send(sowing(farm.ann, anns, "03-06"))
+    expect mail_counts(since) == (0, 0)
+
+    farm.ann.send(sowing(farm.ann, anns, "03-07"))
+    expect mail_counts(since) == (0, 1)
+    body = last_as_reply(since.outgoing_calls("MAIL bo@example.com")).body
+    expect body.contains("is 2 m away") and body.contains("https://app.example/trials/{bos}")
+
+    farm.ann.send(sowing(farm.ann, anns, "03-08"))
+    expect mail_counts(since) == (0, 1)
+  })
+}
+
+test "a manager is shown whom a new pollen distance puts at risk, and they're mailed"
+    with test_tabs {
+  play(() => {
+    farm = open_farm()
+    _ = farm.ann.send(booking("Hybrids", farm.maize, "A1"))
+    _ = farm.bo.send(booking("Sweet", farm.maize, "D1"))
+    (tab, since) = (farm.manager.open_tab("/crops"), checkpoint())
+    tab.click("Edit Maize")
+    expect tab.count(css(".risk-warning")) == 0
+    tab.type("Pollen travels (m)", "26")
+    expect tab.texts(css(".risk-warning"))
+      == ["This puts “Hybrids” (ann) and “Sweet” (bo) at risk."]
+    tab.click("Save")
+    expect mail_counts(since) == (1, 1)
+  })
+}
+
+test "the same goes for narrower paths" with test_tabs {
+  play(() => {
+    farm = open_farm()
+    _ = farm.ann.send(booking("Hybrids", farm.maize, "A1"))
+    _ = farm.bo.send(booking("Sweet", farm.maize, "D1"))
+    (tab, since) = (farm.manager.open_tab("/layout"), checkpoint())
+    tab.type("Paths between (m)", "1")
+    expect tab.texts(css(".risk-warning"))
+      == ["This puts “Hybrids” (ann) and “Sweet” (bo) at risk."]
+    tab.click("Save the layout")
+    expect mail_counts(since) == (1, 1)
+  })
+}
