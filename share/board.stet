@@ -97,7 +97,7 @@ pub fn Board.explain(self, clash: Clash, ours: Planting, other: ShownTrial) -> T
   match clash {
     :occupied => "{other.title()} holds {shared} from {span_text(theirs.in_ground())}."
     :unrested if theirs.schedule.sowing < ours.schedule.sowing => {
-      rested = day_text(Day.of(theirs.with_rest(crop).last) else theirs.last_day())
+      rested = day_text(theirs.with_rest(crop).last)
       "After {other.title()}, {shared} must rest from {crop.name} through {rested}."
     }
     :unrested => {

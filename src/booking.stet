@@ -46,7 +46,7 @@ pub fn check(db: State, user: User, today: Day, change: Change) {
 }
 
 // Replaces a trial with what its scientist has changed it to, or fails with the reason.
-pub fn save_revision(edit db: State, user: User, today: Day, id: Str, trial: Trial) {
+pub fn save(edit db: State, user: User, today: Day, id: Str, trial: Trial, is_late: Bool = false) {
   spec was = old db.trials.row(id)
   claim if succeeds { trial_rules.is_booked_apart(db, id, was, trial) }
   claim if succeeds {
@@ -54,11 +54,11 @@ pub fn save_revision(edit db: State, user: User, today: Day, id: Str, trial: Tri
   }
 
   claim if succeeds and was is some(earlier) {
-    trial_rules.adds_no_clash(db, id, earlier.planting, trial.planting)
+    is_late or trial_rules.adds_no_clash(db, id, earlier.planting, trial.planting)
   }
 
-  check(db, user, today, Change { id, was: db.trials.get(id)?.planting, now: trial.planting })
-
+  saved = db.trials.get(id)?.planting
+  check(db, user, today, Change { id, was: saved, now: trial.planting, is_late })
   db.trials.put(id, trial)
 }
 

@@ -7,7 +7,7 @@ import ../share/planting { Planting }
 import ../share/schedule { Day }
 import ./access
 import ./alerts
-import ./booking { Change }
+import ./booking
 import ./farm { today_at }
 import ./state { State, Trial }
 
@@ -23,7 +23,8 @@ export mutation record_sowing(
   (was, day) = (trial.planting, day_that_has_come(db, tx.now, date))
   if was.stage is :harvested(_) { fail calls.invalid("This trial has already been harvested.") }
   now = was.sown_on(day) else fail calls.invalid("Check the year.", field: "date")
-  record(edit db, edit tx, user, trial, Change { id, was, now, is_late: day > was.schedule.sowing })
+  is_late = day > was.schedule.sowing
+  record(edit db, edit tx, user, id, Trial { ..trial, planting: now }, is_late)
 }
 
 export mutation record_harvest(
@@ -38,7 +39,8 @@ export mutation record_harvest(
   (was, day) = (trial.planting, day_that_has_come(db, tx.now, date))
   if not was.is_sown() { fail calls.invalid("Record this trial's sowing first.") }
   now = was.harvested_on(day) else fail calls.invalid("That's before it was sown.", field: "date")
-  record(edit db, edit tx, user, trial, Change { id, was, now, is_late: day > was.last_day() })
+  is_late = day > was.last_day()
+  record(edit db, edit tx, user, id, Trial { ..trial, planting: now }, is_late)
 }
 
 fn day_that_has_come(db: State, now: Moment, date: Date) -> Day {
@@ -51,9 +53,8 @@ fn day_that_has_come(db: State, now: Moment, date: Date) -> Day {
   day
 }
 
-fn record(edit db: State, edit tx: Tx, user: User, trial: Trial, change: Change) {
+fn record(edit db: State, edit tx: Tx, user: User, id: Str, trial: Trial, is_late: Bool) {
   before = access.board(db, user.id, today_at(db.field, tx.now))
-  booking.check(db, user, before.today, change)
-  db.trials.put(change.id, Trial { ..trial, planting: change.now })
+  booking.save(edit db, user, before.today, id, trial, is_late: is_late)
   alerts.warn_scientists(db, edit tx, before)
 }

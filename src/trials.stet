@@ -61,7 +61,7 @@ export mutation revise(user: User, edit db: State, now: Now, id: Text, change: E
       planned_sowing,
     }
 
-    booking.save_revision(edit db, user, today, id, changed)
+    booking.save(edit db, user, today, id, changed)
   }
 
   Plan.of(plan.name, asked)

@@ -14,7 +14,7 @@ import ./timeline { SameCropTimeline }
 pub view PlanMap(
   edit plan: Draft<Plan>,
   board: Board,
-  saved: ShownTrial? = none,
+  saved: read ShownTrial? = none,
   children: view(),
 ) {
   live id = saved?.id else ""

@@ -92,7 +92,7 @@ view TrialEditor(board: Board, trial: ShownTrial) {
   </form>
 }
 
-view PlanFields(edit plan: Draft<Plan>, board: Board, saved: ShownTrial? = none) {
+view PlanFields(edit plan: Draft<Plan>, board: Board, saved: read ShownTrial? = none) {
   live is_sown = saved?.planting.is_sown() else false
   live is_over = saved?.planting.stage is some(:harvested(_))
   live crop_ids =
