@@ -129,6 +129,7 @@ test "a scientist moves a trial, but not once it's sown, and not someone else's"
     tab.visit("/trials/{id}/edit")
     press_plot(tab, "C3")
     expect tab.is_visible("Chosen: B2") and tab.is_disabled("Crop") and tab.is_disabled("Sowing")
+    expect plots_that(tab, ".look-works") == "B2"
   })
 }
 

@@ -37,7 +37,7 @@ test "a late sowing is previewed, and then flagged on the other scientist's open
     ann.click("Record sowing")
     ann.type("Sown on", "2027-03-06")
     expect ann.texts(css(".preview"))
-      == ["Flowering moves to Jun 5 to Jun 14, 2027, and the harvest to Sep 5, 2027."]
+      == ["It will flower from Jun 5 to Jun 14, 2027, and be harvested on Sep 5, 2027."]
     ann.type("Sown on", "2027-03-09")
     ann.click("Save")
     expect ann.is_visible("That day hasn't come yet.")
@@ -52,6 +52,11 @@ test "a late sowing is previewed, and then flagged on the other scientist's open
       "“Hybrids” (ann) is 2 m away, and also flowers from Jun 15 to Jun 16, 2027. Maize pollen travels 25 m.",
     ]
     expect plots_that(bo, ".at-risk") == "A1"
+
+    // Bo is reminded before he sows, while he could still move.
+    bo.click("Record sowing")
+    bo.type("Sown on", "2027-03-20")
+    expect bo.texts(css(".preview")) == bo.texts(css(".reason"))
   })
 }
 

@@ -85,10 +85,20 @@ fn outcome_of(work: Work, planting: Planting, date: Date?) -> Planting? {
 }
 
 view Preview(board: Board, trial: ShownTrial, now: Planting) {
+  live after = board.with_planting(trial.id, now)
+
   if now.schedule != trial.planting.schedule {
     <p class="preview">
-      "Flowering moves to {span_text(now.flowering())}, and the harvest to {day_text(now.last_day())}."
+      "It will flower from {span_text(now.flowering())}, and be harvested on {day_text(now.last_day())}."
     </p>
   }
-  <RiskWarning before={board} after={board.with_planting(trial.id, now)}/>
+  <RiskWarning before={board} after={@after}/>
+
+  // Sowing is the last chance to move away from a risk, whether or not this date is its cause.
+  if not trial.planting.is_sown() {
+    for risk in board.risks_to(trial.id, Planting { ..now, stage: :booked })
+        key "{risk.other.id} {risk.clash.name}" {
+      <p class="alert danger preview">{board.explain(risk.clash, now, risk.other)}</p>
+    }
+  }
 }

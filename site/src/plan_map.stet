@@ -22,6 +22,7 @@ pub view PlanMap(
   live chosen = @plan.plots.value() else []
   live reading = read_draft(@plan, board)
   live tiles = tiles_for(board, @id, @reading, @chosen)
+    .map(tile => if @is_fixed { without_offer(tile) } else { tile })
 
   fn toggle(plot: Plot) {
     if @is_fixed { return }
@@ -33,7 +34,7 @@ pub view PlanMap(
   }
 
   <div class="stack">
-    <strong class="verdict" role="status">{verdict(@reading, @tiles)}</strong>
+    <strong class="verdict" role="status">{verdict(@reading, @tiles, @is_fixed)}</strong>
     <FieldMap field={board.field} tiles={@tiles} label="Choose plots" on.pick={toggle(value)}/>
     <Legend>
       <Key look={:works} label="Works"/>
@@ -103,12 +104,15 @@ fn move_date(edit date: Draft<Date>, days: Int) {
   if date.value() is some(old_date) and old_date.plus_days(days) is some(moved) { date.set(moved) }
 }
 
-fn verdict(reading: Reading, tiles: [Tile]) -> Text {
+fn verdict(reading: Reading, tiles: [Tile], is_fixed: Bool) -> Text {
   if reading is :incomplete(hint) { return hint }
-  match tiles.count(tile => tile.look is :works) {
-    0 => "No plot works on these dates. Press one to see when it would."
-    else => "{tiles.count(tile => tile.look is :works)} of {tiles.count(tile => tile.look is not :closed)} plots would work."
+  if is_fixed { return "These plots are sown, and can't change." }
+  working = tiles.count(tile => tile.look is :works)
+  if working == 0 {
+    return "No plot works on these dates. Press one to see when it would."
   }
+
+  "{working} of {tiles.count(tile => tile.look is not :closed)} plots would work."
 }
 
 fn tiles_for(board: Board, id: Str, reading: Reading, chosen: [Plot]) -> List<Tile> {
@@ -124,6 +128,15 @@ fn tiles_for(board: Board, id: Str, reading: Reading, chosen: [Plot]) -> List<Ti
       is_at_risk: is_chosen and look is not :works | :free,
     }
   })
+}
+
+// A sown trial can't move, so no other plot is shown as working.
+fn without_offer(tile: Tile) -> Tile {
+  if tile.look is :works and not tile.is_chosen {
+    Tile { ..tile, look: :free, description: "free" }
+  } else {
+    tile
+  }
 }
 
 fn shade(board: Board, reading: Reading, rivals: [ShownTrial], plot: Plot) -> (Look, Text) {

@@ -68,6 +68,9 @@ view TrialEditor(board: Board, trial: ShownTrial) {
       <h1>"Change “{trial.name}”"</h1>
       <p>
         match trial.planting.stage {
+          :booked
+            if trial.planting.schedule.sowing
+              < board.today => "Its sowing date has passed, so to change it, choose a new one."
           :booked => "It keeps its booking until you save."
           :sown => "It has been sown, so it keeps its plots and its crop."
           :harvested(_) => "It has been harvested, so only its name can change."
