@@ -14,8 +14,8 @@
 .crop-pink { --crop: #e387b0 }
 .crop-brown { --crop: #c08552 }
 
-.crop-label { display: inline-flex; align-items: center; gap: 0.45em }
-.swatch { flex: none; width: 0.8em; height: 0.8em; border-radius: 0.2em; background: var(--crop) }
+.crop-label { white-space: nowrap }
+.swatch { display: inline-block; margin-inline-end: 0.45em; width: 0.8em; height: 0.8em; border-radius: 0.2em; background: var(--crop) }
 
 .colors { display: flex; flex-flow: row wrap; gap: 0.6rem }
 .colors input { appearance: none; width: 1.75rem; height: 1.75rem; border: 0; border-radius: 50%; background: var(--crop) }
@@ -23,12 +23,12 @@
 
 .account { display: flex; align-items: center; gap: 0.5rem; color: inherit; text-decoration: none }
 .pair { display: grid; grid-template-columns: repeat(2, minmax(0, 1fr)); gap: 0.75rem; align-items: start }
-.beside-map { display: grid; grid-template-columns: 21rem minmax(0, 1fr); gap: 1.5rem; align-items: start; max-width: none }
-.beside-map > .form-error { grid-column: -2 }
-.beside-map .list small { white-space: normal }
-.beside-map section.card { --gap: 0.4rem }
-.beside-map.map-first { grid-template-columns: minmax(0, 1fr) 21rem }
-@media (width < 56rem) { .beside-map, .beside-map.map-first { grid-template-columns: minmax(0, 1fr) } }
+.two-panes { display: grid; grid-template-columns: 21rem minmax(0, 1fr); gap: 1.5rem; align-items: start; max-width: none }
+.two-panes > .form-error { grid-column: -2 }
+.two-panes .list small { white-space: normal }
+.two-panes section.card { --gap: 0.4rem }
+.two-panes.side-last { grid-template-columns: minmax(0, 1fr) 21rem }
+@media (width < 56rem) { .two-panes, .two-panes.side-last { grid-template-columns: minmax(0, 1fr) } }
 .facts { --gap: 0.75rem; margin-top: 0.35rem }
 .details { display: grid; grid-template-columns: auto 1fr; gap: 0.55rem 1rem; align-items: baseline; margin: 0 }
 .details dt { color: var(--muted-foreground); font-weight: normal }
@@ -41,9 +41,12 @@
 .scrubber input { flex: 1; min-width: 0 }
 .scrubber strong { min-width: 6.5rem; text-align: end; font-variant-numeric: tabular-nums }
 .badges { display: inline-flex; gap: 0.35rem }
+dialog form p { margin: 0 }
 .short-form { max-width: 28rem }
 
 .welcome { display: grid; place-content: center; gap: 2rem; min-height: 100dvh; padding: 1.5rem }
+.patchwork { display: grid; grid-template-columns: repeat(6, 1.9rem); gap: 4px; justify-content: center }
+.patchwork span { aspect-ratio: 1; border-radius: 5px; background: var(--crop, light-dark(#e7e1cf, #363026)) }
 .welcome hgroup { max-width: 24rem; text-align: center }
 .welcome h1 { font-size: 2.5rem }
 

@@ -1,12 +1,16 @@
 // A user's own account.
-import ../../src/account
+import editing { Draft }
+import widgets/toasts
+import ../../src/account { UserName }
 import ./frame { Input, Shell }
 
 view AccountScreen() at "/account" in Shell {
+  live name = await Server.account.my_name()
   var is_changed = false
 
   <title>"Your account"</title>
   <h1>"Your account"</h1>
+  if UserName.of(@name) is some(saved) { <NameForm key={1} saved={saved}/> }
   <form
     class="card short-form"
     on.submit={
@@ -34,5 +38,22 @@ view AccountScreen() at "/account" in Shell {
     <p role="status">
       if @is_changed { "Your password has been changed." }
     </p>
+  </form>
+}
+
+view NameForm(saved: UserName) {
+  var draft = Draft.of(saved)
+
+  <form
+    class="card short-form"
+    edits={edit @draft}
+    key={1}
+    on.submit={
+      await Server.account.rename(form)
+      toasts.show("Your name is saved.", kind: :success)
+    }
+  >
+    <Input label="Name, as shown on your trials" value={edit @draft} required autocomplete="name"/>
+    <button>"Save name"</button>
   </form>
 }

@@ -37,3 +37,9 @@
 .legend li { display: flex; align-items: center; gap: 0.4rem; margin: 0 }
 .key { flex: none; width: 1.25rem; height: 1.25rem }
 .key :global(svg) { width: 0.75rem; height: 0.75rem }
+
+@media (width < 36rem) {
+  .map-frame { padding: 0.1rem 0.4rem 0.5rem 0 }
+  .map { gap: 2px }
+  .plot.at-risk::after { top: -2px; right: -2px; width: 0.7rem; height: 0.7rem; font-size: 0.55rem }
+}

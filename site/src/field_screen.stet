@@ -29,7 +29,7 @@ view FieldScreen() at "/" in Shell {
     <a class="button primary" href="/plan"><Icon name={icons.plus}/>"Plan a trial"</a>
   </header>
   if @board.crops.size == 0 { <FirstSteps is_manager={@is_manager}/> }
-  <div class="beside-map map-first">
+  <div class="two-panes side-last">
     <div class="stack">
       <div class="row scrubber">
         <button class="small" disabled={@days_ahead == 0} on.click={@days_ahead = 0}>

@@ -33,7 +33,7 @@ view LayoutScreen() at "/layout" in Shell {
     </hgroup>
   </header>
   <form
-    class="beside-map"
+    class="two-panes"
     edits={edit @draft}
     key={1}
     on.submit={

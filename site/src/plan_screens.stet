@@ -28,7 +28,7 @@ view NewTrialScreen(plot: Text = "") at "/plan" in Shell {
     return
   }
   <form
-    class="beside-map"
+    class="two-panes"
     edits={edit @draft}
     key={1}
     on.submit={
@@ -79,7 +79,7 @@ view TrialEditor(board: Board, trial: ShownTrial) {
     </hgroup>
   </header>
   <form
-    class="beside-map"
+    class="two-panes"
     edits={edit @draft}
     key={trial.id}
     on.submit={

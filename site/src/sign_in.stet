@@ -4,8 +4,18 @@ import ../../share/joining { anyone_may_join }
 import ../../src/account
 import ./frame { Input }
 
+// The plots of a small field, to decorate the welcome.
+const patchwork: [Literal; 18] = [
+  "gold", "gold", "none", "violet", "none", "green",
+  "gold", "none", "none", "violet", "none", "green",
+  "none", "brown", "brown", "none", "gold", "gold",
+]
+
 pub view Welcome() {
   <main class="welcome">
+    <div class="patchwork" aria-hidden="true">
+      for i, color in patchwork key i { <span class="crop-{color}"></span> }
+    </div>
     <hgroup>
       <h1>"Field Plots"</h1>
       <p>"Keep trials that could cross-pollinate apart, in distance or in flowering time."</p>

@@ -10,7 +10,7 @@ pub table Status  | label: Str        | tone: Literal {
   booked          | "Booked"          | "neutral"
   sowing_overdue  | "Sowing overdue"  | "warning"
   growing         | "Growing"         | "success"
-  flowering       | "Flowering"       | "primary"
+  flowering       | "Flowering"       | "hue-3"
   harvest_overdue | "Harvest overdue" | "warning"
   harvested       | "Harvested"       | "neutral"
 }

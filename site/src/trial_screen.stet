@@ -42,7 +42,7 @@ view TrialPage(board: Board, trial: ShownTrial) {
     }
   </header>
   <Risks board={board} trial={trial}/>
-  <div class="beside-map">
+  <div class="two-panes">
     <div class="stack">
       <div class="card stack">
         <Facts board={board} trial={trial}/>
