@@ -33,7 +33,8 @@ pub fn check(db: State, user: User, today: Day, change: Change) {
 
   planting = change.now
   crop = db.crops.get(planting.crop_id) else fail calls.invalid("Choose a crop.", field: "crop_id")
-  if change.is_booking()
+  was_sown = change.was?.is_sown() else false
+  if (change.is_booking() or not was_sown)
       and planting.plots.first_where(it => not db.field.is_open(it)) is some(plot) {
     fail calls.invalid("{plot.name()} isn't open for booking.")
   }

@@ -31,19 +31,22 @@ export mutation set_layout(
   // This puts them in order, and drops any that are repeated or off the field.
   field.closed = field.plots().filter(plot => field.closed.has(plot))
   before = access.board(db, staff.id, today_at(db.field, tx.now))
-  for trial in db.trials.all().values() { check_plots_are_kept(field, trial, before.today) }
+  for trial in db.trials.all().values() {
+    check_plots_are_kept(db.field, field, trial, before.today)
+  }
+
   db.field = field
   alerts.warn_scientists(db, edit tx, before)
   field
 }
 
-fn check_plots_are_kept(field: Field, trial: Trial, today: Day) {
+fn check_plots_are_kept(was: Field, field: Field, trial: Trial, today: Day) {
   for plot in trial.planting.plots {
     if not field.has(plot) {
       fail calls.invalid("The field has to keep {plot.name()}, which “{trial.name}” uses.")
     }
 
-    if not field.is_open(plot) and trial.planting.last_day() >= today {
+    if was.is_open(plot) and not field.is_open(plot) and trial.planting.last_day() >= today {
       fail calls.invalid("{plot.name()} can't be closed until “{trial.name}” is over.")
     }
   }

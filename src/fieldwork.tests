@@ -1,9 +1,12 @@
 import calls { Edit }
+import tasks
 import server/scenarios { TestClient, wait }
 import ../share/crop { Crop }
+import ../share/field { Field, plots }
 import ../share/planting { Clash, maize, planted }
 import ../share/schedule { day }
 import ./account { signed_in }
+import ./farm
 import ./helpers { booking, harvesting, open_farm, plan_of, refusal, revising, shown, sowing }
 import ./main { play }
 import ./trials
@@ -130,5 +133,61 @@ test "raising a crop's pollen distance flags the trials that it now joins" {
     farther = Edit.of(maize, Crop { ..maize, pollen_distance: 26 })
     _ = farm.manager.send(Server.crops.update(farm.maize, farther))
     expect risks(farm.ann, anns) == [:pollen]
+  })
+}
+
+test "a booking that has lapsed can't be sown in a plot that has since been closed" {
+  play(() => {
+    farm = open_farm()
+    lapsed = farm.ann.send(booking("Lapsed", farm.wheat, "A1", "03-01 03-01 03-01 03-01"))
+    standing = farm.bo.send(booking("Standing", farm.maize, "B1", "03-01 03-01 03-01 03-01"))
+    farm.bo.send(sowing(farm.bo, standing, "03-01"))
+    wait(24h * 2)
+    closed = Field { closed: plots("A1 B1") }
+    _ = farm.manager.send(Server.farm.set_layout(Edit.of(Field {}, closed)))
+    expect refusal(farm.ann, sowing(farm.ann, lapsed, "03-03")) == "A1 isn't open for booking."
+
+    // A crop that was still standing there doesn't stop the layout from being saved again.
+    farm.bo.send(harvesting(farm.bo, standing, "03-03"))
+    _ = farm.manager.send(Server.farm.set_layout(Edit.of(closed, Field { ..closed, rows: 9 })))
+  })
+}
+
+test "if a trial is sown and moved at once from two devices, only one of those happens" {
+  play(() => {
+    farm = open_farm()
+    id = farm.ann.send(booking("Hybrids", farm.maize, "A1", "03-01 06-01 06-10 09-01"))
+    sow = sowing(farm.ann, id, "03-01")
+    move = revising(farm.ann, id, plan_of("Hybrids", farm.maize, "F1", "03-01 06-01 06-10 09-01"))
+    simulate(only: [], () => {
+      replies = tasks.map_index(2, i => if i == 0 {
+        farm.ann.post_call(sow)
+      } else {
+        farm.ann.post_call(move)
+      })
+
+      now = shown(farm.bo, id).planting
+      expect replies.count(reply => reply.status() == 200) == 1
+      expect now.plots == plots(if now.is_sown() { "A1" } else { "F1" })
+    })
+  })
+}
+
+test "if a late sowing races a booking beside it, the booking is refused or flagged" {
+  play(() => {
+    farm = open_farm()
+    id = farm.ann.send(booking("Hybrids", farm.maize, "A1", anns_dates))
+    wait(24h * 7)
+    (sow, book) = (sowing(farm.ann, id, "03-08"), booking("Sweet", farm.maize, "B1", bos_dates))
+    simulate(only: [], () => {
+      replies = tasks.map_index(2, i => if i == 0 {
+        farm.ann.post_call(sow)
+      } else {
+        farm.bo.post_call(book)
+      })
+
+      expect replies[0].status() == 200
+      expect risks(farm.ann, id).size == if replies[1].status() == 200 { 1 } else { 0 }
+    })
   })
 }

@@ -2,6 +2,7 @@
 // would notice if a rule were weakened or removed.
 import ../share/field { plots }
 import ../share/planting { Stage, maize, planted, summer, wheat }
+import ../share/schedule { day }
 
 // For the summer, Ann has booked maize in A1 and Bo has sown it in A6. Cy has sown wheat after
 // that, and Bo has booked maize in B1 that flowers before Ann's. J1 is closed.
@@ -92,6 +93,8 @@ test "a trial's crop is listed, and its plots are on the field" {
   expect is_allowed("mo", :manager, db => db.crops.remove("unused"))
   expect not is_allowed("mo", :manager, db => db.crops.remove("maize"))
   expect not bo_may_save("new", planted("rice", "F1"))
+  expect is_allowed("mo", :manager, db => { db.field.columns = 2 })
+  expect not is_allowed("mo", :manager, db => { db.field.columns = 1 })
 }
 
 test "a sown trial keeps its plots and its crop for good" {
@@ -103,6 +106,7 @@ test "a sown trial keeps its plots and its crop for good" {
 }
 
 test "a plot rests between the trials that are sown in it" {
+  expect not bo_may_save("sown", planted("maize", "A6", summer, :harvested(day("09-05"))))
   expect not bo_may_save("sown", planted("maize", "A6", "04-05 06-14 06-28 09-05", :sown))
 }
 
