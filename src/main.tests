@@ -38,3 +38,12 @@ test "no screen spills off a phone" with scenarios, test_tabs {
     }
   })
 }
+
+test "pressing and typing at random never breaks a screen" with scenarios, test_tabs {
+  set_time_limit(5m)
+  play(() => {
+    demo = busy_farm()
+    path = each("/", "/plan", "/trials/{demo.at_risk}", "/trials/{demo.at_risk}/edit")
+    demo.tomas.open_tab(path).run_random_steps(40)
+  })
+}
