@@ -12,6 +12,8 @@ The brief is silent on these. Each says what the app does today.
 - **Does growing another crop count as rest?** Yes. Rest is the time between two trials of one crop.
 - **What if a seed went into a plot that hadn't rested?** That sowing can't be recorded, and nor can
   a harvest so late that a trial already sown after it would lose its rest.
+- **What if a harvest is never recorded?** The trial shows as overdue, but its plots are taken to
+  have been cleared on the planned day, so that one forgetful person can't hold them forever.
 - **Who looks after the trials of a scientist who has left?** Nobody, not even the manager. They
   keep their plots until their dates have passed.
 
@@ -35,3 +37,27 @@ The brief is silent on these. Each says what the app does today.
 - Nothing that a scientist does puts another trial at risk, except recording that a sowing or a
   harvest was late. Every trial that's at risk is flagged.
 - Every trial is of a listed crop, on plots that exist.
+
+## Other rules that a user would notice
+- Pollen distance is between the nearest edges of two trials' plots, across the paths. A plot at
+  exactly that distance is too near, and one shared day of flowering is an overlap.
+- A trial holds its plots from its sowing day through its harvest day. Rest is counted in whole days
+  after that.
+- A booking counts whether or not it has been sown, even once its dates have passed.
+- A trial's sowing can't be booked for a day that has passed. One that's already in the ground can
+  be entered as sown, and has to fit like any other.
+- Dates are within ten years of today, and a sowing or a harvest can't be recorded ahead of its day.
+  "Today" is in the time zone that the manager has set, which begins as UTC.
+- A sowing may be early, but only if that gives it no new clash.
+- A sowing's date can be corrected until the harvest is recorded, and a harvest's at any time.
+- A sown trial's flowering and harvest dates can be changed if that gives it no new clash. Any trial
+  can be renamed.
+- An early harvest ends the flowering too, and starts the rest sooner.
+- A pollen clash flags both trials, and doesn't stop either from being sown. A clash over a plot
+  flags the trials that aren't sown yet. A harvested trial shows its clashes only on its own page.
+- A scientist is mailed when someone else's change gives their trial a new risk.
+- Canceling a trial deletes its notebook.
+- No two crops have the same name, and a crop that has trials can't be removed.
+- The field has up to 26 columns and 40 rows, and can't shrink past a plot that any trial has used.
+- A plot can't be closed before the harvest date of a trial that has it, and nothing is sown in a
+  closed plot.
