@@ -1,7 +1,7 @@
 // The page of one trial.
 import test_tabs { css }
 import server/scenarios { becomes_true, wait }
-import ./helpers { booking, open_farm, plots_that, shown, sowing }
+import ./helpers { booking, harvesting, open_farm, plots_that, shown, sowing }
 import ./main { play }
 
 with scenarios, test_tabs
@@ -92,5 +92,30 @@ test "a scientist cancels a trial, after being asked" {
     tab.click("Cancel the trial")
     tab.visit("/trials/{id}")
     expect tab.is_visible("There's no such trial")
+  })
+}
+
+test "a trial's status follows the calendar, and its flag goes once it's harvested" {
+  play(() => {
+    farm = open_farm()
+    anns = farm.ann.send(booking("Hybrids", farm.maize, "A1", "03-01 03-02 03-02 03-03"))
+    _ = farm.bo.send(booking("Sweet", farm.maize, "B1", "03-02 03-03 03-03 03-09"))
+    wait(24h)
+    farm.ann.send(sowing(farm.ann, anns, "03-02"))
+    tab = farm.ann.open_tab("/calendar")
+    expect tab.count(css(".timeline [aria-label='At risk']")) == 2
+
+    for status in ["Growing", "Flowering", "Growing", "Harvest overdue"] {
+      tab.visit("/trials/{anns}")
+      expect tab.texts(css(".facts .badge")) == [status, "At risk"]
+      wait(24h)
+    }
+
+    farm.ann.send(harvesting(farm.ann, anns, "03-04"))
+    tab.reload()
+    expect tab.texts(css(".facts .badge")) == ["Harvested"]
+    expect tab.is_visible("This trial may have been cross-pollinated.")
+    tab.visit("/calendar")
+    expect tab.count(css(".timeline [aria-label='At risk']")) == 1
   })
 }
