@@ -35,7 +35,12 @@ pub Field is Json
 
 pub fn Field.has(self, plot: Plot) -> Bool { plot.column <= @columns and plot.row <= @rows }
 
-pub fn Field.is_open(self, plot: Plot) -> Bool { @has(plot) and not @closed.has(plot) }
+pub fn Field.is_open(self, plot: Plot) -> Bool {
+  claim result
+    == (plot.column <= @columns and plot.row <= @rows and every it in @closed { it != plot })
+
+  @has(plot) and not @closed.has(plot)
+}
 
 // Every plot, a row at a time.
 pub fn Field.plots(self) -> List<Plot> {

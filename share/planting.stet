@@ -14,7 +14,11 @@ pub data Planting { crop_id: Text, plots: List<Plot>, schedule: Schedule, stage:
 pub Stage is Json
 pub Planting is Json
 
-pub fn Planting.is_sown(self) -> Bool { @stage is not :booked }
+pub fn Planting.is_sown(self) -> Bool {
+  claim result == (@stage is :sown | :harvested(_))
+
+  @stage is not :booked
+}
 
 // What it becomes if it's sown on `day`. Returns none if its dates would run off the calendar.
 pub fn Planting.sown_on(self, day: Day) -> Planting? {

@@ -34,8 +34,7 @@ pub fn check(db: State, user: User, today: Day, change: Change) {
   planting = change.now
   crop = db.crops.get(planting.crop_id) else fail calls.invalid("Choose a crop.", field: "crop_id")
   was_sown = change.was?.is_sown() else false
-  if (change.is_booking() or not was_sown)
-      and planting.plots.first_where(it => not db.field.is_open(it)) is some(plot) {
+  if not was_sown and planting.plots.first_where(it => not db.field.is_open(it)) is some(plot) {
     fail calls.invalid("{plot.name()} isn't open for booking.")
   }
 
@@ -71,7 +70,14 @@ fn first_obstacle(db: State, crop: Crop, change: Change) -> (Clash, Text)? {
     id == change.id or change.keeps_rules(db.field, crop, other.planting)
   }
 
-  for id, other in db.trials.all().to_map() {
+  others = db.trials.all().to_map()
+  for id, other in others {
+    invariant every seen_id, seen in others {
+      _rest.has(seen_id)
+        or seen_id == change.id
+        or change.keeps_rules(db.field, crop, seen.planting)
+    }
+
     if id == change.id { continue }
     if change.obstacle(db.field, crop, other.planting) is some(clash) { return (clash, id) }
   }

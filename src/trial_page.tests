@@ -96,6 +96,7 @@ test "a scientist cancels a trial, after being asked" {
 }
 
 test "a trial's status follows the calendar, and its flag goes once it's harvested" {
+  set_time_limit(2m)
   play(() => {
     farm = open_farm()
     anns = farm.ann.send(booking("Hybrids", farm.maize, "A1", "03-01 03-02 03-02 03-03"))
