@@ -17,7 +17,7 @@ NOTES.md has the rules, and the questions that the brief leaves open.
 
     ADMIN_EMAIL=you@example.com ADMIN_PASSWORD=a-long-password stet run
 
-Open http://127.0.0.1:8081 and sign in with those. The first screen says what to set up. People join
+Open http://127.0.0.1:8080 and sign in with those. The first screen says what to set up. People join
 by invitation, and `stet run` prints the mail that it would send. The server starts without the two
 settings too, but nobody can sign in until it has had them. An admin gives out roles, and can demote
 or disable any other admin. Running and testing need Node 22.15 or later.
