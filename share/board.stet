@@ -29,27 +29,59 @@ pub fn Board.risks(self, trial: ShownTrial) -> List<Risk> { @risks_to(trial.id, 
 
 // What would threaten the trial `id` if it had this planting.
 pub fn Board.risks_to(self, id: Str, planting: Planting) -> List<Risk> {
+  claim @are_all_risks(id, planting, result)
+
   crop = @crop_of(planting)
   var risks = List<Risk>()
-  for other in @trials {
-    if other.id == id { continue }
-    for clash in threats(@field, crop, planting, other.planting) {
-      risks.push(Risk { clash, other })
+  for at, other in @trials {
+    invariant every risk in risks {
+      @trials.has(risk.other) and @is_risk(id, planting, risk.clash, risk.other)
     }
+
+    invariant every seen in @trials[..at] {
+      every clash: Clash {
+        if @is_risk(id, planting, clash, seen) { risks.has(Risk { clash, other: seen }) }
+      }
+    }
+
+    if other.id == id { continue }
+    found = threats(@field, crop, planting, other.planting)
+    spec earlier = risks
+    for clash in found { risks.push(Risk { clash, other }) }
+    prove risks == earlier + found.map(clash => Risk { clash, other })
   }
 
   risks
 }
 
+// Whether a trial is flagged. Once it's harvested there's nothing to be done, so only its own page
+// tells of a clash.
+pub fn Board.is_at_risk(self, trial: ShownTrial) -> Bool {
+  claim result
+    == (trial.planting.stage is :booked | :sown and any other in @trials {
+      any clash: Clash { @is_risk(trial.id, trial.planting, clash, other) }
+    })
+
+  trial.planting.stage is not :harvested(_) and not @risks(trial).is_empty()
+}
+
 // The trials that are still to be harvested, and have a risk that they didn't have `before`.
 pub fn Board.newly_at_risk(self, before: Board) -> List<ShownTrial> {
-  @trials.filter(trial => {
-    if trial.planting.stage is :harvested(_) { return false }
-    risks = @risks(trial)
-    if risks.is_empty() { return false }
-    known = before.risks(before.trial(trial.id) else return true)
-    risks.any(risk => not known.any(it => it.clash == risk.clash and it.other.id == risk.other.id))
-  })
+  claim every trial: ShownTrial {
+    result.has(trial) == (@trials.has(trial) and @has_new_risk(before, trial))
+  }
+
+  @trials.filter(trial => @is_newly_at_risk(before, trial))
+}
+
+fn Board.is_newly_at_risk(self, before: Board, trial: ShownTrial) -> Bool {
+  claim result == @has_new_risk(before, trial)
+
+  if trial.planting.stage is :harvested(_) { return false }
+  risks = @risks(trial)
+  if risks.is_empty() { return false }
+  known = before.risks(before.trial(trial.id) else return true)
+  risks.any(risk => not known.any(it => it.clash == risk.clash and it.other.id == risk.other.id))
 }
 
 // The board as it would be if the trial `id` had this planting.
@@ -69,6 +101,8 @@ pub fn Board.with_crop(self, id: Str, crop: Crop) -> Board {
 // planting that isn't sown yet, since that's the one that has to move or wait.
 pub fn threats(field: Field, crop: Crop, ours: Planting, other: Planting) -> List<Clash> {
   claim result.has(:pollen) == clashes(:pollen, field, crop, ours, other)
+  claim result.has(:occupied)
+    == (ours.stage is :booked and clashes(:occupied, field, crop, ours, other))
   claim (result.has(:occupied) or result.has(:unrested))
     == (ours.stage is :booked
       and (clashes(:occupied, field, crop, ours, other)
@@ -116,4 +150,45 @@ pub fn Board.explain(self, clash: Clash, ours: Planting, other: ShownTrial) -> T
 fn Board.gap_text(self, ours: [Plot], theirs: [Plot]) -> Text {
   gaps = ours.flat_map(plot => theirs.map(other => @field.gap(plot, other)))
   "{(gaps.min() else 0.0).to_fixed(1).replace(".0", "")} m"
+}
+
+// ## What it means to be at risk
+// These are worded from NOTES.md, without the functions that work out the flags.
+
+// Whether `other` is a risk to the trial `id`, whoever their scientists are. Two trials that need a
+// plot at once are only reported for that, and not for the rest that it would lack too.
+pub spec fn Board.is_risk(self, id: Str, ours: Planting, clash: Clash, other: ShownTrial) -> Bool {
+  crop = @crop_of(ours)
+  other.id != id and clashes(clash, @field, crop, ours, other.planting) and match clash {
+    :pollen => true
+    :occupied => ours.stage is :booked
+    :unrested =>
+      ours.stage is :booked and not clashes(:occupied, @field, crop, ours, other.planting)
+  }
+}
+
+spec fn Board.are_all_risks(self, id: Str, ours: Planting, risks: [Risk]) -> Bool {
+  (every risk in risks {
+    @trials.has(risk.other) and @is_risk(id, ours, risk.clash, risk.other)
+  })
+    and every other in @trials {
+      every clash: Clash {
+        if @is_risk(id, ours, clash, other) { risks.has(Risk { clash, other }) }
+      }
+    }
+}
+
+pub spec fn Board.has_new_risk(self, before: Board, trial: ShownTrial) -> Bool {
+  trial.planting.stage is :booked | :sown and any other in @trials {
+    any clash: Clash {
+      @is_risk(trial.id, trial.planting, clash, other)
+        and not before.had_risk(trial.id, clash, other.id)
+    }
+  }
+}
+
+spec fn Board.had_risk(self, id: Str, clash: Clash, other_id: Str) -> Bool {
+  @trial(id) is some(trial) and any other in @trials {
+    other.id == other_id and @is_risk(id, trial.planting, clash, other)
+  }
 }

@@ -1,5 +1,6 @@
 import test_tabs { css }
 import server/scenarios { Checkpoint, checkpoint, last_as_reply, wait }
+import ./account { joined }
 import ./helpers { booking, open_farm, sowing }
 import ./main { play }
 
@@ -31,6 +32,24 @@ test "a late sowing mails the other scientist once, when it puts their trial at 
 
     farm.ann.send(sowing(farm.ann, anns, "03-08"))
     expect mail_counts(since) == (0, 1)
+  })
+}
+
+test "a trial that's at risk from one neighbor is mailed again when a second joins it" {
+  play(() => {
+    (farm, cy) = (open_farm(), joined("cy"))
+    anns = farm.ann.send(booking("West", farm.maize, "A1", "03-02 06-01 06-10 09-01"))
+    _ = farm.bo.send(booking("Middle", farm.maize, "C1", "03-20 06-15 06-25 09-20"))
+    cys = cy.send(booking("East", farm.maize, "E1", "03-02 06-01 06-10 09-01"))
+    wait(24h * 7)
+    since = checkpoint()
+    farm.ann.send(sowing(farm.ann, anns, "03-07"))
+    expect mail_counts(since) == (0, 1)
+
+    cy.send(sowing(cy, cys, "03-07"))
+    expect mail_counts(since) == (0, 2)
+    body = last_as_reply(since.outgoing_calls("MAIL bo@example.com")).body
+    expect body.contains("West") and body.contains("East")
   })
 }
 

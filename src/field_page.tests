@@ -61,6 +61,20 @@ test "a scientist sees the trials at risk, their own first, and their own next s
   })
 }
 
+test "two of one scientist's own trials are flagged when they'd flower together" {
+  play(() => {
+    farm = open_farm()
+    first = farm.ann.send(booking("Hybrids", farm.maize, "A1", "03-02 06-01 06-10 09-01"))
+    _ = farm.ann.send(booking("Sweet", farm.maize, "B1", "03-20 06-15 06-25 09-20"))
+    wait(24h * 7)
+    farm.ann.send(sowing(farm.ann, first, "03-08"))
+
+    tab = farm.ann.open_tab("/")
+    expect tab.texts(css(".at-risk-list a")) == ["Hybrids", "Sweet"]
+    expect plots_that(tab, ".at-risk") == "A1 B1"
+  })
+}
+
 test "a new farm tells its manager where to begin" {
   play(() => {
     tab = signed_in("admin").open_tab("/")

@@ -2,11 +2,10 @@
 import icons { Icon }
 import ../../share/board { Board, ShownTrial }
 import ../../share/schedule { Day }
-import ./status { is_at_risk }
 
 pub view Agenda(board: Board) {
   live at_risk =
-    board.trials.filter(trial => is_at_risk(board, trial)).sorted_by(trial => not trial.is_mine)
+    board.trials.filter(trial => board.is_at_risk(trial)).sorted_by(trial => not trial.is_mine)
   live steps = board.trials
     .filter(trial => trial.is_mine)
     .filter_map(trial => next_step(trial, board.today))

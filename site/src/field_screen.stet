@@ -9,7 +9,7 @@ import ../../src/trials
 import ./agenda { Agenda }
 import ./field_map { FieldMap, Key, Legend, Look, Tile }
 import ./frame { Shell }
-import ./status { CropLabel, is_at_risk }
+import ./status { CropLabel }
 
 view FieldScreen() at "/" in Shell {
   live board = await Server.trials.board()
@@ -17,7 +17,7 @@ view FieldScreen() at "/" in Shell {
   var days_ahead: Int = 0
   var picked: Plot? = none
   live day = Day(@board.today + @days_ahead)
-  live at_risk = @board.trials.filter(trial => is_at_risk(@board, trial)).map(trial => trial.id)
+  live at_risk = @board.trials.filter(trial => @board.is_at_risk(trial)).map(trial => trial.id)
   live tiles = tiles_on(@board, @day, @at_risk, @picked)
 
   <title>"The field"</title>

@@ -1,7 +1,7 @@
 // Where a trial stands today, and the small views that say so.
 import icons { Icon }
 import locale
-import ../../share/board { Board, ShownTrial }
+import ../../share/board { Board }
 import ../../share/crop { Crop }
 import ../../share/planting { Planting }
 import ../../share/schedule { Day }
@@ -24,11 +24,6 @@ pub fn status_of(planting: Planting, today: Day) -> Status {
     :sown => :growing
     :harvested(_) => :harvested
   }
-}
-
-// Once a trial is harvested there's nothing to be done, so only its own page tells of a clash.
-pub fn is_at_risk(board: Board, trial: ShownTrial) -> Bool {
-  trial.planting.stage is not :harvested(_) and not board.risks(trial).is_empty()
 }
 
 pub view StatusBadge(status: Status) { <span class="badge {status.tone}">{status.label}</span> }

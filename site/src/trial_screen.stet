@@ -11,7 +11,7 @@ import ./field_map { FieldMap, Key, Legend, Tile }
 import ./fieldwork_forms { Fieldwork }
 import ./frame { Shell }
 import ./notebook_form { NotebookCard }
-import ./status { CropLabel, RiskBadge, StatusBadge, is_at_risk, status_of }
+import ./status { CropLabel, RiskBadge, StatusBadge, status_of }
 import ./timeline { SameCropTimeline }
 
 view TrialScreen(id: Text) at "/trials/{id}" in Shell {
@@ -33,7 +33,7 @@ view TrialPage(board: Board, trial: ShownTrial) {
         <CropLabel crop={board.crop_of(trial.planting)}/>
         <span>{trial.scientist}</span>
         <StatusBadge status={status_of(trial.planting, board.today)}/>
-        if is_at_risk(board, trial) { <RiskBadge/> }
+        if board.is_at_risk(trial) { <RiskBadge/> }
       </p>
     </hgroup>
     if trial.is_mine and not trial.planting.is_sown() { <CancelButton trial={trial}/> }

@@ -9,7 +9,7 @@ import ../../share/field { plot_names }
 import ../../share/schedule { date_of, day_text, span_text }
 import ../../src/trials
 import ./frame { Shell }
-import ./status { CropLabel, RiskBadge, Status, StatusBadge, is_at_risk, status_of }
+import ./status { CropLabel, RiskBadge, Status, StatusBadge, status_of }
 
 data TrialRow {
   id: Text,
@@ -44,7 +44,7 @@ fn row_of(board: Board, trial: ShownTrial) -> TrialRow {
     },
     harvest: date_of(planting.last_day()),
     status: status_of(planting, board.today),
-    is_at_risk: is_at_risk(board, trial),
+    is_at_risk: board.is_at_risk(trial),
   }
 }
 

@@ -1,0 +1,56 @@
+import ./planting { maize, planted, wheat }
+import ./schedule { day }
+
+// A board of Ann's trials. Each one's id is the name of its first plot, and then its position.
+fn board_with(plantings: [Planting]) -> Board {
+  var trials = List<ShownTrial>()
+  for at, planting in plantings {
+    trials.push(ShownTrial {
+      id: "{planting.plots[0].name()}/{at}",
+      name: "A trial",
+      scientist: "Ann",
+      is_mine: true,
+      planting,
+      planned_sowing: planting.schedule.sowing,
+    })
+  }
+
+  var crops = Map<Text, Crop>()
+  crops["maize"] = maize
+  crops["wheat"] = wheat
+  Board { today: day("03-01"), field: Field {}, crops, trials }
+}
+
+fn flagged(board: Board) -> Text {
+  board.trials.filter(trial => board.is_at_risk(trial)).map(trial => trial.id).join(" ")
+}
+
+fn newly_flagged(before: Board, id: Str, planting: Planting) -> Text {
+  before.with_planting(id, planting).newly_at_risk(before).map(trial => trial.id).join(" ")
+}
+
+const spring = "03-01 05-01 05-14 08-01"
+
+test "two trials of one scientist are a risk to each other" {
+  board = board_with([planted("maize", "A1"), planted("maize", "C1"), planted("maize", "J6")])
+  expect flagged(board) == "A1/0 C1/1"
+}
+
+test "a clash over a plot flags the trial that isn't sown, and a harvested one isn't flagged" {
+  expect flagged(board_with([planted("maize", "A1", stage: :sown), planted("wheat", "A1")]))
+    == "A1/1"
+  harvested = planted("maize", "A1", stage: :harvested(day("09-01")))
+  expect flagged(board_with([harvested, planted("maize", "B1", stage: :sown)])) == "B1/1"
+}
+
+test "a trial is newly at risk when a second neighbor joins the first" {
+  before =
+    board_with([planted("maize", "A1"), planted("maize", "C1"), planted("maize", "E1", spring)])
+  expect newly_flagged(before, "E1/2", planted("maize", "E1", stage: :sown)) == "C1/1 E1/2"
+}
+
+test "or when the same neighbor threatens it in another way, but not in the same way" {
+  before = board_with([planted("maize", "A1", spring), planted("maize", "A1")])
+  expect newly_flagged(before, "A1/0", planted("maize", "A1", stage: :sown)) == "A1/0 A1/1"
+  expect newly_flagged(before, "A1/0", planted("maize", "A1", spring, :sown)) == ""
+}
