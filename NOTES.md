@@ -55,7 +55,8 @@ The brief is silent on these. Each says what the app does today.
 - An early harvest ends the flowering too, and starts the rest sooner.
 - A pollen clash flags both trials, and doesn't stop either from being sown. A clash over a plot
   flags the trials that aren't sown yet. A harvested trial shows its clashes only on its own page.
-- A scientist is mailed when someone else's change gives their trial a new risk.
+- A scientist is mailed when someone else's change gives their trial a new risk, which is a clash
+  with another trial or of another kind. It isn't new if a plot that was held is now only unrested.
 - Canceling a trial deletes its notebook.
 - No two crops have the same name, and a crop that has trials can't be removed.
 - The field has up to 26 columns and 40 rows, and can't shrink past a plot that any trial has used.

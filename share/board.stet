@@ -81,7 +81,14 @@ fn Board.is_newly_at_risk(self, before: Board, trial: ShownTrial) -> Bool {
   risks = @risks(trial)
   if risks.is_empty() { return false }
   known = before.risks(before.trial(trial.id) else return true)
-  risks.any(risk => not known.any(it => it.clash == risk.clash and it.other.id == risk.other.id))
+  risks.any(risk => {
+    not known.any(it => includes(it.clash, risk.clash) and it.other.id == risk.other.id)
+  })
+}
+
+// A plot that was still held hadn't rested either, so it's no news that it's now only unrested.
+fn includes(known: Clash, clash: Clash) -> Bool {
+  known == clash or (known is :occupied and clash is :unrested)
 }
 
 // The board as it would be if the trial `id` had this planting.
@@ -183,6 +190,7 @@ pub spec fn Board.has_new_risk(self, before: Board, trial: ShownTrial) -> Bool {
     any clash: Clash {
       @is_risk(trial.id, trial.planting, clash, other)
         and not before.had_risk(trial.id, clash, other.id)
+        and not (clash is :unrested and before.had_risk(trial.id, :occupied, other.id))
     }
   }
 }
@@ -190,5 +198,23 @@ pub spec fn Board.has_new_risk(self, before: Board, trial: ShownTrial) -> Bool {
 spec fn Board.had_risk(self, id: Str, clash: Clash, other_id: Str) -> Bool {
   @trial(id) is some(trial) and any other in @trials {
     other.id == other_id and @is_risk(id, trial.planting, clash, other)
+  }
+}
+
+// A change to a planting that gives it no new clash, which the server asks of all but a late sowing
+// or harvest, is no new risk to another. `crop` is the crop of `theirs`.
+pub proof fn old_clashes_are_no_new_risk(
+  field: Field,
+  crop: Crop,
+  theirs: Planting,
+  was: Planting,
+  now: Planting,
+) {
+  require every clash: Clash {
+    if clashes(clash, field, crop, now, theirs) { clashes(clash, field, crop, was, theirs) }
+  }
+
+  claim every clash in threats(field, crop, theirs, now) {
+    any known in threats(field, crop, theirs, was) { includes(known, clash) }
   }
 }

@@ -1,7 +1,7 @@
 import test_tabs { css }
 import server/scenarios { Checkpoint, checkpoint, last_as_reply, wait }
-import ./account { joined }
-import ./helpers { booking, open_farm, sowing }
+import ./account { joined, signed_in }
+import ./helpers { booking, harvesting, open_farm, sowing }
 import ./main { play }
 
 with scenarios
@@ -50,6 +50,23 @@ test "a trial that's at risk from one neighbor is mailed again when a second joi
     expect mail_counts(since) == (0, 2)
     body = last_as_reply(since.outgoing_calls("MAIL bo@example.com")).body
     expect body.contains("West") and body.contains("East")
+  })
+}
+
+test "an early harvest that eases a risk isn't mailed as a new one" {
+  play(() => {
+    farm = open_farm()
+    anns = farm.ann.send(booking("First", farm.wheat, "A1", "03-01 03-02 03-03 03-04"))
+    _ = farm.bo.send(booking("Second", farm.wheat, "A1", "04-04 05-01 05-02 06-01"))
+    farm.ann.send(sowing(farm.ann, anns, "03-01"))
+    wait(24h * 35)
+    (ann, since) = (signed_in("ann"), checkpoint())
+    ann.send(harvesting(ann, anns, "04-05"))
+    expect mail_counts(since) == (0, 1)
+
+    // The plot is now free on Bo's day, though it still hasn't rested.
+    ann.send(harvesting(ann, anns, "04-01"))
+    expect mail_counts(since) == (0, 1)
   })
 }
 
