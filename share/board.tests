@@ -1,8 +1,9 @@
+import ./model { DrawnBoard, DrawnPlanting }
 import ./planting { maize, planted, wheat }
 import ./schedule { day }
 
 // A board of Ann's trials. Each one's id is the name of its first plot, and then its position.
-fn board_with(plantings: [Planting]) -> Board {
+pub fn board_with(plantings: [Planting]) -> Board {
   var trials = List<ShownTrial>()
   for at, planting in plantings {
     trials.push(ShownTrial {
@@ -53,4 +54,21 @@ test "or when the same neighbor threatens it in another way, but not in the same
   before = board_with([planted("maize", "A1", spring), planted("maize", "A1")])
   expect newly_flagged(before, "A1/0", planted("maize", "A1", stage: :sown)) == "A1/0 A1/1"
   expect newly_flagged(before, "A1/0", planted("maize", "A1", spring, :sown)) == ""
+}
+
+test "the risks and the flags match the model" (drawn: DrawnBoard) {
+  board = drawn.board()
+  for trial in board.trials {
+    expected = model.risks(board, trial)
+    expect board.risks(trial).map(risk => (risk.other.id, risk.clash)) == expected
+    expect board.is_at_risk(trial)
+      == (expected.size > 0 and trial.planting.stage is not :harvested(_))
+  }
+}
+
+test "so do the trials that a change puts at risk" (drawn: DrawnBoard, changed: DrawnPlanting) {
+  before = drawn.board()
+  after = before.with_planting("0", changed.planting())
+  expect after.newly_at_risk(before)
+    == after.trials.filter(trial => model.is_newly_at_risk(before, after, trial))
 }

@@ -49,27 +49,58 @@ pub proof fn shading_is_exact(board: Board, id: Str, planting: Planting, plot: P
 
 // Returns the first of `days` on which the planting could be sown in the plots that it has.
 pub fn first_sowing(board: Board, id: Str, planting: Planting, days: [Day]) -> Day? {
+  claim board.crops.get(planting.crop_id) is some(listed)
+    and result == days.first_where(day => {
+      planting.sown_on(day) is some(moved) and fits(board, id, listed, moved)
+    })
+
   crop = board.crop_of(planting)
-  near = neighbors(board, id, planting)
+  near = neighbors(board, id, crop, planting)
   days.first_where(day => {
     moved = planting.sown_on(day) else return false
-    not near.any(it => dates_clash(it.clash, crop, moved, it.other.planting))
+    is_clear = not near.any(it => dates_clash(it.clash, crop, moved, it.other.planting))
+    prove if is_clear { fits(board, id, crop, moved) }
+    prove if fits(board, id, crop, moved) { is_clear }
+    is_clear
   })
 }
 
-// The trials that are close enough to clash with the planting, if their dates did.
-fn neighbors(board: Board, id: Str, planting: Planting) -> List<Risk> {
-  crop = board.crop_of(planting)
-  var near = List<Risk>()
-  for other in board.trials {
-    for clash in Clash.all {
-      is_near = planting.plots.any(plot => {
-        other.planting.plots.any(theirs => plots_clash(clash, board.field, crop, plot, theirs))
-      })
+// Whether the trial `id` would clash with no other if it had this planting.
+spec fn fits(board: Board, id: Str, crop: Crop, planting: Planting) -> Bool {
+  every other in board.trials {
+    other.id == id or every clash: Clash {
+      not clashes(clash, board.field, crop, planting, other.planting)
+    }
+  }
+}
 
-      if is_near and other.id != id { near.push(Risk { clash, other }) }
+// The trials that are close enough to clash with the planting, if their dates did.
+fn neighbors(board: Board, id: Str, crop: Crop, planting: Planting) -> List<Risk> {
+  claim every it in result {
+    board.trials.has(it.other)
+      and it.other.id != id
+      and are_close(it.clash, board.field, crop, planting, it.other.planting)
+  }
+
+  claim every other in board.trials {
+    every clash: Clash {
+      if other.id != id and are_close(clash, board.field, crop, planting, other.planting) {
+        result.has(Risk { clash, other })
+      }
     }
   }
 
-  near
+  board.trials.filter(other => other.id != id).flat_map(other => {
+    near_for = Clash.all.filter(clash => planting.plots.any(plot => {
+      other.planting.plots.any(theirs => plots_clash(clash, board.field, crop, plot, theirs))
+    }))
+
+    near_for.map(clash => Risk { clash, other })
+  })
+}
+
+spec fn are_close(clash: Clash, field: Field, crop: Crop, a: Planting, b: Planting) -> Bool {
+  any plot in a.plots {
+    any other in b.plots { plots_clash(clash, field, crop, plot, other) }
+  }
 }
