@@ -34,6 +34,13 @@ fn first_with(
   Risk { clash, other }
 }
 
+// Whether the planting could be booked in `plot`.
+pub spec fn would_work(board: Board, id: Str, planting: Planting, plot: Plot) -> Bool {
+  board.field.is_open(plot)
+    and board.crops.get(planting.crop_id) is some(crop)
+    and fits(board, id, crop, Planting { ..planting, plots: [plot] })
+}
+
 // A plot is shaded as working exactly when a trial there would clash with no other.
 pub proof fn shading_is_exact(board: Board, id: Str, planting: Planting, plot: Plot) {
   require board.crops.has(planting.crop_id)

@@ -1,8 +1,11 @@
 // The planner.
+import calls { Edit }
 import test_tabs { BrowserTab, css }
 import server/scenarios { becomes_true, wait }
+import ../share/field { Field, plots }
 import ../share/planting { planted }
 import ./account { joined }
+import ./farm
 import ./helpers { booking, open_farm, plots_that, shown, sowing }
 import ./main { play }
 import ./trials
@@ -43,6 +46,20 @@ test "the map shades the plots that would work, and books the chosen ones" {
     tab.click("Book these plots")
     expect tab.texts(css(".details dd"))[..4]
       == ["D1, E2", "Apr 10, 2027", "Jun 20 to Jul 4, 2027", "Sep 10, 2027"]
+  })
+}
+
+test "a closed plot is never shaded as one that would work, and can't be chosen" {
+  play(() => {
+    farm = open_farm()
+    _ = farm.manager.send(Server.farm.set_layout(Edit.of(Field {}, Field { closed: plots("C2") })))
+    tab = farm.bo.open_tab("/plan")
+    expect plots_that(tab, ".look-closed") == "C2"
+    enter_maize(tab)
+    expect plots_that(tab, ".look-closed") == "C2" and tab.count(css(".plot.look-works")) == 59
+    expect tab.texts(css(".verdict")) == ["59 of 59 plots would work."]
+    for name in ["C2", "D2"] { press_plot(tab, name) }
+    expect tab.is_visible("Chosen: D2")
   })
 }
 

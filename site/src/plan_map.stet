@@ -116,6 +116,11 @@ fn verdict(reading: Reading, tiles: [Tile], is_fixed: Bool) -> Text {
 }
 
 fn tiles_for(board: Board, id: Str, reading: Reading, chosen: [Plot]) -> List<Tile> {
+  claim every tile in result {
+    (tile.look is :works)
+      == (reading is :complete(planting) and fit.would_work(board, id, planting, tile.plot))
+  }
+
   rivals = if reading is :complete(planting) { fit.rivals(board, id, planting) } else { [] }
   board.field.plots().map(plot => {
     (look, description) = shade(board, reading, rivals, plot)
