@@ -4,7 +4,7 @@ import ./board { Board, Risk, ShownTrial }
 import ./crop { Crop }
 import ./field { Field, Plot }
 import ./planting { Clash, Planting, clashes, dates_clash, plots_clash }
-import ./schedule { Day }
+import ./schedule { Day, farthest_days }
 
 // The trials that the planting has to keep away from. Most are ruled out by their dates, so this is
 // worked out once for the whole map.
@@ -52,6 +52,27 @@ pub proof fn shading_is_exact(board: Board, id: Str, planting: Planting, plot: P
         not clashes(clash, board.field, board.crop_of(planting), here, other.planting)
       }
     }
+}
+
+// The nearest day before the planting's sowing that would work, and the nearest after it.
+pub fn nearest_sowings(board: Board, id: Str, planting: Planting) -> List<Day> {
+  claim every day in result { could_be_booked_on(board, id, planting, day) }
+
+  if not planting.plots.all(plot => board.field.is_open(plot)) { return [] }
+  growing_days = planting.schedule.harvest - planting.schedule.sowing
+  days = List.filled_by(max(0, farthest_days - growing_days + 1), i => Day(board.today + i))
+  earlier = days.filter(day => day < planting.schedule.sowing).reversed()
+  later = days.filter(day => day > planting.schedule.sowing)
+  [earlier, later].filter_map(choices => first_sowing(board, id, planting, choices))
+}
+
+spec fn could_be_booked_on(board: Board, id: Str, planting: Planting, day: Day) -> Bool {
+  planting.sown_on(day) is some(moved)
+    and board.today <= day
+    and moved.schedule.harvest <= board.today + farthest_days
+    and (every plot in moved.plots { board.field.is_open(plot) })
+    and board.crops.get(planting.crop_id) is some(crop)
+    and fits(board, id, crop, moved)
 }
 
 // Returns the first of `days` on which the planting could be sown in the plots that it has.

@@ -2,7 +2,8 @@
 // trial's, or else it would replace the first one on the board.
 import ./board { board_with }
 import ./model { DrawnBoard, DrawnPlanting }
-import ./planting { planted }
+import ./field { plots }
+import ./planting { maize, planted }
 import ./schedule { day }
 
 test "the shading matches the model" (drawn: DrawnBoard, ours: DrawnPlanting, is_new: Bool) {
@@ -29,4 +30,20 @@ test "a trial of several plots waits until the last of them would work" {
   board = board_with([planted("maize", "A1")])
   days = List.filled_by(50, i => Day(day("04-01") + i))
   expect first_sowing(board, "", planted("maize", each("B1 J6", "J6 B1")), days) == day("04-16")
+}
+
+test "no date is offered for a plot that's closed" {
+  var board = board_with([planted("maize", "A1")])
+  expect nearest_sowings(board, "", planted("maize", "B1 C1")) == [day("03-17"), day("04-16")]
+  board.field.closed = plots("C1")
+  expect nearest_sowings(board, "", planted("maize", "B1 C1")) == []
+}
+
+test "nor one whose harvest would be over ten years away" {
+  // After 3,315 days of rest, the harvest is on March 1, 2037.
+  (board, ours) = (board_with([planted("maize", "A1")]), planted("maize", "A1"))
+  expect nearest_sowings(board.with_crop("maize", Crop { ..maize, rest_days: 3_315 }), "", ours)
+    == [day("2036-09-29")]
+  expect nearest_sowings(board.with_crop("maize", Crop { ..maize, rest_days: 3_316 }), "", ours)
+    == []
 }

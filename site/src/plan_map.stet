@@ -6,7 +6,7 @@ import ../../share/field { Plot, plot_names }
 import ../../share/fit
 import ../../share/plan { Plan, read_schedule }
 import ../../share/planting { Clash, Planting }
-import ../../share/schedule { Day, day_text, farthest_days }
+import ../../share/schedule { day_text, farthest_days }
 import ./field_map { FieldMap, Key, Legend, Look, Tile }
 import ./timeline { SameCropTimeline }
 
@@ -172,7 +172,7 @@ view Advice(board: Board, id: Str, planting: Planting, is_fixed: Bool, on.move: 
       }
       if not is_fixed {
         <div class="row">
-          for day in nearest_sowings(board, id, planting) {
+          for day in fit.nearest_sowings(board, id, planting) {
             shift = day - planting.schedule.sowing
             <button type="button" class="small" on.click={on.move(shift)}>
               "Sow {shift.abs().with_noun("day", "days")} {if shift < 0 { "earlier" } else { "later" }}, on {day_text(day)}"
@@ -182,12 +182,4 @@ view Advice(board: Board, id: Str, planting: Planting, is_fixed: Bool, on.move: 
       }
     </div>
   </div>
-}
-
-// The nearest day before the planting's sowing that would work, and the nearest after it.
-fn nearest_sowings(board: Board, id: Str, planting: Planting) -> List<Day> {
-  days = List.filled_by(farthest_days, i => Day(board.today + i))
-  earlier = days.filter(day => day < planting.schedule.sowing).reversed()
-  later = days.filter(day => day > planting.schedule.sowing)
-  [earlier, later].filter_map(choices => fit.first_sowing(board, id, planting, choices))
 }
