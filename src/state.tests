@@ -1,5 +1,7 @@
 // These tests break each rule in `State.rules` on purpose. The mutations never do, so nothing else
-// would notice if a rule were weakened or removed.
+// would notice if a rule were weakened or removed. Each names the rule that refuses the change,
+// since another could otherwise stand in for it.
+import time
 import ../share/field { plots }
 import ../share/planting { Stage, maize, planted, summer, wheat }
 import ../share/schedule { day }
@@ -26,102 +28,114 @@ fn trial_of(scientist_id: Str, planting: Planting) -> Trial {
   Trial { scientist_id, name: "A trial", planting, planned_sowing: planting.schedule.sowing }
 }
 
-// Returns whether the rules let `user_id` make this edit to the sample.
-fn is_allowed(user_id: Str, role: Role = :scientist, make_edit: fn(edit State)) -> Bool {
-  before = sample_state()
-  var after = copy before, tx = saved_state.fake_tx(user_id, Moment.epoch(), role.rank())
+const allowed = "allowed"
+
+// Returns the first rule that `user_id` would break by this edit to the sample, or `allowed`.
+fn verdict(
+  user_id: Str,
+  role: Role = :scientist,
+  today: Str = "12-31",
+  make_edit: fn(edit State),
+) -> Text {
+  (before, noon) = (sample_state(), time.parse("2027-{today}T12:00:00Z") else never)
+  var after = copy before, tx = saved_state.fake_tx(user_id, noon, role.rank())
   make_edit(edit after)
   saved_state.run_rules(before, after, edit tx)
-  tx.broken_rule is none
+  if tx.broken_rule is some(rule) { "{rule.text()}" } else { allowed }
+}
+
+// The verdict on Bo's saving this planting as a trial of his own.
+fn bo_saves(id: Str, planting: Planting, today: Str = "12-31") -> Text {
+  verdict("bo", today: today, db => db.trials.put(id, trial_of("bo", planting)))
 }
 
 test "only a manager can set someone else's name" {
-  expect is_allowed("ann", db => db.names.put("ann", "Ann"))
-  expect not is_allowed("bo", db => db.names.put("ann", "Ann"))
-  expect is_allowed("bo", :manager, db => db.names.put("ann", "Ann"))
+  expect verdict("ann", db => db.names.put("ann", "Ann")) == allowed
+  expect verdict("bo", db => db.names.put("ann", "Ann"))
+    == "only a manager can set someone else's name"
+  expect verdict("bo", :manager, db => db.names.put("ann", "Ann")) == allowed
 }
 
 test "only a manager changes the crops or the field" {
-  changed = Crop { ..maize, pollen_distance: 0 }
-  expect is_allowed("mo", :manager, db => db.crops.put(each("maize", "new"), changed))
-  expect not is_allowed("ann", db => db.crops.put(each("maize", "new"), changed))
-  expect is_allowed("mo", :manager, db => { db.field.path_width = 9.0 })
-  expect not is_allowed("ann", db => { db.field.path_width = 9.0 })
-}
-
-// Returns whether the rules let Bo save this planting as a trial of his own.
-fn bo_may_save(id: Str, planting: Planting) -> Bool {
-  is_allowed("bo", db => db.trials.put(id, trial_of("bo", planting)))
+  rule = "only a manager changes the crops or the field"
+  (id, changed) = (each("maize", "new"), Crop { ..maize, name: "Corn", pollen_distance: 0 })
+  expect verdict("mo", :manager, db => db.crops.put(id, changed)) == allowed
+  expect verdict("ann", db => db.crops.put(id, changed)) == rule
+  expect verdict("ann", db => db.crops.remove("unused")) == rule
+  expect verdict("mo", :manager, db => { db.field.path_width = 9.0 }) == allowed
+  expect verdict("ann", db => { db.field.path_width = 9.0 }) == rule
 }
 
 test "only its own scientist books or changes a trial" {
-  moved = trial_of("ann", planted("maize", "F1"))
-  expect is_allowed("ann", db => db.trials.put(each("booked", "new"), moved))
-  expect not is_allowed(
-    "bo",
-    each(Role.scientist, :admin),
-    db => db.trials.put(each("booked", "new"), moved),
-  )
-  expect not is_allowed("bo", db => db.trials.remove("booked"))
-  expect not bo_may_save("booked", planted("maize", "A1"))
-  expect not is_allowed(
-    "ann",
-    db => db.trials.put("booked", trial_of("bo", planted("maize", "A1"))),
-  )
+  rule = "only its own scientist books or changes a trial"
+  (id, moved) = (each("booked", "new"), trial_of("ann", planted("maize", "F1")))
+  expect verdict("ann", db => db.trials.put(id, moved)) == allowed
+  expect verdict("bo", each(Role.scientist, :admin), db => db.trials.put(id, moved)) == rule
+  expect verdict("bo", db => db.trials.remove("booked")) == rule
+  expect bo_saves("booked", planted("maize", "A1")) == rule
+  given_away = trial_of("bo", planted("maize", "A1"))
+  expect verdict("ann", db => db.trials.put("booked", given_away)) == rule
 }
 
 test "a booking clashes with no other trial" {
-  stage = each(Stage.booked, :sown)
-  expect bo_may_save("new", planted("maize", "D1", summer, stage))
-  expect not bo_may_save("new", planted("maize", "C1", summer, stage))
-  expect not bo_may_save("new", planted("wheat", "A1", summer, stage))
-  expect not bo_may_save("new", planted("maize", "A1", "10-01 11-01 11-09 12-01", stage))
+  (rule, stage) = ("a booking clashes with no other trial", each(Stage.booked, :sown))
+  expect bo_saves("new", planted("maize", "D1", summer, stage)) == allowed
+  expect bo_saves("new", planted("maize", "C1", summer, stage)) == rule
+  expect bo_saves("new", planted("wheat", "A1", summer, stage)) == rule
+  expect bo_saves("new", planted("maize", "A1", "10-01 11-01 11-09 12-01", stage)) == rule
+  expect bo_saves("early", planted("maize", "B1", "03-11 06-01 06-10 08-11")) == rule
 }
 
 test "two bookings in one change can't clash with each other" {
-  expect not is_allowed("bo", db => {
+  refused = verdict("bo", db => {
     db.trials.put("one", trial_of("bo", planted("maize", "F1")))
     db.trials.put("two", trial_of("bo", planted("maize", "G1")))
   })
+
+  expect refused == "a booking clashes with no other trial"
 }
 
 test "only open plots are booked" {
-  expect not bo_may_save("new", planted("wheat", each("J1", "I1 K1")))
+  expect bo_saves(each("new", "early"), planted("wheat", each("J1", "I1 K1")))
+    == "only open plots are booked"
 }
 
 test "a trial's crop is listed, and its plots are on the field" {
-  expect is_allowed("mo", :manager, db => db.crops.remove("unused"))
-  expect not is_allowed("mo", :manager, db => db.crops.remove("maize"))
-  expect not bo_may_save("new", planted("rice", "F1"))
-  expect is_allowed("mo", :manager, db => { db.field.columns = 2 })
-  expect not is_allowed("mo", :manager, db => { db.field.columns = 1 })
+  expect verdict("mo", :manager, db => db.crops.remove("unused")) == allowed
+  expect verdict("mo", :manager, db => db.crops.remove("maize")) == "a trial's crop is listed"
+  expect bo_saves("new", planted("rice", "F1")) != allowed
+  expect verdict("mo", :manager, db => { db.field.columns = 2 }) == allowed
+  expect verdict("mo", :manager, db => { db.field.columns = 1 })
+    == "a trial's plots are on the field"
 }
 
 test "a sown trial keeps its plots and its crop for good" {
-  expect bo_may_save("sown", planted("maize", "A6", "04-01 06-11 06-25 09-04", :sown))
-  expect not bo_may_save("sown", planted("maize", each("F6", "A6 B6"), summer, :sown))
-  expect not bo_may_save("sown", planted("wheat", "A6", "04-01 06-10 06-24 07-01", :sown))
-  expect not bo_may_save("sown", planted("maize", "A6", summer, :booked))
-  expect not is_allowed("bo", db => db.trials.remove("sown"))
+  rule = "a sown trial keeps its plots and its crop for good"
+  expect bo_saves("sown", planted("maize", "A6", "04-01 06-11 06-25 09-04", :sown)) == allowed
+  expect bo_saves("sown", planted("maize", each("F6", "A6 B6"), summer, :sown)) == rule
+  expect bo_saves("sown", planted("wheat", "A6", "04-01 06-10 06-24 07-01", :sown)) == rule
+  expect bo_saves("sown", planted("maize", "A6", summer, :booked)) == rule
+  expect verdict("bo", db => db.trials.remove("sown")) == rule
 }
 
 test "a plot rests between the trials that are sown in it" {
-  expect not bo_may_save("sown", planted("maize", "A6", summer, :harvested(day("09-05"))))
-  expect not bo_may_save("sown", planted("maize", "A6", "04-05 06-14 06-28 09-05", :sown))
+  rule = "a plot rests between the trials that are sown in it"
+  expect bo_saves("sown", planted("maize", "A6", summer, :harvested(day("09-05")))) == rule
+  expect bo_saves("sown", planted("maize", "A6", "04-05 06-14 06-28 09-05", :sown)) == rule
 }
 
 test "only a late sowing or harvest puts a trial at risk" {
-  expect bo_may_save("early", planted("maize", "B1", "03-11 06-01 06-10 08-11", :sown))
-  expect not bo_may_save("early", planted("maize", "B1", "03-01 06-01 06-10 08-01", :sown))
-  expect not bo_may_save("early", planted("maize", "B1", "03-02 06-01 06-10 08-02", :sown))
-  expect not bo_may_save("early", planted("maize", "B1", "03-11 06-01 06-10 08-11", :booked))
-  expect not is_allowed("ann", db => {
-    db.trials.put("booked", trial_of("ann", planted("maize", "B6", summer, :sown)))
-  })
+  rule = "only a late sowing or harvest puts a trial at risk"
+  expect bo_saves("early", planted("maize", "B1", "03-11 06-01 06-10 08-11", :sown)) == allowed
+  expect bo_saves("early", planted("maize", "B1", "03-01 06-01 06-10 08-01", :sown)) == rule
+  expect bo_saves("early", planted("maize", "B1", "03-02 06-01 06-10 08-02", :sown)) == rule
+  moved = trial_of("ann", planted("maize", "B6", summer, :sown))
+  expect verdict("ann", db => db.trials.put("booked", moved)) == rule
 }
 
 test "only its own scientist writes in a notebook" {
   anns = Private("ann", Notebook { text: "Line 7" })
-  expect is_allowed("ann", db => db.notebooks.put("booked", anns))
-  expect not is_allowed("bo", db => db.notebooks.put("booked", anns))
+  expect verdict("ann", db => db.notebooks.put("booked", anns)) == allowed
+  expect verdict("bo", db => db.notebooks.put("booked", anns))
+    == "only its own scientist writes in a notebook"
 }
