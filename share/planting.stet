@@ -22,6 +22,11 @@ pub fn Planting.is_sown(self) -> Bool {
 
 // What it becomes if it's sown on `day`. Returns none if its dates would run off the calendar.
 pub fn Planting.sown_on(self, day: Day) -> Planting? {
+  claim result?.schedule == @schedule.sown_on(day)
+  claim if result is some(sown) {
+    sown.stage is :sown and sown.plots == @plots and sown.crop_id == @crop_id
+  }
+
   Planting { ..self, schedule: try @schedule.sown_on(day), stage: :sown }
 }
 

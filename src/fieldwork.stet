@@ -44,6 +44,10 @@ export mutation record_harvest(
 }
 
 fn day_that_has_come(db: State, now: Moment, date: Date) -> Day {
+  claim if succeeds {
+    result == date.day_number() and result <= today_at(db.field, now)
+  }
+
   (day, today) = (date.day_number(), today_at(db.field, now))
   if day > today {
     fail calls.invalid("That day hasn't come yet.", field: "date")

@@ -9,6 +9,7 @@ import ../share/field { Field }
 import ../share/plan { TrialName }
 import ../share/planting { Planting }
 import ../share/schedule { Day }
+import ./farm { today_at }
 import ./roles { Role }
 import ./trial_rules
 
@@ -110,6 +111,37 @@ pub State is saved_state.Stored {
     kept_no_new_risk =
       tx.keeps_rule("only a late sowing or harvest puts a trial at risk", no_new_risk)
     proved require kept_no_new_risk
+
+    sown_in_open_plots = trials.all_changes(before.trials, (_, was, now) => {
+      trial_rules.is_sown_in_open_plots(after, was?.planting, now?.planting else return true)
+    })
+
+    kept_sown_in_open = tx.keeps_rule("nothing is sown in a closed plot", sown_in_open_plots)
+    proved require kept_sown_in_open
+
+    days_have_come = trials.all_changes(before.trials, (_, was, now) => {
+      later = now else return true
+      today = today_at(before.field, tx.now)
+      trial_rules.records_only_days_that_have_come(today, was?.planting, later.planting)
+    })
+
+    kept_days = tx.keeps_rule("no sowing or harvest is recorded ahead of its day", days_have_come)
+    proved require kept_days
+
+    harvested_stays = trials.all_changes(before.trials, (_, was, now) => {
+      trial_rules.stays_once_harvested(was?.planting, now?.planting)
+    })
+
+    kept_harvested = tx.keeps_rule("a harvested trial stays harvested", harvested_stays)
+    proved require kept_harvested
+
+    dates_move = trials.all_changes(before.trials, (_, was, now) => {
+      (some(earlier), some(later)) = (was, now) else return true
+      trial_rules.moves_with_its_sowing(earlier.planting, later.planting)
+    })
+
+    kept_dates = tx.keeps_rule("a sowing moves the other dates by as many days", dates_move)
+    proved require kept_dates
   }
 
   // A release also tests these on the rows that it starts with.

@@ -7,10 +7,11 @@ import ../share/planting { Stage, maize, planted, summer, wheat }
 import ../share/schedule { day }
 
 // For the summer, Ann has booked maize in A1 and Bo has sown it in A6. Cy has sown wheat after
-// that, and Bo has booked maize in B1 that flowers before Ann's. J1 is closed.
+// that, and Bo has booked maize in B1 that flowers before Ann's. He has harvested wheat in
+// B4, and never sowed what he booked in A3 and B3. B3 and J1 are closed.
 fn sample_state() -> State {
   var sample = State {}
-  sample.field.closed = plots("J1")
+  sample.field.closed = plots("J1 B3")
   sample.crops.insert("maize", maize)
   sample.crops.insert("wheat", wheat)
   sample.crops.insert("unused", Crop { ..wheat, name: "Oats" })
@@ -21,8 +22,12 @@ fn sample_state() -> State {
     trial_of("cy", planted("wheat", "A6", "09-05 11-01 11-09 12-01", :sown)),
   )
   sample.trials.insert("early", trial_of("bo", planted("maize", "B1", "03-01 05-22 05-31 08-01")))
+  sample.trials.insert("done", trial_of("bo", harvested_wheat("09-01")))
+  sample.trials.insert("lapsed", trial_of("bo", planted("wheat", "A3 B3")))
   sample
 }
+
+fn harvested_wheat(on: Str) -> Planting { planted("wheat", "B4", summer, :harvested(day(on))) }
 
 fn trial_of(scientist_id: Str, planting: Planting) -> Trial {
   Trial { scientist_id, name: "A trial", planting, planned_sowing: planting.schedule.sowing }
@@ -131,6 +136,52 @@ test "only a late sowing or harvest puts a trial at risk" {
   expect bo_saves("early", planted("maize", "B1", "03-02 06-01 06-10 08-02", :sown)) == rule
   moved = trial_of("ann", planted("maize", "B6", summer, :sown))
   expect verdict("ann", db => db.trials.put("booked", moved)) == rule
+}
+
+test "nothing is sown in a closed plot" {
+  stage = each(Stage.sown, :harvested(day("09-01")))
+  expect bo_saves("lapsed", planted("wheat", "A3 B3", summer, stage))
+    == "nothing is sown in a closed plot"
+  expect bo_saves("lapsed", planted("wheat", "A3", summer, stage)) == allowed
+}
+
+test "no sowing or harvest is recorded ahead of its day" {
+  rule = "no sowing or harvest is recorded ahead of its day"
+  for (id, planting, day_before, its_day) in [
+    ("new", planted("wheat", "F1", summer, :sown), "03-31", "04-01"),
+    ("new", planted("wheat", "F1", summer, :harvested(day("08-20"))), "08-19", "08-20"),
+    ("early", planted("maize", "B1", "03-01 05-22 05-31 08-01", :sown), "02-28", "03-01"),
+    ("sown", planted("maize", "A6", "04-02 06-11 06-25 09-02", :sown), "04-01", "04-02"),
+    ("sown", planted("maize", "A6", summer, :harvested(day("08-20"))), "08-19", "08-20"),
+    ("done", harvested_wheat("09-03"), "09-02", "09-03"),
+  ] {
+    expect bo_saves(id, planting, today: day_before) == rule
+    expect bo_saves(id, planting, today: its_day) == allowed
+  }
+}
+
+test "a trial can still be renamed if a new time zone has set the day back" {
+  renamed = Trial { ..trial_of("bo", harvested_wheat("09-01")), name: "Renamed" }
+  expect verdict("bo", today: "08-31", db => db.trials.put("done", renamed)) == allowed
+}
+
+test "a harvested trial stays harvested" {
+  rule = "a harvested trial stays harvested"
+  expect bo_saves("done", harvested_wheat(each("08-30", "09-03"))) == allowed
+  expect bo_saves("done", planted("wheat", "B4", summer, :sown)) == rule
+  resown = planted("wheat", "B4", "04-02 06-11 06-25 09-02", :harvested(day("09-01")))
+  expect bo_saves("done", resown) == rule
+}
+
+test "a sowing moves the other dates by as many days" {
+  for dates in ["03-03 05-24 06-02 08-03", "02-27 05-20 05-29 07-30"] {
+    expect bo_saves("early", planted("maize", "B1", dates, :sown)) == allowed
+  }
+
+  for dates in ["03-03 05-22 06-02 08-03", "03-03 05-24 05-31 08-03", "03-03 05-24 06-02 08-01"] {
+    expect bo_saves("early", planted("maize", "B1", dates, :sown))
+      == "a sowing moves the other dates by as many days"
+  }
 }
 
 test "only its own scientist writes in a notebook" {

@@ -5,6 +5,7 @@
 import ../share/crop { Crop }
 import ../share/field { Field }
 import ../share/planting { Clash, Planting, clashes }
+import ../share/schedule { Day }
 import ./state { State, Trial }
 
 // A trial that's booked, or whose booking is changed, clashes with no other.
@@ -38,6 +39,39 @@ pub fn stays_once_sown(was: Trial?, now: Trial?) -> Bool {
   later.planting.is_sown()
     and later.planting.plots == earlier.planting.plots
     and later.planting.crop_id == earlier.planting.crop_id
+}
+
+// Only the day of its harvest can still be corrected.
+pub fn stays_once_harvested(was: Planting?, now: Planting?) -> Bool {
+  earlier = was else return true
+  if earlier.stage is not :harvested(_) { return true }
+  now is some(later) and later.stage is :harvested(_) and later.schedule == earlier.schedule
+}
+
+// A trial that's already sown keeps its plots, even if one is closed once its harvest is overdue.
+pub fn is_sown_in_open_plots(db: State, was: Planting?, now: Planting) -> Bool {
+  was?.is_sown() == true or not now.is_sown() or now.plots.all(plot => db.field.is_open(plot))
+}
+
+// This asks only about the days that a change records, since a new time zone can set `today` back.
+pub fn records_only_days_that_have_come(today: Day, was: Planting?, now: Planting) -> Bool {
+  is_old_sowing =
+    was is some(earlier) and earlier.is_sown() and earlier.schedule.sowing == now.schedule.sowing
+  if now.is_sown() and not is_old_sowing and now.schedule.sowing > today { return false }
+  if now.stage is :harvested(day) and was?.stage != now.stage { day <= today } else { true }
+}
+
+// A sowing that's recorded for another day than the trial had takes its other dates along.
+pub fn moves_with_its_sowing(was: Planting, now: Planting) -> Bool {
+  not now.is_sown() or now.schedule.sowing == was.schedule.sowing or moves_as_one(was, now)
+}
+
+fn moves_as_one(was: Planting, now: Planting) -> Bool {
+  (planned, actual) = (was.schedule, now.schedule)
+  delay = actual.sowing - planned.sowing
+  actual.flowering_start == planned.flowering_start + delay
+    and actual.flowering_end == planned.flowering_end + delay
+    and actual.harvest == planned.harvest + delay
 }
 
 // A sown trial shares no plot with another sown trial unless the plot rests between them.
@@ -88,15 +122,11 @@ pub fn has_only_old_clashes(
 
 // Every date has moved later by the same number of days, and nothing else has changed.
 fn is_sown_late(was: Planting, now: Planting) -> Bool {
-  (planned, actual) = (was.schedule, now.schedule)
-  delay = actual.sowing - planned.sowing
-  delay > 0
+  now.schedule.sowing > was.schedule.sowing
     and now.stage is :sown
     and now.plots == was.plots
     and now.crop_id == was.crop_id
-    and actual.flowering_start == planned.flowering_start + delay
-    and actual.flowering_end == planned.flowering_end + delay
-    and actual.harvest == planned.harvest + delay
+    and moves_as_one(was, now)
 }
 
 fn is_harvested_late(was: Planting, now: Planting) -> Bool {
