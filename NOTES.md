@@ -14,6 +14,8 @@ The brief is silent on these. Each says what the app does today.
   a harvest so late that a trial already sown after it would lose its rest.
 - **What if a harvest is never recorded?** The trial shows as overdue, but its plots are taken to
   have been cleared on the planned day, so that one forgetful person can't hold them forever.
+- **What if a plot is closed under a crop whose harvest is overdue?** The trial keeps it, and its
+  dates can still be corrected, even to days after the closing, since that day isn't saved.
 - **Who looks after the trials of a scientist who has left?** Nobody, not even the manager. They
   keep their plots until their dates have passed.
 
@@ -37,6 +39,9 @@ The brief is silent on these. Each says what the app does today.
 - Nothing that a scientist does puts another trial at risk, except recording that a sowing or a
   harvest was late. Every trial that's at risk is flagged.
 - Every trial is of a listed crop, on plots that exist.
+- Nothing is booked or sown in a closed plot. A plot can't be closed until the day after the harvest
+  of each trial that has it, which is the recorded day, or else the planned one.
+- No sowing or harvest is recorded ahead of its day, and a harvested trial stays harvested.
 
 ## Other rules that a user would notice
 - Pollen distance is between the nearest edges of two trials' plots, across the paths. A plot at
@@ -46,8 +51,8 @@ The brief is silent on these. Each says what the app does today.
 - A booking counts whether or not it has been sown, even once its dates have passed.
 - A trial's sowing can't be booked for a day that has passed. One that's already in the ground can
   be entered as sown, and has to fit like any other.
-- Dates are within ten years of today, and a sowing or a harvest can't be recorded ahead of its day.
-  "Today" is in the time zone that the manager has set, which begins as UTC.
+- Dates are within ten years of today.
+- "Today" is in the time zone that the manager has set, which begins as UTC.
 - A sowing may be early, but only if that gives it no new clash.
 - A sowing's date can be corrected until the harvest is recorded, and a harvest's at any time.
 - A sown trial's flowering and harvest dates can be changed if that gives it no new clash. Any trial
@@ -60,5 +65,3 @@ The brief is silent on these. Each says what the app does today.
 - Canceling a trial deletes its notebook.
 - No two crops have the same name, and a crop that has trials can't be removed.
 - The field has up to 26 columns and 40 rows, and can't shrink past a plot that any trial has used.
-- A plot can't be closed before the harvest date of a trial that has it, and nothing is sown in a
-  closed plot.

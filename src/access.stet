@@ -15,6 +15,8 @@ pub fn crops(db: State, _user: User) -> Map<Text, Crop> { db.crops.all().to_map(
 
 // They see the field and every trial too, since each scientist has to plan around the others.
 pub fn board(db: State, user_id: Str, today: Day) -> Board {
+  claim result.today == today and result.field == db.field
+
   var trials = db.trials.all().to_map().map((id, trial) => shown(db, user_id, id, trial))
   trials.sort_by(trial => trial.planting.schedule.sowing)
   Board { today, field: db.field, crops: db.crops.all().to_map(), trials }

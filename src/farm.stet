@@ -8,6 +8,7 @@ import ../share/schedule { Day }
 import ./access
 import ./alerts
 import ./state { State, Trial }
+import ./trial_rules
 
 // The date at the farm, which may not be the date in UTC or on someone's device.
 pub fn today_at(field: Field, now: Moment) -> Day {
@@ -31,7 +32,12 @@ export mutation set_layout(
   // This puts them in order, and drops any that are repeated or off the field.
   field.closed = field.plots().filter(plot => field.closed.has(plot))
   before = access.board(db, staff.id, today_at(db.field, tx.now))
-  for trial in db.trials.all().values() {
+  trials = db.trials.all().values()
+  for at, trial in trials {
+    invariant every seen in trials[..at] {
+      trial_rules.loses_no_plot(db.field, field, before.today, seen.planting)
+    }
+
     check_plots_are_kept(db.field, field, trial, before.today)
   }
 
@@ -41,6 +47,10 @@ export mutation set_layout(
 }
 
 fn check_plots_are_kept(was: Field, field: Field, trial: Trial, today: Day) {
+  claim succeeds
+    == (trial.planting.plots.all(plot => field.has(plot))
+      and trial_rules.loses_no_plot(was, field, today, trial.planting))
+
   for plot in trial.planting.plots {
     if not field.has(plot) {
       fail calls.invalid("The field has to keep {plot.name()}, which “{trial.name}” uses.")

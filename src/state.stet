@@ -119,6 +119,10 @@ pub State is saved_state.Stored {
     kept_sown_in_open = tx.keeps_rule("nothing is sown in a closed plot", sown_in_open_plots)
     proved require kept_sown_in_open
 
+    closed_when_over = field == before.field or closes_no_held_plot(before, after, tx.now)
+    kept_closing = tx.keeps_rule("a plot isn't closed until its trials are over", closed_when_over)
+    proved require kept_closing
+
     days_have_come = trials.all_changes(before.trials, (_, was, now) => {
       later = now else return true
       today = today_at(before.field, tx.now)
@@ -160,4 +164,11 @@ pub State is saved_state.Stored {
       trials.all().values().all(trial => trial.planting.plots.all(plot => field.has(plot)))
     checks.guard_rule("a trial's plots are on the field", plots_exist)
   }
+}
+
+fn closes_no_held_plot(before: State, after: State, now: Moment) -> Bool {
+  today = today_at(before.field, now)
+  after.trials.all().values().all(trial => {
+    trial_rules.loses_no_plot(before.field, after.field, today, trial.planting)
+  })
 }

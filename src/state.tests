@@ -145,6 +145,14 @@ test "nothing is sown in a closed plot" {
   expect bo_saves("lapsed", planted("wheat", "A3", summer, stage)) == allowed
 }
 
+test "a plot isn't closed until its trials are over" {
+  // The trials in these plots all end on September 1.
+  closed = plots("J1 B3 {each("A1", "A3", "B4")}")
+  expect verdict("mo", :manager, today: "09-01", db => { db.field.closed = closed })
+    == "a plot isn't closed until its trials are over"
+  expect verdict("mo", :manager, today: "09-02", db => { db.field.closed = closed }) == allowed
+}
+
 test "no sowing or harvest is recorded ahead of its day" {
   rule = "no sowing or harvest is recorded ahead of its day"
   for (id, planting, day_before, its_day) in [

@@ -53,6 +53,12 @@ pub fn is_sown_in_open_plots(db: State, was: Planting?, now: Planting) -> Bool {
   was?.is_sown() == true or not now.is_sown() or now.plots.all(plot => db.field.is_open(plot))
 }
 
+// A trial keeps its plots open through the day of its harvest.
+pub fn loses_no_plot(was: Field, now: Field, today: Day, planting: Planting) -> Bool {
+  planting.last_day() < today
+    or planting.plots.all(plot => now.is_open(plot) or not was.is_open(plot))
+}
+
 // This asks only about the days that a change records, since a new time zone can set `today` back.
 pub fn records_only_days_that_have_come(today: Day, was: Planting?, now: Planting) -> Bool {
   is_old_sowing =
