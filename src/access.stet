@@ -16,6 +16,18 @@ pub fn crops(db: State, _user: User) -> Map<Text, Crop> { db.crops.all().to_map(
 // They see the field and every trial too, since each scientist has to plan around the others.
 pub fn board(db: State, user_id: Str, today: Day) -> Board {
   claim result.today == today and result.field == db.field
+  claim every id: Text { result.crops.get(id) == db.crops.row(id) }
+
+  // The flags and the mail are worked out from this, so it has each trial, and no others.
+  claim every id, trial in db.trials.contents() {
+    any it in result.trials { it.id == id and it.planting == trial.planting }
+  }
+
+  claim every it in result.trials {
+    db.trials.row(it.id) is some(trial)
+      and it.planting == trial.planting
+      and it.is_mine == (trial.scientist_id == user_id)
+  }
 
   var trials = db.trials.all().to_map().map((id, trial) => shown(db, user_id, id, trial))
   trials.sort_by(trial => trial.planting.schedule.sowing)

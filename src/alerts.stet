@@ -19,10 +19,17 @@ Alerts is jobs.Queue { name = "alerts" }
 // Call this at the end of a change that can put trials at risk, with the board as it was at the
 // start. Whoever made the change has been shown what it would do, and gets no mail.
 pub fn warn_scientists(db: State, edit tx: Tx, before: Board) {
+  spec after = access.board(db, old tx.user_id, before.today)
+  claim every trial in after.trials {
+    if after.has_new_risk(before, trial) and not trial.is_mine { add_alert(_, trial.id) called }
+  }
+
   for trial in access.board(db, tx.user_id, before.today).newly_at_risk(before) {
-    if not trial.is_mine { Alerts {}.add(edit tx, trial.id, trial.id) }
+    if not trial.is_mine { add_alert(edit tx, trial.id) }
   }
 }
+
+fn add_alert(edit tx: Tx, trial_id: Str) { Alerts {}.add(edit tx, trial_id, trial_id) }
 
 // Sends the alerts until the server stops. account_mail logs what's wrong with the settings.
 pub fn send_all() {

@@ -1,8 +1,9 @@
 import test_tabs { css }
-import server/scenarios { Checkpoint, checkpoint, last_as_reply, wait }
+import server/scenarios { Checkpoint, checkpoint, kill, last_as_reply, set_peer, start, wait }
 import ./account { joined, signed_in }
-import ./helpers { booking, harvesting, open_farm, sowing }
+import ./helpers { Farm, booking, harvesting, open_farm, plan_of, revising, shown, sowing }
 import ./main { play }
+import ./people { id_of }
 
 with scenarios
 
@@ -98,5 +99,58 @@ test "the same goes for narrower paths" with test_tabs {
       == ["This puts “Hybrids” (ann) and “Sweet” (bo) at risk."]
     tab.click("Save the layout")
     expect mail_counts(since) == (1, 1)
+  })
+}
+
+// ## When the mail can't go at once
+
+// Returns the ids of two trials. Sowing Ann's today would put Bo's at risk.
+fn neighbors_a_week_on(farm: Farm) -> (Text, Text) {
+  anns = farm.ann.send(booking("Hybrids", farm.maize, "A1", "03-02 06-01 06-10 09-01"))
+  bos = farm.bo.send(booking("Sweet", farm.maize, "B1", "03-20 06-15 06-25 09-20"))
+  wait(24h * 7)
+  (anns, bos)
+}
+
+type Meanwhile = nothing | server_restarts | bo_moves_it | bo_leaves
+
+test "an alert waits for the relay, and is dropped if there's no longer anything to do" {
+  play(() => {
+    farm = open_farm()
+    (anns, bos) = neighbors_a_week_on(farm)
+    set_peer("smtp", :down)
+    farm.ann.send(sowing(farm.ann, anns, "03-08"))
+    wait(1m)
+    meanwhile = each(Meanwhile.nothing, :server_restarts, :bo_moves_it, :bo_leaves)
+    match meanwhile {
+      :nothing => {}
+      :server_restarts => {
+        kill()
+        start([])
+      }
+      :bo_moves_it => _ = farm.bo.send(revising(farm.bo, bos, plan_of("Sweet", farm.maize, "J6")))
+      :bo_leaves => farm.manager.send(Server.people.set_disabled(id_of(farm.manager, "bo"), true))
+    }
+
+    since = checkpoint()
+    set_peer("smtp", :ok)
+    wait(1h)
+    expect mail_counts(since) == (0, if meanwhile is :nothing | :server_restarts { 1 } else { 0 })
+  })
+}
+
+test "whatever fails, a late sowing that's saved is mailed, and one that isn't saved isn't" {
+  set_time_limit(3m)
+  play(() => {
+    farm = open_farm()
+    (anns, _) = neighbors_a_week_on(farm)
+    (late, since) = (sowing(farm.ann, anns, "03-08"), checkpoint())
+    simulate(() => {
+      _ = farm.ann.post_call(late)
+      wait(2s)
+    })
+
+    wait(1h)
+    expect (mail_counts(since).1 > 0) == shown(farm.bo, anns).planting.is_sown()
   })
 }
