@@ -1,0 +1,261 @@
+// Plays a generated season on the real server and on a model that's written from NOTES.md. The
+// saved rules would pass a server that refused everything, or saved something else than was asked.
+// This checks what's accepted, what's then saved, and who is mailed.
+import calls { Edit, ExportCall, Seen }
+import random
+import server/scenarios { TestClient, checkpoint, wait }
+import ../share/board { Board, ShownTrial }
+import ../share/crop { Crop }
+import ../share/field { Field, Plot }
+import ../share/model { clashes_between, last_day }
+import ../share/plan { Plan }
+import ../share/planting { Planting }
+import ../share/schedule { Schedule, date_of, day }
+import ./account { joined, signed_in }
+import ./crops
+import ./farm
+import ./fieldwork
+import ./main { play }
+import ./trials
+
+// ## What NOTES.md allows
+// Each of these returns what the planting becomes, or none if the change is refused.
+
+fn are_open(board: Board, planting: Planting) -> Bool {
+  not planting.plots.any(plot => board.field.closed.has(plot))
+}
+
+fn after_booking(board: Board, id: Str, asked: Planting, is_sown: Bool) -> Planting? {
+  (sowing, harvest) = (asked.schedule.sowing, asked.schedule.harvest)
+  if (is_sown and sowing > board.today) or (not is_sown and sowing < board.today) { return none }
+  if not are_open(board, asked) or not model.fits(board, id, asked) { return none }
+  if not is_sown { return asked }
+  Planting { ..asked, stage: if harvest < board.today { :harvested(harvest) } else { :sown } }
+}
+
+fn after_revising(board: Board, trial: ShownTrial, asked: Planting) -> Planting? {
+  was = trial.planting
+  keeps_place = asked.plots == was.plots and asked.crop_id == was.crop_id
+  if keeps_place and asked.schedule == was.schedule { return was }
+  match was.stage {
+    :booked => after_booking(board, trial.id, asked, false)
+    :sown if keeps_place and asked.schedule.sowing == was.schedule.sowing =>
+      if_harmless(board, trial, Planting { ..asked, stage: :sown }, is_late: false)
+    else => none
+  }
+}
+
+fn after_sowing(board: Board, trial: ShownTrial, on: Int) -> Planting? {
+  (was, planned) = (trial.planting, trial.planting.schedule)
+  if on > board.today or was.stage is :harvested(_) { return none }
+  if was.stage is :booked and not are_open(board, was) { return none }
+  delay = on - planned.sowing
+  schedule = Schedule {
+    sowing: on,
+    flowering_start: planned.flowering_start + delay,
+    flowering_end: planned.flowering_end + delay,
+    harvest: planned.harvest + delay,
+  }
+
+  if_harmless(board, trial, Planting { ..was, schedule, stage: :sown }, is_late: delay > 0)
+}
+
+fn after_harvest(board: Board, trial: ShownTrial, on: Int) -> Planting? {
+  was = trial.planting
+  if on > board.today or was.stage is :booked or on < was.schedule.sowing { return none }
+  if_harmless(board, trial, Planting { ..was, stage: :harvested(on) }, is_late: on > last_day(was))
+}
+
+// A sown trial gets a new clash only by being late, and never gets closer to another sown trial
+// whose plot or rest it's in.
+fn if_harmless(board: Board, trial: ShownTrial, now: Planting, is_late: Bool) -> Planting? {
+  was = trial.planting
+  for other in board.trials.filter(it => it.id != trial.id).map(it => it.planting) {
+    is_closer = was.stage is :booked or days_between(now, other) < days_between(was, other)
+    for clash in clashes_between(board, now, other) {
+      if not is_late and not clashes_between(board, was, other).has(clash) { return none }
+      if clash is not :pollen and other.stage is not :booked and is_closer { return none }
+    }
+  }
+
+  now
+}
+
+fn days_between(a: Planting, b: Planting) -> Int {
+  max(a.schedule.sowing - last_day(b), b.schedule.sowing - last_day(a))
+}
+
+// ## The season
+
+// `board` is the model's. Few plots and short trials make most of them meet.
+data Season { board: Board, clients: Map<Text, TestClient>, dice: random.Rng }
+
+fn new_season(seed: u64) -> Season {
+  var clients = Map.of(["ann", "bo"], name => (Text(name), joined(name)))
+  clients["admin"] = signed_in("admin")
+  field = Field { columns: 5, rows: 1, plot_width: 2.0, path_width: 1.0 }
+  _ = clients["admin"].send(Server.farm.set_layout(Edit.of(Field {}, field)))
+  crops = Map.of(["Maize", "Wheat"], name => {
+    crop = Crop { name, pollen_distance: 2, rest_days: 1, color: :gold }
+    (clients["admin"].send(Server.crops.add(crop)), crop)
+  })
+
+  board = Board { today: day("03-01"), field, crops, trials: [] }
+  Season { board, clients, dice: random.new(seed) }
+}
+
+// Makes a call as `name`, and returns its result if the model allows it. A refusal has to be the
+// server's own, and not a rule that broke.
+fn Season.send<T: Owned>(self, name: Str, call: ExportCall<T>, is_allowed: Bool) -> T? {
+  reply = @clients[name].send(call) catch error {
+    expect not is_allowed and error.kind is :invalid | :forbidden
+    return none
+  }
+
+  expect is_allowed
+  reply
+}
+
+fn Season.draw_schedule(edit self, sowing: Int) -> Schedule {
+  flowering_start = sowing + @dice.below(3)
+  flowering_end = flowering_start + @dice.below(3)
+  Schedule { sowing, flowering_start, flowering_end, harvest: flowering_end + @dice.below(3) }
+}
+
+fn Season.draw_crop_id(edit self) -> Text { @board.crops.keys()[@dice.below(4) / 3] }
+
+fn Season.draw_planting(edit self) -> Planting {
+  first = 1 + @dice.below(5)
+  plots = @board.field.plots()[first - 1..min(5, first + @dice.below(4) / 3)]
+  sowing = @board.today - 3 + @dice.below(12)
+  Planting { crop_id: @draw_crop_id(), plots, schedule: @draw_schedule(sowing) }
+}
+
+fn Season.book(edit self, name: Str) {
+  asked = @draw_planting()
+  is_sown = asked.schedule.sowing <= @board.today + 1 and @dice.below(3) > 0
+  planting = after_booking(@board, "", asked, is_sown)
+  call = Server.trials.book(Plan.of("New", asked), is_sown)
+  id = @send(name, call, planting is not none) else return
+  @board.trials.push(ShownTrial {
+    id,
+    name: "New",
+    scientist: name,
+    is_mine: false,
+    planting: planting else never,
+    planned_sowing: asked.schedule.sowing,
+  })
+}
+
+type Work = move | change_dates | sow | harvest | cancel
+
+// Does some work on the trial at this position, as `name`.
+fn Season.work_on(edit self, at: Int, name: Str, work: Work) {
+  var trial = copy @board.trials[at]
+  (was, is_own) = (copy trial.planting, trial.scientist == name)
+  (seen, on) = (Seen.of(was), @board.today + 1 - @dice.below(5))
+  var now: Planting? = none
+  match work {
+    :move | :change_dates => {
+      asked = if work is :move {
+        @draw_planting()
+      } else {
+        Planting { ..was, schedule: @draw_schedule(was.schedule.sowing), stage: :booked }
+      }
+
+      now = after_revising(@board, trial, asked)
+      change = Edit.of(Plan.of(trial.name, was), Plan.of("Revised", asked))
+      _ = @send(name, Server.trials.revise(trial.id, change), is_own and now is not none)
+      trial.name = "Revised"
+      if was.stage is :booked { trial.planned_sowing = asked.schedule.sowing }
+    }
+    :sow => {
+      now = after_sowing(@board, trial, on)
+      call = Server.fieldwork.record_sowing(trial.id, seen, date_of(on))
+      _ = @send(name, call, is_own and now is not none)
+    }
+    :harvest => {
+      now = after_harvest(@board, trial, on)
+      call = Server.fieldwork.record_harvest(trial.id, seen, date_of(on))
+      _ = @send(name, call, is_own and now is not none)
+    }
+    :cancel => {
+      is_allowed = is_own and was.stage is :booked
+      _ = @send(name, Server.trials.cancel(trial.id, seen), is_allowed)
+      if is_allowed { @board.trials.remove(at) }
+    }
+  }
+
+  if is_own and now is some(planting) { @board.trials[at] = ShownTrial { ..trial, planting } }
+}
+
+fn Season.change_a_crop(edit self) {
+  id = @draw_crop_id()
+  was = copy @board.crops[id]
+  now = Crop { ..was, pollen_distance: @dice.below(8), rest_days: @dice.below(4) }
+  _ = @send("admin", Server.crops.update(id, Edit.of(was, now)), true)
+  @board.crops[id] = now
+}
+
+// Closes one plot or none, which opens any other, and may change the paths.
+fn Season.change_the_field(edit self) {
+  (was, column) = (copy @board.field, 1 + @dice.below(10))
+  closed = was.plots().filter(plot => plot.column == column)
+  now = Field { ..was, closed, path_width: if @dice.below(2) == 0 { 1.0 } else { 3.0 } }
+  is_held = closed != was.closed and @board.trials.any(trial => {
+    trial.planting.plots.any(plot => closed.has(plot)) and last_day(trial.planting) >= @board.today
+  })
+
+  _ = @send("admin", Server.farm.set_layout(Edit.of(was, now)), not is_held)
+  if not is_held { @board.field = now }
+}
+
+// Takes one step, and returns who took it.
+fn Season.step(edit self) -> Text {
+  (roll, count) = (@dice.below(20), @board.trials.size)
+  name: Text = ["ann", "bo"][@dice.below(2)]
+  match roll {
+    0 => @change_a_crop()
+    1 => @change_the_field()
+    2..=4 => {
+      wait(24h)
+      @board.today += 1
+    }
+    _ if roll < 10 or count == 0 => @book(name)
+    else => {
+      at = count - 1 - @dice.below(min(count, 6))
+      by = if @dice.below(8) == 0 { name } else { copy @board.trials[at].scientist }
+      works = [Work.move, :change_dates, :sow, :sow, :sow, :sow, :sow, :harvest, :harvest, :cancel]
+      @work_on(at, by, works[roll - 10])
+      return by
+    }
+  }
+
+  if roll < 2 { "admin" } else { name }
+}
+
+test "a season on the server goes as it does in the model" (seed: u64) with scenarios {
+  set_time_limit(3m)
+  play(() => {
+    var season = new_season(seed)
+    for _ in 0..100 {
+      (before, since) = (copy season.board, checkpoint())
+      by = season.step()
+      wait(2s)
+      after = season.board
+      for name in ["ann", "bo"] {
+        trials = after.trials.map(it => ShownTrial { ..it, is_mine: it.scientist == name })
+        in_order = trials.sorted_by(it => (it.planting.schedule.sowing, it.id[..]))
+        expect season.clients[name].send(Server.trials.board())
+          == (Board { ..after, trials: in_order })
+
+        mails = since.outgoing_calls("MAIL {name}@example.com")
+        warned = trials.filter(
+          it => it.is_mine and by != name and model.is_newly_at_risk(before, after, it)
+        )
+        expect mails.size == warned.size
+          and warned.all(it => mails.any(mail => mail.contains(it.id)))
+      }
+    }
+  })
+}
