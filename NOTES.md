@@ -51,7 +51,7 @@ The brief is silent on these. Each says what the app does today.
 - A booking counts whether or not it has been sown, even once its dates have passed.
 - A trial's sowing can't be booked for a day that has passed. One that's already in the ground can
   be entered as sown, and has to fit like any other.
-- Dates are within ten years of today.
+- A date is within ten years of the day on which it's entered, or moved by a sowing.
 - "Today" is in the time zone that the manager has set, which begins as UTC.
 - A sowing may be early, but only if that gives it no new clash.
 - A sowing's date can be corrected until the harvest is recorded, and a harvest's at any time.

@@ -4,7 +4,7 @@ import calls { Seen }
 import time { Date }
 import server/backend { Tx, User }
 import ../share/planting { Planting }
-import ../share/schedule { Day }
+import ../share/schedule { Day, farthest_days }
 import ./access
 import ./alerts
 import ./booking
@@ -23,6 +23,10 @@ export mutation record_sowing(
   (was, day) = (trial.planting, day_that_has_come(db, tx.now, date))
   if was.stage is :harvested(_) { fail calls.invalid("This trial has already been harvested.") }
   now = was.sown_on(day) else fail calls.invalid("Check the year.", field: "date")
+  if now.schedule.harvest > today_at(db.field, tx.now) + farthest_days {
+    fail calls.invalid("That moves the harvest over ten years away.", field: "date")
+  }
+
   is_late = day > was.schedule.sowing
   record(edit db, edit tx, user, id, Trial { ..trial, planting: now }, is_late)
 }

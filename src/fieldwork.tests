@@ -125,6 +125,17 @@ test "fieldwork is recorded in order, on days that have come, by the trial's own
   })
 }
 
+test "correcting a sowing can't move the harvest over ten years away" {
+  play(() => {
+    farm = open_farm()
+    orchard = plan_of("Orchard", farm.wheat, "A1", "02-01 06-10 06-24 2037-02-28")
+    id = farm.ann.send(Server.trials.book(orchard, true))
+    expect refusal(farm.ann, sowing(farm.ann, id, "02-03"))
+      == "That moves the harvest over ten years away."
+    farm.ann.send(sowing(farm.ann, id, "02-02"))
+  })
+}
+
 test "raising a crop's pollen distance flags the trials that it now joins" {
   play(() => {
     farm = open_farm()

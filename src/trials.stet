@@ -23,7 +23,8 @@ export mutation book(
   is_sown: Bool = false,
 ) -> Text {
   today = today_at(db.field, tx.now)
-  var planting = read_planting(plan, today)
+  var planting = read_planting(plan)
+  check_years(planting, today)
   if is_sown {
     planting.stage = stage_by_now(planting, today)
   } else {
@@ -47,7 +48,7 @@ export mutation revise(user: User, edit db: State, now: Now, id: Text, change: E
   trial = access.own_trial(db, user, id)
   (today, was) = (today_at(db.field, now), trial.planting)
   plan = change.over(Plan.of(trial.name, was))
-  asked = read_planting(plan, today)
+  asked = read_planting(plan)
 
   // A trial can always be renamed, even if it's at risk or its sowing date has passed.
   if asked == (Planting { ..was, stage: :booked }) {
@@ -74,6 +75,7 @@ fn revised(was: Planting, asked: Planting, today: Day) -> Planting {
 
   match was.stage {
     :booked => {
+      check_years(asked, today)
       check_sowing_is_ahead(asked, today)
       asked
     }
@@ -81,7 +83,10 @@ fn revised(was: Planting, asked: Planting, today: Day) -> Planting {
       fail calls.invalid("This trial has been sown, so it keeps its plots and its crop.")
     :sown if asked.schedule.sowing != was.schedule.sowing =>
       fail calls.invalid("To change this, correct the sowing on the trial's page.", field: "sowing")
-    :sown => Planting { ..was, schedule: asked.schedule }
+    :sown => {
+      booking.check_year(asked.schedule.harvest, today, field: "harvest")
+      Planting { ..was, schedule: asked.schedule }
+    }
     :harvested(_) =>
       fail calls.invalid("This trial has been harvested, so only its name can change.")
   }
@@ -96,14 +101,17 @@ export mutation cancel(user: User, edit db: State, id: Text, seen: Seen<Planting
   db.notebooks.remove(id)
 }
 
-fn read_planting(plan: Plan, today: Day) -> Planting {
+fn read_planting(plan: Plan) -> Planting {
   claim if succeeds { result.stage is :booked }
 
   schedule = read_schedule(plan.sowing, plan.flowering_start, plan.flowering_end, plan.harvest)
-  booking.check_year(schedule.harvest, today, field: "harvest")
-  booking.check_year(schedule.sowing, today, field: "sowing")
   if plan.plots.is_empty() { fail calls.invalid("Choose at least one plot on the map.") }
   Planting { crop_id: plan.crop_id, plots: Set.of(plan.plots).keys().sorted(), schedule }
+}
+
+fn check_years(planting: Planting, today: Day) {
+  booking.check_year(planting.schedule.harvest, today, field: "harvest")
+  booking.check_year(planting.schedule.sowing, today, field: "sowing")
 }
 
 fn check_sowing_is_ahead(planting: Planting, today: Day) {

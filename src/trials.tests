@@ -1,6 +1,6 @@
 import calls { Edit, Seen }
 import tasks
-import server/scenarios { anonymous, kill, start }
+import server/scenarios { anonymous, kill, start, wait }
 import ../share/field { Field, plots }
 import ../share/planting { maize, planted }
 import ../share/schedule { day }
@@ -148,6 +148,8 @@ test "a trial moves only to where it fits, and isn't in its own way" {
       farm.ann,
       revising(farm.ann, id, plan_of("Renamed", farm.maize, "A1", "02-01 03-01 03-02 04-01")),
     ) == "That day has passed."
+    far_off = plan_of("Renamed", farm.maize, "A1", "04-01 06-10 06-24 2072-09-01")
+    expect refusal(farm.ann, revising(farm.ann, id, far_off)).ends_with("Check the year.")
     expect shown(farm.bo, id).planting.plots == plots("A1 B1")
   })
 }
@@ -199,5 +201,23 @@ test "a sown trial keeps its plots, and its later dates change only if they stil
     )
     expect shown(farm.bo, id).planting
       == planted(farm.maize, "A1", "02-20 05-10 06-09 09-09", :sown)
+  })
+}
+
+test "a trial that was sown over ten years ago can still be renamed, or given a later harvest" {
+  play(() => {
+    farm = open_farm()
+    orchard = plan_of("Orchard", farm.wheat, "A1", "2017-02-28 06-10 06-24 09-01")
+    id = farm.ann.send(Server.trials.book(orchard, true))
+    wait(24h)
+    _ = farm.ann.send(revising(farm.ann, id, Plan { ..orchard, name: "Old orchard" }))
+    expect shown(farm.bo, id).name == "Old orchard"
+
+    later = plan_of("Old orchard", farm.wheat, "A1", "2017-02-28 06-10 06-24 10-01")
+    _ = farm.ann.send(revising(farm.ann, id, later))
+    expect shown(farm.bo, id).planting.last_day() == day("10-01")
+    slip = plan_of("Old orchard", farm.wheat, "A1", "2017-02-28 06-10 06-24 2072-10-01")
+    expect refusal(farm.ann, revising(farm.ann, id, slip))
+      == "That's over ten years away. Check the year."
   })
 }
