@@ -48,6 +48,9 @@ fn shown(db: State, user_id: Str, id: Str, trial: Trial) -> ShownTrial {
 // Returns a trial for `user` to change. Not even a manager may change someone else's.
 pub fn own_trial(db: State, user: User, id: Str) -> Trial {
   claim succeeds == (db.trials.row(id)?.scientist_id == user.id)
+  claim if succeeds {
+    db.trials.row(id) is some(saved) and identical(saved, result)
+  }
 
   trial = db.trials.get(id) else fail calls.not_found("That trial has been canceled.")
   if trial.scientist_id != user.id {

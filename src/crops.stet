@@ -59,11 +59,13 @@ fn saved_crop(db: State, id: Str) -> Crop {
   db.crops.get(id) else fail calls.not_found("That crop has been removed.")
 }
 
-// If one crop were listed twice, trials of the two entries wouldn't be kept apart.
 fn check_name_is_free(db: State, id: Str, name: Str) {
-  for row in db.crops.all() {
-    other = row.value()
-    if row.key() != id and unicode.name_key(other.name) == unicode.name_key(name) {
+  claim succeeds == every other_id, other in db.crops.contents() {
+    other_id == id or unicode.name_key(other.name) != unicode.name_key(name)
+  }
+
+  for other_id, other in db.crops.all().to_map() {
+    if other_id != id and unicode.name_key(other.name) == unicode.name_key(name) {
       fail calls.invalid("{other.name} is already listed.", field: "name")
     }
   }

@@ -35,7 +35,8 @@ export mutation set_layout(
   trials = db.trials.all().values()
   for at, trial in trials {
     invariant every seen in trials[..at] {
-      trial_rules.loses_no_plot(db.field, field, before.today, seen.planting)
+      seen.planting.plots.all(plot => field.has(plot))
+        and trial_rules.loses_no_plot(db.field, field, before.today, seen.planting)
     }
 
     check_plots_are_kept(db.field, field, trial, before.today)

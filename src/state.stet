@@ -1,5 +1,6 @@
 // What the server saves, and the rules that it follows. Rows are held in memory, and each change is
 // synced to a log on disk before the reply is sent.
+import unicode
 import server/members
 import server/private_rows { Private }
 import server/saved_state
@@ -68,6 +69,15 @@ pub State is saved_state.Stored {
       tx.keeps_rule("only a manager changes the crops or the field", same_farm or is_manager)
     proved require kept_farm
 
+    // If one crop were listed twice, trials of the two entries wouldn't be kept apart.
+    listed_once = crops.all_changes(before.crops, (id, _, now) => {
+      key = unicode.name_key(now?.name else return true)
+      crops.all().to_map().all((other_id, it) => other_id == id or unicode.name_key(it.name) != key)
+    })
+
+    kept_names = tx.keeps_rule("no two crops have the same name", listed_once)
+    proved require kept_names
+
     only_own_trials = trials.all_old_rows(before.trials, trial => trial.scientist_id == tx.user_id)
       and trials.all_new_values(before.trials, trial => trial.scientist_id, id => id == tx.user_id)
     kept_owners = tx.keeps_rule("only its own scientist books or changes a trial", only_own_trials)
@@ -76,6 +86,14 @@ pub State is saved_state.Stored {
     only_own_notebooks = notebooks.all_old_rows(before.notebooks, row => row.owner == tx.user_id)
       and notebooks.all_new_values(before.notebooks, row => row.owner, id => id == tx.user_id)
     tx.guard_rule("only its own scientist writes in a notebook", only_own_notebooks)
+
+    // Otherwise someone could begin a notebook of their own on another's trial.
+    on_own_trials = notebooks.all_changes(before.notebooks, (id, _, _) => {
+      (before.trials.get(id) else trials.get(id))?.scientist_id == tx.user_id
+    })
+
+    kept_notebooks = tx.keeps_rule("only a trial's scientist changes its notebook", on_own_trials)
+    proved require kept_notebooks
 
     booked_apart = trials.all_changes(before.trials, (id, was, now) => {
       trial_rules.is_booked_apart(after, id, was, now else return true)
@@ -150,7 +168,7 @@ pub State is saved_state.Stored {
 
   // A release also tests these on the rows that it starts with.
   fn invariants(before: State, after: State, edit checks: saved_state.Checks) {
-    State { field, crops, trials, .. } = after
+    State { field, crops, trials, notebooks, .. } = after
 
     crop_is_listed =
       trials.all_new_values(before.trials, trial => trial.planting.crop_id, id => crops.has(id))
@@ -158,11 +176,31 @@ pub State is saved_state.Stored {
       crops.has(id) or trials.all().values().all(trial => trial.planting.crop_id != id)
     })
 
-    checks.guard_rule("a trial's crop is listed", crop_is_listed and no_trials_left)
+    kept_crops = checks.keeps_rule("a trial's crop is listed", crop_is_listed and no_trials_left)
+    proved require kept_crops
 
-    plots_exist =
-      trials.all().values().all(trial => trial.planting.plots.all(plot => field.has(plot)))
-    checks.guard_rule("a trial's plots are on the field", plots_exist)
+    plots_exist = trials.all_new_values(
+      before.trials,
+      trial => trial.planting.plots,
+      plots => plots.all(plot => field.has(plot)),
+    )
+
+    plots_stay = field == before.field
+      or trials.all().values().all(trial => trial.planting.plots.all(plot => field.has(plot)))
+    kept_plots = checks.keeps_rule("a trial's plots are on the field", plots_exist and plots_stay)
+    proved require kept_plots
+
+    has_its_trial = notebooks.all_changes(before.notebooks, (id, _, now) => {
+      now is none or trials.get(id)?.scientist_id == now?.owner
+    })
+
+    goes_with_it = trials.all_changes(before.trials, (id, _, now) => {
+      now is not none or not notebooks.has(id)
+    })
+
+    kept_with_trial =
+      checks.keeps_rule("a notebook goes with its trial", has_its_trial and goes_with_it)
+    proved require kept_with_trial
   }
 }
 

@@ -24,8 +24,11 @@ fn sample_state() -> State {
   sample.trials.insert("early", trial_of("bo", planted("maize", "B1", "03-01 05-22 05-31 08-01")))
   sample.trials.insert("done", trial_of("bo", harvested_wheat("09-01")))
   sample.trials.insert("lapsed", trial_of("bo", planted("wheat", "A3 B3")))
+  sample.notebooks.insert("early", notebook_of("bo"))
   sample
 }
+
+fn notebook_of(owner: Str) -> Private<Notebook> { Private(owner, Notebook { text: "Line 7" }) }
 
 fn harvested_wheat(on: Str) -> Planting { planted("wheat", "B4", summer, :harvested(day(on))) }
 
@@ -193,8 +196,30 @@ test "a sowing moves the other dates by as many days" {
 }
 
 test "only its own scientist writes in a notebook" {
-  anns = Private("ann", Notebook { text: "Line 7" })
-  expect verdict("ann", db => db.notebooks.put("booked", anns)) == allowed
-  expect verdict("bo", db => db.notebooks.put("booked", anns))
-    == "only its own scientist writes in a notebook"
+  rule = "only its own scientist writes in a notebook"
+  expect verdict("ann", db => db.notebooks.put("booked", notebook_of("ann"))) == allowed
+  expect verdict("bo", db => db.notebooks.put("booked", notebook_of("ann"))) == rule
+  expect verdict("ann", db => db.notebooks.put("early", notebook_of("ann"))) == rule
+  expect verdict("ann", db => db.notebooks.remove("early")) == rule
+}
+
+test "only a trial's scientist changes its notebook" {
+  expect verdict("bo", db => db.notebooks.put(each("booked", "no such trial"), notebook_of("bo")))
+    == "only a trial's scientist changes its notebook"
+}
+
+test "a notebook goes with its trial" {
+  expect verdict("bo", db => db.trials.remove("early")) == "a notebook goes with its trial"
+  with_notebook = verdict("bo", db => {
+    db.trials.remove("early")
+    db.notebooks.remove("early")
+  })
+
+  expect with_notebook == allowed
+}
+
+test "no two crops have the same name" {
+  (id, twin) = (each("unused", "new"), Crop { ..wheat, name: " MAIZE " })
+  expect verdict("mo", :manager, db => db.crops.put(id, twin)) == "no two crops have the same name"
+  expect verdict("mo", :manager, db => db.crops.put("maize", twin)) == allowed
 }
