@@ -3,13 +3,16 @@ import server/access_test { Customer }
 import server/scenarios { TestClient, anonymous }
 import server/two_worlds
 import ../share/crop { Crop }
+import ../share/field { Field }
 import ../share/planting { maize }
 import ./account { joined, signed_in }
-import ./helpers { booking, canceling, harvesting, plan_of, revising, sowing }
+import ./crops
+import ./farm
+import ./helpers { booking, canceling, harvesting, open_farm, plan_of, refusal, revising, sowing }
 import ./main { play }
 import ./notebook
-import ./people { invited }
-import ./crops
+import ./people { id_of, invited }
+import ./trials
 
 // This fails if a user can see or change what's another's, or use what's only for staff. It finds
 // each export by itself, and what the whole farm is meant to see is listed here.
@@ -38,6 +41,21 @@ test "only a manager can tell what a member's email address is" with scenarios {
   })
 }
 
+test "someone who has left can't reach their trial or its notebook, and it keeps its plots"
+    with scenarios {
+  play(() => {
+    farm = open_farm()
+    id = farm.ann.send(booking("Hybrids", farm.maize, "A1"))
+    cancel = canceling(farm.ann, id)
+    farm.manager.send(Server.people.set_disabled(id_of(farm.manager, "ann"), true))
+    expect farm.ann.send(cancel) fails e and e.kind is :signed_out
+    expect farm.ann.send(Server.notebook.notes(id)) fails e and e.kind is :signed_out
+    expect farm.ann.send(Server.trials.board()) fails e and e.kind is :signed_out
+    expect farm.manager.send(cancel) fails e and e.kind is :forbidden
+    expect refusal(farm.bo, booking("Durum", farm.wheat, "A1")).contains("(ann) holds A1")
+  })
+}
+
 // List what a lower role may use after `except`, so that a route that's added later is refused too.
 const only_for_admins = """
   /_calls/people/* except /_calls/people/list /_calls/people/invite /_calls/people/withdraw
@@ -53,6 +71,8 @@ fn set_up_users(name: Str) -> Customer {
     (invited("clerk-{name}", :manager), invited("left-{name}", :manager))
   crop_id = admin.send(Server.crops.add(Crop { ..maize, name: "Crop of {name}" }))
   set_up_trials(user, name, crop_id)
+  set_up_leaver(leaver, name, crop_id)
+  add_a_row(clerk)
   Customer {
     people: [user],
     staff: [copy admin, copy clerk],  // They may see every user's data.
@@ -73,4 +93,16 @@ fn set_up_trials(user: TestClient, name: Str, crop_id: Str) {
   sown = user.send(booking("Sown by {name}", crop_id, if name < "b" { "A6" } else { "J1" }))
   user.send(sowing(user, sown, "02-01"))
   user.send(harvesting(user, sown, "02-20"))
+}
+
+// The leaver has a trial and a notebook, which have to stop working for them once they've left.
+fn set_up_leaver(leaver: TestClient, name: Str, crop_id: Str) {
+  id = leaver.send(booking("Left by {name}", crop_id, if name < "b" { "E1" } else { "E6" }))
+  _ = leaver.send(Server.notebook.save(id, Edit.of("", "Last notes of {name}")))
+}
+
+// The test's own guess at `rows` would cut off a trial, and so is refused.
+fn add_a_row(manager: TestClient) {
+  field = manager.send(Server.trials.board()).field
+  _ = manager.send(Server.farm.set_layout(Edit.of(field, Field { ..field, rows: field.rows + 1 })))
 }
