@@ -43,3 +43,16 @@ test "nobody else can tell what's in a notebook" {
     )
   })
 }
+
+test "or whether a trial has one" {
+  set_time_limit(5m)
+  two_worlds.run(play, worlds => {
+    farm = open_farm()
+    id = farm.ann.send(booking("Hybrids", farm.maize, "A1"))
+    _ = worlds.secretly(
+      owner: farm.ann,
+      outsiders: [copy farm.bo, copy farm.manager, anonymous()],
+      () => farm.ann.post_call(Server.notebook.save(id, Edit.of("", "Line 7"))),
+    )
+  })
+}
