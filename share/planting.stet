@@ -119,3 +119,23 @@ pub proof fn plots_get_their_rest(field: Field, crop: Crop, a: Planting, b: Plan
   claim a.days_apart(b) == idle_days
   claim idle_days >= if a.crop_id == b.crop_id { crop.rest_days } else { 0 }
 }
+
+// The lemmas above would still hold if everything clashed. This one says that a clash has a cause.
+pub proof fn no_clash_is_a_false_alarm(field: Field, crop: Crop, a: Planting, b: Planting) {
+  spec idle_days = max(b.schedule.sowing - a.harvest_day(), a.schedule.sowing - b.harvest_day()) - 1
+  spec shares_a_plot = any plot in a.plots { b.plots.has(plot) }
+  claim if clashes(:occupied, field, crop, a, b) { shares_a_plot and idle_days < 0 }
+  claim if clashes(:unrested, field, crop, a, b) {
+    shares_a_plot and a.crop_id == b.crop_id and idle_days < crop.rest_days
+  }
+
+  spec both_flower = max(a.schedule.flowering_start, b.schedule.flowering_start)
+  claim if clashes(:pollen, field, crop, a, b) {
+    a.crop_id == b.crop_id
+      and both_flower <= min(a.schedule.flowering_end, a.harvest_day())
+      and both_flower <= min(b.schedule.flowering_end, b.harvest_day())
+      and any plot in a.plots {
+        any other in b.plots { field.is_within(crop.pollen_distance, plot, other) }
+      }
+  }
+}

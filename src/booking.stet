@@ -31,6 +31,14 @@ pub fn check(db: State, user: User, today: Day, change: Change) {
     }
   }
 
+  // It refuses for no other reason than that, or a plot that isn't open.
+  claim if fails and db.crops.row(change.now.crop_id) is some(listed) {
+    (any plot in change.now.plots { not db.field.is_open(plot) })
+      or any id, other in db.trials.contents() {
+        id != change.id and not change.keeps_rules(db.field, listed, other.planting)
+      }
+  }
+
   planting = change.now
   crop = db.crops.get(planting.crop_id) else fail calls.invalid("Choose a crop.", field: "crop_id")
   was_sown = change.was?.is_sown() else false

@@ -50,6 +50,8 @@ pub fn notebook_changes_no_reply(
 
   if db.trials.get(trial_id)?.scientist_id == user.id { return proof_only(true) }
   var unchanged = copy db
+
+  // allow(lost-edit): only the reply matters.
   before = outcome(() => reply_to(edit unchanged, user, now, request))
   if rewritten is some(row) {
     db.notebooks.put(trial_id, row)

@@ -22,6 +22,13 @@ export mutation book(
   plan: Plan,
   is_sown: Bool = false,
 ) -> Text {
+  claim if succeeds {
+    db.trials.row(result) is some(saved)
+      and saved.name == plan.name
+      and saved.planting.is_sown() == is_sown
+      and is_as_entered(saved.planting, plan)
+  }
+
   today = today_at(db.field, tx.now)
   var planting = read_planting(plan)
   check_years(planting, today)
@@ -102,11 +109,22 @@ export mutation cancel(user: User, edit db: State, id: Text, seen: Seen<Planting
 }
 
 fn read_planting(plan: Plan) -> Planting {
-  claim if succeeds { result.stage is :booked }
+  claim if succeeds { result.stage is :booked and is_as_entered(result, plan) }
 
   schedule = read_schedule(plan.sowing, plan.flowering_start, plan.flowering_end, plan.harvest)
   if plan.plots.is_empty() { fail calls.invalid("Choose at least one plot on the map.") }
   Planting { crop_id: plan.crop_id, plots: Set.of(plan.plots).keys().sorted(), schedule }
+}
+
+spec fn is_as_entered(planting: Planting, plan: Plan) -> Bool {
+  schedule = planting.schedule
+  planting.crop_id == plan.crop_id
+    and (every plot in plan.plots { planting.plots.has(plot) })
+    and (every plot in planting.plots { plan.plots.has(plot) })
+    and schedule.sowing == plan.sowing.day_number()
+    and schedule.flowering_start == plan.flowering_start.day_number()
+    and schedule.flowering_end == plan.flowering_end.day_number()
+    and schedule.harvest == plan.harvest.day_number()
 }
 
 fn check_years(planting: Planting, today: Day) {
