@@ -72,6 +72,7 @@ test "a plot that doesn't work says why, and offers the nearest dates that do" {
     expect tab.texts(css(".reason")) == [
       "“Hybrids” (ann) is 2 m away, and also flowers from Jun 20 to Jun 24, 2027. Maize pollen travels 25 m.",
     ]
+    expect plots_that(tab, ".at-risk") == "B1"
     expect tab.texts(css(".advice button"))
       == ["Sow 25 days earlier, on Mar 16, 2027", "Sow 5 days later, on Apr 15, 2027"]
 
@@ -138,6 +139,7 @@ test "a scientist moves a trial, but not once it's sown, and not someone else's"
     tab = farm.ann.open_tab("/trials/{id}")
     tab.click("Change")
     expect tab.texts(css(".verdict")) == ["60 of 60 plots would work."]
+    expect tab.count(css(".advice")) == 0 and plots_that(tab, ".at-risk") == ""
     for name in ["A1", "B2"] { press_plot(tab, name) }
     tab.click("Save changes")
     expect shown(farm.bo, id).planting == planted(farm.maize, "B2")

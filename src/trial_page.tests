@@ -1,6 +1,10 @@
 // The page of one trial.
+import calls { Edit }
 import test_tabs { css }
 import server/scenarios { becomes_true, wait }
+import ../share/crop { Crop }
+import ../share/planting { maize }
+import ./crops
 import ./helpers { booking, harvesting, open_farm, plots_that, shown, sowing }
 import ./main { play }
 
@@ -57,6 +61,36 @@ test "a late sowing is previewed, and then flagged on the other scientist's open
     bo.click("Record sowing")
     bo.type("Sown on", "2027-03-20")
     expect bo.texts(css(".preview")) == bo.texts(css(".reason"))
+  })
+}
+
+test "so is a late harvest, which takes the next trial's rest, and then its plot" {
+  play(() => {
+    farm = open_farm()
+    anns = farm.ann.send(booking("First", farm.maize, "A1", "03-01 03-02 03-03 03-04"))
+    _ = farm.manager.send(Server.crops.update(farm.maize, Edit.of(maize, Crop {
+      ..maize,
+      rest_days: 1,
+    })))
+
+    bos = farm.bo.send(booking("Second", farm.maize, "A1", "03-06 05-01 05-02 06-01"))
+    farm.ann.send(sowing(farm.ann, anns, "03-01"))
+    wait(24h * 5)
+    ann = farm.ann.open_tab("/trials/{anns}")
+    for (button, date, summary) in [
+      ("Record harvest", "2027-03-05", "Too little rest from “First” (ann)."),
+      ("Correct harvest", "2027-03-06", "Shares a plot with “First” (ann)."),
+    ] {
+      ann.click(button)
+      ann.type("Harvested on", date)
+      expect ann.texts(css(".risk-warning")) == ["This puts “Second” (bo) at risk."]
+      ann.click("Save")
+      expect farm.bo.open_tab("/").texts(css(".at-risk-list small")) == [summary]
+    }
+
+    // Everyone sees the flag, and not only its scientist.
+    ann.visit("/trials/{bos}")
+    expect ann.texts(css(".facts .badge")) == ["Booked", "At risk"]
   })
 }
 

@@ -84,6 +84,15 @@ test "a trial from before the app can be entered, and its plot then rests" {
   })
 }
 
+test "one that's entered on its harvest day is still in the ground" {
+  play(() => {
+    farm = open_farm()
+    (harvest, stage) = each(("03-01", Stage.sown), ("02-28", Stage.harvested(day("02-28"))))
+    plan = plan_of("Winter", farm.wheat, "A1", "01-01 02-01 02-10 {harvest}")
+    expect shown(farm.bo, farm.ann.send(Server.trials.book(plan, true))).planting.stage == stage
+  })
+}
+
 test "of four scientists who book neighboring plots at once, exactly one succeeds" {
   play(() => {
     farm = open_farm()
