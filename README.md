@@ -36,28 +36,69 @@ For every call that the server takes (`State.rules` in src/state.stet):
 - No change to a trial gives it a new clash, unless it's a late sowing or a late harvest. A manager's
   change to a crop or to the field can, and so isn't covered.
 - Only its own scientist books, changes or cancels a trial.
-- A sown trial keeps its plots and its crop, and is never unsown or removed.
-- Only open plots are booked, and only a manager or an admin changes the crops or the field.
+- A sown trial keeps its plots and its crop, and is never unsown or removed. A harvested trial stays
+  harvested, and keeps its other dates.
+- A sowing that's recorded for another day moves the trial's other three dates by as many days.
+- No sowing or harvest is recorded ahead of its day. Working out what day it is at the farm is only
+  tested.
+- Nothing is booked in a closed plot, or first recorded as sown there. A plot isn't closed until the
+  day after the harvest of each trial that has it.
+- Only a manager or an admin changes the crops or the field, and no two crops get the same name.
+- A trial's crop is listed and its plots are on the field, and neither is taken from under it.
+- Only a trial's scientist changes its notebook, which is deleted with the trial.
 
-For the functions that the server and the page share (share/):
+Those proofs are about changes. Of the rows that a release starts with, it checks only that each
+trial's crop and plots exist, and that each notebook is on its owner's trial.
 
+For booking:
+
+- A booking that's accepted is saved with the name, crop, plots and dates that were entered.
+- The check that a change fits refuses only for an unlisted crop, a plot that isn't open, or a clash
+  that the rules above forbid. The checks on its dates are only tested.
 - If two plots count as apart, no point of one is within pollen distance of any point of the other.
-- Moving a trial's sowing moves its other three dates by as many days.
-- The test that shades a plot passes exactly when a trial there would clash with no other. Drawing
-  its answer, and leaving out closed plots, are only tested.
+  That two which count as near really are is only tested.
 
-The compiler checks that just one function can open a notebook, and it's proved to open only the
-notebook of the user that it's given.
+For the flags and the mail:
+
+- The board that a screen is sent has every trial's plots and dates as they're saved, and no others.
+- On any board, a trial is flagged exactly when it isn't harvested, and either could cross-pollinate
+  with another or, before it's sown, lacks its plot or its rest. It makes no difference whose the
+  other trial is. Drawing the flag is only tested.
+- Given the board from before a change, a mail is queued for each trial that has gained a risk,
+  unless its own scientist made the change. That each change does this with the right board, and
+  that the mail is then sent, are only tested.
+
+For the planner:
+
+- A plot is marked as working exactly when it's open and the trial there would clash with no other.
+  Reading the form and drawing the map are only tested.
+- On any date that it offers, all of the chosen plots are open and free of clashes, the sowing
+  hasn't passed and the harvest is within ten years. That it offers the nearest such dates is only
+  tested.
+
+For notebooks:
+
+- The compiler checks that just one function can open a notebook, and it's proved to open only the
+  notebook of the user that it's given.
+- Someone else's notebook, or its absence, makes no difference to the board, the crops, one's own
+  name, or the reply to reading or saving notes (src/privacy.stet). Other calls are only tested.
+
+The proofs trust Stet's store and its sign-in, and say nothing of a call that panics.
+
+## What's checked on every save, and tested
+
+- That only a manager sets someone else's name.
 
 ## What's only tested
 
-- That a booking which fits is accepted, and is saved as it was entered.
-- That every trial at risk is flagged and its scientist mailed, and which dates are suggested.
-- Everything that the screens show, the wording of refusals, and what day it is at the farm.
-- Races, stale screens, lost replies and crashes, which are simulated.
-- That no reply gives away a notebook or an email address.
-- That a trial's crop and plots exist, and that only its scientist writes in a notebook. These are
-  also checked on every save.
+Besides what's named above:
+
+- That each fair change is accepted and saved as it was asked for. src/season.tests compares the
+  server with a model of NOTES.md, and share/model.tests is a slow model of the clashes.
+- Everything that the screens show, and the wording of refusals.
+- Races, stale screens, lost replies, crashes and a mail relay that's down, which are simulated.
+- Who may make each call, that someone who has left may make none, and that no reply gives away an
+  email address.
 
 Each screen loads every trial. With the largest field and 2,600 trials, that was 1.1 MB before
 compression, and the server took about 4 ms for a booking.

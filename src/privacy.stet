@@ -1,6 +1,5 @@
 // Proves that a notebook makes no difference to what anyone but its scientist is told. Nothing
-// calls this code. It covers the calls in `Request`, so add a case there for each new export that's
-// for scientists.
+// calls this code. It covers the calls in `Request`, so add a case there for each new query.
 import calls { Edit }
 import server/backend { Now, User }
 import server/private_rows { Private }

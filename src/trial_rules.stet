@@ -1,7 +1,7 @@
 // What `State.rules` asks of each change to a trial. `was` is none for a trial that's new.
 //
-// booking.stet decides the same things in its own way, so that it can say why it refuses. Only its
-// claims may use this file, or the proof that the two agree would be worth nothing.
+// The mutations decide the same things in their own way, so that they can say why they refuse. Only
+// their claims may use this file, or the proof that the two agree would be worth nothing.
 import ../share/crop { Crop }
 import ../share/field { Field }
 import ../share/planting { Clash, Planting, clashes }
