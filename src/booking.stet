@@ -11,7 +11,7 @@ import ./trial_rules
 
 // A change to where or when the trial `id` grows. `was` is none for a trial that's new, and
 // `is_late` says that it records a sowing or a harvest which came after its date.
-pub data Change { id: Text, was: Planting? = none, now: Planting, is_late: Bool = false }
+data Change { id: Text, was: Planting? = none, now: Planting, is_late: Bool = false }
 
 pub fn check_year(day: Day, today: Day, field: Str) {
   if day > today + farthest_days {
@@ -24,10 +24,16 @@ pub fn check_year(day: Day, today: Day, field: Str) {
 }
 
 // Fails with the reason if the change can't be made.
-pub fn check(db: State, user: User, today: Day, change: Change) {
+fn check(db: State, user: User, today: Day, change: Change) {
   claim if succeeds {
     db.crops.row(change.now.crop_id) is some(listed) and every id, other in db.trials.contents() {
       id == change.id or change.keeps_rules(db.field, listed, other.planting)
+    }
+  }
+
+  claim if succeeds and change.is_booking() {
+    db.crops.row(change.now.crop_id) is some(listed) and every id, other in db.trials.contents() {
+      id == change.id or trial_rules.are_apart(db.field, listed, change.now, other.planting)
     }
   }
 
@@ -51,6 +57,17 @@ pub fn check(db: State, user: User, today: Day, change: Change) {
     other = board.trial(other_id) else panic("every trial is on the board")
     fail calls.invalid("That doesn't fit. {board.explain(clash, planting, other)}")
   }
+}
+
+// Adds a trial under an id that's new, or fails with the reason.
+pub fn add(edit db: State, user: User, today: Day, id: Str, trial: Trial) {
+  claim if succeeds { trial_rules.is_booked_apart(db, id, none, trial) }
+  claim if succeeds {
+    trial_rules.is_sown_in_rested_plots(db, id, none, trial.planting)
+  }
+
+  check(db, user, today, Change { id, now: trial.planting })
+  db.trials.insert(id, trial)
 }
 
 // Replaces a trial with what its scientist has changed it to, or fails with the reason.

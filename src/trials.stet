@@ -6,7 +6,7 @@ import ../share/plan { Plan, read_schedule }
 import ../share/planting { Planting, Stage }
 import ../share/schedule { Day }
 import ./access
-import ./booking { Change }
+import ./booking
 import ./farm { today_at }
 import ./state { State, Trial }
 
@@ -46,8 +46,7 @@ export mutation book(
     planned_sowing: planting.schedule.sowing,
   }
 
-  booking.check(db, user, today, Change { id, now: planting })
-  db.trials.insert(id, trial)
+  booking.add(edit db, user, today, id, trial)
   id
 }
 
