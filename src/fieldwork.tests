@@ -75,6 +75,45 @@ test "an early sowing can't put another trial at risk" {
   })
 }
 
+test "nor can one that's first recorded as earlier still, and then corrected" {
+  play(() => {
+    farm = open_farm()
+    anns = farm.ann.send(booking("Hybrids", farm.maize, "A1", anns_dates))
+    bos = farm.bo.send(booking("Sweet", farm.maize, "B1", bos_dates))
+    wait(24h * 16)
+    farm.bo.send(sowing(farm.bo, bos, "02-01"))
+    expect refusal(farm.bo, sowing(farm.bo, bos, "03-15")).contains("“Hybrids” (ann) is 2 m away")
+    expect risks(farm.ann, anns) == []
+  })
+}
+
+test "a late sowing that was first recorded as later still can be corrected, and is flagged" {
+  play(() => {
+    farm = open_farm()
+    anns = farm.ann.send(booking("Hybrids", farm.maize, "A1", anns_dates))
+    bos = farm.bo.send(booking("Sweet", farm.maize, "B1", bos_dates))
+    wait(24h * 26)
+
+    // Ann sowed on March 12, but leaves the dialog's date as it is, which is today.
+    farm.ann.send(sowing(farm.ann, anns, "03-27"))
+    expect risks(farm.bo, bos) == []
+    farm.ann.send(sowing(farm.ann, anns, "03-12"))
+    expect risks(farm.bo, bos) == [:pollen]
+  })
+}
+
+test "a sowing can be corrected to the day that was booked, and flags what was booked meanwhile" {
+  play(() => {
+    farm = open_farm()
+    anns = farm.ann.send(booking("Hybrids", farm.maize, "A1", anns_dates))
+    wait(24h * 16)
+    farm.ann.send(sowing(farm.ann, anns, each("02-02", "03-17")))
+    bos = farm.bo.send(booking("Sweet", farm.maize, "B1", "03-20 06-01 06-10 09-20"))
+    farm.ann.send(sowing(farm.ann, anns, "03-02"))
+    expect risks(farm.bo, bos) == [:pollen]
+  })
+}
+
 test "a late harvest flags the next booking, unless that's already sown" {
   play(() => {
     farm = open_farm()
