@@ -72,6 +72,10 @@ pub fn add(edit db: State, user: User, today: Day, id: Str, trial: Trial) {
 
 // Replaces a trial with what its scientist has changed it to, or fails with the reason.
 pub fn save(edit db: State, user: User, today: Day, id: Str, trial: Trial, is_late: Bool = false) {
+  // A caller that got this wrong would let a clash in, or refuse to record what has happened.
+  proved require db.trials.row(id) is some(stored)
+    and is_late == trial_rules.may_add_risk(stored, trial.planting)
+
   spec was = old db.trials.row(id)
   claim if succeeds { trial_rules.is_booked_apart(db, id, was, trial) }
   claim if succeeds {
@@ -79,7 +83,7 @@ pub fn save(edit db: State, user: User, today: Day, id: Str, trial: Trial, is_la
   }
 
   claim if succeeds and was is some(earlier) {
-    is_late or trial_rules.adds_no_clash(db, id, earlier.planting, trial.planting)
+    trial_rules.adds_no_clash(db, id, earlier, trial.planting)
   }
 
   saved = db.trials.get(id)?.planting

@@ -10,6 +10,7 @@ import ./alerts
 import ./booking
 import ./farm { today_at }
 import ./state { State, Trial }
+import ./trial_rules
 
 export mutation record_sowing(
   user: User,
@@ -62,6 +63,9 @@ fn day_that_has_come(db: State, now: Moment, date: Date) -> Day {
 }
 
 fn record(edit db: State, edit tx: Tx, user: User, id: Str, trial: Trial, is_late: Bool) {
+  proved require db.trials.row(id) is some(stored)
+    and is_late == trial_rules.may_add_risk(stored, trial.planting)
+
   before = access.board(db, user.id, today_at(db.field, tx.now))
   booking.save(edit db, user, before.today, id, trial, is_late: is_late)
   alerts.warn_scientists(db, edit tx, before)

@@ -40,7 +40,7 @@ fn after_revising(board: Board, trial: ShownTrial, asked: Planting) -> Planting?
   match was.stage {
     :booked => after_booking(board, trial.id, asked, false)
     :sown if keeps_place and asked.schedule.sowing == was.schedule.sowing =>
-      if_harmless(board, trial, Planting { ..asked, stage: :sown }, is_late: false)
+      if_harmless(board, trial, Planting { ..asked, stage: :sown }, may_add_risk: false)
     else => none
   }
 }
@@ -57,23 +57,29 @@ fn after_sowing(board: Board, trial: ShownTrial, on: Int) -> Planting? {
     harvest: planned.harvest + delay,
   }
 
-  if_harmless(board, trial, Planting { ..was, schedule, stage: :sown }, is_late: delay > 0)
+  sown = Planting { ..was, schedule, stage: :sown }
+  if_harmless(board, trial, sown, may_add_risk: on >= trial.planned_sowing)
 }
 
 fn after_harvest(board: Board, trial: ShownTrial, on: Int) -> Planting? {
   was = trial.planting
   if on > board.today or was.stage is :booked or on < was.schedule.sowing { return none }
-  if_harmless(board, trial, Planting { ..was, stage: :harvested(on) }, is_late: on > last_day(was))
+  if_harmless(
+    board,
+    trial,
+    Planting { ..was, stage: :harvested(on) },
+    may_add_risk: on > last_day(was),
+  )
 }
 
-// A sown trial gets a new clash only by being late, and never gets closer to another sown trial
-// whose plot or rest it's in.
-fn if_harmless(board: Board, trial: ShownTrial, now: Planting, is_late: Bool) -> Planting? {
+// A sown trial gets a new clash only by a sowing that wasn't early or a late harvest, and never
+// gets closer to another sown trial whose plot or rest it's in.
+fn if_harmless(board: Board, trial: ShownTrial, now: Planting, may_add_risk: Bool) -> Planting? {
   was = trial.planting
   for other in board.trials.filter(it => it.id != trial.id).map(it => it.planting) {
     is_closer = was.stage is :booked or days_between(now, other) < days_between(was, other)
     for clash in clashes_between(board, now, other) {
-      if not is_late and not clashes_between(board, was, other).has(clash) { return none }
+      if not may_add_risk and not clashes_between(board, was, other).has(clash) { return none }
       if clash is not :pollen and other.stage is not :booked and is_closer { return none }
     }
   }

@@ -123,11 +123,11 @@ pub State is saved_state.Stored {
 
     no_new_risk = trials.all_changes(before.trials, (id, was, now) => {
       (some(earlier), some(later)) = (was, now) else return true
-      trial_rules.adds_no_clash(after, id, earlier.planting, later.planting)
+      trial_rules.adds_no_clash(after, id, earlier, later.planting)
     })
 
     kept_no_new_risk =
-      tx.keeps_rule("only a late sowing or harvest puts a trial at risk", no_new_risk)
+      tx.keeps_rule("only a sowing that wasn't early, or a late harvest, adds a risk", no_new_risk)
     proved require kept_no_new_risk
 
     sown_in_open_plots = trials.all_changes(before.trials, (_, was, now) => {
@@ -164,6 +164,13 @@ pub State is saved_state.Stored {
 
     kept_dates = tx.keeps_rule("a sowing moves the other dates by as many days", dates_move)
     proved require kept_dates
+
+    booked_day_stays = trials.all_changes(before.trials, (_, was, now) => {
+      trial_rules.keeps_the_booked_day(was, now else return true)
+    })
+
+    kept_booked_day = tx.keeps_rule("a trial keeps the day that was booked", booked_day_stays)
+    proved require kept_booked_day
   }
 
   // A release also tests these on the rows that it starts with.

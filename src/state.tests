@@ -8,7 +8,8 @@ import ../share/schedule { day }
 
 // For the summer, Ann has booked maize in A1 and Bo has sown it in A6. Cy has sown wheat after
 // that, and Bo has booked maize in B1 that flowers before Ann's. He has harvested wheat in
-// B4, and never sowed what he booked in A3 and B3. B3 and J1 are closed.
+// B4, sown maize in B2 two months early, and never sowed what he booked in A3 and B3. B3 and J1 are
+// closed.
 fn sample_state() -> State {
   var sample = State {}
   sample.field.closed = plots("J1 B3")
@@ -24,6 +25,8 @@ fn sample_state() -> State {
   sample.trials.insert("early", trial_of("bo", planted("maize", "B1", "03-01 05-22 05-31 08-01")))
   sample.trials.insert("done", trial_of("bo", harvested_wheat("09-01")))
   sample.trials.insert("lapsed", trial_of("bo", planted("wheat", "A3 B3")))
+  ahead = trial_of("bo", planted("maize", "B2", "02-01 04-12 04-26 07-04", :sown))
+  sample.trials.insert("ahead", Trial { ..ahead, planned_sowing: day("04-01") })
   sample.notebooks.insert("early", notebook_of("bo"))
   sample
 }
@@ -52,9 +55,14 @@ fn verdict(
   if tx.broken_rule is some(rule) { "{rule.text()}" } else { allowed }
 }
 
-// The verdict on Bo's saving this planting as a trial of his own.
+// The verdict on Bo's saving this planting as a trial of his own. Sowing keeps its booked day.
 fn bo_saves(id: Str, planting: Planting, today: Str = "12-31") -> Text {
-  verdict("bo", today: today, db => db.trials.put(id, trial_of("bo", planting)))
+  var trial = trial_of("bo", planting)
+  if planting.is_sown() and sample_state().trials.get(id) is some(saved) {
+    trial.planned_sowing = saved.planned_sowing
+  }
+
+  verdict("bo", today: today, db => db.trials.put(id, trial))
 }
 
 test "only a manager can set someone else's name" {
@@ -132,13 +140,31 @@ test "a plot rests between the trials that are sown in it" {
   expect bo_saves("sown", planted("maize", "A6", "04-05 06-14 06-28 09-05", :sown)) == rule
 }
 
-test "only a late sowing or harvest puts a trial at risk" {
-  rule = "only a late sowing or harvest puts a trial at risk"
+test "only a sowing that wasn't early, or a late harvest, adds a risk" {
+  rule = "only a sowing that wasn't early, or a late harvest, adds a risk"
   expect bo_saves("early", planted("maize", "B1", "03-11 06-01 06-10 08-11", :sown)) == allowed
   expect bo_saves("early", planted("maize", "B1", "03-01 06-01 06-10 08-01", :sown)) == rule
   expect bo_saves("early", planted("maize", "B1", "03-02 06-01 06-10 08-02", :sown)) == rule
   moved = trial_of("ann", planted("maize", "B6", summer, :sown))
   expect verdict("ann", db => db.trials.put("booked", moved)) == rule
+
+  // Bo booked this for April 1, and it would flower with Ann's if it were sown on either day.
+  expect bo_saves("ahead", planted("maize", "B2", "03-31 06-09 06-23 08-31", :sown)) == rule
+  expect bo_saves("ahead", planted("maize", "B2", summer, :sown)) == allowed
+}
+
+test "a trial keeps the day that was booked" {
+  (id, planting) = each(
+    ("new", planted("wheat", "F1")),
+    ("early", planted("wheat", "F1")),
+    ("early", planted("maize", "B1", "03-02 05-23 06-01 08-02", :sown)),
+    ("sown", planted("maize", "A6", summer, :sown)),
+  )
+
+  backdated = Trial { ..trial_of("bo", planting), planned_sowing: day("01-01") }
+  expect bo_saves(id, planting) == allowed
+  expect verdict("bo", db => db.trials.put(id, backdated))
+    == "a trial keeps the day that was booked"
 }
 
 test "nothing is sown in a closed plot" {

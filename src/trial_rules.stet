@@ -104,13 +104,18 @@ pub fn leaves_rest(
   was is some(earlier) and earlier.is_sown() and now.days_apart(other) >= earlier.days_apart(other)
 }
 
-// A trial that's changed has no clash that it didn't have before, unless it was sown or harvested
-// late.
-pub fn adds_no_clash(db: State, id: Str, was: Planting, now: Planting) -> Bool {
-  if was == now or is_sown_late(was, now) or is_harvested_late(was, now) { return true }
+// Whether a sowing was early is judged by `planned_sowing`, so only a booking may set that.
+pub fn keeps_the_booked_day(was: Trial?, now: Trial) -> Bool {
+  if is_booking(was, now) { return now.planned_sowing == now.planting.schedule.sowing }
+  was?.planned_sowing == now.planned_sowing
+}
+
+// A trial that's changed has no clash that it didn't have before, unless the change may add a risk.
+pub fn adds_no_clash(db: State, id: Str, was: Trial, now: Planting) -> Bool {
+  if was.planting == now or may_add_risk(was, now) { return true }
   crop = db.crops.get(now.crop_id) else return false
   db.trials.all().to_map().all((other_id, other) => {
-    other_id == id or has_only_old_clashes(db.field, crop, was, now, other.planting)
+    other_id == id or has_only_old_clashes(db.field, crop, was.planting, now, other.planting)
   })
 }
 
@@ -126,13 +131,19 @@ pub fn has_only_old_clashes(
   )
 }
 
-// Every date has moved later by the same number of days, and nothing else has changed.
-fn is_sown_late(was: Planting, now: Planting) -> Bool {
-  now.schedule.sowing > was.schedule.sowing
+// A sowing that wasn't early, or a late harvest, is recorded even if it puts trials at risk.
+pub fn may_add_risk(was: Trial, now: Planting) -> Bool {
+  is_sown_when_due(was, now) or is_harvested_late(was.planting, now)
+}
+
+// It's sown on the day that was booked or after it, whatever day was recorded before. Its other
+// dates have moved along, and nothing else has changed.
+fn is_sown_when_due(was: Trial, now: Planting) -> Bool {
+  now.schedule.sowing >= was.planned_sowing
     and now.stage is :sown
-    and now.plots == was.plots
-    and now.crop_id == was.crop_id
-    and moves_as_one(was, now)
+    and now.plots == was.planting.plots
+    and now.crop_id == was.planting.crop_id
+    and moves_as_one(was.planting, now)
 }
 
 fn is_harvested_late(was: Planting, now: Planting) -> Bool {
