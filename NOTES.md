@@ -36,8 +36,8 @@ The brief is silent on these. Each says what the app does today.
 - A trial is never sown in a plot that another sown trial still holds, or that hasn't had its rest.
 - A sown trial never changes plots or crop, and is never unsown or removed.
 - Recording a late sowing moves the flowering and harvest dates by as many days.
-- Nothing that a scientist does puts another trial at risk, except recording that a sowing or a
-  harvest was late. Every trial that's at risk is flagged.
+- Nothing that a scientist does puts another trial at risk, except recording a sowing that wasn't
+  early, or a harvest on a later day than the trial had. Every trial that's at risk is flagged.
 - Every trial is of a listed crop, on plots that exist.
 - Nothing is booked or sown in a closed plot. A plot can't be closed until the day after the harvest
   of each trial that has it, which is the recorded day, or else the planned one.
@@ -53,7 +53,8 @@ The brief is silent on these. Each says what the app does today.
   be entered as sown, and has to fit like any other.
 - A date is within ten years of the day on which it's entered, or moved by a sowing.
 - "Today" is in the time zone that the manager has set, which begins as UTC.
-- A sowing may be early, but only if that gives it no new clash.
+- A sowing may be early, but only if that gives it no new clash. It's early if it's before the day
+  that was booked, whatever day was recorded before.
 - A sowing's date can be corrected until the harvest is recorded, and a harvest's at any time.
 - A sown trial's flowering and harvest dates can be changed if that gives it no new clash. Any trial
   can be renamed.

@@ -33,8 +33,9 @@ For every call that the server takes (`State.rules` in src/state.stet):
   another trial, and they have their full rest before and after it.
 - A trial is never recorded as sown in a plot that another sown trial holds or is resting, and no
   later change to its dates cuts into that rest.
-- No change to a trial gives it a new clash, unless it's a late sowing or a late harvest. A manager's
-  change to a crop or to the field can, and so isn't covered.
+- No change to a trial gives it a new clash, unless it records a sowing on or after the day that was
+  booked, or a harvest on a later day than the trial had. Only a booking sets that day. A manager's
+  change to a crop or to the field can add a clash, and so isn't covered.
 - Only its own scientist books, changes or cancels a trial.
 - A sown trial keeps its plots and its crop, and is never unsown or removed. A harvested trial stays
   harvested, and keeps its other dates.

@@ -201,8 +201,8 @@ spec fn Board.had_risk(self, id: Str, clash: Clash, other_id: Str) -> Bool {
   }
 }
 
-// A change to a planting that gives it no new clash, which the server asks of all but a late sowing
-// or harvest, is no new risk to another. `crop` is the crop of `theirs`.
+// A change to a planting that gives it no new clash, which the server asks of all but some sowings
+// and harvests, is no new risk to another. `crop` is the crop of `theirs`.
 pub proof fn old_clashes_are_no_new_risk(
   field: Field,
   crop: Crop,

@@ -10,8 +10,8 @@ import ./state { State, Trial }
 import ./trial_rules
 
 // A change to where or when the trial `id` grows. `was` is none for a trial that's new, and
-// `is_late` says that it records a sowing or a harvest which came after its date.
-data Change { id: Text, was: Planting? = none, now: Planting, is_late: Bool = false }
+// `may_add_risk` says that it records a sowing that wasn't early, or a harvest that was late.
+data Change { id: Text, was: Planting? = none, now: Planting, may_add_risk: Bool = false }
 
 pub fn check_year(day: Day, today: Day, field: Str) {
   if day > today + farthest_days {
@@ -71,10 +71,10 @@ pub fn add(edit db: State, user: User, today: Day, id: Str, trial: Trial) {
 }
 
 // Replaces a trial with what its scientist has changed it to, or fails with the reason.
-pub fn save(edit db: State, user: User, today: Day, id: Str, trial: Trial, is_late: Bool = false) {
+pub fn save(edit db: State, user: User, today: Day, id: Str, trial: Trial, may_add_risk: Bool = false) {
   // A caller that got this wrong would let a clash in, or refuse to record what has happened.
   proved require db.trials.row(id) is some(stored)
-    and is_late == trial_rules.may_add_risk(stored, trial.planting)
+    and may_add_risk == trial_rules.may_add_risk(stored, trial.planting)
 
   spec was = old db.trials.row(id)
   claim if succeeds { trial_rules.is_booked_apart(db, id, was, trial) }
@@ -87,7 +87,7 @@ pub fn save(edit db: State, user: User, today: Day, id: Str, trial: Trial, is_la
   }
 
   saved = db.trials.get(id)?.planting
-  check(db, user, today, Change { id, was: saved, now: trial.planting, is_late })
+  check(db, user, today, Change { id, was: saved, now: trial.planting, may_add_risk })
   db.trials.put(id, trial)
 }
 
@@ -127,7 +127,7 @@ spec fn Change.keeps_rules(self, field: Field, crop: Crop, other: Planting) -> B
 
   (not @is_booking() or trial_rules.are_apart(field, crop, @now, other))
     and trial_rules.leaves_rest(field, crop, @was, @now, other)
-    and (@is_late
+    and (@may_add_risk
       or if @was is some(was) {
         trial_rules.has_only_old_clashes(field, crop, was, @now, other)
       })
@@ -144,5 +144,5 @@ fn Change.is_ruled_out(self, clash: Clash, field: Field, crop: Crop, other: Plan
   is_closer = not was.is_sown() or @now.days_apart(other) < was.days_apart(other)
   if clash is not :pollen and other.is_sown() and is_closer { return true }
 
-  not @is_late and not clashes(clash, field, crop, was, other)
+  not @may_add_risk and not clashes(clash, field, crop, was, other)
 }

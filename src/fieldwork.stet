@@ -28,8 +28,9 @@ export mutation record_sowing(
     fail calls.invalid("That moves the harvest over ten years away.", field: "date")
   }
 
-  is_late = day > was.schedule.sowing
-  record(edit db, edit tx, user, id, Trial { ..trial, planting: now }, is_late)
+  // The day that was recorded before may have been a slip, so this goes by the one that was booked.
+  is_early = day < trial.planned_sowing
+  record(edit db, edit tx, user, id, Trial { ..trial, planting: now }, not is_early)
 }
 
 export mutation record_harvest(
@@ -62,11 +63,11 @@ fn day_that_has_come(db: State, now: Moment, date: Date) -> Day {
   day
 }
 
-fn record(edit db: State, edit tx: Tx, user: User, id: Str, trial: Trial, is_late: Bool) {
+fn record(edit db: State, edit tx: Tx, user: User, id: Str, trial: Trial, may_add_risk: Bool) {
   proved require db.trials.row(id) is some(stored)
-    and is_late == trial_rules.may_add_risk(stored, trial.planting)
+    and may_add_risk == trial_rules.may_add_risk(stored, trial.planting)
 
   before = access.board(db, user.id, today_at(db.field, tx.now))
-  booking.save(edit db, user, before.today, id, trial, is_late: is_late)
+  booking.save(edit db, user, before.today, id, trial, may_add_risk: may_add_risk)
   alerts.warn_scientists(db, edit tx, before)
 }
