@@ -203,6 +203,24 @@ test "a booking that has lapsed can't be sown in a plot that has since been clos
   })
 }
 
+test "nor can a crop that was overdue when its plot was closed take the plot back" {
+  play(() => {
+    farm = open_farm()
+    id = farm.bo.send(booking("Standing", farm.maize, "B1", "03-01 03-01 03-01 03-01"))
+    farm.bo.send(sowing(farm.bo, id, "03-01"))
+    wait(24h * 2)
+    _ = farm.manager.send(Server.farm.set_layout(Edit.of(Field {}, Field { closed: plots("B1") })))
+    closed = "B1 has been closed, so this trial can't stay there longer. Record its harvest."
+    longer = plan_of("Standing", farm.maize, "B1", "03-01 06-01 06-10 2036-09-01")
+    expect refusal(farm.bo, revising(farm.bo, id, longer)) == closed
+    expect refusal(farm.bo, sowing(farm.bo, id, "03-03")) == closed
+
+    // What's past can still be corrected.
+    farm.bo.send(sowing(farm.bo, id, "03-02"))
+    farm.bo.send(harvesting(farm.bo, id, "03-03"))
+  })
+}
+
 test "if a trial is sown and moved at once from two devices, only one of those happens" {
   play(() => {
     farm = open_farm()
