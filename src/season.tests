@@ -73,9 +73,12 @@ fn after_harvest(board: Board, trial: ShownTrial, on: Int) -> Planting? {
 }
 
 // A sown trial gets a new clash only by a sowing that wasn't early or a late harvest, and never
-// gets closer to another sown trial whose plot or rest it's in.
+// gets closer to another sown trial whose plot or rest it's in. It gets no more time in a closed
+// plot.
 fn if_harmless(board: Board, trial: ShownTrial, now: Planting, may_add_risk: Bool) -> Planting? {
   was = trial.planting
+  stays_longer = now.stage is :sown and last_day(now) > last_day(was)
+  if stays_longer and last_day(now) >= board.today and not are_open(board, now) { return none }
   for other in board.trials.filter(it => it.id != trial.id).map(it => it.planting) {
     is_closer = was.stage is :booked or days_between(now, other) < days_between(was, other)
     for clash in clashes_between(board, now, other) {

@@ -137,6 +137,15 @@ pub State is saved_state.Stored {
     kept_sown_in_open = tx.keeps_rule("nothing is sown in a closed plot", sown_in_open_plots)
     proved require kept_sown_in_open
 
+    no_closed_day = trials.all_changes(before.trials, (_, was, now) => {
+      later = now else return true
+      today = today_at(before.field, tx.now)
+      trial_rules.gains_no_closed_day(field, today, was?.planting, later.planting)
+    })
+
+    kept_closed = tx.keeps_rule("no trial is given more time in a closed plot", no_closed_day)
+    proved require kept_closed
+
     closed_when_over = field == before.field or closes_no_held_plot(before, after, tx.now)
     kept_closing = tx.keeps_rule("a plot isn't closed until its trials are over", closed_when_over)
     proved require kept_closing

@@ -9,10 +9,10 @@ import ../share/schedule { day }
 // For the summer, Ann has booked maize in A1 and Bo has sown it in A6. Cy has sown wheat after
 // that, and Bo has booked maize in B1 that flowers before Ann's. He has harvested wheat in
 // B4, sown maize in B2 two months early, and never sowed what he booked in A3 and B3. B3 and J1 are
-// closed.
+// closed, and so is B5, where his wheat is still standing.
 fn sample_state() -> State {
   var sample = State {}
-  sample.field.closed = plots("J1 B3")
+  sample.field.closed = plots("J1 B3 B5")
   sample.crops.insert("maize", maize)
   sample.crops.insert("wheat", wheat)
   sample.crops.insert("unused", Crop { ..wheat, name: "Oats" })
@@ -27,6 +27,7 @@ fn sample_state() -> State {
   sample.trials.insert("lapsed", trial_of("bo", planted("wheat", "A3 B3")))
   ahead = trial_of("bo", planted("maize", "B2", "02-01 04-12 04-26 07-04", :sown))
   sample.trials.insert("ahead", Trial { ..ahead, planned_sowing: day("04-01") })
+  sample.trials.insert("overdue", trial_of("bo", planted("wheat", "B5", summer, :sown)))
   sample.notebooks.insert("early", notebook_of("bo"))
   sample
 }
@@ -172,6 +173,15 @@ test "nothing is sown in a closed plot" {
   expect bo_saves("lapsed", planted("wheat", "A3 B3", summer, stage))
     == "nothing is sown in a closed plot"
   expect bo_saves("lapsed", planted("wheat", "A3", summer, stage)) == allowed
+}
+
+test "no trial is given more time in a closed plot" {
+  longer = planted("wheat", "B5", each("04-01 06-10 06-24 09-03", "04-03 06-12 06-26 09-03"), :sown)
+  expect bo_saves("overdue", longer, today: "09-03")
+    == "no trial is given more time in a closed plot"
+  expect bo_saves("overdue", longer, today: "09-04") == allowed
+  harvested = planted("wheat", "B5", summer, :harvested(day("09-03")))
+  expect bo_saves("overdue", harvested, today: "09-03") == allowed
 }
 
 test "a plot isn't closed until its trials are over" {

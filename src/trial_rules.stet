@@ -53,6 +53,15 @@ pub fn is_sown_in_open_plots(db: State, was: Planting?, now: Planting) -> Bool {
   was?.is_sown() == true or not now.is_sown() or now.plots.all(plot => db.field.is_open(plot))
 }
 
+// No change plans for a trial to be in a closed plot today or later, on a day that it wasn't to be.
+// A harvest that's recorded isn't a plan, and leaves the plot clear.
+pub fn gains_no_closed_day(field: Field, today: Day, was: Planting?, now: Planting) -> Bool {
+  now.stage is :harvested(_)
+    or now.last_day() < today
+    or (was is some(earlier) and now.last_day() <= earlier.last_day())
+    or now.plots.all(plot => field.is_open(plot))
+}
+
 // A trial keeps its plots open through the day of its harvest.
 pub fn loses_no_plot(was: Field, now: Field, today: Day, planting: Planting) -> Bool {
   planting.last_day() < today
