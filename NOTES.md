@@ -14,8 +14,9 @@ The brief is silent on these. Each says what the app does today.
   a harvest so late that a trial already sown after it would lose its rest.
 - **What if a harvest is never recorded?** The trial shows as overdue, but its plots are taken to
   have been cleared on the planned day, so that one forgetful person can't hold them forever.
-- **What if a plot is closed under a crop whose harvest is overdue?** The trial keeps it, and its
-  dates can still be corrected, even to days after the closing, since that day isn't saved.
+- **What if a plot is closed under a crop whose harvest is overdue?** The trial keeps it until its
+  harvest is recorded, but can't be given more time there. Its dates can still be corrected to days
+  that have passed, even ones after the closing, since that day isn't saved.
 - **Who looks after the trials of a scientist who has left?** Nobody, not even the manager. They
   keep their plots until their dates have passed.
 
@@ -39,8 +40,9 @@ The brief is silent on these. Each says what the app does today.
 - Nothing that a scientist does puts another trial at risk, except recording a sowing that wasn't
   early, or a harvest on a later day than the trial had. Every trial that's at risk is flagged.
 - Every trial is of a listed crop, on plots that exist.
-- Nothing is booked or sown in a closed plot. A plot can't be closed until the day after the harvest
-  of each trial that has it, which is the recorded day, or else the planned one.
+- Nothing is booked or sown in a closed plot, and no planned harvest there is put off to today or
+  later. A plot can't be closed until the day after the harvest of each trial that has it, which is
+  the recorded day, or else the planned one.
 - No sowing or harvest is recorded ahead of its day, and a harvested trial stays harvested.
 
 ## Other rules that a user would notice

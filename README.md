@@ -42,8 +42,9 @@ For every call that the server takes (`State.rules` in src/state.stet):
 - A sowing that's recorded for another day moves the trial's other three dates by as many days.
 - No sowing or harvest is recorded ahead of its day. Working out what day it is at the farm is only
   tested.
-- Nothing is booked in a closed plot, or first recorded as sown there. A plot isn't closed until the
-  day after the harvest of each trial that has it.
+- Nothing is booked in a closed plot, or first recorded as sown there, and no planned harvest there
+  is put off to today or later. A plot isn't closed until the day after the harvest of each trial
+  that has it.
 - Only a manager or an admin changes the crops or the field, and no two crops get the same name.
 - A trial's crop is listed and its plots are on the field, and neither is taken from under it.
 - Only a trial's scientist changes its notebook, which is deleted with the trial.

@@ -37,6 +37,10 @@ fn check(db: State, user: User, today: Day, change: Change) {
     }
   }
 
+  claim if succeeds {
+    trial_rules.gains_no_closed_day(db.field, today, change.was, change.now)
+  }
+
   // It refuses for no other reason than that, or a plot that isn't open.
   claim if fails and db.crops.row(change.now.crop_id) is some(listed) {
     (any plot in change.now.plots { not db.field.is_open(plot) })
@@ -48,8 +52,15 @@ fn check(db: State, user: User, today: Day, change: Change) {
   planting = change.now
   crop = db.crops.get(planting.crop_id) else fail calls.invalid("Choose a crop.", field: "crop_id")
   was_sown = change.was?.is_sown() else false
-  if not was_sown and planting.plots.first_where(it => not db.field.is_open(it)) is some(plot) {
-    fail calls.invalid("{plot.name()} isn't open for booking.")
+  if planting.plots.first_where(it => not db.field.is_open(it)) is some(plot) {
+    if not was_sown { fail calls.invalid("{plot.name()} isn't open for booking.") }
+
+    // The plot was closed while this trial's harvest was overdue.
+    if change.puts_off_harvest() and planting.last_day() >= today {
+      fail calls.invalid(
+        "{plot.name()} has been closed, so this trial can't stay there longer. Record its harvest."
+      )
+    }
   }
 
   if first_obstacle(db, crop, change) is some((clash, other_id)) {
@@ -71,7 +82,14 @@ pub fn add(edit db: State, user: User, today: Day, id: Str, trial: Trial) {
 }
 
 // Replaces a trial with what its scientist has changed it to, or fails with the reason.
-pub fn save(edit db: State, user: User, today: Day, id: Str, trial: Trial, may_add_risk: Bool = false) {
+pub fn save(
+  edit db: State,
+  user: User,
+  today: Day,
+  id: Str,
+  trial: Trial,
+  may_add_risk: Bool = false,
+) {
   // A caller that got this wrong would let a clash in, or refuse to record what has happened.
   proved require db.trials.row(id) is some(stored)
     and may_add_risk == trial_rules.may_add_risk(stored, trial.planting)
@@ -86,12 +104,20 @@ pub fn save(edit db: State, user: User, today: Day, id: Str, trial: Trial, may_a
     trial_rules.adds_no_clash(db, id, earlier, trial.planting)
   }
 
+  claim if succeeds {
+    trial_rules.gains_no_closed_day(db.field, today, was?.planting, trial.planting)
+  }
+
   saved = db.trials.get(id)?.planting
   check(db, user, today, Change { id, was: saved, now: trial.planting, may_add_risk })
   db.trials.put(id, trial)
 }
 
 fn Change.is_booking(self) -> Bool { @was is none or not @now.is_sown() }
+
+fn Change.puts_off_harvest(self) -> Bool {
+  @now.stage is not :harvested(_) and @was is some(was) and @now.last_day() > was.last_day()
+}
 
 // Returns a clash that rules the change out, and the id of the trial that it's with.
 fn first_obstacle(db: State, crop: Crop, change: Change) -> (Clash, Text)? {
