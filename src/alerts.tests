@@ -139,6 +139,24 @@ test "an alert waits for the relay, and is dropped if there's no longer anything
   })
 }
 
+test "it's dropped too if the trial has been harvested meanwhile, and so is no longer flagged" {
+  play(() => {
+    farm = open_farm()
+    anns = farm.ann.send(booking("Hybrids", farm.maize, "A1", "03-01 03-02 03-02 09-01"))
+    bos = farm.bo.send(booking("Sweet", farm.maize, "B1", "03-01 03-03 03-03 09-20"))
+    farm.bo.send(sowing(farm.bo, bos, "03-01"))
+    wait(24h * 3)
+    set_peer("smtp", :down)
+    farm.ann.send(sowing(farm.ann, anns, "03-02"))
+    is_harvested = each(false, true)
+    if is_harvested { farm.bo.send(harvesting(farm.bo, bos, "03-04")) }
+    since = checkpoint()
+    set_peer("smtp", :ok)
+    wait(1h)
+    expect mail_counts(since) == (0, if is_harvested { 0 } else { 1 })
+  })
+}
+
 test "whatever fails, a late sowing that's saved is mailed, and one that isn't saved isn't" {
   set_time_limit(3m)
   play(() => {
