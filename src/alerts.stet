@@ -58,6 +58,8 @@ fn send(mailer: Mailer, site_url: Href, trial_id: Str) {
 }
 
 fn alert_text(board: Board, trial: ShownTrial, link: Href) -> Text {
+  proved require board.is_at_risk(trial)  // Nobody is warned of a trial that no screen flags.
+
   reasons = board.risks(trial).map(risk => board.explain(risk.clash, trial.planting, risk.other))
   "Your trial “{trial.name}” is at risk.\n\n{reasons.join("\n")}\n\n{link}\n"
 }
