@@ -69,6 +69,7 @@ For the flags and the mail:
 - Given the board from before a change, a mail is queued for each trial that has gained a risk,
   unless its own scientist made the change. That each change does this with the right board, and
   that the mail is then sent, are only tested.
+- A mail is only written for a trial that's flagged at that moment.
 
 For the planner:
 

@@ -43,7 +43,7 @@ fn send(mailer: Mailer, site_url: Href, trial_id: Str) {
   scientist = database.members().get(db.trials.get(trial_id)?.scientist_id else return) else return
   board = access.board(db, scientist.id, today_at(db.field, Clock.now()))
   trial = board.trial(trial_id) else return
-  if scientist.disabled or board.risks(trial).is_empty() { return }
+  if scientist.disabled or not board.is_at_risk(trial) { return }
 
   address = smtp.Address.parse_international(scientist.name)
     else fail jobs.give_up(error.other("bad address"))
