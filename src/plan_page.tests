@@ -6,7 +6,7 @@ import ../share/field { Field, plots }
 import ../share/planting { planted }
 import ./account { joined }
 import ./farm
-import ./helpers { booking, open_farm, plots_that, shown, sowing }
+import ./helpers { booking, harvesting, open_farm, plan_of, plots_that, shown, sowing }
 import ./main { play }
 import ./trials
 
@@ -149,6 +149,46 @@ test "a scientist moves a trial, but not once it's sown, and not someone else's"
     press_plot(tab, "C3")
     expect tab.is_visible("Chosen: B2") and tab.is_disabled("Crop") and tab.is_disabled("Sowing")
     expect plots_that(tab, ".look-works") == "B2"
+  })
+}
+
+test "a trial that was cleared early isn't said to clash with those that took its place" {
+  play(() => {
+    farm = open_farm()
+    id = farm.ann.send(booking("Frosted", farm.maize, "A1", "03-01 06-10 06-24 09-01"))
+    farm.ann.send(sowing(farm.ann, id, "03-01"))
+    farm.ann.send(harvesting(farm.ann, id, "03-01"))
+    _ = farm.bo.send(booking("Next door", farm.maize, "B1"))
+    _ = farm.bo.send(booking("Same plot", farm.wheat, "A1"))
+    tab = farm.ann.open_tab("/trials/{id}/edit")
+    expect tab.texts(css(".reason")) == [] and plots_that(tab, ".at-risk") == ""
+  })
+}
+
+test "a trial that was sown over ten years ago is checked like any other, and not taken for a slip" {
+  play(() => {
+    farm = open_farm()
+    orchard = plan_of("Orchard", farm.wheat, "A1", "2017-02-28 06-10 06-24 09-01")
+    id = farm.ann.send(Server.trials.book(orchard, true))
+    _ = farm.bo.send(booking("Next", farm.maize, "A1", "09-10 10-01 10-02 11-01"))
+    wait(24h)
+    tab = farm.ann.open_tab("/trials/{id}/edit")
+    expect tab.texts(css(".verdict")) == ["These plots are sown, and can't change."]
+    tab.type("Harvest", "2027-09-10")
+    expect tab.texts(css(".reason")) == ["“Next” (bo) holds A1 from Sep 10 to Nov 1, 2027."]
+  })
+}
+
+test "no plot is offered to a booking whose sowing has passed, until it's given a new date" {
+  play(() => {
+    farm = open_farm()
+    id = farm.ann.send(booking("Hybrids", farm.maize, "A1", "03-01 06-01 06-10 09-01"))
+    wait(24h)
+    tab = farm.ann.open_tab("/trials/{id}/edit")
+    expect tab.texts(css(".verdict")) == ["Choose a new sowing date to see which plots would work."]
+    expect plots_that(tab, ".look-works") == ""
+    tab.type("Sowing", "2027-03-02")
+    expect tab.texts(css(".verdict")) == ["60 of 60 plots would work."]
   })
 }
 
