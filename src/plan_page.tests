@@ -6,7 +6,7 @@ import ../share/field { Field, plots }
 import ../share/planting { planted }
 import ./account { joined }
 import ./farm
-import ./helpers { booking, harvesting, open_farm, plan_of, plots_that, shown, sowing }
+import ./helpers { Farm, booking, harvesting, open_farm, plan_of, plots_that, shown, sowing }
 import ./main { play }
 import ./trials
 
@@ -189,6 +189,43 @@ test "no plot is offered to a booking whose sowing has passed, until it's given 
     expect plots_that(tab, ".look-works") == ""
     tab.type("Sowing", "2027-03-02")
     expect tab.texts(css(".verdict")) == ["60 of 60 plots would work."]
+  })
+}
+
+type Standing = booked | overdue | sown | sown_long_ago | cleared_early
+
+// Returns the id of Ann's trial in A1, which is planned to end on September 1. By then it's
+// March 2.
+fn trial_that_is(farm: Farm, standing: Standing) -> Text {
+  sown_on = match standing {
+    :booked => "03-02"
+    :sown_long_ago => "2017-02-28"
+    else => "03-01"
+  }
+
+  plan = plan_of("Durum", farm.wheat, "A1", "{sown_on} 06-10 06-24 09-01")
+  id = farm.ann.send(Server.trials.book(plan, standing is not :booked | :overdue))
+  if standing is :cleared_early { farm.ann.send(harvesting(farm.ann, id, "03-01")) }
+  next = if standing is :cleared_early { "03-02" } else { "09-10" }
+  _ = farm.bo.send(booking("Next", farm.maize, "A1", "{next} 10-01 10-02 11-01"))
+  wait(24h)
+  id
+}
+
+test "however a trial stands, the map shows that its plot works exactly if the change is saved" {
+  set_time_limit(2m)
+  play(() => {
+    (farm, standing) = (open_farm(), each(Standing.all))
+    id = trial_that_is(farm, standing)
+    tab = farm.ann.open_tab("/trials/{id}/edit")
+    tab.type("Name", "Changed")
+    if not tab.is_disabled("Harvest") {
+      tab.type("Harvest", each("2027-09-09", "2027-09-10", "2072-09-09"))
+    }
+
+    works = tab.count(css("[data-plot=A1].look-works")) == 1
+    tab.click("Save changes")
+    expect works == (shown(farm.bo, id).name == "Changed")
   })
 }
 
