@@ -20,7 +20,7 @@ pub view PlanMap(
   live id = saved?.id else ""
   live is_fixed = saved?.planting.is_sown() else false
   live chosen = @plan.plots.value() else []
-  live reading = read_draft(@plan, board)
+  live reading = read_draft(@plan, board, saved?.planting)
   live tiles = tiles_for(board, @id, @reading, @chosen)
     .map(tile => if @is_fixed { without_offer(tile) } else { tile })
 
@@ -69,7 +69,11 @@ pub view PlanMap(
 
 type Reading = complete(Planting) | incomplete(hint: Text)
 
-fn read_draft(plan: Draft<Plan>, board: Board) -> Reading {
+// `was` is none for a trial that's new.
+fn read_draft(plan: Draft<Plan>, board: Board, was: Planting?) -> Reading {
+  // The form has the planned harvest, but the one that was recorded counts, and can't change here.
+  if was is some(saved) and saved.stage is :harvested(_) { return :complete(saved) }
+
   crop_id = plan.crop_id.text()
   if not board.crops.has(crop_id) {
     return :incomplete("Choose a crop to see which plots would work.")
@@ -85,8 +89,12 @@ fn read_draft(plan: Draft<Plan>, board: Board) -> Reading {
     return :incomplete(error.message)
   }
 
-  if schedule.sowing < board.today - farthest_days
-      or schedule.harvest > board.today + farthest_days {
+  if was?.is_sown() == false and schedule.sowing < board.today {
+    return :incomplete("Choose a new sowing date to see which plots would work.")
+  }
+
+  if (was is none and schedule.sowing < board.today - farthest_days)
+      or (schedule.harvest - board.today).abs() > farthest_days {
     return :incomplete("Check the year.")
   }
 
