@@ -63,6 +63,20 @@ test "a closed plot is never shaded as one that would work, and can't be chosen"
   })
 }
 
+test "a chosen plot that the manager then takes off the field can be left out" {
+  play(() => {
+    farm = open_farm()
+    tab = farm.bo.open_tab("/plan?plot=J6")
+    enter_maize(tab)
+    press_plot(tab, "A1")
+    _ = farm.manager.send(Server.farm.set_layout(Edit.of(Field {}, Field { rows: 5 })))
+    expect becomes_true(15s, () => tab.is_visible("J6 can no longer be booked."))
+    tab.click("Leave out J6")
+    tab.click("Book these plots")
+    expect tab.texts(css(".details dd"))[0] == "A1"
+  })
+}
+
 test "a plot that doesn't work says why, and offers the nearest dates that do" {
   play(() => {
     farm = open_farm()
