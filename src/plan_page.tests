@@ -77,6 +77,22 @@ test "a chosen plot that the manager then takes off the field can be left out" {
   })
 }
 
+test "whatever happens to the field under a plan, its open plots can still be booked" {
+  play(() => {
+    farm = open_farm()
+    tab = farm.bo.open_tab("/plan")
+    enter_maize(tab)
+    for name in ["A1", "J1", "A6"] { press_plot(tab, name) }
+    field = Field { columns: each(9, 10), rows: each(5, 6), closed: each([], plots("A6")) }
+    _ = farm.manager.send(Server.farm.set_layout(Edit.of(Field {}, field)))
+    wait(10s)
+    if tab.count(css(".lost-plots")) > 0 { tab.click(css(".lost-plots button")) }
+    tab.click("Book these plots")
+    expect farm.bo.send(Server.trials.board()).trials.map(trial => trial.planting.plots)
+      == [plots("A1 J1 A6").filter(plot => field.is_open(plot))]
+  })
+}
+
 test "a plot that doesn't work says why, and offers the nearest dates that do" {
   play(() => {
     farm = open_farm()
