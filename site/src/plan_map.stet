@@ -20,6 +20,7 @@ pub view PlanMap(
   live id = saved?.id else ""
   live is_fixed = saved?.planting.is_sown() else false
   live chosen = @plan.plots.value() else []
+  live lost = @chosen.filter(plot => not board.field.is_open(plot))
   live reading = read_draft(@plan, board, saved?.planting)
   live tiles = tiles_for(board, @id, @reading, @chosen)
     .map(tile => if @is_fixed { without_offer(tile) } else { tile })
@@ -50,6 +51,20 @@ pub view PlanMap(
         is_fixed={@is_fixed}
         on.move={move_dates(edit @plan, value)}
       />
+    }
+
+    // A plot that has been taken off the field isn't on the map to be pressed.
+    if not @is_fixed and not @lost.is_empty() {
+      <div class="alert warning lost-plots" role="status">
+        <span>"{plot_names(@lost)} can no longer be booked."</span>
+        <button
+          type="button"
+          class="small"
+          on.click={@plan.plots.set(@chosen.filter(plot => not @lost.has(plot)))}
+        >
+          "Leave out {plot_names(@lost)}"
+        </button>
+      </div>
     }
     <div class="row choice">
       <span class="chosen">
