@@ -63,6 +63,20 @@ test "a manager resizes the field and closes a plot" with scenarios, test_tabs {
   })
 }
 
+test "a layout that isn't saved yet is still there after a look at another screen"
+    with scenarios, test_tabs {
+  play(() => {
+    manager = signed_in("admin")
+    tab = manager.open_tab("/layout")
+    tab.type("Rows", "3")
+    tab.click("B2: open")
+    tab.click("Trials")
+    tab.back()
+    tab.click("Save the layout")
+    expect manager.send(Server.trials.board()).field == Field { rows: 3, closed: plots("B2") }
+  })
+}
+
 test "the arrow keys move among the plots" with scenarios, test_tabs {
   play(() => {
     tab = signed_in("admin").open_tab("/layout")

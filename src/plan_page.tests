@@ -131,6 +131,44 @@ test "dates that are out of order or past are explained, and what was typed stay
   })
 }
 
+fn step_away(tab: BrowserTab) {
+  if each(true, false) { return tab.reload() }
+  tab.click("Calendar")
+  tab.back()
+}
+
+test "a plan is still there after a look at another screen or a reload, and gone once it's booked" {
+  play(() => {
+    tab = open_farm().bo.open_tab("/plan")
+    enter_maize(tab)
+    press_plot(tab, "D1")
+    tab.click("A week later")
+    step_away(tab)
+    expect tab.is_visible("Chosen: D1")
+    tab.click("Book these plots")
+    expect tab.texts(css("h1")) == ["Sweet"]
+    expect tab.texts(css(".details dd"))[..4]
+      == ["D1", "Apr 17, 2027", "Jun 27 to Jul 11, 2027", "Sep 17, 2027"]
+    tab.visit("/plan")
+    expect tab.value("Name") == "" and tab.is_visible("Press the plots that you want.")
+  })
+}
+
+test "so is a change to a trial, until it's canceled" {
+  play(() => {
+    farm = open_farm()
+    id = farm.ann.send(booking("Hybrids", farm.maize, "A1"))
+    tab = farm.ann.open_tab("/trials/{id}/edit")
+    press_plot(tab, "B2")
+    tab.type("Harvest", "2027-09-20")
+    step_away(tab)
+    expect tab.is_visible("Chosen: A1, B2") and tab.value("Harvest") == "2027-09-20"
+    tab.click("Cancel")
+    tab.click("Change")
+    expect tab.is_visible("Chosen: A1") and tab.value("Harvest") == "2027-09-01"
+  })
+}
+
 test "of two scientists who both see a plot as free, the second is told who got there first" {
   play(() => {
     farm = open_farm()
