@@ -65,6 +65,9 @@ The brief is silent on these. Each says what the app does today.
   flags the trials that aren't sown yet. A harvested trial shows its clashes only on its own page.
 - A scientist is mailed when someone else's change gives their trial a new risk, which is a clash
   with another trial or of another kind. It isn't new if a plot that was held is now only unrested.
+- An unsaved plan, change to a trial or layout is kept on the device for that account, even through
+  a sign-out, until it's saved or discarded.
+- A plot that's closed or taken off the field stays in an unsaved plan until it's left out.
 - Canceling a trial deletes its notebook.
 - No two crops have the same name, and a crop that has trials can't be removed.
 - The field has up to 26 columns and 40 rows, and can't shrink past a plot that any trial has used.

@@ -1,4 +1,5 @@
 // Where a manager lays out the field. The map follows the form before it's saved.
+import drafts
 import editing { Draft }
 import locale
 import text_search
@@ -42,6 +43,7 @@ view LayoutScreen() at "/layout" in Shell {
     }
   >
     <div class="card stack">
+      <drafts.Autosave name="layout"/>
       <div class="pair">
         <Input label="Columns" type="number" value={edit @draft.columns} required/>
         <Input label="Rows" type="number" value={edit @draft.rows} required/>

@@ -1,4 +1,5 @@
 // Planning a new trial, and changing one. The form is on one side, and the shaded map on the other.
+import drafts
 import editing { Draft }
 import icons { Icon }
 import router
@@ -38,6 +39,7 @@ view NewTrialScreen(plot: Text = "") at "/plan" in Shell {
     }
   >
     <div class="card stack">
+      <drafts.Autosave name="plan"/>
       <PlanFields plan={edit @draft} board={@board}/>
       if @has_begun {
         <label><input type="checkbox" name="is_sown"/> "It has already been sown"</label>
@@ -87,9 +89,20 @@ view TrialEditor(board: Board, trial: ShownTrial) {
       router.push("/trials/{trial.id}")
     }
   >
-    <div class="card stack"><PlanFields plan={edit @draft} board={board} saved={trial}/></div>
+    <div class="card stack">
+      <drafts.Autosave name="change"/>
+      <PlanFields plan={edit @draft} board={board} saved={trial}/>
+    </div>
     <PlanMap plan={edit @draft} board={board} saved={trial}>
-      <button type="button" on.click={router.push("/trials/{trial.id}")}>"Cancel"</button>
+      <button
+        type="button"
+        on.click={
+          form.reset()
+          router.push("/trials/{trial.id}")
+        }
+      >
+        "Cancel"
+      </button>
       <button class="primary">"Save changes"</button>
     </PlanMap>
   </form>
