@@ -43,6 +43,16 @@ test "a crop can't be listed twice, however its name is typed" {
   })
 }
 
+test "nor with a doubled space, or a pasted character that can't be seen" {
+  play(() => {
+    manager = signed_in("admin")
+    _ = manager.send(Server.crops.add(Crop { ..wheat, name: "Faba bean" }))
+    twin = Crop { ..wheat, name: each("Faba  bean", "Faba bean\u{200b}") }
+    expect manager.send(Server.crops.add(twin)) fails e
+      and e.message == "Faba bean is already listed."
+  })
+}
+
 test "a scientist reads the crops but can't change them, and a visitor can't read them"
     with test_tabs {
   play(() => {
