@@ -53,6 +53,33 @@ test "nor with a doubled space, or a pasted character that can't be seen" {
   })
 }
 
+table Disguise    | space: Str | unseen: Str {
+  doubled         | "  "       | ""
+  tab             | "\t"       | ""
+  no_break        | "\u{a0}"   | ""
+  zero_width      | " "        | "\u{200b}"
+  soft_hyphen     | " \u{ad} " | "\u{ad}"
+  byte_order_mark | " "        | "\u{feff}"
+}
+
+test "names are the same exactly when they read the same" (
+  is_spelled_alike: Bool,
+  is_split_alike: Bool,
+  disguise: Disguise,
+  is_upper: Bool,
+) {
+  play(() => {
+    manager = signed_in("admin")
+    _ = manager.send(Server.crops.add(Crop { ..wheat, name: "Faba bean" }))
+    first = if is_spelled_alike { "Fa{disguise.unseen}ba" } else { "Fa{disguise.unseen}va" }
+    second = if is_split_alike { "{disguise.unseen}bean" } else { "be{disguise.space}an" }
+    typed = "{first}{disguise.space}{second}"
+    name = if is_upper { typed.upper_ascii() } else { typed }
+    reply = manager.post_call(Server.crops.add(Crop { ..wheat, name }))
+    expect reply.status() == if is_spelled_alike and is_split_alike { 400 } else { 200 }
+  })
+}
+
 test "a scientist reads the crops but can't change them, and a visitor can't read them"
     with test_tabs {
   play(() => {
