@@ -69,5 +69,6 @@ The brief is silent on these. Each says what the app does today.
   a sign-out, until it's saved or discarded.
 - A plot that's closed or taken off the field stays in an unsaved plan until it's left out.
 - Canceling a trial deletes its notebook.
-- No two crops have the same name, and a crop that has trials can't be removed.
+- No two crops have the same name, whatever its case, spacing or invisible characters. A crop that
+  has trials can't be removed.
 - The field has up to 26 columns and 40 rows, and can't shrink past a plot that any trial has used.

@@ -46,6 +46,7 @@ For every call that the server takes (`State.rules` in src/state.stet):
   is put off to today or later. A plot isn't closed until the day after the harvest of each trial
   that has it.
 - Only a manager or an admin changes the crops or the field, and no two crops get the same name.
+  Which spellings count as the same is only tested.
 - A trial's crop is listed and its plots are on the field, and neither is taken from under it.
 - Only a trial's scientist changes its notebook, which is deleted with the trial.
 

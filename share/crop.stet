@@ -1,6 +1,7 @@
 // A crop, as the farm manager lists it. A form shows the message that follows each `where`.
 import fields
 import json { Json }
+import unicode
 
 pub type CropName = Text
   where not it.is_blank() and it.char_count() <= 40, "Enter a name of up to 40 characters."
@@ -15,3 +16,13 @@ pub data Crop { name: CropName, pollen_distance: PollenDistance, rest_days: Rest
 
 // Everyone may see all of a crop, and a manager sets all of it.
 pub Crop is Json, fields.Fields
+
+// Two names have the same key if they differ only in case, spacing or characters that can't be seen.
+pub fn name_key(name: Str) -> Text {
+  var visible = ""
+  for char in name.chars {
+    if not unicode.is_default_ignorable(char) { visible.push_char(char) }
+  }
+
+  unicode.name_key(unicode.words(visible).join(" "))
+}

@@ -1,9 +1,8 @@
 // The farm manager's list of crops.
 import calls { Edit, Seen }
 import fields
-import unicode
 import server/backend { Staff, Tx, User }
-import ../share/crop { Crop }
+import ../share/crop { Crop, name_key }
 import ./access
 import ./alerts
 import ./farm { today_at }
@@ -16,7 +15,7 @@ pub ListedCrop is fields.Fields
 export query list(user: User, db: State) -> List<ListedCrop> {
   access.crops(db, user)
     .map((id, crop) => ListedCrop { id, crop })
-    .sorted_by(listed => unicode.name_key(listed.crop.name))
+    .sorted_by(listed => name_key(listed.crop.name))
 }
 
 // allow(mass-assignment): a manager sets all of a crop.
@@ -61,11 +60,11 @@ fn saved_crop(db: State, id: Str) -> Crop {
 
 fn check_name_is_free(db: State, id: Str, name: Str) {
   claim succeeds == every other_id, other in db.crops.contents() {
-    other_id == id or unicode.name_key(other.name) != unicode.name_key(name)
+    other_id == id or name_key(other.name) != name_key(name)
   }
 
   for other_id, other in db.crops.all().to_map() {
-    if other_id != id and unicode.name_key(other.name) == unicode.name_key(name) {
+    if other_id != id and name_key(other.name) == name_key(name) {
       fail calls.invalid("{other.name} is already listed.", field: "name")
     }
   }

@@ -1,11 +1,10 @@
 // What the server saves, and the rules that it follows. Rows are held in memory, and each change is
 // synced to a log on disk before the reply is sent.
-import unicode
 import server/members
 import server/private_rows { Private }
 import server/saved_state
 import server/store
-import ../share/crop { Crop }
+import ../share/crop { Crop, name_key }
 import ../share/field { Field }
 import ../share/plan { TrialName }
 import ../share/planting { Planting }
@@ -71,8 +70,8 @@ pub State is saved_state.Stored {
 
     // If one crop were listed twice, trials of the two entries wouldn't be kept apart.
     listed_once = crops.all_changes(before.crops, (id, _, now) => {
-      key = unicode.name_key(now?.name else return true)
-      crops.all().to_map().all((other_id, it) => other_id == id or unicode.name_key(it.name) != key)
+      key = name_key(now?.name else return true)
+      crops.all().to_map().all((other_id, it) => other_id == id or name_key(it.name) != key)
     })
 
     kept_names = tx.keeps_rule("no two crops have the same name", listed_once)
