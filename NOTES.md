@@ -11,21 +11,36 @@ The brief is silent on these. Each says what the app does today.
   Refusing would leave new trials to be booked by a figure that's known to be wrong.
 - **Does growing another crop count as rest?** Yes. Rest is the time between two trials of one crop.
 - **What if a seed went into a plot that hadn't rested?** That sowing can't be recorded, and nor can
-  a harvest so late that a trial already sown after it would lose its rest.
+  a harvest so late that a trial already sown after it would lose its rest, or an early sowing that
+  adds a clash. So nobody is told of those risks. They could be recorded and flagged instead.
 - **What if a harvest is never recorded?** The trial shows as overdue, but its plots are taken to
-  have been cleared on the planned day, so that one forgetful person can't hold them forever.
+  have been cleared on the planned day, so that one forgetful person can't hold them forever. So if
+  the crop really stood longer, the next can be sown without its rest, and nothing is flagged. The
+  other choice is to refuse that sowing until the harvest is recorded.
+- **May a sown trial make a clash worse?** Yes. If it already shares a day of flowering with a
+  neighbor, it can be changed to share them all. Both stay flagged, but no new mail is sent. That
+  could be refused, or mailed.
+- **May a trial that was entered as already sown have that day corrected to a later one?** Yes, and
+  it counts as a late sowing. So by entering a false day first, a scientist can take a plot that
+  another has booked, or flower beside them. The other is flagged and mailed. Such a correction
+  could have to fit as a booking does, but then an honest slip couldn't always be put right.
 - **What if a plot is closed under a crop whose harvest is overdue?** The trial keeps it until its
   harvest is recorded, but can't be given more time there. Its dates can still be corrected to days
   that have passed, even ones after the closing, since that day isn't saved.
 - **Who looks after the trials of a scientist who has left?** Nobody, not even the manager. They
-  keep their plots until their dates have passed.
+  keep their plots until their dates and their rest have passed, even if they were never sown, and
+  the field can never shrink past them. A manager could be allowed to cancel such bookings.
+- **May two people have the same name?** Yes, and anyone can change their own. So a scientist can
+  make their trials look like a colleague's, though they get no rights over the colleague's.
+- **Is there a limit on what one scientist books?** No, so one could fill the field for ten years,
+  and slow the app for everyone. README.md has figures.
 
 ## Rules that always hold
 
 ### Who may see and do what
 - A visitor sees only the sign-in form. People join by invitation.
 - Everyone who is signed in sees the field, the crops and every trial, and may book trials.
-- Only its own scientist can change, sow, harvest or cancel a trial. Nobody books in another's name.
+- Only its own scientist can change, sow, harvest or cancel a trial. Nobody books on another's behalf.
 - Only its own scientist can read or write a trial's notebook.
 - Only a farm manager changes the field or the crops. A manager can also invite and disable
   scientists. An admin can do what a manager can, and gives out roles.

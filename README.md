@@ -32,10 +32,12 @@ For every call that the server takes (`State.rules` in src/state.stet):
   distance of every trial of its crop that flowers on any of the same days, its plots aren't held by
   another trial, and they have their full rest before and after it.
 - A trial is never recorded as sown in a plot that another sown trial holds or is resting, and no
-  later change to its dates cuts into that rest.
+  later change to its dates cuts into that rest. Here and above, a crop whose harvest isn't recorded
+  counts as cleared on its planned day, so one that stood longer can cost the next its rest.
 - No change to a trial gives it a new clash, unless it records a sowing on or after the day that was
   booked, or a harvest on a later day than the trial had. Only a booking sets that day. A manager's
-  change to a crop or to the field can add a clash, and so isn't covered.
+  change to a crop or to the field can add a clash, and so isn't covered. Nor is making a clash
+  worse that a trial already has.
 - Only its own scientist books, changes or cancels a trial.
 - A sown trial keeps its plots and its crop, and is never unsown or removed. A harvested trial stays
   harvested, and keeps its other dates.
@@ -105,7 +107,9 @@ Besides what's named above:
   email address.
 
 Each screen loads every trial. With the largest field and 2,600 trials, that was 1.1 MB before
-compression, and the server took about 4 ms for a booking.
+compression, and the server took about 4 ms for a booking. With 10,400, it was 3.3 MB, and recording
+a sowing took 0.13 s. With 1,000 trials that each have half of the field, it was 12 MB and 2 s,
+during which other changes wait.
 
 ## Where things are
 
@@ -115,10 +119,10 @@ compression, and the server took about 4 ms for a booking.
 - site/src/ is the page, with a file for each screen.
 - The .tests files are the tests. `busy_farm()` in src/demo.tests fills a farm for `stet eval`.
 
-The page uses Stet's look, data table, dialogs, toasts, tooltips and combobox, and the data table's
-rules for the map's arrow keys. It leaves out extra/zoomable, since the map is a grid of buttons
-that needs the arrow keys for itself and scrolls when it's large, and extra/panes, since the map
-sizes itself and the form beside it has one width.
+The page uses Stet's look, data table, dialogs, drafts, toasts, tooltips and combobox, and the data
+table's rules for the map's arrow keys. It leaves out extra/zoomable, since the map is a grid of
+buttons that needs the arrow keys for itself and scrolls when it's large, and extra/panes, since the
+map sizes itself and the form beside it has one width.
 
 ## Putting it online
 Stet's pages are experimental.
