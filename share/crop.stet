@@ -17,7 +17,8 @@ pub data Crop { name: CropName, pollen_distance: PollenDistance, rest_days: Rest
 // Everyone may see all of a crop, and a manager sets all of it.
 pub Crop is Json, fields.Fields
 
-// Two names have the same key if they differ only in case, spacing or characters that can't be seen.
+// Two names have the same key if they differ only in case, spacing or characters that can't be
+// seen.
 pub fn name_key(name: Str) -> Text {
   var visible = ""
   for char in name.chars {
