@@ -114,6 +114,19 @@ test "a sowing can be corrected to the day that was booked, and flags what was b
   })
 }
 
+test "a trial that was entered as sown can't be corrected into a colleague's booking" {
+  play(() => {
+    farm = open_farm()
+    bos = farm.bo.send(booking("Sweet", farm.maize, "A1", "03-10 06-10 06-24 09-01"))
+    winter = plan_of("Winter", farm.wheat, "A1", "01-01 01-20 01-25 03-01")
+    anns = farm.ann.send(Server.trials.book(winter, true))
+    expect refusal(farm.ann, sowing(farm.ann, anns, each("03-01", "01-10")))
+      == "That doesn't fit. “Sweet” (bo) holds A1 from Mar 10 to Sep 1, 2027."
+    farm.ann.send(sowing(farm.ann, anns, "01-09"))
+    expect risks(farm.bo, bos) == [] and risks(farm.bo, anns) == []
+  })
+}
+
 test "a late harvest flags the next booking, unless that's already sown" {
   play(() => {
     farm = open_farm()
