@@ -10,7 +10,7 @@ pub data ShownTrial {
   scientist: Text,
   is_mine: Bool,
   planting: Planting,
-  planned_sowing: Day,
+  planned_sowing: Day?,  // None if it was entered as already sown.
 }
 
 // `crops` is by id, and `trials` is in the order of their sowing.

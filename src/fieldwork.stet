@@ -29,8 +29,8 @@ export mutation record_sowing(
   }
 
   // The day that was recorded before may have been a slip, so this goes by the one that was booked.
-  is_early = day < trial.planned_sowing
-  record(edit db, edit tx, user, id, Trial { ..trial, planting: now }, not is_early)
+  is_due = trial.planned_sowing is some(booked) and day >= booked
+  record(edit db, edit tx, user, id, Trial { ..trial, planting: now }, is_due)
 }
 
 export mutation record_harvest(

@@ -58,7 +58,8 @@ fn after_sowing(board: Board, trial: ShownTrial, on: Int) -> Planting? {
   }
 
   sown = Planting { ..was, schedule, stage: :sown }
-  if_harmless(board, trial, sown, may_add_risk: on >= trial.planned_sowing)
+  is_due = trial.planned_sowing is some(booked) and on >= booked
+  if_harmless(board, trial, sown, may_add_risk: is_due)
 }
 
 fn after_harvest(board: Board, trial: ShownTrial, on: Int) -> Planting? {
@@ -152,7 +153,7 @@ fn Season.book(edit self, name: Str) {
     scientist: name,
     is_mine: false,
     planting: planting else never,
-    planned_sowing: asked.schedule.sowing,
+    planned_sowing: if is_sown { none } else { asked.schedule.sowing },
   })
 }
 

@@ -17,8 +17,9 @@ import ./trial_rules
 pub type UserName = Text
   where not it.is_blank() and it.char_count() <= 100, "Enter a name of up to 100 characters."
 
-// `planned_sowing` is the day that was booked, which stays when a late sowing moves the dates.
-pub data Trial { scientist_id: Text, name: TrialName, planting: Planting, planned_sowing: Day }
+// `planned_sowing` is the day that was booked, which stays when a late sowing moves the dates. It's
+// none for a trial that was entered as already sown.
+pub data Trial { scientist_id: Text, name: TrialName, planting: Planting, planned_sowing: Day? }
 
 pub type Notes = Text where it.char_count() <= 20_000, "Keep the notes to 20,000 characters."
 

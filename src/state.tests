@@ -9,7 +9,7 @@ import ../share/schedule { day }
 // For the summer, Ann has booked maize in A1 and Bo has sown it in A6. Cy has sown wheat after
 // that, and Bo has booked maize in B1 that flowers before Ann's. He has harvested wheat in
 // B4, sown maize in B2 two months early, and never sowed what he booked in A3 and B3. B3 and J1 are
-// closed, and so is B5, where his wheat is still standing.
+// closed, and so is B5, where his wheat is still standing. He entered his maize in A2 as sown.
 fn sample_state() -> State {
   var sample = State {}
   sample.field.closed = plots("J1 B3 B5")
@@ -27,6 +27,8 @@ fn sample_state() -> State {
   sample.trials.insert("lapsed", trial_of("bo", planted("wheat", "A3 B3")))
   ahead = trial_of("bo", planted("maize", "B2", "02-01 04-12 04-26 07-04", :sown))
   sample.trials.insert("ahead", Trial { ..ahead, planned_sowing: day("04-01") })
+  entered = trial_of("bo", planted("maize", "A2", "02-01 04-12 04-26 07-04", :sown))
+  sample.trials.insert("entered", Trial { ..entered, planned_sowing: none })
   sample.trials.insert("overdue", trial_of("bo", planted("wheat", "B5", summer, :sown)))
   sample.notebooks.insert("early", notebook_of("bo"))
   sample
@@ -59,8 +61,8 @@ fn verdict(
 // The verdict on Bo's saving this planting as a trial of his own. Sowing keeps its booked day.
 fn bo_saves(id: Str, planting: Planting, today: Str = "12-31") -> Text {
   var trial = trial_of("bo", planting)
-  if planting.is_sown() and sample_state().trials.get(id) is some(saved) {
-    trial.planned_sowing = saved.planned_sowing
+  if planting.is_sown() {
+    trial.planned_sowing = sample_state().trials.get(id)?.planned_sowing
   }
 
   verdict("bo", today: today, db => db.trials.put(id, trial))
@@ -152,11 +154,17 @@ test "only a sowing that wasn't early, or a late harvest, adds a risk" {
   // Bo booked this for April 1, and it would flower with Ann's if it were sown on either day.
   expect bo_saves("ahead", planted("maize", "B2", "03-31 06-09 06-23 08-31", :sown)) == rule
   expect bo_saves("ahead", planted("maize", "B2", summer, :sown)) == allowed
+
+  // This one was never booked, so no day is a late one for it.
+  expect bo_saves("entered", planted("maize", "A2", summer, :sown)) == rule
+  expect bo_saves("entered", planted("maize", "A2", "03-01 05-10 05-24 08-01", :sown)) == rule
+  expect bo_saves("entered", planted("maize", "A2", "02-02 04-13 04-27 07-05", :sown)) == allowed
 }
 
 test "a trial keeps the day that was booked" {
   (id, planting) = each(
     ("new", planted("wheat", "F1")),
+    ("new", planted("wheat", "F1", summer, :sown)),
     ("early", planted("wheat", "F1")),
     ("early", planted("maize", "B1", "03-02 05-23 06-01 08-02", :sown)),
     ("sown", planted("maize", "A6", summer, :sown)),

@@ -113,8 +113,10 @@ pub fn leaves_rest(
   was is some(earlier) and earlier.is_sown() and now.days_apart(other) >= earlier.days_apart(other)
 }
 
-// Whether a sowing was early is judged by `planned_sowing`, so only a booking may set that.
+// Whether a sowing was early is judged by `planned_sowing`, so only a booking may set that. A trial
+// that's entered as already sown never had one.
 pub fn keeps_the_booked_day(was: Trial?, now: Trial) -> Bool {
+  if was is none and now.planting.is_sown() { return now.planned_sowing is none }
   if is_booking(was, now) { return now.planned_sowing == now.planting.schedule.sowing }
   was?.planned_sowing == now.planned_sowing
 }
@@ -145,10 +147,11 @@ pub fn may_add_risk(was: Trial, now: Planting) -> Bool {
   is_sown_when_due(was, now) or is_harvested_late(was.planting, now)
 }
 
-// It's sown on the day that was booked or after it, whatever day was recorded before. Its other
+// It was booked, and is sown on that day or after it, whatever day was recorded before. Its other
 // dates have moved along, and nothing else has changed.
 fn is_sown_when_due(was: Trial, now: Planting) -> Bool {
-  now.schedule.sowing >= was.planned_sowing
+  was.planned_sowing is some(booked)
+    and now.schedule.sowing >= booked
     and now.stage is :sown
     and now.plots == was.planting.plots
     and now.crop_id == was.planting.crop_id

@@ -145,7 +145,7 @@ view Facts(board: Board, trial: ShownTrial) {
 }
 
 fn lateness(trial: ShownTrial) -> Text {
-  delay = trial.planting.schedule.sowing - trial.planned_sowing
+  delay = trial.planting.schedule.sowing - (trial.planned_sowing else return "")
   if delay == 0 { return "" }
   " ({delay.abs().with_noun("day", "days")} {if delay > 0 { "late" } else { "early" }})"
 }
