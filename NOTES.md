@@ -20,10 +20,6 @@ The brief is silent on these. Each says what the app does today.
 - **May a sown trial make a clash worse?** Yes. If it already shares a day of flowering with a
   neighbor, it can be changed to share them all. Both stay flagged, but no new mail is sent. That
   could be refused, or mailed.
-- **May a trial that was entered as already sown have that day corrected to a later one?** Yes, and
-  it counts as a late sowing. So by entering a false day first, a scientist can take a plot that
-  another has booked, or flower beside them. The other is flagged and mailed. Such a correction
-  could have to fit as a booking does, but then an honest slip couldn't always be put right.
 - **What if a plot is closed under a crop whose harvest is overdue?** The trial keeps it until its
   harvest is recorded, but can't be given more time there. Its dates can still be corrected to days
   that have passed, even ones after the closing, since that day isn't saved.
@@ -52,8 +48,9 @@ The brief is silent on these. Each says what the app does today.
 - A trial is never sown in a plot that another sown trial still holds, or that hasn't had its rest.
 - A sown trial never changes plots or crop, and is never unsown or removed.
 - Recording a late sowing moves the flowering and harvest dates by as many days.
-- Nothing that a scientist does puts another trial at risk, except recording a sowing that wasn't
-  early, or a harvest on a later day than the trial had. Every trial that's at risk is flagged.
+- Nothing that a scientist does puts another trial at risk, except recording a sowing on or after
+  the day that was booked, or a harvest on a later day than the trial had. Every trial that's at
+  risk is flagged.
 - Every trial is of a listed crop, on plots that exist.
 - Nothing is booked or sown in a closed plot, and no planned harvest there is put off to today or
   later. A plot can't be closed until the day after the harvest of each trial that has it, which is
@@ -67,7 +64,9 @@ The brief is silent on these. Each says what the app does today.
   after that.
 - A booking counts whether or not it has been sown, even once its dates have passed.
 - A trial's sowing can't be booked for a day that has passed. One that's already in the ground can
-  be entered as sown, and has to fit like any other.
+  be entered as sown, and has to fit like any other. It was never booked, so it's never late or
+  early, and a correction of its sowing is refused if it adds a clash. Trials that were saved before
+  the app told the two apart count as booked.
 - A date is within ten years of the day on which it's entered, or moved by a sowing.
 - "Today" is in the time zone that the manager has set, which begins as UTC.
 - A sowing may be early, but only if that gives it no new clash. It's early if it's before the day

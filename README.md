@@ -35,9 +35,9 @@ For every call that the server takes (`State.rules` in src/state.stet):
   later change to its dates cuts into that rest. Here and above, a crop whose harvest isn't recorded
   counts as cleared on its planned day, so one that stood longer can cost the next its rest.
 - No change to a trial gives it a new clash, unless it records a sowing on or after the day that was
-  booked, or a harvest on a later day than the trial had. Only a booking sets that day. A manager's
-  change to a crop or to the field can add a clash, and so isn't covered. Nor is making a clash
-  worse that a trial already has.
+  booked, or a harvest on a later day than the trial had. Only a booking sets that day, so a trial
+  that's entered as already sown has none. A manager's change to a crop or to the field can add a
+  clash, and so isn't covered. Nor is making a clash worse that a trial already has.
 - Only its own scientist books, changes or cancels a trial.
 - A sown trial keeps its plots and its crop, and is never unsown or removed. A harvested trial stays
   harvested, and keeps its other dates.

@@ -5,8 +5,9 @@ import server/scenarios { becomes_true, wait }
 import ../share/crop { Crop }
 import ../share/planting { maize }
 import ./crops
-import ./helpers { booking, harvesting, open_farm, plots_that, shown, sowing }
+import ./helpers { booking, harvesting, open_farm, plan_of, plots_that, shown, sowing }
 import ./main { play }
+import ./trials
 
 with scenarios, test_tabs
 
@@ -111,6 +112,16 @@ test "a harvest is recorded, even if the reply is lost" {
       "Mar 1, 2027",
       "No Wheat through Mar 31, 2027",
     ]
+  })
+}
+
+test "a trial that was entered as sown isn't called late when its sowing is corrected" {
+  play(() => {
+    farm = open_farm()
+    winter = plan_of("Winter", farm.wheat, "A1", "01-01 05-01 05-10 07-01")
+    id = farm.ann.send(Server.trials.book(winter, true))
+    farm.ann.send(sowing(farm.ann, id, "01-09"))
+    expect farm.bo.open_tab("/trials/{id}").texts(css(".details dd"))[1] == "Jan 9, 2027"
   })
 }
 

@@ -43,7 +43,7 @@ export mutation book(
     scientist_id: user.id,
     name: plan.name,
     planting,
-    planned_sowing: planting.schedule.sowing,
+    planned_sowing: if is_sown { none } else { planting.schedule.sowing },
   }
 
   booking.add(edit db, user, today, id, trial)
