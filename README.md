@@ -69,9 +69,10 @@ For the flags and the mail:
 - On any board, a trial is flagged exactly when it isn't harvested, and either could cross-pollinate
   with another or, before it's sown, lacks its plot or its rest. It makes no difference whose the
   other trial is. Drawing the flag is only tested.
-- Given the board from before a change, a mail is queued for each trial that has gained a risk,
-  unless its own scientist made the change. That each change does this with the right board, and
-  that the mail is then sent, are only tested.
+- The store ends every change, whichever route made it, by queuing a mail for each trial that has
+  gained a risk, unless its own scientist made the change. It skips a change that only books, moves,
+  renames or cancels trials, or adds or removes crops. That those put nobody at risk, and that the
+  mail is then sent, are only tested.
 - A mail is only written for a trial that's flagged at that moment.
 
 For the planner:

@@ -16,15 +16,40 @@ data Alerts {}
 
 Alerts is jobs.Queue { name = "alerts" }
 
-// Call this at the end of a change that can put trials at risk, with the board as it was at the
-// start. Whoever made the change has been shown what it would do, and gets no mail.
-pub fn warn_scientists(db: State, edit tx: Tx, before: Board) {
-  spec after = access.board(db, old tx.user_id, before.today)
+// The store calls this at the end of every change, so no route can leave it out.
+pub fn warn_scientists(before: State, after: State, edit tx: Tx) {
+  spec day = today_at(before.field, old tx.now)
+  claim is_harmless(before, after) or any add_alerts(_, was, now) returned _ {
+    identical(was, access.board(before, old tx.user_id, day))
+      and identical(now, access.board(after, old tx.user_id, day))
+  }
+
+  if is_harmless(before, after) { return }
+  today = today_at(before.field, tx.now)
+  (was, now) = (access.board(before, tx.user_id, today), access.board(after, tx.user_id, today))
+  add_alerts(edit tx, was, now)
+}
+
+// Comparing two boards is slow on a large farm, so it's skipped for a change that only books,
+// moves, renames or cancels trials, or adds or removes crops. No booking may clash with another
+// trial.
+fn is_harmless(before: State, after: State) -> Bool {
+  State { field, crops, trials, names: _, notebooks: _ } = after  // A new table has to be listed.
+  field == before.field
+    and crops.all_changes(before.crops, (_, was, now) => was is none or now is none)
+    and trials.all_changes(before.trials, (_, was, now) => {
+      (some(earlier), some(later)) = (was, now) else return true
+      not later.planting.is_sown() or later.planting == earlier.planting
+    })
+}
+
+// Whoever made the change has been shown what it would do, and gets no mail.
+fn add_alerts(edit tx: Tx, before: Board, after: Board) {
   claim every trial in after.trials {
     if after.has_new_risk(before, trial) and not trial.is_mine { add_alert(_, trial.id) called }
   }
 
-  for trial in access.board(db, tx.user_id, before.today).newly_at_risk(before) {
+  for trial in after.newly_at_risk(before) {
     if not trial.is_mine { add_alert(edit tx, trial.id) }
   }
 }

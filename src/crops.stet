@@ -4,8 +4,6 @@ import fields
 import server/backend { Staff, Tx, User }
 import ../share/crop { Crop, name_key }
 import ./access
-import ./alerts
-import ./farm { today_at }
 import ./state { State }
 
 pub data ListedCrop { key id: Text, crop: Crop }
@@ -27,18 +25,10 @@ export mutation add(_: Staff, edit db: State, edit tx: Tx, crop: Crop) -> Text {
 }
 
 // allow(mass-assignment): a manager sets all of a crop.
-export mutation update(
-  staff: Staff,
-  edit db: State,
-  edit tx: Tx,
-  id: Text,
-  change: Edit<Crop>,
-) -> Crop {
+export mutation update(_: Staff, edit db: State, id: Text, change: Edit<Crop>) -> Crop {
   crop = change.over(saved_crop(db, id))
   check_name_is_free(db, id, crop.name)
-  before = access.board(db, staff.id, today_at(db.field, tx.now))
   db.crops.put(id, crop)
-  alerts.warn_scientists(db, edit tx, before)
   crop
 }
 

@@ -2,11 +2,9 @@
 import calls { Edit }
 import time
 import tzdata
-import server/backend { Staff, Tx }
+import server/backend { Now, Staff }
 import ../share/field { Field }
 import ../share/schedule { Day }
-import ./access
-import ./alerts
 import ./state { State, Trial }
 import ./trial_rules
 
@@ -18,12 +16,7 @@ pub fn today_at(field: Field, now: Moment) -> Day {
 export query time_zones(_: Staff) -> List<Text> { tzdata.names() }
 
 // allow(mass-assignment): a manager sets all of the field.
-export mutation set_layout(
-  staff: Staff,
-  edit db: State,
-  edit tx: Tx,
-  change: Edit<Field>,
-) -> Field {
+export mutation set_layout(_: Staff, edit db: State, now: Now, change: Edit<Field>) -> Field {
   var field = change.over(db.field)
   if tzdata.load(field.time_zone) is none {
     fail calls.invalid("Choose a time zone from the list.", field: "time_zone")
@@ -31,19 +24,18 @@ export mutation set_layout(
 
   // This puts them in order, and drops any that are repeated or off the field.
   field.closed = field.plots().filter(plot => field.closed.has(plot))
-  before = access.board(db, staff.id, today_at(db.field, tx.now))
+  today = today_at(db.field, now)
   trials = db.trials.all().values()
   for at, trial in trials {
     invariant every seen in trials[..at] {
       seen.planting.plots.all(plot => field.has(plot))
-        and trial_rules.loses_no_plot(db.field, field, before.today, seen.planting)
+        and trial_rules.loses_no_plot(db.field, field, today, seen.planting)
     }
 
-    check_plots_are_kept(db.field, field, trial, before.today)
+    check_plots_are_kept(db.field, field, trial, today)
   }
 
   db.field = field
-  alerts.warn_scientists(db, edit tx, before)
   field
 }
 

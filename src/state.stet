@@ -9,6 +9,7 @@ import ../share/field { Field }
 import ../share/plan { TrialName }
 import ../share/planting { Planting }
 import ../share/schedule { Day }
+import ./alerts
 import ./farm { today_at }
 import ./roles { Role }
 import ./trial_rules
@@ -53,6 +54,10 @@ pub State is saved_state.Stored {
   keeps_members = true
   keeps_jobs = true
   staff_role = Role.manager.rank()  // The lowest rank for an export that takes `Staff`.
+
+  fn add_to_change(before: State, edit after: State, edit tx: saved_state.Tx) {
+    alerts.warn_scientists(before, after, edit tx)
+  }
 
   // This runs after every change, whichever mutation, job or sign-up made it. If a rule is broken,
   // nothing is saved. state.tests breaks each of them on purpose.
