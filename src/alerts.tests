@@ -36,6 +36,26 @@ test "a late sowing mails the other scientist once, when it puts their trial at 
   })
 }
 
+test "a flagged trial is mailed again when a neighbor's change gives them more days of flowering" {
+  play(() => {
+    farm = open_farm()
+    (anns, _) = neighbors_a_week_on(farm)
+    since = checkpoint()
+    farm.ann.send(sowing(farm.ann, anns, "03-07"))
+    expect mail_counts(since) == (0, 1)
+
+    wider = plan_of("Hybrids", farm.maize, "A1", "03-07 06-15 06-25 09-06")
+    _ = farm.ann.send(revising(farm.ann, anns, wider))
+    expect mail_counts(since) == (0, 2)
+    expect last_as_reply(since.outgoing_calls("MAIL bo@example.com")).body
+      .contains("Jun 15 to Jun 25")
+
+    narrower = plan_of("Hybrids", farm.maize, "A1", "03-07 06-15 06-20 09-06")
+    _ = farm.ann.send(revising(farm.ann, anns, narrower))
+    expect mail_counts(since) == (0, 2)
+  })
+}
+
 test "a trial that's at risk from one neighbor is mailed again when a second joins it" {
   play(() => {
     (farm, cy) = (open_farm(), joined("cy"))
