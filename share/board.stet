@@ -185,14 +185,31 @@ spec fn Board.are_all_risks(self, id: Str, ours: Planting, risks: [Risk]) -> Boo
     }
 }
 
+// A day of flowering that it didn't share with that trial counts as a new risk too.
 pub spec fn Board.has_new_risk(self, before: Board, trial: ShownTrial) -> Bool {
   trial.planting.stage is :booked | :sown and any other in @trials {
     any clash: Clash {
-      @is_risk(trial.id, trial.planting, clash, other)
-        and not before.had_risk(trial.id, clash, other.id)
-        and not (clash is :unrested and before.had_risk(trial.id, :occupied, other.id))
+      @is_risk(trial.id, trial.planting, clash, other) and match clash {
+        :occupied => not before.had_risk(trial.id, :occupied, other.id)
+        :unrested => not before.had_risk(trial.id, :unrested, other.id)
+          and not before.had_risk(trial.id, :occupied, other.id)
+        :pollen => not before.had_these_days(trial, other)
+      }
     }
   }
+}
+
+// Whether the two could already cross-pollinate, on each of the days that they now share.
+spec fn Board.had_these_days(self, ours: ShownTrial, theirs: ShownTrial) -> Bool {
+  @trial(ours.id) is some(trial) and any other in @trials {
+    other.id == theirs.id and @is_risk(ours.id, trial.planting, :pollen, other) and every day: Int {
+      if both_flower(ours, theirs, day) { both_flower(trial, other, day) }
+    }
+  }
+}
+
+spec fn both_flower(a: ShownTrial, b: ShownTrial, day: Int) -> Bool {
+  a.planting.flowering().has(day) and b.planting.flowering().has(day)
 }
 
 spec fn Board.had_risk(self, id: Str, clash: Clash, other_id: Str) -> Bool {

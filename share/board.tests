@@ -56,6 +56,21 @@ test "or when the same neighbor threatens it in another way, but not in the same
   expect newly_flagged(before, "A1/0", planted("maize", "A1", spring, :sown)) == ""
 }
 
+test "or on a day of flowering that they didn't share, even if they share no more days than before" {
+  neighbor = planted("maize", "B1", "04-01 06-15 06-30 09-01")
+  before = board_with([planted("maize", "A1", "04-01 06-20 06-22 09-01", :sown), neighbor])
+  for (flowering, flagged_anew) in [
+    ("06-20 06-22", ""),
+    ("06-21 06-21", ""),
+    ("06-19 06-22", "A1/0 B1/1"),
+    ("06-20 06-23", "A1/0 B1/1"),
+    ("06-25 06-25", "A1/0 B1/1"),
+  ] {
+    changed = planted("maize", "A1", "04-01 {flowering} 09-01", :sown)
+    expect newly_flagged(before, "A1/0", changed) == flagged_anew
+  }
+}
+
 test "the risks and the flags match the model" (drawn: DrawnBoard) {
   board = drawn.board()
   for trial in board.trials {

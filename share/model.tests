@@ -73,12 +73,29 @@ pub fn risks(board: Board, trial: ShownTrial) -> List<(Text, Clash)> {
   found
 }
 
+// Each day on which a trial could cross-pollinate, with the id of the other trial.
+fn pollen_days(board: Board, trial: ShownTrial) -> List<(Text, Int)> {
+  var found = List<(Text, Int)>()
+  all = risks(board, trial)
+  for other in board.trials.filter(it => all.has((it.id, :pollen))) {
+    for day in trial.planting.schedule.sowing..=last_day(trial.planting) {
+      if flowers(trial.planting, day) and flowers(other.planting, day) { found.push((other.id, day)) }
+    }
+  }
+
+  found
+}
+
 pub fn is_newly_at_risk(before: Board, after: Board, trial: ShownTrial) -> Bool {
   was = before.trials.first_where(it => it.id == trial.id)
   known = if was is some(earlier) { risks(before, earlier) } else { [] }
-  trial.planting.stage is not :harvested(_) and risks(after, trial).any(((id, clash)) => {
+  known_days = if was is some(earlier) { pollen_days(before, earlier) } else { [] }
+  has_new_risk = risks(after, trial).any(((id, clash)) => {
     not known.has((id, clash)) and not (clash is :unrested and known.has((id, :occupied)))
   })
+
+  has_new_day = pollen_days(after, trial).any(day => not known_days.has(day))
+  trial.planting.stage is not :harvested(_) and (has_new_risk or has_new_day)
 }
 
 // ## Small boards
