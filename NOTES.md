@@ -17,9 +17,6 @@ The brief is silent on these. Each says what the app does today.
   have been cleared on the planned day, so that one forgetful person can't hold them forever. So if
   the crop really stood longer, the next can be sown without its rest, and nothing is flagged. The
   other choice is to refuse that sowing until the harvest is recorded.
-- **May a sown trial make a clash worse?** Yes. If it already shares a day of flowering with a
-  neighbor, it can be changed to share them all. Both stay flagged, but no new mail is sent. That
-  could be refused, or mailed.
 - **What if a plot is closed under a crop whose harvest is overdue?** The trial keeps it until its
   harvest is recorded, but can't be given more time there. Its dates can still be corrected to days
   that have passed, even ones after the closing, since that day isn't saved.
@@ -51,6 +48,7 @@ The brief is silent on these. Each says what the app does today.
 - Nothing that a scientist does puts another trial at risk, except recording a sowing on or after
   the day that was booked, or a harvest on a later day than the trial had. Every trial that's at
   risk is flagged.
+- Whoever gains a risk, or a shared day of flowering, by someone else's change is mailed.
 - Every trial is of a listed crop, on plots that exist.
 - Nothing is booked or sown in a closed plot, and no planned harvest there is put off to today or
   later. A plot can't be closed until the day after the harvest of each trial that has it, which is
@@ -72,13 +70,14 @@ The brief is silent on these. Each says what the app does today.
 - A sowing may be early, but only if that gives it no new clash. It's early if it's before the day
   that was booked, whatever day was recorded before.
 - A sowing's date can be corrected until the harvest is recorded, and a harvest's at any time.
-- A sown trial's flowering and harvest dates can be changed if that gives it no new clash. Any trial
-  can be renamed.
+- A sown trial's flowering and harvest dates can be changed if that gives it no new clash, even if
+  it widens one that it has. Any trial can be renamed.
 - An early harvest ends the flowering too, and starts the rest sooner.
 - A pollen clash flags both trials, and doesn't stop either from being sown. A clash over a plot
   flags the trials that aren't sown yet. A harvested trial shows its clashes only on its own page.
-- A scientist is mailed when someone else's change gives their trial a new risk, which is a clash
-  with another trial or of another kind. It isn't new if a plot that was held is now only unrested.
+- A scientist is mailed when someone else's change gives their flagged trial a new risk, which is a
+  clash with another trial or of another kind, or a day of flowering that it didn't share with that
+  trial just before. It isn't new if a plot that was held is now only unrested.
 - An unsaved plan, change to a trial or layout is kept on the device for that account, even through
   a sign-out, until it's saved or discarded.
 - A plot that's closed or taken off the field stays in an unsaved plan until it's left out.

@@ -70,9 +70,9 @@ For the flags and the mail:
   with another or, before it's sown, lacks its plot or its rest. It makes no difference whose the
   other trial is. Drawing the flag is only tested.
 - The store ends every change, whichever route made it, by queuing a mail for each trial that has
-  gained a risk, unless its own scientist made the change. It skips a change that only books, moves,
-  renames or cancels trials, or adds or removes crops. That those put nobody at risk, and that the
-  mail is then sent, are only tested.
+  gained a risk or a shared day of flowering, unless it's harvested or its own scientist made the
+  change. It skips a change that only books, moves, renames or cancels trials, or adds or removes
+  crops. That those put nobody at risk, and that the mail is then sent, are only tested.
 - A mail is only written for a trial that's flagged at that moment.
 
 For the planner:

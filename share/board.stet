@@ -65,7 +65,8 @@ pub fn Board.is_at_risk(self, trial: ShownTrial) -> Bool {
   trial.planting.stage is not :harvested(_) and not @risks(trial).is_empty()
 }
 
-// The trials that are still to be harvested, and have a risk that they didn't have `before`.
+// The trials that are still to be harvested, and have a risk that they didn't have `before`, or
+// share a day of flowering with a neighbor that they didn't.
 pub fn Board.newly_at_risk(self, before: Board) -> List<ShownTrial> {
   claim every trial: ShownTrial {
     result.has(trial) == (@trials.has(trial) and @has_new_risk(before, trial))
@@ -80,10 +81,16 @@ fn Board.is_newly_at_risk(self, before: Board, trial: ShownTrial) -> Bool {
   if trial.planting.stage is :harvested(_) { return false }
   risks = @risks(trial)
   if risks.is_empty() { return false }
-  known = before.risks(before.trial(trial.id) else return true)
-  risks.any(risk => {
-    not known.any(it => includes(it.clash, risk.clash) and it.other.id == risk.other.id)
-  })
+  was = before.trial(trial.id) else return true
+  known = before.risks(was)
+  risks.any(risk => not known.any(it => is_same_risk(was, it, trial, risk)))
+}
+
+// Whether a `risk` to a trial is no more than one that was `known` of it as it `was`.
+fn is_same_risk(was: ShownTrial, known: Risk, trial: ShownTrial, risk: Risk) -> Bool {
+  if not includes(known.clash, risk.clash) or known.other.id != risk.other.id { return false }
+  known_days = was.planting.flowering_with(known.other.planting)
+  risk.clash is not :pollen or known_days.covers(trial.planting.flowering_with(risk.other.planting))
 }
 
 // A plot that was still held hadn't rested either, so it's no news that it's now only unrested.
@@ -146,7 +153,7 @@ pub fn Board.explain(self, clash: Clash, ours: Planting, other: ShownTrial) -> T
       "{shared} must rest for {rest} before {other.title()} is sown on {sowing}."
     }
     :pollen => {
-      both = span_text(ours.flowering().shared_with(theirs.flowering()))
+      both = span_text(ours.flowering_with(theirs))
       "{other.title()} is {@gap_text(ours.plots, theirs.plots)} away, and also flowers from {both}. "
         + "{crop.name} pollen travels {crop.pollen_distance.with_commas()} m."
     }
@@ -219,7 +226,7 @@ spec fn Board.had_risk(self, id: Str, clash: Clash, other_id: Str) -> Bool {
 }
 
 // A change to a planting that gives it no new clash, which the server asks of all but some sowings
-// and harvests, is no new risk to another. `crop` is the crop of `theirs`.
+// and harvests, is no new kind of risk to another. `crop` is the crop of `theirs`.
 pub proof fn old_clashes_are_no_new_risk(
   field: Field,
   crop: Crop,

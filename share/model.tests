@@ -79,7 +79,9 @@ fn pollen_days(board: Board, trial: ShownTrial) -> List<(Text, Int)> {
   all = risks(board, trial)
   for other in board.trials.filter(it => all.has((it.id, :pollen))) {
     for day in trial.planting.schedule.sowing..=last_day(trial.planting) {
-      if flowers(trial.planting, day) and flowers(other.planting, day) { found.push((other.id, day)) }
+      if flowers(trial.planting, day) and flowers(other.planting, day) {
+        found.push((other.id, day))
+      }
     }
   }
 

@@ -47,6 +47,10 @@ pub fn Planting.flowering(self) -> Span {
   Span { first: @schedule.flowering_start, last: min(@schedule.flowering_end, @last_day()) }
 }
 
+pub fn Planting.flowering_with(self, other: Planting) -> Span {
+  @flowering().shared_with(other.flowering())
+}
+
 // The days on which it keeps other plantings of its crop out of its plots.
 pub fn Planting.with_rest(self, crop: Crop) -> Span {
   Span { first: @schedule.sowing, last: @last_day() + crop.rest_days }

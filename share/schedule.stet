@@ -36,6 +36,14 @@ pub fn Span.overlaps(self, other: Span) -> Bool {
   shared.has(shared.first)
 }
 
+pub fn Span.covers(self, other: Span) -> Bool {
+  claim result == every day: Int {
+    if other.has(day) { @has(day) }
+  }
+
+  other.is_empty() or (@has(other.first) and @has(other.last))
+}
+
 // Such as "Jun 10 to Jun 24, 2027", for a span that's on the calendar.
 pub fn span_text(span: Span) -> Text {
   is_one_year = date_of(span.first).year == date_of(span.last).year

@@ -31,8 +31,11 @@ test "a late sowing mails the other scientist once, when it puts their trial at 
     body = last_as_reply(since.outgoing_calls("MAIL bo@example.com")).body
     expect body.contains("is 2 m away") and body.contains("https://app.example/trials/{bos}")
 
+    // A day later they share June 16 too, and moving back takes that away again.
     farm.ann.send(sowing(farm.ann, anns, "03-08"))
-    expect mail_counts(since) == (0, 1)
+    expect mail_counts(since) == (0, 2)
+    farm.ann.send(sowing(farm.ann, anns, "03-07"))
+    expect mail_counts(since) == (0, 2)
   })
 }
 
