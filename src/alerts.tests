@@ -8,7 +8,7 @@ import ./people { id_of }
 with scenarios
 
 // How many mails Ann and Bo have each been sent.
-fn mail_counts(since: Checkpoint) -> (Int, Int) {
+pub fn mail_counts(since: Checkpoint) -> (Int, Int) {
   wait(1m)
   (
     since.outgoing_calls("MAIL ann@example.com").size,
