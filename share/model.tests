@@ -52,16 +52,32 @@ pub fn clashes_between(board: Board, a: Planting, b: Planting) -> Set<Clash> {
   found
 }
 
+// Whether a trial is overdue, with nothing sown after it.
+pub fn stands(board: Board, planting: Planting) -> Bool {
+  in_its_plots = board.trials.filter(it => it.planting.plots.any(plot => planting.plots.has(plot)))
+  planting.stage is :sown and last_day(planting) < board.today and in_its_plots.all(it => {
+    it.planting.stage is :booked or it.planting.schedule.sowing <= planting.schedule.sowing
+  })
+}
+
+// What the other trials take a trial's planting to be.
+pub fn counted(board: Board, planting: Planting) -> Planting {
+  if not stands(board, planting) { return planting }
+  Planting { ..planting, schedule: Schedule { ..planting.schedule, harvest: board.today } }
+}
+
 // Whether the trial `id` would clash with no other if it had this planting.
 pub fn fits(board: Board, id: Str, planting: Planting) -> Bool {
-  board.trials.all(it => it.id == id or clashes_between(board, planting, it.planting).size == 0)
+  board.trials.all(it => {
+    it.id == id or clashes_between(board, planting, counted(board, it.planting)).size == 0
+  })
 }
 
 // Each of a trial's risks, with the id of the trial that it comes from.
 pub fn risks(board: Board, trial: ShownTrial) -> List<(Text, Clash)> {
   var found = List<(Text, Clash)>()
   for other in board.trials.filter(it => it.id != trial.id) {
-    both = clashes_between(board, trial.planting, other.planting)
+    both = clashes_between(board, trial.planting, counted(board, other.planting))
     over_plots = [Clash.occupied, :unrested].first_where(clash => both.has(clash))
     if trial.planting.stage is :booked and over_plots is some(clash) {
       found.push((other.id, clash))
@@ -88,7 +104,15 @@ fn pollen_days(board: Board, trial: ShownTrial) -> List<(Text, Int)> {
   found
 }
 
+// Days passing are no change, and a risk is also new if it would have been before anything was
+// overdue, which nothing is on day 0.
 pub fn is_newly_at_risk(before: Board, after: Board, trial: ShownTrial) -> Bool {
+  [after.today, 0].any(
+    today => gains_risk(Board { ..before, today }, Board { ..after, today }, trial)
+  )
+}
+
+fn gains_risk(before: Board, after: Board, trial: ShownTrial) -> Bool {
   was = before.trials.first_where(it => it.id == trial.id)
   known = if was is some(earlier) { risks(before, earlier) } else { [] }
   known_days = if was is some(earlier) { pollen_days(before, earlier) } else { [] }
@@ -139,7 +163,12 @@ fn DrawnCrop.crop(self) -> Crop {
 
 data DrawnTrial { planting: DrawnPlanting, is_mine: Bool }
 
-pub data DrawnBoard { trials: List<DrawnTrial>, maize: DrawnCrop, wheat: DrawnCrop }
+pub data DrawnBoard {
+  trials: List<DrawnTrial>,
+  maize: DrawnCrop,
+  wheat: DrawnCrop,
+  today: (Few, Few),
+}
 
 // Plots are 2 m by 3 m, with paths of 1 m. The trials' ids are "0", "1" and so on.
 pub fn DrawnBoard.board(self) -> Board {
@@ -158,5 +187,5 @@ pub fn DrawnBoard.board(self) -> Board {
   }
 
   field = Field { columns: 4, rows: 4, plot_width: 2.0, plot_length: 3.0, path_width: 1.0 }
-  Board { today: 0, field, crops, trials }
+  Board { today: @today.0 * 7 + @today.1, field, crops, trials }
 }

@@ -7,7 +7,7 @@ import server/scenarios { TestClient, checkpoint, wait }
 import ../share/board { Board, ShownTrial }
 import ../share/crop { Crop }
 import ../share/field { Field, Plot }
-import ../share/model { clashes_between, last_day }
+import ../share/model { clashes_between, counted, last_day }
 import ../share/plan { Plan }
 import ../share/planting { Planting }
 import ../share/schedule { Schedule, date_of, day }
@@ -80,7 +80,7 @@ fn if_harmless(board: Board, trial: ShownTrial, now: Planting, may_add_risk: Boo
   was = trial.planting
   stays_longer = now.stage is :sown and last_day(now) > last_day(was)
   if stays_longer and last_day(now) >= board.today and not are_open(board, now) { return none }
-  for other in board.trials.filter(it => it.id != trial.id).map(it => it.planting) {
+  for other in board.trials.filter(it => it.id != trial.id).map(it => counted(board, it.planting)) {
     is_closer = was.stage is :booked or days_between(now, other) < days_between(was, other)
     for clash in clashes_between(board, now, other) {
       if not may_add_risk and not clashes_between(board, was, other).has(clash) { return none }
@@ -213,7 +213,8 @@ fn Season.change_the_field(edit self) {
   closed = was.plots().filter(plot => plot.column == column)
   now = Field { ..was, closed, path_width: if @dice.below(2) == 0 { 1.0 } else { 3.0 } }
   is_held = closed != was.closed and @board.trials.any(trial => {
-    trial.planting.plots.any(plot => closed.has(plot)) and last_day(trial.planting) >= @board.today
+    trial.planting.plots.any(plot => closed.has(plot))
+      and last_day(counted(@board, trial.planting)) >= @board.today
   })
 
   _ = @send("admin", Server.farm.set_layout(Edit.of(was, now)), not is_held)

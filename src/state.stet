@@ -6,6 +6,7 @@ import server/saved_state
 import server/store
 import ../share/crop { Crop, name_key }
 import ../share/field { Field }
+import ../share/overdue
 import ../share/plan { TrialName }
 import ../share/planting { Planting }
 import ../share/schedule { Day }
@@ -36,6 +37,17 @@ pub type State {
 }
 
 pub State is store.Tables
+
+// Each trial's planting, by id.
+pub fn State.plantings(self) -> Map<Text, Planting> {
+  claim every id: Text { result.get(id) == @trials.row(id)?.planting }
+
+  Map.of(@trials.all().to_list(), ((id, trial)) => (id, trial.planting))
+}
+
+pub fn State.standing_crops(self, today: Day) -> Map<Text, Planting> {
+  overdue.standing_crops(@plantings(), today)
+}
 
 pub const database = saved_state.Database<State>.new()
 
@@ -106,6 +118,17 @@ pub State is saved_state.Stored {
 
     kept_apart = tx.keeps_rule("a booking clashes with no other trial", booked_apart)
     proved require kept_apart
+
+    off_standing_crops = trials.all_changes(before.trials, (id, was, now) => {
+      later = now else return true
+      today = today_at(before.field, tx.now)
+      was?.planting == later.planting
+        or trial_rules.keeps_off_standing_crops(before, today, id, later.planting)
+    })
+
+    kept_standing =
+      tx.keeps_rule("an overdue crop keeps its plots and their rest", off_standing_crops)
+    proved require kept_standing
 
     on_open_plots = trials.all_changes(before.trials, (_, was, now) => {
       trial_rules.is_booked_on_open_plots(after, was, now else return true)
@@ -230,4 +253,7 @@ fn closes_no_held_plot(before: State, after: State, now: Moment) -> Bool {
   after.trials.all().values().all(trial => {
     trial_rules.loses_no_plot(before.field, after.field, today, trial.planting)
   })
+    and before.standing_crops(today).all((_, standing) => {
+      trial_rules.loses_no_plot(before.field, after.field, today, standing)
+    })
 }

@@ -7,8 +7,8 @@ import ../share/planting { Stage, maize, planted, summer, wheat }
 import ../share/schedule { day }
 
 // For the summer, Ann has booked maize in A1 and Bo has sown it in A6. Cy has sown wheat after
-// that, and Bo has booked maize in B1 that flowers before Ann's. He has harvested wheat in
-// B4, sown maize in B2 two months early, and never sowed what he booked in A3 and B3. B3 and J1 are
+// that, and Bo has booked maize in B1 that flowers before Ann's. He has harvested wheat in B4 and
+// C6, sown maize in B2 two months early, and never sowed what he booked in A3 and B3. B3 and J1 are
 // closed, and so is B5, where his wheat is still standing. He entered his maize in A2 as sown.
 fn sample_state() -> State {
   var sample = State {}
@@ -24,6 +24,11 @@ fn sample_state() -> State {
   )
   sample.trials.insert("early", trial_of("bo", planted("maize", "B1", "03-01 05-22 05-31 08-01")))
   sample.trials.insert("done", trial_of("bo", harvested_wheat("09-01")))
+  sample.trials.insert("edge", trial_of("bo", Planting {
+    ..harvested_wheat("09-01"),
+    plots: plots("C6"),
+  }))
+
   sample.trials.insert("lapsed", trial_of("bo", planted("wheat", "A3 B3")))
   ahead = trial_of("bo", planted("maize", "B2", "02-01 04-12 04-26 07-04", :sown))
   sample.trials.insert("ahead", Trial { ..ahead, planned_sowing: day("04-01") })
@@ -114,6 +119,26 @@ test "two bookings in one change can't clash with each other" {
   expect refused == "a booking clashes with no other trial"
 }
 
+test "an overdue crop keeps its plots and their rest" {
+  // Bo's maize in B2 was due on July 4, and rests for 365 days.
+  (rule, later) =
+    ("an overdue crop keeps its plots and their rest", "2028-11-01 2028-11-09 2028-12-01")
+  for (crop_id, last_day, next_day) in [
+    ("wheat", "09-10", "09-11"), ("maize", "2028-09-09", "2028-09-10"),
+  ] {
+    id = each("new", "lapsed")
+    expect bo_saves(id, planted(crop_id, "F1 B2", "{last_day} {later}"), today: "09-10") == rule
+    expect bo_saves(id, planted(crop_id, "F1 B2", "{next_day} {later}"), today: "09-10") == allowed
+  }
+
+  expect bo_saves("new", planted("wheat", "B2", "07-05 {later}", :sown), today: "09-10") == rule
+  expect bo_saves("new", planted("wheat", "B2", "07-05 {later}"), today: "07-04") == allowed
+
+  // His maize in A6 was due on September 1, but Cy has sown there since.
+  between = planted("unused", "A6", "09-02 09-02 09-03 09-04", :harvested(day("09-04")))
+  expect bo_saves("new", between, today: "09-10") == allowed
+}
+
 test "only open plots are booked" {
   expect bo_saves(each("new", "early"), planted("wheat", each("J1", "I1 K1")))
     == "only open plots are booked"
@@ -123,8 +148,8 @@ test "a trial's crop is listed, and its plots are on the field" {
   expect verdict("mo", :manager, db => db.crops.remove("unused")) == allowed
   expect verdict("mo", :manager, db => db.crops.remove("maize")) == "a trial's crop is listed"
   expect bo_saves("new", planted("rice", "F1")) != allowed
-  expect verdict("mo", :manager, db => { db.field.columns = 2 }) == allowed
-  expect verdict("mo", :manager, db => { db.field.columns = 1 })
+  expect verdict("mo", :manager, db => { db.field.columns = 3 }) == allowed
+  expect verdict("mo", :manager, db => { db.field.columns = 2 })
     == "a trial's plots are on the field"
 }
 
@@ -198,6 +223,11 @@ test "a plot isn't closed until its trials are over" {
   expect verdict("mo", :manager, today: "09-01", db => { db.field.closed = closed })
     == "a plot isn't closed until its trials are over"
   expect verdict("mo", :manager, today: "09-02", db => { db.field.closed = closed }) == allowed
+}
+
+test "nor while an overdue crop counts as standing in it" {
+  expect verdict("mo", :manager, db => db.field.closed.extend(plots("B2")))
+    == "a plot isn't closed until its trials are over"
 }
 
 test "no sowing or harvest is recorded ahead of its day" {

@@ -23,6 +23,22 @@ pub fn are_apart(field: Field, crop: Crop, a: Planting, b: Planting) -> Bool {
     and not clashes(:unrested, field, crop, a, b)
 }
 
+// A trial isn't booked or sown for a day on which an overdue crop counts as standing in its plot,
+// or during the rest that follows. This goes by the trials as they were `before`, since a sowing
+// would otherwise end the very crop that's in its way.
+pub fn keeps_off_standing_crops(before: State, today: Day, id: Str, now: Planting) -> Bool {
+  crop = before.crops.get(now.crop_id) else return false
+  before.standing_crops(today).all((other_id, standing) => {
+    other_id == id or keeps_off(crop, now, standing)
+  })
+}
+
+pub fn keeps_off(crop: Crop, now: Planting, standing: Planting) -> Bool {
+  rest_days = if now.crop_id == standing.crop_id { crop.rest_days } else { 0 }
+  not (now.plots.any(plot => standing.plots.has(plot))
+    and standing.schedule.sowing <= now.schedule.sowing <= standing.last_day() + rest_days)
+}
+
 pub fn is_booked_on_open_plots(db: State, was: Trial?, now: Trial) -> Bool {
   not is_booking(was, now) or now.planting.plots.all(plot => db.field.is_open(plot))
 }

@@ -1,0 +1,68 @@
+// Crops whose harvest is overdue. Nobody has said that their plots are clear, so they count as
+// standing through today.
+import ./field { Plot }
+import ./planting { Planting }
+import ./schedule { Day, Schedule }
+
+// Returns the plantings that count as standing, each as if it were to be harvested today. Both maps
+// are by the trial's id.
+pub fn standing_crops(plantings: Map<Text, Planting>, today: Day) -> Map<Text, Planting> {
+  claim every id: Text {
+    result.get(id)
+      == if plantings.get(id) is some(it) and is_standing(plantings, today, it) {
+        some(until(today, it))
+      } else {
+        none
+      }
+  }
+
+  latest = latest_sowings(plantings)
+  var standing = Map<Text, Planting>()
+  for id, planting in plantings {
+    sowing = planting.schedule.sowing
+    is_overdue = planting.stage is :sown and planting.schedule.harvest < today
+    if is_overdue
+        and not planting.plots.any(plot => latest.get(plot) is some(day) and day > sowing) {
+      standing[id] = until(today, planting)
+    }
+  }
+
+  standing
+}
+
+// It's sown, its harvest is overdue, and no trial is recorded as sown after it in any of its plots.
+pub spec fn is_standing(plantings: Map<Text, Planting>, today: Day, planting: Planting) -> Bool {
+  planting.stage is :sown and planting.schedule.harvest < today and every plot in planting.plots {
+    not is_sown_after(plantings, plot, planting.schedule.sowing)
+  }
+}
+
+spec fn is_sown_after(plantings: Map<Text, Planting>, plot: Plot, day: Int) -> Bool {
+  any _, next in plantings {
+    next.is_sown() and next.plots.has(plot) and next.schedule.sowing > day
+  }
+}
+
+fn until(today: Day, overdue: Planting) -> Planting {
+  require overdue.schedule.harvest < today
+
+  Planting { ..overdue, schedule: Schedule { ..overdue.schedule, harvest: today } }
+}
+
+// The last day on which each plot was sown. This saves comparing every trial with every other.
+fn latest_sowings(plantings: Map<Text, Planting>) -> Map<Plot, Day> {
+  claim every plot: Plot {
+    every day: Int {
+      (result.get(plot) is some(last) and last > day) == is_sown_after(plantings, plot, day)
+    }
+  }
+
+  var latest = Map<Plot, Day>()
+  for _, planting in plantings {
+    if not planting.is_sown() { continue }
+    sowing = planting.schedule.sowing
+    for plot in planting.plots { latest[plot] = max(sowing, latest.get(plot) else sowing) }
+  }
+
+  latest
+}
