@@ -13,13 +13,13 @@ The brief is silent on these. Each says what the app does today.
 - **What if a seed went into a plot that hadn't rested?** That sowing can't be recorded, and nor can
   a harvest so late that a trial already sown after it would lose its rest, or an early sowing that
   adds a clash. So nobody is told of those risks. They could be recorded and flagged instead.
-- **What if a harvest is never recorded?** The trial shows as overdue, but its plots are taken to
-  have been cleared on the planned day, so that one forgetful person can't hold them forever. So if
-  the crop really stood longer, the next can be sown without its rest, and nothing is flagged. The
-  other choice is to refuse that sowing until the harvest is recorded.
-- **What if a plot is closed under a crop whose harvest is overdue?** The trial keeps it until its
-  harvest is recorded, but can't be given more time there. Its dates can still be corrected to days
-  that have passed, even ones after the closing, since that day isn't saved.
+- **What if a plot is closed under a crop whose harvest is overdue?** That can happen if the crop
+  didn't count as standing when the plot was closed. The trial keeps it until its harvest is
+  recorded, but can't be given more time there. Its dates can still be corrected to days that have
+  passed, even ones after the closing, since that day isn't saved.
+- **Is an early sowing refused if it leaves the crop overdue at once, and so flags the next trial?**
+  No. It's judged by its own dates, as any change to an overdue trial is, and the next trial's
+  scientist is mailed. Refusing it would leave a standing crop off the record.
 - **Who looks after the trials of a scientist who has left?** Nobody, not even the manager. They
   keep their plots until their dates and their rest have passed, even if they were never sown, and
   the field can never shrink past them. A manager could be allowed to cancel such bookings.
@@ -43,16 +43,18 @@ The brief is silent on these. Each says what the app does today.
   even when scientists book at once.
 - A plot is never booked for two trials at once, or for a crop before it has rested from that crop.
 - A trial is never sown in a plot that another sown trial still holds, or that hasn't had its rest.
+- No trial is booked or sown for a day on which an overdue crop counts as standing in its plot, or
+  during the rest that follows.
 - A sown trial never changes plots or crop, and is never unsown or removed.
 - Recording a late sowing moves the flowering and harvest dates by as many days.
 - Nothing that a scientist does puts another trial at risk, except recording a sowing on or after
-  the day that was booked, or a harvest on a later day than the trial had. Every trial that's at
-  risk is flagged.
+  the day that was booked, or a harvest on a later day than the trial had. Leaving a harvest
+  overdue can too. Every trial that's at risk is flagged.
 - Whoever gains a risk, or a shared day of flowering, by someone else's change is mailed.
 - Every trial is of a listed crop, on plots that exist.
 - Nothing is booked or sown in a closed plot, and no planned harvest there is put off to today or
   later. A plot can't be closed until the day after the harvest of each trial that has it, which is
-  the recorded day, or else the planned one.
+  the recorded day, or else the planned one, or while an overdue crop counts as standing in it.
 - No sowing or harvest is recorded ahead of its day, and a harvested trial stays harvested.
 
 ## Other rules that a user would notice
@@ -60,6 +62,12 @@ The brief is silent on these. Each says what the app does today.
   exactly that distance is too near, and one shared day of flowering is an overlap.
 - A trial holds its plots from its sowing day through its harvest day. Rest is counted in whole days
   after that.
+- A sown trial whose harvest is overdue counts as standing through today, with its rest after that,
+  for other trials' bookings, sowings and flags, and for the map, the shading and the offered dates.
+  A refusal or a flag for that reason names it, and says that its harvest isn't recorded.
+- If another trial is recorded as sown after it in any of its plots, its planned harvest day stands.
+- A change to the overdue trial itself is judged and mailed by its own dates. So its late harvest is
+  mailed to a scientist whose trial it had already flagged. Days passing send no mail.
 - A booking counts whether or not it has been sown, even once its dates have passed.
 - A trial's sowing can't be booked for a day that has passed. One that's already in the ground can
   be entered as sown, and has to fit like any other. It was never booked, so it's never late or

@@ -1,6 +1,7 @@
 // The whole farm, as one person is shown it. Every screen draws from this.
 import ./crop { Crop }
 import ./field { Field, Plot, plot_names }
+import ./overdue { standing_crops }
 import ./planting { Clash, Planting, clashes }
 import ./schedule { Day, day_text, span_text }
 
@@ -11,6 +12,13 @@ pub data ShownTrial {
   is_mine: Bool,
   planting: Planting,
   planned_sowing: Day?,  // None if it was entered as already sown.
+  // If it's overdue and counts as standing, its planting through today.
+  standing: Planting? = none,
+}
+
+// What the other trials, the map and the planner take its planting to be.
+pub fn ShownTrial.counted(self) -> read Planting {
+  if @standing is some(standing) { standing } else { @planting }
 }
 
 // `crops` is by id, and `trials` is in the order of their sowing.
@@ -45,7 +53,7 @@ pub fn Board.risks_to(self, id: Str, planting: Planting) -> List<Risk> {
     }
 
     if other.id == id { continue }
-    found = threats(@field, crop, planting, other.planting)
+    found = threats(@field, crop, planting, other.counted())
     spec earlier = risks
     for clash in found { risks.push(Risk { clash, other }) }
     prove risks == earlier + found.map(clash => Risk { clash, other })
@@ -65,14 +73,28 @@ pub fn Board.is_at_risk(self, trial: ShownTrial) -> Bool {
   trial.planting.stage is not :harvested(_) and not @risks(trial).is_empty()
 }
 
-// The trials that are still to be harvested, and have a risk that they didn't have `before`, or
-// share a day of flowering with a neighbor that they didn't.
+// The flagged trials that have a risk that they didn't have `before`, or share a day of flowering
+// with a neighbor that they didn't. Nobody is mailed of a flag that an overdue crop raises as the
+// days pass, so a risk is also new if it's new by the recorded dates alone.
 pub fn Board.newly_at_risk(self, before: Board) -> List<ShownTrial> {
-  claim every trial: ShownTrial {
-    result.has(trial) == (@trials.has(trial) and @has_new_risk(before, trial))
+  claim every trial in @trials {
+    if @needs_warning(before, trial) { result.has(trial) }
   }
 
-  @trials.filter(trial => @is_newly_at_risk(before, trial))
+  claim every trial in result { @trials.has(trial) and @needs_warning(before, trial) }
+
+  (recorded, recorded_before) = (@as_recorded(), before.as_recorded())
+  @trials.filter(trial => {
+    is_new = @is_at_risk(trial)
+      and (@is_newly_at_risk(before, trial) or recorded.is_newly_at_risk(recorded_before, trial))
+    prove is_new == @needs_warning(before, trial)
+    is_new
+  })
+}
+
+// The board as it would be if no crop counted as standing past its planned harvest.
+fn Board.as_recorded(self) -> Board {
+  Board { ..self, trials: @trials.map(trial => ShownTrial { ..trial, standing: none }) }
 }
 
 fn Board.is_newly_at_risk(self, before: Board, trial: ShownTrial) -> Bool {
@@ -102,7 +124,13 @@ fn includes(known: Clash, clash: Clash) -> Bool {
 pub fn Board.with_planting(self, id: Str, planting: Planting) -> Board {
   trials =
     @trials.map(trial => if trial.id == id { ShownTrial { ..trial, planting } } else { trial })
-  Board { ..self, trials }
+  Board { ..self, trials }.with_standing_crops()
+}
+
+// Works out afresh which trials count as standing.
+pub fn Board.with_standing_crops(self) -> Board {
+  standing = standing_crops(Map.of(@trials, it => (it.id, it.planting)), @today)
+  Board { ..self, trials: @trials.map(it => ShownTrial { ..it, standing: standing.get(it.id) }) }
 }
 
 pub fn Board.with_crop(self, id: Str, crop: Crop) -> Board {
@@ -140,13 +168,20 @@ pub fn ShownTrial.title(self) -> Text { "“{@name}” ({@scientist})" }
 
 // Says in a sentence or two how a planting clashes with another trial.
 pub fn Board.explain(self, clash: Clash, ours: Planting, other: ShownTrial) -> Text {
-  (crop, theirs) = (@crop_of(ours), other.planting)
+  (crop, theirs) = (@crop_of(ours), other.counted())
   shared = plot_names(ours.plots.filter(plot => theirs.plots.has(plot)))
+  is_after = theirs.schedule.sowing < ours.schedule.sowing
+  overdue = "{other.title()} is overdue and its harvest isn't recorded"
   match clash {
+    :occupied if other.standing is not none => "{overdue}, so it still holds {shared}."
     :occupied => "{other.title()} holds {shared} from {span_text(theirs.in_ground())}."
-    :unrested if theirs.schedule.sowing < ours.schedule.sowing => {
-      rested = day_text(theirs.with_rest(crop).last)
-      "After {other.title()}, {shared} must rest from {crop.name} through {rested}."
+    :unrested if is_after => {
+      rest = "{shared} must rest from {crop.name} through {day_text(theirs.with_rest(crop).last)}"
+      if other.standing is none {
+        "After {other.title()}, {rest}."
+      } else {
+        "{overdue}, so {rest} at least."
+      }
     }
     :unrested => {
       (rest, sowing) = (crop.rest_days.with_noun("day", "days"), day_text(theirs.schedule.sowing))
@@ -173,11 +208,11 @@ fn Board.gap_text(self, ours: [Plot], theirs: [Plot]) -> Text {
 // plot at once are only reported for that, and not for the rest that it would lack too.
 pub spec fn Board.is_risk(self, id: Str, ours: Planting, clash: Clash, other: ShownTrial) -> Bool {
   crop = @crop_of(ours)
-  other.id != id and clashes(clash, @field, crop, ours, other.planting) and match clash {
+  other.id != id and clashes(clash, @field, crop, ours, other.counted()) and match clash {
     :pollen => true
     :occupied => ours.stage is :booked
     :unrested =>
-      ours.stage is :booked and not clashes(:occupied, @field, crop, ours, other.planting)
+      ours.stage is :booked and not clashes(:occupied, @field, crop, ours, other.counted())
   }
 }
 
@@ -192,8 +227,16 @@ spec fn Board.are_all_risks(self, id: Str, ours: Planting, risks: [Risk]) -> Boo
     }
 }
 
+// It has gained a risk, or it's flagged and has gained one that the recorded dates didn't give it.
+pub spec fn Board.needs_warning(self, before: Board, trial: ShownTrial) -> Bool {
+  opaque
+
+  @has_new_risk(before, trial)
+    or (@is_at_risk(trial) and @as_recorded().has_new_risk(before.as_recorded(), trial))
+}
+
 // A day of flowering that it didn't share with that trial counts as a new risk too.
-pub spec fn Board.has_new_risk(self, before: Board, trial: ShownTrial) -> Bool {
+spec fn Board.has_new_risk(self, before: Board, trial: ShownTrial) -> Bool {
   trial.planting.stage is :booked | :sown and any other in @trials {
     any clash: Clash {
       @is_risk(trial.id, trial.planting, clash, other) and match clash {

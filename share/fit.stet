@@ -11,7 +11,7 @@ import ./schedule { Day, farthest_days }
 pub fn rivals(board: Board, id: Str, planting: Planting) -> List<ShownTrial> {
   crop = board.crop_of(planting)
   board.trials.filter(other => {
-    other.id != id and Clash.all.any(clash => dates_clash(clash, crop, planting, other.planting))
+    other.id != id and Clash.all.any(clash => dates_clash(clash, crop, planting, other.counted()))
   })
 }
 
@@ -30,7 +30,7 @@ fn first_with(
   ours: Planting,
   among: [ShownTrial],
 ) -> Risk? {
-  other = try among.first_where(it => clashes(clash, field, crop, ours, it.planting))
+  other = try among.first_where(it => clashes(clash, field, crop, ours, it.counted()))
   Risk { clash, other }
 }
 
@@ -49,7 +49,7 @@ pub proof fn shading_is_exact(board: Board, id: Str, planting: Planting, plot: P
   claim (obstacle(board, planting, rivals(board, id, planting), plot) is none)
     == every other in board.trials {
       other.id == id or every clash: Clash {
-        not clashes(clash, board.field, board.crop_of(planting), here, other.planting)
+        not clashes(clash, board.field, board.crop_of(planting), here, other.counted())
       }
     }
 }
@@ -86,7 +86,7 @@ pub fn first_sowing(board: Board, id: Str, planting: Planting, days: [Day]) -> D
   near = neighbors(board, id, crop, planting)
   days.first_where(day => {
     moved = planting.sown_on(day) else return false
-    is_clear = not near.any(it => dates_clash(it.clash, crop, moved, it.other.planting))
+    is_clear = not near.any(it => dates_clash(it.clash, crop, moved, it.other.counted()))
     prove if is_clear { fits(board, id, crop, moved) }
     prove if fits(board, id, crop, moved) { is_clear }
     is_clear
@@ -97,7 +97,7 @@ pub fn first_sowing(board: Board, id: Str, planting: Planting, days: [Day]) -> D
 spec fn fits(board: Board, id: Str, crop: Crop, planting: Planting) -> Bool {
   every other in board.trials {
     other.id == id or every clash: Clash {
-      not clashes(clash, board.field, crop, planting, other.planting)
+      not clashes(clash, board.field, crop, planting, other.counted())
     }
   }
 }
@@ -107,12 +107,12 @@ fn neighbors(board: Board, id: Str, crop: Crop, planting: Planting) -> List<Risk
   claim every it in result {
     board.trials.has(it.other)
       and it.other.id != id
-      and are_close(it.clash, board.field, crop, planting, it.other.planting)
+      and are_close(it.clash, board.field, crop, planting, it.other.counted())
   }
 
   claim every other in board.trials {
     every clash: Clash {
-      if other.id != id and are_close(clash, board.field, crop, planting, other.planting) {
+      if other.id != id and are_close(clash, board.field, crop, planting, other.counted()) {
         result.has(Risk { clash, other })
       }
     }
@@ -120,7 +120,7 @@ fn neighbors(board: Board, id: Str, crop: Crop, planting: Planting) -> List<Risk
 
   board.trials.filter(other => other.id != id).flat_map(other => {
     near_for = Clash.all.filter(clash => planting.plots.any(plot => {
-      other.planting.plots.any(theirs => plots_clash(clash, board.field, crop, plot, theirs))
+      other.counted().plots.any(theirs => plots_clash(clash, board.field, crop, plot, theirs))
     }))
 
     near_for.map(clash => Risk { clash, other })

@@ -32,6 +32,12 @@ test "a trial of several plots waits until the last of them would work" {
   expect first_sowing(board, "", planted("maize", each("B1 J6", "J6 B1")), days) == day("04-16")
 }
 
+test "the date that's offered after an overdue crop follows its rest from today" {
+  overdue = planted("wheat", "A1", "03-01 03-02 03-03 03-04", :sown)
+  board = Board { ..board_with([overdue]), today: day("03-20") }.with_standing_crops()
+  expect nearest_sowings(board, "", planted("wheat", "A1")) == [day("04-20")]
+}
+
 test "no date is offered for a plot that's closed" {
   var board = board_with([planted("maize", "A1")])
   expect nearest_sowings(board, "", planted("maize", "B1 C1")) == [day("03-17"), day("04-16")]

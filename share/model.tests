@@ -187,5 +187,5 @@ pub fn DrawnBoard.board(self) -> Board {
   }
 
   field = Field { columns: 4, rows: 4, plot_width: 2.0, plot_length: 3.0, path_width: 1.0 }
-  Board { today: @today.0 * 7 + @today.1, field, crops, trials }
+  Board { today: @today.0 * 7 + @today.1, field, crops, trials }.with_standing_crops()
 }

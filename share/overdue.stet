@@ -19,6 +19,17 @@ pub fn standing_crops(plantings: Map<Text, Planting>, today: Day) -> Map<Text, P
   latest = latest_sowings(plantings)
   var standing = Map<Text, Planting>()
   for id, planting in plantings {
+    invariant every key: Text {
+      standing.get(key)
+        == if not _rest.has(key)
+            and plantings.get(key) is some(it)
+            and is_standing(plantings, today, it) {
+              some(until(today, it))
+            } else {
+              none
+            }
+    }
+
     sowing = planting.schedule.sowing
     is_overdue = planting.stage is :sown and planting.schedule.harvest < today
     if is_overdue
@@ -51,18 +62,42 @@ fn until(today: Day, overdue: Planting) -> Planting {
 
 // The last day on which each plot was sown. This saves comparing every trial with every other.
 fn latest_sowings(plantings: Map<Text, Planting>) -> Map<Plot, Day> {
-  claim every plot: Plot {
-    every day: Int {
-      (result.get(plot) is some(last) and last > day) == is_sown_after(plantings, plot, day)
-    }
-  }
+  claim are_sowings(plantings, result)
+  claim every _, planting in plantings { has_sowing(result, planting) }
 
   var latest = Map<Plot, Day>()
   for _, planting in plantings {
-    if not planting.is_sown() { continue }
-    sowing = planting.schedule.sowing
-    for plot in planting.plots { latest[plot] = max(sowing, latest.get(plot) else sowing) }
+    invariant are_sowings(plantings, latest)
+    invariant every id, seen in plantings { _rest.has(id) or has_sowing(latest, seen) }
+
+    if planting.is_sown() {
+      add_sowing(edit latest, planting.plots, planting.schedule.sowing)
+    }
   }
 
   latest
+}
+
+fn add_sowing(edit latest: Map<Plot, Day>, plots: [Plot], day: Day) {
+  spec was = old latest
+  claim every plot: Plot {
+    latest.get(plot)
+      == if plots.has(plot) { some(max(day, was.get(plot) else day)) } else { was.get(plot) }
+  }
+
+  for plot in plots { latest[plot] = max(day, latest.get(plot) else day) }
+}
+
+spec fn are_sowings(plantings: Map<Text, Planting>, latest: Map<Plot, Day>) -> Bool {
+  every plot, day in latest {
+    any _, it in plantings {
+      it.is_sown() and it.plots.has(plot) and it.schedule.sowing == day
+    }
+  }
+}
+
+spec fn has_sowing(latest: Map<Plot, Day>, planting: Planting) -> Bool {
+  not planting.is_sown() or every plot in planting.plots {
+    latest.get(plot) is some(day) and day >= planting.schedule.sowing
+  }
 }

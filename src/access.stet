@@ -26,15 +26,18 @@ pub fn board(db: State, user_id: Str, today: Day) -> Board {
   claim every it in result.trials {
     db.trials.row(it.id) is some(trial)
       and it.planting == trial.planting
+      and it.standing == db.standing_crops(today).get(it.id)
       and it.is_mine == (trial.scientist_id == user_id)
   }
 
-  var trials = db.trials.all().to_map().map((id, trial) => shown(db, user_id, id, trial))
+  standing = db.standing_crops(today)
+  var trials =
+    db.trials.all().to_map().map((id, trial) => shown(db, user_id, id, trial, standing.get(id)))
   trials.sort_by(trial => trial.planting.schedule.sowing)
   Board { today, field: db.field, crops: db.crops.all().to_map(), trials }
 }
 
-fn shown(db: State, user_id: Str, id: Str, trial: Trial) -> ShownTrial {
+fn shown(db: State, user_id: Str, id: Str, trial: Trial, standing: Planting?) -> ShownTrial {
   ShownTrial {
     id,
     name: trial.name,
@@ -42,6 +45,7 @@ fn shown(db: State, user_id: Str, id: Str, trial: Trial) -> ShownTrial {
     is_mine: trial.scientist_id == user_id,
     planting: trial.planting,
     planned_sowing: trial.planned_sowing,
+    standing,
   }
 }
 

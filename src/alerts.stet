@@ -46,7 +46,7 @@ fn is_harmless(before: State, after: State) -> Bool {
 // Whoever made the change has been shown what it would do, and gets no mail.
 fn add_alerts(edit tx: Tx, before: Board, after: Board) {
   claim every trial in after.trials {
-    if after.has_new_risk(before, trial) and not trial.is_mine { add_alert(_, trial.id) called }
+    if after.needs_warning(before, trial) and not trial.is_mine { add_alert(_, trial.id) called }
   }
 
   for trial in after.newly_at_risk(before) {

@@ -41,9 +41,14 @@ fn check(db: State, user: User, today: Day, change: Change) {
     trial_rules.gains_no_closed_day(db.field, today, change.was, change.now)
   }
 
+  claim if succeeds {
+    trial_rules.keeps_off_standing_crops(db, today, change.id, change.now)
+  }
+
   // It refuses for no other reason than that, or a plot that isn't open.
   claim if fails and db.crops.row(change.now.crop_id) is some(listed) {
     (any plot in change.now.plots { not db.field.is_open(plot) })
+      or not trial_rules.keeps_off_standing_crops(db, today, change.id, change.now)
       or any id, other in db.trials.contents() {
         id != change.id and not change.keeps_rules(db.field, listed, other.planting)
       }
@@ -63,7 +68,8 @@ fn check(db: State, user: User, today: Day, change: Change) {
     }
   }
 
-  if first_obstacle(db, crop, change) is some((clash, other_id)) {
+  obstacle = standing_obstacle(db, crop, today, change) else first_obstacle(db, crop, change)
+  if obstacle is some((clash, other_id)) {
     board = access.board(db, user.id, today)
     other = board.trial(other_id) else panic("every trial is on the board")
     fail calls.invalid("That doesn't fit. {board.explain(clash, planting, other)}")
@@ -75,6 +81,10 @@ pub fn add(edit db: State, user: User, today: Day, id: Str, trial: Trial) {
   claim if succeeds { trial_rules.is_booked_apart(db, id, none, trial) }
   claim if succeeds {
     trial_rules.is_sown_in_rested_plots(db, id, none, trial.planting)
+  }
+
+  claim if succeeds {
+    trial_rules.keeps_off_standing_crops(old db, today, id, trial.planting)
   }
 
   check(db, user, today, Change { id, now: trial.planting })
@@ -108,6 +118,10 @@ pub fn save(
     trial_rules.gains_no_closed_day(db.field, today, was?.planting, trial.planting)
   }
 
+  claim if succeeds {
+    trial_rules.keeps_off_standing_crops(old db, today, id, trial.planting)
+  }
+
   saved = db.trials.get(id)?.planting
   check(db, user, today, Change { id, was: saved, now: trial.planting, may_add_risk })
   db.trials.put(id, trial)
@@ -117,6 +131,22 @@ fn Change.is_booking(self) -> Bool { @was is none or not @now.is_sown() }
 
 fn Change.puts_off_harvest(self) -> Bool {
   @now.stage is not :harvested(_) and @was is some(was) and @now.last_day() > was.last_day()
+}
+
+// Returns a clash with an overdue crop that counts as standing, and the id of its trial. A planting
+// that begins before that crop's meets it on its recorded dates, if at all.
+fn standing_obstacle(db: State, crop: Crop, today: Day, change: Change) -> (Clash, Text)? {
+  claim (result is none) == every id, other in db.standing_crops(today) {
+    id == change.id or trial_rules.keeps_off(crop, change.now, other)
+  }
+
+  for id, other in db.standing_crops(today) {
+    if id == change.id or change.now.schedule.sowing < other.schedule.sowing { continue }
+    if clashes(:occupied, db.field, crop, change.now, other) { return (:occupied, id) }
+    if clashes(:unrested, db.field, crop, change.now, other) { return (:unrested, id) }
+  }
+
+  none
 }
 
 // Returns a clash that rules the change out, and the id of the trial that it's with.

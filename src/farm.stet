@@ -35,6 +35,7 @@ export mutation set_layout(_: Staff, edit db: State, now: Now, change: Edit<Fiel
     check_plots_are_kept(db.field, field, trial, today)
   }
 
+  check_no_crop_stands(db, field, today)
   db.field = field
   field
 }
@@ -52,5 +53,20 @@ fn check_plots_are_kept(was: Field, field: Field, trial: Trial, today: Day) {
     if was.is_open(plot) and not field.is_open(plot) and trial.planting.last_day() >= today {
       fail calls.invalid("{plot.name()} can't be closed until “{trial.name}” is over.")
     }
+  }
+}
+
+// Fails if `field` closes a plot in which an overdue crop counts as standing.
+fn check_no_crop_stands(db: State, field: Field, today: Day) {
+  claim succeeds == db.standing_crops(today)
+    .all((_, standing) => { trial_rules.loses_no_plot(db.field, field, today, standing) })
+
+  for id, standing in db.standing_crops(today) {
+    plot =
+      standing.plots.first_where(it => db.field.is_open(it) and not field.is_open(it)) else continue
+    name = db.trials.get(id)?.name else panic("a standing crop has a trial")
+    fail calls.invalid(
+      "{plot.name()} can't be closed, since “{name}” is overdue and its harvest isn't recorded."
+    )
   }
 }

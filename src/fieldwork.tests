@@ -7,7 +7,7 @@ import ../share/planting { Clash, maize, planted }
 import ../share/schedule { day }
 import ./account { signed_in }
 import ./farm
-import ./helpers { booking, harvesting, open_farm, plan_of, refusal, revising, shown, sowing }
+import ./helpers { Farm, booking, harvesting, open_farm, plan_of, refusal, revising, shown, sowing }
 import ./main { play }
 import ./trials
 import ./crops
@@ -55,7 +55,9 @@ test "a trial that has lost its plot's rest is flagged, and can't be sown until 
     farm.ann.send(sowing(farm.ann, anns, "03-03"))
     expect risks(farm.bo, bos) == [:unrested] and risks(farm.bo, anns) == []
 
-    wait(24h * 35)
+    wait(24h * 3)
+    farm.ann.send(harvesting(farm.ann, anns, "03-06"))
+    wait(24h * 32)
     bo = signed_in("bo")
     expect refusal(bo, sowing(bo, bos, each("04-04", "04-05")))
       == "That doesn't fit. After “First” (ann), A1 must rest from Wheat through Apr 5, 2027."
@@ -199,19 +201,29 @@ test "raising a crop's pollen distance flags the trials that it now joins" {
   })
 }
 
+// Returns Bo's trial, which stands overdue in B1 and C1 on March 3, with the field laid out as
+// `closed`. That could be saved while a sowing of Ann's, since corrected, seemed to have ended it.
+fn closed_under_a_crop(farm: Farm, closed: Field) -> Text {
+  id = farm.bo.send(booking("Standing", farm.maize, "B1 C1", "03-01 03-01 03-01 03-01"))
+  next = farm.ann.send(booking("Next", farm.wheat, "C1", "03-02 03-02 03-02 03-02"))
+  wait(24h * 2)
+  farm.ann.send(sowing(farm.ann, next, "03-02"))
+  farm.bo.send(sowing(farm.bo, id, "03-01"))
+  _ = farm.manager.send(Server.farm.set_layout(Edit.of(Field {}, closed)))
+  farm.ann.send(sowing(farm.ann, next, "02-01"))
+  id
+}
+
 test "a booking that has lapsed can't be sown in a plot that has since been closed" {
   play(() => {
     farm = open_farm()
     lapsed = farm.ann.send(booking("Lapsed", farm.wheat, "A1", "03-01 03-01 03-01 03-01"))
-    standing = farm.bo.send(booking("Standing", farm.maize, "B1", "03-01 03-01 03-01 03-01"))
-    farm.bo.send(sowing(farm.bo, standing, "03-01"))
-    wait(24h * 2)
     closed = Field { closed: plots("A1 B1") }
-    _ = farm.manager.send(Server.farm.set_layout(Edit.of(Field {}, closed)))
+    standing = closed_under_a_crop(farm, closed)
     expect refusal(farm.ann, sowing(farm.ann, lapsed, "03-03")) == "A1 isn't open for booking."
 
     // A crop that was still standing there doesn't stop the layout from being saved again.
-    farm.bo.send(harvesting(farm.bo, standing, "03-03"))
+    if each(true, false) { farm.bo.send(harvesting(farm.bo, standing, "03-03")) }
     _ = farm.manager.send(Server.farm.set_layout(Edit.of(closed, Field { ..closed, rows: 9 })))
   })
 }
@@ -219,12 +231,9 @@ test "a booking that has lapsed can't be sown in a plot that has since been clos
 test "nor can a crop that was overdue when its plot was closed take the plot back" {
   play(() => {
     farm = open_farm()
-    id = farm.bo.send(booking("Standing", farm.maize, "B1", "03-01 03-01 03-01 03-01"))
-    farm.bo.send(sowing(farm.bo, id, "03-01"))
-    wait(24h * 2)
-    _ = farm.manager.send(Server.farm.set_layout(Edit.of(Field {}, Field { closed: plots("B1") })))
+    id = closed_under_a_crop(farm, Field { closed: plots("B1") })
     closed = "B1 has been closed, so this trial can't stay there longer. Record its harvest."
-    longer = plan_of("Standing", farm.maize, "B1", "03-01 06-01 06-10 2036-09-01")
+    longer = plan_of("Standing", farm.maize, "B1 C1", "03-01 06-01 06-10 2036-09-01")
     expect refusal(farm.bo, revising(farm.bo, id, longer)) == closed
     expect refusal(farm.bo, sowing(farm.bo, id, "03-03")) == closed
 

@@ -6,7 +6,7 @@ import ../share/field { Field, plots }
 import ../share/schedule { day }
 import ./account { signed_in }
 import ./farm
-import ./helpers { Farm, booking, harvesting, open_farm, plan_of, refusal, sowing }
+import ./helpers { Farm, booking, harvesting, open_farm, plan_of, refusal, revising, sowing }
 import ./alerts { mail_counts }
 import ./main { play }
 import ./trials
@@ -117,5 +117,29 @@ test "its planned harvest stands if the next trial is already recorded as sown" 
     expect refusal(ann, harvesting(ann, first, "04-03"))
       == "That doesn't fit. A1 must rest for 30 days before “Second” (bo) is sown on Apr 4, 2027."
     ann.send(harvesting(ann, first, "03-04"))
+  })
+}
+
+test "a sowing that's recorded when the crop is already overdue mails whom that flags" {
+  play(() => {
+    farm = open_farm()
+    (first, _, since) = (book_first(farm), book_second(farm), checkpoint())
+    ann = on("03-10", "ann")
+    ann.send(sowing(ann, first, each("03-01", "02-27")))
+    expect mail_counts(since) == (0, 1) and flagged(ann) == ["Second"]
+  })
+}
+
+test "a change to the overdue trial is judged and mailed by its own dates" {
+  play(() => {
+    farm = open_farm()
+    (first, _, since) = (sow_first(farm), book_second(farm), checkpoint())
+    ann = on("03-10", "ann")
+    longer = plan_of("First", farm.wheat, "A1", "03-01 03-02 03-03 03-05")
+    expect refusal(ann, revising(ann, first, longer)).contains("before “Second” (bo) is sown")
+    ann.send(sowing(ann, first, "02-28"))
+    expect mail_counts(since) == (0, 0)
+    ann.send(sowing(ann, first, "03-02"))
+    expect mail_counts(since) == (0, 1)
   })
 }

@@ -7,7 +7,7 @@ import server/scenarios { TestClient, checkpoint, wait }
 import ../share/board { Board, ShownTrial }
 import ../share/crop { Crop }
 import ../share/field { Field, Plot }
-import ../share/model { clashes_between, counted, last_day }
+import ../share/model { clashes_between, counted, last_day, stands }
 import ../share/plan { Plan }
 import ../share/planting { Planting }
 import ../share/schedule { Schedule, date_of, day }
@@ -255,7 +255,11 @@ test "a season on the server goes as it does in the model" (seed: u64) with scen
       wait(2s)
       after = season.board
       for name in ["ann", "bo"] {
-        trials = after.trials.map(it => ShownTrial { ..it, is_mine: it.scientist == name })
+        trials = after.trials.map(it => {
+          standing = if stands(after, it.planting) { counted(after, it.planting) } else { none }
+          ShownTrial { ..it, is_mine: it.scientist == name, standing }
+        })
+
         in_order = trials.sorted_by(it => (it.planting.schedule.sowing, it.id[..]))
         expect season.clients[name].send(Server.trials.board())
           == (Board { ..after, trials: in_order })

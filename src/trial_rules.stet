@@ -28,9 +28,8 @@ pub fn are_apart(field: Field, crop: Crop, a: Planting, b: Planting) -> Bool {
 // would otherwise end the very crop that's in its way.
 pub fn keeps_off_standing_crops(before: State, today: Day, id: Str, now: Planting) -> Bool {
   crop = before.crops.get(now.crop_id) else return false
-  before.standing_crops(today).all((other_id, standing) => {
-    other_id == id or keeps_off(crop, now, standing)
-  })
+  before.standing_crops(today)
+    .all((other_id, standing) => { other_id == id or keeps_off(crop, now, standing) })
 }
 
 pub fn keeps_off(crop: Crop, now: Planting, standing: Planting) -> Bool {

@@ -77,7 +77,8 @@ export mutation revise(user: User, edit db: State, now: Now, id: Text, change: E
 // Returns what a planting becomes, or fails if it's too late to change what was `asked`.
 fn revised(was: Planting, asked: Planting, today: Day) -> Planting {
   require asked.stage is :booked
-  claim if succeeds { result.stage == was.stage }
+  claim if succeeds { result.stage == was.stage and was.stage is not :harvested(_) }
+  claim if succeeds and was.is_sown() { result.schedule.sowing == was.schedule.sowing }
 
   match was.stage {
     :booked => {
