@@ -45,10 +45,13 @@ pub view Agenda(board: Board) {
 
 fn risk_summary(board: Board, trial: ShownTrial) -> Text {
   board.risks(trial)
-    .map(risk => match risk.clash {
-      :pollen => "Flowers with {risk.other.title()}."
-      :occupied => "Shares a plot with {risk.other.title()}."
-      :unrested => "Too little rest from {risk.other.title()}."
+    .map(risk => {
+      cause = if risk.other.standing is none { "" } else { ", whose harvest isn't recorded" }
+      match risk.clash {
+        :pollen => "Flowers with {risk.other.title()}."
+        :occupied => "Shares a plot with {risk.other.title()}{cause}."
+        :unrested => "Too little rest from {risk.other.title()}{cause}."
+      }
     })
     .join(" ")
 }

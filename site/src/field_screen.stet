@@ -92,7 +92,7 @@ fn summary(tiles: [Tile], day: Day) -> Text {
 
 fn tiles_on(board: Board, day: Day, at_risk: [Text], picked: Plot?) -> List<Tile> {
   current = board.trials.filter(
-    trial => trial.planting.with_rest(board.crop_of(trial.planting)).last >= day
+    trial => trial.counted().with_rest(board.crop_of(trial.planting)).last >= day
   )
   board.field.plots().map(plot => {
     Tile { ..tile(board, current, at_risk, plot, day), is_chosen: picked == plot }
@@ -103,9 +103,9 @@ fn tiles_on(board: Board, day: Day, at_risk: [Text], picked: Plot?) -> List<Tile
 // None of the `current` trials has finished its rest.
 fn tile(board: Board, current: [ShownTrial], at_risk: [Text], plot: Plot, day: Day) -> Tile {
   here = current.filter(trial => trial.planting.plots.has(plot))
-  ahead = here.filter(trial => trial.planting.last_day() >= day)
-  if ahead.min_by(trial => not is_in_ground(trial.planting, day, board.today)) is some(trial) {
-    (crop, look) = (board.crop_of(trial.planting), look_on(trial.planting, day, board.today))
+  ahead = here.filter(trial => trial.counted().last_day() >= day)
+  if ahead.min_by(trial => not is_in_ground(trial.counted(), day, board.today)) is some(trial) {
+    (crop, look) = (board.crop_of(trial.planting), look_on(trial.counted(), day, board.today))
     return Tile {
       plot,
       look,
@@ -121,7 +121,7 @@ fn tile(board: Board, current: [ShownTrial], at_risk: [Text], plot: Plot, day: D
   Tile {
     plot,
     look: :resting,
-    description: here.map(trial => rest_text(board, trial.planting)).join(", "),
+    description: here.map(trial => rest_text(board, trial.counted())).join(", "),
   }
 }
 
@@ -157,7 +157,8 @@ view PlotCard(board: Board, plot: Plot, on.close) {
           <div>
             <a href="/trials/{trial.id}">{trial.name}</a>
             <small><CropLabel crop={board.crop_of(trial.planting)}/> " · {trial.scientist}"</small>
-            <small>{span_text(trial.planting.in_ground())}</small>
+            <small>{span_text(trial.counted().in_ground())}</small>
+            if trial.standing is not none { <small class="warning">"Its harvest isn't recorded."</small> }
           </div>
         </li>
       }

@@ -139,7 +139,10 @@ view Facts(board: Board, trial: ShownTrial) {
     <dd>{day_text(planting.last_day())}</dd>
     if crop.rest_days > 0 {
       <dt>"Rest"</dt>
-      <dd>"No {crop.name} through {day_text(planting.with_rest(crop).last)}"</dd>
+      <dd>
+        "No {crop.name} through {day_text(trial.counted().with_rest(crop).last)}"
+        if trial.standing is not none { " at least" }
+      </dd>
     }
   </dl>
 }
