@@ -35,8 +35,8 @@ The brief is silent on these. Each says what the app does today.
 - Everyone who is signed in sees the field, the crops and every trial, and may book trials.
 - Only its own scientist can change, sow, harvest or cancel a trial. Nobody books on another's behalf.
 - Only its own scientist can read or write a trial's notebook.
-- Only a farm manager changes the field or the crops. A manager can also invite and disable
-  scientists. An admin can do what a manager can, and gives out roles.
+- Only a farm manager changes the field or the crops, or notes plots clear. A manager can also
+  invite and disable scientists. An admin can do what a manager can, and gives out roles.
 
 ### The field
 - Two trials of one crop are never booked within pollen distance if their flowering dates overlap,
@@ -68,6 +68,11 @@ The brief is silent on these. Each says what the app does today.
 - If another trial is recorded as sown after it in any of its plots, its planned harvest day stands.
 - A change to the overdue trial itself is judged and mailed by its own dates. So its late harvest is
   mailed to a scientist whose trial it had already flagged. Days passing send no mail.
+- While it counts as standing, a manager can note, after confirming, that its plots were found clear
+  today. The note changes nothing that the scientist entered, and the trial's page shows it. The
+  trial then counts as harvested on that day, and mail goes out as for a late harvest.
+- A note can't be changed or taken back. The trial's scientist can still record the true harvest, as
+  a correction of the note's day, and that takes the note's place.
 - A booking counts whether or not it has been sown, even once its dates have passed.
 - A trial's sowing can't be booked for a day that has passed. One that's already in the ground can
   be entered as sown, and has to fit like any other. It was never booked, so it's never late or

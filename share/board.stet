@@ -11,7 +11,8 @@ pub data ShownTrial {
   scientist: Text,
   is_mine: Bool,
   planting: Planting,
-  planned_sowing: Day?,  // None if it was entered as already sown.
+  is_found_clear: Bool = false,  // Whether its harvest day is from a manager's note.
+  planned_sowing: Day?,          // None if it was entered as already sown.
   // If it's overdue and counts as standing, its planting through today.
   standing: Planting? = none,
 }

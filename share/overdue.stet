@@ -16,8 +16,9 @@ pub fn standing_crops(plantings: Map<Text, Planting>, today: Day) -> Map<Text, P
       }
   }
 
-  latest = latest_sowings(plantings)
   var standing = Map<Text, Planting>()
+  if not plantings.any((_, it) => is_overdue(it, today)) { return standing }
+  latest = latest_sowings(plantings)
   for id, planting in plantings {
     invariant every key: Text {
       standing.get(key)
@@ -31,8 +32,7 @@ pub fn standing_crops(plantings: Map<Text, Planting>, today: Day) -> Map<Text, P
     }
 
     sowing = planting.schedule.sowing
-    is_overdue = planting.stage is :sown and planting.schedule.harvest < today
-    if is_overdue
+    if is_overdue(planting, today)
         and not planting.plots.any(plot => latest.get(plot) is some(day) and day > sowing) {
       standing[id] = until(today, planting)
     }
@@ -52,6 +52,10 @@ spec fn is_sown_after(plantings: Map<Text, Planting>, plot: Plot, day: Int) -> B
   any _, next in plantings {
     next.is_sown() and next.plots.has(plot) and next.schedule.sowing > day
   }
+}
+
+fn is_overdue(planting: Planting, today: Day) -> Bool {
+  planting.stage is :sown and planting.schedule.harvest < today
 }
 
 fn until(today: Day, overdue: Planting) -> Planting {

@@ -19,13 +19,13 @@ pub fn board(db: State, user_id: Str, today: Day) -> Board {
   claim every id: Text { result.crops.get(id) == db.crops.row(id) }
 
   // The flags and the mail are worked out from this, so it has each trial, and no others.
-  claim every id, trial in db.trials.contents() {
-    any it in result.trials { it.id == id and it.planting == trial.planting }
+  claim every id, _ in db.trials.contents() {
+    any it in result.trials { it.id == id }
   }
 
   claim every it in result.trials {
     db.trials.row(it.id) is some(trial)
-      and it.planting == trial.planting
+      and it.planting == db.planting_of(it.id, trial)
       and it.standing == db.standing_crops(today).get(it.id)
       and it.is_mine == (trial.scientist_id == user_id)
   }
@@ -38,12 +38,14 @@ pub fn board(db: State, user_id: Str, today: Day) -> Board {
 }
 
 fn shown(db: State, user_id: Str, id: Str, trial: Trial, standing: Planting?) -> ShownTrial {
+  planting = db.planting_of(id, trial)
   ShownTrial {
     id,
     name: trial.name,
     scientist: account.name_of(db, trial.scientist_id),
     is_mine: trial.scientist_id == user_id,
-    planting: trial.planting,
+    planting,
+    is_found_clear: planting.stage != trial.planting.stage,
     planned_sowing: trial.planned_sowing,
     standing,
   }
@@ -67,7 +69,7 @@ pub fn own_trial(db: State, user: User, id: Str) -> Trial {
 // The same, for a decision that was made from a screen that may be out of date.
 pub fn own_trial_as_seen(db: State, user: User, id: Str, seen: Seen<Planting>) -> Trial {
   trial = own_trial(db, user, id)
-  seen.check_unchanged(trial.planting)
+  seen.check_unchanged(db.planting_of(id, trial))
   trial
 }
 

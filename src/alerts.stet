@@ -34,8 +34,10 @@ pub fn warn_scientists(before: State, after: State, edit tx: Tx) {
 // moves, renames or cancels trials, or adds or removes crops. No booking may clash with another
 // trial.
 fn is_harmless(before: State, after: State) -> Bool {
-  State { field, crops, trials, names: _, notebooks: _ } = after  // A new table has to be listed.
+  // A new table has to be listed.
+  State { field, crops, trials, found_clear, names: _, notebooks: _ } = after
   field == before.field
+    and found_clear.all_changes(before.found_clear, (_, _, _) => false)
     and crops.all_changes(before.crops, (_, was, now) => was is none or now is none)
     and trials.all_changes(before.trials, (_, was, now) => {
       (some(earlier), some(later)) = (was, now) else return true

@@ -3,6 +3,7 @@ import calls
 import server/backend { User }
 import ../share/crop { Crop }
 import ../share/field { Field }
+import ../share/overdue { standing_crops }
 import ../share/planting { Clash, Planting, clashes }
 import ../share/schedule { Day, farthest_days }
 import ./access
@@ -26,14 +27,14 @@ pub fn check_year(day: Day, today: Day, field: Str) {
 // Fails with the reason if the change can't be made.
 fn check(db: State, user: User, today: Day, change: Change) {
   claim if succeeds {
-    db.crops.row(change.now.crop_id) is some(listed) and every id, other in db.trials.contents() {
-      id == change.id or change.keeps_rules(db.field, listed, other.planting)
+    db.crops.row(change.now.crop_id) is some(listed) and every id, other in db.plantings() {
+      id == change.id or change.keeps_rules(db.field, listed, other)
     }
   }
 
   claim if succeeds and change.is_booking() {
-    db.crops.row(change.now.crop_id) is some(listed) and every id, other in db.trials.contents() {
-      id == change.id or trial_rules.are_apart(db.field, listed, change.now, other.planting)
+    db.crops.row(change.now.crop_id) is some(listed) and every id, other in db.plantings() {
+      id == change.id or trial_rules.are_apart(db.field, listed, change.now, other)
     }
   }
 
@@ -49,8 +50,8 @@ fn check(db: State, user: User, today: Day, change: Change) {
   claim if fails and db.crops.row(change.now.crop_id) is some(listed) {
     (any plot in change.now.plots { not db.field.is_open(plot) })
       or not trial_rules.keeps_off_standing_crops(db, today, change.id, change.now)
-      or any id, other in db.trials.contents() {
-        id != change.id and not change.keeps_rules(db.field, listed, other.planting)
+      or any id, other in db.plantings() {
+        id != change.id and not change.keeps_rules(db.field, listed, other)
       }
   }
 
@@ -68,7 +69,9 @@ fn check(db: State, user: User, today: Day, change: Change) {
     }
   }
 
-  obstacle = standing_obstacle(db, crop, today, change) else first_obstacle(db, crop, change)
+  others = db.plantings()
+  obstacle = standing_obstacle(db.field, crop, change, standing_crops(others, today))
+    else first_obstacle(db.field, crop, change, others)
   if obstacle is some((clash, other_id)) {
     board = access.board(db, user.id, today)
     other = board.trial(other_id) else panic("every trial is on the board")
@@ -78,9 +81,10 @@ fn check(db: State, user: User, today: Day, change: Change) {
 
 // Adds a trial under an id that's new, or fails with the reason.
 pub fn add(edit db: State, user: User, today: Day, id: Str, trial: Trial) {
-  claim if succeeds { trial_rules.is_booked_apart(db, id, none, trial) }
-  claim if succeeds {
-    trial_rules.is_sown_in_rested_plots(db, id, none, trial.planting)
+  claim if succeeds and trial_rules.is_booked_apart(db, id, none, trial) returns holds { holds }
+  claim if succeeds
+      and trial_rules.is_sown_in_rested_plots(db, id, none, trial.planting) returns holds {
+    holds
   }
 
   claim if succeeds {
@@ -101,17 +105,24 @@ pub fn save(
   may_add_risk: Bool = false,
 ) {
   // A caller that got this wrong would let a clash in, or refuse to record what has happened.
-  proved require db.trials.row(id) is some(stored)
+  proved require db.counted_trial(id) is some(stored)
     and may_add_risk == trial_rules.may_add_risk(stored, trial.planting)
 
-  spec was = old db.trials.row(id)
-  claim if succeeds { trial_rules.is_booked_apart(db, id, was, trial) }
-  claim if succeeds {
-    trial_rules.is_sown_in_rested_plots(db, id, was?.planting, trial.planting)
+  spec was = old db.counted_trial(id)
+  claim if succeeds
+      and trial_rules.is_booked_apart(db, id, old db.trials.row(id), trial) returns holds {
+    holds
   }
 
-  claim if succeeds and was is some(earlier) {
-    trial_rules.adds_no_clash(db, id, earlier, trial.planting)
+  claim if succeeds
+      and trial_rules.is_sown_in_rested_plots(db, id, was?.planting, trial.planting) returns holds {
+    holds
+  }
+
+  claim if succeeds
+      and was is some(earlier)
+      and trial_rules.adds_no_clash(db, id, earlier, trial.planting) returns holds {
+    holds
   }
 
   claim if succeeds {
@@ -122,9 +133,13 @@ pub fn save(
     trial_rules.keeps_off_standing_crops(old db, today, id, trial.planting)
   }
 
-  saved = db.trials.get(id)?.planting
+  saved = db.counted_trial(id)?.planting
   check(db, user, today, Change { id, was: saved, now: trial.planting, may_add_risk })
+  spec others = db.plantings()
   db.trials.put(id, trial)
+  prove if db.plantings() returns after {
+    every key, other in after { key == id or others.get(key) == other }
+  }
 }
 
 fn Change.is_booking(self) -> Bool { @was is none or not @now.is_sown() }
@@ -135,36 +150,42 @@ fn Change.puts_off_harvest(self) -> Bool {
 
 // Returns a clash with an overdue crop that counts as standing, and the id of its trial. A planting
 // that begins before that crop's meets it on its recorded dates, if at all.
-fn standing_obstacle(db: State, crop: Crop, today: Day, change: Change) -> (Clash, Text)? {
-  claim (result is none) == every id, other in db.standing_crops(today) {
+fn standing_obstacle(
+  field: Field,
+  crop: Crop,
+  change: Change,
+  standing: Map<Text, Planting>,
+) -> (Clash, Text)? {
+  claim (result is none) == every id, other in standing {
     id == change.id or trial_rules.keeps_off(crop, change.now, other)
   }
 
-  for id, other in db.standing_crops(today) {
+  for id, other in standing {
     if id == change.id or change.now.schedule.sowing < other.schedule.sowing { continue }
-    if clashes(:occupied, db.field, crop, change.now, other) { return (:occupied, id) }
-    if clashes(:unrested, db.field, crop, change.now, other) { return (:unrested, id) }
+    if clashes(:occupied, field, crop, change.now, other) { return (:occupied, id) }
+    if clashes(:unrested, field, crop, change.now, other) { return (:unrested, id) }
   }
 
   none
 }
 
 // Returns a clash that rules the change out, and the id of the trial that it's with.
-fn first_obstacle(db: State, crop: Crop, change: Change) -> (Clash, Text)? {
-  claim (result is none) == every id, other in db.trials.contents() {
-    id == change.id or change.keeps_rules(db.field, crop, other.planting)
-  }
+fn first_obstacle(
+  field: Field,
+  crop: Crop,
+  change: Change,
+  others: Map<Text, Planting>,
+) -> (Clash, Text)? {
+  claim (result is none)
+    == every id, other in others { id == change.id or change.keeps_rules(field, crop, other) }
 
-  others = db.trials.all().to_map()
   for id, other in others {
     invariant every seen_id, seen in others {
-      _rest.has(seen_id)
-        or seen_id == change.id
-        or change.keeps_rules(db.field, crop, seen.planting)
+      _rest.has(seen_id) or seen_id == change.id or change.keeps_rules(field, crop, seen)
     }
 
     if id == change.id { continue }
-    if change.obstacle(db.field, crop, other.planting) is some(clash) { return (clash, id) }
+    if change.obstacle(field, crop, other) is some(clash) { return (clash, id) }
   }
 
   none

@@ -1,11 +1,13 @@
-// The field's layout, which a manager sets, and the farm's calendar.
-import calls { Edit }
+// What a manager says of the field, which is its layout and the plots that were found clear, and
+// the farm's calendar.
+import calls { Edit, Seen }
 import time
 import tzdata
 import server/backend { Now, Staff }
 import ../share/field { Field }
+import ../share/planting { Planting }
 import ../share/schedule { Day }
-import ./state { State, Trial }
+import ./state { State }
 import ./trial_rules
 
 // The date at the farm, which may not be the date in UTC or on someone's device.
@@ -25,33 +27,38 @@ export mutation set_layout(_: Staff, edit db: State, now: Now, change: Edit<Fiel
   // This puts them in order, and drops any that are repeated or off the field.
   field.closed = field.plots().filter(plot => field.closed.has(plot))
   today = today_at(db.field, now)
-  trials = db.trials.all().values()
-  for at, trial in trials {
-    invariant every seen in trials[..at] {
-      seen.planting.plots.all(plot => field.has(plot))
-        and trial_rules.loses_no_plot(db.field, field, today, seen.planting)
-    }
-
-    check_plots_are_kept(db.field, field, trial, today)
-  }
-
+  check_trials_keep_plots(db, field, today)
   check_no_crop_stands(db, field, today)
   db.field = field
   field
 }
 
-fn check_plots_are_kept(was: Field, field: Field, trial: Trial, today: Day) {
-  claim succeeds
-    == (trial.planting.plots.all(plot => field.has(plot))
-      and trial_rules.loses_no_plot(was, field, today, trial.planting))
+fn check_trials_keep_plots(db: State, field: Field, today: Day) {
+  claim if succeeds {
+    every _, trial in db.trials.contents() { trial.planting.plots.all(plot => field.has(plot)) }
+  }
 
-  for plot in trial.planting.plots {
+  claim if succeeds and db.plantings() returns plantings {
+    every _, it in plantings { trial_rules.loses_no_plot(db.field, field, today, it) }
+  }
+
+  for id, trial in db.trials.all().to_map() {
+    check_plots_are_kept(db.field, field, trial.name, db.planting_of(id, trial), today)
+  }
+}
+
+fn check_plots_are_kept(was: Field, field: Field, name: Str, planting: Planting, today: Day) {
+  claim succeeds
+    == (planting.plots.all(plot => field.has(plot))
+      and trial_rules.loses_no_plot(was, field, today, planting))
+
+  for plot in planting.plots {
     if not field.has(plot) {
-      fail calls.invalid("The field has to keep {plot.name()}, which “{trial.name}” uses.")
+      fail calls.invalid("The field has to keep {plot.name()}, which “{name}” uses.")
     }
 
-    if was.is_open(plot) and not field.is_open(plot) and trial.planting.last_day() >= today {
-      fail calls.invalid("{plot.name()} can't be closed until “{trial.name}” is over.")
+    if was.is_open(plot) and not field.is_open(plot) and planting.last_day() >= today {
+      fail calls.invalid("{plot.name()} can't be closed until “{name}” is over.")
     }
   }
 }
@@ -69,4 +76,18 @@ fn check_no_crop_stands(db: State, field: Field, today: Day) {
       "{plot.name()} can't be closed, since “{name}” is overdue and its harvest isn't recorded."
     )
   }
+}
+
+// Notes that an overdue trial's plots were found clear today, so that nobody holds a plot forever.
+export mutation note_clear(_: Staff, edit db: State, now: Now, id: Text, seen: Seen<Planting>) {
+  trial = db.trials.get(id) else fail calls.not_found("That trial has been canceled.")
+  seen.check_unchanged(db.planting_of(id, trial))
+  today = today_at(db.field, now)
+  if not db.standing_crops(today).has(id) {
+    fail calls.invalid(
+      "Plots can only be noted clear while an overdue crop counts as standing there."
+    )
+  }
+
+  db.found_clear.insert(id, today)
 }

@@ -20,7 +20,7 @@ export mutation record_sowing(
 ) {
   trial = access.own_trial_as_seen(db, user, id, seen)
   today = today_at(db.field, now)
-  (was, day) = (trial.planting, day_that_has_come(date, today))
+  (was, day) = (db.planting_of(id, trial), day_that_has_come(date, today))
   if was.stage is :harvested(_) { fail calls.invalid("This trial has already been harvested.") }
   sown = was.sown_on(day) else fail calls.invalid("Check the year.", field: "date")
   if sown.schedule.harvest > today + farthest_days {
@@ -42,7 +42,7 @@ export mutation record_harvest(
 ) {
   trial = access.own_trial_as_seen(db, user, id, seen)
   today = today_at(db.field, now)
-  (was, day) = (trial.planting, day_that_has_come(date, today))
+  (was, day) = (db.planting_of(id, trial), day_that_has_come(date, today))
   if not was.is_sown() { fail calls.invalid("Record this trial's sowing first.") }
   cut = was.harvested_on(day) else fail calls.invalid("That's before it was sown.", field: "date")
   is_late = day > was.last_day()

@@ -10,6 +10,7 @@ import ../share/planting { maize, planted, summer, wheat }
 import ../share/schedule { date_of, day }
 import ./account { joined, signed_in }
 import ./crops
+import ./farm
 import ./fieldwork
 import ./trials
 
@@ -54,6 +55,10 @@ pub fn sowing(client: TestClient, id: Str, on: Str) -> ExportCall<()> {
 
 pub fn harvesting(client: TestClient, id: Str, on: Str) -> ExportCall<()> {
   Server.fieldwork.record_harvest(id, Seen.of(shown(client, id).planting), date_of(day(on)))
+}
+
+pub fn noting_clear(client: TestClient, id: Str) -> ExportCall<()> {
+  Server.farm.note_clear(id, Seen.of(shown(client, id).planting))
 }
 
 // Returns the message with which the server refuses a call.

@@ -1,7 +1,7 @@
 import test_tabs
 import server/scenarios { anonymous }
 import server/two_worlds
-import ./helpers { booking, canceling, open_farm }
+import ./helpers { Farm, booking, canceling, noting_clear, open_farm, sowing }
 import ./main { play }
 
 with scenarios
@@ -28,6 +28,14 @@ test "a scientist keeps notes on a trial, which nobody else can open" with test_
   })
 }
 
+// The tests below can't make up a note that's accepted, since that takes an overdue trial.
+fn try_to_note_clear(farm: Farm, id: Str) {
+  overdue = farm.ann.send(booking("Overdue", farm.wheat, "J6"))
+  farm.ann.send(sowing(farm.ann, overdue, "2026-04-01"))
+  farm.manager.send(noting_clear(farm.manager, overdue))
+  _ = farm.manager.post_call(noting_clear(farm.manager, id))
+}
+
 // This plays twice, with different notes, and fails if any route then answers an outsider
 // differently.
 test "nobody else can tell what's in a notebook" {
@@ -41,6 +49,8 @@ test "nobody else can tell what's in a notebook" {
       () => farm.ann.post_call(Server.notebook.save(id, Edit.of("", "Line 7"))),
       () => farm.ann.post_call(Server.notebook.save(id, Edit.of("", "Line 12"))),
     )
+
+    try_to_note_clear(farm, id)
   })
 }
 
@@ -54,5 +64,7 @@ test "or whether a trial has one" {
       outsiders: [copy farm.bo, copy farm.manager, anonymous()],
       () => farm.ann.post_call(Server.notebook.save(id, Edit.of("", "Line 7"))),
     )
+
+    try_to_note_clear(farm, id)
   })
 }

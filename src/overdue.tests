@@ -1,14 +1,19 @@
 // A sown trial whose harvest isn't recorded. "First" is Ann's wheat in A1, due on March 4, and
 // "Second" is Bo's wheat there, to be sown on April 4, the day after First's rest would end.
 import calls { Edit }
-import server/scenarios { TestClient, checkpoint, wait }
+import tasks
+import server/scenarios { TestClient, checkpoint, stored_rows, wait }
 import ../share/field { Field, plots }
-import ../share/schedule { day }
+import ../share/schedule { dates, day }
 import ./account { signed_in }
 import ./farm
-import ./helpers { Farm, booking, harvesting, open_farm, plan_of, refusal, revising, sowing }
+import ./helpers {
+  Farm, booking, canceling, harvesting, noting_clear, open_farm, plan_of, refusal, revising, shown,
+  sowing,
+}
 import ./alerts { mail_counts }
 import ./main { play }
+import ./people { id_of }
 import ./trials
 
 with scenarios
@@ -141,5 +146,107 @@ test "a change to the overdue trial is judged and mailed by its own dates" {
     expect mail_counts(since) == (0, 0)
     ann.send(sowing(ann, first, "03-02"))
     expect mail_counts(since) == (0, 1)
+  })
+}
+
+// ## A manager's note that its plots were found clear
+
+const not_standing = "Plots can only be noted clear while an overdue crop counts as standing there."
+
+fn set_ann_disabled(manager: TestClient, is_disabled: Bool) {
+  manager.send(Server.people.set_disabled(id_of(manager, "ann"), is_disabled))
+}
+
+test "only a manager notes a leaver's plots clear, once they're overdue, and the rest follows that" {
+  play(() => {
+    farm = open_farm()
+    (first, second, since) = (sow_first(farm), book_second(farm), checkpoint())
+    set_ann_disabled(farm.manager, true)
+    expect refusal(on("03-04", "admin"), noting_clear(farm.manager, first)) == not_standing
+    expect on("03-10", "bo").send(noting_clear(farm.bo, first)) fails e and e.kind is :forbidden
+
+    row = stored_rows("trials")
+    farm.manager.send(noting_clear(farm.manager, first))
+    expect stored_rows("trials") == row and row.size == 2
+    expect shown(farm.bo, first).planting.schedule == dates("03-01 03-02 03-03 03-04")
+    expect mail_counts(since) == (0, 1)
+    expect refusal(on("03-11", "admin"), noting_clear(farm.manager, first)) == not_standing
+
+    bo = on("04-10", "bo")
+    expect refusal(bo, sowing(bo, second, "04-09"))
+      == "That doesn't fit. After “First” (ann), A1 must rest from Wheat through Apr 9, 2027."
+    bo.send(sowing(bo, second, "04-10"))
+  })
+}
+
+// Returns the ids of First, whose plots were found clear on March 10, and of Second.
+fn noted_on_march_10(farm: Farm) -> (Text, Text) {
+  (first, second) = (sow_first(farm), book_second(farm))
+  on("03-10", "admin").send(noting_clear(farm.manager, first))
+  wait(1m)
+  (first, second)
+}
+
+test "the true harvest takes the note's place, and is late only if it's after the note's day" {
+  play(() => {
+    farm = open_farm()
+    (first, _) = noted_on_march_10(farm)
+    for is_disabled in [true, false] { set_ann_disabled(farm.manager, is_disabled) }
+    (ann, since, cut) = (on("03-11", "ann"), checkpoint(), each("03-04", "03-10", "03-11"))
+    ann.send(harvesting(ann, first, cut))
+    expect shown(ann, first).planting.last_day() == day(cut)
+      and not shown(ann, first).is_found_clear
+    expect flagged(ann) == (if cut == "03-04" { [] } else { ["Second"] })
+    expect mail_counts(since) == (0, 0)
+  })
+}
+
+test "a harvest after the note's day flags and mails a booking that went by the note" {
+  play(() => {
+    farm = open_farm()
+    first = sow_first(farm)
+    on("03-10", "admin").send(noting_clear(farm.manager, first))
+    _ = farm.bo.send(booking("Sweet", farm.maize, "A1", "03-11 06-01 06-10 09-01"))
+    (ann, since) = (on("03-12", "ann"), checkpoint())
+    expect flagged(ann) == []
+    ann.send(harvesting(ann, first, "03-11"))
+    expect flagged(ann) == ["Sweet"] and mail_counts(since) == (0, 1)
+  })
+}
+
+test "a noted trial counts as harvested, so it can only be renamed, and its plot closed the next day" {
+  play(() => {
+    farm = open_farm()
+    (ann, (first, second)) = (farm.ann, noted_on_march_10(farm))
+    expect refusal(ann, sowing(ann, first, "03-02")) == "This trial has already been harvested."
+    longer = plan_of("First", farm.wheat, "A1", "03-01 03-02 03-03 09-01")
+    expect refusal(ann, revising(ann, first, longer)).contains("only its name")
+    renamed = plan_of("Renamed", farm.wheat, "A1", "03-01 03-02 03-03 03-04")
+    _ = ann.send(revising(ann, first, renamed))
+    expect shown(ann, first).is_found_clear
+
+    farm.bo.send(canceling(farm.bo, second))
+    closing = Server.farm.set_layout(Edit.of(Field {}, Field { closed: plots("A1") }))
+    expect refusal(farm.manager, closing) == "A1 can't be closed until “Renamed” is over."
+    _ = on("03-11", "admin").send(closing)
+  })
+}
+
+test "if a note races the scientist's harvest, one is saved, and the other is told of it" {
+  play(() => {
+    farm = open_farm()
+    (first, ann) = (sow_first(farm), on("03-10", "ann"))
+    (note, cut) = (noting_clear(farm.manager, first), harvesting(ann, first, "03-04"))
+    simulate(only: [], () => {
+      replies = tasks.map_index(2, i => if i == 0 {
+        farm.manager.post_call(note)
+      } else {
+        ann.post_call(cut)
+      })
+
+      is_noted = replies[0].status() == 200
+      expect replies[if is_noted { 1 } else { 0 }].contains("changed_elsewhere")
+      expect shown(ann, first).planting.last_day() == day(if is_noted { "03-10" } else { "03-04" })
+    })
   })
 }

@@ -186,6 +186,7 @@ fn Season.work_on(edit self, at: Int, name: Str, work: Work) {
     }
     :harvest => {
       now = after_harvest(@board, trial, on)
+      trial.is_found_clear = false
       call = Server.fieldwork.record_harvest(trial.id, seen, date_of(on))
       _ = @send(name, call, is_own and now is not none)
     }
@@ -197,6 +198,19 @@ fn Season.work_on(edit self, at: Int, name: Str, work: Work) {
   }
 
   if is_own and now is some(planting) { @board.trials[at] = ShownTrial { ..trial, planting } }
+}
+
+// Notes that a trial's plots were found clear. It's usually one that's sown.
+fn Season.note_clear(edit self, name: Str) {
+  first_sown = @board.trials.find_where(it => it.planting.stage is :sown)
+  drawn = @dice.below(@board.trials.size)
+  at = if @dice.below(3) == 0 { drawn } else { first_sown else drawn }
+  trial = copy @board.trials[at]
+  is_allowed = name == "admin" and stands(@board, trial.planting)
+  _ = @send(name, Server.farm.note_clear(trial.id, Seen.of(trial.planting)), is_allowed)
+  if not is_allowed { return }
+  planting = Planting { ..trial.planting, stage: :harvested(@board.today) }
+  @board.trials[at] = ShownTrial { ..trial, planting, is_found_clear: true }
 }
 
 fn Season.change_a_crop(edit self) {
@@ -223,7 +237,7 @@ fn Season.change_the_field(edit self) {
 
 // Takes one step, and returns who took it.
 fn Season.step(edit self) -> Text {
-  (roll, count) = (@dice.below(20), @board.trials.size)
+  (roll, count) = (@dice.below(22), @board.trials.size)
   name: Text = ["ann", "bo"][@dice.below(2)]
   match roll {
     0 => @change_a_crop()
@@ -233,6 +247,11 @@ fn Season.step(edit self) -> Text {
       @board.today += 1
     }
     _ if roll < 10 or count == 0 => @book(name)
+    20..=21 => {
+      by = if @dice.below(8) == 0 { name } else { "admin" }
+      @note_clear(by)
+      return by
+    }
     else => {
       at = count - 1 - @dice.below(min(count, 6))
       by = if @dice.below(8) == 0 { name } else { copy @board.trials[at].scientist }

@@ -34,15 +34,40 @@ pub type State {
   pub crops: store.Table<Text, Crop> = store.Table(),                   // by id
   pub trials: store.Table<Text, Trial> = store.Table(),                 // by id
   pub notebooks: store.Table<Text, Private<Notebook>> = store.Table(),  // by trial id
+
+  // By trial id, the day on which a manager found an overdue trial's plots clear. This is the
+  // farm's record, and so isn't in the scientist's row.
+  pub found_clear: store.Table<Text, Day> = store.Table(),
 }
 
 pub State is store.Tables
 
-// Each trial's planting, by id.
-pub fn State.plantings(self) -> Map<Text, Planting> {
-  claim every id: Text { result.get(id) == @trials.row(id)?.planting }
+// What a trial counts as. If its plots were found clear, it was harvested on that day, until its
+// scientist records the true one.
+pub fn State.planting_of(self, id: Str, trial: Trial) -> Planting {
+  claim if trial.planting.stage is :sown and @found_clear.row(id) is some(noted) {
+    trial.planting.harvested_on(noted) == result
+  } else {
+    result == trial.planting
+  }
 
-  Map.of(@trials.all().to_list(), ((id, trial)) => (id, trial.planting))
+  if trial.planting.stage is not :sown { return trial.planting }
+  day = @found_clear.get(id) else return trial.planting
+  trial.planting.harvested_on(day) else panic("plots are only found clear after their sowing")
+}
+
+pub fn State.counted_trial(self, id: Str) -> Trial? {
+  trial = try @trials.get(id)
+  Trial { ..trial, planting: @planting_of(id, trial) }
+}
+
+// What each trial counts as, by id.
+pub fn State.plantings(self) -> Map<Text, Planting> {
+  claim every id: Text { result.get(id) == @counted_trial(id)?.planting }
+
+  var plantings = Map<Text, Planting>()
+  for row in @trials.all() { plantings[row.key()] = @planting_of(row.key(), row.value()) }
+  plantings
 }
 
 pub fn State.standing_crops(self, today: Day) -> Map<Text, Planting> {
@@ -74,7 +99,7 @@ pub State is saved_state.Stored {
   // This runs after every change, whichever mutation, job or sign-up made it. If a rule is broken,
   // nothing is saved. state.tests breaks each of them on purpose.
   fn rules(before: State, after: State, edit tx: saved_state.Tx) {
-    State { names, field, crops, trials, notebooks } = after
+    State { names, field, crops, trials, notebooks, found_clear } = after
     is_manager = tx.role >= Role.manager.rank()
 
     only_own_name = names.all_changes(before.names, (member_id, _, _) => member_id == tx.user_id)
@@ -99,6 +124,19 @@ pub State is saved_state.Stored {
       and trials.all_new_values(before.trials, trial => trial.scientist_id, id => id == tx.user_id)
     kept_owners = tx.keeps_rule("only its own scientist books or changes a trial", only_own_trials)
     proved require kept_owners
+
+    no_note = found_clear.all_changes(before.found_clear, (_, _, _) => false)
+    kept_noting = tx.keeps_rule("only a manager notes plots clear", no_note or is_manager)
+    proved require kept_noting
+
+    noted_today = found_clear.all_changes(before.found_clear, (id, was, now) => {
+      today = today_at(before.field, tx.now)
+      was is none and now == today and before.standing_crops(today).has(id)
+    })
+
+    kept_notes =
+      tx.keeps_rule("a standing crop's plots are noted clear once, for today", noted_today)
+    proved require kept_notes
 
     only_own_notebooks = notebooks.all_old_rows(before.notebooks, row => row.owner == tx.user_id)
       and notebooks.all_new_values(before.notebooks, row => row.owner, id => id == tx.user_id)
@@ -143,7 +181,9 @@ pub State is saved_state.Stored {
     proved require kept_sown
 
     plots_rest = trials.all_changes(before.trials, (id, was, now) => {
-      trial_rules.is_sown_in_rested_plots(after, id, was?.planting, now?.planting else return true)
+      later = now?.planting else return true
+      counted = before.counted_trial(id)?.planting
+      was?.planting == later or trial_rules.is_sown_in_rested_plots(after, id, counted, later)
     })
 
     kept_rest = tx.keeps_rule("a plot rests between the trials that are sown in it", plots_rest)
@@ -151,7 +191,9 @@ pub State is saved_state.Stored {
 
     no_new_risk = trials.all_changes(before.trials, (id, was, now) => {
       (some(earlier), some(later)) = (was, now) else return true
-      trial_rules.adds_no_clash(after, id, earlier, later.planting)
+      counted = before.counted_trial(id) else return true
+      earlier.planting == later.planting
+        or trial_rules.adds_no_clash(after, id, counted, later.planting)
     })
 
     kept_no_new_risk =
@@ -187,8 +229,9 @@ pub State is saved_state.Stored {
     kept_days = tx.keeps_rule("no sowing or harvest is recorded ahead of its day", days_have_come)
     proved require kept_days
 
-    harvested_stays = trials.all_changes(before.trials, (_, was, now) => {
-      trial_rules.stays_once_harvested(was?.planting, now?.planting)
+    harvested_stays = trials.all_changes(before.trials, (id, was, now) => {
+      counted = before.counted_trial(id)?.planting
+      was?.planting == now?.planting or trial_rules.stays_once_harvested(counted, now?.planting)
     })
 
     kept_harvested = tx.keeps_rule("a harvested trial stays harvested", harvested_stays)
@@ -250,10 +293,8 @@ pub State is saved_state.Stored {
 
 fn closes_no_held_plot(before: State, after: State, now: Moment) -> Bool {
   today = today_at(before.field, now)
-  after.trials.all().values().all(trial => {
-    trial_rules.loses_no_plot(before.field, after.field, today, trial.planting)
-  })
-    and before.standing_crops(today).all((_, standing) => {
-      trial_rules.loses_no_plot(before.field, after.field, today, standing)
+  after.plantings().all((_, it) => trial_rules.loses_no_plot(before.field, after.field, today, it))
+    and before.standing_crops(today).all((_, it) => {
+      trial_rules.loses_no_plot(before.field, after.field, today, it)
     })
 }

@@ -10,6 +10,7 @@ import ../share/schedule { day }
 // that, and Bo has booked maize in B1 that flowers before Ann's. He has harvested wheat in B4 and
 // C6, sown maize in B2 two months early, and never sowed what he booked in A3 and B3. B3 and J1 are
 // closed, and so is B5, where his wheat is still standing. He entered his maize in A2 as sown.
+// His wheat in A5 was due on September 1, and a manager found it gone on September 5.
 fn sample_state() -> State {
   var sample = State {}
   sample.field.closed = plots("J1 B3 B5")
@@ -35,6 +36,8 @@ fn sample_state() -> State {
   entered = trial_of("bo", planted("maize", "A2", "02-01 04-12 04-26 07-04", :sown))
   sample.trials.insert("entered", Trial { ..entered, planned_sowing: none })
   sample.trials.insert("overdue", trial_of("bo", planted("wheat", "B5", summer, :sown)))
+  sample.trials.insert("noted", trial_of("bo", noted_wheat(:sown)))
+  sample.found_clear.insert("noted", day("09-05"))
   sample.notebooks.insert("early", notebook_of("bo"))
   sample
 }
@@ -42,6 +45,8 @@ fn sample_state() -> State {
 fn notebook_of(owner: Str) -> Private<Notebook> { Private(owner, Notebook { text: "Line 7" }) }
 
 fn harvested_wheat(on: Str) -> Planting { planted("wheat", "B4", summer, :harvested(day(on))) }
+
+fn noted_wheat(stage: Stage) -> Planting { planted("wheat", "A5", summer, stage) }
 
 fn trial_of(scientist_id: Str, planting: Planting) -> Trial {
   Trial { scientist_id, name: "A trial", planting, planned_sowing: planting.schedule.sowing }
@@ -99,6 +104,34 @@ test "only its own scientist books or changes a trial" {
   expect bo_saves("booked", planted("maize", "A1")) == rule
   given_away = trial_of("bo", planted("maize", "A1"))
   expect verdict("ann", db => db.trials.put("booked", given_away)) == rule
+}
+
+test "only a manager notes plots clear" {
+  expect verdict("mo", :manager, db => db.found_clear.put("ahead", day("12-31"))) == allowed
+  expect verdict(each("ann", "bo"), db => db.found_clear.put("ahead", day("12-31")))
+    == "only a manager notes plots clear"
+}
+
+test "a standing crop's plots are noted clear once, for today" {
+  rule = "a standing crop's plots are noted clear once, for today"
+  expect verdict("mo", :manager, db => db.found_clear.put("ahead", day("12-30"))) == rule
+  expect verdict("mo", :manager, today: "07-04", db => db.found_clear.put("ahead", day("07-04")))
+    == rule
+  expect verdict("mo", :manager, db => db.found_clear.remove("noted")) == rule
+  id = each("booked", "sown", "done", "noted", "no such trial")
+  expect verdict("mo", :manager, db => db.found_clear.put(id, day("12-31"))) == rule
+}
+
+test "the other rules take a trial whose plots were found clear as harvested that day" {
+  later = "11-20 11-29 12-01"
+  expect bo_saves("new", planted("wheat", "A5", "10-05 {later}"))
+    == "a booking clashes with no other trial"
+  expect bo_saves("new", planted("wheat", "A5", "10-06 {later}")) == allowed
+  expect bo_saves("noted", planted("wheat", "A5", "04-01 06-10 06-24 09-02", :sown))
+    == "a harvested trial stays harvested"
+  expect bo_saves("noted", noted_wheat(each(Stage.sown, :harvested(day("09-01"))))) == allowed
+  expect verdict("mo", :manager, today: "09-05", db => db.field.closed.extend(plots("A5")))
+    == "a plot isn't closed until its trials are over"
 }
 
 test "a booking clashes with no other trial" {

@@ -12,8 +12,8 @@ import ./state { State, Trial }
 pub fn is_booked_apart(db: State, id: Str, was: Trial?, now: Trial) -> Bool {
   if not is_booking(was, now) { return true }
   crop = db.crops.get(now.planting.crop_id) else return false
-  db.trials.all().to_map().all((other_id, other) => {
-    other_id == id or are_apart(db.field, crop, now.planting, other.planting)
+  db.plantings().all((other_id, other) => {
+    other_id == id or are_apart(db.field, crop, now.planting, other)
   })
 }
 
@@ -108,8 +108,8 @@ fn moves_as_one(was: Planting, now: Planting) -> Bool {
 pub fn is_sown_in_rested_plots(db: State, id: Str, was: Planting?, now: Planting) -> Bool {
   if not now.is_sown() or was == now { return true }
   crop = db.crops.get(now.crop_id) else return false
-  db.trials.all().to_map().all((other_id, other) => {
-    other_id == id or leaves_rest(db.field, crop, was, now, other.planting)
+  db.plantings().all((other_id, other) => {
+    other_id == id or leaves_rest(db.field, crop, was, now, other)
   })
 }
 
@@ -140,8 +140,8 @@ pub fn keeps_the_booked_day(was: Trial?, now: Trial) -> Bool {
 pub fn adds_no_clash(db: State, id: Str, was: Trial, now: Planting) -> Bool {
   if was.planting == now or may_add_risk(was, now) { return true }
   crop = db.crops.get(now.crop_id) else return false
-  db.trials.all().to_map().all((other_id, other) => {
-    other_id == id or has_only_old_clashes(db.field, crop, was.planting, now, other.planting)
+  db.plantings().all((other_id, other) => {
+    other_id == id or has_only_old_clashes(db.field, crop, was.planting, now, other)
   })
 }
 

@@ -52,7 +52,7 @@ export mutation book(
 
 export mutation revise(user: User, edit db: State, now: Now, id: Text, change: Edit<Plan>) -> Plan {
   trial = access.own_trial(db, user, id)
-  (today, was) = (today_at(db.field, now), trial.planting)
+  (today, was) = (today_at(db.field, now), db.planting_of(id, trial))
   plan = change.over(Plan.of(trial.name, was))
   asked = read_planting(plan)
 

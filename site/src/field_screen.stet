@@ -158,7 +158,9 @@ view PlotCard(board: Board, plot: Plot, on.close) {
             <a href="/trials/{trial.id}">{trial.name}</a>
             <small><CropLabel crop={board.crop_of(trial.planting)}/> " · {trial.scientist}"</small>
             <small>{span_text(trial.counted().in_ground())}</small>
-            if trial.standing is not none { <small class="warning">"Its harvest isn't recorded."</small> }
+            if trial.standing is not none {
+              <small class="warning">"Its harvest isn't recorded."</small>
+            }
           </div>
         </li>
       }
