@@ -75,3 +75,37 @@ test "a sowing that would leave the crop overdue shows whom that puts at risk" {
     expect tab.texts(css(".risk-warning")) == ["This puts “Second” (bo) at risk."]
   })
 }
+
+test "a manager notes its plots clear, after being asked, and its page shows the note" {
+  play(() => {
+    farm = open_farm()
+    (first, _) = (sow_first(farm), book_second(farm))
+    expect not on("03-04", "admin").open_tab("/trials/{first}").is_visible("Note plots clear")
+    ann = on("03-10", "ann").open_tab("/trials/{first}")
+    expect not ann.is_visible("Note plots clear")
+
+    tab = farm.manager.open_tab("/trials/{first}")
+    tab.click("Note plots clear")
+    expect tab.texts(css(".risk-warning")) == ["This puts “Second” (bo) at risk."]
+    tab.click("Cancel")
+    expect tab.is_visible("Harvest overdue")
+    tab.click("Note plots clear")
+    tab.click("Save the note")
+    expect tab.texts(css(".details dd")) == [
+      "A1",
+      "Mar 1, 2027",
+      "Mar 2 to Mar 3, 2027",
+      "Mar 4, 2027 (not recorded)",
+      "Mar 10, 2027, as a manager noted",
+      "No Wheat through Apr 9, 2027",
+    ]
+    expect tab.is_visible("Found clear") and not tab.is_visible("Note plots clear")
+    expect tab.is_visible("The plots are noted clear.")
+
+    ann.reload()
+    ann.click("Correct harvest")
+    ann.type("Harvested on", "2027-03-04")
+    ann.click("Save")
+    expect ann.texts(css(".details dd"))[3..] == ["Mar 4, 2027", "No Wheat through Apr 3, 2027"]
+  })
+}

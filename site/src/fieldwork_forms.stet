@@ -1,4 +1,5 @@
-// Recording a sowing or a harvest. Each dialog shows what a date would do before it's saved.
+// Recording a sowing or a harvest, or noting plots clear. Each dialog shows what that would do before
+// it's saved.
 import calls
 import time { Date }
 import widgets/dialog
@@ -6,6 +7,7 @@ import widgets/toasts
 import ../../share/board { Board, ShownTrial }
 import ../../share/planting { Planting }
 import ../../share/schedule { Day, date_of, day_text, span_text }
+import ../../src/farm
 import ../../src/fieldwork
 import ./frame { Input }
 import ./status { RiskWarning }
@@ -101,4 +103,38 @@ view Preview(board: Board, trial: ShownTrial, now: Planting) {
       <p class="alert danger preview">{board.explain(risk.clash, now, risk.other)}</p>
     }
   }
+}
+
+// For a manager, while the trial is overdue and counts as standing.
+pub view NoteClear(board: Board, trial: ShownTrial) {
+  var is_asking = false
+
+  <div class="row"><button on.click={@is_asking = true}>"Note plots clear"</button></div>
+  if @is_asking { <NoteClearDialog board={board} trial={trial} on.close={@is_asking = false}/> }
+}
+
+view NoteClearDialog(board: Board, trial: ShownTrial, on.close) {
+  live decision = calls.deciding_on(trial.planting)
+
+  <dialog.Dialog aria-label="Note plots clear" on.close={on.close()}>
+    <h2>"Were its plots found clear today?"</h2>
+    <form
+      on.submit={
+        await Server.farm.note_clear(trial.id, @decision.seen)
+        toasts.show("The plots are noted clear.", kind: :success)
+        await on.close()
+      }
+    >
+      <p>
+        "{trial.title()} will count as harvested on {day_text(board.today)}. The note can't be taken back, but its scientist can still record the true harvest."
+      </p>
+      if trial.planting.harvested_on(board.today) is some(cleared) {
+        <RiskWarning before={board} after={board.with_planting(trial.id, cleared)}/>
+      }
+      <footer>
+        <button class="primary">"Save the note"</button>
+        <button type="button" autofocus on.click={on.close()}>"Cancel"</button>
+      </footer>
+    </form>
+  </dialog.Dialog>
 }

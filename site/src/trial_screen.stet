@@ -6,9 +6,10 @@ import widgets/dialog
 import ../../share/board { Board, ShownTrial }
 import ../../share/field { Plot, plot_names }
 import ../../share/schedule { day_text, span_text }
+import ../../src/account
 import ../../src/trials
 import ./field_map { FieldMap, Key, Legend, Tile }
-import ./fieldwork_forms { Fieldwork }
+import ./fieldwork_forms { Fieldwork, NoteClear }
 import ./frame { Shell }
 import ./notebook_form { NotebookCard }
 import ./status { CropLabel, RiskBadge, StatusBadge, status_of }
@@ -16,15 +17,16 @@ import ./timeline { SameCropTimeline }
 
 view TrialScreen(id: Text) at "/trials/{id}" in Shell {
   live board = await Server.trials.board()
+  live is_manager = await Server.account.is_manager()
 
   if @board.trial(id) is some(trial) {
-    <TrialPage key={trial.id} board={@board} trial={trial}/>
+    <TrialPage key={trial.id} board={@board} trial={trial} is_manager={@is_manager}/>
   } else {
     <NoSuchTrial/>
   }
 }
 
-view TrialPage(board: Board, trial: ShownTrial) {
+view TrialPage(board: Board, trial: ShownTrial, is_manager: Bool) {
   <title>{trial.name}</title>
   <header>
     <hgroup>
@@ -47,6 +49,7 @@ view TrialPage(board: Board, trial: ShownTrial) {
       <div class="card stack">
         <Facts board={board} trial={trial}/>
         if trial.is_mine { <Fieldwork board={board} trial={trial}/> }
+        if is_manager and trial.standing is not none { <NoteClear board={board} trial={trial}/> }
       </div>
       if trial.is_mine { <NotebookCard trial_id={trial.id}/> }
     </div>
@@ -133,10 +136,17 @@ view Facts(board: Board, trial: ShownTrial) {
         {span_text(planting.flowering())}
       }
     </dd>
-    <dt>
-      if planting.stage is :harvested(_) { "Harvested" } else { "Harvest" }
-    </dt>
-    <dd>{day_text(planting.last_day())}</dd>
+    if trial.is_found_clear {
+      <dt>"Harvest"</dt>
+      <dd>"{day_text(planting.schedule.harvest)} (not recorded)"</dd>
+      <dt>"Found clear"</dt>
+      <dd>"{day_text(planting.last_day())}, as a manager noted"</dd>
+    } else {
+      <dt>
+        if planting.stage is :harvested(_) { "Harvested" } else { "Harvest" }
+      </dt>
+      <dd>{day_text(planting.last_day())}</dd>
+    }
     if crop.rest_days > 0 {
       <dt>"Rest"</dt>
       <dd>
