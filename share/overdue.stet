@@ -42,7 +42,7 @@ pub fn standing_crops(plantings: Map<Text, Planting>, today: Day) -> Map<Text, P
 }
 
 // It's sown, its harvest is overdue, and no trial is recorded as sown after it in any of its plots.
-pub spec fn is_standing(plantings: Map<Text, Planting>, today: Day, planting: Planting) -> Bool {
+spec fn is_standing(plantings: Map<Text, Planting>, today: Day, planting: Planting) -> Bool {
   planting.stage is :sown and planting.schedule.harvest < today and every plot in planting.plots {
     not is_sown_after(plantings, plot, planting.schedule.sowing)
   }
@@ -54,7 +54,7 @@ spec fn is_sown_after(plantings: Map<Text, Planting>, plot: Plot, day: Int) -> B
   }
 }
 
-fn is_overdue(planting: Planting, today: Day) -> Bool {
+pub fn is_overdue(planting: Planting, today: Day) -> Bool {
   planting.stage is :sown and planting.schedule.harvest < today
 }
 

@@ -6,6 +6,8 @@ import server/backend { Tx }
 import server/jobs
 import server/mail
 import ../share/board { Board, ShownTrial }
+import ../share/overdue { is_overdue }
+import ../share/schedule { Day }
 import ./access
 import ./farm { today_at }
 import ./mail_settings { Mailer }
@@ -19,29 +21,30 @@ Alerts is jobs.Queue { name = "alerts" }
 // The store calls this at the end of every change, so no route can leave it out.
 pub fn warn_scientists(before: State, after: State, edit tx: Tx) {
   spec day = today_at(before.field, old tx.now)
-  claim is_harmless(before, after) or any add_alerts(_, was, now) returned _ {
+  claim is_harmless(before, after, day) or any add_alerts(_, was, now) returned _ {
     identical(was, access.board(before, old tx.user_id, day))
       and identical(now, access.board(after, old tx.user_id, day))
   }
 
-  if is_harmless(before, after) { return }
   today = today_at(before.field, tx.now)
+  if is_harmless(before, after, today) { return }
   (was, now) = (access.board(before, tx.user_id, today), access.board(after, tx.user_id, today))
   add_alerts(edit tx, was, now)
 }
 
 // Comparing two boards is slow on a large farm, so it's skipped for a change that only books,
 // moves, renames or cancels trials, or adds or removes crops. No booking may clash with another
-// trial.
-fn is_harmless(before: State, after: State) -> Bool {
+// trial, but one that came in overdue could stand in another's way.
+fn is_harmless(before: State, after: State, today: Day) -> Bool {
   // A new table has to be listed.
   State { field, crops, trials, found_clear, names: _, notebooks: _ } = after
   field == before.field
     and found_clear.all_changes(before.found_clear, (_, _, _) => false)
     and crops.all_changes(before.crops, (_, was, now) => was is none or now is none)
     and trials.all_changes(before.trials, (_, was, now) => {
-      (some(earlier), some(later)) = (was, now) else return true
-      not later.planting.is_sown() or later.planting == earlier.planting
+      planting = now?.planting else return true
+      if was is none { return not is_overdue(planting, today) }
+      not planting.is_sown() or was?.planting == planting
     })
 }
 

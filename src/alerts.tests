@@ -1,9 +1,14 @@
 import test_tabs { css }
+import server/saved_state
 import server/scenarios { Checkpoint, checkpoint, kill, last_as_reply, set_peer, start, wait }
+import ../share/board { board_with }
+import ../share/planting { Planting, planted }
+import ../share/model { DrawnBoard, DrawnPlanting }
 import ./account { joined, signed_in }
 import ./helpers { Farm, booking, harvesting, open_farm, plan_of, revising, shown, sowing }
 import ./main { play }
 import ./people { id_of }
+import ./state { Trial }
 
 with scenarios
 
@@ -123,6 +128,60 @@ test "the same goes for narrower paths" with test_tabs {
     tab.click("Save the layout")
     expect mail_counts(since) == (1, 1)
   })
+}
+
+// ## Whatever a route saves
+
+fn state_of(board: Board) -> State {
+  var db = State { field: board.field }
+  for id, crop in board.crops { db.crops.insert(id, crop) }
+  for it in board.trials {
+    (planting, planned_sowing) = (it.planting, it.planned_sowing)
+    db.trials.insert(it.id, Trial {
+      scientist_id: it.scientist,
+      name: it.name,
+      planting,
+      planned_sowing,
+    })
+  }
+
+  db
+}
+
+// If the rules let Ann save this planting as the trial `id`, the alerts are the model's.
+fn check_alerts(was: Board, id: Str, planting: Planting) {
+  planned_sowing = if planting.is_sown() {
+    was.trial(id)?.planned_sowing
+  } else {
+    planting.schedule.sowing
+  }
+
+  before = state_of(was)
+  var after = copy before, tx = saved_state.fake_tx("Ann", Moment.epoch() + 24h * was.today)
+  after.trials.put(id, Trial { scientist_id: "Ann", name: "Changed", planting, planned_sowing })
+  saved_state.run_rules(before, after, edit tx)
+  if tx.broken_rule is not none { return }
+
+  now = access.board(after, "Ann", was.today)
+  for trial in now.trials {
+    is_due = not trial.is_mine and model.is_newly_at_risk(was, now, trial)
+    expect Alerts {}.count_for(tx, trial.id) == if is_due { 1 } else { 0 }
+  }
+}
+
+// This covers the changes that `is_harmless` skips, including some that no route makes today.
+test "any trial that's saved alerts whom it should" (drawn: DrawnBoard, changed: DrawnPlanting) {
+  check_alerts(drawn.board(), each("0", "new"), changed.planting())
+}
+
+test "even a new one that fits by its own dates, but is already overdue" {
+  lapsed = board_with([planted("maize", "A1", "02-20 06-10 06-24 09-01")])
+  bos = lapsed.trials.map(trial => ShownTrial { ..trial, scientist: "Bo" })
+  check_alerts(
+    Board { ..lapsed, trials: bos },
+    "new",
+    planted("wheat", "A1", "02-01 02-02 02-03 02-04", :sown),
+  )
 }
 
 // ## When the mail can't go at once

@@ -187,7 +187,7 @@ fn noted_on_march_10(farm: Farm) -> (Text, Text) {
   (first, second)
 }
 
-test "the true harvest takes the note's place, and is late only if it's after the note's day" {
+test "the true harvest takes the note's place, with no second mail for the same risk" {
   play(() => {
     farm = open_farm()
     (first, _) = noted_on_march_10(farm)

@@ -1,5 +1,5 @@
-// Recording a sowing or a harvest, or noting plots clear. Each dialog shows what that would do before
-// it's saved.
+// Recording a sowing or a harvest, or noting plots clear. Each dialog shows what that would do
+// before it's saved.
 import calls
 import time { Date }
 import widgets/dialog
@@ -110,7 +110,9 @@ pub view NoteClear(board: Board, trial: ShownTrial) {
   var is_asking = false
 
   <div class="row"><button on.click={@is_asking = true}>"Note plots clear"</button></div>
-  if @is_asking { <NoteClearDialog board={board} trial={trial} on.close={@is_asking = false}/> }
+  if @is_asking {
+    <NoteClearDialog board={board} trial={trial} on.close={@is_asking = false}/>
+  }
 }
 
 view NoteClearDialog(board: Board, trial: ShownTrial, on.close) {
