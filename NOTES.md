@@ -3,16 +3,6 @@
 ## Open questions
 The brief is silent on these. Each says what the app does today.
 
-- **Does a late sowing break "never booked within pollen distance"?** We read that rule as being
-  about booking. A late sowing has already happened, so it's recorded even if it makes two trials
-  flower together, and both are flagged.
-- **What if the manager raises a crop's pollen distance or rest, or corrects the plots' size?** It
-  takes effect at once, and the trials that no longer fit are flagged, as after a late sowing.
-  Refusing would leave new trials to be booked by a figure that's known to be wrong.
-- **Does growing another crop count as rest?** Yes. Rest is the time between two trials of one crop.
-- **What if a seed went into a plot that hadn't rested?** That sowing can't be recorded, and nor can
-  a harvest so late that a trial already sown after it would lose its rest, or an early sowing that
-  adds a clash. So nobody is told of those risks. They could be recorded and flagged instead.
 - **What if a plot is closed under a crop whose harvest is overdue?** That can happen if the crop
   didn't count as standing when the plot was closed. The trial keeps it until its harvest is
   recorded, but can't be given more time there. Its dates can still be corrected to days that have
@@ -20,13 +10,9 @@ The brief is silent on these. Each says what the app does today.
 - **Is an early sowing refused if it leaves the crop overdue at once, and so flags the next trial?**
   No. It's judged by its own dates, as any change to an overdue trial is, and the next trial's
   scientist is mailed. Refusing it would leave a standing crop off the record.
-- **Who looks after the trials of a scientist who has left?** Nobody, not even the manager. They
-  keep their plots until their dates and their rest have passed, even if they were never sown, and
-  the field can never shrink past them. A manager could be allowed to cancel such bookings.
-- **May two people have the same name?** Yes, and anyone can change their own. So a scientist can
-  make their trials look like a colleague's, though they get no rights over the colleague's.
-- **Is there a limit on what one scientist books?** No, so one could fill the field for ten years,
-  and slow the app for everyone. README.md has figures.
+- **Should a trial that was entered as sown be able to hold a booked plot by its harvest?** It can,
+  like any sown trial, by a late harvest or by leaving its harvest overdue. A manager's note ends
+  the second, but the rest still runs from the note's day.
 
 ## Rules that always hold
 
@@ -34,6 +20,8 @@ The brief is silent on these. Each says what the app does today.
 - A visitor sees only the sign-in form. People join by invitation.
 - Everyone who is signed in sees the field, the crops and every trial, and may book trials.
 - Only its own scientist can change, sow, harvest or cancel a trial. Nobody books on another's behalf.
+- So nobody changes the trials of someone who has left, not even a manager. Their bookings keep
+  their plots and their rest, even if they're never sown.
 - Only its own scientist can read or write a trial's notebook.
 - Only a farm manager changes the field or the crops, or notes plots clear. A manager can also
   invite and disable scientists. An admin can do what a manager can, and gives out roles.
@@ -53,15 +41,19 @@ The brief is silent on these. Each says what the app does today.
 - Whoever gains a risk, or a shared day of flowering, by someone else's change is mailed.
 - Every trial is of a listed crop, on plots that exist.
 - Nothing is booked or sown in a closed plot, and no planned harvest there is put off to today or
-  later. A plot can't be closed until the day after the harvest of each trial that has it, which is
-  the recorded day, or else the planned one, or while an overdue crop counts as standing in it.
+  later. A plot can't be closed while an overdue crop counts as standing in it, or until the day
+  after the harvest of each trial that has it, which is the recorded, noted or else planned day.
 - No sowing or harvest is recorded ahead of its day, and a harvested trial stays harvested.
 
 ## Other rules that a user would notice
 - Pollen distance is between the nearest edges of two trials' plots, across the paths. A plot at
   exactly that distance is too near, and one shared day of flowering is an overlap.
 - A trial holds its plots from its sowing day through its harvest day. Rest is counted in whole days
-  after that.
+  after that. It's the time between two trials of one crop, so growing another counts as rest.
+- A late sowing or harvest, or a manager's new figure for a crop or the plots, is saved even if
+  trials then clash, and they're flagged.
+- But a sowing in a plot that hasn't rested is refused, even if it happened, and so is a harvest so
+  late that a trial already sown after it would lose its rest.
 - A sown trial whose harvest is overdue counts as standing through today, with its rest after that,
   for other trials' bookings, sowings and flags, and for the map, the shading and the offered dates.
   A refusal or a flag for that reason names it, and says that its harvest isn't recorded.
@@ -80,8 +72,8 @@ The brief is silent on these. Each says what the app does today.
   the app told the two apart count as booked.
 - A date is within ten years of the day on which it's entered, or moved by a sowing.
 - "Today" is in the time zone that the manager has set, which begins as UTC.
-- A sowing may be early, but only if that gives it no new clash. It's early if it's before the day
-  that was booked, whatever day was recorded before.
+- An early sowing is refused if it adds a clash. It's early if it's before the day that was booked,
+  whatever day was recorded before.
 - A sowing's date can be corrected until the harvest is recorded, and a harvest's at any time.
 - A sown trial's flowering and harvest dates can be changed if that gives it no new clash, even if
   it widens one that it has. Any trial can be renamed.
@@ -94,6 +86,7 @@ The brief is silent on these. Each says what the app does today.
 - An unsaved plan, change to a trial or layout is kept on the device for that account, even through
   a sign-out, until it's saved or discarded.
 - A plot that's closed or taken off the field stays in an unsaved plan until it's left out.
+- People may share a name, and anyone can change their own. There's no limit on what one books.
 - Canceling a trial deletes its notebook.
 - No two crops have the same name, whatever its case, spacing or invisible characters. A crop that
   has trials can't be removed.

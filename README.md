@@ -8,10 +8,18 @@ flowering time, and sees that each plot gets its rest.
   plot that wouldn't, it says why and offers the nearest dates that would.
 - **Recording a late sowing** moves the trial's dates, flags the trials that are now at risk, and
   mails their scientists.
+- **A crop whose harvest is overdue** counts as standing, and keeps its plots, until its scientist
+  records the harvest or a manager notes on the trial's page that its plots were found clear.
 - **Everyone** sees the field on any day, a calendar of flowering and a table of trials. Each trial
   also has a notebook for its scientist alone.
 
-NOTES.md has the rules, and the questions that the brief leaves open.
+NOTES.md has the rules, and the questions that the brief leaves open. There are two limits to know:
+
+- A sowing that's never recorded counts at its booked dates, whenever the seed really went in.
+- Look-alike letters from another alphabet make a different crop name, and trials of the two crops
+  aren't kept apart.
+
+Before you disable someone, have them cancel their unsown bookings, since nobody else can.
 
 ## Starting it
 
@@ -32,12 +40,18 @@ For every call that the server takes (`State.rules` in src/state.stet):
   distance of every trial of its crop that flowers on any of the same days, its plots aren't held by
   another trial, and they have their full rest before and after it.
 - A trial is never recorded as sown in a plot that another sown trial holds or is resting, and no
-  later change to its dates cuts into that rest. Here and above, a crop whose harvest isn't recorded
-  counts as cleared on its planned day, so one that stood longer can cost the next its rest.
+  later change to its dates cuts into that rest.
+- No trial is booked or sown for a day on which an overdue crop counts as standing in its plot, or
+  during the rest that follows. A crop counts as standing through today exactly when it's sown, its
+  planned harvest has passed with none recorded or noted, and no trial is recorded as sown after it
+  in any of its plots.
+- Only a manager or an admin notes plots clear, only for today and under such a crop, and a note is
+  never changed. Until its scientist records the harvest, the trial counts as harvested on that day.
 - No change to a trial gives it a new clash, unless it records a sowing on or after the day that was
   booked, or a harvest on a later day than the trial had. Only a booking sets that day, so a trial
-  that's entered as already sown has none. A manager's change to a crop or to the field can add a
-  clash, and so isn't covered. Nor is making a clash worse that a trial already has.
+  that's entered as already sown has none. A manager's note, or change to a crop or to the field,
+  can add a clash, and so isn't covered. Nor is making a clash worse that a trial already has, or
+  one that it has only by standing overdue.
 - Only its own scientist books, changes or cancels a trial.
 - A sown trial keeps its plots and its crop, and is never unsown or removed. A harvested trial stays
   harvested, and keeps its other dates.
@@ -46,7 +60,7 @@ For every call that the server takes (`State.rules` in src/state.stet):
   tested.
 - Nothing is booked in a closed plot, or first recorded as sown there, and no planned harvest there
   is put off to today or later. A plot isn't closed until the day after the harvest of each trial
-  that has it.
+  that has it, or while an overdue crop counts as standing in it.
 - Only a manager or an admin changes the crops or the field, and no two crops get the same name.
   Which spellings count as the same is only tested.
 - A trial's crop is listed and its plots are on the field, and neither is taken from under it.
@@ -65,14 +79,17 @@ For booking:
 
 For the flags and the mail:
 
-- The board that a screen is sent has every trial's plots and dates as they're saved, and no others.
+- The board that a screen is sent has every trial's plots and dates as they're saved or noted, and no
+  others. It marks just the crops that count as standing, and the flags and the planner go by that.
 - On any board, a trial is flagged exactly when it isn't harvested, and either could cross-pollinate
   with another or, before it's sown, lacks its plot or its rest. It makes no difference whose the
   other trial is. Drawing the flag is only tested.
 - The store ends every change, whichever route made it, by queuing a mail for each trial that has
   gained a risk or a shared day of flowering, unless it's harvested or its own scientist made the
-  change. It skips a change that only books, moves, renames or cancels trials, or adds or removes
-  crops. That those put nobody at risk, and that the mail is then sent, are only tested.
+  change. A flag from an overdue crop doesn't stand in for the mail about its late harvest or note.
+  It skips a change that only books, moves, renames or cancels trials, or adds or removes crops.
+  That those put nobody at risk, that the store makes this call, and that the mail is then sent, are
+  only tested.
 - A mail is only written for a trial that's flagged at that moment.
 
 For the planner:
@@ -102,19 +119,27 @@ Besides what's named above:
 
 - That each fair change is accepted and saved as it was asked for. src/season.tests compares the
   server with a model of NOTES.md, and share/model.tests is a slow model of the clashes.
-- Everything that the screens show, and the wording of refusals.
+- Everything that the screens show, including whom a change would put at risk, and the wording of
+  refusals.
 - Races, stale screens, lost replies, crashes and a mail relay that's down, which are simulated.
 - Who may make each call, that someone who has left may make none, and that no reply gives away an
   email address.
 
-Each screen loads every trial. With the largest field and 2,600 trials, that was 1.1 MB before
-compression, and the server took about 4 ms for a booking. With 10,400, it was 3.3 MB, and recording
-a sowing took 0.13 s. With 1,000 trials that each have half of the field, it was 12 MB and 2 s,
-during which other changes wait.
+Each screen loads every trial. These figures are for the largest field. A harvest, a note, a change
+to a sown trial's dates and a manager's new figure each take as long as a sowing, and other changes
+wait meanwhile.
+
+| Trials | Board, before compression | A booking | A sowing |
+|-|-|-|-|
+| 2,500 | 0.9 MB | 2 ms | 0.05 s |
+| 10,000 | 3.5 MB | 6 ms | 0.16 s |
+| 10,000, with 1,000 overdue that each flag another | 3.6 MB | 6 ms | 0.8 s |
+| 1,000 that each have half of the field | 12 MB | 3 ms | 0.8 s |
 
 ## Where things are
 
-- share/ has the field, the dates and the clashes. Start with share/planting.stet.
+- share/ has the field, the dates and the clashes. Start with share/planting.stet. overdue.stet says
+  which crops count as standing.
 - src/ is the server. state.stet and trial_rules.stet hold the rules, booking.stet decides what's
   refused, and access.stet says who may do what.
 - site/src/ is the page, with a file for each screen.

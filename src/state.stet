@@ -56,6 +56,7 @@ pub fn State.planting_of(self, id: Str, trial: Trial) -> Planting {
   trial.planting.harvested_on(day) else panic("plots are only found clear after their sowing")
 }
 
+// A trial with the planting that it counts as. Don't save this, since its row is its scientist's.
 pub fn State.counted_trial(self, id: Str) -> Trial? {
   trial = try @trials.get(id)
   Trial { ..trial, planting: @planting_of(id, trial) }
