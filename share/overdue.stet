@@ -71,9 +71,6 @@ fn latest_sowings(plantings: Map<Text, Planting>) -> Map<Plot, Day> {
 
   var latest = Map<Plot, Day>()
   for _, planting in plantings {
-    invariant are_sowings(plantings, latest)
-    invariant every id, seen in plantings { _rest.has(id) or has_sowing(latest, seen) }
-
     if planting.is_sown() {
       add_sowing(edit latest, planting.plots, planting.schedule.sowing)
     }

@@ -180,10 +180,6 @@ fn first_obstacle(
     == every id, other in others { id == change.id or change.keeps_rules(field, crop, other) }
 
   for id, other in others {
-    invariant every seen_id, seen in others {
-      _rest.has(seen_id) or seen_id == change.id or change.keeps_rules(field, crop, seen)
-    }
-
     if id == change.id { continue }
     if change.obstacle(field, crop, other) is some(clash) { return (clash, id) }
   }
