@@ -79,8 +79,8 @@ For booking:
 
 For the flags and the mail:
 
-- The board that a screen is sent has every trial's plots and dates as they're saved or noted, and no
-  others. It marks just the crops that count as standing, and the flags and the planner go by that.
+- The board that a screen is sent has every trial's plots and dates as they're saved or noted, and
+  no others. It marks just the crops that count as standing, and the flags and the planner go by it.
 - On any board, a trial is flagged exactly when it isn't harvested, and either could cross-pollinate
   with another or, before it's sown, lacks its plot or its rest. It makes no difference whose the
   other trial is. Drawing the flag is only tested.

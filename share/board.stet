@@ -19,6 +19,8 @@ pub data ShownTrial {
 
 // What the other trials, the map and the planner take its planting to be.
 pub fn ShownTrial.counted(self) -> read Planting {
+  claim result == (@standing else @planting)
+
   if @standing is some(standing) { standing } else { @planting }
 }
 
@@ -95,6 +97,13 @@ pub fn Board.newly_at_risk(self, before: Board) -> List<ShownTrial> {
 
 // The board as it would be if no crop counted as standing past its planned harvest.
 fn Board.as_recorded(self) -> Board {
+  claim result.field == @field and result.crops == @crops and result.trials.size == @trials.size
+  claim every i in 0..@trials.size {
+    result.trials[i].id == @trials[i].id
+      and result.trials[i].counted() == @trials[i].planting
+      and result.trials[i].planting == @trials[i].planting
+  }
+
   Board { ..self, trials: @trials.map(trial => ShownTrial { ..trial, standing: none }) }
 }
 

@@ -2,7 +2,7 @@
 // standing through today.
 import ./field { Plot }
 import ./planting { Planting }
-import ./schedule { Day, Schedule }
+import ./schedule { Day, Schedule, Span }
 
 // Returns the plantings that count as standing, each as if it were to be harvested today. Both maps
 // are by the trial's id.
@@ -59,7 +59,10 @@ pub fn is_overdue(planting: Planting, today: Day) -> Bool {
 }
 
 fn until(today: Day, overdue: Planting) -> Planting {
-  require overdue.schedule.harvest < today
+  require is_overdue(overdue, today)
+  claim result.in_ground() == Span { first: overdue.schedule.sowing, last: today }
+  claim result.plots == overdue.plots and result.crop_id == overdue.crop_id
+  claim result.flowering() == overdue.flowering()
 
   Planting { ..overdue, schedule: Schedule { ..overdue.schedule, harvest: today } }
 }
