@@ -1,25 +1,19 @@
 # Notes
 
 ## Open questions
-The brief is silent on these. Each says what the app does today.
+The brief is silent on this. It says what the app does today.
 
-- **What if a plot is closed under a crop whose harvest is overdue?** That can happen if the crop
-  didn't count as standing when the plot was closed. The trial keeps it until its harvest is
-  recorded, but can't be given more time there. Its dates can still be corrected to days that have
-  passed, even ones after the closing, since that day isn't saved.
-- **Is an early sowing refused if it leaves the crop overdue at once, and so flags the next trial?**
-  No. It's judged by its own dates, as any change to an overdue trial is, and the next trial's
-  scientist is mailed. Refusing it would leave a standing crop off the record.
-- **Should a trial that was entered as sown be able to hold a booked plot by its harvest?** It can,
-  like any sown trial, by a late harvest or by leaving its harvest overdue. A manager's note ends
-  the second, but the rest still runs from the note's day.
+- **What if a crop comes into flower after its planned harvest?** A record ends by the planned
+  harvest, so its scientist has to put that off first. That's refused if it adds a clash over the
+  plot, and the later days of flowering then can't be recorded, so no neighbor is warned of them.
 
 ## Rules that always hold
 
 ### Who may see and do what
 - A visitor sees only the sign-in form. People join by invitation.
 - Everyone who is signed in sees the field, the crops and every trial, and may book trials.
-- Only its own scientist can change, sow, harvest or cancel a trial. Nobody books on another's behalf.
+- Only its own scientist can change, sow, harvest or cancel a trial, or record its flowering. Nobody
+  books on another's behalf.
 - So nobody changes the trials of someone who has left, not even a manager. Their bookings keep
   their plots and their rest, even if they're never sown.
 - Only its own scientist can read or write a trial's notebook.
@@ -28,26 +22,40 @@ The brief is silent on these. Each says what the app does today.
 
 ### The field
 - Two trials of one crop are never booked within pollen distance if their flowering dates overlap,
-  even when scientists book at once.
+  or with fewer days between their flowering than the crop's margin, even when scientists book at
+  once.
 - A plot is never booked for two trials at once, or for a crop before it has rested from that crop.
 - A trial is never sown in a plot that another sown trial still holds, or that hasn't had its rest.
 - No trial is booked or sown for a day on which an overdue crop counts as standing in its plot, or
   during the rest that follows.
 - A sown trial never changes plots or crop, and is never unsown or removed.
-- Recording a late sowing moves the flowering and harvest dates by as many days.
-- Nothing that a scientist does puts another trial at risk, except recording a sowing on or after
-  the day that was booked, or a harvest on a later day than the trial had. Leaving a harvest
-  overdue can too. Every trial that's at risk is flagged.
-- Whoever gains a risk, or a shared day of flowering, by someone else's change is mailed.
+- Recording a late sowing moves the flowering and harvest dates by as many days. Once the flowering
+  is recorded, correcting the sowing moves no other date.
+- Recorded flowering is never refused for a clash, and only its own scientist's correction moves it.
+  No sowing is recorded after its start, and no harvest before that.
+- Nothing that a scientist does puts another trial at risk, except recording flowering, a sowing on
+  or after the day that was booked, or a harvest on a later day than the trial had. Leaving a
+  harvest overdue can too. Every trial that's at risk is flagged.
+- Whoever gains a risk, a close call or a shared day of flowering by someone else's change is mailed.
 - Every trial is of a listed crop, on plots that exist.
 - Nothing is booked or sown in a closed plot, and no planned harvest there is put off to today or
   later. A plot can't be closed while an overdue crop counts as standing in it, or until the day
   after the harvest of each trial that has it, which is the recorded, noted or else planned day.
-- No sowing or harvest is recorded ahead of its day, and a harvested trial stays harvested.
+- No sowing, start of flowering or harvest is recorded ahead of its day, and a harvested trial stays
+  harvested.
 
 ## Other rules that a user would notice
 - Pollen distance is between the nearest edges of two trials' plots, across the paths. A plot at
   exactly that distance is too near, and one shared day of flowering is an overlap.
+- A manager gives each crop a flowering margin of 0 to 60 whole days, which is 0 until it's set.
+- Two trials of one crop within pollen distance are a close call if they share no day of flowering,
+  but have fewer whole days between their flowering than the margin. There's none if both have their
+  flowering recorded, or if either was cleared before it flowered.
+- A close call counts as a pollen clash in every rule, but is the lesser one. A close call that
+  becomes an overlap is a new clash. An overlap that becomes a close call isn't, and neither is a
+  close call that narrows.
+- Reasons, refusals and mail call it a close call, and give the days between and the days needed. A
+  flag or a plot's shading shows a close call only if there's nothing worse.
 - A trial holds its plots from its sowing day through its harvest day. Rest is counted in whole days
   after that. It's the time between two trials of one crop, so growing another counts as rest.
 - A late sowing or harvest, or a manager's new figure for a crop or the plots, is saved even if
@@ -56,13 +64,21 @@ The brief is silent on these. Each says what the app does today.
   late that a trial already sown after it would lose its rest.
 - A sown trial whose harvest is overdue counts as standing through today, with its rest after that,
   for other trials' bookings, sowings and flags, and for the map, the shading and the offered dates.
-  A refusal or a flag for that reason names it, and says that its harvest isn't recorded.
+  A refusal or a flag for that reason names it, and says that its harvest isn't recorded. On the
+  calendar and the other timelines, its bar runs through today, with the overdue part marked.
 - If another trial is recorded as sown after it in any of its plots, its planned harvest day stands.
 - A change to the overdue trial itself is judged and mailed by its own dates. So its late harvest is
   mailed to a scientist whose trial it had already flagged. Days passing send no mail.
-- While it counts as standing, a manager can note, after confirming, that its plots were found clear
-  today. The note changes nothing that the scientist entered, and the trial's page shows it. The
-  trial then counts as harvested on that day, and mail goes out as for a late harvest.
+- So an early sowing that leaves the crop overdue at once isn't refused for flagging the next trial,
+  whose scientist is mailed.
+- A plot can have been closed under an overdue crop that didn't then count as standing. The trial
+  keeps it until its harvest is recorded, but can't be given more time there. Its dates can still be
+  corrected to days that have passed, even ones after the closing.
+- A trial that was entered as sown can hold a booked plot like any sown trial, by a late harvest or
+  by leaving its harvest overdue. A manager's note ends the second, and the rest runs from its day.
+- While a crop counts as standing, a manager can note, after confirming, that its plots were found
+  clear today. The note changes nothing that the scientist entered, and the trial's page shows it.
+  The trial then counts as harvested on that day, and mail goes out as for a late harvest.
 - A note can't be changed or taken back. The trial's scientist can still record the true harvest, as
   a correction of the note's day, and that takes the note's place.
 - A booking counts whether or not it has been sown, even once its dates have passed.
@@ -77,15 +93,29 @@ The brief is silent on these. Each says what the app does today.
 - A sowing's date can be corrected until the harvest is recorded, and a harvest's at any time.
 - A sown trial's flowering and harvest dates can be changed if that gives it no new clash, even if
   it widens one that it has. Any trial can be renamed.
-- An early harvest ends the flowering too, and starts the rest sooner.
+- A sown trial's flowering can be recorded, and the record corrected, until it's harvested or noted
+  clear, even if it was entered as sown. A record can't be taken back.
+- The record starts from the sowing day through today, and ends from its start through the planned
+  harvest, which may be on a day to come. It has no other limit, not even the ten years.
+- The form says whom the record puts at risk. Until an end is typed, it offers one that keeps the
+  flowering's length, stopping at the planned harvest.
+- The recorded days count as the trial's flowering everywhere, and its sowing and harvest don't move.
+  Its page marks them as recorded, and shows the days that were expected just before the first record.
+- Changing the trial can't then alter its flowering, or put its planned harvest before the end of it.
+- Recording is optional. On the days when a sown trial should be in flower and has no record, "Your
+  trials" prompts its scientist for one.
+- An early harvest ends the flowering too, even if that was recorded, and starts the rest sooner.
 - A pollen clash flags both trials, and doesn't stop either from being sown. A clash over a plot
   flags the trials that aren't sown yet. A harvested trial shows its clashes only on its own page.
 - A scientist is mailed when someone else's change gives their flagged trial a new risk, which is a
   clash with another trial or of another kind, or a day of flowering that it didn't share with that
-  trial just before. It isn't new if a plot that was held is now only unrested.
+  trial just before. It isn't new if a plot that was held is now only unrested, or if an overlap is
+  now only a close call.
 - An unsaved plan, change to a trial or layout is kept on the device for that account, even through
   a sign-out, until it's saved or discarded.
 - A plot that's closed or taken off the field stays in an unsaved plan until it's left out.
+- Every map that shows a closed plot has a key for it.
+- In a window of 1280 by 800, the planner's button for booking can be seen without scrolling.
 - People may share a name, and anyone can change their own. There's no limit on what one books.
 - Canceling a trial deletes its notebook.
 - No two crops have the same name, whatever its case, spacing or invisible characters. A crop that
