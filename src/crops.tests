@@ -1,5 +1,5 @@
 import test_tabs { css }
-import server/scenarios { anonymous }
+import server/scenarios { Call, anonymous }
 import ../share/planting { maize, wheat }
 import ./account { joined, signed_in }
 import ./main { play }
@@ -28,6 +28,38 @@ test "a manager adds, edits and removes a crop" with test_tabs {
     tab.click("Remove Maize")
     tab.click("Remove")
     expect tab.is_visible("No crops are listed yet.")
+  })
+}
+
+test "a crop's flowering margin begins as 0, and can be up to 60 whole days" with test_tabs {
+  play(() => {
+    tab = signed_in("admin").open_tab("/crops")
+    tab.click("Add a crop")
+    tab.type("Name", "Maize")
+    tab.type("Pollen travels (m)", "25")
+    tab.type("Plot rests (days)", "365")
+    tab.click("Save")
+    expect tab.texts(css("tbody td"))[3] == "0 days"
+
+    tab.click("Edit Maize")
+    for refused in ["61", "-1"] {
+      tab.type("Flowering margin (days)", refused)
+      tab.click("Save")
+      expect tab.is_visible("Enter whole days, from 0 to 60.")
+    }
+
+    tab.type("Flowering margin (days)", "60")
+    tab.click("Save")
+    expect tab.texts(css("tbody td"))[3] == "60 days"
+  })
+}
+
+test "the server refuses a margin that's out of range too" {
+  play(() => {
+    manager = signed_in("admin")
+    (margin, status) = each(("61", 400), ("-1", 400), ("1.5", 400), ("60", 200))
+    call = manager.new_call(Server.crops.add(Crop { ..maize, flowering_margin: 59 }))
+    expect Call { ..call, body: call.body.replace("59", margin) }.send().status() == status
   })
 }
 

@@ -23,7 +23,7 @@ view CropsScreen() at "/crops" in Shell {
     <hgroup>
       <h1>"Crops"</h1>
       <p>
-        "How far each crop's pollen travels, and how long a plot rests before growing it again."
+        "How far each crop's pollen travels, how long a plot rests before growing it again, and how many days neighbors keep between their flowering."
       </p>
     </hgroup>
     if @is_manager {
@@ -39,6 +39,7 @@ view CropsScreen() at "/crops" in Shell {
         "crop.name" => <CropLabel crop={row.crop}/>
         "crop.pollen_distance" => "{row.crop.pollen_distance.with_commas()} m"
         "crop.rest_days" => "{row.crop.rest_days.with_noun("day", "days")}"
+        "crop.flowering_margin" => "{row.crop.flowering_margin.with_noun("day", "days")}"
         else => <CropButtons row={row} on.edit={@editing_id = row.id}/>
       }
     }
@@ -56,6 +57,7 @@ fn columns(is_manager: Bool) -> List<data_table.Column> {
     data_table.column("crop.name", "Crop"),
     data_table.column("crop.pollen_distance", "Pollen travels"),
     data_table.column("crop.rest_days", "Plot rests"),
+    data_table.column("crop.flowering_margin", "Flowering margin"),
   ]
 
   if is_manager { all.push(data_table.actions_column("Actions", width: 104)) }
@@ -138,6 +140,12 @@ view CropFields(edit crop: Draft<Crop>, on.cancel, children: view()) {
     />
     <Input label="Plot rests (days)" inputmode="numeric" value={edit @crop.rest_days} required/>
   </div>
+  <Input
+    label="Flowering margin (days)"
+    inputmode="numeric"
+    value={edit @crop.flowering_margin}
+    required
+  />
   <fieldset class="colors">
     <legend>"Color on the map"</legend>
     for color in Color.all {
