@@ -125,9 +125,10 @@ fn is_same_risk(was: ShownTrial, known: Risk, trial: ShownTrial, risk: Risk) -> 
   risk.clash is not :pollen or known_days.covers(trial.planting.flowering_with(risk.other.planting))
 }
 
-// A plot that was still held hadn't rested either, so it's no news that it's now only unrested.
+// A plot that was still held hadn't rested either, so it's no news that it's now only unrested. Nor
+// is it that an overlap is now only a close call.
 fn includes(known: Clash, clash: Clash) -> Bool {
-  known == clash or (known is :occupied and clash is :unrested)
+  known == clash or (known, clash) is (:occupied, :unrested) | (:pollen, :close_call)
 }
 
 // The board as it would be if the trial `id` had this planting.
@@ -153,6 +154,7 @@ pub fn Board.with_crop(self, id: Str, crop: Crop) -> Board {
 // planting that isn't sown yet, since that's the one that has to move or wait.
 pub fn threats(field: Field, crop: Crop, ours: Planting, other: Planting) -> List<Clash> {
   claim result.has(:pollen) == clashes(:pollen, field, crop, ours, other)
+  claim result.has(:close_call) == clashes(:close_call, field, crop, ours, other)
   claim result.has(:occupied)
     == (ours.stage is :booked and clashes(:occupied, field, crop, ours, other))
   claim (result.has(:occupied) or result.has(:unrested))
@@ -170,6 +172,7 @@ pub fn threats(field: Field, crop: Crop, ours: Planting, other: Planting) -> Lis
   }
 
   if clashes(:pollen, field, crop, ours, other) { found.push(:pollen) }
+  if clashes(:close_call, field, crop, ours, other) { found.push(:close_call) }
   found
 }
 
@@ -182,6 +185,7 @@ pub fn Board.explain(self, clash: Clash, ours: Planting, other: ShownTrial) -> T
   shared = plot_names(ours.plots.filter(plot => theirs.plots.has(plot)))
   is_after = theirs.schedule.sowing < ours.schedule.sowing
   overdue = "{other.title()} is overdue and its harvest isn't recorded"
+  reach = "{crop.name} pollen travels {crop.pollen_distance.with_commas()} m."
   match clash {
     :occupied if other.standing is not none => "{overdue}, so it still holds {shared}."
     :occupied => "{other.title()} holds {shared} from {span_text(theirs.in_ground())}."
@@ -200,9 +204,19 @@ pub fn Board.explain(self, clash: Clash, ours: Planting, other: ShownTrial) -> T
     :pollen => {
       both = span_text(ours.flowering_with(theirs))
       "{other.title()} is {@gap_text(ours.plots, theirs.plots)} away, and also flowers from {both}. "
-        + "{crop.name} pollen travels {crop.pollen_distance.with_commas()} m."
+        + reach
     }
+    :close_call =>
+      "{other.title()} is {@gap_text(ours.plots, theirs.plots)} away, and a close call, with "
+        + "{@margin_text(ours, theirs)}. {reach}"
   }
+}
+
+// For a close call, such as "6 days between their flowering and 7 needed".
+pub fn Board.margin_text(self, ours: Planting, theirs: Planting) -> Text {
+  days = ours.days_between_flowering(theirs) else panic("both sides of a close call flower")
+  needed = @crop_of(ours).flowering_margin
+  "{days.with_noun("day", "days")} between their flowering and {needed} needed"
 }
 
 // The distance between the nearest plots of two trials.
@@ -219,7 +233,7 @@ fn Board.gap_text(self, ours: [Plot], theirs: [Plot]) -> Text {
 pub spec fn Board.is_risk(self, id: Str, ours: Planting, clash: Clash, other: ShownTrial) -> Bool {
   crop = @crop_of(ours)
   other.id != id and clashes(clash, @field, crop, ours, other.counted()) and match clash {
-    :pollen => true
+    :pollen | :close_call => true
     :occupied => ours.stage is :booked
     :unrested =>
       ours.stage is :booked and not clashes(:occupied, @field, crop, ours, other.counted())
@@ -254,6 +268,8 @@ spec fn Board.has_new_risk(self, before: Board, trial: ShownTrial) -> Bool {
         :unrested => not before.had_risk(trial.id, :unrested, other.id)
           and not before.had_risk(trial.id, :occupied, other.id)
         :pollen => not before.had_these_days(trial, other)
+        :close_call => not before.had_risk(trial.id, :close_call, other.id)
+          and not before.had_risk(trial.id, :pollen, other.id)
       }
     }
   }
@@ -288,7 +304,10 @@ pub proof fn old_clashes_are_no_new_risk(
   now: Planting,
 ) {
   require every clash: Clash {
-    if clashes(clash, field, crop, now, theirs) { clashes(clash, field, crop, was, theirs) }
+    if clashes(clash, field, crop, now, theirs) {
+      clashes(clash, field, crop, was, theirs)
+        or (clash is :close_call and clashes(:pollen, field, crop, was, theirs))
+    }
   }
 
   claim every clash in threats(field, crop, theirs, now) {

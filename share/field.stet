@@ -63,7 +63,7 @@ pub fn Field.is_within(self, meters: Int, a: Plot, b: Plot) -> Bool {
 // The distance between the nearest edges of two plots, in meters.
 pub fn Field.gap(self, a: Plot, b: Plot) -> F64 { F64(@squared_gap(a, b)).sqrt() / 10.0 }
 
-// This is in tenths of a meter, squared, so that no rounding decides a close call.
+// This is in tenths of a meter, squared, so that no rounding decides whether a plot is in reach.
 fn Field.squared_gap(self, a: Plot, b: Plot) -> Int {
   across = ground_between(a.column, b.column, @plot_width, @path_width)
   down = ground_between(a.row, b.row, @plot_length, @path_width)

@@ -15,12 +15,14 @@ pub fn rivals(board: Board, id: Str, planting: Planting) -> List<ShownTrial> {
   })
 }
 
-// Returns what keeps the planting out of `plot`. A trial that's in the plot comes before pollen.
+// Returns what keeps the planting out of `plot`. A trial that's in the plot comes before pollen,
+// and an overlap before a close call.
 pub fn obstacle(board: Board, planting: Planting, among: [ShownTrial], plot: Plot) -> Risk? {
   (crop, here) = (board.crop_of(planting), Planting { ..planting, plots: [plot] })
   first_with(:occupied, board.field, crop, here, among)
     else first_with(:unrested, board.field, crop, here, among)
     else first_with(:pollen, board.field, crop, here, among)
+    else first_with(:close_call, board.field, crop, here, among)
 }
 
 fn first_with(

@@ -49,7 +49,25 @@ pub fn clashes_between(board: Board, a: Planting, b: Planting) -> Set<Clash> {
     }
   }
 
+  if is_in_reach and not found.has(:pollen) and flower_within(crop.flowering_margin, a, b) {
+    found.add(:close_call)
+  }
+
   found
+}
+
+// Whether a day on which one flowers has fewer than `margin` days between it and one of the
+// other's.
+fn flower_within(margin: Int, a: Planting, b: Planting) -> Bool {
+  for day in a.schedule.sowing..=last_day(a) {
+    for between in 0..margin {
+      if flowers(a, day) and (flowers(b, day + between + 1) or flowers(b, day - between - 1)) {
+        return true
+      }
+    }
+  }
+
+  false
 }
 
 // Whether a trial is overdue, with nothing sown after it.
@@ -84,6 +102,7 @@ pub fn risks(board: Board, trial: ShownTrial) -> List<(Text, Clash)> {
     }
 
     if both.has(:pollen) { found.push((other.id, :pollen)) }
+    if both.has(:close_call) { found.push((other.id, :close_call)) }
   }
 
   found
@@ -117,7 +136,9 @@ fn gains_risk(before: Board, after: Board, trial: ShownTrial) -> Bool {
   known = if was is some(earlier) { risks(before, earlier) } else { [] }
   known_days = if was is some(earlier) { pollen_days(before, earlier) } else { [] }
   has_new_risk = risks(after, trial).any(((id, clash)) => {
-    not known.has((id, clash)) and not (clash is :unrested and known.has((id, :occupied)))
+    not known.has((id, clash))
+      and not (clash is :unrested and known.has((id, :occupied)))
+      and not (clash is :close_call and known.has((id, :pollen)))
   })
 
   has_new_day = pollen_days(after, trial).any(day => not known_days.has(day))
@@ -155,10 +176,16 @@ pub fn DrawnPlanting.planting(self) -> Planting {
   }
 }
 
-data DrawnCrop { pollen_distance: Few, rest_days: Few }
+data DrawnCrop { pollen_distance: Few, rest_days: Few, margin: Few }
 
 fn DrawnCrop.crop(self) -> Crop {
-  Crop { name: "Any", pollen_distance: @pollen_distance, rest_days: @rest_days, color: :gold }
+  Crop {
+    name: "Any",
+    pollen_distance: @pollen_distance,
+    rest_days: @rest_days,
+    color: :gold,
+    flowering_margin: @margin,
+  }
 }
 
 data DrawnTrial { planting: DrawnPlanting, is_mine: Bool }

@@ -51,6 +51,14 @@ pub fn Planting.flowering_with(self, other: Planting) -> Span {
   @flowering().shared_with(other.flowering())
 }
 
+// The whole days between one's flowering and the other's. It's negative if they share a day, and
+// none if either was cleared before it flowered.
+pub fn Planting.days_between_flowering(self, other: Planting) -> Int? {
+  (ours, theirs) = (@flowering(), other.flowering())
+  if ours.is_empty() or theirs.is_empty() { return none }
+  max(theirs.first - ours.last, ours.first - theirs.last) - 1
+}
+
 // The days on which it keeps other plantings of its crop out of its plots.
 pub fn Planting.with_rest(self, crop: Crop) -> Span {
   Span { first: @schedule.sowing, last: @last_day() + crop.rest_days }
@@ -62,9 +70,10 @@ pub fn Planting.days_apart(self, other: Planting) -> Int {
 }
 
 pub type Clash =
-  | occupied  // They need one plot at the same time.
-  | unrested  // They grow one crop in one plot, without its rest between them.
-  | pollen    // They could cross-pollinate.
+  | occupied    // They need one plot at the same time.
+  | unrested    // They grow one crop in one plot, without its rest between them.
+  | pollen      // They could cross-pollinate.
+  | close_call  // They could, if their flowering moved by no more than the crop's margin.
 
 // Whether two plantings clash in this way. `crop` is the crop of `a`.
 pub fn clashes(clash: Clash, field: Field, crop: Crop, a: Planting, b: Planting) -> Bool {
@@ -78,11 +87,19 @@ pub fn dates_clash(clash: Clash, crop: Crop, a: Planting, b: Planting) -> Bool {
     :occupied => a.in_ground().overlaps(b.in_ground())
     :unrested => a.crop_id == b.crop_id and a.with_rest(crop).overlaps(b.with_rest(crop))
     :pollen => a.crop_id == b.crop_id and a.flowering().overlaps(b.flowering())
+    :close_call => is_within_margin(crop, a, b) and a.crop_id == b.crop_id
   }
 }
 
+fn is_within_margin(crop: Crop, a: Planting, b: Planting) -> Bool {
+  a.days_between_flowering(b) is some(days) and 0 <= days < crop.flowering_margin
+}
+
 pub fn plots_clash(clash: Clash, field: Field, crop: Crop, a: Plot, b: Plot) -> Bool {
-  if clash is :pollen { field.is_within(crop.pollen_distance, a, b) } else { a == b }
+  match clash {
+    :occupied | :unrested => a == b
+    :pollen | :close_call => field.is_within(crop.pollen_distance, a, b)
+  }
 }
 
 // ## What it means not to clash

@@ -11,9 +11,10 @@ pub fn planted(crop_id: Str, names: Str, days: Str = summer, stage: Stage = :boo
 }
 
 // The field has plots of 10 m and paths of 2 m, so C1 is 14 m from A1, and D1 is 26 m.
-fn clashes_of(a: Planting, b: Planting) -> List<Clash> {
-  found = Clash.all.filter(clash => clashes(clash, Field {}, maize, a, b))
-  expect found == Clash.all.filter(clash => clashes(clash, Field {}, maize, b, a))
+fn clashes_of(a: Planting, b: Planting, margin: Int = 0) -> List<Clash> {
+  crop = Crop { ..maize, flowering_margin: margin }
+  found = Clash.all.filter(clash => clashes(clash, Field {}, crop, a, b))
+  expect found == Clash.all.filter(clash => clashes(clash, Field {}, crop, b, a))
   found
 }
 
@@ -49,4 +50,27 @@ test "a crop that's cleared before it flowers sheds no pollen" {
   neighbor = planted("maize", "B1", "04-01 06-01 06-30 09-01")
   expect clashes_of(planted("maize", "A1", stage: :harvested(day("06-09"))), neighbor) == []
   expect clashes_of(planted("maize", "A1", stage: :harvested(day("06-10"))), neighbor) == [:pollen]
+}
+
+test "neighbors with fewer whole days between their flowering than the margin are a close call" {
+  first = planted("maize", "A1")
+  expect clashes_of(first, planted("maize", "B1", "04-01 06-24 07-08 09-15"), margin: 7)
+    == [:pollen]
+  next_day = planted("maize", "B1", "04-01 06-25 07-08 09-15")
+  expect clashes_of(first, next_day, margin: 1) == [:close_call]
+
+  six_between = "04-01 07-01 07-08 09-15"
+  expect clashes_of(first, planted("maize", "C1", six_between), margin: 7) == [:close_call]
+  expect clashes_of(first, planted("maize", "C1", six_between), margin: 6) == []
+  expect clashes_of(first, planted("maize", "D1", six_between), margin: 7) == []
+  expect clashes_of(first, planted("wheat", "B1", six_between), margin: 7) == []
+}
+
+test "the margin runs from a harvest that cut the flowering short, unless it never began" {
+  neighbor = planted("maize", "B1", "04-01 06-14 06-30 09-01")
+  cut = planted("maize", "A1", stage: :harvested(day("06-10")))
+  expect clashes_of(cut, neighbor, margin: 3) == []
+  expect clashes_of(cut, neighbor, margin: 4) == [:close_call]
+  expect clashes_of(planted("maize", "A1", stage: :harvested(day("06-09"))), neighbor, margin: 60)
+    == []
 }

@@ -215,7 +215,9 @@ fn Change.is_ruled_out(self, clash: Clash, field: Field, crop: Crop, other: Plan
 
   // Once both are in the ground, neither can make way for the other.
   is_closer = not was.is_sown() or @now.days_apart(other) < was.days_apart(other)
-  if clash is not :pollen and other.is_sown() and is_closer { return true }
+  if clash is :occupied | :unrested and other.is_sown() and is_closer { return true }
 
+  // An overlap that eases to a close call is no new clash.
+  if clash is :close_call and clashes(:pollen, field, crop, was, other) { return false }
   not @may_add_risk and not clashes(clash, field, crop, was, other)
 }

@@ -8,6 +8,7 @@ import ./account { joined }
 import ./farm
 import ./helpers { Farm, booking, harvesting, open_farm, plan_of, plots_that, shown, sowing }
 import ./main { play }
+import ./margin { farm_with_margin, sow_hybrids }
 import ./trials
 
 with scenarios, test_tabs
@@ -112,6 +113,30 @@ test "a plot that doesn't work says why, and offers the nearest dates that do" {
       and tab.texts(css(".verdict")) == ["59 of 60 plots would work."]
     tab.click("A week earlier")
     expect tab.value("Sowing") == "2027-04-08" and tab.count(css(".advice")) == 1
+  })
+}
+
+test "a close call is shaded apart from an overlap, and the offered dates keep the margin" {
+  play(() => {
+    farm = farm_with_margin(7)
+    _ = sow_hybrids(farm)
+    tab = farm.bo.open_tab("/plan?plot=B1")
+    enter_maize(tab)
+    tab.type("Sowing", "2027-03-20")
+    tab.type("Flowering starts", "2027-06-17")
+    tab.type("Flowering ends", "2027-06-26")
+    tab.type("Harvest", "2027-09-20")
+    expect plots_that(tab, ".look-close_call") == "B1 C1 A2 B2 C2 A3 B3 C3"
+    expect plots_that(tab, ".look-pollen") == ""
+      and plots_that(tab, ".look-works").starts_with("D1")
+    expect tab.texts(css(".reason")) == [
+      "“Hybrids” (ann) is 2 m away, and a close call, with 6 days between their flowering and 7 needed. Maize pollen travels 25 m.",
+    ]
+    expect tab.texts(css(".advice button")) == ["Sow 1 day later, on Mar 21, 2027"]
+
+    // Where a plot is near both, the overlap is shown.
+    _ = farm.ann.send(booking("Late", farm.maize, "E1", "03-20 06-26 06-30 09-20"))
+    expect becomes_true(15s, () => plots_that(tab, ".look-close_call") == "B1 A2 B2 A3 B3")
   })
 }
 

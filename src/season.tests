@@ -83,8 +83,10 @@ fn if_harmless(board: Board, trial: ShownTrial, now: Planting, may_add_risk: Boo
   for other in board.trials.filter(it => it.id != trial.id).map(it => counted(board, it.planting)) {
     is_closer = was.stage is :booked or days_between(now, other) < days_between(was, other)
     for clash in clashes_between(board, now, other) {
-      if not may_add_risk and not clashes_between(board, was, other).has(clash) { return none }
-      if clash is not :pollen and other.stage is not :booked and is_closer { return none }
+      had = clashes_between(board, was, other)
+      is_old = had.has(clash) or (clash is :close_call and had.has(:pollen))
+      if not may_add_risk and not is_old { return none }
+      if clash is :occupied | :unrested and other.stage is not :booked and is_closer { return none }
     }
   }
 
@@ -106,7 +108,7 @@ fn new_season(seed: u64) -> Season {
   field = Field { columns: 5, rows: 1, plot_width: 2.0, path_width: 1.0 }
   _ = clients["admin"].send(Server.farm.set_layout(Edit.of(Field {}, field)))
   crops = Map.of(["Maize", "Wheat"], name => {
-    crop = Crop { name, pollen_distance: 2, rest_days: 1, color: :gold }
+    crop = Crop { name, pollen_distance: 2, rest_days: 1, color: :gold, flowering_margin: 1 }
     (clients["admin"].send(Server.crops.add(crop)), crop)
   })
 
@@ -216,7 +218,13 @@ fn Season.note_clear(edit self, name: Str) {
 fn Season.change_a_crop(edit self) {
   id = @draw_crop_id()
   was = copy @board.crops[id]
-  now = Crop { ..was, pollen_distance: @dice.below(8), rest_days: @dice.below(4) }
+  now = Crop {
+    ..was,
+    pollen_distance: @dice.below(8),
+    rest_days: @dice.below(4),
+    flowering_margin: @dice.below(4),
+  }
+
   _ = @send("admin", Server.crops.update(id, Edit.of(was, now)), true)
   @board.crops[id] = now
 }

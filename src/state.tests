@@ -14,7 +14,7 @@ import ../share/schedule { day }
 fn sample_state() -> State {
   var sample = State {}
   sample.field.closed = plots("J1 B3 B5")
-  sample.crops.insert("maize", maize)
+  sample.crops.insert("maize", Crop { ..maize, flowering_margin: 3 })
   sample.crops.insert("wheat", wheat)
   sample.crops.insert("unused", Crop { ..wheat, name: "Oats" })
   sample.trials.insert("booked", trial_of("ann", planted("maize", "A1")))
@@ -143,6 +143,13 @@ test "a booking clashes with no other trial" {
   expect bo_saves("early", planted("maize", "B1", "03-11 06-01 06-10 08-11")) == rule
 }
 
+test "and keeps its crop's margin, which is 3 days" {
+  stage = each(Stage.booked, :sown)
+  expect bo_saves("new", planted("maize", "C1", "04-01 06-28 07-01 09-01", stage)) == allowed
+  expect bo_saves("new", planted("maize", "C1", "04-01 06-27 07-01 09-01", stage))
+    == "a booking clashes with no other trial"
+}
+
 test "two bookings in one change can't clash with each other" {
   refused = verdict("bo", db => {
     db.trials.put("one", trial_of("bo", planted("maize", "F1")))
@@ -206,6 +213,8 @@ test "only a sowing that wasn't early, or a late harvest, adds a risk" {
   expect bo_saves("early", planted("maize", "B1", "03-11 06-01 06-10 08-11", :sown)) == allowed
   expect bo_saves("early", planted("maize", "B1", "03-01 06-01 06-10 08-01", :sown)) == rule
   expect bo_saves("early", planted("maize", "B1", "03-02 06-01 06-10 08-02", :sown)) == rule
+  expect bo_saves("early", planted("maize", "B1", "03-01 06-01 06-07 08-01", :sown)) == rule
+  expect bo_saves("early", planted("maize", "B1", "03-01 06-01 06-06 08-01", :sown)) == allowed
   moved = trial_of("ann", planted("maize", "B6", summer, :sown))
   expect verdict("ann", db => db.trials.put("booked", moved)) == rule
 

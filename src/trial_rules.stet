@@ -19,6 +19,7 @@ pub fn is_booked_apart(db: State, id: Str, was: Trial?, now: Trial) -> Bool {
 
 pub fn are_apart(field: Field, crop: Crop, a: Planting, b: Planting) -> Bool {
   not clashes(:pollen, field, crop, a, b)
+    and not clashes(:close_call, field, crop, a, b)
     and not clashes(:occupied, field, crop, a, b)
     and not clashes(:unrested, field, crop, a, b)
 }
@@ -145,6 +146,7 @@ pub fn adds_no_clash(db: State, id: Str, was: Trial, now: Planting) -> Bool {
   })
 }
 
+// A close call isn't new if it was an overlap.
 pub fn has_only_old_clashes(
   field: Field,
   crop: Crop,
@@ -152,9 +154,11 @@ pub fn has_only_old_clashes(
   now: Planting,
   other: Planting,
 ) -> Bool {
-  Clash.all.all(
-    clash => not clashes(clash, field, crop, now, other) or clashes(clash, field, crop, was, other)
-  )
+  Clash.all.all(clash => {
+    not clashes(clash, field, crop, now, other)
+      or clashes(clash, field, crop, was, other)
+      or (clash is :close_call and clashes(:pollen, field, crop, was, other))
+  })
 }
 
 // A sowing that wasn't early, or a late harvest, is recorded even if it puts trials at risk.

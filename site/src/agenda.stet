@@ -49,6 +49,7 @@ fn risk_summary(board: Board, trial: ShownTrial) -> Text {
       cause = if risk.other.standing is none { "" } else { ", whose harvest isn't recorded" }
       match risk.clash {
         :pollen => "Flowers with {risk.other.title()}."
+        :close_call => "Close call with {risk.other.title()}: {board.margin_text(trial.planting, risk.other.planting)}."
         :occupied => "Shares a plot with {risk.other.title()}{cause}."
         :unrested => "Too little rest from {risk.other.title()}{cause}."
       }

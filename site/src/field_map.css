@@ -28,6 +28,7 @@
 .look-works { background: light-dark(#b5dc97, #35592a); color: light-dark(#2f5a1b, #c4e8ab) }
 .look-taken { background: light-dark(#cfc8bb, #3a3733); color: light-dark(#534d42, #b8b1a4) }
 .look-pollen { background: light-dark(#f7e3a8, #4d3f17); color: light-dark(#7a5a08, #ecd182) }
+.look-close_call { background: light-dark(#e6d8f5, #3f3254); color: light-dark(#5f3d8f, #d2bbf2) }
 
 .plot[aria-pressed=true] { box-shadow: 0 0 0 3px var(--foreground) }
 .plot.look-works[aria-pressed=true] { background: var(--primary); color: var(--primary-foreground) }

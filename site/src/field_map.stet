@@ -14,6 +14,7 @@ pub type Look =
   | works  // The trial that's being planned could go here.
   | taken
   | pollen  // Pollen reaches it.
+  | close_call
 
 pub data Tile {
   plot: Plot,
@@ -97,6 +98,7 @@ view LookIcon(look: Look) {
     :works => <Icon name={icons.check}/>
     :taken => <Icon name={icons.lock}/>
     :pollen => <Icon name={icons.wind}/>
+    :close_call => <Icon name={icons.hourglass}/>
     :booked => <Icon name={icons.bookmark}/>
     :free | :closed => {}
   }

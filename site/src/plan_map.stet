@@ -40,6 +40,7 @@ pub view PlanMap(
     <Legend>
       <Key look={:works} label="Works"/>
       <Key look={:pollen} label="Too near the same crop in flower"/>
+      <Key look={:close_call} label="Close call"/>
       <Key look={:resting} label="Needs its rest"/>
       <Key look={:taken} label="Taken"/>
     </Legend>
@@ -178,9 +179,10 @@ fn shade(board: Board, reading: Reading, rivals: [ShownTrial], plot: Plot) -> (L
 }
 
 table look_of(clash: Clash) -> Look {
-  :occupied => :taken
-  :unrested => :resting
-  :pollen   => :pollen
+  :occupied   => :taken
+  :unrested   => :resting
+  :pollen     => :pollen
+  :close_call => :close_call
 }
 
 // Says what's wrong with the chosen plots, and offers the nearest dates on which they'd all work.

@@ -128,6 +128,9 @@ view PlanFields(edit plan: Draft<Plan>, board: Board, saved: read ShownTrial? = 
     if board.crops.get(@plan.crop_id.text()) is some(crop) {
       <small class="muted">
         "Pollen travels {crop.pollen_distance.with_commas()} m. A plot rests {crop.rest_days.with_noun("day", "days")}."
+        if crop.flowering_margin > 0 {
+          " Neighbors keep {crop.flowering_margin.with_noun("day", "days")} between their flowering."
+        }
       </small>
     }
   </div>
