@@ -14,6 +14,13 @@
 .crop-pink { --crop: #e387b0 }
 .crop-brown { --crop: #c08552 }
 
+/* A close call has a tone of its own, so that it isn't taken for an overlap or a late harvest. */
+:root { --close-call: light-dark(#5f3d8f, #d2bbf2); --close-call-tint: light-dark(#e6d8f5, #3f3254) }
+.close-call, .alert.close-call > svg { color: var(--close-call) }
+.badge.close-call, .alert.close-call { background: var(--close-call-tint) }
+.alert.close-call { color: var(--foreground) }
+.at-risk-list a + .badge { margin-inline-start: 0.4rem }
+
 .crop-label { white-space: nowrap }
 .swatch { display: inline-block; margin-inline-end: 0.45em; width: 0.8em; height: 0.8em; border-radius: 0.2em; background: var(--crop) }
 

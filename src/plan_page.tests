@@ -133,6 +133,7 @@ test "a close call is shaded apart from an overlap, and the offered dates keep t
       "“Hybrids” (ann) is 2 m away, and a close call, with 6 days between their flowering and 7 needed. Maize pollen travels 25 m.",
     ]
     expect tab.texts(css(".advice button")) == ["Sow 1 day later, on Mar 21, 2027"]
+    expect plots_that(tab, ".has-close-call") == "B1" and plots_that(tab, ".at-risk") == ""
 
     // Where a plot is near both, the overlap is shown.
     _ = farm.ann.send(booking("Late", farm.maize, "E1", "03-20 06-26 06-30 09-20"))

@@ -2,10 +2,12 @@
 import icons { Icon }
 import ../../share/board { Board, ShownTrial }
 import ../../share/schedule { Day }
+import ./status { RiskBadge, flag_of }
 
 pub view Agenda(board: Board) {
-  live at_risk =
-    board.trials.filter(trial => board.is_at_risk(trial)).sorted_by(trial => not trial.is_mine)
+  live at_risk = board.trials
+    .filter_map(trial => flag_of(board, trial).map(flag => (trial, flag)))
+    .sorted_by(((trial, _)) => not trial.is_mine)
   live steps = board.trials
     .filter(trial => trial.is_mine)
     .filter_map(trial => next_step(trial, board.today))
@@ -15,13 +17,14 @@ pub view Agenda(board: Board) {
     <section class="card stack at-risk-list" aria-label="Trials at risk">
       <h2 class="row danger"><Icon name={icons.triangle_alert}/>"At risk"</h2>
       <ul class="list">
-        for trial in @at_risk {
+        for (trial, flag) in @at_risk key trial.id {
           <li>
             <div>
               <a href="/trials/{trial.id}">{trial.name}</a>
+              if flag is :close_call { <RiskBadge flag={flag}/> }
               <small>{risk_summary(board, trial)}</small>
             </div>
-            if trial.is_mine { <span class="badge danger">"Yours"</span> }
+            if trial.is_mine { <span class="badge {flag.tone}">"Yours"</span> }
           </li>
         }
       </ul>

@@ -5,6 +5,7 @@ import ../../share/board { Board }
 import ../../share/schedule { Span, date_of }
 import ../../src/trials
 import ./frame { Shell }
+import ./status { flag_of }
 import ./timeline { Bar, Timeline, bar_of }
 
 view CalendarScreen(year: Int? = none) at "/calendar" in Shell {
@@ -49,6 +50,6 @@ fn bars_in(board: Board, window: Span) -> List<Bar> {
     .map(trial => {
       bar = bar_of(trial)
       crop = board.crop_of(trial.planting)
-      Bar { ..bar, detail: "{crop.name} · {bar.detail}", is_at_risk: board.is_at_risk(trial) }
+      Bar { ..bar, detail: "{crop.name} · {bar.detail}", flag: flag_of(board, trial) }
     })
 }

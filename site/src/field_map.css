@@ -28,11 +28,12 @@
 .look-works { background: light-dark(#b5dc97, #35592a); color: light-dark(#2f5a1b, #c4e8ab) }
 .look-taken { background: light-dark(#cfc8bb, #3a3733); color: light-dark(#534d42, #b8b1a4) }
 .look-pollen { background: light-dark(#f7e3a8, #4d3f17); color: light-dark(#7a5a08, #ecd182) }
-.look-close_call { background: light-dark(#e6d8f5, #3f3254); color: light-dark(#5f3d8f, #d2bbf2) }
+.look-close_call { background: var(--close-call-tint); color: var(--close-call) }
 
 .plot[aria-pressed=true] { box-shadow: 0 0 0 3px var(--foreground) }
 .plot.look-works[aria-pressed=true] { background: var(--primary); color: var(--primary-foreground) }
-.plot.at-risk::after { content: "!"; position: absolute; z-index: 1; top: -4px; right: -4px; display: grid; place-content: center; width: 1rem; height: 1rem; border-radius: 50%; background: #c62828; color: white; font-size: 0.7rem; font-weight: 700 }
+.plot:is(.at-risk, .has-close-call)::after { content: "!"; position: absolute; z-index: 1; top: -4px; right: -4px; display: grid; place-content: center; width: 1rem; height: 1rem; border-radius: 50%; background: #c62828; color: white; font-size: 0.7rem; font-weight: 700 }
+.plot.has-close-call::after { content: "≈"; border-radius: 3px; background: #6b46a3 }
 
 .legend { display: flex; flex-wrap: wrap; gap: 0.4rem 1.1rem; margin: 0; padding: 0; list-style: none; font-size: 0.82rem; color: var(--muted-foreground) }
 .legend li { display: flex; align-items: center; gap: 0.4rem; margin: 0 }
@@ -42,5 +43,5 @@
 @media (width < 36rem) {
   .map-frame { padding: 0.1rem 0.4rem 0.5rem 0 }
   .map { gap: 2px }
-  .plot.at-risk::after { top: -2px; right: -2px; width: 0.7rem; height: 0.7rem; font-size: 0.55rem }
+  .plot:is(.at-risk, .has-close-call)::after { top: -2px; right: -2px; width: 0.7rem; height: 0.7rem; font-size: 0.55rem }
 }

@@ -3,6 +3,7 @@ import icons { Icon }
 import extra/data_table/cells { Cell }
 import ../../share/crop { Color }
 import ../../share/field { Field, Plot, column_letter }
+import ./status { Flag }
 
 pub type Look =
   | free
@@ -23,7 +24,7 @@ pub data Tile {
   caption: Text = "",
   color: Color = :gold,
   is_chosen: Bool = false,
-  is_at_risk: Bool = false,
+  flag: Flag? = none,
 }
 
 // `tiles` has one for each plot, a row at a time.
@@ -77,7 +78,8 @@ view PlotButton(tile: Tile, ...button) {
     type="button"
     id="plot-{tile.plot.row}-{tile.plot.column}"
     class="plain plot look-{tile.look.name} crop-{tile.color.name}"
-    class.at-risk={tile.is_at_risk}
+    class.at-risk={tile.flag == :at_risk}
+    class.has-close-call={tile.flag == :close_call}
     data-plot={tile.plot.name()}
     data-tip={@label}
     aria-label={@label}
@@ -98,7 +100,7 @@ view LookIcon(look: Look) {
     :works => <Icon name={icons.check}/>
     :taken => <Icon name={icons.lock}/>
     :pollen => <Icon name={icons.wind}/>
-    :close_call => <Icon name={icons.hourglass}/>
+    :close_call => <Icon name={icons.equal_approximately}/>
     :booked => <Icon name={icons.bookmark}/>
     :free | :closed => {}
   }

@@ -9,7 +9,7 @@ import ../../src/trials
 import ./agenda { Agenda }
 import ./field_map { FieldMap, Key, Legend, Look, Tile }
 import ./frame { Shell }
-import ./status { CropLabel }
+import ./status { CropLabel, Flag, flag_of }
 
 view FieldScreen() at "/" in Shell {
   live board = await Server.trials.board()
@@ -17,8 +17,8 @@ view FieldScreen() at "/" in Shell {
   var days_ahead: Int = 0
   var picked: Plot? = none
   live day = Day(@board.today + @days_ahead)
-  live at_risk = @board.trials.filter(trial => @board.is_at_risk(trial)).map(trial => trial.id)
-  live tiles = tiles_on(@board, @day, @at_risk, @picked)
+  live flags = Map.of(@board.trials, trial => (trial.id, flag_of(@board, trial)))
+  live tiles = tiles_on(@board, @day, @flags, @picked)
 
   <title>"The field"</title>
   <header>
@@ -90,18 +90,18 @@ fn summary(tiles: [Tile], day: Day) -> Text {
   "{day_text(day)}: {in_use} of {open} plots in use, {flowering} in flower"
 }
 
-fn tiles_on(board: Board, day: Day, at_risk: [Text], picked: Plot?) -> List<Tile> {
+fn tiles_on(board: Board, day: Day, flags: Map<Text, Flag?>, picked: Plot?) -> List<Tile> {
   current = board.trials.filter(
     trial => trial.counted().with_rest(board.crop_of(trial.planting)).last >= day
   )
   board.field.plots().map(plot => {
-    Tile { ..tile(board, current, at_risk, plot, day), is_chosen: picked == plot }
+    Tile { ..tile(board, current, flags, plot, day), is_chosen: picked == plot }
   })
 }
 
 // Shows the trial that holds the plot on that day, or else the next one, or else the plot's rest.
 // None of the `current` trials has finished its rest.
-fn tile(board: Board, current: [ShownTrial], at_risk: [Text], plot: Plot, day: Day) -> Tile {
+fn tile(board: Board, current: [ShownTrial], flags: Map<Text, Flag?>, plot: Plot, day: Day) -> Tile {
   here = current.filter(trial => trial.planting.plots.has(plot))
   ahead = here.filter(trial => trial.counted().last_day() >= day)
   if ahead.min_by(trial => not is_in_ground(trial.counted(), day, board.today)) is some(trial) {
@@ -112,7 +112,7 @@ fn tile(board: Board, current: [ShownTrial], at_risk: [Text], plot: Plot, day: D
       color: crop.color,
       caption: crop.name,
       description: "{crop.name}, {look.name}, {trial.title()}",
-      is_at_risk: at_risk.has(trial.id),
+      flag: flags[trial.id],
     }
   }
 

@@ -10,7 +10,7 @@ import ../../share/schedule { Day, date_of, day_text, span_text }
 import ../../src/farm
 import ../../src/fieldwork
 import ./frame { Input }
-import ./status { RiskWarning }
+import ./status { Flag, RiskWarning }
 
 table Work | title: Str       | date_label: Str {
   sowing   | "Record sowing"  | "Sown on"
@@ -100,7 +100,8 @@ view Preview(board: Board, trial: ShownTrial, now: Planting) {
   if not trial.planting.is_sown() {
     for risk in board.risks_to(trial.id, Planting { ..now, stage: :booked })
         key "{risk.other.id} {risk.clash.name}" {
-      <p class="alert danger preview">{board.explain(risk.clash, now, risk.other)}</p>
+      tone = if risk.clash is :close_call { Flag.close_call.tone } else { Flag.at_risk.tone }
+      <p class="alert {tone} preview">{board.explain(risk.clash, now, risk.other)}</p>
     }
   }
 }

@@ -8,6 +8,7 @@ import ../../share/plan { Plan, read_schedule }
 import ../../share/planting { Clash, Planting }
 import ../../share/schedule { day_text, farthest_days }
 import ./field_map { FieldMap, Key, Legend, Look, Tile }
+import ./status { Flag }
 import ./timeline { SameCropTimeline }
 
 // `saved` is the trial that's being changed, and `children` are the form's buttons.
@@ -154,9 +155,15 @@ fn tiles_for(board: Board, id: Str, reading: Reading, chosen: [Plot]) -> List<Ti
       look,
       description,
       is_chosen,
-      is_at_risk: is_chosen and look is not :works | :free,
+      flag: if is_chosen { flag_on(look) } else { none },
     }
   })
+}
+
+table flag_on(chosen: Look) -> Flag? {
+  :works or :free => none
+  :close_call => :close_call
+  else => :at_risk
 }
 
 // A sown trial can't move, so no other plot is shown as working.

@@ -1,7 +1,7 @@
 // Where a trial stands today, and the small views that say so.
 import icons { Icon }
 import locale
-import ../../share/board { Board }
+import ../../share/board { Board, Risk, ShownTrial }
 import ../../share/crop { Crop }
 import ../../share/planting { Planting }
 import ../../share/schedule { Day }
@@ -28,8 +28,30 @@ pub fn status_of(planting: Planting, today: Day) -> Status {
 
 pub view StatusBadge(status: Status) { <span class="badge {status.tone}">{status.label}</span> }
 
-pub view RiskBadge() {
-  <span class="badge danger"><Icon name={icons.triangle_alert}/>"At risk"</span>
+pub table Flag | label: Str | tone: Literal {
+  at_risk | "At risk" | "danger"
+  close_call | "Close call" | "close-call"
+}
+
+// A flag shows a close call only if there's nothing worse.
+pub fn flag_for(risks: [Risk]) -> Flag? {
+  if risks.is_empty() { return none }
+  if risks.all(risk => risk.clash is :close_call) { :close_call } else { :at_risk }
+}
+
+pub fn flag_of(board: Board, trial: ShownTrial) -> Flag? {
+  if trial.planting.stage is :harvested(_) { none } else { flag_for(board.risks(trial)) }
+}
+
+pub view FlagIcon(flag: Flag) {
+  match flag {
+    :at_risk => <Icon name={icons.triangle_alert}/>
+    :close_call => <Icon name={icons.equal_approximately}/>
+  }
+}
+
+pub view RiskBadge(flag: Flag) {
+  <span class="badge {flag.tone}"><FlagIcon flag={flag}/>{flag.label}</span>
 }
 
 pub view CropLabel(crop: Crop) {

@@ -12,7 +12,7 @@ li { display: grid; grid-template-columns: var(--names) 1fr; align-items: center
 .name { display: grid; padding-right: 0.75rem }
 .name > * { overflow: hidden; text-overflow: ellipsis; white-space: nowrap }
 .name small { color: var(--muted-foreground) }
-.name .danger { margin-right: 0.3rem }
+.name .flag { margin-right: 0.3rem }
 
 .track { position: relative; height: 1.3rem }
 .in-ground { inset-block: 0.2rem; border-radius: 0.3rem; background: color-mix(in srgb, var(--crop) 45%, var(--card)) }

@@ -1,9 +1,9 @@
 // Trials as bars along a calendar, with their flowering picked out.
-import icons { Icon }
 import ../../share/board { Board, ShownTrial }
 import ../../share/field { plot_names }
 import ../../share/planting { Planting }
 import ../../share/schedule { Day, Span, date_of, month_text, span_text }
+import ./status { Flag, FlagIcon }
 
 // `trial_id` is none for a trial that isn't booked yet.
 pub data Bar {
@@ -11,7 +11,7 @@ pub data Bar {
   detail: Text,
   planting: Planting,
   trial_id: Text? = none,
-  is_at_risk: Bool = false,
+  flag: Flag? = none,
 }
 
 pub fn bar_of(trial: ShownTrial) -> Bar {
@@ -46,9 +46,9 @@ view BarRow(board: Board, window: Span, bar: Bar) {
   >
     <div class="name">
       <span class="title">
-        if bar.is_at_risk {
-          <span class="danger" role="img" aria-label="At risk">
-            <Icon name={icons.triangle_alert}/>
+        if bar.flag is some(flag) {
+          <span class="flag {flag.tone}" role="img" aria-label={flag.label} data-tip={flag.label}>
+            <FlagIcon flag={flag}/>
           </span>
         }
         if bar.trial_id is some(id) {

@@ -3,8 +3,9 @@ import calls
 import icons { Icon }
 import router
 import widgets/dialog
-import ../../share/board { Board, ShownTrial }
+import ../../share/board { Board, Risk, ShownTrial }
 import ../../share/field { Plot, plot_names }
+import ../../share/planting { Stage }
 import ../../share/schedule { day_text, span_text }
 import ../../src/account
 import ../../src/trials
@@ -12,7 +13,7 @@ import ./field_map { FieldMap, Key, Legend, Tile }
 import ./fieldwork_forms { Fieldwork, NoteClear }
 import ./frame { Shell }
 import ./notebook_form { NotebookCard }
-import ./status { CropLabel, RiskBadge, StatusBadge, status_of }
+import ./status { CropLabel, Flag, FlagIcon, RiskBadge, StatusBadge, flag_for, flag_of, status_of }
 import ./timeline { SameCropTimeline }
 
 view TrialScreen(id: Text) at "/trials/{id}" in Shell {
@@ -35,7 +36,7 @@ view TrialPage(board: Board, trial: ShownTrial, is_manager: Bool) {
         <CropLabel crop={board.crop_of(trial.planting)}/>
         <span>{trial.scientist}</span>
         <StatusBadge status={status_of(trial.planting, board.today)}/>
-        if board.is_at_risk(trial) { <RiskBadge/> }
+        if flag_of(board, trial) is some(flag) { <RiskBadge flag={flag}/> }
       </p>
     </hgroup>
     if trial.is_mine and not trial.planting.is_sown() { <CancelButton trial={trial}/> }
@@ -89,11 +90,11 @@ view CancelButton(trial: ShownTrial) {
 view Risks(board: Board, trial: ShownTrial) {
   live risks = board.risks(trial)
 
-  if @risks.is_empty() { return }
-  <div class="alert danger risks" role="status">
-    <Icon name={icons.triangle_alert}/>
+  flag = flag_for(@risks) else return
+  <div class="alert {flag.tone} risks" role="status">
+    <FlagIcon flag={flag}/>
     <div>
-      <strong>{risk_heading(trial)}</strong>
+      <strong>{risk_heading(flag, trial.planting.stage)}</strong>
       <ul>
         for risk in @risks key "{risk.other.id} {risk.clash.name}" {
           <li>
@@ -107,12 +108,13 @@ view Risks(board: Board, trial: ShownTrial) {
   </div>
 }
 
-fn risk_heading(trial: ShownTrial) -> Str {
-  match trial.planting.stage {
-    :booked => "This trial is at risk. It isn't sown yet, so its plots or dates can still change."
-    :sown => "This trial is at risk of cross-pollination."
-    :harvested(_) => "This trial may have been cross-pollinated."
-  }
+table risk_heading(flag: Flag, stage: Stage) -> Str {
+  :at_risk | :booked => "This trial is at risk. It isn't sown yet, so its plots or dates can still change."
+  :at_risk | :sown => "This trial is at risk of cross-pollination."
+  :at_risk | _ => "This trial may have been cross-pollinated."
+  :close_call | :booked => "This trial has a close call. It isn't sown yet, so its plots or dates can still change."
+  :close_call | :sown => "This trial has a close call."
+  :close_call | _ => "This trial had a close call."
 }
 
 view Facts(board: Board, trial: ShownTrial) {
@@ -165,42 +167,42 @@ fn lateness(trial: ShownTrial) -> Text {
 
 view TrialMap(board: Board, trial: ShownTrial) {
   live crop = board.crop_of(trial.planting)
-  live rivals = board.risks(trial).map(risk => risk.other)
-  live tiles = board.field.plots().map(plot => tile(board, trial, @rivals, plot))
+  live risks = board.risks(trial)
+  live tiles = board.field.plots().map(plot => tile(board, trial, @risks, plot))
 
   <div class="stack">
     <FieldMap
       field={board.field}
       tiles={@tiles}
       label="This trial's plots"
-      on.pick={if rival_in(@rivals, value) is some(rival) { router.push("/trials/{rival.id}") }}
+      on.pick={if risks_from(value, @risks).first() is some(risk) { router.push("/trials/{risk.other.id}") }}
     />
     <Legend>
       <Key look={:flowering} color={@crop.color} label="This trial"/>
       <Key look={:pollen} label="Its pollen's reach, {@crop.pollen_distance.with_commas()} m"/>
-      if not @rivals.is_empty() { <Key look={:taken} label="A trial that it clashes with"/> }
+      if not @risks.is_empty() { <Key look={:taken} label="A trial that it clashes with"/> }
     </Legend>
     <SameCropTimeline board={board} id={trial.id} planting={trial.planting}/>
   </div>
 }
 
-fn rival_in(rivals: [ShownTrial], plot: Plot) -> ShownTrial? {
-  rivals.first_where(rival => rival.planting.plots.has(plot))
+fn risks_from(plot: Plot, risks: [Risk]) -> List<Risk> {
+  risks.filter(risk => risk.other.planting.plots.has(plot))
 }
 
-fn tile(board: Board, trial: ShownTrial, rivals: [ShownTrial], plot: Plot) -> Tile {
-  (crop, ours, rival) =
-    (board.crop_of(trial.planting), trial.planting.plots, rival_in(rivals, plot))
+fn tile(board: Board, trial: ShownTrial, risks: [Risk], plot: Plot) -> Tile {
+  (crop, ours, here) =
+    (board.crop_of(trial.planting), trial.planting.plots, risks_from(plot, risks))
   if ours.has(plot) {
     Tile {
       plot,
       look: :flowering,
       color: crop.color,
       description: "this trial",
-      is_at_risk: rival is not none,
+      flag: flag_for(here),
     }
-  } else if rival is some(other) {
-    Tile { plot, look: :taken, description: other.title(), is_at_risk: true }
+  } else if here.first() is some(risk) {
+    Tile { plot, look: :taken, description: risk.other.title(), flag: flag_for(here) }
   } else if not board.field.is_open(plot) {
     Tile { plot, look: :closed, description: "closed" }
   } else if ours.any(source => board.field.is_within(crop.pollen_distance, source, plot)) {

@@ -9,7 +9,7 @@ import ../../share/field { plot_names }
 import ../../share/schedule { date_of, day_text, span_text }
 import ../../src/trials
 import ./frame { Shell }
-import ./status { CropLabel, RiskBadge, Status, StatusBadge, status_of }
+import ./status { CropLabel, Flag, RiskBadge, Status, StatusBadge, flag_of, status_of }
 
 data TrialRow {
   id: Text,
@@ -22,7 +22,7 @@ data TrialRow {
   flowering: Text,
   harvest: Date,
   status: Status,
-  is_at_risk: Bool,
+  flag: Flag?,
 }
 
 TrialRow is fields.Fields
@@ -44,7 +44,7 @@ fn row_of(board: Board, trial: ShownTrial) -> TrialRow {
     },
     harvest: date_of(planting.last_day()),
     status: status_of(planting, board.today),
-    is_at_risk: board.is_at_risk(trial),
+    flag: flag_of(board, trial),
   }
 }
 
@@ -83,7 +83,7 @@ view TrialsScreen() at "/trials" in Shell {
         "harvest" => "{day_text(row.harvest.day_number())}"
         "status" => <span class="badges">
           <StatusBadge status={row.status}/>
-          if row.is_at_risk { <RiskBadge/> }
+          if row.flag is some(flag) { <RiskBadge flag={flag}/> }
         </span>
         else => "{@table.cell_text(row, field)}"
       }
