@@ -60,6 +60,7 @@ pub proof fn shading_is_exact(board: Board, id: Str, planting: Planting, plot: P
 pub fn nearest_sowings(board: Board, id: Str, planting: Planting) -> List<Day> {
   claim every day in result { could_be_booked_on(board, id, planting, day) }
 
+  if planting.has_recorded_flowering() { return [] }
   if not planting.plots.all(plot => board.field.is_open(plot)) { return [] }
   growing_days = planting.schedule.harvest - planting.schedule.sowing
   days = List.filled_by(max(0, farthest_days - growing_days + 1), i => Day(board.today + i))

@@ -7,8 +7,16 @@ import ./schedule { Day, Schedule, Span }
 
 pub type Stage = booked | sown | harvested(Day)
 
-pub data Planting { crop_id: Text, plots: List<Plot>, schedule: Schedule, stage: Stage = :booked }
-  where if stage is :harvested(day) { schedule.sowing <= day } else { true }
+pub data Planting {
+  crop_id: Text,
+  plots: List<Plot>,
+  schedule: Schedule,
+  stage: Stage = :booked,
+
+  // This is none until its flowering is recorded. The schedule then has the recorded days, and this
+  // has the ones that they first replaced.
+  expected_flowering: Span? = none,
+} where if stage is :harvested(day) { schedule.sowing <= day } else { true }
 
 // Everyone may see all of a planting.
 pub Stage is Json
@@ -20,19 +28,41 @@ pub fn Planting.is_sown(self) -> Bool {
   @stage is not :booked
 }
 
-// What it becomes if it's sown on `day`. Returns none if its dates would run off the calendar.
+pub fn Planting.has_recorded_flowering(self) -> Bool { @expected_flowering is not none }
+
+// What it becomes if it's sown on `day`. Its other dates move along, unless its flowering is
+// recorded. Returns none if they'd run off the calendar, or if it was already in flower.
 pub fn Planting.sown_on(self, day: Day) -> Planting? {
-  claim result?.schedule == @schedule.sown_on(day)
+  claim if @expected_flowering is none { result?.schedule == @schedule.sown_on(day) }
   claim if result is some(sown) {
     sown.stage is :sown and sown.plots == @plots and sown.crop_id == @crop_id
   }
 
-  Planting { ..self, schedule: try @schedule.sown_on(day), stage: :sown }
+  if not @has_recorded_flowering() {
+    return Planting { ..self, schedule: try @schedule.sown_on(day), stage: :sown }
+  }
+
+  if day > @schedule.flowering_start { return none }
+  Planting { ..self, schedule: Schedule { ..@schedule, sowing: day }, stage: :sown }
 }
 
-// What it becomes if it's harvested on `day`. Returns none if that's before its sowing.
+// What it becomes if its flowering is recorded for these days. Returns none unless they're in
+// order, from its sowing through its planned harvest.
+pub fn Planting.in_flower_on(self, first: Day, last: Day) -> Planting? {
+  if not (@schedule.sowing <= first <= last <= @schedule.harvest) { return none }
+  expected = Span { first: @schedule.flowering_start, last: @schedule.flowering_end }
+  Planting {
+    ..self,
+    schedule: Schedule { ..@schedule, flowering_start: first, flowering_end: last },
+    expected_flowering: @expected_flowering else expected,
+  }
+}
+
+// What it becomes if it's harvested on `day`. Returns none if that's before its sowing, or before
+// the flowering that was recorded.
 pub fn Planting.harvested_on(self, day: Day) -> Planting? {
-  if day < @schedule.sowing { none } else { Planting { ..self, stage: :harvested(day) } }
+  earliest = if @has_recorded_flowering() { @schedule.flowering_start } else { @schedule.sowing }
+  if day < earliest { none } else { Planting { ..self, stage: :harvested(day) } }
 }
 
 // The day of its harvest, which is the planned one until another is recorded.
@@ -91,7 +121,9 @@ pub fn dates_clash(clash: Clash, crop: Crop, a: Planting, b: Planting) -> Bool {
   }
 }
 
+// The margin allows for flowering that doesn't come when it's expected, so two records need none.
 fn is_within_margin(crop: Crop, a: Planting, b: Planting) -> Bool {
+  if a.has_recorded_flowering() and b.has_recorded_flowering() { return false }
   a.days_between_flowering(b) is some(days) and 0 <= days < crop.flowering_margin
 }
 

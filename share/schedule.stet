@@ -21,6 +21,8 @@ pub fn month_text(day: Day) -> Text { time.month_names[date_of(day).month - 1].f
 // A run of days that includes both of its ends. It's empty if `last` is before `first`.
 pub data Span { first: Int, last: Int }
 
+pub Span is Json
+
 pub fn Span.is_empty(self) -> Bool { @last < @first }
 
 pub fn Span.has(self, day: Int) -> Bool { @first <= day <= @last }

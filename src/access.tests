@@ -8,7 +8,9 @@ import ../share/planting { maize }
 import ./account { joined, signed_in }
 import ./crops
 import ./farm
-import ./helpers { booking, canceling, harvesting, open_farm, plan_of, refusal, revising, sowing }
+import ./helpers {
+  booking, canceling, flowering, harvesting, open_farm, plan_of, refusal, revising, sowing,
+}
 import ./main { play }
 import ./notebook
 import ./people { id_of, invited }
@@ -92,6 +94,7 @@ fn set_up_trials(user: TestClient, name: Str, crop_id: Str) {
   _ = user.send(Server.notebook.save(id, Edit.of("", "Notes of {name}")))
   sown = user.send(booking("Sown by {name}", crop_id, if name < "b" { "A6" } else { "J1" }))
   user.send(sowing(user, sown, "02-01"))
+  user.send(flowering(user, sown, "02-10", "02-15"))
   user.send(harvesting(user, sown, "02-20"))
 }
 

@@ -53,6 +53,11 @@ pub fn sowing(client: TestClient, id: Str, on: Str) -> ExportCall<()> {
   Server.fieldwork.record_sowing(id, Seen.of(shown(client, id).planting), date_of(day(on)))
 }
 
+pub fn flowering(client: TestClient, id: Str, first: Str, last: Str) -> ExportCall<()> {
+  seen = Seen.of(shown(client, id).planting)
+  Server.fieldwork.record_flowering(id, seen, date_of(day(first)), date_of(day(last)))
+}
+
 pub fn harvesting(client: TestClient, id: Str, on: Str) -> ExportCall<()> {
   Server.fieldwork.record_harvest(id, Seen.of(shown(client, id).planting), date_of(day(on)))
 }

@@ -52,8 +52,8 @@ pub fn flags(client: TestClient) -> List<Clash> {
 }
 
 // This joins the lines that the mail's encoding broke.
-pub fn last_mail_to_bo(since: Checkpoint) -> Text {
-  last_as_reply(since.outgoing_calls("MAIL bo@example.com")).body.replace("=\r\n", "")
+pub fn last_mail_to(name: Str, since: Checkpoint) -> Text {
+  last_as_reply(since.outgoing_calls("MAIL {name}@example.com")).body.replace("=\r\n", "")
 }
 
 test "a booking keeps the margin from its own crop, before and after" {
@@ -97,14 +97,14 @@ test "a close call is mailed when it begins or becomes an overlap, and not when 
       (sow_hybrids(farm), book_sweet(farm), on("03-09", "ann"), checkpoint())
     ann.send(sowing(ann, hybrids, "03-03"))
     expect flags(ann) == [:close_call, :close_call] and mail_counts(since) == (0, 1)
-    expect last_mail_to_bo(since)
+    expect last_mail_to("bo", since)
       .contains("a close call, with 5 days between their flowering and 7 needed")
 
     ann.send(sowing(ann, hybrids, "03-05"))
     expect flags(ann) == [:close_call, :close_call] and mail_counts(since) == (0, 1)
     ann.send(sowing(ann, hybrids, "03-09"))
     expect flags(ann) == [:pollen, :pollen] and mail_counts(since) == (0, 2)
-    expect last_mail_to_bo(since).contains("Jun 18 to Jun 18")
+    expect last_mail_to("bo", since).contains("Jun 18 to Jun 18")
     ann.send(sowing(ann, hybrids, "03-05"))
     expect flags(ann) == [:close_call, :close_call] and mail_counts(since) == (0, 2)
   })

@@ -53,7 +53,7 @@ pub fn State.planting_of(self, id: Str, trial: Trial) -> Planting {
 
   if trial.planting.stage is not :sown { return trial.planting }
   day = @found_clear.get(id) else return trial.planting
-  trial.planting.harvested_on(day) else panic("plots are only found clear after their sowing")
+  trial.planting.harvested_on(day) else panic("plots are only found clear once they're overdue")
 }
 
 // A trial with the planting that it counts as. Don't save this, since its row is its scientist's.
@@ -162,6 +162,8 @@ pub State is saved_state.Stored {
       later = now else return true
       today = today_at(before.field, tx.now)
       was?.planting == later.planting
+        or (was is some(earlier)
+          and trial_rules.records_flowering(earlier.planting, later.planting))
         or trial_rules.keeps_off_standing_crops(before, today, id, later.planting)
     })
 
@@ -197,8 +199,10 @@ pub State is saved_state.Stored {
         or trial_rules.adds_no_clash(after, id, counted, later.planting)
     })
 
-    kept_no_new_risk =
-      tx.keeps_rule("only a sowing that wasn't early, or a late harvest, adds a risk", no_new_risk)
+    kept_no_new_risk = tx.keeps_rule(
+      "only flowering, a sowing that wasn't early or a late harvest adds a risk",
+      no_new_risk,
+    )
     proved require kept_no_new_risk
 
     sown_in_open_plots = trials.all_changes(before.trials, (_, was, now) => {
@@ -243,8 +247,26 @@ pub State is saved_state.Stored {
       trial_rules.moves_with_its_sowing(earlier.planting, later.planting)
     })
 
-    kept_dates = tx.keeps_rule("a sowing moves the other dates by as many days", dates_move)
+    kept_dates =
+      tx.keeps_rule("a sowing moves the other dates along, until flowering is recorded", dates_move)
     proved require kept_dates
+
+    record_stays = trials.all_changes(before.trials, (_, was, now) => {
+      later = now else return true
+      today = today_at(before.field, tx.now)
+      trial_rules.changes_flowering_by_record(today, was?.planting, later.planting)
+    })
+
+    kept_record = tx.keeps_rule("flowering is recorded by itself, once it has begun", record_stays)
+    proved require kept_record
+
+    flowers_first = trials.all_changes(before.trials, (_, was, now) => {
+      later = now?.planting else return true
+      was?.planting == later or trial_rules.is_harvested_after_its_record(later)
+    })
+
+    kept_order = tx.keeps_rule("no harvest comes before the recorded flowering", flowers_first)
+    proved require kept_order
 
     booked_day_stays = trials.all_changes(before.trials, (_, was, now) => {
       trial_rules.keeps_the_booked_day(was, now else return true)

@@ -4,13 +4,14 @@
 import time
 import ../share/field { plots }
 import ../share/planting { Stage, maize, planted, summer, wheat }
-import ../share/schedule { day }
+import ../share/schedule { Span, day }
 
 // For the summer, Ann has booked maize in A1 and Bo has sown it in A6. Cy has sown wheat after
 // that, and Bo has booked maize in B1 that flowers before Ann's. He has harvested wheat in B4 and
 // C6, sown maize in B2 two months early, and never sowed what he booked in A3 and B3. B3 and J1 are
 // closed, and so is B5, where his wheat is still standing. He entered his maize in A2 as sown.
-// His wheat in A5 was due on September 1, and a manager found it gone on September 5.
+// His wheat in A5 was due on September 1, and a manager found it gone on September 5. He has
+// recorded the flowering of his wheat in A4.
 fn sample_state() -> State {
   var sample = State {}
   sample.field.closed = plots("J1 B3 B5")
@@ -38,6 +39,7 @@ fn sample_state() -> State {
   sample.trials.insert("overdue", trial_of("bo", planted("wheat", "B5", summer, :sown)))
   sample.trials.insert("noted", trial_of("bo", noted_wheat(:sown)))
   sample.found_clear.insert("noted", day("09-05"))
+  sample.trials.insert("seen", trial_of("bo", seen_wheat("04-01 06-12 06-20 09-01")))
   sample.notebooks.insert("early", notebook_of("bo"))
   sample
 }
@@ -47,6 +49,11 @@ fn notebook_of(owner: Str) -> Private<Notebook> { Private(owner, Notebook { text
 fn harvested_wheat(on: Str) -> Planting { planted("wheat", "B4", summer, :harvested(day(on))) }
 
 fn noted_wheat(stage: Stage) -> Planting { planted("wheat", "A5", summer, stage) }
+
+fn seen_wheat(days: Str) -> Planting {
+  expected_flowering = Span { first: day("06-10"), last: day("06-24") }
+  Planting { ..planted("wheat", "A4", days, :sown), expected_flowering }
+}
 
 fn trial_of(scientist_id: Str, planting: Planting) -> Trial {
   Trial { scientist_id, name: "A trial", planting, planned_sowing: planting.schedule.sowing }
@@ -209,7 +216,7 @@ test "a plot rests between the trials that are sown in it" {
 }
 
 test "only a sowing that wasn't early, or a late harvest, adds a risk" {
-  rule = "only a sowing that wasn't early, or a late harvest, adds a risk"
+  rule = "only flowering, a sowing that wasn't early or a late harvest adds a risk"
   expect bo_saves("early", planted("maize", "B1", "03-11 06-01 06-10 08-11", :sown)) == allowed
   expect bo_saves("early", planted("maize", "B1", "03-01 06-01 06-10 08-01", :sown)) == rule
   expect bo_saves("early", planted("maize", "B1", "03-02 06-01 06-10 08-02", :sown)) == rule
@@ -307,8 +314,44 @@ test "a sowing moves the other dates by as many days" {
 
   for dates in ["03-03 05-22 06-02 08-03", "03-03 05-24 05-31 08-03", "03-03 05-24 06-02 08-01"] {
     expect bo_saves("early", planted("maize", "B1", dates, :sown))
-      == "a sowing moves the other dates by as many days"
+      == "a sowing moves the other dates along, until flowering is recorded"
   }
+}
+
+test "but none of them once flowering is recorded" {
+  expect bo_saves("seen", seen_wheat("04-03 06-12 06-20 09-01")) == allowed
+  expect bo_saves("seen", seen_wheat(each("04-03 06-14 06-22 09-03", "04-03 06-12 06-20 09-03")))
+    == "a sowing moves the other dates along, until flowering is recorded"
+}
+
+test "flowering that's recorded may add a risk" {
+  was = planted("maize", "A2", "02-01 04-12 04-26 07-04", :sown)
+  expect bo_saves("entered", was.in_flower_on(day("06-10"), day("06-24")) else never) == allowed
+}
+
+test "flowering is recorded by itself, once it has begun" {
+  rule = "flowering is recorded by itself, once it has begun"
+  corrected = seen_wheat("04-01 06-15 06-30 09-01")
+  expect bo_saves("seen", corrected, today: "06-15") == allowed
+  expect bo_saves("seen", corrected, today: "06-14") == rule
+  expect bo_saves("seen", seen_wheat("04-01 06-12 06-20 09-02")) == allowed
+  expect bo_saves("seen", seen_wheat("04-01 06-15 06-30 09-02")) == rule
+  expect bo_saves("seen", Planting { ..corrected, stage: :harvested(day("09-01")) }) == rule
+
+  // The days that were expected stay, and so the record can't be taken back.
+  expected_flowering = each(none, some(corrected.flowering()))
+  expect bo_saves("seen", Planting { ..corrected, expected_flowering }) == rule
+
+  // Only a trial that's already saved as sown can have one.
+  (id, stage) = (each("new", "lapsed"), each(Stage.booked, :sown))
+  expect bo_saves(id, Planting { ..corrected, plots: plots("F1"), stage }) == rule
+}
+
+test "no harvest comes before the recorded flowering" {
+  recorded = seen_wheat("04-01 06-12 06-20 09-01")
+  expect bo_saves("seen", Planting { ..recorded, stage: :harvested(day("06-12")) }) == allowed
+  expect bo_saves("seen", Planting { ..recorded, stage: :harvested(day("06-11")) })
+    == "no harvest comes before the recorded flowering"
 }
 
 test "only its own scientist writes in a notebook" {

@@ -5,7 +5,7 @@
 import ../share/crop { Crop }
 import ../share/field { Field }
 import ../share/planting { Clash, Planting, clashes }
-import ../share/schedule { Day }
+import ../share/schedule { Day, Span }
 import ./state { State, Trial }
 
 // A trial that's booked, or whose booking is changed, clashes with no other.
@@ -92,17 +92,54 @@ pub fn records_only_days_that_have_come(today: Day, was: Planting?, now: Plantin
   if now.stage is :harvested(day) and was?.stage != now.stage { day <= today } else { true }
 }
 
-// A sowing that's recorded for another day than the trial had takes its other dates along.
+// A sowing that's recorded for another day than the trial had takes its other dates along. Once
+// its flowering is recorded, it moves none of them.
 pub fn moves_with_its_sowing(was: Planting, now: Planting) -> Bool {
   not now.is_sown() or now.schedule.sowing == was.schedule.sowing or moves_as_one(was, now)
 }
 
 fn moves_as_one(was: Planting, now: Planting) -> Bool {
   (planned, actual) = (was.schedule, now.schedule)
-  delay = actual.sowing - planned.sowing
+  delay = if was.expected_flowering is none { actual.sowing - planned.sowing } else { 0 }
   actual.flowering_start == planned.flowering_start + delay
     and actual.flowering_end == planned.flowering_end + delay
     and actual.harvest == planned.harvest + delay
+}
+
+// A record of flowering is made or moved only by a change that does nothing else, and for a start
+// that has come. No trial begins with one.
+pub fn changes_flowering_by_record(today: Day, was: Planting?, now: Planting) -> Bool {
+  earlier = was else return now.expected_flowering is none
+  keeps_its_record(earlier, now)
+    or (records_flowering(earlier, now) and now.schedule.flowering_start <= today)
+}
+
+// It gains no record of flowering, and any that it had is as it was.
+pub fn keeps_its_record(was: Planting, now: Planting) -> Bool {
+  now.expected_flowering == was.expected_flowering
+    and (was.expected_flowering is none or entered_flowering(now) == entered_flowering(was))
+}
+
+// It's sown, and nothing changes but its flowering. The days that were expected before the first
+// record are kept.
+pub fn records_flowering(was: Planting, now: Planting) -> Bool {
+  was.stage is :sown
+    and now.stage is :sown
+    and now.plots == was.plots
+    and now.crop_id == was.crop_id
+    and now.schedule.sowing == was.schedule.sowing
+    and now.schedule.harvest == was.schedule.harvest
+    and now.expected_flowering == (was.expected_flowering else entered_flowering(was))
+}
+
+// The days of its flowering, before any harvest cuts them short.
+fn entered_flowering(planting: Planting) -> Span {
+  Span { first: planting.schedule.flowering_start, last: planting.schedule.flowering_end }
+}
+
+// No sowing can follow the start of flowering, since a Schedule's dates are in order.
+pub fn is_harvested_after_its_record(now: Planting) -> Bool {
+  now.expected_flowering is none or now.schedule.flowering_start <= now.last_day()
 }
 
 // A sown trial shares no plot with another sown trial unless the plot rests between them.
@@ -137,9 +174,11 @@ pub fn keeps_the_booked_day(was: Trial?, now: Trial) -> Bool {
   was?.planned_sowing == now.planned_sowing
 }
 
-// A trial that's changed has no clash that it didn't have before, unless the change may add a risk.
+// A trial that's changed has no clash that it didn't have before, unless the change may add a risk
+// or records its flowering.
 pub fn adds_no_clash(db: State, id: Str, was: Trial, now: Planting) -> Bool {
   if was.planting == now or may_add_risk(was, now) { return true }
+  if records_flowering(was.planting, now) { return true }
   crop = db.crops.get(now.crop_id) else return false
   db.plantings().all((other_id, other) => {
     other_id == id or has_only_old_clashes(db.field, crop, was.planting, now, other)
@@ -167,7 +206,7 @@ pub fn may_add_risk(was: Trial, now: Planting) -> Bool {
 }
 
 // It was booked, and is sown on that day or after it, whatever day was recorded before. Its other
-// dates have moved along, and nothing else has changed.
+// dates have moved as a sowing moves them, and nothing else has changed.
 fn is_sown_when_due(was: Trial, now: Planting) -> Bool {
   was.planned_sowing is some(booked)
     and now.schedule.sowing >= booked

@@ -57,7 +57,7 @@ export mutation revise(user: User, edit db: State, now: Now, id: Text, change: E
   asked = read_planting(plan)
 
   // A trial can always be renamed, even if it's at risk or its sowing date has passed.
-  if asked == (Planting { ..was, stage: :booked }) {
+  if asked == (Planting { ..was, stage: :booked, expected_flowering: none }) {
     db.trials.put(id, Trial { ..trial, name: plan.name })
   } else {
     planned_sowing = if was.is_sown() { trial.planned_sowing } else { asked.schedule.sowing }
@@ -90,6 +90,10 @@ fn revised(was: Planting, asked: Planting, today: Day) -> Planting {
       fail calls.invalid("This trial has been sown, so it keeps its plots and its crop.")
     :sown if asked.schedule.sowing != was.schedule.sowing =>
       fail calls.invalid("To change this, correct the sowing on the trial's page.", field: "sowing")
+    :sown if was.has_recorded_flowering() and asked.flowering() != was.flowering() =>
+      fail calls.invalid(
+        "Its flowering is recorded. To change that, correct it on the trial's page."
+      )
     :sown => {
       booking.check_year(asked.schedule.harvest, today, field: "harvest")
       Planting { ..was, schedule: asked.schedule }

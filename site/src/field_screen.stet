@@ -101,7 +101,13 @@ fn tiles_on(board: Board, day: Day, flags: Map<Text, Flag?>, picked: Plot?) -> L
 
 // Shows the trial that holds the plot on that day, or else the next one, or else the plot's rest.
 // None of the `current` trials has finished its rest.
-fn tile(board: Board, current: [ShownTrial], flags: Map<Text, Flag?>, plot: Plot, day: Day) -> Tile {
+fn tile(
+  board: Board,
+  current: [ShownTrial],
+  flags: Map<Text, Flag?>,
+  plot: Plot,
+  day: Day,
+) -> Tile {
   here = current.filter(trial => trial.planting.plots.has(plot))
   ahead = here.filter(trial => trial.counted().last_day() >= day)
   if ahead.min_by(trial => not is_in_ground(trial.counted(), day, board.today)) is some(trial) {

@@ -150,20 +150,14 @@ fn tiles_for(board: Board, id: Str, reading: Reading, chosen: [Plot]) -> List<Ti
   board.field.plots().map(plot => {
     (look, description) = shade(board, reading, rivals, plot)
     is_chosen = chosen.has(plot)
-    Tile {
-      plot,
-      look,
-      description,
-      is_chosen,
-      flag: if is_chosen { flag_on(look) } else { none },
-    }
+    Tile { plot, look, description, is_chosen, flag: if is_chosen { flag_on(look) } else { none } }
   })
 }
 
 table flag_on(chosen: Look) -> Flag? {
   :works or :free => none
-  :close_call => :close_call
-  else => :at_risk
+  :close_call     => :close_call
+  else            => :at_risk
 }
 
 // A sown trial can't move, so no other plot is shown as working.

@@ -28,9 +28,9 @@ pub fn status_of(planting: Planting, today: Day) -> Status {
 
 pub view StatusBadge(status: Status) { <span class="badge {status.tone}">{status.label}</span> }
 
-pub table Flag | label: Str | tone: Literal {
-  at_risk | "At risk" | "danger"
-  close_call | "Close call" | "close-call"
+pub table Flag | label: Str   | tone: Literal {
+  at_risk      | "At risk"    | "danger"
+  close_call   | "Close call" | "close-call"
 }
 
 // A flag shows a close call only if there's nothing worse.

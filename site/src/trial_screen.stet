@@ -91,6 +91,7 @@ view Risks(board: Board, trial: ShownTrial) {
   live risks = board.risks(trial)
 
   flag = flag_for(@risks) else return
+
   <div class="alert {flag.tone} risks" role="status">
     <FlagIcon flag={flag}/>
     <div>
@@ -109,12 +110,12 @@ view Risks(board: Board, trial: ShownTrial) {
 }
 
 table risk_heading(flag: Flag, stage: Stage) -> Str {
-  :at_risk | :booked => "This trial is at risk. It isn't sown yet, so its plots or dates can still change."
-  :at_risk | :sown => "This trial is at risk of cross-pollination."
-  :at_risk | _ => "This trial may have been cross-pollinated."
+  :at_risk    | :booked => "This trial is at risk. It isn't sown yet, so its plots or dates can still change."
+  :at_risk    | :sown   => "This trial is at risk of cross-pollination."
+  :at_risk    | _       => "This trial may have been cross-pollinated."
   :close_call | :booked => "This trial has a close call. It isn't sown yet, so its plots or dates can still change."
-  :close_call | :sown => "This trial has a close call."
-  :close_call | _ => "This trial had a close call."
+  :close_call | :sown   => "This trial has a close call."
+  :close_call | _       => "This trial had a close call."
 }
 
 view Facts(board: Board, trial: ShownTrial) {
@@ -175,7 +176,11 @@ view TrialMap(board: Board, trial: ShownTrial) {
       field={board.field}
       tiles={@tiles}
       label="This trial's plots"
-      on.pick={if risks_from(value, @risks).first() is some(risk) { router.push("/trials/{risk.other.id}") }}
+      on.pick={
+        if risks_from(value, @risks).first() is some(risk) {
+          router.push("/trials/{risk.other.id}")
+        }
+      }
     />
     <Legend>
       <Key look={:flowering} color={@crop.color} label="This trial"/>
