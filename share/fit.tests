@@ -23,7 +23,7 @@ test "the suggested sowing is the first that fits" (
   (board, planting, id) = (drawn.board(), ours.planting(), if is_new { "" } else { "0" })
   days = List.filled_by(50, i => Day(i))
   expect first_sowing(board, id, planting, days)
-    == days.first_where(it => model.fits(board, id, planting.sown_on(it) else never))
+    == days.first_where(it => planting.sown_on(it) is some(moved) and model.fits(board, id, moved))
 }
 
 test "a trial of several plots waits until the last of them would work" {

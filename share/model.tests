@@ -4,7 +4,7 @@ import ./board { Board, ShownTrial }
 import ./crop { Crop }
 import ./field { Field, Plot }
 import ./planting { Clash, Planting }
-import ./schedule { Schedule }
+import ./schedule { Schedule, Span }
 
 // ## The model
 
@@ -49,7 +49,11 @@ pub fn clashes_between(board: Board, a: Planting, b: Planting) -> Set<Clash> {
     }
   }
 
-  if is_in_reach and not found.has(:pollen) and flower_within(crop.flowering_margin, a, b) {
+  are_both_recorded = a.expected_flowering is not none and b.expected_flowering is not none
+  if is_in_reach
+      and not found.has(:pollen)
+      and not are_both_recorded
+      and flower_within(crop.flowering_margin, a, b) {
     found.add(:close_call)
   }
 
@@ -158,12 +162,16 @@ pub data DrawnPlanting {
   start: Few,
   gaps: (Few, Few, Few),
   stage: DrawnStage,
+  has_record: Bool,
 }
 
 pub fn DrawnPlanting.planting(self) -> Planting {
   sowing = @start * 3
   flowering_start = sowing + @gaps.0
   flowering_end = flowering_start + @gaps.1
+
+  // Only a sown trial has a record of its flowering, and then it isn't cut before that.
+  is_recorded = @has_record and @stage is not :booked
   Planting {
     crop_id: if @is_maize { "maize" } else { "wheat" },
     plots: @places.map(((row, column)) => Plot { row, column }),
@@ -171,8 +179,10 @@ pub fn DrawnPlanting.planting(self) -> Planting {
     stage: match @stage {
       :booked => :booked
       :sown => :sown
-      :cut_after(days) => :harvested(sowing + days)
+      :cut_after(days) =>
+        :harvested(if is_recorded { flowering_start + days } else { sowing + days })
     },
+    expected_flowering: if is_recorded { Span { first: sowing, last: sowing } } else { none },
   }
 }
 

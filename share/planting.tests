@@ -74,3 +74,13 @@ test "the margin runs from a harvest that cut the flowering short, unless it nev
   expect clashes_of(planted("maize", "A1", stage: :harvested(day("06-09"))), neighbor, margin: 60)
     == []
 }
+
+test "there's no close call once both have their flowering recorded, though they may still overlap" {
+  (first, second) = (planted("maize", "A1", stage: :sown), planted("maize", "B1", stage: :sown))
+  seen = second.in_flower_on(day("06-25"), day("06-30")) else never
+  expect clashes_of(first, seen, margin: 7) == [:close_call]
+  expect clashes_of(first.in_flower_on(day("06-10"), day("06-24")) else never, seen, margin: 7)
+    == []
+  expect clashes_of(first.in_flower_on(day("06-10"), day("06-25")) else never, seen, margin: 7)
+    == [:pollen]
+}

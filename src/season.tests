@@ -10,7 +10,7 @@ import ../share/field { Field, Plot }
 import ../share/model { clashes_between, counted, last_day, stands }
 import ../share/plan { Plan }
 import ../share/planting { Planting }
-import ../share/schedule { Schedule, date_of, day }
+import ../share/schedule { Schedule, Span, date_of, day }
 import ./account { joined, signed_in }
 import ./crops
 import ./farm
@@ -23,6 +23,12 @@ import ./trials
 
 fn are_open(board: Board, planting: Planting) -> Bool {
   not planting.plots.any(plot => board.field.closed.has(plot))
+}
+
+fn is_recorded(planting: Planting) -> Bool { planting.expected_flowering is not none }
+
+fn flowering_days(planting: Planting) -> Span {
+  Span { first: planting.schedule.flowering_start, last: planting.schedule.flowering_end }
 }
 
 fn after_booking(board: Board, id: Str, asked: Planting, is_sown: Bool) -> Planting? {
@@ -39,8 +45,9 @@ fn after_revising(board: Board, trial: ShownTrial, asked: Planting) -> Planting?
   if keeps_place and asked.schedule == was.schedule { return was }
   match was.stage {
     :booked => after_booking(board, trial.id, asked, false)
+    :sown if is_recorded(was) and flowering_days(asked) != flowering_days(was) => none
     :sown if keeps_place and asked.schedule.sowing == was.schedule.sowing =>
-      if_harmless(board, trial, Planting { ..asked, stage: :sown }, may_add_risk: false)
+      if_harmless(board, trial, Planting { ..was, schedule: asked.schedule }, may_add_risk: false)
     else => none
   }
 }
@@ -49,7 +56,8 @@ fn after_sowing(board: Board, trial: ShownTrial, on: Int) -> Planting? {
   (was, planned) = (trial.planting, trial.planting.schedule)
   if on > board.today or was.stage is :harvested(_) { return none }
   if was.stage is :booked and not are_open(board, was) { return none }
-  delay = on - planned.sowing
+  if is_recorded(was) and on > planned.flowering_start { return none }
+  delay = if is_recorded(was) { 0 } else { on - planned.sowing }
   schedule = Schedule {
     sowing: on,
     flowering_start: planned.flowering_start + delay,
@@ -62,9 +70,20 @@ fn after_sowing(board: Board, trial: ShownTrial, on: Int) -> Planting? {
   if_harmless(board, trial, sown, may_add_risk: is_due)
 }
 
+fn after_flowering(board: Board, was: Planting, first: Int, last: Int) -> Planting? {
+  if was.stage is not :sown or first < was.schedule.sowing or first > board.today { return none }
+  if last < first or last > was.schedule.harvest { return none }
+  Planting {
+    ..was,
+    schedule: Schedule { ..was.schedule, flowering_start: first, flowering_end: last },
+    expected_flowering: was.expected_flowering else flowering_days(was),
+  }
+}
+
 fn after_harvest(board: Board, trial: ShownTrial, on: Int) -> Planting? {
   was = trial.planting
   if on > board.today or was.stage is :booked or on < was.schedule.sowing { return none }
+  if is_recorded(was) and on < was.schedule.flowering_start { return none }
   if_harmless(
     board,
     trial,
@@ -159,7 +178,7 @@ fn Season.book(edit self, name: Str) {
   })
 }
 
-type Work = move | change_dates | sow | harvest | cancel
+type Work = move | change_dates | change_harvest | sow | flower | harvest | cancel
 
 // Does some work on the trial at this position, as `name`.
 fn Season.work_on(edit self, at: Int, name: Str, work: Work) {
@@ -168,11 +187,22 @@ fn Season.work_on(edit self, at: Int, name: Str, work: Work) {
   (seen, on) = (Seen.of(was), @board.today + 1 - @dice.below(5))
   var now: Planting? = none
   match work {
-    :move | :change_dates => {
+    :move | :change_dates | :change_harvest => {
       asked = if work is :move {
         @draw_planting()
+      } else if work is :change_harvest {
+        harvest = was.schedule.flowering_end + @dice.below(4)
+        Planting {
+          crop_id: was.crop_id,
+          plots: was.plots,
+          schedule: Schedule { ..was.schedule, harvest },
+        }
       } else {
-        Planting { ..was, schedule: @draw_schedule(was.schedule.sowing), stage: :booked }
+        Planting {
+          crop_id: was.crop_id,
+          plots: was.plots,
+          schedule: @draw_schedule(was.schedule.sowing),
+        }
       }
 
       now = after_revising(@board, trial, asked)
@@ -184,6 +214,13 @@ fn Season.work_on(edit self, at: Int, name: Str, work: Work) {
     :sow => {
       now = after_sowing(@board, trial, on)
       call = Server.fieldwork.record_sowing(trial.id, seen, date_of(on))
+      _ = @send(name, call, is_own and now is not none)
+    }
+    :flower => {
+      first = was.schedule.sowing - 1 + @dice.below(5)
+      last = first - 1 + @dice.below(5)
+      now = after_flowering(@board, was, first, last)
+      call = Server.fieldwork.record_flowering(trial.id, seen, date_of(first), date_of(last))
       _ = @send(name, call, is_own and now is not none)
     }
     :harvest => {
@@ -245,7 +282,7 @@ fn Season.change_the_field(edit self) {
 
 // Takes one step, and returns who took it.
 fn Season.step(edit self) -> Text {
-  (roll, count) = (@dice.below(22), @board.trials.size)
+  (roll, count) = (@dice.below(27), @board.trials.size)
   name: Text = ["ann", "bo"][@dice.below(2)]
   match roll {
     0 => @change_a_crop()
@@ -258,6 +295,15 @@ fn Season.step(edit self) -> Text {
     20..=21 => {
       by = if @dice.below(8) == 0 { name } else { "admin" }
       @note_clear(by)
+      return by
+    }
+    22..=26 => {
+      // These mostly need a trial that's sown.
+      at = @board.trials[..count - @dice.below(min(count, 3))].find_last_where(
+        it => it.planting.stage is :sown
+      ) else count - 1
+      by = if @dice.below(8) == 0 { name } else { copy @board.trials[at].scientist }
+      @work_on(at, by, if roll == 22 { :change_harvest } else { :flower })
       return by
     }
     else => {
@@ -276,7 +322,7 @@ test "a season on the server goes as it does in the model" (seed: u64) with scen
   set_time_limit(3m)
   play(() => {
     var season = new_season(seed)
-    for _ in 0..100 {
+    for _ in 0..120 {
       (before, since) = (copy season.board, checkpoint())
       by = season.step()
       wait(2s)
