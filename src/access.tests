@@ -1,10 +1,10 @@
-import calls { Edit }
+import calls { Edit, Seen }
 import server/access_test { Customer }
 import server/scenarios { TestClient, anonymous }
 import server/two_worlds
 import ../share/crop { Crop }
 import ../share/field { Field }
-import ../share/planting { maize }
+import ../share/planting { maize, planted }
 import ./account { joined, signed_in }
 import ./crops
 import ./farm
@@ -40,6 +40,10 @@ test "only a manager can tell what a member's email address is" with scenarios {
       () => admin.post_call(Server.people.invite("Ann", "ann@example.com", :scientist)),
       () => admin.post_call(Server.people.invite("Ann", "amy@example.com", :scientist)),
     )
+
+    // The test can't make up this call's arguments by itself.
+    cancel = Server.trials.cancel("no such trial", Seen.of(planted("maize", "A1")))
+    for outsider in [copy bo, anonymous()] { _ = outsider.post_call(cancel) }
   })
 }
 
