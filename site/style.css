@@ -44,6 +44,7 @@
 .choice { padding-block: 0.75rem; border-block: 1px solid var(--border) }
 .chosen { flex: 1; font-weight: 500 }
 .advice .stack { --gap: 0.5rem }
+.prompt { margin-top: 0.35rem; font-size: 0.875em }
 .scrubber { flex-wrap: nowrap }
 .scrubber input { flex: 1; min-width: 0 }
 .scrubber strong { min-width: 6.5rem; text-align: end; font-variant-numeric: tabular-nums }

@@ -1,7 +1,9 @@
 // The trials that are at risk, and what the person has to do next.
 import icons { Icon }
 import ../../share/board { Board, ShownTrial }
+import ../../share/planting { Planting }
 import ../../share/schedule { Day }
+import ./fieldwork_forms { RecordFlowering }
 import ./status { RiskBadge, flag_of }
 
 pub view Agenda(board: Board) {
@@ -39,6 +41,17 @@ pub view Agenda(board: Board) {
           <div>
             <a href="/trials/{step.trial.id}">{step.trial.name}</a>
             <small class.warning={step.day < board.today}>{step_text(step, board.today)}</small>
+            if awaits_record(step.trial.planting, board.today) {
+              <div class="row prompt">
+                <span class="warning">"It should be in flower."</span>
+                <RecordFlowering
+                  board={board}
+                  trial={step.trial}
+                  class="small"
+                  aria-label="Record flowering of {step.trial.name}"
+                />
+              </div>
+            }
           </div>
         </li>
       }
@@ -58,6 +71,12 @@ fn risk_summary(board: Board, trial: ShownTrial) -> Text {
       }
     })
     .join(" ")
+}
+
+fn awaits_record(planting: Planting, today: Day) -> Bool {
+  planting.stage is :sown
+    and planting.flowering().has(today)
+    and not planting.has_recorded_flowering()
 }
 
 data Step { trial: ShownTrial, event: Text, day: Day }

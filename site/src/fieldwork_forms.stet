@@ -1,5 +1,5 @@
-// Recording a sowing or a harvest, or noting plots clear. Each dialog shows what that would do
-// before it's saved.
+// Recording a sowing, flowering or a harvest, or noting plots clear. Each dialog shows what that
+// would do before it's saved.
 import calls
 import time { Date }
 import widgets/dialog
@@ -25,6 +25,7 @@ pub view Fieldwork(board: Board, trial: ShownTrial) {
       :booked => <button class="primary" on.click={@open = :sowing}>"Record sowing"</button>
       :sown => {
         <button class="primary" on.click={@open = :harvest}>"Record harvest"</button>
+        <RecordFlowering board={board} trial={trial}/>
         <button class="ghost" on.click={@open = :sowing}>"Correct sowing"</button>
       }
       :harvested(_) => <button on.click={@open = :harvest}>"Correct harvest"</button>
@@ -91,19 +92,105 @@ view Preview(board: Board, trial: ShownTrial, now: Planting) {
 
   if now.schedule != trial.planting.schedule {
     <p class="preview">
-      "It will flower from {span_text(now.flowering())}, and be harvested on {day_text(now.last_day())}."
+      if now.has_recorded_flowering() {
+        "Its flowering is recorded, so no other date moves."
+      } else {
+        "It will flower from {span_text(now.flowering())}, and be harvested on {day_text(now.last_day())}."
+      }
     </p>
   }
   <RiskWarning before={board} after={@after}/>
 
   // Sowing is the last chance to move away from a risk, whether or not this date is its cause.
   if not trial.planting.is_sown() {
-    for risk in board.risks_to(trial.id, Planting { ..now, stage: :booked })
-        key "{risk.other.id} {risk.clash.name}" {
-      tone = if risk.clash is :close_call { Flag.close_call.tone } else { Flag.at_risk.tone }
-      <p class="alert {tone} preview">{board.explain(risk.clash, now, risk.other)}</p>
-    }
+    <Reasons board={board} id={trial.id} planting={Planting { ..now, stage: :booked }}/>
   }
+}
+
+// What would threaten the trial `id` if it had this planting.
+view Reasons(board: Board, id: Str, planting: Planting) {
+  for risk in board.risks_to(id, planting) key "{risk.other.id} {risk.clash.name}" {
+    flag = if risk.clash is :close_call { Flag.close_call } else { Flag.at_risk }
+    <p class="alert {flag.tone} preview">{board.explain(risk.clash, planting, risk.other)}</p>
+  }
+}
+
+// For its scientist, while the trial is sown and isn't harvested.
+pub view RecordFlowering(board: Board, trial: ShownTrial, ...button) {
+  var is_open = false
+  live title = if trial.planting.has_recorded_flowering() {
+    "Correct flowering"
+  } else {
+    "Record flowering"
+  }
+
+  <button on.click={@is_open = true} ...>{@title}</button>
+  if @is_open {
+    <FloweringDialog title={@title} board={board} trial={trial} on.close={@is_open = false}/>
+  }
+}
+
+view FloweringDialog(title: Str, board: Board, trial: ShownTrial, on.close) {
+  var start: Date? = date_of(likely_start(trial.planting, board.today))
+  var end: Date? = offered_end(trial.planting, @start)
+  var is_end_typed = false
+  live decision = calls.deciding_on(trial.planting)
+
+  <dialog.Dialog aria-label={title} on.close={on.close()}>
+    <h2>{title}</h2>
+    <form
+      on.submit={
+        await Server.fieldwork.record_flowering(trial.id, @decision.seen, form)
+        toasts.show("The flowering is recorded.", kind: :success)
+        await on.close()
+      }
+    >
+      <div class="pair">
+        <Input
+          label="Flowering started"
+          name="start"
+          type="date"
+          value={edit @start}
+          on.input={if not @is_end_typed { @end = offered_end(trial.planting, @start) }}
+          required
+          autofocus
+        />
+        <Input
+          label="Flowering ends"
+          name="end"
+          type="date"
+          value={edit @end}
+          on.input={@is_end_typed = true}
+          required
+        />
+      </div>
+      <p class="muted">
+        "The end may be a day to come, and you can correct both until the harvest."
+      </p>
+      if (@start, @end) is (some(first), some(last))
+          and trial.planting.in_flower_on(first.day_number(), last.day_number()) is some(now) {
+        <RiskWarning before={board} after={board.with_planting(trial.id, now)}/>
+        <Reasons board={board} id={trial.id} planting={now}/>
+      }
+      <footer>
+        <button class="primary">"Save"</button>
+        <button type="button" on.click={on.close()}>"Cancel"</button>
+      </footer>
+    </form>
+  </dialog.Dialog>
+}
+
+// A first record begins from today, unless that's too late for one.
+fn likely_start(planting: Planting, today: Day) -> Day {
+  is_today = not planting.has_recorded_flowering() and planting.in_ground().has(today)
+  if is_today { today } else { planting.schedule.flowering_start }
+}
+
+// This keeps the flowering's length, and stops at the planned harvest.
+fn offered_end(planting: Planting, start: Date?) -> Date? {
+  schedule = planting.schedule
+  length = schedule.flowering_end - schedule.flowering_start
+  date_of(min((try start).day_number() + length, schedule.harvest))
 }
 
 // For a manager, while the trial is overdue and counts as standing.

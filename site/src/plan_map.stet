@@ -115,7 +115,8 @@ fn read_draft(plan: Draft<Plan>, board: Board, was: Planting?) -> Reading {
     return :incomplete("Check the year.")
   }
 
-  :complete(Planting { crop_id, plots: plan.plots.value() else [], schedule })
+  plots = plan.plots.value() else []
+  :complete(Planting { crop_id, plots, schedule, expected_flowering: was?.expected_flowering })
 }
 
 pub fn move_dates(edit plan: Draft<Plan>, days: Int) {

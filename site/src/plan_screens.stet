@@ -74,6 +74,8 @@ view TrialEditor(board: Board, trial: ShownTrial) {
             if trial.planting.schedule.sowing
               < board.today => "Its sowing date has passed, so to change it, choose a new one."
           :booked => "It keeps its booking until you save."
+          :sown
+            if trial.planting.has_recorded_flowering() => "Its flowering is recorded, so only its name and its harvest can change here."
           :sown => "It has been sown, so it keeps its plots and its crop."
           :harvested(_) => "It has been harvested, so only its name can change."
         }
@@ -111,6 +113,7 @@ view TrialEditor(board: Board, trial: ShownTrial) {
 view PlanFields(edit plan: Draft<Plan>, board: Board, saved: read ShownTrial? = none) {
   live is_sown = saved?.planting.is_sown() else false
   live is_over = saved?.planting.stage is some(:harvested(_))
+  live is_recorded = saved?.planting.has_recorded_flowering() else false
   live crop_ids =
     board.crops.keys().sorted_by(id => board.crops.get(id)?.name.lower_ascii() else "")
 
@@ -141,14 +144,14 @@ view PlanFields(edit plan: Draft<Plan>, board: Board, saved: read ShownTrial? = 
       type="date"
       value={edit @plan.flowering_start}
       required
-      disabled={@is_over}
+      disabled={@is_over or @is_recorded}
     />
     <Input
       label="Flowering ends"
       type="date"
       value={edit @plan.flowering_end}
       required
-      disabled={@is_over}
+      disabled={@is_over or @is_recorded}
     />
   </div>
   <Input label="Harvest" type="date" value={edit @plan.harvest} required disabled={@is_over}/>

@@ -137,8 +137,13 @@ view Facts(board: Board, trial: ShownTrial) {
         "Cleared before it flowered"
       } else {
         {span_text(planting.flowering())}
+        if planting.has_recorded_flowering() { " (recorded)" }
       }
     </dd>
+    if planting.expected_flowering is some(expected) {
+      <dt>"Expected"</dt>
+      <dd>{span_text(expected)}</dd>
+    }
     if trial.is_found_clear {
       <dt>"Harvest"</dt>
       <dd>"{day_text(planting.schedule.harvest)} (not recorded)"</dd>
