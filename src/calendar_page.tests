@@ -1,8 +1,10 @@
 // The calendar, and the timelines on other screens.
 import test_tabs { BrowserTab, css }
 import server/scenarios
-import ./helpers { booking, open_farm }
+import ./helpers { booking, noting_clear, open_farm }
 import ./main { play }
+import ./margin { sow_both, sow_hybrids }
+import ./overdue { on }
 
 with scenarios, test_tabs
 
@@ -43,5 +45,41 @@ test "a trial's timeline has the other trials of its crop that grow with it" {
     tab = farm.ann.open_tab(each("/trials/{id}", "/trials/{id}/edit"))
     expect tab.texts(css(".timeline .title")) == ["This trial", "Sweet"]
     expect tab.texts(css(".month")) == ["Apr", "May", "Jun", "Jul", "Aug", "Sep"]
+  })
+}
+
+test "the calendar draws an overdue crop through today, even in a later year, until it's cleared" {
+  play(() => {
+    (hybrids, _) = sow_both(open_farm())
+    tab = on("09-11", "ann").open_tab("/calendar")
+    expect drawn_days(tab, "li:first-child .in-ground") == (60, 254)
+    expect drawn_days(tab, ".overdue") == (245, 254)
+    expect tab.attribute(css("li:first-child .track"), "aria-label")
+      == "Maize, Mar 1 to Sep 11, 2027. Flowers Jun 1 to Jun 10, 2027. Overdue Sep 2 to Sep 11, 2027."
+    tab.close()
+
+    manager = on("2028-01-10", "admin")
+    next_year = manager.open_tab("/calendar")
+    expect next_year.texts(css(".timeline li a")) == ["Hybrids", "Sweet"]
+    expect next_year.count(css(".overdue")) == 2
+    manager.send(noting_clear(manager, hybrids))
+    next_year.reload()
+    expect next_year.count(css(".overdue")) == 1
+  })
+}
+
+test "so do the timelines of the overdue trial, and of one that's in the ground with it since" {
+  play(() => {
+    farm = open_farm()
+    hybrids = sow_hybrids(farm)
+    autumn = farm.bo.send(booking("Autumn", farm.maize, "J6", "09-05 10-01 10-10 11-01"))
+    tab = on("10-02", "ann").open_tab(each("/trials/{hybrids}", "/trials/{hybrids}/edit"))
+    expect tab.texts(css(".timeline .title")) == ["This trial", "Autumn"]
+    expect tab.texts(css(".month")).last() == "Oct"
+      and tab.count(css("li:first-child .overdue")) == 1
+
+    tab.visit("/trials/{autumn}")
+    expect tab.texts(css(".timeline .title")) == ["This trial", "Hybrids"]
+    expect tab.count(css("li:last-child .overdue")) == 1 and tab.count(css(".overdue")) == 1
   })
 }

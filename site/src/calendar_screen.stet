@@ -19,7 +19,7 @@ view CalendarScreen(year: Int? = none) at "/calendar" in Shell {
     <hgroup>
       <h1>"Calendar for {@shown}"</h1>
       <p>
-        "Each bar runs from sowing to harvest, and its solid part is flowering. A dashed one isn't sown yet."
+        "Each bar runs from sowing to harvest, and its solid part is flowering. A dashed one isn't sown yet, and a hatched part is overdue."
       </p>
     </hgroup>
     <a class="button" href="/calendar?year={@shown - 1}">
@@ -45,7 +45,7 @@ fn days_of(year: time.Year) -> Span {
 
 fn bars_in(board: Board, window: Span) -> List<Bar> {
   board.trials
-    .filter(trial => trial.planting.in_ground().overlaps(window))
+    .filter(trial => trial.counted().in_ground().overlaps(window))
     .sorted_by(trial => board.crop_of(trial.planting).name.lower_ascii())
     .map(trial => {
       bar = bar_of(trial)

@@ -17,4 +17,5 @@ li { display: grid; grid-template-columns: var(--names) 1fr; align-items: center
 .track { position: relative; height: 1.3rem }
 .in-ground { inset-block: 0.2rem; border-radius: 0.3rem; background: color-mix(in srgb, var(--crop) 45%, var(--card)) }
 .unsown .in-ground { border: 1.5px dashed var(--crop); background: color-mix(in srgb, var(--crop) 12%, var(--card)) }
+.overdue { inset-block: 0.2rem; min-width: 3px; border-radius: 0 0.3rem 0.3rem 0; background: repeating-linear-gradient(135deg, light-dark(#a8480c, #f2a765) 0 2px, var(--card) 2px 5px) }
 .in-flower { inset-block: 0; min-width: 3px; border-radius: 0.25rem; background: var(--crop); box-shadow: inset 0 0 0 1px rgb(0 0 0 / 0.25) }

@@ -12,11 +12,20 @@ pub data Bar {
   planting: Planting,
   trial_id: Text? = none,
   flag: Flag? = none,
+  standing_through: Day? = none,  // Today, if it's overdue and counts as standing.
 }
+
+// The days that it covers, including those that it's overdue.
+fn Bar.days(self) -> Span {
+  planned = @planting.in_ground()
+  Span { ..planned, last: max(planned.last, @standing_through else planned.last) }
+}
+
+fn Bar.overdue_days(self) -> Span { Span { ..@days(), first: @planting.last_day() + 1 } }
 
 pub fn bar_of(trial: ShownTrial) -> Bar {
   detail = "{trial.scientist} · {plot_names(trial.planting.plots)}"
-  Bar { name: trial.name, detail, planting: trial.planting, trial_id: trial.id }
+  Bar { name: trial.name, detail, planting: trial.planting, trial_id: trial.id, standing_through: trial.standing?.last_day() }
 }
 
 // `band` is a run of days to mark behind every bar.
@@ -38,7 +47,7 @@ pub view Timeline(board: Board, window: Span, bars: [Bar], band: Span? = none) {
 }
 
 view BarRow(board: Board, window: Span, bar: Bar) {
-  live description = describe(board, bar.planting)
+  live description = describe(board, bar)
 
   <li
     class="crop-{board.crop_of(bar.planting).color.name}"
@@ -60,7 +69,8 @@ view BarRow(board: Board, window: Span, bar: Bar) {
       <small>{bar.detail}</small>
     </div>
     <div class="track" role="img" aria-label={@description} data-tip={@description}>
-      <Stretch class="in-ground" window={window} days={bar.planting.in_ground()}/>
+      <Stretch class="in-ground" window={window} days={bar.days()}/>
+      <Stretch class="overdue" window={window} days={bar.overdue_days()}/>
       <Stretch class="in-flower" window={window} days={bar.planting.flowering()}/>
     </div>
   </li>
@@ -81,13 +91,12 @@ fn percent(window: Span, day: Int) -> F64 {
   F64(day - window.first) * 100.0 / F64(window.last + 1 - window.first)
 }
 
-fn describe(board: Board, planting: Planting) -> Text {
-  growing = "{board.crop_of(planting).name}, {span_text(planting.in_ground())}."
-  if planting.flowering().is_empty() {
-    growing
-  } else {
-    "{growing} Flowers {span_text(planting.flowering())}."
-  }
+fn describe(board: Board, bar: Bar) -> Text {
+  (flowering, overdue) = (bar.planting.flowering(), bar.overdue_days())
+  var text = "{board.crop_of(bar.planting).name}, {span_text(bar.days())}."
+  if not flowering.is_empty() { text.add(" Flowers {span_text(flowering)}.") }
+  if not overdue.is_empty() { text.add(" Overdue {span_text(overdue)}.") }
+  text
 }
 
 // A long window names only some of its months, so that the names have room.
@@ -104,20 +113,25 @@ fn month_label(day: Day) -> Text {
   if date_of(day).month == 1 { "{date_of(day).year}" } else { month_text(day) }
 }
 
-// Shows one planting above the other trials of its crop that are in the ground with it, which are
-// the ones that it has to be kept apart from. `id` is its own trial's, or "" if it has none.
+// Shows one planting above the other trials of its crop that are in the ground with it. `id` is
+// its own trial's, or "" if it has none.
 pub view SameCropTimeline(board: Board, id: Str, planting: Planting) {
+  live ours = Bar {
+    name: "This trial",
+    detail: plot_names(planting.plots),
+    planting,
+    standing_through: board.trial(id)?.standing?.last_day(),
+  }
+
   live others = board.trials.filter(other => {
     other.id != id
       and other.planting.crop_id == planting.crop_id
-      and other.planting.in_ground().overlaps(planting.in_ground())
+      and other.counted().in_ground().overlaps(@ours.days())
   })
-
-  live ours = Bar { name: "This trial", detail: plot_names(planting.plots), planting }
 
   <Timeline
     board={board}
-    window={whole_months(planting.in_ground())}
+    window={whole_months(@ours.days())}
     bars={[@ours] + @others.map(other => bar_of(other))}
     band={planting.flowering()}
   />
