@@ -1,7 +1,10 @@
 // The first screen.
+import calls { Edit }
 import test_tabs { css }
 import server/scenarios { wait }
+import ../share/field { Field, plots }
 import ./account { signed_in }
+import ./farm
 import ./helpers { booking, open_farm, plan_of, plots_that, sowing }
 import ./main { play }
 import ./trials
@@ -81,5 +84,18 @@ test "a new farm tells its manager where to begin" {
     expect tab.is_visible("You have no trials under way.")
     tab.click("list its crops")
     expect tab.address() == "/crops"
+  })
+}
+
+test "every map has a key for closed plots, when it shows one" {
+  play(() => {
+    farm = open_farm()
+    id = farm.manager.send(booking("Hybrids", farm.maize, "A1"))
+    tab = farm.manager.open_tab(each("/", "/plan", "/trials/{id}", "/trials/{id}/edit", "/layout"))
+    expect tab.count(css(".legend .look-closed")) == 0
+    _ = farm.manager.send(Server.farm.set_layout(Edit.of(Field {}, Field { closed: plots("C2") })))
+    tab.reload()
+    expect plots_that(tab, ".look-closed") == "C2" and tab.count(css(".legend .look-closed")) == 1
+    expect tab.texts(css(".legend li")).last() == "Closed"
   })
 }

@@ -27,8 +27,9 @@ pub data Tile {
   flag: Flag? = none,
 }
 
-// `tiles` has one for each plot, a row at a time.
-pub view FieldMap(field: Field, tiles: [Tile], label: Str, on.pick: Plot) {
+// `tiles` has one for each plot, a row at a time. `children` are the screen's keys, to which the
+// map adds one for any closed plots.
+pub view FieldMap(field: Field, tiles: [Tile], label: Str, on.pick: Plot, children: view()) {
   // The map is one stop for the Tab key, and the arrows move within it.
   var focused = Plot { row: 1, column: 1 }
   live tab_stop = if field.has(@focused) { @focused } else { Plot { row: 1, column: 1 } }
@@ -64,6 +65,10 @@ pub view FieldMap(field: Field, tiles: [Tile], label: Str, on.pick: Plot) {
       }
     </div>
   </div>
+  <ul class="legend">
+    children()
+    if tiles.any(tile => tile.look is :closed) { <Key look={:closed} label="Closed"/> }
+  </ul>
 }
 
 // A plot's width over its length. A long, thin plot is drawn stouter, so that it can be pressed.
@@ -105,8 +110,6 @@ view LookIcon(look: Look) {
     :free | :closed => {}
   }
 }
-
-pub view Legend(children: view()) { <ul class="legend">children()</ul> }
 
 pub view Key(look: Look, label: Str, color: Color = :green) {
   <li>

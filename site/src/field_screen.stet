@@ -7,7 +7,7 @@ import ../../share/schedule { Day, day_text, span_text }
 import ../../src/account
 import ../../src/trials
 import ./agenda { Agenda }
-import ./field_map { FieldMap, Key, Legend, Look, Tile }
+import ./field_map { FieldMap, Key, Look, Tile }
 import ./frame { Shell }
 import ./status { CropLabel, Flag, flag_of }
 
@@ -50,14 +50,13 @@ view FieldScreen() at "/" in Shell {
         tiles={@tiles}
         label="The field"
         on.pick={@picked = if @picked == value { none } else { value }}
-      />
-      <Legend>
+      >
         <Key look={:booked} label="Booked"/>
         <Key look={:growing} label="Growing"/>
         <Key look={:flowering} label="Flowering"/>
         <Key look={:resting} label="Resting"/>
         <Key look={:free} label="Free"/>
-      </Legend>
+      </FieldMap>
     </div>
     <div class="stack">
       if @picked is some(plot) {

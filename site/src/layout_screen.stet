@@ -9,7 +9,7 @@ import ../../share/board { Board }
 import ../../share/field { Field, Meters, Plot }
 import ../../src/farm
 import ../../src/trials
-import ./field_map { FieldMap, Tile }
+import ./field_map { FieldMap, Key, Tile }
 import ./frame { Input, Shell }
 import ./status { RiskWarning }
 
@@ -65,7 +65,9 @@ view LayoutScreen() at "/layout" in Shell {
         <strong>{size_text(@shown)}</strong>
         <span class="muted end">"Press a plot to close it to booking, or to open it again."</span>
       </div>
-      <FieldMap field={@shown} tiles={tiles(@shown)} label="Plots" on.pick={toggle(value)}/>
+      <FieldMap field={@shown} tiles={tiles(@shown)} label="Plots" on.pick={toggle(value)}>
+        <Key look={:free} label="Open"/>
+      </FieldMap>
     </div>
   </form>
 }

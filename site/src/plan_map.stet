@@ -7,7 +7,7 @@ import ../../share/fit
 import ../../share/plan { Plan, read_schedule }
 import ../../share/planting { Clash, Planting }
 import ../../share/schedule { day_text, farthest_days }
-import ./field_map { FieldMap, Key, Legend, Look, Tile }
+import ./field_map { FieldMap, Key, Look, Tile }
 import ./status { Flag }
 import ./timeline { SameCropTimeline }
 
@@ -37,14 +37,13 @@ pub view PlanMap(
 
   <div class="stack">
     <strong class="verdict" role="status">{verdict(@reading, @tiles, @is_fixed)}</strong>
-    <FieldMap field={board.field} tiles={@tiles} label="Choose plots" on.pick={toggle(value)}/>
-    <Legend>
+    <FieldMap field={board.field} tiles={@tiles} label="Choose plots" on.pick={toggle(value)}>
       <Key look={:works} label="Works"/>
       <Key look={:pollen} label="Too near the same crop in flower"/>
       <Key look={:close_call} label="Close call"/>
       <Key look={:resting} label="Needs its rest"/>
       <Key look={:taken} label="Taken"/>
-    </Legend>
+    </FieldMap>
     if @reading is :complete(planting) {
       <Advice
         board={board}

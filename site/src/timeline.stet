@@ -25,7 +25,13 @@ fn Bar.overdue_days(self) -> Span { Span { ..@days(), first: @planting.last_day(
 
 pub fn bar_of(trial: ShownTrial) -> Bar {
   detail = "{trial.scientist} · {plot_names(trial.planting.plots)}"
-  Bar { name: trial.name, detail, planting: trial.planting, trial_id: trial.id, standing_through: trial.standing?.last_day() }
+  Bar {
+    name: trial.name,
+    detail,
+    planting: trial.planting,
+    trial_id: trial.id,
+    standing_through: trial.standing?.last_day(),
+  }
 }
 
 // `band` is a run of days to mark behind every bar.

@@ -9,7 +9,7 @@ import ../../share/planting { Stage }
 import ../../share/schedule { day_text, span_text }
 import ../../src/account
 import ../../src/trials
-import ./field_map { FieldMap, Key, Legend, Tile }
+import ./field_map { FieldMap, Key, Tile }
 import ./fieldwork_forms { Fieldwork, NoteClear }
 import ./frame { Shell }
 import ./notebook_form { NotebookCard }
@@ -186,12 +186,11 @@ view TrialMap(board: Board, trial: ShownTrial) {
           router.push("/trials/{risk.other.id}")
         }
       }
-    />
-    <Legend>
+    >
       <Key look={:flowering} color={@crop.color} label="This trial"/>
       <Key look={:pollen} label="Its pollen's reach, {@crop.pollen_distance.with_commas()} m"/>
       if not @risks.is_empty() { <Key look={:taken} label="A trial that it clashes with"/> }
-    </Legend>
+    </FieldMap>
     <SameCropTimeline board={board} id={trial.id} planting={trial.planting}/>
   </div>
 }
