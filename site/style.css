@@ -41,8 +41,10 @@
 .details dt { color: var(--muted-foreground); font-weight: normal }
 .details dd { margin: 0 }
 .risks ul { margin: 0.25rem 0 0; padding: 0; list-style: none }
-.choice { padding-block: 0.75rem; border-block: 1px solid var(--border) }
-.chosen { flex: 1; font-weight: 500 }
+/* A refusal goes at the top, where the planner's buttons are. */
+@media (width >= 56rem) { .two-panes:has(.choice) > .form-error { order: -1; grid-column: 1 / -1; max-width: none } }
+.choice { align-items: start }
+.choice > div { flex: 1 1 12rem; display: grid }
 .advice .stack { --gap: 0.5rem }
 .prompt { margin-top: 0.35rem; font-size: 0.875em }
 .scrubber { flex-wrap: nowrap }

@@ -323,6 +323,27 @@ test "however a trial stands, the map shows that its plot works exactly if the c
   })
 }
 
+test "in a window of 1280 by 800, the button for booking is in view, on a field of any size" {
+  set_time_limit(2m)
+  play(() => {
+    farm = farm_with_margin(7)
+    field = each(Field {}, Field { columns: 26, rows: 40 })
+    _ = farm.manager.send(Server.farm.set_layout(Edit.of(Field {}, field)))
+    _ = farm.ann.send(booking("Hybrids", farm.maize, "A1"))
+    tab = farm.bo.open_tab("/plan?plot=B1")
+    tab.resize(1280, 800)
+    empty = tab.bounding_box("Book these plots")
+    enter_maize(tab)
+    expect tab.count(css(".advice")) == 1
+    for box in [empty, tab.bounding_box("Book these plots")] {
+      expect 0.0 <= box.y and box.y + box.height <= 800.0 and box.x + box.width <= 1280.0
+    }
+
+    // Nothing has scrolled it into view.
+    expect tab.bounding_box(css("h1")).y > 0.0
+  })
+}
+
 test "there's nothing to plan until a crop is listed" {
   play(() => {
     tab = joined("ann").open_tab("/plan")

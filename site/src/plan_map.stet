@@ -36,7 +36,20 @@ pub view PlanMap(
   }
 
   <div class="stack">
-    <strong class="verdict" role="status">{verdict(@reading, @tiles, @is_fixed)}</strong>
+    // The buttons come before the map, which can be taller than the window.
+    <div class="row choice">
+      <div>
+        <strong class="verdict" role="status">{verdict(@reading, @tiles, @is_fixed)}</strong>
+        <span class="chosen">
+          if @chosen.is_empty() {
+            "Press the plots that you want."
+          } else {
+            "Chosen: {plot_names(@chosen)}"
+          }
+        </span>
+      </div>
+      children()
+    </div>
     <FieldMap field={board.field} tiles={@tiles} label="Choose plots" on.pick={toggle(value)}>
       <Key look={:works} label="Works"/>
       <Key look={:pollen} label="Too near the same crop in flower"/>
@@ -67,16 +80,6 @@ pub view PlanMap(
         </button>
       </div>
     }
-    <div class="row choice">
-      <span class="chosen">
-        if @chosen.is_empty() {
-          "Press the plots that you want."
-        } else {
-          "Chosen: {plot_names(@chosen)}"
-        }
-      </span>
-      children()
-    </div>
     if @reading is :complete(planting) {
       <SameCropTimeline board={board} id={@id} planting={planting}/>
     }
