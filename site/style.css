@@ -46,7 +46,8 @@
 .choice { align-items: start }
 .choice > div { flex: 1 1 12rem; display: grid }
 .advice .stack { --gap: 0.5rem }
-.prompt { margin-top: 0.35rem; font-size: 0.875em }
+.prompt { margin-top: 0.35rem }
+.prompt > span { font-size: 0.875em }
 .scrubber { flex-wrap: nowrap }
 .scrubber input { flex: 1; min-width: 0 }
 .scrubber strong { min-width: 6.5rem; text-align: end; font-variant-numeric: tabular-nums }

@@ -137,7 +137,7 @@ view FloweringDialog(title: Str, board: Board, trial: ShownTrial, on.close) {
   live decision = calls.deciding_on(trial.planting)
 
   <dialog.Dialog aria-label={title} on.close={on.close()}>
-    <h2>{title}</h2>
+    <h2>"{title} of “{trial.name}”"</h2>
     <form
       on.submit={
         await Server.fieldwork.record_flowering(trial.id, @decision.seen, form)
