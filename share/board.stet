@@ -171,8 +171,12 @@ pub fn threats(field: Field, crop: Crop, ours: Planting, other: Planting) -> Lis
     }
   }
 
-  if clashes(:pollen, field, crop, ours, other) { found.push(:pollen) }
-  if clashes(:close_call, field, crop, ours, other) { found.push(:close_call) }
+  // This runs for every pair of trials, and one test rules out both of these for most of them.
+  if ours.days_between_flowering(other) is some(days) and days < crop.flowering_margin {
+    if clashes(:pollen, field, crop, ours, other) { found.push(:pollen) }
+    if clashes(:close_call, field, crop, ours, other) { found.push(:close_call) }
+  }
+
   found
 }
 
