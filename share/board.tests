@@ -1,3 +1,4 @@
+import json
 import ./model { DrawnBoard, DrawnPlanting }
 import ./planting { maize, planted, wheat }
 import ./schedule { day }
@@ -68,6 +69,21 @@ test "or on a day of flowering that they didn't share, even if they share no mor
   ] {
     changed = planted("maize", "A1", "04-01 {flowering} 09-01", :sown)
     expect newly_flagged(before, "A1/0", changed) == flagged_anew
+  }
+}
+
+// The store reads older rows with the same defaults, which `stet check` compares with saved/.
+test "a farm from before margins and records has none, and the flags that it had" {
+  crop = json.decode<Crop>(`{"name":"Maize","pollen_distance":25,"rest_days":365,"color":"gold"}`)
+  hybrids = json.decode<Planting>(
+    `{"crop_id":"maize","plots":[{"row":1,"column":1}],"stage":"sown",`
+      + `"schedule":{"sowing":20878,"flowering_start":20970,"flowering_end":20979,"harvest":21062}}`
+  )
+
+  expect crop.flowering_margin == 0 and not hybrids.has_recorded_flowering()
+  for (start, flags) in [("06-10", "A1/0 B1/1"), ("06-11", "")] {
+    sweet = planted("maize", "B1", "03-20 {start} 06-27 09-20", :sown)
+    expect flagged(board_with([copy hybrids, sweet]).with_crop("maize", crop)) == flags
   }
 }
 

@@ -129,6 +129,19 @@ test "a trial that was entered as sown can't be corrected into a colleague's boo
   })
 }
 
+test "but it can hold a booked plot by leaving its harvest overdue, or by a late one" {
+  play(() => {
+    farm = open_farm()
+    bos = farm.bo.send(booking("Sweet", farm.maize, "A1", "03-03 06-10 06-24 09-01"))
+    winter = plan_of("Winter", farm.wheat, "A1", "01-01 01-20 01-25 03-01")
+    anns = farm.ann.send(Server.trials.book(winter, true))
+    wait(24h * 2)
+    if each(false, true) { farm.ann.send(harvesting(farm.ann, anns, "03-03")) }
+    expect risks(farm.bo, bos) == [:occupied]
+    expect refusal(farm.bo, sowing(farm.bo, bos, "03-03")).contains("holds A1")
+  })
+}
+
 test "a late harvest flags the next booking, unless that's already sown" {
   play(() => {
     farm = open_farm()
