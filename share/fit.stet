@@ -121,13 +121,28 @@ fn neighbors(board: Board, id: Str, crop: Crop, planting: Planting) -> List<Risk
     }
   }
 
-  board.trials.filter(other => other.id != id).flat_map(other => {
-    near_for = Clash.all.filter(clash => planting.plots.any(plot => {
-      other.counted().plots.any(theirs => plots_clash(clash, board.field, crop, plot, theirs))
-    }))
+  board.trials
+    .filter(other => other.id != id)
+    .flat_map(other => risks_by_place(board.field, crop, planting, other))
+}
 
-    near_for.map(clash => Risk { clash, other })
-  })
+// The ways in which `other` is close enough to clash with the planting.
+fn risks_by_place(field: Field, crop: Crop, planting: Planting, other: ShownTrial) -> List<Risk> {
+  claim every it in result {
+    it.other == other and are_close(it.clash, field, crop, planting, other.counted())
+  }
+
+  claim every clash: Clash {
+    if are_close(clash, field, crop, planting, other.counted()) {
+      result.has(Risk { clash, other })
+    }
+  }
+
+  near_for = Clash.all.filter(clash => planting.plots.any(plot => {
+    other.counted().plots.any(theirs => plots_clash(clash, field, crop, plot, theirs))
+  }))
+
+  near_for.map(clash => Risk { clash, other })
 }
 
 spec fn are_close(clash: Clash, field: Field, crop: Crop, a: Planting, b: Planting) -> Bool {

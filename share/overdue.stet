@@ -63,6 +63,7 @@ fn until(today: Day, overdue: Planting) -> Planting {
   claim result.in_ground() == Span { first: overdue.schedule.sowing, last: today }
   claim result.plots == overdue.plots and result.crop_id == overdue.crop_id
   claim result.flowering() == overdue.flowering()
+  claim result.expected_flowering == overdue.expected_flowering
 
   Planting { ..overdue, schedule: Schedule { ..overdue.schedule, harvest: today } }
 }

@@ -144,6 +144,10 @@ spec fn Planting.harvest_day(self) -> Int {
   }
 }
 
+spec fn Planting.is_in_flower(self, day: Int) -> Bool {
+  @schedule.flowering_start <= day <= @schedule.flowering_end and day <= @harvest_day()
+}
+
 // Plantings of one crop that are in flower on the same day are farther apart than its pollen
 // travels.
 pub proof fn pollen_never_arrives(
@@ -160,6 +164,25 @@ pub proof fn pollen_never_arrives(
   require b.schedule.flowering_start <= day <= b.schedule.flowering_end and day <= b.harvest_day()
   require a.plots.has(plot) and b.plots.has(other)
   claim not field.is_within(crop.pollen_distance, plot, other)
+}
+
+// Unless both have their flowering recorded, no day on which one flowers is within the margin of a
+// day on which a neighbor of its crop does.
+pub proof fn neighbors_keep_the_margin(
+  field: Field,
+  crop: Crop,
+  a: Planting,
+  b: Planting,
+  days: (Int, Int),
+  plot: Plot,
+  other: Plot,
+) {
+  require not clashes(:pollen, field, crop, a, b) and not clashes(:close_call, field, crop, a, b)
+  require a.crop_id == b.crop_id and (a.expected_flowering is none or b.expected_flowering is none)
+  require a.is_in_flower(days.0) and b.is_in_flower(days.1)
+  require a.plots.has(plot) and b.plots.has(other)
+  require field.is_within(crop.pollen_distance, plot, other)
+  claim max(days.0 - days.1, days.1 - days.0) - 1 >= crop.flowering_margin
 }
 
 // A plot is harvested before it's sown again, and has all of its rest first if the crop is the
@@ -187,6 +210,24 @@ pub proof fn no_clash_is_a_false_alarm(field: Field, crop: Crop, a: Planting, b:
     a.crop_id == b.crop_id
       and both_flower <= min(a.schedule.flowering_end, a.harvest_day())
       and both_flower <= min(b.schedule.flowering_end, b.harvest_day())
+      and any plot in a.plots {
+        any other in b.plots { field.is_within(crop.pollen_distance, plot, other) }
+      }
+  }
+
+  // In a close call, the later one comes into flower on the day `both_flower`.
+  spec first_end = min(
+    min(a.schedule.flowering_end, a.harvest_day()),
+    min(b.schedule.flowering_end, b.harvest_day()),
+  )
+
+  claim if clashes(:close_call, field, crop, a, b) {
+    a.crop_id == b.crop_id
+      and (a.expected_flowering is none or b.expected_flowering is none)
+      and a.is_in_flower(a.schedule.flowering_start)
+      and b.is_in_flower(b.schedule.flowering_start)
+      and 0 <= both_flower - first_end - 1 < crop.flowering_margin
+      and a.days_between_flowering(b) == both_flower - first_end - 1
       and any plot in a.plots {
         any other in b.plots { field.is_within(crop.pollen_distance, plot, other) }
       }

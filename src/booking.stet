@@ -108,6 +108,10 @@ pub fn save(
   proved require db.counted_trial(id) is some(stored)
     and may_add_risk == trial_rules.may_add_risk(stored, trial.planting)
 
+  // Only `fieldwork.record_flowering` makes or moves a record of flowering.
+  proved require db.trials.row(id) is some(row)
+    and trial_rules.keeps_its_record(row.planting, trial.planting)
+
   spec was = old db.counted_trial(id)
   claim if succeeds
       and trial_rules.is_booked_apart(db, id, old db.trials.row(id), trial) returns holds {

@@ -4,7 +4,7 @@ import calls { Seen }
 import time { Date }
 import server/backend { Now, User }
 import ../share/planting { Planting }
-import ../share/schedule { Day, farthest_days }
+import ../share/schedule { Day, Span, farthest_days }
 import ./access
 import ./booking
 import ./farm { today_at }
@@ -45,14 +45,35 @@ export mutation record_flowering(
   start: Date,
   end: Date,
 ) {
+  spec first = start.day_number()
+  spec last = end.day_number()
+
+  // If the trial is the caller's, as they saw it, only its own stage and dates can refuse this.
+  claim if access.own_trial_as_seen(old db, user, id, seen) returns own {
+    succeeds == can_record((old db).planting_of(id, own), first, last, today_at(db.field, now))
+  }
+
+  claim if succeeds {
+    db.trials.row(id) is some(saved)
+      and saved.planting.expected_flowering is not none
+      and saved.planting.flowering() == Span { first, last }
+  }
+
   trial = access.own_trial_as_seen(db, user, id, seen)
   (was, today) = (db.planting_of(id, trial), today_at(db.field, now))
+  if not db.crops.has(was.crop_id) { panic("a crop that has trials is never removed") }
 
   // No other trial can stand in the way of this, so it doesn't go through `booking.save`.
   db.trials.put(id, Trial {
     ..trial,
     planting: flowered(was, start.day_number(), end.day_number(), today),
   })
+}
+
+spec fn can_record(was: Planting, first: Int, last: Int, today: Day) -> Bool {
+  was.stage is :sown
+    and was.schedule.sowing <= first <= today
+    and first <= last <= was.schedule.harvest
 }
 
 // Returns what a planting becomes, or fails if its flowering can't be recorded for these days.

@@ -54,10 +54,10 @@ export mutation revise(user: User, edit db: State, now: Now, id: Text, change: E
   trial = access.own_trial(db, user, id)
   (today, was) = (today_at(db.field, now), db.planting_of(id, trial))
   plan = change.over(Plan.of(trial.name, was))
-  asked = read_planting(plan)
+  asked = Planting { ..read_planting(plan), expected_flowering: was.expected_flowering }
 
   // A trial can always be renamed, even if it's at risk or its sowing date has passed.
-  if asked == (Planting { ..was, stage: :booked, expected_flowering: none }) {
+  if asked == (Planting { ..was, stage: :booked }) {
     db.trials.put(id, Trial { ..trial, name: plan.name })
   } else {
     planned_sowing = if was.is_sown() { trial.planned_sowing } else { asked.schedule.sowing }
@@ -81,6 +81,10 @@ fn revised(was: Planting, asked: Planting, today: Day) -> Planting {
   claim if succeeds and was.is_sown() { result.schedule.sowing == was.schedule.sowing }
 
   match was.stage {
+    :booked | :sown if was.has_recorded_flowering() and asked.flowering() != was.flowering() =>
+      fail calls.invalid(
+        "Its flowering is recorded. To change that, correct it on the trial's page."
+      )
     :booked => {
       check_years(asked, today)
       check_sowing_is_ahead(asked, today)
@@ -90,10 +94,6 @@ fn revised(was: Planting, asked: Planting, today: Day) -> Planting {
       fail calls.invalid("This trial has been sown, so it keeps its plots and its crop.")
     :sown if asked.schedule.sowing != was.schedule.sowing =>
       fail calls.invalid("To change this, correct the sowing on the trial's page.", field: "sowing")
-    :sown if was.has_recorded_flowering() and asked.flowering() != was.flowering() =>
-      fail calls.invalid(
-        "Its flowering is recorded. To change that, correct it on the trial's page."
-      )
     :sown => {
       booking.check_year(asked.schedule.harvest, today, field: "harvest")
       Planting { ..was, schedule: asked.schedule }

@@ -3,7 +3,7 @@ import icons { Icon }
 import locale
 import ../../share/board { Board, Risk, ShownTrial }
 import ../../share/crop { Crop }
-import ../../share/planting { Planting }
+import ../../share/planting { Clash, Planting }
 import ../../share/schedule { Day }
 
 pub table Status  | label: Str        | tone: Literal {
@@ -40,6 +40,14 @@ pub fn flag_for(risks: [Risk]) -> Flag? {
 }
 
 pub fn flag_of(board: Board, trial: ShownTrial) -> Flag? {
+  claim (result is not none) == board.is_at_risk(trial)
+  claim (result == :at_risk)
+    == (trial.planting.stage is :booked | :sown and any other in board.trials {
+      any clash: Clash {
+        clash is not :close_call and board.is_risk(trial.id, trial.planting, clash, other)
+      }
+    })
+
   if trial.planting.stage is :harvested(_) { none } else { flag_for(board.risks(trial)) }
 }
 
