@@ -33,7 +33,12 @@ pub fn Planting.has_recorded_flowering(self) -> Bool { @expected_flowering is no
 // What it becomes if it's sown on `day`. Its other dates move along, unless its flowering is
 // recorded. Returns none if they'd run off the calendar, or if it was already in flower.
 pub fn Planting.sown_on(self, day: Day) -> Planting? {
-  claim if @expected_flowering is none { result?.schedule == @schedule.sown_on(day) }
+  claim if @expected_flowering is none {
+    result?.schedule == @schedule.sown_on(day)
+  } else {
+    (result is none) == (day > @schedule.flowering_start)
+  }
+
   claim if result is some(sown) {
     sown.stage is :sown and sown.plots == @plots and sown.crop_id == @crop_id
   }
@@ -215,7 +220,8 @@ pub proof fn no_clash_is_a_false_alarm(field: Field, crop: Crop, a: Planting, b:
       }
   }
 
-  // In a close call, the later one comes into flower on the day `both_flower`.
+  // In a close call, the earlier one's flowering ends on `first_end`, and the other's starts on
+  // `both_flower`.
   spec first_end = min(
     min(a.schedule.flowering_end, a.harvest_day()),
     min(b.schedule.flowering_end, b.harvest_day()),
