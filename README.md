@@ -8,12 +8,16 @@ flowering time, and sees that each plot gets its rest.
   plot that wouldn't, it says why and offers the nearest dates that would.
 - **Recording a late sowing** moves the trial's dates, flags the trials that are now at risk, and
   mails their scientists.
+- **Recording flowering** as it's seen replaces the expected days, whatever they clash with, and
+  flags and mails in the same way.
+- **A crop's margin** is the days that neighbors keep between their flowering. Fewer is a close
+  call, which counts as the lesser pollen clash.
 - **A crop whose harvest is overdue** counts as standing, and keeps its plots, until its scientist
   records the harvest or a manager notes on the trial's page that its plots were found clear.
 - **Everyone** sees the field on any day, a calendar of flowering and a table of trials. Each trial
   also has a notebook for its scientist alone.
 
-NOTES.md has the rules, and the questions that the brief leaves open. There are two limits to know:
+NOTES.md has the rules, and a question that the brief leaves open. There are two limits to know:
 
 - A sowing that's never recorded counts at its booked dates, whenever the seed really went in.
 - Look-alike letters from another alphabet make a different crop name, and trials of the two crops
@@ -37,8 +41,9 @@ or disable any other admin. Running and testing need Node 22.15 or later.
 For every call that the server takes (`State.rules` in src/state.stet):
 
 - A trial is never booked or rebooked where it would clash with another. So it's out of pollen
-  distance of every trial of its crop that flowers on any of the same days, its plots aren't held by
-  another trial, and they have their full rest before and after it.
+  distance of every trial of its crop that flowers on any of the same days, or with fewer days
+  between than the margin. Its plots aren't held by another trial, and they have their full rest
+  before and after it.
 - A trial is never recorded as sown in a plot that another sown trial holds or is resting, and no
   later change to its dates cuts into that rest.
 - No trial is booked or sown for a day on which an overdue crop counts as standing in its plot, or
@@ -47,17 +52,22 @@ For every call that the server takes (`State.rules` in src/state.stet):
   in any of its plots.
 - Only a manager or an admin notes plots clear, only for today and under such a crop, and a note is
   never changed. Until its scientist records the harvest, the trial counts as harvested on that day.
-- No change to a trial gives it a new clash, unless it records a sowing on or after the day that was
-  booked, or a harvest on a later day than the trial had. Only a booking sets that day, so a trial
-  that's entered as already sown has none. A manager's note, or change to a crop or to the field,
-  can add a clash, and so isn't covered. Nor is making a clash worse that a trial already has, or
-  one that it has only by standing overdue.
+- No change to a trial gives it a new clash, unless it records flowering, a sowing on or after the
+  day that was booked, or a harvest on a later day than the trial had. Only a booking sets that day,
+  so a trial that's entered as already sown has none. A close call that becomes an overlap is a new
+  clash. A manager's note, or change to a crop or to the field, can add a clash, and so isn't
+  covered. Nor is widening an overlap or narrowing a close call that a trial already has, or a clash
+  that it has only by standing overdue.
 - Only its own scientist books, changes or cancels a trial.
 - A sown trial keeps its plots and its crop, and is never unsown or removed. A harvested trial stays
   harvested, and keeps its other dates.
-- A sowing that's recorded for another day moves the trial's other three dates by as many days.
-- No sowing or harvest is recorded ahead of its day. Working out what day it is at the farm is only
-  tested.
+- A sowing that's recorded for another day moves the trial's other three dates by as many days, or
+  none of them once its flowering is recorded.
+- Flowering is recorded or corrected only on a sown trial that isn't harvested or noted clear, by a
+  change that moves no other date. The record is never removed, no harvest is recorded before its
+  start, and the days that were expected before the first record are kept.
+- No sowing, start of flowering or harvest is recorded ahead of its day. Working out what day it is
+  at the farm is only tested.
 - Nothing is booked in a closed plot, or first recorded as sown there, and no planned harvest there
   is put off to today or later. A plot isn't closed until the day after the harvest of each trial
   that has it, or while an overdue crop counts as standing in it.
@@ -77,16 +87,29 @@ For booking:
 - If two plots count as apart, no point of one is within pollen distance of any point of the other.
   That two which count as near really are is only tested.
 
+For recording flowering:
+
+- From its own scientist, on a screen that's up to date, a record is accepted exactly when the trial
+  is sown and isn't harvested or noted clear, the start is from its sowing through today, and the
+  end is from the start through its planned harvest. So no clash can refuse it. It's saved as it was
+  entered.
+- `booking.save`, which saves each change of dates, sowing and harvest, is never given a trial whose
+  record has moved. That renaming a trial leaves its record alone is only tested.
+
 For the flags and the mail:
 
 - The board that a screen is sent has every trial's plots and dates as they're saved or noted, and
   no others. It marks just the crops that count as standing, and the flags and the planner go by it.
 - On any board, a trial is flagged exactly when it isn't harvested, and either could cross-pollinate
-  with another or, before it's sown, lacks its plot or its rest. It makes no difference whose the
-  other trial is. Drawing the flag is only tested.
+  with another, has a close call or, before it's sown, lacks its plot or its rest. It makes no
+  difference whose the other trial is. Its flag shows a close call exactly when it has nothing
+  worse. Drawing the flag is only tested.
+- Neighbors of one crop are a close call exactly when both flower, on no shared day but with fewer
+  days between than the margin, and at least one has no record.
 - The store ends every change, whichever route made it, by queuing a mail for each trial that has
-  gained a risk or a shared day of flowering, unless it's harvested or its own scientist made the
-  change. A flag from an overdue crop doesn't stand in for the mail about its late harvest or note.
+  gained a risk, a close call or a shared day of flowering, unless it's harvested or its own
+  scientist made the change. An overlap that eases to a close call is no gain. A flag from an
+  overdue crop doesn't stand in for the mail about its late harvest or note.
   It skips a change that only books, moves, renames or cancels trials, or adds or removes crops.
   That those put nobody at risk, that the store makes this call, and that the mail is then sent, are
   only tested.
@@ -125,15 +148,16 @@ Besides what's named above:
 - Who may make each call, that someone who has left may make none, and that no reply gives away an
   email address.
 
-Each screen loads every trial. These figures are for the largest field. A harvest, a note, a change
-to a sown trial's dates and a manager's new figure each take as long as a sowing, and other changes
-wait meanwhile.
+Each screen loads every trial. These figures are for the largest field. A record of flowering, a
+harvest, a note, a change to a sown trial's dates and a manager's new figure each take as long as a
+sowing, and other changes wait meanwhile.
 
 | Trials | Board, before compression | A booking | A sowing |
 |-|-|-|-|
 | 2,500 | 0.9 MB | 2 ms | 0.05 s |
 | 10,000 | 3.5 MB | 6 ms | 0.16 s |
 | 10,000, with 1,000 overdue that each flag another | 3.6 MB | 6 ms | 0.8 s |
+| 10,000, with some 2,000 flagged for pollen | 3.2 MB | 5 ms | 1 s |
 | 1,000 that each have half of the field | 12 MB | 3 ms | 0.8 s |
 
 ## Where things are
