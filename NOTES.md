@@ -1,11 +1,15 @@
 # Notes
 
 ## Open questions
-The brief is silent on this. It says what the app does today.
+Each says what the app does today.
 
-- **What if a crop comes into flower after its planned harvest?** A record ends by the planned
-  harvest, so its scientist has to put that off first. That's refused if it adds a clash over the
-  plot, and the later days of flowering then can't be recorded, so no neighbor is warned of them.
+- **Should a download have other people's notes?** The ticket gives each row its trial's notes, but
+  only its own scientist may read a notebook, and that rule is kept. So Notes is empty for everyone
+  else's trials, even in a manager's file, and a season report needs each scientist's own download.
+- **Does anyone's spreadsheet split at semicolons or tabs?** The file is for one that splits at
+  commas, and marks only the start of a cell, as the ticket says. One that's set otherwise could run
+  what follows a semicolon, a tab or a line break inside a name or a note. Marking those too would
+  change the text, as in a list whose lines begin with "-".
 
 ## Rules that always hold
 
@@ -16,7 +20,7 @@ The brief is silent on this. It says what the app does today.
   books on another's behalf.
 - So nobody changes the trials of someone who has left, not even a manager. Their bookings keep
   their plots and their rest, even if they're never sown.
-- Only its own scientist can read or write a trial's notebook.
+- Only its own scientist can read or write a trial's notebook, and nobody else's download has it.
 - Only a farm manager changes the field or the crops, or notes plots clear. A manager can also
   invite and disable scientists. An admin can do what a manager can, and gives out roles.
 
@@ -43,6 +47,11 @@ The brief is silent on this. It says what the app does today.
   after the harvest of each trial that has it, which is the recorded, noted or else planned day.
 - No sowing, start of flowering or harvest is recorded ahead of its day, and a harvested trial stays
   harvested.
+
+### The download
+- The file has each trial that the table's search and filters leave exactly once, with the table's
+  dates, status and flag.
+- No name or note can split a row, shift a column or run as a formula.
 
 ## Other rules that a user would notice
 - Pollen distance is between the nearest edges of two trials' plots, across the paths. A plot at
@@ -97,6 +106,8 @@ The brief is silent on this. It says what the app does today.
   clear, even if it was entered as sown. A record can't be taken back.
 - The record starts from the sowing day through today, and ends from its start through the planned
   harvest, which may be on a day to come. It has no other limit, not even the ten years.
+- So to record flowering after the planned harvest, its scientist first puts the harvest off. That's
+  refused if it adds a clash over the plot, and those days of flowering then can't be recorded.
 - The form says whom the record puts at risk. Until an end is typed, it offers one that keeps the
   flowering's length, stopping at the planned harvest.
 - The recorded days count as the trial's flowering everywhere, and its sowing and harvest don't move.
@@ -115,7 +126,19 @@ The brief is silent on this. It says what the app does today.
   a sign-out, until it's saved or discarded.
 - A plot that's closed or taken off the field stays in an unsaved plan until it's left out.
 - Every map that shows a closed plot has a key for it.
-- In a window of 1280 by 800, the planner's button for booking can be seen without scrolling.
+- In a window of 1280 by 800, the planner's button for booking can be seen without scrolling. On a
+  field of six rows, so can the dates that it offers, and the map doesn't move when they appear.
+- Everyone who is signed in can download the table of trials, as a CSV file that's named for today
+  at the farm, such as trials-2027-03-01.csv. It has a row of headings, and then the trials from all
+  of the table's pages, in its order.
+- Its columns are always Trial, Crop, Scientist, Plots, Sowing, Flowering starts, Flowering ends,
+  Flowering recorded, Harvest, Status, Flag and Notes, even if the table has some hidden.
+- Its dates are written as 2027-03-01, and both flowering dates are empty for a trial that didn't
+  flower. Flowering recorded is "yes" or "no". Plots, Status and Flag are in the table's words, and
+  Flag is empty if there's none. Notes is all that's saved in one's own notebook, line breaks too.
+- The file is UTF-8 with a byte order mark, and each row ends in CR LF. A cell that has a comma, a
+  quotation mark or a line break is quoted, with its quotation marks doubled. One that begins with
+  =, +, -, @, a tab or a carriage return gets an apostrophe in front, even if it's a number.
 - People may share a name, and anyone can change their own. There's no limit on what one books.
 - Canceling a trial deletes its notebook.
 - No two crops have the same name, whatever its case, spacing or invisible characters. A crop that
