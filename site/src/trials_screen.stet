@@ -1,4 +1,4 @@
-// Every trial, in a table to search, filter and sort.
+// Every trial, in a table to search, filter, sort and download.
 import fields
 import icons { Icon }
 import time { Date }
@@ -7,6 +7,7 @@ import ../../share/board { Board, ShownTrial }
 import ../../share/crop { Crop }
 import ../../share/field { plot_names }
 import ../../share/schedule { date_of, day_text, span_text }
+import ../../share/spreadsheet
 import ../../src/trials
 import ./frame { Shell }
 import ./status { CropLabel, Flag, RiskBadge, Status, StatusBadge, flag_of, status_of }
@@ -19,7 +20,9 @@ data TrialRow {
   plots: Text,
   sowing: Date,
   flowering_start: Date,
+  flowering_end: Date?,  // None if it didn't flower.
   flowering: Text,
+  is_flowering_recorded: Bool,
   harvest: Date,
   status: Status,
   flag: Flag?,
@@ -28,7 +31,7 @@ data TrialRow {
 TrialRow is fields.Fields
 
 fn row_of(board: Board, trial: ShownTrial) -> TrialRow {
-  planting = trial.planting
+  (planting, flowering) = (trial.planting, trial.planting.flowering())
   TrialRow {
     id: trial.id,
     name: trial.name,
@@ -37,11 +40,9 @@ fn row_of(board: Board, trial: ShownTrial) -> TrialRow {
     plots: plot_names(planting.plots),
     sowing: date_of(planting.schedule.sowing),
     flowering_start: date_of(planting.schedule.flowering_start),
-    flowering: if planting.flowering().is_empty() {
-      "Didn't flower"
-    } else {
-      span_text(planting.flowering())
-    },
+    flowering_end: if flowering.is_empty() { none } else { date_of(flowering.last) },
+    flowering: if flowering.is_empty() { "Didn't flower" } else { span_text(flowering) },
+    is_flowering_recorded: planting.has_recorded_flowering(),
     harvest: date_of(planting.last_day()),
     status: status_of(planting, board.today),
     flag: flag_of(board, trial),
@@ -63,10 +64,41 @@ fn columns() -> List<data_table.Column> {
   ]
 }
 
+const headings: List<Text> = [
+  "Trial", "Crop", "Scientist", "Plots", "Sowing", "Flowering starts", "Flowering ends",
+  "Flowering recorded", "Harvest", "Status", "Flag", "Notes",
+]
+
+fn cells_of(row: TrialRow) -> List<Text> {
+  [
+    row.name,
+    row.crop.name,
+    row.scientist,
+    row.plots,
+    "{row.sowing}",
+    if row.flowering_end is none { "" } else { "{row.flowering_start}" },
+    if row.flowering_end is some(end) { "{end}" } else { "" },
+    if row.is_flowering_recorded { "yes" } else { "no" },
+    "{row.harvest}",
+    row.status.label,
+    row.flag?.label else "",
+    "",
+  ]
+}
+
+fn file_text(rows: [TrialRow]) -> Text {
+  spreadsheet.file_text([headings] + rows.map(row => cells_of(row)))
+}
+
 view TrialsScreen() at "/trials" in Shell {
   live board = await Server.trials.board()
   live rows = @board.trials.map(trial => row_of(@board, trial))
   live table = data_table.table(@rows, row => row.id, columns(), default_sort: "-sowing")
+
+  fn download() {
+    name = "trials-{date_of(@board.today)}.csv"
+    Files.download(Files.from_bytes(name, "text/csv", file_text(@table.matching_rows())))
+  }
 
   <title>"Trials"</title>
   <header>
@@ -74,6 +106,10 @@ view TrialsScreen() at "/trials" in Shell {
     <a class="button primary" href="/plan"><Icon name={icons.plus}/>"Plan a trial"</a>
   </header>
   <DataTable table={@table} label="Trials" empty="No trials are booked yet.">
+    view buttons() {
+      <button type="button" on.click={download()}><Icon name={icons.download}/>"Download"</button>
+    }
+
     view cell(row, field) {
       match field {
         "name" => <a class="row-link" href="/trials/{row.id}">{row.name}</a>

@@ -1,0 +1,157 @@
+// Downloading the table of trials. "Hybrids" is Ann's maize in A1 and A2, and "Sweet" is Bo's in
+// B1.
+import calls { Edit }
+import test_tabs { BrowserTab, css, role }
+import server/scenarios { TestClient, becomes_true, wait }
+import ../share/field { Field }
+import ./account { signed_in }
+import ./farm
+import ./helpers { Farm, booking, flowering, harvesting, noting_clear, open_farm, sowing }
+import ./main { play }
+import ./margin { book_sweet, setting_margin }
+import ./overdue { on }
+
+with scenarios, test_tabs
+
+const headings = "Trial,Crop,Scientist,Plots,Sowing,Flowering starts,Flowering ends,"
+  + "Flowering recorded,Harvest,Status,Flag,Notes"
+
+fn named_farm() -> Farm {
+  farm = open_farm()
+  _ = farm.ann.send(Server.account.rename(Edit.of("ann", "Ann")))
+  _ = farm.bo.send(Server.account.rename(Edit.of("bo", "Bo")))
+  farm
+}
+
+// Returns the ids of Hybrids, which is sown, and Sweet.
+fn book_both(farm: Farm) -> (Text, Text) {
+  hybrids = farm.ann.send(booking("Hybrids", farm.maize, "A1 A2", "03-01 06-01 06-10 09-01"))
+  farm.ann.send(sowing(farm.ann, hybrids, "03-01"))
+  (hybrids, book_sweet(farm))
+}
+
+// Returns the id of Hybrids. By then it's March 20.
+fn sow_both(farm: Farm) -> Text {
+  ((hybrids, sweet), bo) = (book_both(farm), on("03-20", "bo"))
+  bo.send(sowing(bo, sweet, "03-20"))
+  hybrids
+}
+
+// Presses the button, and returns the file's name and the rows after its headings.
+fn download(tab: BrowserTab) -> (Text, List<Text>) {
+  earlier = tab.downloads().size
+  tab.click("Download")
+  expect becomes_true(5s, () => tab.downloads().size == earlier + 1)
+  file = tab.downloads()[earlier]
+  text = file.body.utf8() else panic("the file isn't UTF-8")
+  lines = text.split_text("\r\n").list()
+  expect lines.first() == "\u{feff}{headings}" and lines.last() == ""
+  (file.name, lines[1..lines.size - 1].map(line => Text(line)))
+}
+
+fn rows_for(client: TestClient) -> List<Text> { download(client.open_tab("/trials")).1 }
+
+fn names_in(tab: BrowserTab) -> List<Text> { download(tab).1.map(row => Text(row.cut(',').0)) }
+
+test "with no trials, the file has only its headings" {
+  play(() => {
+    expect download(open_farm().ann.open_tab("/trials")) == ("trials-2027-03-01.csv", [])
+  })
+}
+
+test "it's named for today at the farm, even from a screen that was opened yesterday" {
+  play(() => {
+    farm = open_farm()
+    honolulu = Field { time_zone: "Pacific/Honolulu" }
+    _ = farm.manager.send(Server.farm.set_layout(Edit.of(Field {}, honolulu)))
+    tab = farm.ann.open_tab("/trials")
+    expect download(tab).0 == "trials-2027-02-28.csv"
+    wait(1h + 2s)  // Midnight is in an hour, and a screen asks for the day every 2 seconds.
+    expect download(tab).0 == "trials-2027-03-01.csv"
+  })
+}
+
+test "it has recorded flowering, and the flags" {
+  play(() => {
+    farm = named_farm()
+    (hybrids, ann, manager) = (sow_both(farm), on("06-10", "ann"), signed_in("admin"))
+    ann.send(flowering(ann, hybrids, "06-10", "06-19"))
+    expect download(manager.open_tab("/trials"))
+      == (
+        "trials-2027-06-10.csv",
+        [
+          "Sweet,Maize,Bo,B1,2027-03-20,2027-06-18,2027-06-27,no,2027-09-20,Growing,At risk,",
+          `Hybrids,Maize,Ann,"A1, A2",2027-03-01,2027-06-10,2027-06-19,yes,2027-09-01,Flowering,At risk,`,
+        ],
+      )
+
+    ann.send(flowering(ann, hybrids, "06-10", "06-17"))
+    _ = manager.send(setting_margin(manager, farm.maize, 7))
+    expect rows_for(manager) == [
+      "Sweet,Maize,Bo,B1,2027-03-20,2027-06-18,2027-06-27,no,2027-09-20,Growing,Close call,",
+      `Hybrids,Maize,Ann,"A1, A2",2027-03-01,2027-06-10,2027-06-17,yes,2027-09-01,Flowering,Close call,`,
+    ]
+  })
+}
+
+test "an early harvest cuts the flowering short, or leaves its dates empty" {
+  play(() => {
+    (hybrids, ann) = (sow_both(named_farm()), on("06-05", "ann"))
+    ann.send(harvesting(ann, hybrids, "06-05"))
+    expect rows_for(ann)[1]
+      == `Hybrids,Maize,Ann,"A1, A2",2027-03-01,2027-06-01,2027-06-05,no,2027-06-05,Harvested,,`
+    ann.send(harvesting(ann, hybrids, "05-31"))
+    expect rows_for(ann)[1] == `Hybrids,Maize,Ann,"A1, A2",2027-03-01,,,no,2027-05-31,Harvested,,`
+  })
+}
+
+test "an overdue trial has its planned harvest, until its plots are noted clear" {
+  play(() => {
+    ((hybrids, _), manager) = (book_both(named_farm()), on("09-05", "admin"))
+    expect rows_for(manager) == [
+      "Sweet,Maize,Bo,B1,2027-03-20,2027-06-18,2027-06-27,no,2027-09-20,Sowing overdue,,",
+      `Hybrids,Maize,Ann,"A1, A2",2027-03-01,2027-06-01,2027-06-10,no,2027-09-01,Harvest overdue,,`,
+    ]
+
+    manager.send(noting_clear(manager, hybrids))
+    expect rows_for(manager)[1].ends_with(",2027-09-05,Harvested,,")
+  })
+}
+
+test "it follows the table's order, filters and search, but keeps a column that's hidden" {
+  play(() => {
+    farm = named_farm()
+    _ = book_both(farm)
+    tab = farm.bo.open_tab("/trials")
+    tab.click(css("th button", text: "Trial"))
+    expect names_in(tab) == ["Hybrids", "Sweet"]
+
+    tab.click(css("button:not(th *)", showing: "Scientist"))
+    tab.click(css("label", showing: "Bo"))
+    tab.press("escape")
+    tab.click("Columns")
+    tab.click(role(:checkbox, "Plots"))
+    tab.press("escape")
+    expect not tab.texts(css("th")).has("Plots")
+    expect download(tab).1
+      == ["Sweet,Maize,Bo,B1,2027-03-20,2027-06-18,2027-06-27,no,2027-09-20,Booked,,"]
+
+    tab.type("Search", "zzz")
+    expect names_in(tab) == []
+  })
+}
+
+test "it has each of 300 trials once, from all of the table's pages" {
+  set_time_limit(3m)
+  play(() => {
+    (farm, field) = (open_farm(), Field { columns: 20, rows: 15, path_width: 4.0 })
+    _ = farm.manager.send(Server.farm.set_layout(Edit.of(Field {}, field)))
+    plots = field.plots().map(plot => plot.name())
+    for plot in plots { _ = farm.ann.send(booking(plot, farm.wheat, plot)) }
+    tab = farm.bo.open_tab("/trials")
+    tab.click("Next page")
+    names = names_in(tab)
+    expect names.sorted() == plots.sorted()
+    expect names[25..50] == tab.texts(css("tbody .row-link"))
+  })
+}
