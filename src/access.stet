@@ -79,6 +79,18 @@ pub fn own_notes(db: State, user: User, trial_id: Str) -> Notes {
   open_notebook(user, stored)?.text else fail calls.not_found()
 }
 
+// The text of each of the user's own notebooks, by trial id.
+pub fn all_own_notes(db: State, user: User) -> Map<Text, Notes> {
+  var notes = Map<Text, Notes>()
+  for row in db.trials.all() {
+    if row.value().scientist_id != user.id { continue }
+    stored = db.notebooks.get(row.key()) else continue
+    if open_notebook(user, stored) is some(notebook) { notes[row.key()] = notebook.text }
+  }
+
+  notes
+}
+
 // Returns none if the notebook is someone else's.
 pub fn open_notebook(user: User, stored: Private<Notebook>) -> read Notebook? {
   from stored

@@ -6,9 +6,12 @@ import server/scenarios { TestClient, becomes_true, wait }
 import ../share/field { Field }
 import ./account { signed_in }
 import ./farm
-import ./helpers { Farm, booking, flowering, harvesting, noting_clear, open_farm, sowing }
+import ./helpers {
+  Farm, booking, flowering, harvesting, noting_clear, open_farm, plan_of, revising, sowing,
+}
 import ./main { play }
 import ./margin { book_sweet, setting_margin }
+import ./notebook
 import ./overdue { on }
 
 with scenarios, test_tabs
@@ -68,6 +71,67 @@ test "it's named for today at the farm, even from a screen that was opened yeste
     expect download(tab).0 == "trials-2027-02-28.csv"
     wait(1h + 2s)  // Midnight is in an hour, and a screen asks for the day every 2 seconds.
     expect download(tab).0 == "trials-2027-03-01.csv"
+  })
+}
+
+fn save_notes(client: TestClient, id: Str, text: Str) {
+  _ = client.send(Server.notebook.save(id, Edit.of("", text)))
+}
+
+test "the latest sowing comes first, and the notes are those that are saved by then" {
+  play(() => {
+    farm = named_farm()
+    ((hybrids, _), tab) = (book_both(farm), farm.ann.open_tab("/trials"))
+    save_notes(farm.ann, hybrids, "Seed lot 7")
+    expect download(tab).1 == [
+      "Sweet,Maize,Bo,B1,2027-03-20,2027-06-18,2027-06-27,no,2027-09-20,Booked,,",
+      `Hybrids,Maize,Ann,"A1, A2",2027-03-01,2027-06-01,2027-06-10,no,2027-09-01,Growing,,Seed lot 7`,
+    ]
+  })
+}
+
+test "nobody else's notes are in the file, or reach the browser, even a manager's" {
+  play(() => {
+    farm = named_farm()
+    (hybrids, sweet) = book_both(farm)
+    save_notes(farm.ann, hybrids, "Seed lot 7")
+    save_notes(farm.bo, sweet, "Seed lot 9")
+    for (client, notes) in [(copy farm.bo, "Seed lot 9"), (copy farm.manager, "")] {
+      tab = client.open_tab("/trials")
+      expect download(tab).1.map(row => Text(row.cut_last(',').1 else row)) == [notes, ""]
+      expect not tab.received_text().contains("Seed lot 7")
+    }
+  })
+}
+
+test "no name or note splits a row, shifts a column or runs as a formula" {
+  play(() => {
+    farm = named_farm()
+    (hybrids, _) = book_both(farm)
+    renamed = plan_of("=1+1", farm.maize, "A1 A2", "03-01 06-01 06-10 09-01")
+    _ = farm.ann.send(revising(farm.ann, hybrids, renamed))
+    save_notes(farm.ann, hybrids, "-3 °C, so \"late\"\nGröße 2 m")
+    _ = farm.bo.send(Server.account.rename(Edit.of("Bo", "@Bo, Jr.")))
+    expect rows_for(farm.ann) == [
+      `Sweet,Maize,"'@Bo, Jr.",B1,2027-03-20,2027-06-18,2027-06-27,no,2027-09-20,Booked,,`,
+      `'=1+1,Maize,Ann,"A1, A2",2027-03-01,2027-06-01,2027-06-10,no,2027-09-01,Growing,,`
+        + `"'-3 °C, so ""late""`
+        + "\nGröße 2 m\"",
+    ]
+  })
+}
+
+test "no file is saved without its notes, when they can't be fetched" {
+  play(() => {
+    farm = named_farm()
+    save_notes(farm.ann, book_both(farm).0, "ö".repeat(20_000))
+    tab = farm.ann.open_tab("/trials")
+    tab.set_network(:offline)
+    tab.click("Download")
+    wait(1m)
+    expect tab.downloads().is_empty()
+    tab.set_network(:ok)
+    expect download(tab).1[1].ends_with(",Growing,,{"ö".repeat(20_000)}")
   })
 }
 

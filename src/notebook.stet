@@ -9,6 +9,8 @@ pub type Notes = state.Notes
 
 export query notes(user: User, db: State, id: Text) -> Notes { access.own_notes(db, user, id) }
 
+export query my_notes(user: User, db: State) -> Map<Text, Notes> { access.all_own_notes(db, user) }
+
 export mutation save(user: User, edit db: State, id: Text, change: Edit<Notes>) -> Notes {
   text = change.over(access.own_notes(db, user, id))
   db.notebooks.put(id, Private(user.id, Notebook { text }))

@@ -8,6 +8,7 @@ import ../../share/crop { Crop }
 import ../../share/field { plot_names }
 import ../../share/schedule { date_of, day_text, span_text }
 import ../../share/spreadsheet
+import ../../src/notebook { Notes }
 import ../../src/trials
 import ./frame { Shell }
 import ./status { CropLabel, Flag, RiskBadge, Status, StatusBadge, flag_of, status_of }
@@ -69,7 +70,7 @@ const headings: List<Text> = [
   "Flowering recorded", "Harvest", "Status", "Flag", "Notes",
 ]
 
-fn cells_of(row: TrialRow) -> List<Text> {
+fn cells_of(row: TrialRow, notes: Str) -> List<Text> {
   [
     row.name,
     row.crop.name,
@@ -82,12 +83,13 @@ fn cells_of(row: TrialRow) -> List<Text> {
     "{row.harvest}",
     row.status.label,
     row.flag?.label else "",
-    "",
+    notes,
   ]
 }
 
-fn file_text(rows: [TrialRow]) -> Text {
-  spreadsheet.file_text([headings] + rows.map(row => cells_of(row)))
+// `notes` has only the reader's own notebooks, by trial id.
+fn file_text(rows: [TrialRow], notes: Map<Text, Notes>) -> Text {
+  spreadsheet.file_text([headings] + rows.map(row => cells_of(row, notes.get(row.id) else "")))
 }
 
 view TrialsScreen() at "/trials" in Shell {
@@ -96,8 +98,9 @@ view TrialsScreen() at "/trials" in Shell {
   live table = data_table.table(@rows, row => row.id, columns(), default_sort: "-sowing")
 
   fn download() {
+    notes = await Server.notebook.my_notes()
     name = "trials-{date_of(@board.today)}.csv"
-    Files.download(Files.from_bytes(name, "text/csv", file_text(@table.matching_rows())))
+    Files.download(Files.from_bytes(name, "text/csv", file_text(@table.matching_rows(), notes)))
   }
 
   <title>"Trials"</title>
@@ -107,7 +110,7 @@ view TrialsScreen() at "/trials" in Shell {
   </header>
   <DataTable table={@table} label="Trials" empty="No trials are booked yet.">
     view buttons() {
-      <button type="button" on.click={download()}><Icon name={icons.download}/>"Download"</button>
+      <button type="button" on.click={await download()}><Icon name={icons.download}/>"Download"</button>
     }
 
     view cell(row, field) {
