@@ -43,9 +43,14 @@
 .risks ul { margin: 0.25rem 0 0; padding: 0; list-style: none }
 /* A refusal goes at the top, where the planner's buttons are. */
 @media (width >= 56rem) { .two-panes:has(.choice) > .form-error { order: -1; grid-column: 1 / -1; max-width: none } }
+/* The planner's map always leaves room under it for the offered dates, so it stays put when they come. */
+@media (width >= 56rem) { .two-panes:has(.choice) { --map-height: min(64dvh, 100dvh - 26rem) } }
+/* Nor is it moved by a scrollbar that they bring. */
+:root:has(.choice) { scrollbar-gutter: stable }
 .choice { align-items: start }
 .choice > div { flex: 1 1 12rem; display: grid }
 .advice .stack { --gap: 0.5rem }
+.advice .row:empty { display: none }
 .prompt { margin-top: 0.35rem }
 .prompt > span { font-size: 0.875em }
 .scrubber { flex-wrap: nowrap }

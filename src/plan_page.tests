@@ -344,6 +344,64 @@ test "in a window of 1280 by 800, the button for booking is in view, on a field 
   })
 }
 
+// Bo's planner in a window of 1280 by 800, with maize that flowers from June 1 to 10.
+fn planner_in_window(farm: Farm) -> BrowserTab {
+  tab = farm.bo.open_tab("/plan")
+  tab.resize(1280, 800)
+  enter_maize(tab)
+  tab.type("Sowing", "2027-03-20")
+  tab.type("Flowering starts", "2027-06-01")
+  tab.type("Flowering ends", "2027-06-10")
+  tab.type("Harvest", "2027-09-20")
+  tab
+}
+
+// Presses B1, and returns the offers, which have to be in view below a map that hasn't moved.
+fn offers_in_view(tab: BrowserTab) -> List<Text> {
+  map = tab.bounding_box(css(".map"))
+  press_plot(tab, "B1")
+  expect tab.bounding_box(css(".map")) == map and tab.bounding_box(css("h1")).y > 0.0
+  for box in tab.bounding_boxes(css(".advice button")) {
+    expect map.y + map.height <= box.y and box.y + box.height <= 800.0
+    expect box.x + box.width <= 1280.0
+  }
+
+  tab.texts(css(".advice button"))
+}
+
+test "in that window, the offered dates are in view on any field of six rows, and the map stays put" {
+  set_time_limit(2m)
+  play(() => {
+    farm = open_farm()
+    field = each(
+      Field {},
+      Field { columns: 2 },
+      Field { columns: 8, closed: plots("H6") },
+      Field { columns: 14, plot_length: 40.0 },
+      Field { columns: 26, plot_length: 40.0 },
+    )
+
+    _ = farm.manager.send(Server.farm.set_layout(Edit.of(Field {}, field)))
+    _ = farm.ann.send(booking("Hybrids", farm.maize, "A1 A2", "03-01 06-01 06-10 09-01"))
+    expect offers_in_view(planner_in_window(farm))
+      == ["Sow 10 days earlier, on Mar 10, 2027", "Sow 10 days later, on Mar 30, 2027"]
+  })
+}
+
+test "so they are however many reasons come with them" {
+  set_time_limit(2m)
+  play(() => {
+    farm = open_farm()
+    for at, plot in ["A1", "C1", "A2", "B2", "C2"] {
+      dates = "03-01 06-0{at + 1} 06-0{at + 1} 09-01"
+      _ = farm.ann.send(booking("Next to B1, in {plot}", farm.maize, plot, dates))
+    }
+
+    tab = planner_in_window(farm)
+    expect offers_in_view(tab).size == 2 and tab.count(css(".reason")) == 5
+  })
+}
+
 test "there's nothing to plan until a crop is listed" {
   play(() => {
     tab = joined("ann").open_tab("/plan")

@@ -5,7 +5,7 @@
   display: grid;
   grid-template-columns: 1.4rem repeat(var(--columns), minmax(1.5rem, 1fr));
   gap: 4px;
-  max-width: max(var(--columns) * 2.1rem + 2rem, min(var(--columns) * 7rem, 64dvh * var(--shape) * var(--columns) / var(--rows)));
+  max-width: max(var(--columns) * 2.1rem + 2rem, min(var(--columns) * 7rem, var(--map-height, 64dvh) * var(--shape) * var(--columns) / var(--rows)));
   min-width: min-content;
   margin-inline: auto;
 }

@@ -196,9 +196,7 @@ view Advice(board: Board, id: Str, planting: Planting, is_fixed: Bool, on.move: 
   if @problems.is_empty() { return }
   <div class="alert warning advice" role="status">
     <div class="stack">
-      for risk in @problems key "{risk.other.id} {risk.clash.name}" {
-        <p class="reason">{board.explain(risk.clash, planting, risk.other)}</p>
-      }
+      // The offers come first, so that no number of reasons pushes them out of the window.
       if not is_fixed {
         <div class="row">
           for day in fit.nearest_sowings(board, id, planting) {
@@ -208,6 +206,9 @@ view Advice(board: Board, id: Str, planting: Planting, is_fixed: Bool, on.move: 
             </button>
           }
         </div>
+      }
+      for risk in @problems key "{risk.other.id} {risk.clash.name}" {
+        <p class="reason">{board.explain(risk.clash, planting, risk.other)}</p>
       }
     </div>
   </div>
