@@ -17,8 +17,10 @@ flowering time, and sees that each plot gets its rest.
 - **Everyone** sees the field on any day, a calendar of flowering and a table of trials. Each trial
   also has a notebook for its scientist alone.
 
-NOTES.md has the rules, and a question that the brief leaves open. There are two limits to know:
+NOTES.md has the rules, and two questions about the download. There are three limits to know:
 
+- Flowering can't be recorded past a trial's planned harvest, so its scientist has to put that off
+  first. If a clash over the plot refuses that, no neighbor is warned of the later days.
 - A sowing that's never recorded counts at its booked dates, whenever the seed really went in.
 - Look-alike letters from another alphabet make a different crop name, and trials of the two crops
   aren't kept apart.

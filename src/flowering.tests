@@ -5,7 +5,8 @@ import ../share/schedule { Span, dates, day }
 import ./account { signed_in }
 import ./alerts { mail_counts }
 import ./helpers {
-  flowering, harvesting, noting_clear, open_farm, plan_of, refusal, revising, shown, sowing,
+  booking, flowering, harvesting, noting_clear, open_farm, plan_of, refusal, revising, shown,
+  sowing,
 }
 import ./main { play }
 import ./margin { book_sweet, farm_with_margin, flags, last_mail_to, sow_both, sow_hybrids }
@@ -97,6 +98,25 @@ test "a trial keeps its record when it's renamed, or its planned harvest is chan
     now = shown(ann, hybrids)
     expect now.name == "Cut" and now.planting.schedule == dates(asked)
     expect now.planting.expected_flowering == days("06-01", "06-10")
+  })
+}
+
+test "flowering after the planned harvest needs that put off, which the plot's next trial limits" {
+  play(() => {
+    farm = open_farm()
+    hybrids = sow_hybrids(farm)
+    _ = farm.bo.send(booking("Next", farm.wheat, "A1", "09-10 10-01 10-02 11-01"))
+    ann = on("09-03", "ann")
+    expect refusal(ann, flowering(ann, hybrids, "09-02", "09-09"))
+      .contains("after its planned harvest")
+    too_late = plan_of("Hybrids", farm.maize, "A1", "03-01 06-01 06-10 09-10")
+    expect refusal(ann, revising(ann, hybrids, too_late)).contains("“Next” (bo) holds A1")
+
+    put_off = plan_of("Hybrids", farm.maize, "A1", "03-01 06-01 06-10 09-09")
+    _ = ann.send(revising(ann, hybrids, put_off))
+    ann.send(flowering(ann, hybrids, "09-02", "09-09"))
+    expect refusal(ann, flowering(ann, hybrids, "09-02", "09-10"))
+      .contains("after its planned harvest")
   })
 }
 
