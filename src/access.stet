@@ -79,13 +79,13 @@ pub fn own_notes(db: State, user: User, trial_id: Str) -> Notes {
   open_notebook(user, stored)?.text else fail calls.not_found()
 }
 
-// The text of each of the user's own notebooks, by trial id.
-pub fn all_own_notes(db: State, user: User) -> Map<Text, Notes> {
+// The same for several trials, by id. It leaves out any that's someone else's, or has no notebook.
+pub fn own_notes_among(db: State, user: User, trial_ids: [Text]) -> Map<Text, Notes> {
   var notes = Map<Text, Notes>()
-  for row in db.trials.all() {
-    if row.value().scientist_id != user.id { continue }
-    stored = db.notebooks.get(row.key()) else continue
-    if open_notebook(user, stored) is some(notebook) { notes[row.key()] = notebook.text }
+  for id in trial_ids {
+    if db.trials.get(id)?.scientist_id != user.id { continue }
+    stored = db.notebooks.get(id) else continue
+    if open_notebook(user, stored) is some(notebook) { notes[id] = notebook.text }
   }
 
   notes

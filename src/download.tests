@@ -205,16 +205,21 @@ test "it follows the table's order, filters and search, but keeps a column that'
   })
 }
 
-test "it has each of 300 trials once, from all of the table's pages" {
+test "it has each of 300 trials once, with its notes, from all of the table's pages" {
   set_time_limit(3m)
   play(() => {
     (farm, field) = (open_farm(), Field { columns: 20, rows: 15, path_width: 4.0 })
     _ = farm.manager.send(Server.farm.set_layout(Edit.of(Field {}, field)))
     plots = field.plots().map(plot => plot.name())
-    for plot in plots { _ = farm.ann.send(booking(plot, farm.wheat, plot)) }
-    tab = farm.bo.open_tab("/trials")
+    for plot in plots {
+      save_notes(farm.ann, farm.ann.send(booking(plot, farm.wheat, plot)), "On {plot}")
+    }
+
+    tab = farm.ann.open_tab("/trials")
     tab.click("Next page")
-    names = names_in(tab)
+    rows = download(tab).1
+    expect rows.all(row => row.ends_with(",On {row.cut(',').0}"))
+    names = rows.map(row => Text(row.cut(',').0))
     expect names.sorted() == plots.sorted()
     expect names[25..50] == tab.texts(css("tbody .row-link"))
   })

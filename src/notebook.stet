@@ -9,7 +9,9 @@ pub type Notes = state.Notes
 
 export query notes(user: User, db: State, id: Text) -> Notes { access.own_notes(db, user, id) }
 
-export query my_notes(user: User, db: State) -> Map<Text, Notes> { access.all_own_notes(db, user) }
+export query my_notes(user: User, db: State, ids: List<Text>) -> Map<Text, Notes> {
+  access.own_notes_among(db, user, ids)
+}
 
 export mutation save(user: User, edit db: State, id: Text, change: Edit<Notes>) -> Notes {
   text = change.over(access.own_notes(db, user, id))

@@ -92,15 +92,27 @@ fn file_text(rows: [TrialRow], notes: Map<Text, Notes>) -> Text {
   spreadsheet.file_text([headings] + rows.map(row => cells_of(row, notes.get(row.id) else "")))
 }
 
+// A notebook can be 80 KB, so thousands of them wouldn't fit in one reply.
+const notebooks_per_call = 200
+
+fn notes_on(rows: List<TrialRow>) -> Map<Text, Notes> {
+  var notes = Map<Text, Notes>()
+  for ids in rows.map(row => row.id).chunks(notebooks_per_call) {
+    for id, text in await Server.notebook.my_notes(ids) { notes[id] = text }
+  }
+
+  notes
+}
+
 view TrialsScreen() at "/trials" in Shell {
   live board = await Server.trials.board()
   live rows = @board.trials.map(trial => row_of(@board, trial))
   live table = data_table.table(@rows, row => row.id, columns(), default_sort: "-sowing")
 
   fn download() {
-    notes = await Server.notebook.my_notes()
-    name = "trials-{date_of(@board.today)}.csv"
-    Files.download(Files.from_bytes(name, "text/csv", file_text(@table.matching_rows(), notes)))
+    (name, matching) = ("trials-{date_of(@board.today)}.csv", @table.matching_rows())
+    notes = await notes_on(matching)
+    Files.download(Files.from_bytes(name, "text/csv", file_text(matching, notes)))
   }
 
   <title>"Trials"</title>
