@@ -79,16 +79,16 @@ pub fn own_notes(db: State, user: User, trial_id: Str) -> Notes {
   open_notebook(user, stored)?.text else fail calls.not_found()
 }
 
-// The same for several trials, by id. It leaves out any that's someone else's, or has no notebook.
-pub fn own_notes_among(db: State, user: User, trial_ids: [Text]) -> Map<Text, Notes> {
-  var notes = Map<Text, Notes>()
-  for id in trial_ids {
-    if db.trials.get(id)?.scientist_id != user.id { continue }
-    stored = db.notebooks.get(id) else continue
-    if open_notebook(user, stored) is some(notebook) { notes[id] = notebook.text }
-  }
+// The same for several trials, with their ids. Here one that's canceled, or someone else's, has
+// empty notes.
+pub fn own_notes_among(db: State, user: User, trial_ids: [Text]) -> List<(Text, Notes)> {
+  trial_ids.map(id => (id, notes_if_own(db, user, id) else ""))
+}
 
-  notes
+fn notes_if_own(db: State, user: User, trial_id: Str) -> Notes? {
+  if db.trials.get(trial_id)?.scientist_id != user.id { return none }
+  stored = try db.notebooks.get(trial_id)
+  open_notebook(user, stored)?.text
 }
 
 // Returns none if the notebook is someone else's.

@@ -9,8 +9,8 @@ pub type Notes = state.Notes
 
 export query notes(user: User, db: State, id: Text) -> Notes { access.own_notes(db, user, id) }
 
-export query my_notes(user: User, db: State, ids: List<Text>) -> Map<Text, Notes> {
-  access.own_notes_among(db, user, ids)
+export query my_notes(user: User, db: State, ids: Set<Text>) -> List<(Text, Notes)> {
+  access.own_notes_among(db, user, ids.keys())
 }
 
 export mutation save(user: User, edit db: State, id: Text, change: Edit<Notes>) -> Notes {

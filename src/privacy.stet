@@ -16,9 +16,10 @@ pub type Request =
   | crops
   | my_name
   | notes(id: Text)
+  | my_notes(ids: Set<Text>)
   | save_notes(id: Text, change: Edit<Notes>)
 
-type Reply = board(Board) | crops(List<ListedCrop>) | text(Text)
+type Reply = board(Board) | crops(List<ListedCrop>) | text(Text) | texts(List<(Text, Notes)>)
 type Outcome<E> = replied(Reply) | refused(E)
 
 fn reply_to(edit db: State, user: User, now: Now, request: Request) -> Reply {
@@ -27,6 +28,7 @@ fn reply_to(edit db: State, user: User, now: Now, request: Request) -> Reply {
     :crops => :crops(crops.list(user, db))
     :my_name => :text(account.my_name(user, db))
     :notes(id) => :text(notebook.notes(user, db, id))
+    :my_notes(ids) => :texts(notebook.my_notes(user, db, ids))
     :save_notes(id, change) => :text(notebook.save(user, edit db, id, change))
   }
 }

@@ -71,6 +71,8 @@ const headings: List<Text> = [
 ]
 
 fn cells_of(row: TrialRow, notes: Str) -> List<Text> {
+  claim result.size == headings.size
+
   [
     row.name,
     row.crop.name,
@@ -89,6 +91,11 @@ fn cells_of(row: TrialRow, notes: Str) -> List<Text> {
 
 // `notes` has only the reader's own notebooks, by trial id.
 fn file_text(rows: [TrialRow], notes: Map<Text, Notes>) -> Text {
+  claim spreadsheet.holds(
+    result,
+    [headings] + rows.map(row => cells_of(row, notes.get(row.id) else "")),
+  )
+
   spreadsheet.file_text([headings] + rows.map(row => cells_of(row, notes.get(row.id) else "")))
 }
 
@@ -98,7 +105,7 @@ const notebooks_per_call = 200
 fn notes_on(rows: List<TrialRow>) -> Map<Text, Notes> {
   var notes = Map<Text, Notes>()
   for ids in rows.map(row => row.id).chunks(notebooks_per_call) {
-    for id, text in await Server.notebook.my_notes(ids) { notes[id] = text }
+    for (id, text) in await Server.notebook.my_notes(Set.of(ids)) { notes[id] = text }
   }
 
   notes
@@ -122,7 +129,9 @@ view TrialsScreen() at "/trials" in Shell {
   </header>
   <DataTable table={@table} label="Trials" empty="No trials are booked yet.">
     view buttons() {
-      <button type="button" on.click={await download()}><Icon name={icons.download}/>"Download"</button>
+      <button type="button" on.click={await download()}>
+        <Icon name={icons.download}/>"Download"
+      </button>
     }
 
     view cell(row, field) {
