@@ -51,7 +51,8 @@ Each says what the app does today.
 ### The download
 - The file has each trial that the table's search and filters leave exactly once, with the table's
   dates, status and flag.
-- No name or note can split a row, shift a column or run as a formula.
+- No name or note can split a row, shift a column or run as a formula, in a spreadsheet that splits
+  at commas.
 
 ## Other rules that a user would notice
 - Pollen distance is between the nearest edges of two trials' plots, across the paths. A plot at

@@ -16,6 +16,8 @@ flowering time, and sees that each plot gets its rest.
   records the harvest or a manager notes on the trial's page that its plots were found clear.
 - **Everyone** sees the field on any day, a calendar of flowering and a table of trials. Each trial
   also has a notebook for its scientist alone.
+- **Download,** on the table of trials, saves those that its search and filters leave as a CSV file
+  for a spreadsheet. It has your own notes, and nobody else's.
 
 NOTES.md has the rules, and two questions about the download. There are three limits to know:
 
@@ -130,7 +132,17 @@ For notebooks:
 - The compiler checks that just one function can open a notebook, and it's proved to open only the
   notebook of the user that it's given.
 - Someone else's notebook, or its absence, makes no difference to the board, the crops, one's own
-  name, or the reply to reading or saving notes (src/privacy.stet). Other calls are only tested.
+  name, the notes that are fetched for a download, or the reply to reading or saving notes
+  (src/privacy.stet). Other calls are only tested.
+
+For the download:
+
+- Read as CSV with commas, the file has its headings and then one row of twelve cells for each trial
+  that the table hands it, in that order. So no name or note splits a row or shifts a column.
+- No cell begins with =, +, -, @, a tab or a carriage return. Each has its whole text, with an
+  apostrophe in front just if it began with one of those.
+- Which trials the table hands it, what goes in each column, and the file's name are only tested.
+  No real spreadsheet was tried, and NOTES.md has a question about one that doesn't split at commas.
 
 The proofs trust Stet's store and its sign-in, and say nothing of a call that panics.
 
@@ -161,6 +173,9 @@ sowing, and other changes wait meanwhile.
 | 10,000, with 1,000 overdue that each flag another | 3.6 MB | 6 ms | 0.8 s |
 | 10,000, with some 2,000 flagged for pollen | 3.2 MB | 5 ms | 1 s |
 | 1,000 that each have half of the field | 12 MB | 3 ms | 0.8 s |
+
+Downloading 10,000 trials takes 0.6 s with 500 characters of notes on each, and 6 s if every
+notebook is full, which makes a file of 200 MB. slow/download.mjs tries that, and isn't in the gate.
 
 ## Where things are
 
