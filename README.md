@@ -50,18 +50,16 @@ For every call that the server takes (`State.rules` in src/state.stet):
   before and after it.
 - A trial is never recorded as sown in a plot that another sown trial holds or is resting, and no
   later change to its dates cuts into that rest.
-- No trial is booked or sown for a day on which an overdue crop counts as standing in its plot, or
-  during the rest that follows. A crop counts as standing through today exactly when it's sown, its
-  planned harvest has passed with none recorded or noted, and no trial is recorded as sown after it
-  in any of its plots.
+- An overdue crop counts as standing through today exactly when it's sown, its planned harvest has
+  passed with none recorded or noted, and no trial is recorded as sown after it in any of its plots.
+  No trial is booked or sown in its plots for those days, or during the rest that follows.
 - Only a manager or an admin notes plots clear, only for today and under such a crop, and a note is
   never changed. Until its scientist records the harvest, the trial counts as harvested on that day.
-- No change to a trial gives it a new clash, unless it records flowering, a sowing on or after the
-  day that was booked, or a harvest on a later day than the trial had. Only a booking sets that day,
-  so a trial that's entered as already sown has none. A close call that becomes an overlap is a new
-  clash. A manager's note, or change to a crop or to the field, can add a clash, and so isn't
-  covered. Nor is widening an overlap or narrowing a close call that a trial already has, or a clash
-  that it has only by standing overdue.
+- A change to a trial gives it no new clash, unless it records flowering, a harvest on a later day
+  than it had, or a sowing on or after the day that was booked. A trial that was entered as sown has
+  no booked day. A close call that becomes an overlap counts as new.
+- That rule doesn't stop an overlap from widening or a close call from narrowing. Nor does it cover
+  a clash that comes from standing overdue, a manager's note, or a change to a crop or the field.
 - Only its own scientist books, changes or cancels a trial.
 - A sown trial keeps its plots and its crop, and is never unsown or removed. A harvested trial stays
   harvested, and keeps its other dates.
@@ -70,8 +68,7 @@ For every call that the server takes (`State.rules` in src/state.stet):
 - Flowering is recorded or corrected only on a sown trial that isn't harvested or noted clear, by a
   change that moves no other date. The record is never removed, no harvest is recorded before its
   start, and the days that were expected before the first record are kept.
-- No sowing, start of flowering or harvest is recorded ahead of its day. Working out what day it is
-  at the farm is only tested.
+- No sowing, start of flowering or harvest is recorded ahead of its day.
 - Nothing is booked in a closed plot, or first recorded as sown there, and no planned harvest there
   is put off to today or later. A plot isn't closed until the day after the harvest of each trial
   that has it, or while an overdue crop counts as standing in it.
@@ -80,60 +77,62 @@ For every call that the server takes (`State.rules` in src/state.stet):
 - A trial's crop is listed and its plots are on the field, and neither is taken from under it.
 - Only a trial's scientist changes its notebook, which is deleted with the trial.
 
-Those proofs are about changes. Of the rows that a release starts with, it checks only that each
-trial's crop and plots exist, and that each notebook is on its owner's trial.
+Working out what day it is at the farm is only tested, for every rule that depends on it. And those
+proofs are about changes. Of the data that a release starts with, it checks only that each trial's
+crop and plots exist, and that each notebook is on its owner's trial.
 
 For booking:
 
 - A booking that's accepted is saved with the name, crop, plots and dates that were entered.
-- The check that a change fits refuses only for an unlisted crop, a plot that isn't open, or a clash
-  that the rules above forbid. The checks on its dates are only tested.
+- A booking or a change is refused as not fitting only for an unlisted crop, a plot that isn't open,
+  or a clash that the rules above forbid. Refusing it for a date, such as one that has passed, is
+  only tested.
 - If two plots count as apart, no point of one is within pollen distance of any point of the other.
   That two which count as near really are is only tested.
 
 For recording flowering:
 
-- From its own scientist, on a screen that's up to date, a record is accepted exactly when the trial
-  is sown and isn't harvested or noted clear, the start is from its sowing through today, and the
-  end is from the start through its planned harvest. So no clash can refuse it. It's saved as it was
-  entered.
-- `booking.save`, which saves each change of dates, sowing and harvest, is never given a trial whose
-  record has moved. That renaming a trial leaves its record alone is only tested.
+- Its own scientist's record, from a screen that's up to date, is accepted exactly when the trial is
+  sown and isn't harvested or noted clear, the start is from its sowing through today, and the end is
+  from the start through its planned harvest. So no clash can refuse it. It's saved as it was entered.
+- Changing a trial's dates, or recording its sowing or harvest, never moves the record. That renaming
+  it doesn't is only tested.
 
 For the flags and the mail:
 
-- The board that a screen is sent has every trial's plots and dates as they're saved or noted, and
-  no others. It marks just the crops that count as standing, and the flags and the planner go by it.
-- On any board, a trial is flagged exactly when it isn't harvested, and either could cross-pollinate
-  with another, has a close call or, before it's sown, lacks its plot or its rest. It makes no
-  difference whose the other trial is. Its flag shows a close call exactly when it has nothing
-  worse. Drawing the flag is only tested.
+- A screen is sent every trial's plots and dates as they're saved or noted, and is told just which
+  crops count as standing. The flags and the planner go by that.
+- A trial is flagged exactly when it isn't harvested, and could cross-pollinate with another, has a
+  close call or, before it's sown, lacks its plot or its rest. It makes no difference whose the other
+  trial is. Its flag shows a close call exactly when it has nothing worse. Drawing the flag is only
+  tested.
 - Neighbors of one crop are a close call exactly when both flower, on no shared day but with fewer
   days between than the margin, and at least one has no record.
-- The store ends every change, whichever route made it, by queuing a mail for each trial that has
-  gained a risk, a close call or a shared day of flowering, unless it's harvested or its own
-  scientist made the change. An overlap that eases to a close call is no gain. A flag from an
-  overdue crop doesn't stand in for the mail about its late harvest or note.
-  It skips a change that only books, moves, renames or cancels trials, or adds or removes crops.
-  That those put nobody at risk, that the store makes this call, and that the mail is then sent, are
-  only tested.
+- When a change is checked for new risks, a mail is queued for each trial that has gained a risk, a
+  close call or a shared day of flowering, even one that an overdue crop had already flagged. That
+  leaves out a harvested trial, a change by its own scientist, and an overlap that eases to a close
+  call.
+- Which changes get that check is only tested, and so is sending the mail to the right person. All
+  should get it but those that put nobody at risk: booking, moving, renaming or canceling a trial,
+  and adding or removing a crop.
 - A mail is only written for a trial that's flagged at that moment.
 
 For the planner:
 
-- A plot is marked as working exactly when it's open and the trial there would clash with no other.
-  Reading the form and drawing the map are only tested.
+- For a trial that isn't sown, a plot is marked as working exactly when it's open and the trial there
+  would clash with no other.
 - On any date that it offers, all of the chosen plots are open and free of clashes, the sowing
-  hasn't passed and the harvest is within ten years. That it offers the nearest such dates is only
-  tested.
+  hasn't passed and the harvest is within ten years.
+- Reading the form, drawing the map and moving the form to an offered date are only tested. So is
+  that it offers a date whenever there is one, and the nearest.
 
 For notebooks:
 
 - The compiler checks that just one function can open a notebook, and it's proved to open only the
   notebook of the user that it's given.
-- Someone else's notebook, or its absence, makes no difference to the board, the crops, one's own
-  name, the notes that are fetched for a download, or the reply to reading or saving notes
-  (src/privacy.stet). Other calls are only tested.
+- Someone else's notebook, or its absence, makes no difference to what you're sent of the trials, the
+  field, the crops or your own name, or when you read, save or download notes (src/privacy.stet).
+  Other calls are only tested.
 
 For the download:
 
@@ -166,7 +165,7 @@ Each screen loads every trial. These figures are for the largest field. A record
 harvest, a note, a change to a sown trial's dates and a manager's new figure each take as long as a
 sowing, and other changes wait meanwhile.
 
-| Trials | Board, before compression | A booking | A sowing |
+| Trials | Sent to a screen, before compression | A booking | A sowing |
 |-|-|-|-|
 | 2,500 | 0.9 MB | 2 ms | 0.05 s |
 | 10,000 | 3.5 MB | 6 ms | 0.16 s |
