@@ -63,3 +63,62 @@ I saw each of these. All but the first are in NOTES.md or README.md, and look de
   type it, and "Mаize" with a Cyrillic а were both listed beside Maize.
 - **NOTES.md's two questions stand.** A manager's file has nobody else's notes, and a trial named
   `a;=1+1` is written unquoted and unmarked. There was no spreadsheet here to open it in.
+
+## 2027-01-09, a second look, at ab58232
+
+I found three more bugs, all small and all in what a screen shows. None saved anything wrong. The
+code hasn't changed since the review above, so its bugs and questions stand.
+
+### What I tried
+- **The built server:** an upgrade of the first release's data, a store that was damaged, cut short
+  or in use, ADMIN_EMAIL set to a member's address, SITE_URL with a final slash, and odd time zones.
+- **People:** invitations that were used, expired, withdrawn or disabled, inviting a member again,
+  odd addresses, and a second person signing in after a first left unsaved notes.
+- **Chromium:** double clicks on roles and on Delete, a held Enter key, dates typed key by key,
+  decimal commas, sorting the table, dark mode, and long names at widths from 360 to 1280.
+- **Stale screens:** a tab left open past midnight, one notebook in two tabs, typing during a slow
+  save, two unsaved plans, and an unsaved change to a trial that's then moved or sown.
+- **Every trial of a crop flagged at once,** by raising its pollen distance. With 260 trials, nothing
+  took over 1.3 s. With 1,040, a sowing took 4 s, the first screen 11 s and the sowing's dialog 16 s.
+- **Not tried:** `release --verify`'s second check, `stet deploy docker` and out/backup, which need
+  tools that weren't installed here. The release itself passed.
+
+### Bugs, worst first
+Hybrids, Sweet and the field are as above, and each case starts on Mar 1, 2027.
+
+1. **The screen for changing a sown trial can say that it's sown in a plot that it never had.**
+   - Input: both are booked. On Hybrids' page, Ann presses Change, swaps A1 and A2 for H4, and goes
+     Back without saving. She records the sowing, presses Change, and types Jun 25 as flowering's end.
+   - Right: the screen has A1 and A2, where it's sown, and says that it would flower with Sweet. An
+     unsaved change of dates is handled that way, under "These couldn't be put back".
+   - Seen: "These plots are sown, and can't change. Chosen: H4", with H4 ticked as working and no word
+     of Sweet. Saving is refused with "it keeps its plots and its crop", and pressing the plots does
+     nothing. She has to press Discard or Cancel, and type her change again.
+2. **The field can't be seen "on any day", as README.md says it can.**
+   - Input: both are booked. Bo moves "Day shown" to each of its ends.
+   - Right: he can reach last summer, and the end of B1's rest on Sep 19, 2028. Or else README.md
+     gives the limit, which neither it nor NOTES.md does.
+   - Seen: it stops at Sep 2, 2026 and at Aug 22, 2028, and there's no other way to choose a day.
+3. **Long names spill off the screen.**
+   - Input: Ann names a trial `2027_maize_drought_tolerance_hybrid_screen_rep1`, and opens it on a
+     phone. An admin named "Dr. María de los Ángeles Fernández-Villaverde" has a window of 1024 pixels.
+   - Right: both fit, since they're well within the 80 and 100 characters that are allowed.
+   - Seen: the trial's title is cut off, and its page and Change scroll sideways. The admin's
+     "Sign out" is off the right edge, and every screen scrolls sideways.
+
+### For the owner to decide
+I saw each of these. All but the last follow from NOTES.md, and look deliberate.
+
+- **Should a harvest that's recorded by mistake be final, with no warning?** Once a sowing is saved,
+  "Record harvest" takes the place of its button, and offers today. Ann saved that on Mar 1, and
+  Hybrids was Harvested for good. The next day Bo booked maize beside it for the same days of
+  flowering, with no flag. The dialogs for a first sowing and a manager's note do say that they're final.
+- **Should a manager be able to cancel the bookings of someone who has left?** Bo was disabled with
+  Sweet unsown. On Dec 1, B1 was still refused for maize until Sep 20, 2028, to rest from a crop that
+  never grew. README.md says to have them cancel first, which a sudden departure doesn't allow.
+- **Should an overdue crop's plot be offered for tomorrow, and nobody be mailed?** Ann's wheat was six
+  days overdue when Bo booked its plot for the next day, with no flag. On that day his trial was
+  flagged and its sowing refused. Neither of them got a mail.
+- **Should a warning be dropped if the mail relay is down for days?** Bo's came after an outage of two
+  days. After one of four it never came, though Sweet was still at risk. The server library gives up
+  after 72 hours, which neither README.md nor NOTES.md mentions.
