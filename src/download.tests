@@ -19,7 +19,7 @@ with scenarios, test_tabs
 const headings = "Trial,Crop,Scientist,Plots,Sowing,Flowering starts,Flowering ends,"
   + "Flowering recorded,Harvest,Status,Flag,Notes"
 
-fn named_farm() -> Farm {
+pub fn named_farm() -> Farm {
   farm = open_farm()
   _ = farm.ann.send(Server.account.rename(Edit.of("ann", "Ann")))
   _ = farm.bo.send(Server.account.rename(Edit.of("bo", "Bo")))
@@ -27,21 +27,21 @@ fn named_farm() -> Farm {
 }
 
 // Returns the ids of Hybrids, which is sown, and Sweet.
-fn book_both(farm: Farm) -> (Text, Text) {
+pub fn book_both(farm: Farm) -> (Text, Text) {
   hybrids = farm.ann.send(booking("Hybrids", farm.maize, "A1 A2", "03-01 06-01 06-10 09-01"))
   farm.ann.send(sowing(farm.ann, hybrids, "03-01"))
   (hybrids, book_sweet(farm))
 }
 
-// Returns the id of Hybrids. By then it's March 20.
-fn sow_both(farm: Farm) -> Text {
+// The same once both are sown. By then it's March 20.
+pub fn sow_both(farm: Farm) -> (Text, Text) {
   ((hybrids, sweet), bo) = (book_both(farm), on("03-20", "bo"))
   bo.send(sowing(bo, sweet, "03-20"))
-  hybrids
+  (hybrids, sweet)
 }
 
 // Presses the button, and returns the file's name and the rows after its headings.
-fn download(tab: BrowserTab) -> (Text, List<Text>) {
+pub fn download(tab: BrowserTab) -> (Text, List<Text>) {
   earlier = tab.downloads().size
   tab.click("Download")
   expect becomes_true(5s, () => tab.downloads().size == earlier + 1)
@@ -52,9 +52,9 @@ fn download(tab: BrowserTab) -> (Text, List<Text>) {
   (file.name, lines[1..lines.size - 1].map(line => Text(line)))
 }
 
-fn rows_for(client: TestClient) -> List<Text> { download(client.open_tab("/trials")).1 }
+pub fn rows_for(client: TestClient) -> List<Text> { download(client.open_tab("/trials")).1 }
 
-fn names_in(tab: BrowserTab) -> List<Text> { download(tab).1.map(row => Text(row.cut(',').0)) }
+pub fn names_in(tab: BrowserTab) -> List<Text> { download(tab).1.map(row => Text(row.cut(',').0)) }
 
 test "with no trials, the file has only its headings" {
   play(() => {
@@ -138,7 +138,7 @@ test "no file is saved without its notes, when they can't be fetched" {
 test "it has recorded flowering, and the flags" {
   play(() => {
     farm = named_farm()
-    (hybrids, ann, manager) = (sow_both(farm), on("06-10", "ann"), signed_in("admin"))
+    ((hybrids, _), ann, manager) = (sow_both(farm), on("06-10", "ann"), signed_in("admin"))
     ann.send(flowering(ann, hybrids, "06-10", "06-19"))
     expect download(manager.open_tab("/trials"))
       == (
@@ -160,7 +160,7 @@ test "it has recorded flowering, and the flags" {
 
 test "an early harvest cuts the flowering short, or leaves its dates empty" {
   play(() => {
-    (hybrids, ann) = (sow_both(named_farm()), on("06-05", "ann"))
+    ((hybrids, _), ann) = (sow_both(named_farm()), on("06-05", "ann"))
     ann.send(harvesting(ann, hybrids, "06-05"))
     expect rows_for(ann)[1]
       == `Hybrids,Maize,Ann,"A1, A2",2027-03-01,2027-06-01,2027-06-05,no,2027-06-05,Harvested,,`

@@ -1,0 +1,108 @@
+// A harvested trial that may have been cross-pollinated. download.tests describes the trials.
+import calls { Edit }
+import test_tabs { css }
+import server/scenarios { TestClient, checkpoint, set_peer, wait }
+import ../share/crop { Crop }
+import ../share/planting { maize }
+import ./account { signed_in }
+import ./alerts { mail_counts }
+import ./crops
+import ./download { named_farm, rows_for, sow_both }
+import ./helpers { Farm, booking, flowering, harvesting, plots_that, sowing }
+import ./main { play }
+import ./margin { last_mail_to, setting_margin }
+import ./overdue { on }
+
+with scenarios, test_tabs
+
+// Returns the id of Hybrids. By then it's August 26, and Sweet was harvested yesterday.
+fn harvest_sweet(farm: Farm) -> Text {
+  ((hybrids, sweet), bo) = (sow_both(farm), on("08-25", "bo"))
+  bo.send(harvesting(bo, sweet, "08-25"))
+  wait(24h)
+  hybrids
+}
+
+fn badges(client: TestClient) -> List<Text> {
+  client.open_tab("/trials").texts(css("tbody .badge"))
+}
+
+test "flowering that's recorded after a neighbor's harvest flags it, and mails its scientist" {
+  play(() => {
+    (hybrids, ann, since) = (harvest_sweet(named_farm()), signed_in("ann"), checkpoint())
+    ann.send(flowering(ann, hybrids, "06-10", "06-19"))
+    expect mail_counts(since) == (0, 1)
+    mail = last_mail_to("bo", since)
+    expect mail.contains("may have been cross-pollinated") and not mail.contains("at risk")
+    expect mail.contains("Hybrids") and mail.contains("Jun 18 to Jun 19, 2027")
+    expect badges(ann) == ["Harvested", "Possibly crossed", "Growing", "At risk"]
+
+    ann.send(harvesting(ann, hybrids, "08-26"))
+    expect mail_counts(since) == (0, 1)
+    expect rows_for(ann) == [
+      "Sweet,Maize,Bo,B1,2027-03-20,2027-06-18,2027-06-27,no,2027-08-25,Harvested,Possibly crossed,",
+      `Hybrids,Maize,Ann,"A1, A2",2027-03-01,2027-06-10,2027-06-19,yes,2027-08-26,Harvested,Possibly crossed,`,
+    ]
+
+    // The field and the calendar only flag what can still be acted on.
+    tab = ann.open_tab("/")
+    expect plots_that(tab, ".at-risk") == "" and tab.count(css(".at-risk-list")) == 0
+    tab.visit("/calendar")
+    expect tab.count(css(".timeline li")) == 2 and tab.count(css(".timeline .flag")) == 0
+  })
+}
+
+test "a close call gives it no flag, and only a new shared day is mailed" {
+  play(() => {
+    farm = named_farm()
+    _ = farm.manager.send(setting_margin(farm.manager, farm.maize, 7))
+    (hybrids, ann, since) = (harvest_sweet(farm), signed_in("ann"), checkpoint())
+    (close, crossed) =
+      ("Harvested, Growing, Close call", "Harvested, Possibly crossed, Growing, At risk")
+    for (first, last, mails, shown) in [
+      ("06-04", "06-13", 0, close),
+      ("06-09", "06-18", 1, crossed),
+      ("06-08", "06-18", 1, crossed),
+      ("06-08", "06-17", 1, close),
+    ] {
+      ann.send(flowering(ann, hybrids, first, last))
+      expect mail_counts(since) == (0, mails) and badges(ann).join(", ") == shown
+    }
+  })
+}
+
+test "a manager's new figure flags it with no mail" {
+  play(() => {
+    (farm, dates) = (named_farm(), "03-01 06-01 06-10 09-01")
+    hybrids = farm.ann.send(booking("Hybrids", farm.maize, "A1 A2", dates))
+    far = farm.bo.send(booking("Far", farm.maize, "D1", dates))
+    farm.ann.send(sowing(farm.ann, hybrids, "03-01"))
+    farm.bo.send(sowing(farm.bo, far, "03-01"))
+    (bo, manager, since) = (on("09-01", "bo"), signed_in("admin"), checkpoint())
+    bo.send(harvesting(bo, far, "09-01"))
+    _ = manager.send(Server.crops.update(farm.maize, Edit.of(maize, Crop {
+      ..maize,
+      pollen_distance: 26,
+    })))
+
+    expect mail_counts(since) == (1, 0)
+    expect badges(bo) == ["Growing", "At risk", "Harvested", "Possibly crossed"]
+  })
+}
+
+test "a waiting mail about an overlap still goes after the harvest, but not one about a close call" {
+  play(() => {
+    farm = named_farm()
+    _ = farm.manager.send(setting_margin(farm.manager, farm.maize, 7))
+    ((hybrids, sweet), ann, bo) = (sow_both(farm), on("08-25", "ann"), signed_in("bo"))
+    set_peer("smtp", :down)
+    is_overlap = each(true, false)
+    ann.send(flowering(ann, hybrids, "06-10", if is_overlap { "06-19" } else { "06-17" }))
+    bo.send(harvesting(bo, sweet, "08-25"))
+    since = checkpoint()
+    set_peer("smtp", :ok)
+    wait(1h)
+    expect mail_counts(since) == (0, if is_overlap { 1 } else { 0 })
+    expect not is_overlap or last_mail_to("bo", since).contains("may have been cross-pollinated")
+  })
+}
