@@ -41,6 +41,9 @@ Each says what the app does today.
   or after the day that was booked, or a harvest on a later day than the trial had. Leaving a
   harvest overdue can too. Every trial that's at risk is flagged.
 - Whoever gains a risk, a close call or a shared day of flowering by someone else's change is mailed.
+  Once a trial is harvested, that holds for a shared day that another scientist's change gives it.
+- A harvested trial is "Possibly crossed", in the table and the download, exactly when its page says
+  that it may have been cross-pollinated.
 - Every trial is of a listed crop, on plots that exist.
 - Nothing is booked or sown in a closed plot, and no planned harvest there is put off to today or
   later. A plot can't be closed while an overdue crop counts as standing in it, or until the day
@@ -118,7 +121,13 @@ Each says what the app does today.
   trials" prompts its scientist for one.
 - An early harvest ends the flowering too, even if that was recorded, and starts the rest sooner.
 - A pollen clash flags both trials, and doesn't stop either from being sown. A clash over a plot
-  flags the trials that aren't sown yet. A harvested trial shows its clashes only on its own page.
+  flags the trials that aren't sown yet.
+- A harvested trial may have been cross-pollinated if it shares a day of flowering with a trial of
+  its crop within pollen distance. A close call gives it no flag, and shows only on its own page. The
+  Field and Calendar screens flag no harvested trial, and a form doesn't list one as put at risk.
+- A manager's new figure can make a trial "Possibly crossed", but sends no mail about a harvested one.
+- A mail tells of the trial as it is when the mail goes, and is dropped if it then has no flag. So
+  one about an overlap still goes after the harvest, and says that it may have been cross-pollinated.
 - A scientist is mailed when someone else's change gives their flagged trial a new risk, which is a
   clash with another trial or of another kind, or a day of flowering that it didn't share with that
   trial just before. It isn't new if a plot that was held is now only unrested, or if an overlap is

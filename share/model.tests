@@ -135,18 +135,29 @@ pub fn is_newly_at_risk(before: Board, after: Board, trial: ShownTrial) -> Bool 
   )
 }
 
+// Whether someone else's change is mailed to a trial's scientist. A new shared day of flowering
+// always is, unless the trial is harvested and the day comes from a manager's figure.
+pub fn is_mailed(before: Board, after: Board, trial: ShownTrial) -> Bool {
+  has_same_figures = before.field == after.field and before.crops == after.crops
+  is_newly_at_risk(before, after, trial) or (has_same_figures and gains_day(before, after, trial))
+}
+
+fn gains_day(before: Board, after: Board, trial: ShownTrial) -> Bool {
+  was = before.trials.first_where(it => it.id == trial.id)
+  known_days = if was is some(earlier) { pollen_days(before, earlier) } else { [] }
+  pollen_days(after, trial).any(day => not known_days.has(day))
+}
+
 fn gains_risk(before: Board, after: Board, trial: ShownTrial) -> Bool {
   was = before.trials.first_where(it => it.id == trial.id)
   known = if was is some(earlier) { risks(before, earlier) } else { [] }
-  known_days = if was is some(earlier) { pollen_days(before, earlier) } else { [] }
   has_new_risk = risks(after, trial).any(((id, clash)) => {
     not known.has((id, clash))
       and not (clash is :unrested and known.has((id, :occupied)))
       and not (clash is :close_call and known.has((id, :pollen)))
   })
 
-  has_new_day = pollen_days(after, trial).any(day => not known_days.has(day))
-  trial.planting.stage is not :harvested(_) and (has_new_risk or has_new_day)
+  trial.planting.stage is not :harvested(_) and (has_new_risk or gains_day(before, after, trial))
 }
 
 // ## Small boards

@@ -6,6 +6,7 @@ import server/backend { Tx }
 import server/jobs
 import server/mail
 import ../share/board { Board, ShownTrial }
+import ../share/crossing
 import ../share/overdue { is_overdue }
 import ../share/schedule { Day }
 import ./access
@@ -52,6 +53,13 @@ fn is_harmless(before: State, after: State, today: Day) -> Bool {
 fn add_alerts(edit tx: Tx, before: Board, after: Board) {
   claim every trial in after.trials {
     if after.needs_warning(before, trial) and not trial.is_mine { add_alert(_, trial.id) called }
+  }
+
+  // Nobody is left unaware of a new shared day of flowering, however their trial stands.
+  claim every trial in after.trials {
+    if crossing.gains_a_shared_day(before, after, trial) and not trial.is_mine {
+      add_alert(_, trial.id) called
+    }
   }
 
   for trial in after.newly_at_risk(before) {

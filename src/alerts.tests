@@ -164,7 +164,7 @@ fn check_alerts(was: Board, id: Str, planting: Planting) {
 
   now = access.board(after, "Ann", was.today)
   for trial in now.trials {
-    is_due = not trial.is_mine and model.is_newly_at_risk(was, now, trial)
+    is_due = not trial.is_mine and model.is_mailed(was, now, trial)
     expect Alerts {}.count_for(tx, trial.id) == if is_due { 1 } else { 0 }
   }
 }

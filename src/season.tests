@@ -338,9 +338,8 @@ test "a season on the server goes as it does in the model" (seed: u64) with scen
           == (Board { ..after, trials: in_order })
 
         mails = since.outgoing_calls("MAIL {name}@example.com")
-        warned = trials.filter(
-          it => it.is_mine and by != name and model.is_newly_at_risk(before, after, it)
-        )
+        warned =
+          trials.filter(it => it.is_mine and by != name and model.is_mailed(before, after, it))
         expect mails.size == warned.size
           and warned.all(it => mails.any(mail => mail.contains(it.id)))
       }
