@@ -142,7 +142,7 @@ pub fn is_mailed(before: Board, after: Board, trial: ShownTrial) -> Bool {
   is_newly_at_risk(before, after, trial) or (has_same_figures and gains_day(before, after, trial))
 }
 
-fn gains_day(before: Board, after: Board, trial: ShownTrial) -> Bool {
+pub fn gains_day(before: Board, after: Board, trial: ShownTrial) -> Bool {
   was = before.trials.first_where(it => it.id == trial.id)
   known_days = if was is some(earlier) { pollen_days(before, earlier) } else { [] }
   pollen_days(after, trial).any(day => not known_days.has(day))

@@ -1,5 +1,5 @@
 // Mail to a scientist whose trial has been put at risk, since they may not open the app before they
-// sow it.
+// sow it, or before they use its seed.
 import error
 import smtp
 import server/backend { Tx }
@@ -62,9 +62,9 @@ fn add_alerts(edit tx: Tx, before: Board, after: Board) {
     }
   }
 
-  for trial in after.newly_at_risk(before) {
-    if not trial.is_mine { add_alert(edit tx, trial.id) }
-  }
+  affected = after.newly_at_risk(before) + crossing.newly_crossed(before, after)
+  ids = Set.of(affected.filter(trial => not trial.is_mine).map(trial => trial.id))
+  for id in ids { add_alert(edit tx, id) }
 }
 
 fn add_alert(edit tx: Tx, trial_id: Str) { Alerts {}.add(edit tx, trial_id, trial_id) }
@@ -81,23 +81,38 @@ fn send(mailer: Mailer, site_url: Href, trial_id: Str) {
   scientist = database.members().get(db.trials.get(trial_id)?.scientist_id else return) else return
   board = access.board(db, scientist.id, today_at(db.field, Clock.now()))
   trial = board.trial(trial_id) else return
-  if scientist.disabled or not board.is_at_risk(trial) { return }
+  if scientist.disabled or not has_flag(board, trial) { return }
 
   address = smtp.Address.parse_international(scientist.name)
     else fail jobs.give_up(error.other("bad address"))
   message = smtp.Mail {
     sender: smtp.Mailbox { name: "Field Plots", address: mailer.sender },
     to: [smtp.Mailbox { name: "", address }],
-    subject: "One of your trials is at risk",
+    subject: "One of your trials {predicament(trial)}",
     text: alert_text(board, trial, "{site_url}/trials/{trial_id}"),
   }
 
   jobs.require_sent(mail.try_send_smtp(mailer.relay, "", message))
 }
 
-fn alert_text(board: Board, trial: ShownTrial, link: Href) -> Text {
-  proved require board.is_at_risk(trial)  // Nobody is warned of a trial that no screen flags.
+fn has_flag(board: Board, trial: ShownTrial) -> Bool {
+  board.is_at_risk(trial) or crossing.is_possibly_crossed(board, trial)
+}
 
-  reasons = board.risks(trial).map(risk => board.explain(risk.clash, trial.planting, risk.other))
-  "Your trial “{trial.name}” is at risk.\n\n{reasons.join("\n")}\n\n{link}\n"
+fn predicament(trial: ShownTrial) -> Str {
+  if trial.planting.stage is :harvested(_) {
+    "may have been cross-pollinated"
+  } else {
+    "is at risk"
+  }
+}
+
+fn alert_text(board: Board, trial: ShownTrial, link: Href) -> Text {
+  proved require has_flag(board, trial)  // Nobody is warned of a trial that no screen flags.
+
+  // A close call is no reason to doubt harvested seed.
+  reasons = board.risks(trial)
+    .filter(risk => risk.clash is :pollen or trial.planting.stage is not :harvested(_))
+    .map(risk => board.explain(risk.clash, trial.planting, risk.other))
+  "Your trial “{trial.name}” {predicament(trial)}.\n\n{reasons.join("\n")}\n\n{link}\n"
 }

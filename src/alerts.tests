@@ -221,7 +221,7 @@ test "an alert waits for the relay, and is dropped if there's no longer anything
   })
 }
 
-test "it's dropped too if the trial has been harvested meanwhile, and so is no longer flagged" {
+test "one about an overlap still goes if the trial has been harvested meanwhile" {
   play(() => {
     farm = open_farm()
     anns = farm.ann.send(booking("Hybrids", farm.maize, "A1", "03-01 03-02 03-02 09-01"))
@@ -235,7 +235,9 @@ test "it's dropped too if the trial has been harvested meanwhile, and so is no l
     since = checkpoint()
     set_peer("smtp", :ok)
     wait(1h)
-    expect mail_counts(since) == (0, if is_harvested { 0 } else { 1 })
+    expect mail_counts(since) == (0, 1)
+    expect last_as_reply(since.outgoing_calls("MAIL bo@example.com")).body
+      .contains(if is_harvested { "may have been cross-pollinated" } else { "is at risk" })
   })
 }
 
