@@ -1,6 +1,9 @@
 // Trials that share a day of flowering with a neighbor. That matters after the harvest too, since
 // their seed may be crossed.
 import ./board { Board, ShownTrial }
+import ./crop { Crop }
+import ./extent { Extent, pollen_needs_extents_to_meet }
+import ./field { Field }
 import ./planting { Planting, clashes }
 
 // Whether a trial is harvested, and may have been cross-pollinated.
@@ -9,17 +12,17 @@ pub fn is_possibly_crossed(board: Board, trial: ShownTrial) -> Bool {
     == (trial.planting.stage is :harvested(_)
       and any other in board.trials { board.is_risk(trial.id, trial.planting, :pollen, other) })
 
-  trial.planting.stage is :harvested(_) and board.trials.any(other => crosses(board, trial, other))
+  crop = board.crop_of(trial.planting)
+  trial.planting.stage is :harvested(_)
+    and board.trials.any(other => crosses(board.field, crop, trial, other))
 }
 
-fn crosses(board: Board, trial: ShownTrial, other: ShownTrial) -> Bool {
-  other.id != trial.id and is_reached(board, trial.planting, other.counted())
+// `crop` is the crop of `trial`.
+fn crosses(field: Field, crop: Crop, trial: ShownTrial, other: ShownTrial) -> Bool {
+  other.id != trial.id and clashes(:pollen, field, crop, trial.planting, other.counted())
 }
 
-fn is_reached(board: Board, ours: Planting, theirs: Planting) -> Bool {
-  ours.flowering().overlaps(theirs.flowering())
-    and clashes(:pollen, board.field, board.crop_of(ours), ours, theirs)
-}
+// ## What a change does
 
 // The trials to which another's change has given a new shared day. Only those that changed are
 // compared with the rest, so this stays quick however many years the farm has.
@@ -31,7 +34,7 @@ pub fn newly_crossed(before: Board, after: Board) -> List<ShownTrial> {
   earlier = Map.of(before.trials, it => (it.id, it.counted()))
   changed = after.trials.filter(it => earlier.get(it.id) != it.counted())
   after.trials.filter(trial => changed.any(other => {
-    crosses(after, trial, other)
+    crosses(after.field, after.crop_of(trial.planting), trial, other)
       and not had_these_days(after, trial.planting, earlier.get(other.id), other.counted())
   }))
 }
@@ -39,7 +42,7 @@ pub fn newly_crossed(before: Board, after: Board) -> List<ShownTrial> {
 // Whether a neighbor, as it `was`, already reached ours on each of the days that it does `now`.
 fn had_these_days(board: Board, ours: Planting, was: read Planting?, now: Planting) -> Bool {
   was is some(theirs)
-    and is_reached(board, ours, theirs)
+    and clashes(:pollen, board.field, board.crop_of(ours), ours, theirs)
     and theirs.flowering().covers(ours.flowering_with(now))
 }
 
@@ -60,4 +63,84 @@ spec fn shares_day(board: Board, trial: ShownTrial, other: ShownTrial, day: Int)
   board.is_risk(trial.id, trial.planting, :pollen, other)
     and trial.planting.flowering().has(day)
     and other.counted().flowering().has(day)
+}
+
+// ## All of a farm's trials at once
+// Ten years of trials are too many to compare in pairs. So they go in batches that are close in
+// time and place, and each batch is compared only with the trials around it.
+
+const batch_size = 100
+
+data Placed { trial: ShownTrial, extent: Extent }
+
+// The ids of the trials that are possibly crossed.
+pub fn possibly_crossed(board: Board) -> Set<Text> {
+  claim every id: Text {
+    result.has(id)
+      == any trial in board.trials { trial.id == id and is_possibly_crossed(board, trial) }
+  }
+
+  Set.of(board.crops.keys().flat_map(crop_id => crossed_of_crop(board, crop_id)))
+}
+
+fn crossed_of_crop(board: Board, crop_id: Str) -> List<Text> {
+  claim every id: Text {
+    result.has(id) == any trial in board.trials {
+      trial.id == id and trial.planting.crop_id == crop_id and is_possibly_crossed(board, trial)
+    }
+  }
+
+  others = board.trials
+    .filter(it => it.counted().crop_id == crop_id)
+    .map(trial => Placed { trial, extent: Extent.of(trial.counted()) })
+  harvested = board.trials
+    .filter(it => it.planting.stage is :harvested(_) and it.planting.crop_id == crop_id)
+    .map(trial => Placed { trial, extent: Extent.of(trial.planting) })
+    .sorted_by(it => (it.extent.days.first / 365, it.extent.rows.first, it.extent.columns.first))
+  crossed_in_batches(board.field, board.crops[crop_id], harvested, others).map(it => it.trial.id)
+}
+
+fn crossed_in_batches(
+  field: Field,
+  crop: Crop,
+  harvested: [Placed],
+  others: [Placed],
+) -> List<Placed> {
+  proved require every it in harvested { it.extent == Extent.of(it.trial.planting) }
+  proved require every it in others { it.extent == Extent.of(it.trial.counted()) }
+  claim result
+    == harvested.filter(ours => others.any(it => crosses(field, crop, ours.trial, it.trial)))
+
+  reach = field.reach(crop.pollen_distance)
+  prove every ours in harvested {
+    every it in others {
+      if crosses(field, crop, ours.trial, it.trial) { ours.extent.could_meet(it.extent, reach) }
+    }
+  } by {
+    pollen_needs_extents_to_meet(field, crop, ours.trial.planting, it.trial.counted())
+  }
+
+  var crossed = List<Placed>(), done = 0
+  while done < harvested.size {
+    invariant 0 <= done <= harvested.size
+    invariant crossed == harvested[..done].filter(
+      ours => others.any(it => crosses(field, crop, ours.trial, it.trial))
+    )
+
+    batch = harvested[done..min(done + batch_size, harvested.size)]
+    whole = Extent.around(batch.map(it => it.extent))
+    near = others.filter(it => whole.could_meet(it.extent, reach))
+    crossed.append(batch.filter(ours => {
+      is_crossed = near.any(
+        it => ours.extent.could_meet(it.extent, reach)
+          and crosses(field, crop, ours.trial, it.trial)
+      )
+      prove is_crossed == others.any(it => crosses(field, crop, ours.trial, it.trial))
+      is_crossed
+    }))
+
+    done += batch.size
+  }
+
+  crossed
 }

@@ -60,6 +60,20 @@ pub fn Field.is_within(self, meters: Int, a: Plot, b: Plot) -> Bool {
   @squared_gap(a, b) <= (meters * 10) * (meters * 10)
 }
 
+// How many rows and columns away a plot can be, and still be within some distance.
+pub data Reach { rows: Int, columns: Int }
+
+pub fn Field.reach(self, meters: Int) -> Reach {
+  Reach {
+    rows: steps_within(meters, @plot_length, @path_width),
+    columns: steps_within(meters, @plot_width, @path_width),
+  }
+}
+
+fn steps_within(meters: Int, side: PlotSide, path: PathWidth) -> Int {
+  (meters * 10 + side.units) / (side.units + path.units)
+}
+
 // The distance between the nearest edges of two plots, in meters.
 pub fn Field.gap(self, a: Plot, b: Plot) -> F64 { F64(@squared_gap(a, b)).sqrt() / 10.0 }
 
@@ -111,4 +125,25 @@ proof fn ground_is_least(a: Row, b: Row, side: PlotSide, path: PathWidth, x: Int
   claim ground * ground <= (x - y) * (x - y)
 
   prove 0 <= ground and (ground <= x - y or ground <= y - x)
+}
+
+// No plot that pollen gets to is more rows or columns away than its reach.
+pub proof fn reach_is_enough(field: Field, meters: Int, a: Plot, b: Plot) {
+  require 0 <= meters <= 100_000 and field.is_within(meters, a, b)
+  claim (a.row - b.row).abs() <= field.reach(meters).rows
+  claim (a.column - b.column).abs() <= field.reach(meters).columns
+
+  steps_are_enough(a.row, b.row, field.plot_length, field.path_width, meters)
+  steps_are_enough(a.column, b.column, field.plot_width, field.path_width, meters)
+}
+
+proof fn steps_are_enough(a: Row, b: Row, side: PlotSide, path: PathWidth, meters: Int) {
+  spec ground = ground_between(a, b, side, path)
+
+  require 0 <= meters <= 100_000 and ground * ground <= (meters * 10) * (meters * 10)
+
+  claim (a - b).abs() <= steps_within(meters, side, path)
+
+  prove ground <= meters * 10
+  prove (a - b).abs() * (side.units + path.units) <= meters * 10 + side.units
 }

@@ -28,9 +28,10 @@ pub fn status_of(planting: Planting, today: Day) -> Status {
 
 pub view StatusBadge(status: Status) { <span class="badge {status.tone}">{status.label}</span> }
 
-pub table Flag | label: Str   | tone: Literal {
-  at_risk      | "At risk"    | "danger"
-  close_call   | "Close call" | "close-call"
+pub table Flag     | label: Str         | tone: Literal {
+  at_risk          | "At risk"          | "danger"
+  close_call       | "Close call"       | "close-call"
+  possibly_crossed | "Possibly crossed" | "danger"
 }
 
 // A flag shows a close call only if there's nothing worse.
@@ -39,8 +40,9 @@ pub fn flag_for(risks: [Risk]) -> Flag? {
   if risks.all(risk => risk.clash is :close_call) { :close_call } else { :at_risk }
 }
 
+// The flag of a trial that isn't harvested, which every screen shows.
 pub fn flag_of(board: Board, trial: ShownTrial) -> Flag? {
-  claim (result is not none) == board.is_at_risk(trial)
+  claim (result is not none) == board.is_at_risk(trial) and result != :possibly_crossed
   claim (result == :at_risk)
     == (trial.planting.stage is :booked | :sown and any other in board.trials {
       any clash: Clash {
@@ -53,7 +55,7 @@ pub fn flag_of(board: Board, trial: ShownTrial) -> Flag? {
 
 pub view FlagIcon(flag: Flag) {
   match flag {
-    :at_risk => <Icon name={icons.triangle_alert}/>
+    :at_risk | :possibly_crossed => <Icon name={icons.triangle_alert}/>
     :close_call => <Icon name={icons.equal_approximately}/>
   }
 }

@@ -4,6 +4,7 @@ import icons { Icon }
 import router
 import widgets/dialog
 import ../../share/board { Board, Risk, ShownTrial }
+import ../../share/crossing { is_possibly_crossed }
 import ../../share/field { Plot, plot_names }
 import ../../share/planting { Stage }
 import ../../share/schedule { day_text, span_text }
@@ -90,7 +91,8 @@ view CancelButton(trial: ShownTrial) {
 view Risks(board: Board, trial: ShownTrial) {
   live risks = board.risks(trial)
 
-  flag = flag_for(@risks) else return
+  worst = flag_for(@risks) else return
+  flag = if is_possibly_crossed(board, trial) { Flag.possibly_crossed } else { worst }
 
   <div class="alert {flag.tone} risks" role="status">
     <FlagIcon flag={flag}/>
@@ -110,12 +112,12 @@ view Risks(board: Board, trial: ShownTrial) {
 }
 
 table risk_heading(flag: Flag, stage: Stage) -> Str {
-  :at_risk    | :booked => "This trial is at risk. It isn't sown yet, so its plots or dates can still change."
-  :at_risk    | :sown   => "This trial is at risk of cross-pollination."
-  :at_risk    | _       => "This trial may have been cross-pollinated."
-  :close_call | :booked => "This trial has a close call. It isn't sown yet, so its plots or dates can still change."
-  :close_call | :sown   => "This trial has a close call."
-  :close_call | _       => "This trial had a close call."
+  :at_risk          | :booked => "This trial is at risk. It isn't sown yet, so its plots or dates can still change."
+  :at_risk          | _       => "This trial is at risk of cross-pollination."
+  :possibly_crossed | _       => "This trial may have been cross-pollinated."
+  :close_call       | :booked => "This trial has a close call. It isn't sown yet, so its plots or dates can still change."
+  :close_call       | :sown   => "This trial has a close call."
+  :close_call       | _       => "This trial had a close call."
 }
 
 view Facts(board: Board, trial: ShownTrial) {

@@ -5,6 +5,7 @@ import time { Date }
 import extra/data_table { DataTable }
 import ../../share/board { Board, ShownTrial }
 import ../../share/crop { Crop }
+import ../../share/crossing
 import ../../share/field { plot_names }
 import ../../share/schedule { date_of, day_text, span_text }
 import ../../share/spreadsheet
@@ -31,7 +32,24 @@ data TrialRow {
 
 TrialRow is fields.Fields
 
-fn row_of(board: Board, trial: ShownTrial) -> TrialRow {
+fn rows_of(board: Board) -> List<TrialRow> {
+  claim result.size == board.trials.size
+  claim every i in 0..result.size {
+    (result[i].flag == :possibly_crossed)
+      == crossing.possibly_crossed(board).has(board.trials[i].id)
+  }
+
+  crossed = crossing.possibly_crossed(board)
+  board.trials.map(trial => {
+    row_of(
+      board,
+      trial,
+      if crossed.has(trial.id) { :possibly_crossed } else { flag_of(board, trial) },
+    )
+  })
+}
+
+fn row_of(board: Board, trial: ShownTrial, flag: Flag?) -> TrialRow {
   (planting, flowering) = (trial.planting, trial.planting.flowering())
   TrialRow {
     id: trial.id,
@@ -46,7 +64,7 @@ fn row_of(board: Board, trial: ShownTrial) -> TrialRow {
     is_flowering_recorded: planting.has_recorded_flowering(),
     harvest: date_of(planting.last_day()),
     status: status_of(planting, board.today),
-    flag: flag_of(board, trial),
+    flag,
   }
 }
 
@@ -113,7 +131,7 @@ fn notes_on(rows: List<TrialRow>) -> Map<Text, Notes> {
 
 view TrialsScreen() at "/trials" in Shell {
   live board = await Server.trials.board()
-  live rows = @board.trials.map(trial => row_of(@board, trial))
+  live rows = rows_of(@board)
   live table = data_table.table(@rows, row => row.id, columns(), default_sort: "-sowing")
 
   fn download() {
