@@ -4,52 +4,19 @@
 //
 //     stet build && slow/download.mjs [TRIALS] [CHARACTERS_OF_NOTES]
 import assert from "node:assert"
-import { spawn } from "node:child_process"
-import { once } from "node:events"
 import fs from "node:fs"
-import os from "node:os"
 import { setTimeout as sleep } from "node:timers/promises"
+import { call, dateIn, folder, onLargestField, openTab, url, waitFor } from "./helpers.mjs"
 
 const [count = 10_000, notesSize = 20_000] = process.argv.slice(2).map(Number)
-const port = Number(process.env.PORT ?? 18080), url = `http://127.0.0.1:${port}`
-const admin = { email: "admin@example.com", password: "a-long-password" }
-const folder = fs.mkdtempSync(`${os.tmpdir()}/download-`), children = []
-let cookie = ""
-
-function start(program, args, env = {}) {
-  children.push(spawn(program, args, { env: { ...process.env, ...env }, stdio: "ignore", timeout: 600_000 }))
-}
-
-async function waitFor(what, attempt) {
-  for (const deadline = Date.now() + 60_000; Date.now() < deadline; await sleep(50)) {
-    const found = await attempt().catch(() => false)
-    if (found) return found
-  }
-
-  throw Error(`there was no ${what} within a minute`)
-}
-
-async function call(name, args) {
-  const headers = { "content-type": "application/json", origin: url, cookie, "idempotency-key": crypto.randomUUID() }
-  const reply = await fetch(`${url}/_calls/${name}`, { method: "POST", headers, body: JSON.stringify(args) })
-  const text = await reply.text()
-  assert(reply.ok, `${name}: ${text}`)
-  cookie ||= reply.headers.getSetCookie().map(it => it.split(";")[0]).join("; ")
-  return text && JSON.parse(text)
-}
 
 // Fills the largest field, once for each year to come. Returns the rows that the file should have.
 async function fillFarm() {
-  await call("account/sign_in", admin)
-  const { field } = await call("trials/board", {})
-  await call("farm/set_layout", { change: { was: field, now: { ...field, columns: 26, rows: 40 } } })
   const crop = { name: "Wheat", pollen_distance: 0, rest_days: 0, color: "gold", flowering_margin: 0 }
   const crop_id = await call("crops/add", { crop }), rows = []
   for (let i = 0; i < count; i++) {
     const plot = { row: 1 + Math.floor(i / 26) % 40, column: 1 + i % 26 }
-    const [sowing, flowering_start, flowering_end, harvest] = [1, 10, 20, 30].map(day => {
-      return new Date(Date.now() + (Math.floor(i / 1040) * 365 + day) * 86_400_000).toISOString().slice(0, 10)
-    })
+    const [sowing, flowering_start, flowering_end, harvest] = [1, 10, 20, 30].map(day => dateIn(Math.floor(i / 1040) * 365 + day))
     const plan = { name: `T${i}`, crop_id, plots: [plot], sowing, flowering_start, flowering_end, harvest }
     const id = await call("trials/book", { plan, is_sown: false })
     const notes = `=${i},\n`.padEnd(notesSize, "x")
@@ -61,27 +28,8 @@ async function fillFarm() {
   return rows
 }
 
-// Returns a function that sends a command to Chromium's tab.
-async function openTab() {
-  start("chromium", ["--headless", "--no-sandbox", `--remote-debugging-port=${port + 1}`, `--user-data-dir=${folder}/browser`, "about:blank"])
-  const tab = await waitFor("browser", async () => {
-    return (await (await fetch(`http://127.0.0.1:${port + 1}/json`)).json()).find(it => it.type == "page")
-  })
-  const socket = new WebSocket(tab.webSocketDebuggerUrl), waiting = []
-  await once(socket, "open")
-  socket.onmessage = event => { const { id, result } = JSON.parse(event.data); waiting[id]?.(result) }
-  return (method, params) => new Promise(resolve => {
-    socket.send(JSON.stringify({ id: waiting.push(resolve) - 1, method, params }))
-  })
-}
-
 async function download() {
-  const send = await openTab()
-  const run = async expression => (await send("Runtime.evaluate", { expression })).result.value
-  for (const [name, value] of cookie.split("; ").map(it => it.split("="))) {
-    await send("Network.setCookie", { name, value, url, secure: name.startsWith("__") })
-  }
-
+  const { send, run } = await openTab()
   await send("Browser.setDownloadBehavior", { behavior: "allow", downloadPath: folder })
   await send("Page.navigate", { url: `${url}/trials` })
   const button = `[...document.querySelectorAll("button")].find(it => it.innerText.trim() == "Download")`
@@ -94,15 +42,8 @@ async function download() {
   return fs.readFileSync(`${folder}/${name}`, "utf8")
 }
 
-try {
-  start(process.env.PROGRAM ?? "tmp/main", [], {
-    PORT: port, DATA: `${folder}/data`, ADMIN_EMAIL: admin.email, ADMIN_PASSWORD: admin.password,
-  })
-  await waitFor("server", async () => (await fetch(`${url}/healthz`)).ok)
+await onLargestField(async () => {
   const expected = (await fillFarm()).sort()
   const rows = (await download()).split("\r\n").slice(1, -1).sort()
   assert(rows.length == count && rows.every((row, i) => row == expected[i]), "the file's rows are wrong")
-} finally {
-  await Promise.all(children.map(child => child.kill() && once(child, "exit")))
-  fs.rmSync(folder, { recursive: true, maxRetries: 10 })
-}
+})
