@@ -1,0 +1,63 @@
+// What a scientist is told before a trial becomes harvested, which is for good.
+import test_tabs { BrowserTab, css }
+import server/scenarios
+import ./helpers { open_farm }
+import ./main { play }
+import ./margin { sow_hybrids }
+import ./overdue { on }
+
+with scenarios, test_tabs
+
+const is_final = "A harvest can't be taken back. Only its date can be corrected."
+
+fn lost_days(tab: BrowserTab) -> List<Text> { tab.texts(css(".lost-flowering")) }
+
+test "the dialog says that a first harvest is final, and names the flowering that it loses" {
+  play(() => {
+    farm = open_farm()
+    path = "/trials/{sow_hybrids(farm)}"
+    early = farm.ann.open_tab(path)
+    early.click("Record harvest")
+    expect early.value("Harvested on") == "2027-03-01" and early.is_visible(is_final)
+    expect lost_days(early) == ["It won't count as flowering from Jun 1 to Jun 10, 2027."]
+    early.close()
+
+    tab = on("06-20", "ann").open_tab(path)
+    tab.click("Record harvest")
+    tab.type("Harvested on", "2027-06-05")
+    expect lost_days(tab) == ["It won't count as flowering from Jun 6 to Jun 10, 2027."]
+    tab.type("Harvested on", "2027-06-10")
+    expect lost_days(tab) == [] and tab.is_visible(is_final)
+    tab.click("Save")
+    tab.click("Correct harvest")
+    tab.type("Harvested on", "2027-06-08")
+    expect lost_days(tab) == ["It won't count as flowering from Jun 9 to Jun 10, 2027."]
+    expect not tab.is_visible(is_final)
+  })
+}
+
+fn enter_wheat(tab: BrowserTab, harvest: Str) {
+  tab.type("Name", "Winter")
+  tab.type("Crop", "Wheat")
+  tab.type("Sowing", "2026-10-01")
+  tab.type("Flowering starts", "2027-01-10")
+  tab.type("Flowering ends", "2027-01-20")
+  tab.type("Harvest", harvest)
+}
+
+test "the planner says when a trial will be saved as harvested" {
+  play(() => {
+    tab = open_farm().ann.open_tab("/plan?plot=A1")
+    enter_wheat(tab, "2027-02-28")
+    expect tab.count(css(".saved-as-harvested")) == 0
+    tab.click("It has already been sown")
+    expect tab.texts(css(".saved-as-harvested")) == [
+      "This will be saved as harvested on Feb 28, 2027, for good. A crop that still stands needs a harvest date from today on.",
+    ]
+
+    tab.type("Harvest", "2027-03-01")
+    expect tab.count(css(".saved-as-harvested")) == 0
+    tab.click("Book these plots")
+    expect tab.texts(css(".facts .badge")) == ["Growing"]
+  })
+}
