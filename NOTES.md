@@ -103,6 +103,10 @@ Each says what the app does today.
 - "Today" is in the time zone that the manager has set, which begins as UTC.
 - An early sowing is refused if it adds a clash. It's early if it's before the day that was booked,
   whatever day was recorded before.
+- The dialog for a first harvest says that it can't be taken back, and that only its date can be
+  corrected. For any harvest, it names the days of flowering that the typed day would lose.
+- A trial that's entered as sown is saved as harvested, for good, if its harvest date has passed. The
+  planner says so first, and that a crop that still stands needs a harvest date from today on.
 - A sowing's date can be corrected until the harvest is recorded, and a harvest's at any time.
 - A sown trial's flowering and harvest dates can be changed if that gives it no new clash, even if
   it widens one that it has. Any trial can be renamed.

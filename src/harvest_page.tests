@@ -1,10 +1,12 @@
 // What a scientist is told before a trial becomes harvested, which is for good.
 import test_tabs { BrowserTab, css }
 import server/scenarios
-import ./helpers { open_farm }
+import ../share/schedule { Span, day, span_text }
+import ./helpers { open_farm, plan_of, shown }
 import ./main { play }
 import ./margin { sow_hybrids }
 import ./overdue { on }
+import ./trials
 
 with scenarios, test_tabs
 
@@ -59,5 +61,56 @@ test "the planner says when a trial will be saved as harvested" {
     expect tab.count(css(".saved-as-harvested")) == 0
     tab.click("Book these plots")
     expect tab.texts(css(".facts .badge")) == ["Growing"]
+  })
+}
+
+// ## Whatever the dates
+// These compare what was said beforehand with what the server then saves.
+
+type Few = Int where 0 <= it <= 5
+
+test "the dialog names just the days of flowering that saving it takes away" (
+  first: Few,
+  second: Few,
+) {
+  set_time_limit(2m)
+  play(() => {
+    farm = open_farm()
+    plan = plan_of("Winter", farm.wheat, "A1", "02-01 02-11 02-14 04-01")
+    id = farm.ann.send(Server.trials.book(plan, true))
+    tab = farm.ann.open_tab("/trials/{id}")
+    for (button, days) in [("Record harvest", first), ("Correct harvest", second)] {
+      was = shown(farm.ann, id).planting
+      tab.click(button)
+      tab.type("Harvested on", "2027-02-1{days}")
+      (said, is_said_final) = (lost_days(tab), tab.is_visible(is_final))
+      tab.click("Save")
+
+      now = shown(farm.ann, id).planting
+      expect now.stage == :harvested(day("02-1{days}")) and is_said_final == (was.stage is :sown)
+      lost = List
+        .filled_by(28, i => day("02-01") + i)
+        .filter(it => was.flowering().has(it) and not now.flowering().has(it))
+      expect said
+        == if (lost.first(), lost.last()) is (some(from), some(to)) {
+          ["It won't count as flowering from {span_text(Span { first: from, last: to })}."]
+        } else {
+          []
+        }
+    }
+  })
+}
+
+test "the planner warns exactly when the trial is then saved as harvested" {
+  set_time_limit(2m)
+  play(() => {
+    farm = open_farm()
+    tab = farm.ann.open_tab("/plan?plot=A1")
+    enter_wheat(tab, each("2027-01-20", "2027-02-28", "2027-03-01", "2027-03-02"))
+    if each(true, false) { tab.click("It has already been sown") }
+    is_warned = tab.count(css(".saved-as-harvested")) == 1
+    tab.click("Book these plots")
+    expect is_warned
+      == farm.ann.send(Server.trials.board()).trials.any(it => it.planting.stage is :harvested(_))
   })
 }
