@@ -2,8 +2,8 @@
 import calls
 import time { Date }
 import ./field { Plot }
-import ./planting { Planting }
-import ./schedule { Schedule, date_of }
+import ./planting { Planting, Stage }
+import ./schedule { Day, Schedule, date_of }
 
 pub type TrialName = Text
   where not it.is_blank() and it.char_count() <= 80, "Enter a name of up to 80 characters."
@@ -29,6 +29,11 @@ pub fn Plan.of(name: TrialName, planting: Planting) -> Plan {
     flowering_end: date_of(schedule.flowering_end),
     harvest: date_of(schedule.harvest),
   }
+}
+
+// The stage of a trial that's entered as already sown, with this day for its harvest.
+pub fn stage_if_sown(harvest: Day, today: Day) -> Stage {
+  if harvest < today { :harvested(harvest) } else { :sown }
 }
 
 // Fails with a message for the first date that's out of order.

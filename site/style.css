@@ -47,6 +47,8 @@
 @media (width >= 56rem) { .two-panes:has(.choice) { --map-height: min(64dvh, 100dvh - 26rem) } }
 /* Nor is it moved by a scrollbar that they bring. */
 :root:has(.choice) { scrollbar-gutter: stable }
+/* This stays in view in a short window, since the button that saves the trial does. */
+.saved-as-harvested { position: sticky; bottom: 0.5rem }
 .choice { align-items: start }
 .choice > div { flex: 1 1 12rem; display: grid }
 .advice .stack { --gap: 0.5rem }

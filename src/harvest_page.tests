@@ -64,6 +64,21 @@ test "the planner says when a trial will be saved as harvested" {
   })
 }
 
+test "that's in view with the button, even in a short window" {
+  play(() => {
+    tab = open_farm().ann.open_tab("/plan?plot=A1")
+    tab.resize(1280, 700)
+    enter_wheat(tab, "2027-02-28")
+    tab.click("It has already been sown")
+    for box in [
+      tab.bounding_box("Book these plots"),
+      tab.bounding_box(css(".saved-as-harvested")),
+    ] {
+      expect 0.0 <= box.y and box.y + box.height <= 700.0
+    }
+  })
+}
+
 // ## Whatever the dates
 // These compare what was said beforehand with what the server then saves.
 

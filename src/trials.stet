@@ -2,7 +2,7 @@
 import calls { Edit, Seen }
 import server/backend { Now, Tx, User }
 import ../share/board { Board }
-import ../share/plan { Plan, read_schedule }
+import ../share/plan { Plan, read_schedule, stage_if_sown }
 import ../share/planting { Planting, Stage }
 import ../share/schedule { Day }
 import ./access
@@ -148,5 +148,5 @@ fn stage_by_now(planting: Planting, today: Day) -> Stage {
     fail calls.invalid("It can't have been sown on a day that hasn't come.", field: "sowing")
   }
 
-  if planting.schedule.harvest < today { :harvested(planting.schedule.harvest) } else { :sown }
+  stage_if_sown(planting.schedule.harvest, today)
 }

@@ -6,7 +6,7 @@ import widgets/dialog
 import widgets/toasts
 import ../../share/board { Board, ShownTrial }
 import ../../share/planting { Planting }
-import ../../share/schedule { Day, date_of, day_text, span_text }
+import ../../share/schedule { Day, Span, date_of, day_text, span_text }
 import ../../src/farm
 import ../../src/fieldwork
 import ./frame { Input }
@@ -61,9 +61,14 @@ view WorkDialog(work: Work, board: Board, trial: ShownTrial, on.close) {
         required
         autofocus
       />
-      if @outcome is some(now) { <Preview board={board} trial={trial} now={now}/> }
+      if @outcome is some(now) {
+        if work is :harvest { <LostFlowering was={trial.planting} cut={now}/> }
+        <Preview board={board} trial={trial} now={now}/>
+      }
       if not trial.planting.is_sown() {
         <p class="muted">"Once it's sown, a trial can't change plots or be canceled."</p>
+      } else if work is :harvest and trial.planting.stage is :sown {
+        <p>"A harvest can't be taken back. Only its date can be corrected."</p>
       }
       <footer>
         <button class="primary">"Save"</button>
@@ -85,6 +90,17 @@ fn likely_day(work: Work, planting: Planting, today: Day) -> Day {
 fn outcome_of(work: Work, planting: Planting, date: Date?) -> Planting? {
   day = (try date).day_number()
   if work is :sowing { planting.sown_on(day) } else { planting.harvested_on(day) }
+}
+
+// Neighbors could book into the days of flowering that come after a harvest.
+view LostFlowering(was: Planting, cut: Planting) {
+  flowering = was.flowering()
+  lost = Span { ..flowering, first: max(flowering.first, cut.last_day() + 1) }
+  if lost.is_empty() { return }
+
+  <p class="alert warning lost-flowering" role="status">
+    "It won't count as flowering from {span_text(lost)}."
+  </p>
 }
 
 view Preview(board: Board, trial: ShownTrial, now: Planting) {

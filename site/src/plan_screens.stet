@@ -4,7 +4,8 @@ import editing { Draft }
 import icons { Icon }
 import router
 import ../../share/board { Board, ShownTrial }
-import ../../share/plan { Plan }
+import ../../share/plan { Plan, stage_if_sown }
+import ../../share/schedule { day_text }
 import ../../src/trials
 import ./frame { Input, Shell }
 import ./plan_map { PlanMap, move_dates }
@@ -15,6 +16,7 @@ view NewTrialScreen(plot: Text = "") at "/plan" in Shell {
   live board = await Server.trials.board()
   var draft = Draft<Plan>.blank()
     .preset((edit new) => new.plots.set(@board.field.plots().filter(it => it.name() == plot)))
+  var is_sown = false
   live has_begun = @draft.sowing.value() is some(date) and date.day_number() <= @board.today
 
   <title>"Plan a trial"</title>
@@ -42,7 +44,12 @@ view NewTrialScreen(plot: Text = "") at "/plan" in Shell {
       <drafts.Autosave name="plan"/>
       <PlanFields plan={edit @draft} board={@board}/>
       if @has_begun {
-        <label><input type="checkbox" name="is_sown"/> "It has already been sown"</label>
+        <label><input type="checkbox" name="is_sown" checked={edit @is_sown}/> "It has already been sown"</label>
+        if @is_sown and @draft.harvest.value() is some(date) and stage_if_sown(date.day_number(), @board.today) is :harvested(day) {
+          <p class="alert warning saved-as-harvested" role="status">
+            "This will be saved as harvested on {day_text(day)}, for good. A crop that still stands needs a harvest date from today on."
+          </p>
+        }
       }
     </div>
     <PlanMap plan={edit @draft} board={@board}>
