@@ -51,7 +51,8 @@ Each says what the app does today.
 - No sowing, start of flowering or harvest is recorded ahead of its day, and a harvested trial stays
   harvested.
 
-### The download
+### The table and its download
+- The table's search finds a trial by anything that its row shows, and by no date that it doesn't have.
 - The file has each trial that the table's search and filters leave exactly once, with the table's
   dates, status and flag.
 - No name or note can split a row, shift a column or run as a formula, in a spreadsheet that splits
@@ -142,6 +143,9 @@ Each says what the app does today.
 - Every map that shows a closed plot has a key for it.
 - In a window of 1280 by 800, the planner's button for booking can be seen without scrolling. On a
   field of six rows, so can the dates that it offers, and the map doesn't move when they appear.
+- A search leaves the rows that have all of its words. A date can be typed as Jun 10, Jun 10, 2027 or
+  2027-06-10, and is taken whole, so Jun 1 doesn't find Jun 18. A row's dates are its sowing, its
+  harvest, and the first and last days of any flowering, but not the days between.
 - Everyone who is signed in can download the table of trials, as a CSV file that's named for today
   at the farm, such as trials-2027-03-01.csv. It has a row of headings, and then the trials from all
   of the table's pages, in its order.

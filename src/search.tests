@@ -1,12 +1,14 @@
 // Searching the table of trials. download.tests describes the trials.
-import test_tabs { BrowserTab, css }
-import server/scenarios { wait }
+import test_tabs { BrowserTab, css, open_blank_tab }
+import server/scenarios { TestClient, wait }
+import ../share/schedule { date_of, day, day_text, short_day_text }
 import ./account { signed_in }
-import ./download { named_farm, names_in, sow_both }
-import ./helpers { flowering, harvesting }
+import ./download { download, named_farm, names_in, sow_both }
+import ./helpers { booking, flowering, harvesting, plan_of }
 import ./main { play }
 import ./margin { setting_margin }
 import ./overdue { on }
+import ./trials
 
 with scenarios, test_tabs
 
@@ -58,5 +60,76 @@ test "a day isn't found in another month's date, or in a year" {
     expect found(tab, "Jun 27") == ["Sweet"] and found(tab, "Jun 1") == ["Hybrids"]
     expect found(tab, "Jun 20") == [] and names_in(tab) == []
     expect not tab.is_visible("No trials are booked yet.")
+  })
+}
+
+// ## Whatever the rows show
+
+type Few = Int where 0 <= it <= 5
+data DrawnDates { start: Few, gaps: (Few, Few, Few) }
+
+// The dates of a trial that's sown in the days from `from`.
+fn DrawnDates.after(self, from: Str) -> Text {
+  sowing = day(from) + @start
+  days = [0, @gaps.0, @gaps.0 + @gaps.1, @gaps.0 + @gaps.1 + @gaps.2]
+  days.map(it => "{date_of(sowing + it)}").join(" ")
+}
+
+// Signs Ann in on March 3. The farm has each flag, a trial that didn't flower, and three whose
+// dates are drawn.
+fn farm_with(drawn: (DrawnDates, DrawnDates, DrawnDates)) -> TestClient {
+  farm = named_farm()
+  _ = farm.manager.send(setting_margin(farm.manager, farm.maize, 2))
+  ids = [
+    plan_of("Mover", farm.maize, "B1", "02-01 02-02 02-03 09-01"),
+    plan_of("Cut", farm.maize, "A1", "02-01 02-20 02-21 02-28"),
+    plan_of("Near", farm.maize, "C1", "02-01 02-25 02-26 03-02"),
+    plan_of("Frosted", farm.wheat, "A6 B6", "2026-12-21 02-22 02-27 09-01"),
+    plan_of("Past", farm.wheat, "D6", drawn.0.after("02-18")),
+    plan_of("Present", farm.wheat, "F6", drawn.1.after("02-24")),
+  ].map(plan => farm.ann.send(Server.trials.book(plan, true)))
+  _ = farm.bo.send(booking("Größe “2”, to come", farm.wheat, "H6", drawn.2.after("03-01")))
+  farm.ann.send(flowering(farm.ann, ids[0], "02-21", "02-23"))
+  farm.ann.send(harvesting(farm.ann, ids[3], "02-19"))
+  on("03-03", "ann")
+}
+
+test "a trial is found by each thing that its row shows, even in a browser that writes dates otherwise" (
+  drawn: (DrawnDates, DrawnDates, DrawnDates),
+) {
+  set_time_limit(3m)
+  play(() => {
+    farm_with(drawn).open_tab("/", browser: "abroad").close()
+    tab = open_blank_tab(browser: "abroad")
+    tab.set_language("en-GB")
+    tab.visit("/trials")
+    badges = tab.texts(css("tbody .badge"))
+    expect ["At risk", "Close call", "Possibly crossed"].all(flag => badges.has(flag))
+    names = tab.texts(css("tbody .row-link"))
+    rows = List.filled_by(names.size, i => tab.texts(css("tbody tr:nth-child({i + 1}) td")))
+    for at, cells in rows {
+      for text in cells + [cells.join(" ")] { expect found(tab, text).has(names[at]) }
+    }
+  })
+}
+
+test "a date, however it's written, finds just the trials that have it in the download" (
+  drawn: (DrawnDates, DrawnDates, DrawnDates),
+) {
+  set_time_limit(3m)
+  play(() => {
+    tab = farm_with(drawn).open_tab("/trials")
+    (names, rows) = (tab.texts(css("tbody .row-link")), download(tab).1)
+    for it in day("02-17")..=day("03-12") {
+      having = List
+        .filled_by(rows.size, i => i)
+        .filter(i => rows[i].contains("{date_of(it)}"))
+        .map(i => names[i])
+      for search in ["{date_of(it)}", day_text(it), short_day_text(it)] {
+        expect found(tab, search) == having
+      }
+    }
+
+    expect found(tab, "Dec 21, 2026") == ["Frosted"] and found(tab, "Dec 21, 2027") == []
   })
 }
