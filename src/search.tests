@@ -133,3 +133,13 @@ test "a date, however it's written, finds just the trials that have it in the do
     expect found(tab, "Dec 21, 2026") == ["Frosted"] and found(tab, "Dec 21, 2027") == []
   })
 }
+
+test "a date in a name is found as it's typed, like the rest of the name" {
+  play(() => {
+    farm = named_farm()
+    _ = farm.ann.send(booking("Sown  May 12b", farm.wheat, "A1"))
+    tab = farm.ann.open_tab("/trials")
+    for search in ["may", "May 1", "sown May 12", "May 12b"] { expect found(tab, search).size == 1 }
+    expect found(tab, "May 2") == []
+  })
+}

@@ -96,6 +96,7 @@ fn outcome_of(work: Work, planting: Planting, date: Date?) -> Planting? {
 view LostFlowering(was: Planting, cut: Planting) {
   flowering = was.flowering()
   lost = Span { ..flowering, first: max(flowering.first, cut.last_day() + 1) }
+
   if lost.is_empty() { return }
 
   <p class="alert warning lost-flowering" role="status">

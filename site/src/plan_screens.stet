@@ -44,8 +44,12 @@ view NewTrialScreen(plot: Text = "") at "/plan" in Shell {
       <drafts.Autosave name="plan"/>
       <PlanFields plan={edit @draft} board={@board}/>
       if @has_begun {
-        <label><input type="checkbox" name="is_sown" checked={edit @is_sown}/> "It has already been sown"</label>
-        if @is_sown and @draft.harvest.value() is some(date) and stage_if_sown(date.day_number(), @board.today) is :harvested(day) {
+        <label>
+          <input type="checkbox" name="is_sown" checked={edit @is_sown}/> "It has already been sown"
+        </label>
+        if @is_sown
+            and @draft.harvest.value() is some(date)
+            and stage_if_sown(date.day_number(), @board.today) is :harvested(day) {
           <p class="alert warning saved-as-harvested" role="status">
             "This will be saved as harvested on {day_text(day)}, for good. A crop that still stands needs a harvest date from today on."
           </p>

@@ -2,7 +2,7 @@
 import fields
 import icons { Icon }
 import time { Date }
-import extra/data_table { DataTable }
+import extra/data_table { DataTable, Query }
 import ../../share/board { Board, ShownTrial }
 import ../../share/crop { Crop }
 import ../../share/crossing
@@ -11,6 +11,7 @@ import ../../share/schedule { date_of, day_text, span_text }
 import ../../share/spreadsheet
 import ../../src/notebook { Notes }
 import ../../src/trials
+import ./date_search { NamedDate, dates_in }
 import ./frame { Shell }
 import ./status { CropLabel, Flag, RiskBadge, Status, StatusBadge, flag_of, status_of }
 
@@ -21,13 +22,14 @@ data TrialRow {
   scientist: Text,
   plots: Text,
   sowing: Date,
-  flowering_start: Date,
-  flowering_end: Date?,  // None if it didn't flower.
+  flowering_start: Date,  // This orders the column, even if it didn't flower.
+  flowering_end: Date?,   // None if it didn't flower.
   flowering: Text,
   is_flowering_recorded: Bool,
   harvest: Date,
   status: Status,
   flag: Flag?,
+  searched: Text = "",  // Its flowering, its flag and its dates, for the search.
 }
 
 TrialRow is fields.Fields
@@ -51,7 +53,7 @@ fn rows_of(board: Board) -> List<TrialRow> {
 
 fn row_of(board: Board, trial: ShownTrial, flag: Flag?) -> TrialRow {
   (planting, flowering) = (trial.planting, trial.planting.flowering())
-  TrialRow {
+  var row = TrialRow {
     id: trial.id,
     name: trial.name,
     crop: board.crop_of(planting),
@@ -66,18 +68,34 @@ fn row_of(board: Board, trial: ShownTrial, flag: Flag?) -> TrialRow {
     status: status_of(planting, board.today),
     flag,
   }
+
+  dates = row.dates().map(date => "{day_text(date.day_number())} {date}")
+  row.searched = "{row.flowering} {flag?.label else ""} {dates.join(" ")}"
+  row
+}
+
+fn TrialRow.dates(self) -> List<Date> {
+  if @flowering_end is some(end) {
+    [@sowing, @flowering_start, end, @harvest]
+  } else {
+    [@sowing, @harvest]
+  }
+}
+
+fn TrialRow.has(self, named: NamedDate) -> Bool {
+  @dates().any(date => named.is_day(date)) or named.is_in("{@name} {@crop.name} {@scientist}")
 }
 
 fn columns() -> List<data_table.Column> {
   statuses =
     Status.all.map(status => data_table.FilterOption { value: status.name, label: status.label })
   [
-    data_table.column("name", "Trial", cell_class: "wrap"),
+    data_table.column("name", "Trial", cell_class: "wrap", also_shows: ["searched"]),
     data_table.column("crop.name", "Crop", filter: true),
     data_table.column("scientist", "Scientist", filter: true),
     data_table.column("plots", "Plots", cell_class: "wrap"),
     data_table.column("sowing", "Sowing"),
-    data_table.column("flowering_start", "Flowering"),
+    data_table.column("flowering_start", "Flowering", searchable: false),
     data_table.column("harvest", "Harvest"),
     data_table.column("status", "Status", options: statuses),
   ]
@@ -132,7 +150,17 @@ fn notes_on(rows: List<TrialRow>) -> Map<Text, Notes> {
 view TrialsScreen() at "/trials" in Shell {
   live board = await Server.trials.board()
   live rows = rows_of(@board)
-  live table = data_table.table(@rows, row => row.id, columns(), default_sort: "-sowing")
+  var query = Query {}
+  live dates = dates_in(@query.search)
+  live dated = @rows.filter(row => @dates.all(date => row.has(date)))
+  live table = data_table.table(
+    @dated,
+    row => row.id,
+    columns(),
+    @query,
+    default_sort: "-sowing",
+    on.query: @query = value,
+  )
 
   fn download() {
     (name, matching) = ("trials-{date_of(@board.today)}.csv", @table.matching_rows())
