@@ -66,18 +66,15 @@ test "a day isn't found in another month's date, or in a year" {
 // ## Whatever the rows show
 
 type Few = Int where 0 <= it <= 5
-data DrawnDates { start: Few, gaps: (Few, Few, Few) }
 
-// The dates of a trial that's sown in the days from `from`.
-fn DrawnDates.after(self, from: Str) -> Text {
-  sowing = day(from) + @start
-  days = [0, @gaps.0, @gaps.0 + @gaps.1, @gaps.0 + @gaps.1 + @gaps.2]
-  days.map(it => "{date_of(sowing + it)}").join(" ")
+// The dates of a trial that's sown on `sowing`, with `step` days from each to the next.
+fn spaced(sowing: Str, step: Few) -> Text {
+  [0, 1, 2, 3].map(it => "{date_of(day(sowing) + it * step)}").join(" ")
 }
 
 // Signs Ann in on March 3. The farm has each flag, a trial that didn't flower, and three whose
 // dates are drawn.
-fn farm_with(drawn: (DrawnDates, DrawnDates, DrawnDates)) -> TestClient {
+fn farm_with(step: Few) -> TestClient {
   farm = named_farm()
   _ = farm.manager.send(setting_margin(farm.manager, farm.maize, 2))
   ids = [
@@ -85,21 +82,21 @@ fn farm_with(drawn: (DrawnDates, DrawnDates, DrawnDates)) -> TestClient {
     plan_of("Cut", farm.maize, "A1", "02-01 02-20 02-21 02-28"),
     plan_of("Near", farm.maize, "C1", "02-01 02-25 02-26 03-02"),
     plan_of("Frosted", farm.wheat, "A6 B6", "2026-12-21 02-22 02-27 09-01"),
-    plan_of("Past", farm.wheat, "D6", drawn.0.after("02-18")),
-    plan_of("Present", farm.wheat, "F6", drawn.1.after("02-24")),
+    plan_of("Past", farm.wheat, "D6", spaced("02-18", step)),
+    plan_of("Present", farm.wheat, "F6", spaced("02-24", step)),
   ].map(plan => farm.ann.send(Server.trials.book(plan, true)))
-  _ = farm.bo.send(booking("Größe “2”, to come", farm.wheat, "H6", drawn.2.after("03-01")))
+  _ = farm.bo.send(booking("Größe “2”, to come", farm.wheat, "H6", spaced("03-01", step)))
   farm.ann.send(flowering(farm.ann, ids[0], "02-21", "02-23"))
   farm.ann.send(harvesting(farm.ann, ids[3], "02-19"))
   on("03-03", "ann")
 }
 
 test "a trial is found by each thing that its row shows, even in a browser that writes dates otherwise" (
-  drawn: (DrawnDates, DrawnDates, DrawnDates),
+  step: Few,
 ) {
   set_time_limit(3m)
   play(() => {
-    farm_with(drawn).open_tab("/", browser: "abroad").close()
+    farm_with(step).open_tab("/", browser: "abroad").close()
     tab = open_blank_tab(browser: "abroad")
     tab.set_language("en-GB")
     tab.visit("/trials")
@@ -114,11 +111,11 @@ test "a trial is found by each thing that its row shows, even in a browser that 
 }
 
 test "a date, however it's written, finds just the trials that have it in the download" (
-  drawn: (DrawnDates, DrawnDates, DrawnDates),
+  step: Few,
 ) {
   set_time_limit(3m)
   play(() => {
-    tab = farm_with(drawn).open_tab("/trials")
+    tab = farm_with(step).open_tab("/trials")
     (names, rows) = (tab.texts(css("tbody .row-link")), download(tab).1)
     for it in day("02-17")..=day("03-12") {
       having = List
