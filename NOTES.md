@@ -139,6 +139,8 @@ Each says what the app does today.
   now only a close call.
 - An unsaved plan, change to a trial or layout is kept on the device for that account, even through
   a sign-out, until it's saved or discarded.
+- A plan's tick for "It has already been sown" is kept and discarded with it. The box is only shown,
+  and the tick only counts, while the sowing is today or earlier.
 - A plot that's closed or taken off the field stays in an unsaved plan until it's left out.
 - Every map that shows a closed plot has a key for it.
 - In a window of 1280 by 800, the planner's button for booking can be seen without scrolling. On a

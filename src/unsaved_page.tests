@@ -74,3 +74,29 @@ test "a tick doesn't count while the sowing is still to come, and its box is hid
     expect tab.texts(css(".facts .badge")) == ["Booked"]
   })
 }
+
+// What's in each of the form's controls, whichever it has, and what the planner makes of that.
+fn entries(tab: BrowserTab) -> List<Text> {
+  typed = tab.texts(css("form label:has(input:not([type=checkbox]))")).map(it => tab.value(it))
+  ticks = tab.texts(css("form label:has([type=checkbox])")).map(it => "{tab.is_checked(it)}")
+  typed + ticks + tab.texts(css("form option:checked, .chosen, .verdict, .saved-as-harvested"))
+}
+
+test "every control of the planner comes back as it was left" {
+  set_time_limit(3m)
+  play(() => {
+    tab = open_farm().bo.open_tab("/plan")
+    enter_maize(tab)
+    tab.type("Sowing", "2027-02-01")
+    tab.type("Flowering starts", "2027-02-10")
+    tab.type("Flowering ends", "2027-02-20")
+    if each(true, false) { tab.type("Harvest", "2027-02-28") }
+    for label in tab.texts(css("form label:has([type=checkbox])")) {
+      if each(true, false) { tab.click(label) }
+    }
+
+    left = entries(tab)
+    step_away(tab, each(Absence.all))
+    expect entries(tab) == left
+  })
+}
