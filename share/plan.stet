@@ -16,6 +16,10 @@ pub data Plan {
   flowering_start: Date,
   flowering_end: Date,
   harvest: Date,
+
+  // This keeps the planner's tick with an unsaved plan. The server goes by `book`'s own `is_sown`,
+  // which the form sends only while the box is shown.
+  is_ticked_sown: Bool = false,
 }
 
 pub fn Plan.of(name: TrialName, planting: Planting) -> Plan {

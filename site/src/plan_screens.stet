@@ -16,7 +16,6 @@ view NewTrialScreen(plot: Text = "") at "/plan" in Shell {
   live board = await Server.trials.board()
   var draft = Draft<Plan>.blank()
     .preset((edit new) => new.plots.set(@board.field.plots().filter(it => it.name() == plot)))
-  var is_sown = false
   live has_begun = @draft.sowing.value() is some(date) and date.day_number() <= @board.today
 
   <title>"Plan a trial"</title>
@@ -45,9 +44,9 @@ view NewTrialScreen(plot: Text = "") at "/plan" in Shell {
       <PlanFields plan={edit @draft} board={@board}/>
       if @has_begun {
         <label>
-          <input type="checkbox" name="is_sown" checked={edit @is_sown}/> "It has already been sown"
+          <input type="checkbox" name="is_sown" checked={edit @draft.is_ticked_sown}/> "It has already been sown"
         </label>
-        if @is_sown
+        if @draft.is_ticked_sown.value() == true
             and @draft.harvest.value() is some(date)
             and stage_if_sown(date.day_number(), @board.today) is :harvested(day) {
           <p class="alert warning saved-as-harvested" role="status">
