@@ -1,8 +1,10 @@
 // A plan or a change that's left unsaved, and what comes back.
 import test_tabs { BrowserTab, css }
 import server/scenarios { wait }
-import ./helpers { open_farm }
+import ../share/planting { planted }
+import ./helpers { booking, open_farm, plots_that, shown }
 import ./main { play }
+import ./margin { book_sweet }
 
 with scenarios, test_tabs
 
@@ -98,5 +100,41 @@ test "every control of the planner comes back as it was left" {
     left = entries(tab)
     step_away(tab, each(Absence.all))
     expect entries(tab) == left
+  })
+}
+
+// ## A change that's left while its trial moves on
+
+fn swap_for_h4(tab: BrowserTab) {
+  for plot in ["A1", "A2", "H4"] { tab.click(css("[data-plot={plot}]")) }
+}
+
+test "a trial that has since been sown is shown and judged in its own plots" {
+  play(() => {
+    farm = open_farm()
+    id = farm.ann.send(booking("Hybrids", farm.maize, "A1 A2", "03-01 06-01 06-10 09-01"))
+    _ = book_sweet(farm)
+    tab = farm.ann.open_tab("/trials/{id}")
+    tab.click("Change")
+    swap_for_h4(tab)
+    tab.back()
+    tab.click("Record sowing")
+    tab.click("Save")
+    tab.click("Change")
+    expect tab.is_visible("Chosen: A1, A2") and plots_that(tab, "[aria-pressed=true]") == "A1 A2"
+    expect tab.has_text(css(".not-put-back"), "couldn't be put back")
+    expect tab.texts(css(".not-put-back li")) == ["Plots: H4"]
+
+    tab.type("Flowering ends", "2027-06-25")
+    expect tab.texts(css(".reason")) == [
+      "“Sweet” (bo) is 2 m away, and also flowers from Jun 18 to Jun 25, 2027. Maize pollen travels 25 m.",
+    ]
+
+    tab.type("Flowering ends", "2027-06-12")
+    tab.click("Save changes")
+    expect shown(farm.ann, id).planting
+      == planted(farm.maize, "A1 A2", "03-01 06-01 06-12 09-01", :sown)
+    tab.click("Change")
+    expect tab.count(css(".not-put-back")) == 0
   })
 }
