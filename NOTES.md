@@ -32,7 +32,8 @@ Each says what the app does today.
 - A trial is never sown in a plot that another sown trial still holds, or that hasn't had its rest.
 - No trial is booked or sown for a day on which an overdue crop counts as standing in its plot, or
   during the rest that follows.
-- A sown trial never changes plots or crop, and is never unsown or removed.
+- A sown trial never changes plots or crop, and is never unsown or removed. No screen shows it in
+  other plots than its own.
 - Recording a late sowing moves the flowering and harvest dates by as many days. Once the flowering
   is recorded, correcting the sowing moves no other date.
 - Recorded flowering is never refused for a clash, and only its own scientist's correction moves it.
@@ -50,6 +51,9 @@ Each says what the app does today.
   after the harvest of each trial that has it, which is the recorded, noted or else planned day.
 - No sowing, start of flowering or harvest is recorded ahead of its day, and a harvested trial stays
   harvested.
+
+### Unsaved work
+- An unsaved plan or change comes back as it was left, or says what couldn't be put back.
 
 ### The table and its download
 - The table's search finds a trial by anything that its row shows, and by no date that it doesn't have.
@@ -141,6 +145,9 @@ Each says what the app does today.
   a sign-out, until it's saved or discarded.
 - A plan's tick for "It has already been sown" is kept and discarded with it. The box is only shown,
   and the tick only counts, while the sowing is today or earlier.
+- Once a sowing, a record of flowering or a harvest fixes a part of an unsaved change, Change goes
+  back to what's saved there, lists what was entered, and keeps the rest. Dates that were entered for
+  another sowing day are all listed and dropped with it.
 - A plot that's closed or taken off the field stays in an unsaved plan until it's left out.
 - Every map that shows a closed plot has a key for it.
 - In a window of 1280 by 800, the planner's button for booking can be seen without scrolling. On a

@@ -1,8 +1,10 @@
 // A plan or a change that's left unsaved, and what comes back.
 import test_tabs { BrowserTab, css }
-import server/scenarios { wait }
+import server/scenarios { TestClient, wait }
+import ../share/field { plot_names }
+import ../share/plan { Plan }
 import ../share/planting { planted }
-import ./helpers { booking, open_farm, plots_that, shown }
+import ./helpers { Farm, booking, flowering, harvesting, open_farm, plots_that, shown, sowing }
 import ./main { play }
 import ./margin { book_sweet }
 
@@ -136,5 +138,81 @@ test "a trial that has since been sown is shown and judged in its own plots" {
       == planted(farm.maize, "A1 A2", "03-01 06-01 06-12 09-01", :sown)
     tab.click("Change")
     expect tab.count(css(".not-put-back")) == 0
+  })
+}
+
+type Part = plots | crop | sowing | flowering_end | harvest
+type Event = sown | sown_early | flowered | harvested
+
+const changes: List<List<Part>> = [
+  [],
+  [:plots, :flowering_end],
+  [:crop, :harvest],
+  [:plots, :sowing, :harvest],
+]
+
+// Changes a part, and returns the line that says so if it can't be put back.
+fn change(tab: BrowserTab, part: Part) -> Text {
+  (label, typed, said) = match part {
+    :plots => {
+      swap_for_h4(tab)
+      return "Plots: H4"
+    }
+    :crop => ("Crop", "Wheat", "Wheat")
+    :sowing => ("Sowing", "2027-03-02", "Mar 2, 2027")
+    :flowering_end => ("Flowering ends", "2027-06-12", "Jun 12, 2027")
+    :harvest => ("Harvest", "2027-09-05", "Sep 5, 2027")
+  }
+
+  tab.type(label, typed)
+  "{label}: {said}"
+}
+
+// Whether a plan has what `change` enters.
+fn has_change(farm: Farm, plan: Plan, part: Part) -> Bool {
+  match part {
+    :plots => plot_names(plan.plots) == "H4"
+    :crop => plan.crop_id == farm.wheat
+    :sowing => "{plan.sowing}" == "2027-03-02"
+    :flowering_end => "{plan.flowering_end}" == "2027-06-12"
+    :harvest => "{plan.harvest}" == "2027-09-05"
+  }
+}
+
+fn happen(ann: TestClient, id: Str, event: Event) {
+  ann.send(sowing(ann, id, if event is :sown_early { "02-27" } else { "03-01" }))
+  if event is :flowered { ann.send(flowering(ann, id, "03-01", "03-05")) }
+  if event is :harvested { ann.send(harvesting(ann, id, "03-01")) }
+}
+
+test "whatever happens to a trial, each part of a change is either saved or said to be lost" {
+  set_time_limit(5m)
+  play(() => {
+    farm = open_farm()
+    id = farm.ann.send(booking("Hybrids", farm.maize, "A1 A2", "03-01 06-01 06-10 09-01"))
+    tab = farm.ann.open_tab("/trials/{id}/edit")
+    tab.type("Name", "Renamed")
+    parts = each(changes)
+    lines = parts.map(part => change(tab, part))
+    is_left_open = each(true, false)
+    if not is_left_open { tab.click("Trials") }
+    happen(farm.ann, id, each(Event.all))
+    if is_left_open { wait(10s) } else { tab.back() }
+
+    expect tab.is_visible("Chosen: A1, A2") and plots_that(tab, "[aria-pressed=true]") == "A1 A2"
+    expect tab.texts(css(".timeline small")) == ["A1, A2"]
+    said = tab.texts(css(".not-put-back li"))
+    expect said.all(line => lines.has(line))
+
+    // If its saved dates have moved meanwhile, the first press only says so, and asks about any
+    // that she changed too.
+    tab.click("Save changes")
+    if tab.is_visible("Keep mine") { tab.click("Keep mine") }
+    if tab.is_visible("Save changes") { tab.click("Save changes") }
+    trial = shown(farm.ann, id)
+    expect trial.name == "Renamed"
+    for at, part in parts {
+      expect has_change(farm, Plan.of(trial.name, trial.planting), part) != said.has(lines[at])
+    }
   })
 }

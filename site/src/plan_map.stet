@@ -90,6 +90,11 @@ type Reading = complete(Planting) | incomplete(hint: Text)
 
 // `was` is none for a trial that's new.
 fn read_draft(plan: Draft<Plan>, board: Board, was: Planting?) -> Reading {
+  // The map, the advice and the timeline go by this, so they never put a sown trial anywhere else.
+  claim if was is some(sown) and sown.is_sown() and result is :complete(it) {
+    it.plots == sown.plots
+  }
+
   // The form has the planned harvest, but the one that was recorded counts, and can't change here.
   if was is some(saved) and saved.stage is :harvested(_) { return :complete(saved) }
 
