@@ -40,7 +40,7 @@
 .details { display: grid; grid-template-columns: auto 1fr; gap: 0.55rem 1rem; align-items: baseline; margin: 0 }
 .details dt { color: var(--muted-foreground); font-weight: normal }
 .details dd { margin: 0 }
-.risks ul { margin: 0.25rem 0 0; padding: 0; list-style: none }
+.risks ul, .not-put-back ul { margin: 0.25rem 0 0; padding: 0; list-style: none }
 /* A refusal goes at the top, where the planner's buttons are. */
 @media (width >= 56rem) { .two-panes:has(.choice) > .form-error { order: -1; grid-column: 1 / -1; max-width: none } }
 /* The planner's map always leaves room under it for the offered dates, so it stays put when they come. */

@@ -20,7 +20,7 @@ pub view PlanMap(
 ) {
   live id = saved?.id else ""
   live is_fixed = saved?.planting.is_sown() else false
-  live chosen = @plan.plots.value() else []
+  live chosen = plots_of(@plan, saved?.planting)
   live lost = @chosen.filter(plot => not board.field.is_open(plot))
   live reading = read_draft(@plan, board, saved?.planting)
   live tiles = tiles_for(board, @id, @reading, @chosen)
@@ -122,8 +122,12 @@ fn read_draft(plan: Draft<Plan>, board: Board, was: Planting?) -> Reading {
     return :incomplete("Check the year.")
   }
 
-  plots = plan.plots.value() else []
+  plots = plots_of(plan, was)
   :complete(Planting { crop_id, plots, schedule, expected_flowering: was?.expected_flowering })
+}
+
+fn plots_of(plan: Draft<Plan>, was: Planting?) -> List<Plot> {
+  if was is some(saved) and saved.is_sown() { saved.plots } else { plan.plots.value() else [] }
 }
 
 pub fn move_dates(edit plan: Draft<Plan>, days: Int) {

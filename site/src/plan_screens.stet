@@ -3,10 +3,12 @@ import drafts
 import editing { Draft }
 import icons { Icon }
 import router
+import time { Date }
 import ../../share/board { Board, ShownTrial }
 import ../../share/plan { Plan, stage_if_sown }
 import ../../share/schedule { day_text }
 import ../../src/trials
+import ./fixed_parts { Fixed, take_back }
 import ./frame { Input, Shell }
 import ./plan_map { PlanMap, move_dates }
 import ./trial_screen { NoSuchTrial }
@@ -44,7 +46,8 @@ view NewTrialScreen(plot: Text = "") at "/plan" in Shell {
       <PlanFields plan={edit @draft} board={@board}/>
       if @has_begun {
         <label>
-          <input type="checkbox" name="is_sown" checked={edit @draft.is_ticked_sown}/> "It has already been sown"
+          <input type="checkbox" name="is_sown" checked={edit @draft.is_ticked_sown}/>
+          "It has already been sown"
         </label>
         if @draft.is_ticked_sown.value() == true
             and @draft.harvest.value() is some(date)
@@ -74,6 +77,15 @@ view EditTrialScreen(id: Text) at "/trials/{id}/edit" in Shell {
 
 view TrialEditor(board: Board, trial: ShownTrial) {
   var draft = Draft.of(Plan.of(trial.name, trial.planting))
+  var lost = List<Text>()
+
+  task drop_what_is_fixed {
+    restart on @draft, trial
+
+    // The draft follows a change to the trial just after it's drawn.
+    await next_draw()
+    @lost += take_back(edit @draft, board, trial)
+  }
 
   <header>
     <hgroup>
@@ -103,7 +115,17 @@ view TrialEditor(board: Board, trial: ShownTrial) {
   >
     <div class="card stack">
       <drafts.Autosave name="change"/>
-      <PlanFields plan={edit @draft} board={board} saved={trial}/>
+      if not @lost.is_empty() {
+        <div class="alert warning not-put-back" role="status">
+          <div>
+            "These couldn't be put back:"
+            <ul>
+              for at, line in @lost key at { <li>{line}</li> }
+            </ul>
+          </div>
+        </div>
+      }
+      <PlanFields plan={edit @draft} board={board} fixed={Fixed.of(trial)}/>
     </div>
     <PlanMap plan={edit @draft} board={board} saved={trial}>
       <button
@@ -120,10 +142,9 @@ view TrialEditor(board: Board, trial: ShownTrial) {
   </form>
 }
 
-view PlanFields(edit plan: Draft<Plan>, board: Board, saved: read ShownTrial? = none) {
-  live is_sown = saved?.planting.is_sown() else false
-  live is_over = saved?.planting.stage is some(:harvested(_))
-  live is_recorded = saved?.planting.has_recorded_flowering() else false
+// A fixed part's field isn't tied to the draft, since Stet puts back none of a draft that has an
+// entry for a disabled field.
+view PlanFields(edit plan: Draft<Plan>, board: Board, fixed: Fixed = Fixed {}) {
   live crop_ids =
     board.crops.keys().sorted_by(id => board.crops.get(id)?.name.lower_ascii() else "")
 
@@ -131,12 +152,16 @@ view PlanFields(edit plan: Draft<Plan>, board: Board, saved: read ShownTrial? = 
   <div>
     <label>
       "Crop"
-      <select value={edit @plan.crop_id} required disabled={@is_sown}>
-        <option value="">"Choose a crop"</option>
-        for id in @crop_ids {
-          <option value={id}>{board.crops.get(id)?.name else ""}</option>
-        }
-      </select>
+      if fixed.crop_id is some(id) {
+        <select disabled><option value={id}>{board.crops.get(id)?.name else ""}</option></select>
+      } else {
+        <select value={edit @plan.crop_id} required>
+          <option value="">"Choose a crop"</option>
+          for id in @crop_ids {
+            <option value={id}>{board.crops.get(id)?.name else ""}</option>
+          }
+        </select>
+      }
     </label>
     if board.crops.get(@plan.crop_id.text()) is some(crop) {
       <small class="muted">
@@ -147,25 +172,17 @@ view PlanFields(edit plan: Draft<Plan>, board: Board, saved: read ShownTrial? = 
       </small>
     }
   </div>
-  <Input label="Sowing" type="date" value={edit @plan.sowing} required disabled={@is_sown}/>
+  <DateField label="Sowing" date={edit @plan.sowing} fixed={fixed.sowing}/>
   <div class="pair">
-    <Input
+    <DateField
       label="Flowering starts"
-      type="date"
-      value={edit @plan.flowering_start}
-      required
-      disabled={@is_over or @is_recorded}
+      date={edit @plan.flowering_start}
+      fixed={fixed.flowering_start}
     />
-    <Input
-      label="Flowering ends"
-      type="date"
-      value={edit @plan.flowering_end}
-      required
-      disabled={@is_over or @is_recorded}
-    />
+    <DateField label="Flowering ends" date={edit @plan.flowering_end} fixed={fixed.flowering_end}/>
   </div>
-  <Input label="Harvest" type="date" value={edit @plan.harvest} required disabled={@is_over}/>
-  if not @is_sown {
+  <DateField label="Harvest" date={edit @plan.harvest} fixed={fixed.harvest}/>
+  if fixed.sowing is none {
     <div class="pair">
       <button type="button" class="small" on.click={move_dates(edit @plan, -7)}>
         <Icon name={icons.chevron_left}/>
@@ -176,5 +193,13 @@ view PlanFields(edit plan: Draft<Plan>, board: Board, saved: read ShownTrial? = 
         <Icon name={icons.chevron_right}/>
       </button>
     </div>
+  }
+}
+
+view DateField(label: Str, edit date: Draft<Date>, fixed: Date?) {
+  if fixed is some(saved) {
+    <Input label={label} type="date" value="{saved}" disabled/>
+  } else {
+    <Input label={label} type="date" value={edit @date} required/>
   }
 }
