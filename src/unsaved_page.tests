@@ -1,9 +1,11 @@
 // A plan or a change that's left unsaved, and what comes back.
+import calls { Seen }
 import test_tabs { BrowserTab, css }
 import server/scenarios { TestClient, wait }
 import ../share/field { plot_names }
 import ../share/plan { Plan }
-import ../share/planting { planted }
+import ../share/planting { maize, planted }
+import ./crops { ListedCrop }
 import ./helpers { Farm, booking, flowering, harvesting, open_farm, plots_that, shown, sowing }
 import ./main { play }
 import ./margin { book_sweet }
@@ -102,6 +104,23 @@ test "every control of the planner comes back as it was left" {
     left = entries(tab)
     step_away(tab, each(Absence.all))
     expect entries(tab) == left
+  })
+}
+
+test "a plan whose crop has since been removed says so, and can be booked with another" {
+  play(() => {
+    farm = open_farm()
+    tab = farm.bo.open_tab("/plan")
+    enter_maize(tab)
+    tab.click("Trials")
+    farm.manager.send(Server.crops.remove(Seen.of(ListedCrop { id: farm.maize, crop: maize })))
+    tab.click("Plan a trial")
+    removed = "The crop that you chose has been removed."
+    expect tab.is_visible(removed) and tab.value("Name") == "Sweet"
+    tab.type("Crop", "Wheat")
+    expect not tab.is_visible(removed)
+    tab.click("Book these plots")
+    expect tab.texts(css(".facts > *")) == ["Wheat", "bo", "Booked"]
   })
 }
 
