@@ -148,7 +148,8 @@ Each says what the app does today.
 - Once a sowing, a record of flowering or a harvest fixes a part of an unsaved change, Change goes
   back to what's saved there, lists what was entered, and keeps the rest. Dates that were entered for
   another sowing day are all listed and dropped with it.
-- A plot that's closed or taken off the field stays in an unsaved plan until it's left out.
+- A plot that's closed or taken off the field stays in an unsaved plan until it's left out. If its
+  crop is removed, the planner says so.
 - Every map that shows a closed plot has a key for it.
 - In a window of 1280 by 800, the planner's button for booking can be seen without scrolling. On a
   field of six rows, so can the dates that it offers, and the map doesn't move when they appear.

@@ -170,6 +170,8 @@ view PlanFields(edit plan: Draft<Plan>, board: Board, fixed: Fixed = Fixed {}) {
           " Neighbors keep {crop.flowering_margin.with_noun("day", "days")} between their flowering."
         }
       </small>
+    } else if not @plan.crop_id.text().is_empty() {
+      <small class="warning" role="status">"The crop that you chose has been removed."</small>
     }
   </div>
   <DateField label="Sowing" date={edit @plan.sowing} fixed={fixed.sowing}/>
