@@ -1,15 +1,7 @@
 # Notes
 
 ## Open questions
-Each says what the app does today.
-
-- **Should a download have other people's notes?** The ticket gives each row its trial's notes, but
-  only its own scientist may read a notebook, and that rule is kept. So Notes is empty for everyone
-  else's trials, even in a manager's file, and a season report needs each scientist's own download.
-- **Does anyone's spreadsheet split at semicolons or tabs?** The file is for one that splits at
-  commas, and marks only the start of a cell, as the ticket says. One that's set otherwise could run
-  what follows a semicolon, a tab or a line break inside a name or a note. Marking those too would
-  change the text, as in a list whose lines begin with "-".
+There are none.
 
 ## Rules that always hold
 
@@ -84,6 +76,8 @@ Each says what the app does today.
   for other trials' bookings, sowings and flags, and for the map, the shading and the offered dates.
   A refusal or a flag for that reason names it, and says that its harvest isn't recorded. On the
   calendar and the other timelines, its bar runs through today, with the overdue part marked.
+- So its plot can be booked for tomorrow, if no rest is due. That booking is flagged on its day if the
+  crop still stands, with no mail.
 - If another trial is recorded as sown after it in any of its plots, its planned harvest day stands.
 - A change to the overdue trial itself is judged and mailed by its own dates. So its late harvest is
   mailed to a scientist whose trial it had already flagged. Days passing send no mail.
@@ -137,10 +131,11 @@ Each says what the app does today.
 - A manager's new figure can make a trial "Possibly crossed", but sends no mail about a harvested one.
 - A mail tells of the trial as it is when the mail goes, and is dropped if it then has no flag. So
   one about an overlap still goes after the harvest, and says that it may have been cross-pollinated.
-- A scientist is mailed when someone else's change gives their flagged trial a new risk, which is a
-  clash with another trial or of another kind, or a day of flowering that it didn't share with that
-  trial just before. It isn't new if a plot that was held is now only unrested, or if an overlap is
-  now only a close call.
+- A scientist is mailed when someone else's change gives their unharvested trial a new risk, which
+  is a clash with another trial or of another kind, or a day of flowering that it didn't share with
+  that trial just before. It isn't new if a plot that was held is now only unrested, or if an overlap
+  is now only a close call.
+- A mail that can't be sent for 72 hours is dropped, and the flag remains.
 - An unsaved plan, change to a trial or layout is kept on the device for that account, even through
   a sign-out, until it's saved or discarded.
 - A plan's tick for "It has already been sown" is kept and discarded with it. The box is only shown,
@@ -164,9 +159,12 @@ Each says what the app does today.
 - Its dates are written as 2027-03-01, and both flowering dates are empty for a trial that didn't
   flower. Flowering recorded is "yes" or "no". Plots, Status and Flag are in the table's words, and
   Flag is empty if there's none. Notes is all that's saved in one's own notebook, line breaks too.
+  It's empty for other people's trials, even in a manager's file.
 - The file is UTF-8 with a byte order mark, and each row ends in CR LF. A cell that has a comma, a
   quotation mark or a line break is quoted, with its quotation marks doubled. One that begins with
   =, +, -, @, a tab or a carriage return gets an apostrophe in front, even if it's a number.
+- The file is for a spreadsheet that splits at commas. One that splits at semicolons or tabs could
+  run what follows one of those, or a line break, inside a name or a note.
 - People may share a name, and anyone can change their own. There's no limit on what one books.
 - Canceling a trial deletes its notebook.
 - No two crops have the same name, whatever its case, spacing or invisible characters. A crop that

@@ -19,13 +19,14 @@ flowering time, and sees that each plot gets its rest.
 - **Download,** on the table of trials, saves those that its search and filters leave as a CSV file
   for a spreadsheet. It has your own notes, and nobody else's.
 
-NOTES.md has the rules, and two questions about the download. There are three limits to know:
+NOTES.md has the rules. There are four limits to know:
 
 - Flowering can't be recorded past a trial's planned harvest, so its scientist has to put that off
   first. If a clash over the plot refuses that, no neighbor is warned of the later days.
 - A sowing that's never recorded counts at its booked dates, whenever the seed really went in.
-- Look-alike letters from another alphabet make a different crop name, and trials of the two crops
-  aren't kept apart.
+- Full-width letters, or look-alikes from another alphabet, make a different crop name, and trials of
+  the two crops aren't kept apart.
+- A mail that can't be sent for 72 hours is dropped. The flag remains.
 
 Before you disable someone, have them cancel their unsown bookings, since nobody else can.
 
@@ -141,7 +142,7 @@ For the download:
 - No cell begins with =, +, -, @, a tab or a carriage return. Each has its whole text, with an
   apostrophe in front just if it began with one of those.
 - Which trials the table hands it, what goes in each column, and the file's name are only tested.
-  No real spreadsheet was tried, and NOTES.md has a question about one that doesn't split at commas.
+  No real spreadsheet was tried, and the file is only for one that splits at commas.
 
 The proofs trust Stet's store and its sign-in, and say nothing of a call that panics.
 
