@@ -14,8 +14,10 @@ flowering time, and sees that each plot gets its rest.
   call, which counts as the lesser pollen clash.
 - **A crop whose harvest is overdue** counts as standing, and keeps its plots, until its scientist
   records the harvest or a manager notes on the trial's page that its plots were found clear.
-- **Everyone** sees the field on any day, a calendar of flowering and a table of trials. Each trial
-  also has a notebook for its scientist alone.
+- **A harvested trial** that shared a day of flowering with a neighbor is "Possibly crossed" in the
+  table and the download. Its scientist is mailed when another's change gives it such a day.
+- **Everyone** sees the field on any day from 180 days back to 540 ahead, a calendar of flowering and
+  a table of trials to search. Each trial also has a notebook for its scientist alone.
 - **Download,** on the table of trials, saves those that its search and filters leave as a CSV file
   for a spreadsheet. It has your own notes, and nobody else's.
 
@@ -103,20 +105,25 @@ For the flags and the mail:
 
 - A screen is sent every trial's plots and dates as they're saved or noted, and is told just which
   crops count as standing. The flags and the planner go by that.
-- A trial is flagged exactly when it isn't harvested, and could cross-pollinate with another, has a
+- Until it's harvested, a trial is flagged exactly when it could cross-pollinate with another, has a
   close call or, before it's sown, lacks its plot or its rest. It makes no difference whose the other
-  trial is. Its flag shows a close call exactly when it has nothing worse. Drawing the flag is only
-  tested.
+  trial is. Its flag shows a close call exactly when it has nothing worse.
+- The table has a trial as "Possibly crossed" exactly when it's harvested, and shared a day of
+  flowering with a trial of its crop within pollen distance. Drawing any flag is only tested, and so
+  is that the trial's page agrees.
 - Neighbors of one crop are a close call exactly when both flower, on no shared day but with fewer
   days between than the margin, and at least one has no record.
 - When a change is checked for new risks, a mail is queued for each trial that has gained a risk, a
   close call or a shared day of flowering, even one that an overdue crop had already flagged. That
   leaves out a harvested trial, a change by its own scientist, and an overlap that eases to a close
   call.
+- One is also queued, harvested or not, for each trial that has a new shared day of flowering because
+  another trial has changed, unless its own scientist made the change. That nobody else is mailed, as
+  of a harvested trial after a manager's new figure, is only tested.
 - Which changes get that check is only tested, and so is sending the mail to the right person. All
   should get it but those that put nobody at risk: booking, moving, renaming or canceling a trial,
   and adding or removing a crop.
-- A mail is only written for a trial that's flagged at that moment.
+- A mail is only written for a trial that's flagged at that moment, which includes "Possibly crossed".
 
 For the planner:
 
@@ -124,8 +131,9 @@ For the planner:
   would clash with no other.
 - On any date that it offers, all of the chosen plots are open and free of clashes, the sowing
   hasn't passed and the harvest is within ten years.
-- Reading the form, drawing the map and moving the form to an offered date are only tested. So is
-  that it offers a date whenever there is one, and the nearest.
+- A sown trial is judged in its own plots, whatever an unsaved change has chosen.
+- Reading the rest of the form, drawing the map and moving the form to an offered date are only
+  tested. So is that it offers a date whenever there is one, and the nearest.
 
 For notebooks:
 
@@ -158,6 +166,7 @@ Besides what's named above:
   server with a model of NOTES.md, and share/model.tests is a slow model of the clashes.
 - Everything that the screens show, including whom a change would put at risk, and the wording of
   refusals.
+- The table's search, the warnings before a harvest, and what comes back of an unsaved plan or change.
 - Races, stale screens, lost replies, crashes and a mail relay that's down, which are simulated.
 - Who may make each call, that someone who has left may make none, and that no reply gives away an
   email address.
@@ -177,10 +186,14 @@ sowing, and other changes wait meanwhile.
 Downloading 10,000 trials takes 0.6 s with 500 characters of notes on each, and 6 s if every
 notebook is full, which makes a file of 200 MB. slow/download.mjs tries that, and isn't in the gate.
 
+With ten years of harvested trials in every plot, which is 10,400, the table opens in 0.2 s and a
+sowing takes 0.02 s, whether none of them is possibly crossed or all are. slow/harvested.mjs times
+that, and isn't in the gate either.
+
 ## Where things are
 
 - share/ has the field, the dates and the clashes. Start with share/planting.stet. overdue.stet says
-  which crops count as standing.
+  which crops count as standing, and crossing.stet whose seed may be crossed.
 - src/ is the server. state.stet and trial_rules.stet hold the rules, booking.stet decides what's
   refused, and access.stet says who may do what.
 - site/src/ is the page, with a file for each screen.
