@@ -6,7 +6,9 @@ import ../share/field { plot_names }
 import ../share/plan { Plan }
 import ../share/planting { maize, planted }
 import ./crops { ListedCrop }
-import ./helpers { Farm, booking, flowering, harvesting, open_farm, plots_that, shown, sowing }
+import ./helpers {
+  Farm, booking, flowering, harvesting, open_farm, plan_of, plots_that, revising, shown, sowing,
+}
 import ./main { play }
 import ./margin { book_sweet }
 
@@ -233,5 +235,27 @@ test "whatever happens to a trial, each part of a change is either saved or said
     for at, part in parts {
       expect has_change(farm, Plan.of(trial.name, trial.planting), part) != said.has(lines[at])
     }
+  })
+}
+
+test "that goes for a trial that was moved from another screen before it was sown, too" {
+  set_time_limit(2m)
+  play(() => {
+    (farm, dates) = (open_farm(), "03-01 06-01 06-10 09-01")
+    id = farm.ann.send(booking("Hybrids", farm.maize, "A1 A2", dates))
+    tab = farm.ann.open_tab("/trials/{id}/edit")
+    tab.type("Name", "Renamed")
+    lines = each(changes[..2]).map(part => change(tab, part))
+    is_left_open = each(true, false)
+    if not is_left_open { tab.click("Trials") }
+    _ = farm.ann.send(revising(farm.ann, id, plan_of("Hybrids", farm.maize, "C3", dates)))
+    happen(farm.ann, id, :sown)
+    if is_left_open { wait(10s) } else { tab.back() }
+
+    expect tab.is_visible("Chosen: C3")
+    expect tab.texts(css(".not-put-back li")) == lines.filter(line => line.starts_with("Plots"))
+    tab.click("Save changes")
+    if tab.is_visible("Save changes") { tab.click("Save changes") }
+    expect shown(farm.ann, id).name == "Renamed"
   })
 }
