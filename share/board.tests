@@ -23,11 +23,11 @@ pub fn board_with(plantings: [Planting]) -> Board {
   Board { today: day("03-01"), field: Field {}, crops, trials }
 }
 
-fn flagged(board: Board) -> Text {
+fn ids_at_risk(board: Board) -> Text {
   board.trials.filter(trial => board.is_at_risk(trial)).map(trial => trial.id).join(" ")
 }
 
-fn newly_flagged(before: Board, id: Str, planting: Planting) -> Text {
+fn ids_newly_at_risk(before: Board, id: Str, planting: Planting) -> Text {
   before.with_planting(id, planting).newly_at_risk(before).map(trial => trial.id).join(" ")
 }
 
@@ -35,26 +35,26 @@ const spring = "03-01 05-01 05-14 08-01"
 
 test "two trials of one scientist are a risk to each other" {
   board = board_with([planted("maize", "A1"), planted("maize", "C1"), planted("maize", "J6")])
-  expect flagged(board) == "A1/0 C1/1"
+  expect ids_at_risk(board) == "A1/0 C1/1"
 }
 
 test "a clash over a plot flags the trial that isn't sown, and a harvested one isn't flagged" {
-  expect flagged(board_with([planted("maize", "A1", stage: :sown), planted("wheat", "A1")]))
+  expect ids_at_risk(board_with([planted("maize", "A1", stage: :sown), planted("wheat", "A1")]))
     == "A1/1"
   harvested = planted("maize", "A1", stage: :harvested(day("09-01")))
-  expect flagged(board_with([harvested, planted("maize", "B1", stage: :sown)])) == "B1/1"
+  expect ids_at_risk(board_with([harvested, planted("maize", "B1", stage: :sown)])) == "B1/1"
 }
 
 test "a trial is newly at risk when a second neighbor joins the first" {
   before =
     board_with([planted("maize", "A1"), planted("maize", "C1"), planted("maize", "E1", spring)])
-  expect newly_flagged(before, "E1/2", planted("maize", "E1", stage: :sown)) == "C1/1 E1/2"
+  expect ids_newly_at_risk(before, "E1/2", planted("maize", "E1", stage: :sown)) == "C1/1 E1/2"
 }
 
 test "or when the same neighbor threatens it in another way, but not in the same way" {
   before = board_with([planted("maize", "A1", spring), planted("maize", "A1")])
-  expect newly_flagged(before, "A1/0", planted("maize", "A1", stage: :sown)) == "A1/0 A1/1"
-  expect newly_flagged(before, "A1/0", planted("maize", "A1", spring, :sown)) == ""
+  expect ids_newly_at_risk(before, "A1/0", planted("maize", "A1", stage: :sown)) == "A1/0 A1/1"
+  expect ids_newly_at_risk(before, "A1/0", planted("maize", "A1", spring, :sown)) == ""
 }
 
 test "or on a day of flowering that they didn't share, even if they share no more days than before" {
@@ -68,7 +68,7 @@ test "or on a day of flowering that they didn't share, even if they share no mor
     ("06-25 06-25", "A1/0 B1/1"),
   ] {
     changed = planted("maize", "A1", "04-01 {flowering} 09-01", :sown)
-    expect newly_flagged(before, "A1/0", changed) == flagged_anew
+    expect ids_newly_at_risk(before, "A1/0", changed) == flagged_anew
   }
 }
 
@@ -83,7 +83,7 @@ test "a farm from before margins and records has none, and the flags that it had
   expect crop.flowering_margin == 0 and not hybrids.has_recorded_flowering()
   for (start, flags) in [("06-10", "A1/0 B1/1"), ("06-11", "")] {
     sweet = planted("maize", "B1", "03-20 {start} 06-27 09-20", :sown)
-    expect flagged(board_with([copy hybrids, sweet]).with_crop("maize", crop)) == flags
+    expect ids_at_risk(board_with([copy hybrids, sweet]).with_crop("maize", crop)) == flags
   }
 }
 

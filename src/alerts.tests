@@ -5,21 +5,14 @@ import ../share/board { board_with }
 import ../share/planting { Planting, planted }
 import ../share/model { DrawnBoard, DrawnPlanting }
 import ./account { joined, signed_in }
-import ./helpers { Farm, booking, harvesting, open_farm, plan_of, revising, shown, sowing }
+import ./helpers {
+  Farm, booking, harvesting, last_mail_to, mail_counts, open_farm, plan_of, revising, shown, sowing,
+}
 import ./main { play }
 import ./people { id_of }
 import ./state { Trial }
 
 with scenarios
-
-// How many mails Ann and Bo have each been sent.
-pub fn mail_counts(since: Checkpoint) -> (Int, Int) {
-  wait(1m)
-  (
-    since.outgoing_calls("MAIL ann@example.com").size,
-    since.outgoing_calls("MAIL bo@example.com").size,
-  )
-}
 
 test "a late sowing mails the other scientist once, when it puts their trial at risk" {
   play(() => {
@@ -33,7 +26,7 @@ test "a late sowing mails the other scientist once, when it puts their trial at 
 
     farm.ann.send(sowing(farm.ann, anns, "03-07"))
     expect mail_counts(since) == (0, 1)
-    body = last_as_reply(since.outgoing_calls("MAIL bo@example.com")).body
+    body = last_mail_to("bo", since)
     expect body.contains("is 2 m away") and body.contains("https://app.example/trials/{bos}")
 
     // A day later they share June 16 too, and moving back takes that away again.
@@ -55,8 +48,7 @@ test "a flagged trial is mailed again when a neighbor's change gives them more d
     wider = plan_of("Hybrids", farm.maize, "A1", "03-07 06-15 06-25 09-06")
     _ = farm.ann.send(revising(farm.ann, anns, wider))
     expect mail_counts(since) == (0, 2)
-    expect last_as_reply(since.outgoing_calls("MAIL bo@example.com")).body
-      .contains("Jun 15 to Jun 25")
+    expect last_mail_to("bo", since).contains("Jun 15 to Jun 25")
 
     narrower = plan_of("Hybrids", farm.maize, "A1", "03-07 06-15 06-20 09-06")
     _ = farm.ann.send(revising(farm.ann, anns, narrower))
@@ -77,7 +69,7 @@ test "a trial that's at risk from one neighbor is mailed again when a second joi
 
     cy.send(sowing(cy, cys, "03-07"))
     expect mail_counts(since) == (0, 2)
-    body = last_as_reply(since.outgoing_calls("MAIL bo@example.com")).body
+    body = last_mail_to("bo", since)
     expect body.contains("West") and body.contains("East")
   })
 }
@@ -236,7 +228,7 @@ test "one about an overlap still goes if the trial has been harvested meanwhile"
     set_peer("smtp", :ok)
     wait(1h)
     expect mail_counts(since) == (0, 1)
-    expect last_as_reply(since.outgoing_calls("MAIL bo@example.com")).body
+    expect last_mail_to("bo", since)
       .contains(if is_harvested { "may have been cross-pollinated" } else { "is at risk" })
   })
 }

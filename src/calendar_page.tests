@@ -1,10 +1,9 @@
 // The calendar, and the timelines on other screens.
 import test_tabs { BrowserTab, css }
 import server/scenarios
-import ./helpers { booking, noting_clear, open_farm }
+import ./helpers { booking, noting_clear, on, open_farm }
 import ./main { play }
-import ./margin { sow_both, sow_hybrids }
-import ./overdue { on }
+import ./sample_trials { sow_both, sow_hybrids }
 
 with scenarios, test_tabs
 

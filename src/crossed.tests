@@ -1,17 +1,18 @@
-// A harvested trial that may have been cross-pollinated. download.tests describes the trials.
+// A harvested trial that may have been cross-pollinated.
 import calls { Edit }
 import test_tabs { css }
 import server/scenarios { TestClient, checkpoint, set_peer, wait }
 import ../share/crop { Crop }
 import ../share/planting { maize }
 import ./account { signed_in }
-import ./alerts { mail_counts }
 import ./crops
-import ./download { named_farm, rows_for, sow_both }
-import ./helpers { Farm, booking, flowering, harvesting, plots_that, sowing }
+import ./download { rows_for }
+import ./helpers {
+  Farm, booking, flowering, harvesting, last_mail_to, mail_counts, named_farm, on, plots_that,
+  setting_margin, sowing,
+}
 import ./main { play }
-import ./margin { last_mail_to, setting_margin }
-import ./overdue { on }
+import ./sample_trials { sow_both }
 
 with scenarios, test_tabs
 

@@ -1,5 +1,4 @@
-// Downloading the table of trials. "Hybrids" is Ann's maize in A1 and A2, and "Sweet" is Bo's in
-// B1.
+// Downloading the table of trials.
 import calls { Edit }
 import test_tabs { BrowserTab, css, role }
 import server/scenarios { TestClient, becomes_true, wait }
@@ -7,38 +6,17 @@ import ../share/field { Field }
 import ./account { signed_in }
 import ./farm
 import ./helpers {
-  Farm, booking, flowering, harvesting, noting_clear, open_farm, plan_of, revising, sowing,
+  booking, flowering, harvesting, named_farm, noting_clear, on, open_farm, plan_of, revising,
+  setting_margin,
 }
 import ./main { play }
-import ./margin { book_sweet, setting_margin }
 import ./notebook
-import ./overdue { on }
+import ./sample_trials { sow_both, sow_hybrids_and_book_sweet }
 
 with scenarios, test_tabs
 
 const headings = "Trial,Crop,Scientist,Plots,Sowing,Flowering starts,Flowering ends,"
   + "Flowering recorded,Harvest,Status,Flag,Notes"
-
-pub fn named_farm() -> Farm {
-  farm = open_farm()
-  _ = farm.ann.send(Server.account.rename(Edit.of("ann", "Ann")))
-  _ = farm.bo.send(Server.account.rename(Edit.of("bo", "Bo")))
-  farm
-}
-
-// Returns the ids of Hybrids, which is sown, and Sweet.
-pub fn book_both(farm: Farm) -> (Text, Text) {
-  hybrids = farm.ann.send(booking("Hybrids", farm.maize, "A1 A2", "03-01 06-01 06-10 09-01"))
-  farm.ann.send(sowing(farm.ann, hybrids, "03-01"))
-  (hybrids, book_sweet(farm))
-}
-
-// The same once both are sown. By then it's March 20.
-pub fn sow_both(farm: Farm) -> (Text, Text) {
-  ((hybrids, sweet), bo) = (book_both(farm), on("03-20", "bo"))
-  bo.send(sowing(bo, sweet, "03-20"))
-  (hybrids, sweet)
-}
 
 // Presses the button, and returns the file's name and the rows after its headings.
 pub fn download(tab: BrowserTab) -> (Text, List<Text>) {
@@ -81,7 +59,7 @@ fn save_notes(client: TestClient, id: Str, text: Str) {
 test "the latest sowing comes first, and the notes are those that are saved by then" {
   play(() => {
     farm = named_farm()
-    ((hybrids, _), tab) = (book_both(farm), farm.ann.open_tab("/trials"))
+    ((hybrids, _), tab) = (sow_hybrids_and_book_sweet(farm), farm.ann.open_tab("/trials"))
     save_notes(farm.ann, hybrids, "Seed lot 7")
     expect download(tab).1 == [
       "Sweet,Maize,Bo,B1,2027-03-20,2027-06-18,2027-06-27,no,2027-09-20,Booked,,",
@@ -93,7 +71,7 @@ test "the latest sowing comes first, and the notes are those that are saved by t
 test "nobody else's notes are in the file, or reach the browser, even a manager's" {
   play(() => {
     farm = named_farm()
-    (hybrids, sweet) = book_both(farm)
+    (hybrids, sweet) = sow_hybrids_and_book_sweet(farm)
     save_notes(farm.ann, hybrids, "Seed lot 7")
     save_notes(farm.bo, sweet, "Seed lot 9")
     for (client, notes) in [(copy farm.bo, "Seed lot 9"), (copy farm.manager, "")] {
@@ -107,7 +85,7 @@ test "nobody else's notes are in the file, or reach the browser, even a manager'
 test "no name or note splits a row, shifts a column or runs as a formula" {
   play(() => {
     farm = named_farm()
-    (hybrids, _) = book_both(farm)
+    (hybrids, _) = sow_hybrids_and_book_sweet(farm)
     renamed = plan_of("=1+1", farm.maize, "A1 A2", "03-01 06-01 06-10 09-01")
     _ = farm.ann.send(revising(farm.ann, hybrids, renamed))
     save_notes(farm.ann, hybrids, "-3 °C, so \"late\"\nGröße 2 m")
@@ -124,7 +102,7 @@ test "no name or note splits a row, shifts a column or runs as a formula" {
 test "no file is saved without its notes, when they can't be fetched" {
   play(() => {
     farm = named_farm()
-    save_notes(farm.ann, book_both(farm).0, "ö".repeat(20_000))
+    save_notes(farm.ann, sow_hybrids_and_book_sweet(farm).0, "ö".repeat(20_000))
     tab = farm.ann.open_tab("/trials")
     tab.set_network(:offline)
     tab.click("Download")
@@ -171,7 +149,7 @@ test "an early harvest cuts the flowering short, or leaves its dates empty" {
 
 test "an overdue trial has its planned harvest, until its plots are noted clear" {
   play(() => {
-    ((hybrids, _), manager) = (book_both(named_farm()), on("09-05", "admin"))
+    ((hybrids, _), manager) = (sow_hybrids_and_book_sweet(named_farm()), on("09-05", "admin"))
     expect rows_for(manager) == [
       "Sweet,Maize,Bo,B1,2027-03-20,2027-06-18,2027-06-27,no,2027-09-20,Sowing overdue,,",
       `Hybrids,Maize,Ann,"A1, A2",2027-03-01,2027-06-01,2027-06-10,no,2027-09-01,Harvest overdue,,`,
@@ -185,7 +163,7 @@ test "an overdue trial has its planned harvest, until its plots are noted clear"
 test "it follows the table's order, filters and search, but keeps a column that's hidden" {
   play(() => {
     farm = named_farm()
-    _ = book_both(farm)
+    _ = sow_hybrids_and_book_sweet(farm)
     tab = farm.bo.open_tab("/trials")
     tab.click(css("th button", text: "Trial"))
     expect names_in(tab) == ["Hybrids", "Sweet"]

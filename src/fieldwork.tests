@@ -7,7 +7,9 @@ import ../share/planting { Clash, maize, planted }
 import ../share/schedule { day }
 import ./account { signed_in }
 import ./farm
-import ./helpers { Farm, booking, harvesting, open_farm, plan_of, refusal, revising, shown, sowing }
+import ./helpers {
+  Farm, booking, clashes_of_trial, harvesting, open_farm, plan_of, refusal, revising, shown, sowing,
+}
 import ./main { play }
 import ./trials
 import ./crops
@@ -18,11 +20,6 @@ with scenarios
 const anns_dates = "03-02 06-01 06-10 09-01"
 const bos_dates = "03-20 06-15 06-25 09-20"
 
-fn risks(client: TestClient, id: Str) -> List<Clash> {
-  board = client.send(Server.trials.board())
-  board.risks(shown(client, id)).map(risk => risk.clash)
-}
-
 test "a late sowing moves the dates, and flags both trials once they'd flower together" {
   play(() => {
     farm = open_farm()
@@ -30,19 +27,20 @@ test "a late sowing moves the dates, and flags both trials once they'd flower to
     bos = farm.bo.send(booking("Sweet", farm.maize, "B1", bos_dates))
     wait(24h * 7)
     farm.ann.send(sowing(farm.ann, anns, "03-06"))
-    expect risks(farm.bo, bos) == [] and risks(farm.bo, anns) == []
+    expect clashes_of_trial(farm.bo, bos) == [] and clashes_of_trial(farm.bo, anns) == []
 
     farm.ann.send(sowing(farm.ann, anns, "03-07"))
     expect shown(farm.bo, anns).planting
       == planted(farm.maize, "A1", "03-07 06-06 06-15 09-06", :sown)
     expect shown(farm.bo, anns).planned_sowing == day("03-02")
     expect shown(farm.bo, bos).planting == planted(farm.maize, "B1", bos_dates)
-    expect risks(farm.bo, bos) == [:pollen] and risks(farm.bo, anns) == [:pollen]
+    expect clashes_of_trial(farm.bo, bos) == [:pollen]
+      and clashes_of_trial(farm.bo, anns) == [:pollen]
 
     // Bo can still rename his, and moving it clears both flags.
     _ = farm.bo.send(revising(farm.bo, bos, plan_of("Sweeter", farm.maize, "B1", bos_dates)))
     _ = farm.bo.send(revising(farm.bo, bos, plan_of("Sweeter", farm.maize, "D1", bos_dates)))
-    expect risks(farm.bo, bos) == [] and risks(farm.bo, anns) == []
+    expect clashes_of_trial(farm.bo, bos) == [] and clashes_of_trial(farm.bo, anns) == []
   })
 }
 
@@ -53,7 +51,7 @@ test "a trial that has lost its plot's rest is flagged, and can't be sown until 
     bos = farm.bo.send(booking("Second", farm.wheat, "A1", "04-04 05-01 05-02 06-01"))
     wait(24h * 2)
     farm.ann.send(sowing(farm.ann, anns, "03-03"))
-    expect risks(farm.bo, bos) == [:unrested] and risks(farm.bo, anns) == []
+    expect clashes_of_trial(farm.bo, bos) == [:unrested] and clashes_of_trial(farm.bo, anns) == []
 
     wait(24h * 3)
     farm.ann.send(harvesting(farm.ann, anns, "03-06"))
@@ -62,7 +60,7 @@ test "a trial that has lost its plot's rest is flagged, and can't be sown until 
     expect refusal(bo, sowing(bo, bos, each("04-04", "04-05")))
       == "That doesn't fit. After “First” (ann), A1 must rest from Wheat through Apr 5, 2027."
     bo.send(sowing(bo, bos, "04-06"))
-    expect risks(bo, bos) == []
+    expect clashes_of_trial(bo, bos) == []
   })
 }
 
@@ -85,7 +83,7 @@ test "nor can one that's first recorded as earlier still, and then corrected" {
     wait(24h * 16)
     farm.bo.send(sowing(farm.bo, bos, "02-01"))
     expect refusal(farm.bo, sowing(farm.bo, bos, "03-15")).contains("“Hybrids” (ann) is 2 m away")
-    expect risks(farm.ann, anns) == []
+    expect clashes_of_trial(farm.ann, anns) == []
   })
 }
 
@@ -98,9 +96,9 @@ test "a late sowing that was first recorded as later still can be corrected, and
 
     // Ann sowed on March 12, but leaves the dialog's date as it is, which is today.
     farm.ann.send(sowing(farm.ann, anns, "03-27"))
-    expect risks(farm.bo, bos) == []
+    expect clashes_of_trial(farm.bo, bos) == []
     farm.ann.send(sowing(farm.ann, anns, "03-12"))
-    expect risks(farm.bo, bos) == [:pollen]
+    expect clashes_of_trial(farm.bo, bos) == [:pollen]
   })
 }
 
@@ -112,7 +110,7 @@ test "a sowing can be corrected to the day that was booked, and flags what was b
     farm.ann.send(sowing(farm.ann, anns, each("02-02", "03-17")))
     bos = farm.bo.send(booking("Sweet", farm.maize, "B1", "03-20 06-01 06-10 09-20"))
     farm.ann.send(sowing(farm.ann, anns, "03-02"))
-    expect risks(farm.bo, bos) == [:pollen]
+    expect clashes_of_trial(farm.bo, bos) == [:pollen]
   })
 }
 
@@ -125,7 +123,7 @@ test "a trial that was entered as sown can't be corrected into a colleague's boo
     expect refusal(farm.ann, sowing(farm.ann, anns, each("03-01", "01-10")))
       == "That doesn't fit. “Sweet” (bo) holds A1 from Mar 10 to Sep 1, 2027."
     farm.ann.send(sowing(farm.ann, anns, "01-09"))
-    expect risks(farm.bo, bos) == [] and risks(farm.bo, anns) == []
+    expect clashes_of_trial(farm.bo, bos) == [] and clashes_of_trial(farm.bo, anns) == []
   })
 }
 
@@ -137,7 +135,7 @@ test "but it can hold a booked plot by leaving its harvest overdue, or by a late
     anns = farm.ann.send(Server.trials.book(winter, true))
     wait(24h * 2)
     if each(false, true) { farm.ann.send(harvesting(farm.ann, anns, "03-03")) }
-    expect risks(farm.bo, bos) == [:occupied]
+    expect clashes_of_trial(farm.bo, bos) == [:occupied]
     expect refusal(farm.bo, sowing(farm.bo, bos, "03-03")).contains("holds A1")
   })
 }
@@ -150,11 +148,11 @@ test "a late harvest flags the next booking, unless that's already sown" {
     farm.ann.send(sowing(farm.ann, anns, "03-01"))
     wait(24h * 9)
     farm.ann.send(harvesting(farm.ann, anns, "03-07"))
-    expect risks(farm.bo, bos) == [:occupied]
+    expect clashes_of_trial(farm.bo, bos) == [:occupied]
     expect refusal(farm.bo, sowing(farm.bo, bos, "03-07")).contains("“First” (ann) holds A1")
 
     farm.bo.send(sowing(farm.bo, bos, "03-08"))
-    expect risks(farm.bo, bos) == []
+    expect clashes_of_trial(farm.bo, bos) == []
     expect refusal(farm.ann, harvesting(farm.ann, anns, "03-08")).contains("“Second” (bo) holds A1")
   })
 }
@@ -210,7 +208,7 @@ test "raising a crop's pollen distance flags the trials that it now joins" {
     _ = farm.bo.send(booking("Sweet", farm.maize, "D1"))
     farther = Edit.of(maize, Crop { ..maize, pollen_distance: 26 })
     _ = farm.manager.send(Server.crops.update(farm.maize, farther))
-    expect risks(farm.ann, anns) == [:pollen]
+    expect clashes_of_trial(farm.ann, anns) == [:pollen]
   })
 }
 
@@ -290,7 +288,7 @@ test "if a late sowing races a booking beside it, the booking is refused or flag
       })
 
       expect replies[0].status() == 200
-      expect risks(farm.ann, id).size == if replies[1].status() == 200 { 1 } else { 0 }
+      expect clashes_of_trial(farm.ann, id).size == if replies[1].status() == 200 { 1 } else { 0 }
     })
   })
 }

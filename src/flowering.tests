@@ -1,16 +1,14 @@
-// Recording flowering. margin.tests describes the trials.
+// Recording flowering.
 import tasks
 import server/scenarios { checkpoint }
 import ../share/schedule { Span, dates, day }
 import ./account { signed_in }
-import ./alerts { mail_counts }
 import ./helpers {
-  booking, flowering, harvesting, noting_clear, open_farm, plan_of, refusal, revising, shown,
-  sowing,
+  booking, clashes_of_unharvested, farm_with_margin, flowering, harvesting, last_mail_to,
+  mail_counts, noting_clear, on, open_farm, plan_of, refusal, revising, shown, sowing,
 }
 import ./main { play }
-import ./margin { book_sweet, farm_with_margin, flags, last_mail_to, sow_both, sow_hybrids }
-import ./overdue { on, sow_first }
+import ./sample_trials { book_sweet, sow_both, sow_first, sow_hybrids }
 import ./trials
 
 with scenarios
@@ -21,14 +19,14 @@ test "late flowering is saved and flagged, and each day that it newly shares is 
   play(() => {
     ((hybrids, _), ann, since) = (sow_both(open_farm()), on("06-10", "ann"), checkpoint())
     ann.send(flowering(ann, hybrids, "06-10", "06-19"))
-    expect flags(ann) == [:pollen, :pollen] and mail_counts(since) == (0, 1)
+    expect clashes_of_unharvested(ann) == [:pollen, :pollen] and mail_counts(since) == (0, 1)
     expect last_mail_to("bo", since).contains("Jun 18 to Jun 19")
     expect shown(ann, hybrids).planting.schedule == dates("03-01 06-10 06-19 09-01")
 
     ann.send(flowering(ann, hybrids, "06-10", "06-21"))
     expect mail_counts(since) == (0, 2)
     ann.send(flowering(ann, hybrids, "06-10", "06-17"))
-    expect flags(ann) == [] and mail_counts(since) == (0, 2)
+    expect clashes_of_unharvested(ann) == [] and mail_counts(since) == (0, 2)
     expect shown(ann, hybrids).planting.expected_flowering == days("06-01", "06-10")
   })
 }
@@ -67,7 +65,7 @@ test "early flowering is saved too, and then only a correction moves it, or a ha
     farm = open_farm()
     ((_, sweet), bo, since) = (sow_both(farm), on("06-12", "bo"), checkpoint())
     bo.send(flowering(bo, sweet, "06-09", "06-18"))
-    expect flags(bo) == [:pollen, :pollen] and mail_counts(since) == (1, 0)
+    expect clashes_of_unharvested(bo) == [:pollen, :pollen] and mail_counts(since) == (1, 0)
     expect last_mail_to("ann", since).contains("Jun 9 to Jun 10")
 
     bo.send(sowing(bo, sweet, "03-25"))
@@ -80,7 +78,7 @@ test "early flowering is saved too, and then only a correction moves it, or a ha
       == "That's before its recorded flowering began."
     bo.send(harvesting(bo, sweet, "06-12"))
     expect shown(bo, sweet).planting.flowering() == days("06-09", "06-12")
-    expect flags(bo) == [:pollen] and mail_counts(since) == (1, 0)
+    expect clashes_of_unharvested(bo) == [:pollen] and mail_counts(since) == (1, 0)
     expect refusal(bo, flowering(bo, sweet, "06-09", "06-11"))
       == "This trial has already been harvested."
   })
@@ -92,9 +90,9 @@ test "a trial keeps its record when it's renamed, or its planned harvest is chan
     (hybrids, ann) = (sow_hybrids(farm), on("06-10", "ann"))
     ann.send(flowering(ann, hybrids, "06-10", "06-19"))
     asked = "03-01 06-10 06-19 {each("09-01", "09-09", "06-19")}"
-    _ = ann.send(revising(ann, hybrids, plan_of("Renamed", farm.maize, "A1", asked)))
+    _ = ann.send(revising(ann, hybrids, plan_of("Renamed", farm.maize, "A1 A2", asked)))
     ann.send(harvesting(ann, hybrids, "06-10"))
-    _ = ann.send(revising(ann, hybrids, plan_of("Cut", farm.maize, "A1", asked)))
+    _ = ann.send(revising(ann, hybrids, plan_of("Cut", farm.maize, "A1 A2", asked)))
     now = shown(ann, hybrids)
     expect now.name == "Cut" and now.planting.schedule == dates(asked)
     expect now.planting.expected_flowering == days("06-01", "06-10")
@@ -109,10 +107,10 @@ test "flowering after the planned harvest needs that put off, which the plot's n
     ann = on("09-03", "ann")
     expect refusal(ann, flowering(ann, hybrids, "09-02", "09-09"))
       .contains("after its planned harvest")
-    too_late = plan_of("Hybrids", farm.maize, "A1", "03-01 06-01 06-10 09-10")
+    too_late = plan_of("Hybrids", farm.maize, "A1 A2", "03-01 06-01 06-10 09-10")
     expect refusal(ann, revising(ann, hybrids, too_late)).contains("“Next” (bo) holds A1")
 
-    put_off = plan_of("Hybrids", farm.maize, "A1", "03-01 06-01 06-10 09-09")
+    put_off = plan_of("Hybrids", farm.maize, "A1 A2", "03-01 06-01 06-10 09-09")
     _ = ann.send(revising(ann, hybrids, put_off))
     ann.send(flowering(ann, hybrids, "09-02", "09-09"))
     expect refusal(ann, flowering(ann, hybrids, "09-02", "09-10"))
@@ -125,12 +123,13 @@ test "a record makes a close call, until the neighbor's is recorded too" {
     ((hybrids, sweet), ann, since) =
       (sow_both(farm_with_margin(7)), on("06-04", "ann"), checkpoint())
     ann.send(flowering(ann, hybrids, "06-04", "06-13"))
-    expect flags(ann) == [:close_call, :close_call] and mail_counts(since) == (0, 1)
+    expect clashes_of_unharvested(ann) == [:close_call, :close_call]
+      and mail_counts(since) == (0, 1)
     expect last_mail_to("bo", since).contains("4 days between their flowering and 7 needed")
 
     bo = on("06-16", "bo")
     bo.send(flowering(bo, sweet, "06-16", "06-25"))
-    expect flags(bo) == [] and mail_counts(since) == (0, 1)
+    expect clashes_of_unharvested(bo) == [] and mail_counts(since) == (0, 1)
   })
 }
 
@@ -141,7 +140,7 @@ test "a trial that was entered as sown can have a record, whatever it clashes wi
     entered = plan_of("Winter", farm.maize, "A1", "01-01 04-01 04-10 09-01")
     id = farm.ann.send(Server.trials.book(entered, true))
     farm.ann.send(flowering(farm.ann, id, "03-01", "06-18"))
-    expect flags(farm.ann) == [:pollen, :pollen] and mail_counts(since) == (0, 1)
+    expect clashes_of_unharvested(farm.ann) == [:pollen, :pollen] and mail_counts(since) == (0, 1)
   })
 }
 
@@ -168,7 +167,7 @@ test "if two neighbors record flowering at once, both are saved, and whoever was
       replies =
         tasks.map_index(2, i => if i == 0 { ann.post_call(anns) } else { bo.post_call(bos) })
       expect replies.all(reply => reply.status() == 200)
-      expect flags(ann) == [:pollen, :pollen]
+      expect clashes_of_unharvested(ann) == [:pollen, :pollen]
     })
 
     expect mail_counts(since) is (1, 0) | (0, 1)

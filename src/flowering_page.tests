@@ -1,11 +1,11 @@
-// Recording flowering on the page. margin.tests describes the trials.
+// Recording flowering on the page.
 import test_tabs { css }
 import server/scenarios { checkpoint }
-import ./alerts { mail_counts }
-import ./helpers { booking, flowering, harvesting, open_farm, plots_that }
+import ./helpers {
+  booking, farm_with_margin, flowering, harvesting, mail_counts, on, open_farm, plots_that,
+}
 import ./main { play }
-import ./margin { farm_with_margin, sow_both, sow_hybrids }
-import ./overdue { on }
+import ./sample_trials { sow_both, sow_hybrids }
 
 with scenarios, test_tabs
 
@@ -79,7 +79,7 @@ test "the prompt opens the form, and goes once there's a record" {
     tab.click("Save")
     expect tab.is_visible("The flowering is recorded.") and tab.count(css(".prompt")) == 0
     tab.type("Day shown", "9")
-    expect plots_that(tab, ".look-flowering") == "A1"
+    expect plots_that(tab, ".look-flowering") == "A1 A2"
   })
 }
 
@@ -93,7 +93,7 @@ test "the other forms leave recorded flowering alone, and see no close call betw
     tab = ann.open_tab("/trials/{hybrids}/edit")
     expect tab.is_disabled("Flowering starts") and tab.is_disabled("Flowering ends")
     tab.type("Harvest", "2027-09-05")
-    expect plots_that(tab, ".look-works") == "A1" and tab.count(css(".advice")) == 0
+    expect plots_that(tab, ".look-works") == "A1 A2" and tab.count(css(".advice")) == 0
     tab.click("Save changes")
     tab.click("Correct sowing")
     tab.type("Sown on", "2027-03-03")

@@ -2,10 +2,9 @@
 import test_tabs { BrowserTab, css }
 import server/scenarios
 import ../share/schedule { Span, day, span_text }
-import ./helpers { open_farm, plan_of, shown }
+import ./helpers { on, open_farm, plan_of, shown }
 import ./main { play }
-import ./margin { sow_hybrids }
-import ./overdue { on }
+import ./sample_trials { sow_hybrids }
 import ./trials
 
 with scenarios, test_tabs

@@ -1,60 +1,17 @@
-// A crop's flowering margin. "Hybrids" is Ann's maize in A1, which flowers from June 1 to 10, and
-// "Sweet" is Bo's in B1, which flowers from June 18 to 27. So there are 7 days between them.
+// A crop's flowering margin.
 import calls { Edit, ExportCall }
 import tasks
 import server/scenarios { Checkpoint, TestClient, checkpoint, last_as_reply }
-import ../share/crop { Crop }
 import ../share/plan { Plan }
-import ../share/planting { Clash }
-import ./alerts { mail_counts }
-import ./crops
-import ./helpers { Farm, booking, harvesting, open_farm, plan_of, refusal, revising, sowing }
+import ./helpers {
+  Farm, booking, clashes_of_unharvested, farm_with_margin, harvesting, last_mail_to, mail_counts,
+  on, plan_of, refusal, revising, setting_margin, sowing,
+}
 import ./main { play }
-import ./overdue { on }
+import ./sample_trials { book_sweet, sow_both, sow_hybrids }
 import ./trials
 
 with scenarios
-
-pub fn setting_margin(client: TestClient, crop_id: Str, days: Int) -> ExportCall<Crop> {
-  was = client.send(Server.trials.board()).crops.get(crop_id) else panic("there's no such crop")
-  Server.crops.update(crop_id, Edit.of(was, Crop { ..was, flowering_margin: days }))
-}
-
-pub fn farm_with_margin(days: Int) -> Farm {
-  farm = open_farm()
-  _ = farm.manager.send(setting_margin(farm.manager, farm.maize, days))
-  farm
-}
-
-pub fn sow_hybrids(farm: Farm) -> Text {
-  id = farm.ann.send(booking("Hybrids", farm.maize, "A1", "03-01 06-01 06-10 09-01"))
-  farm.ann.send(sowing(farm.ann, id, "03-01"))
-  id
-}
-
-pub fn book_sweet(farm: Farm) -> Text {
-  farm.bo.send(booking("Sweet", farm.maize, "B1", "03-20 06-18 06-27 09-20"))
-}
-
-// Returns the ids of Hybrids and Sweet. By then it's March 20.
-pub fn sow_both(farm: Farm) -> (Text, Text) {
-  (hybrids, sweet, bo) = (sow_hybrids(farm), book_sweet(farm), on("03-20", "bo"))
-  bo.send(sowing(bo, sweet, "03-20"))
-  (hybrids, sweet)
-}
-
-// The risks of each trial that's flagged.
-pub fn flags(client: TestClient) -> List<Clash> {
-  board = client.send(Server.trials.board())
-  board.trials
-    .filter(trial => board.is_at_risk(trial))
-    .flat_map(trial => board.risks(trial).map(risk => risk.clash))
-}
-
-// This joins the lines that the mail's encoding broke.
-pub fn last_mail_to(name: Str, since: Checkpoint) -> Text {
-  last_as_reply(since.outgoing_calls("MAIL {name}@example.com")).body.replace("=\r\n", "")
-}
 
 test "a booking keeps the margin from its own crop, before and after" {
   play(() => {
@@ -96,22 +53,29 @@ test "a close call is mailed when it begins or becomes an overlap, and not when 
     (hybrids, _, ann, since) =
       (sow_hybrids(farm), book_sweet(farm), on("03-09", "ann"), checkpoint())
     ann.send(sowing(ann, hybrids, "03-03"))
-    expect flags(ann) == [:close_call, :close_call] and mail_counts(since) == (0, 1)
+    expect clashes_of_unharvested(ann) == [:close_call, :close_call]
+      and mail_counts(since) == (0, 1)
     expect last_mail_to("bo", since)
       .contains("a close call, with 5 days between their flowering and 7 needed")
 
     ann.send(sowing(ann, hybrids, "03-05"))
-    expect flags(ann) == [:close_call, :close_call] and mail_counts(since) == (0, 1)
+    expect clashes_of_unharvested(ann) == [:close_call, :close_call]
+      and mail_counts(since) == (0, 1)
     ann.send(sowing(ann, hybrids, "03-09"))
-    expect flags(ann) == [:pollen, :pollen] and mail_counts(since) == (0, 2)
+    expect clashes_of_unharvested(ann) == [:pollen, :pollen] and mail_counts(since) == (0, 2)
     expect last_mail_to("bo", since).contains("Jun 18 to Jun 18")
     ann.send(sowing(ann, hybrids, "03-05"))
-    expect flags(ann) == [:close_call, :close_call] and mail_counts(since) == (0, 2)
+    expect clashes_of_unharvested(ann) == [:close_call, :close_call]
+      and mail_counts(since) == (0, 2)
   })
 }
 
 fn flowering_until(farm: Farm, hybrids: Str, last_day: Str) -> ExportCall<Plan> {
-  revising(farm.ann, hybrids, plan_of("Hybrids", farm.maize, "A1", "03-01 06-01 {last_day} 09-01"))
+  revising(
+    farm.ann,
+    hybrids,
+    plan_of("Hybrids", farm.maize, "A1 A2", "03-01 06-01 {last_day} 09-01"),
+  )
 }
 
 test "only a manager's new margin makes a close call of sown trials, which may then narrow" {
@@ -123,7 +87,8 @@ test "only a manager's new margin makes a close call of sown trials, which may t
     expect ann.send(setting_margin(ann, farm.maize, 8)) fails e and e.kind is :forbidden
 
     _ = farm.manager.send(setting_margin(farm.manager, farm.maize, 8))
-    expect flags(ann) == [:close_call, :close_call] and mail_counts(since) == (1, 1)
+    expect clashes_of_unharvested(ann) == [:close_call, :close_call]
+      and mail_counts(since) == (1, 1)
     _ = ann.send(flowering_until(farm, hybrids, "06-17"))
     expect mail_counts(since) == (1, 1)
     expect refusal(ann, flowering_until(farm, hybrids, "06-18"))
@@ -136,9 +101,9 @@ test "a change of dates may ease an overlap to a close call" {
     farm = farm_with_margin(7)
     (ann, (hybrids, _)) = (farm.ann, sow_both(farm))
     ann.send(sowing(ann, hybrids, "03-09"))
-    eased = plan_of("Hybrids", farm.maize, "A1", "03-09 06-09 06-15 09-09")
+    eased = plan_of("Hybrids", farm.maize, "A1 A2", "03-09 06-09 06-15 09-09")
     _ = ann.send(revising(ann, hybrids, eased))
-    expect flags(ann) == [:close_call, :close_call]
+    expect clashes_of_unharvested(ann) == [:close_call, :close_call]
   })
 }
 
@@ -157,6 +122,6 @@ test "a crop that's cleared before it flowers is no close call, whatever the mar
     ann.send(harvesting(ann, hybrids, "05-31"))
     manager = on("05-31", "admin")
     _ = manager.send(setting_margin(manager, farm.maize, 60))
-    expect flags(ann) == [] and mail_counts(since) == (0, 0)
+    expect clashes_of_unharvested(ann) == [] and mail_counts(since) == (0, 0)
   })
 }

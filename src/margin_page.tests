@@ -1,10 +1,9 @@
-// How the screens flag a close call. margin.tests describes the trials.
+// How the screens flag a close call.
 import test_tabs { css }
 import server/scenarios
-import ./helpers { booking, open_farm, plots_that, sowing }
+import ./helpers { booking, farm_with_margin, on, open_farm, plots_that, sowing }
 import ./main { play }
-import ./margin { book_sweet, farm_with_margin, sow_hybrids }
-import ./overdue { on }
+import ./sample_trials { book_sweet, sow_hybrids }
 
 with scenarios, test_tabs
 
@@ -13,14 +12,14 @@ test "each screen flags a close call apart from an overlap, which comes first" {
   play(() => {
     farm = farm_with_margin(7)
     (hybrids, sweet) = (sow_hybrids(farm), book_sweet(farm))
-    dent = farm.bo.send(booking("Dent", farm.maize, "A2", "03-01 05-20 05-24 09-01"))
+    dent = farm.bo.send(booking("Dent", farm.maize, "A3", "03-01 05-20 05-24 09-01"))
     ann = on("03-12", "ann")
     ann.send(sowing(ann, hybrids, "03-03"))
     farm.bo.send(sowing(farm.bo, dent, "03-11"))
 
     // Hybrids now shares June 3 with Dent, and has 5 days between it and Sweet.
     tab = farm.bo.open_tab("/")
-    expect plots_that(tab, ".at-risk") == "A1 A2" and plots_that(tab, ".has-close-call") == "B1"
+    expect plots_that(tab, ".at-risk") == "A1 A2 A3" and plots_that(tab, ".has-close-call") == "B1"
     expect tab.texts(css(".at-risk-list a")) == ["Dent", "Sweet", "Hybrids"]
     expect tab.texts(css(".at-risk-list .close-call")) == ["Close call", "Yours"]
     expect tab.texts(css(".at-risk-list small"))[1]
@@ -31,7 +30,7 @@ test "each screen flags a close call apart from an overlap, which comes first" {
     expect tab.has_text(css(".risks.close-call"), "This trial has a close call.")
     tab.visit("/trials/{hybrids}")
     expect tab.texts(css(".facts .badge")) == ["Growing", "At risk"]
-    expect plots_that(tab, ".at-risk") == "A2" and plots_that(tab, ".has-close-call") == "B1"
+    expect plots_that(tab, ".at-risk") == "A3" and plots_that(tab, ".has-close-call") == "B1"
 
     tab.visit("/trials")
     expect tab.texts(css("tbody .badge"))

@@ -1,5 +1,4 @@
-// A sown trial whose harvest isn't recorded. "First" is Ann's wheat in A1, due on March 4, and
-// "Second" is Bo's wheat there, to be sown on April 4, the day after First's rest would end.
+// A sown trial whose harvest isn't recorded.
 import calls { Edit }
 import tasks
 import server/scenarios { TestClient, checkpoint, stored_rows, wait }
@@ -8,40 +7,15 @@ import ../share/schedule { dates, day }
 import ./account { signed_in }
 import ./farm
 import ./helpers {
-  Farm, booking, canceling, harvesting, noting_clear, open_farm, plan_of, refusal, revising, shown,
-  sowing,
+  Farm, booking, canceling, harvesting, mail_counts, names_at_risk, noting_clear, on, open_farm,
+  plan_of, refusal, revising, shown, sowing,
 }
-import ./alerts { mail_counts }
 import ./main { play }
 import ./people { id_of }
+import ./sample_trials { book_first, book_second, sow_first }
 import ./trials
 
 with scenarios
-
-pub fn book_first(farm: Farm) -> Text {
-  farm.ann.send(booking("First", farm.wheat, "A1", "03-01 03-02 03-03 03-04"))
-}
-
-pub fn book_second(farm: Farm) -> Text {
-  farm.bo.send(booking("Second", farm.wheat, "A1", "04-04 05-01 05-02 06-01"))
-}
-
-pub fn sow_first(farm: Farm) -> Text {
-  id = book_first(farm)
-  farm.ann.send(sowing(farm.ann, id, "03-01"))
-  id
-}
-
-// Lets the days pass until that one, and then signs `name` in, since their session may have ended.
-pub fn on(date: Str, name: Str) -> TestClient {
-  wait(24h * (day(date) - signed_in(name).send(Server.trials.board()).today))
-  signed_in(name)
-}
-
-pub fn flagged(client: TestClient) -> List<Text> {
-  board = client.send(Server.trials.board())
-  board.trials.filter(trial => board.is_at_risk(trial)).map(trial => trial.name)
-}
 
 const still_held =
   "That doesn't fit. “First” (ann) is overdue and its harvest isn't recorded, so it still holds A1."
@@ -50,8 +24,8 @@ test "an overdue crop flags the next booking with no mail, and keeps it from bei
   play(() => {
     farm = open_farm()
     (_, second, since) = (sow_first(farm), book_second(farm), checkpoint())
-    expect flagged(on("03-04", "bo")) == []
-    expect flagged(on("03-05", "bo")) == ["Second"]
+    expect names_at_risk(on("03-04", "bo")) == []
+    expect names_at_risk(on("03-05", "bo")) == ["Second"]
     bo = on("04-04", "bo")
     expect refusal(bo, sowing(bo, second, "04-04")) == still_held
     expect mail_counts(since) == (0, 0)
@@ -64,7 +38,7 @@ test "its late harvest is then accepted and mailed, and the plot has all of its 
     (first, second, since) = (sow_first(farm), book_second(farm), checkpoint())
     ann = on("04-04", "ann")
     ann.send(harvesting(ann, first, "04-03"))
-    expect mail_counts(since) == (0, 1) and flagged(ann) == ["Second"]
+    expect mail_counts(since) == (0, 1) and names_at_risk(ann) == ["Second"]
 
     bo = on("05-04", "bo")
     expect refusal(bo, sowing(bo, second, "05-03"))
@@ -79,7 +53,7 @@ test "if it was cut on time after all, recording that lifts the flag, with no ma
     (first, second, since) = (sow_first(farm), book_second(farm), checkpoint())
     (ann, bo) = (on("04-04", "ann"), signed_in("bo"))
     ann.send(harvesting(ann, first, "03-04"))
-    expect mail_counts(since) == (0, 0) and flagged(bo) == []
+    expect mail_counts(since) == (0, 0) and names_at_risk(bo) == []
     bo.send(sowing(bo, second, "04-04"))
   })
 }
@@ -131,7 +105,7 @@ test "a sowing that's recorded when the crop is already overdue mails whom that 
     (first, _, since) = (book_first(farm), book_second(farm), checkpoint())
     ann = on("03-10", "ann")
     ann.send(sowing(ann, first, each("03-01", "02-27")))
-    expect mail_counts(since) == (0, 1) and flagged(ann) == ["Second"]
+    expect mail_counts(since) == (0, 1) and names_at_risk(ann) == ["Second"]
   })
 }
 
@@ -196,7 +170,7 @@ test "the true harvest takes the note's place, with no second mail for the same 
     ann.send(harvesting(ann, first, cut))
     expect shown(ann, first).planting.last_day() == day(cut)
       and not shown(ann, first).is_found_clear
-    expect flagged(ann) == (if cut == "03-04" { [] } else { ["Second"] })
+    expect names_at_risk(ann) == (if cut == "03-04" { [] } else { ["Second"] })
     expect mail_counts(since) == (0, 0)
   })
 }
@@ -208,9 +182,9 @@ test "a harvest after the note's day flags and mails a booking that went by the 
     on("03-10", "admin").send(noting_clear(farm.manager, first))
     _ = farm.bo.send(booking("Sweet", farm.maize, "A1", "03-11 06-01 06-10 09-01"))
     (ann, since) = (on("03-12", "ann"), checkpoint())
-    expect flagged(ann) == []
+    expect names_at_risk(ann) == []
     ann.send(harvesting(ann, first, "03-11"))
-    expect flagged(ann) == ["Sweet"] and mail_counts(since) == (0, 1)
+    expect names_at_risk(ann) == ["Sweet"] and mail_counts(since) == (0, 1)
   })
 }
 

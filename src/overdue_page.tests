@@ -1,9 +1,9 @@
-// What the screens show of a crop whose harvest is overdue. overdue.tests describes the trials.
+// What the screens show of a crop whose harvest is overdue.
 import test_tabs { css }
 import server/scenarios
-import ./helpers { open_farm, plots_that }
+import ./helpers { on, open_farm, plots_that }
 import ./main { play }
-import ./overdue { book_first, book_second, on, sow_first }
+import ./sample_trials { book_first, book_second, sow_first }
 
 with scenarios, test_tabs
 

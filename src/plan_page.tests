@@ -6,9 +6,11 @@ import ../share/field { Field, plots }
 import ../share/planting { planted }
 import ./account { joined }
 import ./farm
-import ./helpers { Farm, booking, harvesting, open_farm, plan_of, plots_that, shown, sowing }
+import ./helpers {
+  Farm, booking, farm_with_margin, harvesting, open_farm, plan_of, plots_that, shown, sowing,
+}
 import ./main { play }
-import ./margin { farm_with_margin, sow_hybrids }
+import ./sample_trials { book_hybrids, sow_hybrids }
 import ./trials
 
 with scenarios, test_tabs
@@ -126,7 +128,7 @@ test "a close call is shaded apart from an overlap, and the offered dates keep t
     tab.type("Flowering starts", "2027-06-17")
     tab.type("Flowering ends", "2027-06-26")
     tab.type("Harvest", "2027-09-20")
-    expect plots_that(tab, ".look-close_call") == "B1 C1 A2 B2 C2 A3 B3 C3"
+    expect plots_that(tab, ".look-close_call") == "B1 C1 B2 C2 A3 B3 C3 A4 B4 C4"
     expect plots_that(tab, ".look-pollen") == ""
       and plots_that(tab, ".look-works").starts_with("D1")
     expect tab.texts(css(".reason")) == [
@@ -137,7 +139,7 @@ test "a close call is shaded apart from an overlap, and the offered dates keep t
 
     // Where a plot is near both, the overlap is shown.
     _ = farm.ann.send(booking("Late", farm.maize, "E1", "03-20 06-26 06-30 09-20"))
-    expect becomes_true(15s, () => plots_that(tab, ".look-close_call") == "B1 A2 B2 A3 B3")
+    expect becomes_true(15s, () => plots_that(tab, ".look-close_call") == "B1 B2 A3 B3 A4 B4 C4")
   })
 }
 
@@ -382,7 +384,7 @@ test "in that window, the offered dates are in view on any field of six rows, an
     )
 
     _ = farm.manager.send(Server.farm.set_layout(Edit.of(Field {}, field)))
-    _ = farm.ann.send(booking("Hybrids", farm.maize, "A1 A2", "03-01 06-01 06-10 09-01"))
+    _ = book_hybrids(farm)
     expect offers_in_view(planner_in_window(farm))
       == ["Sow 10 days earlier, on Mar 10, 2027", "Sow 10 days later, on Mar 30, 2027"]
   })

@@ -1,13 +1,12 @@
-// Searching the table of trials. download.tests describes the trials.
+// Searching the table of trials.
 import test_tabs { BrowserTab, css, open_blank_tab }
 import server/scenarios { TestClient, wait }
 import ../share/schedule { date_of, day, day_text, short_day_text }
 import ./account { signed_in }
-import ./download { download, named_farm, names_in, sow_both }
-import ./helpers { booking, flowering, harvesting, plan_of }
+import ./download { download, names_in }
+import ./helpers { booking, flowering, harvesting, named_farm, on, plan_of, setting_margin }
 import ./main { play }
-import ./margin { setting_margin }
-import ./overdue { on }
+import ./sample_trials { sow_both }
 import ./trials
 
 with scenarios, test_tabs

@@ -10,7 +10,7 @@ import ./helpers {
   Farm, booking, flowering, harvesting, open_farm, plan_of, plots_that, revising, shown, sowing,
 }
 import ./main { play }
-import ./margin { book_sweet }
+import ./sample_trials { book_hybrids, book_sweet }
 
 with scenarios, test_tabs
 
@@ -135,7 +135,7 @@ fn swap_for_h4(tab: BrowserTab) {
 test "a trial that has since been sown is shown and judged in its own plots" {
   play(() => {
     farm = open_farm()
-    id = farm.ann.send(booking("Hybrids", farm.maize, "A1 A2", "03-01 06-01 06-10 09-01"))
+    id = book_hybrids(farm)
     _ = book_sweet(farm)
     tab = farm.ann.open_tab("/trials/{id}")
     tab.click("Change")
@@ -210,7 +210,7 @@ test "whatever happens to a trial, each part of a change is either saved or said
   set_time_limit(5m)
   play(() => {
     farm = open_farm()
-    id = farm.ann.send(booking("Hybrids", farm.maize, "A1 A2", "03-01 06-01 06-10 09-01"))
+    id = book_hybrids(farm)
     tab = farm.ann.open_tab("/trials/{id}/edit")
     tab.type("Name", "Renamed")
     parts = each(changes)
