@@ -6,12 +6,12 @@ import ../share/crop { Crop }
 import ../share/planting { maize }
 import ./account { signed_in }
 import ./crops
-import ./download { rows_for }
 import ./helpers {
-  Farm, booking, flowering, harvesting, last_mail_to, mail_counts, named_farm, on, plots_that,
-  setting_margin, sowing,
+  Farm, booking, flowering, harvesting, last_mail_to, mail_counts, named_farm, on, setting_margin,
+  sowing,
 }
 import ./main { play }
+import ./page_helpers { downloaded_rows, plots_that, table_badges }
 import ./sample_trials { sow_both }
 
 with scenarios, test_tabs
@@ -24,10 +24,6 @@ fn harvest_sweet(farm: Farm) -> Text {
   hybrids
 }
 
-fn badges(client: TestClient) -> List<Text> {
-  client.open_tab("/trials").texts(css("tbody .badge"))
-}
-
 test "flowering that's recorded after a neighbor's harvest flags it, and mails its scientist" {
   play(() => {
     (hybrids, ann, since) = (harvest_sweet(named_farm()), signed_in("ann"), checkpoint())
@@ -36,11 +32,11 @@ test "flowering that's recorded after a neighbor's harvest flags it, and mails i
     mail = last_mail_to("bo", since)
     expect mail.contains("may have been cross-pollinated") and not mail.contains("at risk")
     expect mail.contains("Hybrids") and mail.contains("Jun 18 to Jun 19, 2027")
-    expect badges(ann) == ["Harvested", "Possibly crossed", "Growing", "At risk"]
+    expect table_badges(ann) == ["Harvested", "Possibly crossed", "Growing", "At risk"]
 
     ann.send(harvesting(ann, hybrids, "08-26"))
     expect mail_counts(since) == (0, 1)
-    expect rows_for(ann) == [
+    expect downloaded_rows(ann) == [
       "Sweet,Maize,Bo,B1,2027-03-20,2027-06-18,2027-06-27,no,2027-08-25,Harvested,Possibly crossed,",
       `Hybrids,Maize,Ann,"A1, A2",2027-03-01,2027-06-10,2027-06-19,yes,2027-08-26,Harvested,Possibly crossed,`,
     ]
@@ -67,7 +63,7 @@ test "a close call gives it no flag, and only a new shared day is mailed" {
       ("06-08", "06-17", 1, close),
     ] {
       ann.send(flowering(ann, hybrids, first, last))
-      expect mail_counts(since) == (0, mails) and badges(ann).join(", ") == shown
+      expect mail_counts(since) == (0, mails) and table_badges(ann).join(", ") == shown
     }
   })
 }
@@ -87,7 +83,7 @@ test "a manager's new figure flags it with no mail" {
     })))
 
     expect mail_counts(since) == (1, 0)
-    expect badges(bo) == ["Growing", "At risk", "Harvested", "Possibly crossed"]
+    expect table_badges(bo) == ["Growing", "At risk", "Harvested", "Possibly crossed"]
   })
 }
 

@@ -11,28 +11,10 @@ import ./helpers {
 }
 import ./main { play }
 import ./notebook
+import ./page_helpers { download, downloaded_names, downloaded_rows }
 import ./sample_trials { sow_both, sow_hybrids_and_book_sweet }
 
 with scenarios, test_tabs
-
-const headings = "Trial,Crop,Scientist,Plots,Sowing,Flowering starts,Flowering ends,"
-  + "Flowering recorded,Harvest,Status,Flag,Notes"
-
-// Presses the button, and returns the file's name and the rows after its headings.
-pub fn download(tab: BrowserTab) -> (Text, List<Text>) {
-  earlier = tab.downloads().size
-  tab.click("Download")
-  expect becomes_true(5s, () => tab.downloads().size == earlier + 1)
-  file = tab.downloads()[earlier]
-  text = file.body.utf8() else panic("the file isn't UTF-8")
-  lines = text.split_text("\r\n").list()
-  expect lines.first() == "\u{feff}{headings}" and lines.last() == ""
-  (file.name, lines[1..lines.size - 1].map(line => Text(line)))
-}
-
-pub fn rows_for(client: TestClient) -> List<Text> { download(client.open_tab("/trials")).1 }
-
-pub fn names_in(tab: BrowserTab) -> List<Text> { download(tab).1.map(row => Text(row.cut(',').0)) }
 
 test "with no trials, the file has only its headings" {
   play(() => {
@@ -90,7 +72,7 @@ test "no name or note splits a row, shifts a column or runs as a formula" {
     _ = farm.ann.send(revising(farm.ann, hybrids, renamed))
     save_notes(farm.ann, hybrids, "-3 °C, so \"late\"\nGröße 2 m")
     _ = farm.bo.send(Server.account.rename(Edit.of("Bo", "@Bo, Jr.")))
-    expect rows_for(farm.ann) == [
+    expect downloaded_rows(farm.ann) == [
       `Sweet,Maize,"'@Bo, Jr.",B1,2027-03-20,2027-06-18,2027-06-27,no,2027-09-20,Booked,,`,
       `'=1+1,Maize,Ann,"A1, A2",2027-03-01,2027-06-01,2027-06-10,no,2027-09-01,Growing,,`
         + `"'-3 °C, so ""late""`
@@ -129,7 +111,7 @@ test "it has recorded flowering, and the flags" {
 
     ann.send(flowering(ann, hybrids, "06-10", "06-17"))
     _ = manager.send(setting_margin(manager, farm.maize, 7))
-    expect rows_for(manager) == [
+    expect downloaded_rows(manager) == [
       "Sweet,Maize,Bo,B1,2027-03-20,2027-06-18,2027-06-27,no,2027-09-20,Growing,Close call,",
       `Hybrids,Maize,Ann,"A1, A2",2027-03-01,2027-06-10,2027-06-17,yes,2027-09-01,Flowering,Close call,`,
     ]
@@ -140,23 +122,24 @@ test "an early harvest cuts the flowering short, or leaves its dates empty" {
   play(() => {
     ((hybrids, _), ann) = (sow_both(named_farm()), on("06-05", "ann"))
     ann.send(harvesting(ann, hybrids, "06-05"))
-    expect rows_for(ann)[1]
+    expect downloaded_rows(ann)[1]
       == `Hybrids,Maize,Ann,"A1, A2",2027-03-01,2027-06-01,2027-06-05,no,2027-06-05,Harvested,,`
     ann.send(harvesting(ann, hybrids, "05-31"))
-    expect rows_for(ann)[1] == `Hybrids,Maize,Ann,"A1, A2",2027-03-01,,,no,2027-05-31,Harvested,,`
+    expect downloaded_rows(ann)[1]
+      == `Hybrids,Maize,Ann,"A1, A2",2027-03-01,,,no,2027-05-31,Harvested,,`
   })
 }
 
 test "an overdue trial has its planned harvest, until its plots are noted clear" {
   play(() => {
     ((hybrids, _), manager) = (sow_hybrids_and_book_sweet(named_farm()), on("09-05", "admin"))
-    expect rows_for(manager) == [
+    expect downloaded_rows(manager) == [
       "Sweet,Maize,Bo,B1,2027-03-20,2027-06-18,2027-06-27,no,2027-09-20,Sowing overdue,,",
       `Hybrids,Maize,Ann,"A1, A2",2027-03-01,2027-06-01,2027-06-10,no,2027-09-01,Harvest overdue,,`,
     ]
 
     manager.send(noting_clear(manager, hybrids))
-    expect rows_for(manager)[1].ends_with(",2027-09-05,Harvested,,")
+    expect downloaded_rows(manager)[1].ends_with(",2027-09-05,Harvested,,")
   })
 }
 
@@ -166,7 +149,7 @@ test "it follows the table's order, filters and search, but keeps a column that'
     _ = sow_hybrids_and_book_sweet(farm)
     tab = farm.bo.open_tab("/trials")
     tab.click(css("th button", text: "Trial"))
-    expect names_in(tab) == ["Hybrids", "Sweet"]
+    expect downloaded_names(tab) == ["Hybrids", "Sweet"]
 
     tab.click(css("button:not(th *)", showing: "Scientist"))
     tab.click(css("label", showing: "Bo"))
@@ -179,7 +162,7 @@ test "it follows the table's order, filters and search, but keeps a column that'
       == ["Sweet,Maize,Bo,B1,2027-03-20,2027-06-18,2027-06-27,no,2027-09-20,Booked,,"]
 
     tab.type("Search", "zzz")
-    expect names_in(tab) == []
+    expect downloaded_names(tab) == []
   })
 }
 

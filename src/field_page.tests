@@ -5,8 +5,9 @@ import server/scenarios { wait }
 import ../share/field { Field, plots }
 import ./account { signed_in }
 import ./farm
-import ./helpers { booking, open_farm, plan_of, plots_that, sowing }
+import ./helpers { booking, open_farm, plan_of, sowing }
 import ./main { play }
+import ./page_helpers { plots_that }
 import ./trials
 
 with scenarios, test_tabs

@@ -1,10 +1,9 @@
 // Recording flowering on the page.
 import test_tabs { css }
 import server/scenarios { checkpoint }
-import ./helpers {
-  booking, farm_with_margin, flowering, harvesting, mail_counts, on, open_farm, plots_that,
-}
+import ./helpers { booking, farm_with_margin, flowering, harvesting, mail_counts, on, open_farm }
 import ./main { play }
+import ./page_helpers { plots_that }
 import ./sample_trials { sow_both, sow_hybrids }
 
 with scenarios, test_tabs

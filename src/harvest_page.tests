@@ -4,6 +4,7 @@ import server/scenarios
 import ../share/schedule { Span, day, span_text }
 import ./helpers { on, open_farm, plan_of, shown }
 import ./main { play }
+import ./page_helpers { enter_plan }
 import ./sample_trials { sow_hybrids }
 import ./trials
 
@@ -38,12 +39,7 @@ test "the dialog says that a first harvest is final, and names the flowering tha
 }
 
 fn enter_wheat(tab: BrowserTab, harvest: Str) {
-  tab.type("Name", "Winter")
-  tab.type("Crop", "Wheat")
-  tab.type("Sowing", "2026-10-01")
-  tab.type("Flowering starts", "2027-01-10")
-  tab.type("Flowering ends", "2027-01-20")
-  tab.type("Harvest", harvest)
+  enter_plan(tab, "Winter", "Wheat", "2026-10-01 01-10 01-20 {harvest}")
 }
 
 test "the planner says when a trial will be saved as harvested" {

@@ -3,11 +3,9 @@
 // A scene begins on March 1, 2027. The field has plots of 10 m and paths of 2 m, so maize pollen,
 // which travels 25 m, gets from A1 to C1 (14 m) but not to D1 (26 m).
 import calls { Edit, ExportCall, Seen }
-import test_tabs { BrowserTab, css }
 import server/scenarios { Checkpoint, TestClient, last_as_reply, wait }
 import ../share/board { ShownTrial }
 import ../share/crop { Crop }
-import ../share/field { Field }
 import ../share/plan { Plan }
 import ../share/planting { Clash, maize, planted, summer, wheat }
 import ../share/schedule { date_of, day }
@@ -138,10 +136,4 @@ pub fn mail_counts(since: Checkpoint) -> (Int, Int) {
 // This joins the lines that the mail's encoding broke.
 pub fn last_mail_to(name: Str, since: Checkpoint) -> Text {
   last_as_reply(since.outgoing_calls("MAIL {name}@example.com")).body.replace("=\r\n", "")
-}
-
-// Names the plots on the page's map that match a selector, a row at a time.
-pub fn plots_that(tab: BrowserTab, selector: Str) -> Text {
-  names = Field {}.plots().map(plot => plot.name())
-  names.filter(name => tab.count(css("[data-plot={name}]{selector}")) == 1).join(" ")
 }

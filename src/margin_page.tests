@@ -1,8 +1,9 @@
 // How the screens flag a close call.
 import test_tabs { css }
 import server/scenarios
-import ./helpers { booking, farm_with_margin, on, open_farm, plots_that, sowing }
+import ./helpers { booking, farm_with_margin, on, open_farm, sowing }
 import ./main { play }
+import ./page_helpers { plots_that }
 import ./sample_trials { book_sweet, sow_hybrids }
 
 with scenarios, test_tabs

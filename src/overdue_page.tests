@@ -1,8 +1,9 @@
 // What the screens show of a crop whose harvest is overdue.
 import test_tabs { css }
 import server/scenarios
-import ./helpers { on, open_farm, plots_that }
+import ./helpers { on, open_farm }
 import ./main { play }
+import ./page_helpers { plots_that }
 import ./sample_trials { book_first, book_second, sow_first }
 
 with scenarios, test_tabs

@@ -1,4 +1,4 @@
-// The planner.
+// The planner. What it keeps of an unsaved plan or change is in unsaved_page.tests.
 import calls { Edit }
 import test_tabs { BrowserTab, css }
 import server/scenarios { becomes_true, wait }
@@ -6,25 +6,13 @@ import ../share/field { Field, plots }
 import ../share/planting { planted }
 import ./account { joined }
 import ./farm
-import ./helpers {
-  Farm, booking, farm_with_margin, harvesting, open_farm, plan_of, plots_that, shown, sowing,
-}
+import ./helpers { Farm, booking, farm_with_margin, harvesting, open_farm, plan_of, shown, sowing }
 import ./main { play }
+import ./page_helpers { enter_maize, plots_that, press_plot }
 import ./sample_trials { book_hybrids, sow_hybrids }
 import ./trials
 
 with scenarios, test_tabs
-
-fn enter_maize(tab: BrowserTab) {
-  tab.type("Name", "Sweet")
-  tab.type("Crop", "Maize")
-  tab.type("Sowing", "2027-04-10")
-  tab.type("Flowering starts", "2027-06-20")
-  tab.type("Flowering ends", "2027-07-04")
-  tab.type("Harvest", "2027-09-10")
-}
-
-fn press_plot(tab: BrowserTab, name: Str) { tab.click(css("[data-plot={name}]")) }
 
 test "the map shades the plots that would work, and books the chosen ones" {
   play(() => {
@@ -156,44 +144,6 @@ test "dates that are out of order or past are explained, and what was typed stay
     tab.click("It has already been sown")
     tab.click("Book these plots")
     expect tab.is_visible("Growing")
-  })
-}
-
-fn step_away(tab: BrowserTab) {
-  if each(true, false) { return tab.reload() }
-  tab.click("Calendar")
-  tab.back()
-}
-
-test "a plan is still there after a look at another screen or a reload, and gone once it's booked" {
-  play(() => {
-    tab = open_farm().bo.open_tab("/plan")
-    enter_maize(tab)
-    press_plot(tab, "D1")
-    tab.click("A week later")
-    step_away(tab)
-    expect tab.is_visible("Chosen: D1")
-    tab.click("Book these plots")
-    expect tab.texts(css("h1")) == ["Sweet"]
-    expect tab.texts(css(".details dd"))[..4]
-      == ["D1", "Apr 17, 2027", "Jun 27 to Jul 11, 2027", "Sep 17, 2027"]
-    tab.visit("/plan")
-    expect tab.value("Name") == "" and tab.is_visible("Press the plots that you want.")
-  })
-}
-
-test "so is a change to a trial, until it's canceled" {
-  play(() => {
-    farm = open_farm()
-    id = farm.ann.send(booking("Hybrids", farm.maize, "A1"))
-    tab = farm.ann.open_tab("/trials/{id}/edit")
-    press_plot(tab, "B2")
-    tab.type("Harvest", "2027-09-20")
-    step_away(tab)
-    expect tab.is_visible("Chosen: A1, B2") and tab.value("Harvest") == "2027-09-20"
-    tab.click("Cancel")
-    tab.click("Change")
-    expect tab.is_visible("Chosen: A1") and tab.value("Harvest") == "2027-09-01"
   })
 }
 
@@ -350,11 +300,7 @@ test "in a window of 1280 by 800, the button for booking is in view, on a field 
 fn planner_in_window(farm: Farm) -> BrowserTab {
   tab = farm.bo.open_tab("/plan")
   tab.resize(1280, 800)
-  enter_maize(tab)
-  tab.type("Sowing", "2027-03-20")
-  tab.type("Flowering starts", "2027-06-01")
-  tab.type("Flowering ends", "2027-06-10")
-  tab.type("Harvest", "2027-09-20")
+  enter_maize(tab, "03-20 06-01 06-10 09-20")
   tab
 }
 

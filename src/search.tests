@@ -3,9 +3,9 @@ import test_tabs { BrowserTab, css, open_blank_tab }
 import server/scenarios { TestClient, wait }
 import ../share/schedule { date_of, day, day_text, short_day_text }
 import ./account { signed_in }
-import ./download { download, names_in }
 import ./helpers { booking, flowering, harvesting, named_farm, on, plan_of, setting_margin }
 import ./main { play }
+import ./page_helpers { download, downloaded_names }
 import ./sample_trials { sow_both }
 import ./trials
 
@@ -24,7 +24,8 @@ test "it finds a flag, and the day that flowering ends" {
     ((hybrids, sweet), ann, manager) = (sow_both(farm), on("06-20", "ann"), signed_in("admin"))
     ann.send(flowering(ann, hybrids, "06-10", "06-19"))
     tab = ann.open_tab("/trials")
-    expect found(tab, "At risk") == ["Sweet", "Hybrids"] and names_in(tab) == ["Sweet", "Hybrids"]
+    expect found(tab, "At risk") == ["Sweet", "Hybrids"]
+      and downloaded_names(tab) == ["Sweet", "Hybrids"]
     for date in ["Jun 19", "2027-06-19", "2027-06-10"] { expect found(tab, date) == ["Hybrids"] }
 
     ann.send(flowering(ann, hybrids, "06-10", "06-17"))
@@ -38,7 +39,7 @@ test "it finds a flag, and the day that flowering ends" {
     bo.send(harvesting(bo, sweet, "06-20"))
     tab.reload()
     expect found(tab, "Possibly crossed") == ["Sweet", "Hybrids"]
-    expect names_in(tab) == ["Sweet", "Hybrids"]
+    expect downloaded_names(tab) == ["Sweet", "Hybrids"]
   })
 }
 
@@ -57,7 +58,7 @@ test "a day isn't found in another month's date, or in a year" {
     _ = sow_both(farm)
     tab = signed_in("ann").open_tab("/trials")
     expect found(tab, "Jun 27") == ["Sweet"] and found(tab, "Jun 1") == ["Hybrids"]
-    expect found(tab, "Jun 20") == [] and names_in(tab) == []
+    expect found(tab, "Jun 20") == [] and downloaded_names(tab) == []
     expect not tab.is_visible("No trials are booked yet.")
   })
 }

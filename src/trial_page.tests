@@ -5,8 +5,9 @@ import server/scenarios { becomes_true, wait }
 import ../share/crop { Crop }
 import ../share/planting { maize }
 import ./crops
-import ./helpers { booking, harvesting, open_farm, plan_of, plots_that, shown, sowing }
+import ./helpers { booking, harvesting, open_farm, plan_of, shown, sowing }
 import ./main { play }
+import ./page_helpers { plots_that }
 import ./trials
 
 with scenarios, test_tabs

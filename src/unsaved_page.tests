@@ -7,28 +7,24 @@ import ../share/plan { Plan }
 import ../share/planting { maize, planted }
 import ./crops { ListedCrop }
 import ./helpers {
-  Farm, booking, flowering, harvesting, open_farm, plan_of, plots_that, revising, shown, sowing,
+  Farm, booking, flowering, harvesting, open_farm, plan_of, revising, shown, sowing,
 }
 import ./main { play }
+import ./page_helpers { enter_maize, plots_that, press_plot }
 import ./sample_trials { book_hybrids, book_sweet }
 
 with scenarios, test_tabs
 
 const tick = "It has already been sown"
 
-fn enter_maize(tab: BrowserTab) {
-  tab.type("Name", "Sweet")
-  tab.type("Crop", "Maize")
-  tab.type("Sowing", "2027-03-01")
-  tab.type("Flowering starts", "2027-06-01")
-  tab.type("Flowering ends", "2027-06-10")
-  tab.type("Harvest", "2027-09-20")
-  tab.click(css("[data-plot=A1]"))
+fn plan_for_today(tab: BrowserTab) {
+  enter_maize(tab, "03-01 06-01 06-10 09-20")
+  press_plot(tab, "A1")
 }
 
 type Absence = looks_at_trials | goes_back | reloads | signs_out
 
-// Leaves Bo's planner, and comes back to it.
+// Leaves a form, and comes back to it. Looking at the trials or signing out ends at Bo's planner.
 fn step_away(tab: BrowserTab, absence: Absence) {
   match absence {
     :looks_at_trials => {
@@ -50,11 +46,43 @@ fn step_away(tab: BrowserTab, absence: Absence) {
   }
 }
 
+test "a plan is still there after a look at another screen or a reload, and gone once it's booked" {
+  play(() => {
+    tab = open_farm().bo.open_tab("/plan")
+    enter_maize(tab)
+    press_plot(tab, "D1")
+    tab.click("A week later")
+    step_away(tab, each(Absence.reloads, :goes_back))
+    expect tab.is_visible("Chosen: D1")
+    tab.click("Book these plots")
+    expect tab.texts(css("h1")) == ["Sweet"]
+    expect tab.texts(css(".details dd"))[..4]
+      == ["D1", "Apr 17, 2027", "Jun 27 to Jul 11, 2027", "Sep 17, 2027"]
+    tab.visit("/plan")
+    expect tab.value("Name") == "" and tab.is_visible("Press the plots that you want.")
+  })
+}
+
+test "so is a change to a trial, until it's canceled" {
+  play(() => {
+    farm = open_farm()
+    id = farm.ann.send(booking("Hybrids", farm.maize, "A1"))
+    tab = farm.ann.open_tab("/trials/{id}/edit")
+    press_plot(tab, "B2")
+    tab.type("Harvest", "2027-09-20")
+    step_away(tab, each(Absence.reloads, :goes_back))
+    expect tab.is_visible("Chosen: A1, B2") and tab.value("Harvest") == "2027-09-20"
+    tab.click("Cancel")
+    tab.click("Change")
+    expect tab.is_visible("Chosen: A1") and tab.value("Harvest") == "2027-09-01"
+  })
+}
+
 test "a plan comes back with its tick, which goes once it's booked or discarded" {
   set_time_limit(2m)
   play(() => {
     tab = open_farm().bo.open_tab("/plan")
-    enter_maize(tab)
+    plan_for_today(tab)
     tab.click(tick)
     step_away(tab, each(Absence.all))
     expect tab.is_checked(tick)
@@ -74,7 +102,7 @@ test "a plan comes back with its tick, which goes once it's booked or discarded"
 test "a tick doesn't count while the sowing is still to come, and its box is hidden" {
   play(() => {
     tab = open_farm().bo.open_tab("/plan")
-    enter_maize(tab)
+    plan_for_today(tab)
     tab.click(tick)
     tab.click("A week later")
     expect not tab.is_visible(tick)
@@ -94,7 +122,7 @@ test "every control of the planner comes back as it was left" {
   set_time_limit(3m)
   play(() => {
     tab = open_farm().bo.open_tab("/plan")
-    enter_maize(tab)
+    plan_for_today(tab)
     tab.type("Sowing", "2027-02-01")
     tab.type("Flowering starts", "2027-02-10")
     tab.type("Flowering ends", "2027-02-20")
@@ -113,7 +141,7 @@ test "a plan whose crop has since been removed says so, and can be booked with a
   play(() => {
     farm = open_farm()
     tab = farm.bo.open_tab("/plan")
-    enter_maize(tab)
+    plan_for_today(tab)
     tab.click("Trials")
     farm.manager.send(Server.crops.remove(Seen.of(ListedCrop { id: farm.maize, crop: maize })))
     tab.click("Plan a trial")
@@ -129,7 +157,7 @@ test "a plan whose crop has since been removed says so, and can be booked with a
 // ## A change that's left while its trial moves on
 
 fn swap_for_h4(tab: BrowserTab) {
-  for plot in ["A1", "A2", "H4"] { tab.click(css("[data-plot={plot}]")) }
+  for plot in ["A1", "A2", "H4"] { press_plot(tab, plot) }
 }
 
 test "a trial that has since been sown is shown and judged in its own plots" {
