@@ -1,15 +1,17 @@
 import test_tabs { css }
 import server/saved_state
-import server/scenarios { Checkpoint, checkpoint, kill, last_as_reply, set_peer, start, wait }
+import server/scenarios { checkpoint, kill, set_peer, start, wait }
 import ../share/board { board_with }
 import ../share/planting { Planting, planted }
 import ../share/model { DrawnBoard, DrawnPlanting }
 import ./account { joined, signed_in }
 import ./helpers {
-  Farm, booking, harvesting, last_mail_to, mail_counts, open_farm, plan_of, revising, shown, sowing,
+  Farm, booking, farm_with_margin, flowering, harvesting, last_mail_to, mail_counts, on, open_farm,
+  plan_of, revising, shown, sowing,
 }
 import ./main { play }
 import ./people { id_of }
+import ./sample_trials { sow_both }
 import ./state { Trial }
 
 with scenarios
@@ -213,23 +215,30 @@ test "an alert waits for the relay, and is dropped if there's no longer anything
   })
 }
 
-test "one about an overlap still goes if the trial has been harvested meanwhile" {
+type Cause = late_sowing | late_flowering | close_call
+
+test "one about an overlap still goes after the harvest, but not one about a close call" {
+  set_time_limit(2m)
   play(() => {
-    farm = open_farm()
-    anns = farm.ann.send(booking("Hybrids", farm.maize, "A1", "03-01 03-02 03-02 09-01"))
-    bos = farm.bo.send(booking("Sweet", farm.maize, "B1", "03-01 03-03 03-03 09-20"))
-    farm.bo.send(sowing(farm.bo, bos, "03-01"))
-    wait(24h * 3)
+    ((hybrids, sweet), ann, bo) =
+      (sow_both(farm_with_margin(7)), on("08-25", "ann"), signed_in("bo"))
     set_peer("smtp", :down)
-    farm.ann.send(sowing(farm.ann, anns, "03-02"))
-    is_harvested = each(false, true)
-    if is_harvested { farm.bo.send(harvesting(farm.bo, bos, "03-04")) }
+    (cause, is_harvested) = (each(Cause.all), each(false, true))
+    ann.send(match cause {
+      :late_sowing => sowing(ann, hybrids, "03-09")
+      :late_flowering => flowering(ann, hybrids, "06-10", "06-19")
+      :close_call => flowering(ann, hybrids, "06-10", "06-17")
+    })
+
+    if is_harvested { bo.send(harvesting(bo, sweet, "08-25")) }
     since = checkpoint()
     set_peer("smtp", :ok)
     wait(1h)
-    expect mail_counts(since) == (0, 1)
-    expect last_mail_to("bo", since)
-      .contains(if is_harvested { "may have been cross-pollinated" } else { "is at risk" })
+    is_dropped = is_harvested and cause is :close_call
+    expect mail_counts(since) == (0, if is_dropped { 0 } else { 1 })
+    expect is_dropped
+      or last_mail_to("bo", since)
+        .contains(if is_harvested { "may have been cross-pollinated" } else { "is at risk" })
   })
 }
 

@@ -1,7 +1,8 @@
-// A harvested trial that may have been cross-pollinated.
+// A harvested trial that may have been cross-pollinated. A mail that waits through its harvest is
+// in alerts.tests.
 import calls { Edit }
 import test_tabs { css }
-import server/scenarios { TestClient, checkpoint, set_peer, wait }
+import server/scenarios { TestClient, checkpoint, wait }
 import ../share/crop { Crop }
 import ../share/planting { maize }
 import ./account { signed_in }
@@ -84,22 +85,5 @@ test "a manager's new figure flags it with no mail" {
 
     expect mail_counts(since) == (1, 0)
     expect table_badges(bo) == ["Growing", "At risk", "Harvested", "Possibly crossed"]
-  })
-}
-
-test "a waiting mail about an overlap still goes after the harvest, but not one about a close call" {
-  play(() => {
-    farm = named_farm()
-    _ = farm.manager.send(setting_margin(farm.manager, farm.maize, 7))
-    ((hybrids, sweet), ann, bo) = (sow_both(farm), on("08-25", "ann"), signed_in("bo"))
-    set_peer("smtp", :down)
-    is_overlap = each(true, false)
-    ann.send(flowering(ann, hybrids, "06-10", if is_overlap { "06-19" } else { "06-17" }))
-    bo.send(harvesting(bo, sweet, "08-25"))
-    since = checkpoint()
-    set_peer("smtp", :ok)
-    wait(1h)
-    expect mail_counts(since) == (0, if is_overlap { 1 } else { 0 })
-    expect not is_overlap or last_mail_to("bo", since).contains("may have been cross-pollinated")
   })
 }

@@ -5,10 +5,7 @@ import server/scenarios { TestClient, becomes_true, wait }
 import ../share/field { Field }
 import ./account { signed_in }
 import ./farm
-import ./helpers {
-  booking, flowering, harvesting, named_farm, noting_clear, on, open_farm, plan_of, revising,
-  setting_margin,
-}
+import ./helpers { booking, flowering, harvesting, named_farm, noting_clear, on, open_farm, plan_of, revising, setting_margin }
 import ./main { play }
 import ./notebook
 import ./page_helpers { download, downloaded_names, downloaded_rows }

@@ -1,5 +1,4 @@
 import calls { Edit }
-import tasks
 import server/scenarios { TestClient, wait }
 import ../share/crop { Crop }
 import ../share/field { Field, plots }
@@ -8,7 +7,8 @@ import ../share/schedule { day }
 import ./account { signed_in }
 import ./farm
 import ./helpers {
-  Farm, booking, clashes_of_trial, harvesting, open_farm, plan_of, refusal, revising, shown, sowing,
+  Farm, booking, clashes_of_trial, harvesting, open_farm, plan_of, race, refusal, revising, shown,
+  sowing,
 }
 import ./main { play }
 import ./trials
@@ -260,13 +260,7 @@ test "if a trial is sown and moved at once from two devices, only one of those h
     id = farm.ann.send(booking("Hybrids", farm.maize, "A1", "03-01 06-01 06-10 09-01"))
     sow = sowing(farm.ann, id, "03-01")
     move = revising(farm.ann, id, plan_of("Hybrids", farm.maize, "F1", "03-01 06-01 06-10 09-01"))
-    simulate(only: [], () => {
-      replies = tasks.map_index(2, i => if i == 0 {
-        farm.ann.post_call(sow)
-      } else {
-        farm.ann.post_call(move)
-      })
-
+    race([farm.ann.new_call(sow), farm.ann.new_call(move)], replies => {
       now = shown(farm.bo, id).planting
       expect replies.count(reply => reply.status() == 200) == 1
       expect now.plots == plots(if now.is_sown() { "A1" } else { "F1" })
@@ -280,13 +274,7 @@ test "if a late sowing races a booking beside it, the booking is refused or flag
     id = farm.ann.send(booking("Hybrids", farm.maize, "A1", anns_dates))
     wait(24h * 7)
     (sow, book) = (sowing(farm.ann, id, "03-08"), booking("Sweet", farm.maize, "B1", bos_dates))
-    simulate(only: [], () => {
-      replies = tasks.map_index(2, i => if i == 0 {
-        farm.ann.post_call(sow)
-      } else {
-        farm.bo.post_call(book)
-      })
-
+    race([farm.ann.new_call(sow), farm.bo.new_call(book)], replies => {
       expect replies[0].status() == 200
       expect clashes_of_trial(farm.ann, id).size == if replies[1].status() == 200 { 1 } else { 0 }
     })

@@ -1,11 +1,10 @@
 // Recording flowering.
-import tasks
 import server/scenarios { checkpoint }
 import ../share/schedule { Span, dates, day }
 import ./account { signed_in }
 import ./helpers {
   booking, clashes_of_unharvested, farm_with_margin, flowering, harvesting, last_mail_to,
-  mail_counts, noting_clear, on, open_farm, plan_of, refusal, revising, shown, sowing,
+  mail_counts, noting_clear, on, open_farm, plan_of, race, refusal, revising, shown, sowing,
 }
 import ./main { play }
 import ./sample_trials { book_sweet, sow_both, sow_first, sow_hybrids }
@@ -163,9 +162,7 @@ test "if two neighbors record flowering at once, both are saved, and whoever was
     (ann, bo, since) = (on("06-12", "ann"), signed_in("bo"), checkpoint())
     (anns, bos) =
       (flowering(ann, hybrids, "06-05", "06-14"), flowering(bo, sweet, "06-12", "06-21"))
-    simulate(only: [], () => {
-      replies =
-        tasks.map_index(2, i => if i == 0 { ann.post_call(anns) } else { bo.post_call(bos) })
+    race([ann.new_call(anns), bo.new_call(bos)], replies => {
       expect replies.all(reply => reply.status() == 200)
       expect clashes_of_unharvested(ann) == [:pollen, :pollen]
     })

@@ -3,7 +3,8 @@
 // A scene begins on March 1, 2027. The field has plots of 10 m and paths of 2 m, so maize pollen,
 // which travels 25 m, gets from A1 to C1 (14 m) but not to D1 (26 m).
 import calls { Edit, ExportCall, Seen }
-import server/scenarios { Checkpoint, TestClient, last_as_reply, wait }
+import tasks
+import server/scenarios { Call, Checkpoint, Reply, TestClient, last_as_reply, wait }
 import ../share/board { ShownTrial }
 import ../share/crop { Crop }
 import ../share/plan { Plan }
@@ -90,6 +91,11 @@ pub fn noting_clear(client: TestClient, id: Str) -> ExportCall<()> {
 pub fn setting_margin(client: TestClient, crop_id: Str, days: Int) -> ExportCall<Crop> {
   was = client.send(Server.trials.board()).crops.get(crop_id) else panic("there's no such crop")
   Server.crops.update(crop_id, Edit.of(was, Crop { ..was, flowering_margin: days }))
+}
+
+// Sends the calls at the same time, in several orders. `check` gets their replies after each.
+pub fn race(calls: [Call], check: fn([Reply])) {
+  simulate(only: [], () => check(tasks.map_index(calls.size, i => calls[i].send())))
 }
 
 // ## What happened

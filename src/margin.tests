@@ -1,11 +1,10 @@
 // A crop's flowering margin.
 import calls { Edit, ExportCall }
-import tasks
 import server/scenarios { Checkpoint, TestClient, checkpoint, last_as_reply }
 import ../share/plan { Plan }
 import ./helpers {
   Farm, booking, clashes_of_unharvested, farm_with_margin, harvesting, last_mail_to, mail_counts,
-  on, plan_of, refusal, revising, setting_margin, sowing,
+  on, plan_of, race, refusal, revising, setting_margin, sowing,
 }
 import ./main { play }
 import ./sample_trials { book_sweet, sow_both, sow_hybrids }
@@ -34,13 +33,9 @@ test "a booking keeps the margin from its own crop, before and after" {
 test "of two scientists who book a close call at once, exactly one succeeds" {
   play(() => {
     farm = farm_with_margin(7)
-    simulate(only: [], () => {
-      replies = tasks.map_index(2, i => if i == 0 {
-        farm.ann.post_call(booking("Hybrids", farm.maize, "A1", "03-01 06-01 06-10 09-01"))
-      } else {
-        farm.bo.post_call(booking("Sweet", farm.maize, "B1", "03-20 06-17 06-26 09-20"))
-      })
-
+    hybrids = booking("Hybrids", farm.maize, "A1", "03-01 06-01 06-10 09-01")
+    sweet = booking("Sweet", farm.maize, "B1", "03-20 06-17 06-26 09-20")
+    race([farm.ann.new_call(hybrids), farm.bo.new_call(sweet)], replies => {
       expect replies.count(reply => reply.status() == 200) == 1
       expect farm.ann.send(Server.trials.board()).trials.size == 1
     })

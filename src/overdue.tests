@@ -1,6 +1,5 @@
 // A sown trial whose harvest isn't recorded.
 import calls { Edit }
-import tasks
 import server/scenarios { TestClient, checkpoint, stored_rows, wait }
 import ../share/field { Field, plots }
 import ../share/schedule { dates, day }
@@ -8,7 +7,7 @@ import ./account { signed_in }
 import ./farm
 import ./helpers {
   Farm, booking, canceling, harvesting, mail_counts, names_at_risk, noting_clear, on, open_farm,
-  plan_of, refusal, revising, shown, sowing,
+  plan_of, race, refusal, revising, shown, sowing,
 }
 import ./main { play }
 import ./people { id_of }
@@ -211,13 +210,7 @@ test "if a note races the scientist's harvest, one is saved, and the other is to
     farm = open_farm()
     (first, ann) = (sow_first(farm), on("03-10", "ann"))
     (note, cut) = (noting_clear(farm.manager, first), harvesting(ann, first, "03-04"))
-    simulate(only: [], () => {
-      replies = tasks.map_index(2, i => if i == 0 {
-        farm.manager.post_call(note)
-      } else {
-        ann.post_call(cut)
-      })
-
+    race([farm.manager.new_call(note), ann.new_call(cut)], replies => {
       is_noted = replies[0].status() == 200
       expect replies[if is_noted { 1 } else { 0 }].contains("changed_elsewhere")
       expect shown(ann, first).planting.last_day() == day(if is_noted { "03-10" } else { "03-04" })

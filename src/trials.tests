@@ -1,12 +1,11 @@
 import calls { Edit, Seen }
-import tasks
 import server/scenarios { anonymous, kill, start, wait }
 import ../share/field { Field, plots }
 import ../share/planting { maize, planted }
 import ../share/schedule { day }
 import ./account { joined }
 import ./crops { ListedCrop }
-import ./helpers { booking, canceling, open_farm, plan_of, refusal, revising, shown }
+import ./helpers { booking, canceling, open_farm, plan_of, race, refusal, revising, shown }
 import ./main { play }
 
 with scenarios
@@ -97,11 +96,11 @@ test "of four scientists who book neighboring plots at once, exactly one succeed
   play(() => {
     farm = open_farm()
     scientists = [copy farm.ann, copy farm.bo, joined("cy"), joined("di")]
-    simulate(only: [], () => {
-      replies = tasks.map_index(4, i => {
-        scientists[i].post_call(booking("Race", farm.maize, ["A1", "B1", "A2", "B2"][i]))
-      })
+    bookings = List.filled_by(4, i => {
+      scientists[i].new_call(booking("Race", farm.maize, ["A1", "B1", "A2", "B2"][i]))
+    })
 
+    race(bookings, replies => {
       expect replies.count(reply => reply.status() == 200) == 1
       expect farm.ann.send(Server.trials.board()).trials.size == 1
     })

@@ -6,9 +6,7 @@ import ../share/field { plot_names }
 import ../share/plan { Plan }
 import ../share/planting { maize, planted }
 import ./crops { ListedCrop }
-import ./helpers {
-  Farm, booking, flowering, harvesting, open_farm, plan_of, revising, shown, sowing,
-}
+import ./helpers { Farm, booking, flowering, harvesting, open_farm, plan_of, revising, shown, sowing }
 import ./main { play }
 import ./page_helpers { enter_maize, plots_that, press_plot }
 import ./sample_trials { book_hybrids, book_sweet }
