@@ -8,8 +8,8 @@ import ../share/planting { maize }
 import ./account { signed_in }
 import ./crops
 import ./helpers {
-  Farm, booking, flowering, harvesting, last_mail_to, mail_counts, named_farm, on, setting_margin,
-  sowing,
+  Farm, booking, flowering, harvesting, last_mail_to, mail_counts, named_farm, noting_clear, on,
+  plan_of, revising, setting_margin, sowing,
 }
 import ./main { play }
 import ./page_helpers { downloaded_rows, plots_that, table_badges }
@@ -85,5 +85,72 @@ test "a manager's new figure flags it with no mail" {
 
     expect mail_counts(since) == (1, 0)
     expect table_badges(bo) == ["Growing", "At risk", "Harvested", "Possibly crossed"]
+  })
+}
+
+test "correcting a harvest mails a harvested neighbor for each day that they newly share" {
+  play(() => {
+    farm = named_farm()
+    ((hybrids, sweet), ann, bo) = (sow_both(farm), on("06-28", "ann"), signed_in("bo"))
+    ann.send(flowering(ann, hybrids, "06-10", "06-19"))
+    ann.send(harvesting(ann, hybrids, "06-12"))
+    bo.send(harvesting(bo, sweet, "06-28"))
+    expect table_badges(ann) == ["Harvested", "Harvested"]
+
+    wait(1m)
+    since = checkpoint()
+    for (date, mails) in [("06-18", 1), ("06-19", 2), ("06-25", 2)] {
+      ann.send(harvesting(ann, hybrids, date))
+      expect mail_counts(since) == (0, mails)
+      expect table_badges(ann) == ["Harvested", "Possibly crossed", "Harvested", "Possibly crossed"]
+    }
+
+    renamed = plan_of("Renamed", farm.maize, "A1 A2", "03-01 06-10 06-19 09-01")
+    _ = ann.send(revising(ann, hybrids, renamed))
+    expect mail_counts(since) == (0, 2)
+  })
+}
+
+test "its page tells of a close call, but its flag and its mail only of an overlap" {
+  play(() => {
+    farm = named_farm()
+    _ = farm.manager.send(setting_margin(farm.manager, farm.maize, 7))
+    late = farm.ann.send(booking("Late", farm.maize, "C1", "03-20 07-05 07-14 09-20"))
+    (hybrids, sweet) = sow_both(farm)
+    farm.ann.send(sowing(farm.ann, late, "03-20"))
+    (ann, bo, since) = (on("08-25", "ann"), signed_in("bo"), checkpoint())
+    bo.send(harvesting(bo, sweet, "08-25"))
+    ann.send(flowering(ann, late, "07-01", "07-10"))
+    expect mail_counts(since) == (0, 0)
+    expect table_badges(bo) == ["Growing", "Close call", "Harvested", "Growing"]
+    tab = bo.open_tab("/trials/{sweet}")
+    close_call = "“Late” (Ann) is 2 m away, and a close call, with 3 days between their flowering and 7 needed. Maize pollen travels 25 m."
+    expect tab.texts(css(".risks.close-call strong")) == ["This trial had a close call."]
+    expect tab.texts(css(".reason")) == [close_call]
+
+    ann.send(flowering(ann, hybrids, "06-10", "06-19"))
+    expect mail_counts(since) == (0, 1)
+    mail = last_mail_to("bo", since)
+    expect mail.contains("Hybrids")
+      and not mail.contains("Late")
+      and not mail.contains("close call")
+    tab.reload()
+    overlap = "“Hybrids” (Ann) is 2 m away, and also flowers from Jun 18 to Jun 19, 2027. Maize pollen travels 25 m."
+    expect tab.texts(css(".risks.danger strong")) == ["This trial may have been cross-pollinated."]
+    expect tab.texts(css(".reason")) == [overlap, close_call]
+    expect tab.texts(css(".facts .badge")) == ["Harvested"]
+  })
+}
+
+test "a manager's note turns a trial at risk into one that's possibly crossed, with no mail" {
+  play(() => {
+    ((hybrids, _), ann) = (sow_both(named_farm()), on("06-20", "ann"))
+    ann.send(flowering(ann, hybrids, "06-10", "06-19"))
+    (manager, since) = (on("09-05", "admin"), checkpoint())
+    expect table_badges(manager) == ["Growing", "At risk", "Harvest overdue", "At risk"]
+    manager.send(noting_clear(manager, hybrids))
+    expect mail_counts(since) == (0, 0)
+    expect table_badges(manager) == ["Growing", "At risk", "Harvested", "Possibly crossed"]
+    expect manager.open_tab("/").texts(css(".at-risk-list a")) == ["Sweet"]
   })
 }

@@ -5,7 +5,10 @@ import server/scenarios { TestClient, becomes_true, wait }
 import ../share/field { Field }
 import ./account { signed_in }
 import ./farm
-import ./helpers { booking, flowering, harvesting, named_farm, noting_clear, on, open_farm, plan_of, revising, setting_margin }
+import ./helpers {
+  booking, flowering, harvesting, named_farm, noting_clear, on, open_farm, plan_of, revising,
+  setting_margin,
+}
 import ./main { play }
 import ./notebook
 import ./page_helpers { download, downloaded_names, downloaded_rows }
@@ -160,6 +163,21 @@ test "it follows the table's order, filters and search, but keeps a column that'
 
     tab.type("Search", "zzz")
     expect downloaded_names(tab) == []
+  })
+}
+
+test "a trial that didn't flower is ordered by when it would have, as it is on the screen" {
+  play(() => {
+    farm = named_farm()
+    _ = farm.ann.send(booking("Durum", farm.wheat, "J6", "06-01 06-25 06-30 09-01"))
+    ((_, sweet), bo) = (sow_both(farm), on("05-31", "bo"))
+    bo.send(harvesting(bo, sweet, "05-31"))
+    tab = bo.open_tab("/trials")
+    tab.click(css("th button", text: "Flowering"))
+    expect tab.texts(css("tbody td:nth-child(6)"))
+      == ["Jun 1 to Jun 10, 2027", "Didn't flower", "Jun 25 to Jun 30, 2027"]
+    expect tab.texts(css("tbody .row-link")) == ["Hybrids", "Sweet", "Durum"]
+    expect downloaded_names(tab) == ["Hybrids", "Sweet", "Durum"]
   })
 }
 

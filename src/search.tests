@@ -1,5 +1,5 @@
 // Searching the table of trials.
-import test_tabs { BrowserTab, css, open_blank_tab }
+import test_tabs { BrowserTab, css, open_blank_tab, role }
 import server/scenarios { TestClient, wait }
 import ../share/schedule { date_of, day, day_text, short_day_text }
 import ./account { signed_in }
@@ -60,6 +60,23 @@ test "a day isn't found in another month's date, or in a year" {
     expect found(tab, "Jun 27") == ["Sweet"] and found(tab, "Jun 1") == ["Hybrids"]
     expect found(tab, "Jun 20") == [] and downloaded_names(tab) == []
     expect not tab.is_visible("No trials are booked yet.")
+  })
+}
+
+test "a row needs all of the words, and its flag and dates are found even in a hidden column" {
+  play(() => {
+    ((hybrids, _), ann) = (sow_both(named_farm()), on("06-20", "ann"))
+    ann.send(flowering(ann, hybrids, "06-10", "06-19"))
+    tab = ann.open_tab("/trials")
+    if each(false, true) {
+      tab.click("Columns")
+      for column in ["Flowering", "Status"] { tab.click(role(:checkbox, column)) }
+      tab.press("escape")
+    }
+
+    expect found(tab, "risk Bo") == ["Sweet"] and found(tab, "jun 19 ann") == ["Hybrids"]
+    expect found(tab, "2027-06") == ["Sweet", "Hybrids"]
+    for search in ["Jun 27 Ann", "Jun 15", "Sep 1, 2028"] { expect found(tab, search) == [] }
   })
 }
 

@@ -6,10 +6,12 @@ import ../share/field { plot_names }
 import ../share/plan { Plan }
 import ../share/planting { maize, planted }
 import ./crops { ListedCrop }
-import ./helpers { Farm, booking, flowering, harvesting, open_farm, plan_of, revising, shown, sowing }
+import ./helpers {
+  Farm, booking, flowering, harvesting, on, open_farm, plan_of, revising, shown, sowing,
+}
 import ./main { play }
 import ./page_helpers { enter_maize, plots_that, press_plot }
-import ./sample_trials { book_hybrids, book_sweet }
+import ./sample_trials { book_hybrids, book_sweet, sow_both }
 
 with scenarios, test_tabs
 
@@ -185,6 +187,24 @@ test "a trial that has since been sown is shown and judged in its own plots" {
       == planted(farm.maize, "A1 A2", "03-01 06-01 06-12 09-01", :sown)
     tab.click("Change")
     expect tab.count(css(".not-put-back")) == 0
+  })
+}
+
+test "once its flowering is recorded, a change loses only its days of flowering" {
+  play(() => {
+    (hybrids, _) = sow_both(open_farm())
+    tab = on("06-05", "ann").open_tab("/trials/{hybrids}")
+    tab.click("Change")
+    tab.type("Name", "Hybrids 2")
+    tab.type("Flowering ends", "2027-06-12")
+    tab.type("Harvest", "2027-09-05")
+    tab.back()
+    tab.click("Record flowering")
+    tab.click("Save")
+    tab.click("Change")
+    expect tab.texts(css(".not-put-back li")) == ["Flowering ends: Jun 12, 2027"]
+    expect ["Name", "Flowering starts", "Flowering ends", "Harvest"].map(it => tab.value(it))
+      == ["Hybrids 2", "2027-06-05", "2027-06-14", "2027-09-05"]
   })
 }
 
