@@ -65,8 +65,8 @@ pub fn Board.risks_to(self, id: Str, planting: Planting) -> List<Risk> {
   risks
 }
 
-// Whether a trial is flagged. Once it's harvested there's nothing to be done, so only its own page
-// tells of a clash.
+// Whether a trial has a risk, even just a close call, and isn't harvested. flags.stet says which
+// flag that gives it, and which a harvested trial can have.
 pub fn Board.is_at_risk(self, trial: ShownTrial) -> Bool {
   claim result
     == (trial.planting.stage is :booked | :sown and any other in @trials {

@@ -7,6 +7,7 @@ import server/jobs
 import server/mail
 import ../share/board { Board, ShownTrial }
 import ../share/crossing
+import ../share/flags { Flag, flag_of }
 import ../share/overdue { is_overdue }
 import ../share/schedule { Day }
 import ./access
@@ -81,38 +82,32 @@ fn send(mailer: Mailer, site_url: Href, trial_id: Str) {
   scientist = database.members().get(db.trials.get(trial_id)?.scientist_id else return) else return
   board = access.board(db, scientist.id, today_at(db.field, Clock.now()))
   trial = board.trial(trial_id) else return
-  if scientist.disabled or not has_flag(board, trial) { return }
+  if scientist.disabled { return }
+  flag = flag_of(board, trial) else return
 
   address = smtp.Address.parse_international(scientist.name)
     else fail jobs.give_up(error.other("bad address"))
   message = smtp.Mail {
     sender: smtp.Mailbox { name: "Field Plots", address: mailer.sender },
     to: [smtp.Mailbox { name: "", address }],
-    subject: "One of your trials {predicament(trial)}",
-    text: alert_text(board, trial, "{site_url}/trials/{trial_id}"),
+    subject: "One of your trials {predicament(flag)}",
+    text: alert_text(board, trial, flag, "{site_url}/trials/{trial_id}"),
   }
 
   jobs.require_sent(mail.try_send_smtp(mailer.relay, "", message))
 }
 
-fn has_flag(board: Board, trial: ShownTrial) -> Bool {
-  board.is_at_risk(trial) or crossing.is_possibly_crossed(board, trial)
+table predicament(flag: Flag) -> Str {
+  :at_risk or :close_call => "is at risk"
+  :possibly_crossed       => "may have been cross-pollinated"
 }
 
-fn predicament(trial: ShownTrial) -> Str {
-  if trial.planting.stage is :harvested(_) {
-    "may have been cross-pollinated"
-  } else {
-    "is at risk"
-  }
-}
-
-fn alert_text(board: Board, trial: ShownTrial, link: Href) -> Text {
-  proved require has_flag(board, trial)  // Nobody is warned of a trial that no screen flags.
+fn alert_text(board: Board, trial: ShownTrial, flag: Flag, link: Href) -> Text {
+  proved require flag_of(board, trial) == flag  // Nobody is warned of a trial that no screen flags.
 
   // A close call is no reason to doubt harvested seed.
   reasons = board.risks(trial)
-    .filter(risk => risk.clash is :pollen or trial.planting.stage is not :harvested(_))
+    .filter(risk => risk.clash is :pollen or flag is not :possibly_crossed)
     .map(risk => board.explain(risk.clash, trial.planting, risk.other))
-  "Your trial “{trial.name}” {predicament(trial)}.\n\n{reasons.join("\n")}\n\n{link}\n"
+  "Your trial “{trial.name}” {predicament(flag)}.\n\n{reasons.join("\n")}\n\n{link}\n"
 }

@@ -5,7 +5,10 @@ import ../share/board { board_with }
 import ../share/planting { Planting, planted }
 import ../share/model { DrawnBoard, DrawnPlanting }
 import ./account { joined, signed_in }
-import ./helpers { Farm, booking, farm_with_margin, flowering, harvesting, last_mail_to, mail_counts, on, open_farm, plan_of, revising, shown, sowing }
+import ./helpers {
+  Farm, booking, farm_with_margin, flowering, harvesting, last_mail_to, mail_counts, on, open_farm,
+  plan_of, revising, shown, sowing,
+}
 import ./main { play }
 import ./people { id_of }
 import ./sample_trials { sow_both }

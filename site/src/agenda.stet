@@ -1,14 +1,15 @@
 // The trials that are at risk, and what the person has to do next.
 import icons { Icon }
 import ../../share/board { Board, ShownTrial }
+import ../../share/flags { flag_until_harvest }
 import ../../share/planting { Planting }
 import ../../share/schedule { Day }
 import ./fieldwork_forms { RecordFlowering }
-import ./status { RiskBadge, flag_of }
+import ./status { RiskBadge }
 
 pub view Agenda(board: Board) {
   live at_risk = board.trials
-    .filter_map(trial => flag_of(board, trial).map(flag => (trial, flag)))
+    .filter_map(trial => flag_until_harvest(board, trial).map(flag => (trial, flag)))
     .sorted_by(((trial, _)) => not trial.is_mine)
   live steps = board.trials
     .filter(trial => trial.is_mine)

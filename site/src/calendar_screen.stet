@@ -2,10 +2,10 @@
 import icons { Icon }
 import time { Date }
 import ../../share/board { Board }
+import ../../share/flags { flag_until_harvest }
 import ../../share/schedule { Span, date_of }
 import ../../src/trials
 import ./frame { Shell }
-import ./status { flag_of }
 import ./timeline { Bar, Timeline, bar_of }
 
 view CalendarScreen(year: Int? = none) at "/calendar" in Shell {
@@ -50,6 +50,6 @@ fn bars_in(board: Board, window: Span) -> List<Bar> {
     .map(trial => {
       bar = bar_of(trial)
       crop = board.crop_of(trial.planting)
-      Bar { ..bar, detail: "{crop.name} · {bar.detail}", flag: flag_of(board, trial) }
+      Bar { ..bar, detail: "{crop.name} · {bar.detail}", flag: flag_until_harvest(board, trial) }
     })
 }

@@ -3,7 +3,7 @@ import icons { Icon }
 import extra/data_table/cells { Cell }
 import ../../share/crop { Color }
 import ../../share/field { Field, Plot, column_letter }
-import ./status { Flag }
+import ../../share/flags { Flag }
 
 pub type Look =
   | free

@@ -2,6 +2,7 @@
 import icons { Icon }
 import ../../share/board { Board, ShownTrial }
 import ../../share/field { Plot }
+import ../../share/flags { Flag, flag_until_harvest }
 import ../../share/planting { Planting }
 import ../../share/schedule { Day, day_text, span_text }
 import ../../src/account
@@ -9,7 +10,7 @@ import ../../src/trials
 import ./agenda { Agenda }
 import ./field_map { FieldMap, Key, Look, Tile }
 import ./frame { Shell }
-import ./status { CropLabel, Flag, flag_of }
+import ./status { CropLabel }
 
 view FieldScreen() at "/" in Shell {
   live board = await Server.trials.board()
@@ -17,7 +18,7 @@ view FieldScreen() at "/" in Shell {
   var days_ahead: Int = 0
   var picked: Plot? = none
   live day = Day(@board.today + @days_ahead)
-  live flags = Map.of(@board.trials, trial => (trial.id, flag_of(@board, trial)))
+  live flags = Map.of(@board.trials, trial => (trial.id, flag_until_harvest(@board, trial)))
   live tiles = tiles_on(@board, @day, @flags, @picked)
 
   <title>"The field"</title>

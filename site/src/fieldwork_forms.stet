@@ -5,12 +5,13 @@ import time { Date }
 import widgets/dialog
 import widgets/toasts
 import ../../share/board { Board, ShownTrial }
+import ../../share/flags { flag_for }
 import ../../share/planting { Planting }
 import ../../share/schedule { Day, Span, date_of, day_text, span_text }
 import ../../src/farm
 import ../../src/fieldwork
 import ./frame { Input }
-import ./status { Flag, RiskWarning }
+import ./status { RiskWarning }
 
 table Work | title: Str       | date_label: Str {
   sowing   | "Record sowing"  | "Sown on"
@@ -127,7 +128,7 @@ view Preview(board: Board, trial: ShownTrial, now: Planting) {
 // What would threaten the trial `id` if it had this planting.
 view Reasons(board: Board, id: Str, planting: Planting) {
   for risk in board.risks_to(id, planting) key "{risk.other.id} {risk.clash.name}" {
-    flag = if risk.clash is :close_call { Flag.close_call } else { Flag.at_risk }
+    flag = flag_for(risk.clash)
     <p class="alert {flag.tone} preview">{board.explain(risk.clash, planting, risk.other)}</p>
   }
 }

@@ -4,11 +4,11 @@ import time { Date }
 import ../../share/board { Board, ShownTrial }
 import ../../share/field { Plot, plot_names }
 import ../../share/fit
+import ../../share/flags { Flag }
 import ../../share/plan { Plan, read_schedule }
 import ../../share/planting { Clash, Planting }
 import ../../share/schedule { day_text, farthest_days }
 import ./field_map { FieldMap, Key, Look, Tile }
-import ./status { Flag }
 import ./timeline { SameCropTimeline }
 
 // `saved` is the trial that's being changed, and `children` are the form's buttons.

@@ -1,9 +1,10 @@
 // Where a trial stands today, and the small views that say so.
 import icons { Icon }
 import locale
-import ../../share/board { Board, Risk, ShownTrial }
+import ../../share/board { Board }
 import ../../share/crop { Crop }
-import ../../share/planting { Clash, Planting }
+import ../../share/flags { Flag }
+import ../../share/planting { Planting }
 import ../../share/schedule { Day }
 
 pub table Status  | label: Str        | tone: Literal {
@@ -27,31 +28,6 @@ pub fn status_of(planting: Planting, today: Day) -> Status {
 }
 
 pub view StatusBadge(status: Status) { <span class="badge {status.tone}">{status.label}</span> }
-
-pub table Flag     | label: Str         | tone: Literal {
-  at_risk          | "At risk"          | "danger"
-  close_call       | "Close call"       | "close-call"
-  possibly_crossed | "Possibly crossed" | "danger"
-}
-
-// A flag shows a close call only if there's nothing worse.
-pub fn flag_for(risks: [Risk]) -> Flag? {
-  if risks.is_empty() { return none }
-  if risks.all(risk => risk.clash is :close_call) { :close_call } else { :at_risk }
-}
-
-// The flag of a trial that isn't harvested, which every screen shows.
-pub fn flag_of(board: Board, trial: ShownTrial) -> Flag? {
-  claim (result is not none) == board.is_at_risk(trial) and result != :possibly_crossed
-  claim (result == :at_risk)
-    == (trial.planting.stage is :booked | :sown and any other in board.trials {
-      any clash: Clash {
-        clash is not :close_call and board.is_risk(trial.id, trial.planting, clash, other)
-      }
-    })
-
-  if trial.planting.stage is :harvested(_) { none } else { flag_for(board.risks(trial)) }
-}
 
 pub view FlagIcon(flag: Flag) {
   match flag {

@@ -1,9 +1,10 @@
 // Trials as bars along a calendar, with their flowering picked out.
 import ../../share/board { Board, ShownTrial }
 import ../../share/field { plot_names }
+import ../../share/flags { Flag }
 import ../../share/planting { Planting }
 import ../../share/schedule { Day, Span, date_of, month_text, span_text }
-import ./status { Flag, FlagIcon }
+import ./status { FlagIcon }
 
 // `trial_id` is none for a trial that isn't booked yet.
 pub data Bar {

@@ -4,8 +4,8 @@ import icons { Icon }
 import router
 import widgets/dialog
 import ../../share/board { Board, Risk, ShownTrial }
-import ../../share/crossing { is_possibly_crossed }
 import ../../share/field { Plot, plot_names }
+import ../../share/flags { Flag, flag_of, flag_until_harvest, worst_flag }
 import ../../share/planting { Stage }
 import ../../share/schedule { day_text, span_text }
 import ../../src/account
@@ -14,7 +14,7 @@ import ./field_map { FieldMap, Key, Tile }
 import ./fieldwork_forms { Fieldwork, NoteClear }
 import ./frame { Shell }
 import ./notebook_form { NotebookCard }
-import ./status { CropLabel, Flag, FlagIcon, RiskBadge, StatusBadge, flag_for, flag_of, status_of }
+import ./status { CropLabel, FlagIcon, RiskBadge, StatusBadge, status_of }
 import ./timeline { SameCropTimeline }
 
 view TrialScreen(id: Text) at "/trials/{id}" in Shell {
@@ -29,6 +29,8 @@ view TrialScreen(id: Text) at "/trials/{id}" in Shell {
 }
 
 view TrialPage(board: Board, trial: ShownTrial, is_manager: Bool) {
+  live risks = board.risks(trial)
+
   <title>{trial.name}</title>
   <header>
     <hgroup>
@@ -37,7 +39,7 @@ view TrialPage(board: Board, trial: ShownTrial, is_manager: Bool) {
         <CropLabel crop={board.crop_of(trial.planting)}/>
         <span>{trial.scientist}</span>
         <StatusBadge status={status_of(trial.planting, board.today)}/>
-        if flag_of(board, trial) is some(flag) { <RiskBadge flag={flag}/> }
+        if flag_until_harvest(board, trial) is some(flag) { <RiskBadge flag={flag}/> }
       </p>
     </hgroup>
     if trial.is_mine and not trial.planting.is_sown() { <CancelButton trial={trial}/> }
@@ -45,7 +47,7 @@ view TrialPage(board: Board, trial: ShownTrial, is_manager: Bool) {
       <a class="button" href="/trials/{trial.id}/edit"><Icon name={icons.pencil}/>"Change"</a>
     }
   </header>
-  <Risks board={board} trial={trial}/>
+  if not @risks.is_empty() { <Risks board={board} trial={trial} risks={@risks}/> }
   <div class="two-panes">
     <div class="stack">
       <div class="card stack">
@@ -55,7 +57,7 @@ view TrialPage(board: Board, trial: ShownTrial, is_manager: Bool) {
       </div>
       if trial.is_mine { <NotebookCard trial_id={trial.id}/> }
     </div>
-    <TrialMap board={board} trial={trial}/>
+    <TrialMap board={board} trial={trial} risks={@risks}/>
   </div>
 }
 
@@ -88,18 +90,16 @@ view CancelButton(trial: ShownTrial) {
   </button>
 }
 
-view Risks(board: Board, trial: ShownTrial) {
-  live risks = board.risks(trial)
-
-  worst = flag_for(@risks) else return
-  flag = if is_possibly_crossed(board, trial) { Flag.possibly_crossed } else { worst }
+view Risks(board: Board, trial: ShownTrial, risks: [Risk]) {
+  // The one risk that gives no flag is a harvested trial's close call, which only shows here.
+  flag = flag_of(board, trial) else Flag.close_call
 
   <div class="alert {flag.tone} risks" role="status">
     <FlagIcon flag={flag}/>
     <div>
       <strong>{risk_heading(flag, trial.planting.stage)}</strong>
       <ul>
-        for risk in @risks key "{risk.other.id} {risk.clash.name}" {
+        for risk in risks key "{risk.other.id} {risk.clash.name}" {
           <li>
             <span class="reason">{board.explain(risk.clash, trial.planting, risk.other)}</span>
             " "
@@ -173,10 +173,9 @@ fn lateness(trial: ShownTrial) -> Text {
   " ({delay.abs().with_noun("day", "days")} {if delay > 0 { "late" } else { "early" }})"
 }
 
-view TrialMap(board: Board, trial: ShownTrial) {
+view TrialMap(board: Board, trial: ShownTrial, risks: [Risk]) {
   live crop = board.crop_of(trial.planting)
-  live risks = board.risks(trial)
-  live tiles = board.field.plots().map(plot => tile(board, trial, @risks, plot))
+  live tiles = board.field.plots().map(plot => tile(board, trial, risks, plot))
 
   <div class="stack">
     <FieldMap
@@ -184,14 +183,14 @@ view TrialMap(board: Board, trial: ShownTrial) {
       tiles={@tiles}
       label="This trial's plots"
       on.pick={
-        if risks_from(value, @risks).first() is some(risk) {
+        if risks_from(value, risks).first() is some(risk) {
           router.push("/trials/{risk.other.id}")
         }
       }
     >
       <Key look={:flowering} color={@crop.color} label="This trial"/>
       <Key look={:pollen} label="Its pollen's reach, {@crop.pollen_distance.with_commas()} m"/>
-      if not @risks.is_empty() { <Key look={:taken} label="A trial that it clashes with"/> }
+      if not risks.is_empty() { <Key look={:taken} label="A trial that it clashes with"/> }
     </FieldMap>
     <SameCropTimeline board={board} id={trial.id} planting={trial.planting}/>
   </div>
@@ -210,10 +209,10 @@ fn tile(board: Board, trial: ShownTrial, risks: [Risk], plot: Plot) -> Tile {
       look: :flowering,
       color: crop.color,
       description: "this trial",
-      flag: flag_for(here),
+      flag: worst_flag(here),
     }
   } else if here.first() is some(risk) {
-    Tile { plot, look: :taken, description: risk.other.title(), flag: flag_for(here) }
+    Tile { plot, look: :taken, description: risk.other.title(), flag: worst_flag(here) }
   } else if not board.field.is_open(plot) {
     Tile { plot, look: :closed, description: "closed" }
   } else if ours.any(source => board.field.is_within(crop.pollen_distance, source, plot)) {

@@ -7,13 +7,14 @@ import ../../share/board { Board, ShownTrial }
 import ../../share/crop { Crop }
 import ../../share/crossing
 import ../../share/field { plot_names }
+import ../../share/flags { Flag, all_flags }
 import ../../share/schedule { date_of, day_text, span_text }
 import ../../share/spreadsheet
 import ../../src/notebook { Notes }
 import ../../src/trials
 import ./date_search { NamedDate, dates_in }
 import ./frame { Shell }
-import ./status { CropLabel, Flag, RiskBadge, Status, StatusBadge, flag_of, status_of }
+import ./status { CropLabel, RiskBadge, Status, StatusBadge, status_of }
 
 data TrialRow {
   id: Text,
@@ -41,14 +42,8 @@ fn rows_of(board: Board) -> List<TrialRow> {
       == crossing.possibly_crossed(board).has(board.trials[i].id)
   }
 
-  crossed = crossing.possibly_crossed(board)
-  board.trials.map(trial => {
-    row_of(
-      board,
-      trial,
-      if crossed.has(trial.id) { :possibly_crossed } else { flag_of(board, trial) },
-    )
-  })
+  flags = all_flags(board)
+  List.filled_by(flags.size, i => row_of(board, board.trials[i], flags[i]))
 }
 
 fn row_of(board: Board, trial: ShownTrial, flag: Flag?) -> TrialRow {
