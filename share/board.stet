@@ -76,61 +76,6 @@ pub fn Board.is_at_risk(self, trial: ShownTrial) -> Bool {
   trial.planting.stage is not :harvested(_) and not @risks(trial).is_empty()
 }
 
-// The flagged trials that have a risk that they didn't have `before`, or share a day of flowering
-// with a neighbor that they didn't. Nobody is mailed of a flag that an overdue crop raises as the
-// days pass, so a risk is also new if it's new by the recorded dates alone.
-pub fn Board.newly_at_risk(self, before: Board) -> List<ShownTrial> {
-  claim every trial in @trials {
-    if @needs_warning(before, trial) { result.has(trial) }
-  }
-
-  claim every trial in result { @trials.has(trial) and @needs_warning(before, trial) }
-
-  (recorded, recorded_before) = (@as_recorded(), before.as_recorded())
-  @trials.filter(trial => {
-    is_new = @is_at_risk(trial)
-      and (@is_newly_at_risk(before, trial) or recorded.is_newly_at_risk(recorded_before, trial))
-    prove is_new == @needs_warning(before, trial)
-    is_new
-  })
-}
-
-// The board as it would be if no crop counted as standing past its planned harvest.
-fn Board.as_recorded(self) -> Board {
-  claim result.field == @field and result.crops == @crops and result.trials.size == @trials.size
-  claim every i in 0..@trials.size {
-    result.trials[i].id == @trials[i].id
-      and result.trials[i].counted() == @trials[i].planting
-      and result.trials[i].planting == @trials[i].planting
-  }
-
-  Board { ..self, trials: @trials.map(trial => ShownTrial { ..trial, standing: none }) }
-}
-
-fn Board.is_newly_at_risk(self, before: Board, trial: ShownTrial) -> Bool {
-  claim result == @has_new_risk(before, trial)
-
-  if trial.planting.stage is :harvested(_) { return false }
-  risks = @risks(trial)
-  if risks.is_empty() { return false }
-  was = before.trial(trial.id) else return true
-  known = before.risks(was)
-  risks.any(risk => not known.any(it => is_same_risk(was, it, trial, risk)))
-}
-
-// Whether a `risk` to a trial is no more than one that was `known` of it as it `was`.
-fn is_same_risk(was: ShownTrial, known: Risk, trial: ShownTrial, risk: Risk) -> Bool {
-  if not includes(known.clash, risk.clash) or known.other.id != risk.other.id { return false }
-  known_days = was.planting.flowering_with(known.other.planting)
-  risk.clash is not :pollen or known_days.covers(trial.planting.flowering_with(risk.other.planting))
-}
-
-// A plot that was still held hadn't rested either, so it's no news that it's now only unrested. Nor
-// is it that an overlap is now only a close call.
-fn includes(known: Clash, clash: Clash) -> Bool {
-  known == clash or (known, clash) is (:occupied, :unrested) | (:pollen, :close_call)
-}
-
 // The board as it would be if the trial `id` had this planting.
 pub fn Board.with_planting(self, id: Str, planting: Planting) -> Board {
   trials =
@@ -253,68 +198,4 @@ spec fn Board.are_all_risks(self, id: Str, ours: Planting, risks: [Risk]) -> Boo
         if @is_risk(id, ours, clash, other) { risks.has(Risk { clash, other }) }
       }
     }
-}
-
-// It has gained a risk, or it's flagged and has gained one that the recorded dates didn't give it.
-pub spec fn Board.needs_warning(self, before: Board, trial: ShownTrial) -> Bool {
-  opaque
-
-  @has_new_risk(before, trial)
-    or (@is_at_risk(trial) and @as_recorded().has_new_risk(before.as_recorded(), trial))
-}
-
-// A day of flowering that it didn't share with that trial counts as a new risk too.
-spec fn Board.has_new_risk(self, before: Board, trial: ShownTrial) -> Bool {
-  trial.planting.stage is :booked | :sown and any other in @trials {
-    any clash: Clash {
-      @is_risk(trial.id, trial.planting, clash, other) and match clash {
-        :occupied => not before.had_risk(trial.id, :occupied, other.id)
-        :unrested => not before.had_risk(trial.id, :unrested, other.id)
-          and not before.had_risk(trial.id, :occupied, other.id)
-        :pollen => not before.had_these_days(trial, other)
-        :close_call => not before.had_risk(trial.id, :close_call, other.id)
-          and not before.had_risk(trial.id, :pollen, other.id)
-      }
-    }
-  }
-}
-
-// Whether the two could already cross-pollinate, on each of the days that they now share.
-spec fn Board.had_these_days(self, ours: ShownTrial, theirs: ShownTrial) -> Bool {
-  @trial(ours.id) is some(trial) and any other in @trials {
-    other.id == theirs.id and @is_risk(ours.id, trial.planting, :pollen, other) and every day: Int {
-      if both_flower(ours, theirs, day) { both_flower(trial, other, day) }
-    }
-  }
-}
-
-spec fn both_flower(a: ShownTrial, b: ShownTrial, day: Int) -> Bool {
-  a.planting.flowering().has(day) and b.planting.flowering().has(day)
-}
-
-spec fn Board.had_risk(self, id: Str, clash: Clash, other_id: Str) -> Bool {
-  @trial(id) is some(trial) and any other in @trials {
-    other.id == other_id and @is_risk(id, trial.planting, clash, other)
-  }
-}
-
-// A change to a planting that gives it no new clash, which the server asks of all but some sowings
-// and harvests, is no new kind of risk to another. `crop` is the crop of `theirs`.
-pub proof fn old_clashes_are_no_new_risk(
-  field: Field,
-  crop: Crop,
-  theirs: Planting,
-  was: Planting,
-  now: Planting,
-) {
-  require every clash: Clash {
-    if clashes(clash, field, crop, now, theirs) {
-      clashes(clash, field, crop, was, theirs)
-        or (clash is :close_call and clashes(:pollen, field, crop, was, theirs))
-    }
-  }
-
-  claim every clash in threats(field, crop, theirs, now) {
-    any known in threats(field, crop, theirs, was) { includes(known, clash) }
-  }
 }

@@ -6,8 +6,8 @@ import server/backend { Tx }
 import server/jobs
 import server/mail
 import ../share/board { Board, ShownTrial }
-import ../share/crossing
 import ../share/flags { Flag, flag_of }
+import ../share/new_risks { gains_a_shared_day, needs_warning, newly_at_risk, newly_crossed }
 import ../share/overdue { is_overdue }
 import ../share/schedule { Day }
 import ./access
@@ -53,17 +53,19 @@ fn is_harmless(before: State, after: State, today: Day) -> Bool {
 // Whoever made the change has been shown what it would do, and gets no mail.
 fn add_alerts(edit tx: Tx, before: Board, after: Board) {
   claim every trial in after.trials {
-    if after.needs_warning(before, trial) and not trial.is_mine { add_alert(_, trial.id) called }
+    if needs_warning(before, after, trial) and not trial.is_mine { add_alert(_, trial.id) called }
   }
 
   // Nobody is left unaware of a new shared day of flowering, however their trial stands.
   claim every trial in after.trials {
-    if crossing.gains_a_shared_day(before, after, trial) and not trial.is_mine {
+    if gains_a_shared_day(before, after, trial) and not trial.is_mine {
       add_alert(_, trial.id) called
     }
   }
 
-  affected = after.newly_at_risk(before) + crossing.newly_crossed(before, after)
+  // The first leaves out harvested trials. The second has them, but finds only shared days, and
+  // none that come from a manager's figure. A trial that both find gets one mail.
+  affected = newly_at_risk(before, after) + newly_crossed(before, after)
   ids = Set.of(affected.filter(trial => not trial.is_mine).map(trial => trial.id))
   for id in ids { add_alert(edit tx, id) }
 }

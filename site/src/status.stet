@@ -4,6 +4,7 @@ import locale
 import ../../share/board { Board }
 import ../../share/crop { Crop }
 import ../../share/flags { Flag }
+import ../../share/new_risks { newly_at_risk }
 import ../../share/planting { Planting }
 import ../../share/schedule { Day }
 
@@ -46,7 +47,7 @@ pub view CropLabel(crop: Crop) {
 
 // Names the trials that a change would put at risk, before it's saved.
 pub view RiskWarning(before: Board, after: Board) {
-  live titles = after.newly_at_risk(before).map(trial => trial.title())
+  live titles = newly_at_risk(before, after).map(trial => trial.title())
 
   if not @titles.is_empty() {
     <p class="alert warning risk-warning" role="status">
