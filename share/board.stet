@@ -17,7 +17,8 @@ pub data ShownTrial {
   standing: Planting? = none,
 }
 
-// What the other trials, the map and the planner take its planting to be.
+// Its planting, through today if it's overdue and counts as standing. The other trials, the map and
+// the planner go by this.
 pub fn ShownTrial.counted(self) -> read Planting {
   claim result == (@standing else @planting)
 

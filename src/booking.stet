@@ -105,14 +105,14 @@ pub fn save(
   may_add_risk: Bool = false,
 ) {
   // A caller that got this wrong would let a clash in, or refuse to record what has happened.
-  proved require db.counted_trial(id) is some(stored)
+  proved require db.trial_with_managers_note(id) is some(stored)
     and may_add_risk == trial_rules.may_add_risk(stored, trial.planting)
 
   // Only `fieldwork.record_flowering` makes or moves a record of flowering.
   proved require db.trials.row(id) is some(row)
     and trial_rules.keeps_its_record(row.planting, trial.planting)
 
-  spec was = old db.counted_trial(id)
+  spec was = old db.trial_with_managers_note(id)
   claim if succeeds
       and trial_rules.is_booked_apart(db, id, old db.trials.row(id), trial) returns holds {
     holds
@@ -137,7 +137,7 @@ pub fn save(
     trial_rules.keeps_off_standing_crops(old db, today, id, trial.planting)
   }
 
-  saved = db.counted_trial(id)?.planting
+  saved = db.trial_with_managers_note(id)?.planting
   check(db, user, today, Change { id, was: saved, now: trial.planting, may_add_risk })
   spec others = db.plantings()
   db.trials.put(id, trial)

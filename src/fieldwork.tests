@@ -6,7 +6,10 @@ import ../share/planting { Clash, maize, planted }
 import ../share/schedule { day }
 import ./account { signed_in }
 import ./farm
-import ./helpers { Farm, booking, clashes_of_trial, harvesting, open_farm, plan_of, race, refusal, revising, shown, sowing }
+import ./helpers {
+  Farm, booking, clashes_of_trial, harvesting, open_farm, plan_of, race, refusal, revising, shown,
+  sowing,
+}
 import ./main { play }
 import ./trials
 import ./crops

@@ -42,8 +42,8 @@ pub type State {
 
 pub State is store.Tables
 
-// What a trial counts as. If its plots were found clear, it was harvested on that day, until its
-// scientist records the true one.
+// A trial's planting, with any manager's note. If its plots were found clear, it was harvested on
+// that day, until its scientist records the true one.
 pub fn State.planting_of(self, id: Str, trial: Trial) -> Planting {
   claim if trial.planting.stage is :sown and @found_clear.row(id) is some(noted) {
     trial.planting.harvested_on(noted) == result
@@ -56,15 +56,15 @@ pub fn State.planting_of(self, id: Str, trial: Trial) -> Planting {
   trial.planting.harvested_on(day) else panic("plots are only found clear once they're overdue")
 }
 
-// A trial with the planting that it counts as. Don't save this, since its row is its scientist's.
-pub fn State.counted_trial(self, id: Str) -> Trial? {
+// A trial with its `planting_of`. Don't save this, since its row is its scientist's.
+pub fn State.trial_with_managers_note(self, id: Str) -> Trial? {
   trial = try @trials.get(id)
   Trial { ..trial, planting: @planting_of(id, trial) }
 }
 
-// What each trial counts as, by id.
+// Each trial's `planting_of`, by id.
 pub fn State.plantings(self) -> Map<Text, Planting> {
-  claim every id: Text { result.get(id) == @counted_trial(id)?.planting }
+  claim every id: Text { result.get(id) == @trial_with_managers_note(id)?.planting }
 
   var plantings = Map<Text, Planting>()
   for row in @trials.all() { plantings[row.key()] = @planting_of(row.key(), row.value()) }
@@ -98,10 +98,15 @@ pub State is saved_state.Stored {
   }
 
   // This runs after every change, whichever mutation, job or sign-up made it. If a rule is broken,
-  // nothing is saved. state.tests breaks each of them on purpose.
+  // nothing is saved. state.tests breaks each of them on purpose, under the same headings.
+  //
+  // The subjects can't be functions of their own, since a `proved require` is only proved of every
+  // route if it's in this one.
   fn rules(before: State, after: State, edit tx: saved_state.Tx) {
     State { names, field, crops, trials, notebooks, found_clear } = after
     is_manager = tx.role >= Role.manager.rank()
+
+    // ## People's names, the crops and the field
 
     only_own_name = names.all_changes(before.names, (member_id, _, _) => member_id == tx.user_id)
     tx.guard_rule("only a manager can set someone else's name", only_own_name or is_manager)
@@ -118,26 +123,15 @@ pub State is saved_state.Stored {
       crops.all().to_map().all((other_id, it) => other_id == id or name_key(it.name) != key)
     })
 
-    kept_names = tx.keeps_rule("no two crops have the same name", listed_once)
-    proved require kept_names
+    kept_crop_names = tx.keeps_rule("no two crops have the same name", listed_once)
+    proved require kept_crop_names
+
+    // ## Whose a trial and its notebook are
 
     only_own_trials = trials.all_old_rows(before.trials, trial => trial.scientist_id == tx.user_id)
       and trials.all_new_values(before.trials, trial => trial.scientist_id, id => id == tx.user_id)
     kept_owners = tx.keeps_rule("only its own scientist books or changes a trial", only_own_trials)
     proved require kept_owners
-
-    no_note = found_clear.all_changes(before.found_clear, (_, _, _) => false)
-    kept_noting = tx.keeps_rule("only a manager notes plots clear", no_note or is_manager)
-    proved require kept_noting
-
-    noted_today = found_clear.all_changes(before.found_clear, (id, was, now) => {
-      today = today_at(before.field, tx.now)
-      was is none and now == today and before.standing_crops(today).has(id)
-    })
-
-    kept_notes =
-      tx.keeps_rule("a standing crop's plots are noted clear once, for today", noted_today)
-    proved require kept_notes
 
     only_own_notebooks = notebooks.all_old_rows(before.notebooks, row => row.owner == tx.user_id)
       and notebooks.all_new_values(before.notebooks, row => row.owner, id => id == tx.user_id)
@@ -148,8 +142,26 @@ pub State is saved_state.Stored {
       (before.trials.get(id) else trials.get(id))?.scientist_id == tx.user_id
     })
 
-    kept_notebooks = tx.keeps_rule("only a trial's scientist changes its notebook", on_own_trials)
-    proved require kept_notebooks
+    kept_own_notebooks =
+      tx.keeps_rule("only a trial's scientist changes its notebook", on_own_trials)
+    proved require kept_own_notebooks
+
+    // ## What's final
+
+    sown_stays =
+      trials.all_changes(before.trials, (_, was, now) => trial_rules.stays_once_sown(was, now))
+    kept_sown = tx.keeps_rule("a sown trial keeps its plots and its crop for good", sown_stays)
+    proved require kept_sown
+
+    harvested_stays = trials.all_changes(before.trials, (id, was, now) => {
+      with_note = before.trial_with_managers_note(id)?.planting
+      was?.planting == now?.planting or trial_rules.stays_once_harvested(with_note, now?.planting)
+    })
+
+    kept_harvested = tx.keeps_rule("a harvested trial stays harvested", harvested_stays)
+    proved require kept_harvested
+
+    // ## Clashes and rest
 
     booked_apart = trials.all_changes(before.trials, (id, was, now) => {
       trial_rules.is_booked_apart(after, id, was, now else return true)
@@ -157,6 +169,30 @@ pub State is saved_state.Stored {
 
     kept_apart = tx.keeps_rule("a booking clashes with no other trial", booked_apart)
     proved require kept_apart
+
+    plots_rest = trials.all_changes(before.trials, (id, was, now) => {
+      later = now?.planting else return true
+      with_note = before.trial_with_managers_note(id)?.planting
+      was?.planting == later or trial_rules.is_sown_in_rested_plots(after, id, with_note, later)
+    })
+
+    kept_rest = tx.keeps_rule("a plot rests between the trials that are sown in it", plots_rest)
+    proved require kept_rest
+
+    no_new_risk = trials.all_changes(before.trials, (id, was, now) => {
+      (some(earlier), some(later)) = (was, now) else return true
+      with_note = before.trial_with_managers_note(id) else return true
+      earlier.planting == later.planting
+        or trial_rules.adds_no_clash(after, id, with_note, later.planting)
+    })
+
+    kept_no_new_risk = tx.keeps_rule(
+      "only flowering, a sowing that wasn't early or a late harvest adds a risk",
+      no_new_risk,
+    )
+    proved require kept_no_new_risk
+
+    // ## Overdue crops, and a manager's note
 
     off_standing_crops = trials.all_changes(before.trials, (id, was, now) => {
       later = now else return true
@@ -171,39 +207,28 @@ pub State is saved_state.Stored {
       tx.keeps_rule("an overdue crop keeps its plots and their rest", off_standing_crops)
     proved require kept_standing
 
+    none_found_clear = found_clear.all_changes(before.found_clear, (_, _, _) => false)
+    kept_cleared_by_manager =
+      tx.keeps_rule("only a manager notes plots clear", none_found_clear or is_manager)
+    proved require kept_cleared_by_manager
+
+    found_clear_today = found_clear.all_changes(before.found_clear, (id, was, now) => {
+      today = today_at(before.field, tx.now)
+      was is none and now == today and before.standing_crops(today).has(id)
+    })
+
+    kept_cleared_today =
+      tx.keeps_rule("a standing crop's plots are noted clear once, for today", found_clear_today)
+    proved require kept_cleared_today
+
+    // ## Closed plots
+
     on_open_plots = trials.all_changes(before.trials, (_, was, now) => {
       trial_rules.is_booked_on_open_plots(after, was, now else return true)
     })
 
     kept_open = tx.keeps_rule("only open plots are booked", on_open_plots)
     proved require kept_open
-
-    sown_stays =
-      trials.all_changes(before.trials, (_, was, now) => trial_rules.stays_once_sown(was, now))
-    kept_sown = tx.keeps_rule("a sown trial keeps its plots and its crop for good", sown_stays)
-    proved require kept_sown
-
-    plots_rest = trials.all_changes(before.trials, (id, was, now) => {
-      later = now?.planting else return true
-      counted = before.counted_trial(id)?.planting
-      was?.planting == later or trial_rules.is_sown_in_rested_plots(after, id, counted, later)
-    })
-
-    kept_rest = tx.keeps_rule("a plot rests between the trials that are sown in it", plots_rest)
-    proved require kept_rest
-
-    no_new_risk = trials.all_changes(before.trials, (id, was, now) => {
-      (some(earlier), some(later)) = (was, now) else return true
-      counted = before.counted_trial(id) else return true
-      earlier.planting == later.planting
-        or trial_rules.adds_no_clash(after, id, counted, later.planting)
-    })
-
-    kept_no_new_risk = tx.keeps_rule(
-      "only flowering, a sowing that wasn't early or a late harvest adds a risk",
-      no_new_risk,
-    )
-    proved require kept_no_new_risk
 
     sown_in_open_plots = trials.all_changes(before.trials, (_, was, now) => {
       trial_rules.is_sown_in_open_plots(after, was?.planting, now?.planting else return true)
@@ -218,12 +243,16 @@ pub State is saved_state.Stored {
       trial_rules.gains_no_closed_day(field, today, was?.planting, later.planting)
     })
 
-    kept_closed = tx.keeps_rule("no trial is given more time in a closed plot", no_closed_day)
-    proved require kept_closed
+    kept_no_closed_day =
+      tx.keeps_rule("no trial is given more time in a closed plot", no_closed_day)
+    proved require kept_no_closed_day
 
     closed_when_over = field == before.field or closes_no_held_plot(before, after, tx.now)
-    kept_closing = tx.keeps_rule("a plot isn't closed until its trials are over", closed_when_over)
-    proved require kept_closing
+    kept_closed_when_over =
+      tx.keeps_rule("a plot isn't closed until its trials are over", closed_when_over)
+    proved require kept_closed_when_over
+
+    // ## The dates of a sowing and a harvest
 
     days_have_come = trials.all_changes(before.trials, (_, was, now) => {
       later = now else return true
@@ -234,14 +263,6 @@ pub State is saved_state.Stored {
     kept_days = tx.keeps_rule("no sowing or harvest is recorded ahead of its day", days_have_come)
     proved require kept_days
 
-    harvested_stays = trials.all_changes(before.trials, (id, was, now) => {
-      counted = before.counted_trial(id)?.planting
-      was?.planting == now?.planting or trial_rules.stays_once_harvested(counted, now?.planting)
-    })
-
-    kept_harvested = tx.keeps_rule("a harvested trial stays harvested", harvested_stays)
-    proved require kept_harvested
-
     dates_move = trials.all_changes(before.trials, (_, was, now) => {
       (some(earlier), some(later)) = (was, now) else return true
       trial_rules.moves_with_its_sowing(earlier.planting, later.planting)
@@ -250,6 +271,15 @@ pub State is saved_state.Stored {
     kept_dates =
       tx.keeps_rule("a sowing moves the other dates along, until flowering is recorded", dates_move)
     proved require kept_dates
+
+    booked_day_stays = trials.all_changes(before.trials, (_, was, now) => {
+      trial_rules.keeps_the_booked_day(was, now else return true)
+    })
+
+    kept_booked_day = tx.keeps_rule("a trial keeps the day that was booked", booked_day_stays)
+    proved require kept_booked_day
+
+    // ## Recorded flowering
 
     record_stays = trials.all_changes(before.trials, (_, was, now) => {
       later = now else return true
@@ -267,13 +297,6 @@ pub State is saved_state.Stored {
 
     kept_order = tx.keeps_rule("no harvest comes before the recorded flowering", flowers_first)
     proved require kept_order
-
-    booked_day_stays = trials.all_changes(before.trials, (_, was, now) => {
-      trial_rules.keeps_the_booked_day(was, now else return true)
-    })
-
-    kept_booked_day = tx.keeps_rule("a trial keeps the day that was booked", booked_day_stays)
-    proved require kept_booked_day
   }
 
   // A release also tests these on the rows that it starts with.

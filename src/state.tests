@@ -85,6 +85,8 @@ fn bo_saves(id: Str, planting: Planting, today: Str = "12-31") -> Text {
   verdict("bo", today: today, db => db.trials.put(id, trial))
 }
 
+// ## People's names, the crops and the field
+
 test "only a manager can set someone else's name" {
   expect verdict("ann", db => db.names.put("ann", "Ann")) == allowed
   expect verdict("bo", db => db.names.put("ann", "Ann"))
@@ -102,6 +104,14 @@ test "only a manager changes the crops or the field" {
   expect verdict("ann", db => { db.field.path_width = 9.0 }) == rule
 }
 
+test "no two crops have the same name" {
+  (id, twin) = (each("unused", "new"), Crop { ..wheat, name: " MAIZE " })
+  expect verdict("mo", :manager, db => db.crops.put(id, twin)) == "no two crops have the same name"
+  expect verdict("mo", :manager, db => db.crops.put("maize", twin)) == allowed
+}
+
+// ## Whose a trial and its notebook are
+
 test "only its own scientist books or changes a trial" {
   rule = "only its own scientist books or changes a trial"
   (id, moved) = (each("booked", "new"), trial_of("ann", planted("maize", "F1")))
@@ -111,6 +121,118 @@ test "only its own scientist books or changes a trial" {
   expect bo_saves("booked", planted("maize", "A1")) == rule
   given_away = trial_of("bo", planted("maize", "A1"))
   expect verdict("ann", db => db.trials.put("booked", given_away)) == rule
+}
+
+test "only its own scientist writes in a notebook" {
+  rule = "only its own scientist writes in a notebook"
+  expect verdict("ann", db => db.notebooks.put("booked", notebook_of("ann"))) == allowed
+  expect verdict("bo", db => db.notebooks.put("booked", notebook_of("ann"))) == rule
+  expect verdict("ann", db => db.notebooks.put("early", notebook_of("ann"))) == rule
+  expect verdict("ann", db => db.notebooks.remove("early")) == rule
+}
+
+test "only a trial's scientist changes its notebook" {
+  expect verdict("bo", db => db.notebooks.put(each("booked", "no such trial"), notebook_of("bo")))
+    == "only a trial's scientist changes its notebook"
+}
+
+// ## What's final
+
+test "a sown trial keeps its plots and its crop for good" {
+  rule = "a sown trial keeps its plots and its crop for good"
+  expect bo_saves("sown", planted("maize", "A6", "04-01 06-11 06-25 09-04", :sown)) == allowed
+  expect bo_saves("sown", planted("maize", each("F6", "A6 B6"), summer, :sown)) == rule
+  expect bo_saves("sown", planted("wheat", "A6", "04-01 06-10 06-24 07-01", :sown)) == rule
+  expect bo_saves("sown", planted("maize", "A6", summer, :booked)) == rule
+  expect verdict("bo", db => db.trials.remove("sown")) == rule
+}
+
+test "a harvested trial stays harvested" {
+  rule = "a harvested trial stays harvested"
+  expect bo_saves("done", harvested_wheat(each("08-30", "09-03"))) == allowed
+  expect bo_saves("done", planted("wheat", "B4", summer, :sown)) == rule
+  resown = planted("wheat", "B4", "04-02 06-11 06-25 09-02", :harvested(day("09-01")))
+  expect bo_saves("done", resown) == rule
+}
+
+// ## Clashes and rest
+
+test "a booking clashes with no other trial" {
+  (rule, stage) = ("a booking clashes with no other trial", each(Stage.booked, :sown))
+  expect bo_saves("new", planted("maize", "D1", summer, stage)) == allowed
+  expect bo_saves("new", planted("maize", "C1", summer, stage)) == rule
+  expect bo_saves("new", planted("wheat", "A1", summer, stage)) == rule
+  expect bo_saves("new", planted("maize", "A1", "10-01 11-01 11-09 12-01", stage)) == rule
+  expect bo_saves("early", planted("maize", "B1", "03-11 06-01 06-10 08-11")) == rule
+}
+
+test "and keeps its crop's margin, which is 3 days" {
+  stage = each(Stage.booked, :sown)
+  expect bo_saves("new", planted("maize", "C1", "04-01 06-28 07-01 09-01", stage)) == allowed
+  expect bo_saves("new", planted("maize", "C1", "04-01 06-27 07-01 09-01", stage))
+    == "a booking clashes with no other trial"
+}
+
+test "two bookings in one change can't clash with each other" {
+  refused = verdict("bo", db => {
+    db.trials.put("one", trial_of("bo", planted("maize", "F1")))
+    db.trials.put("two", trial_of("bo", planted("maize", "G1")))
+  })
+
+  expect refused == "a booking clashes with no other trial"
+}
+
+test "a plot rests between the trials that are sown in it" {
+  rule = "a plot rests between the trials that are sown in it"
+  expect bo_saves("sown", planted("maize", "A6", summer, :harvested(day("09-05")))) == rule
+  expect bo_saves("sown", planted("maize", "A6", "04-05 06-14 06-28 09-05", :sown)) == rule
+}
+
+test "only flowering, a sowing that wasn't early or a late harvest adds a risk" {
+  rule = "only flowering, a sowing that wasn't early or a late harvest adds a risk"
+  expect bo_saves("early", planted("maize", "B1", "03-11 06-01 06-10 08-11", :sown)) == allowed
+  expect bo_saves("early", planted("maize", "B1", "03-01 06-01 06-10 08-01", :sown)) == rule
+  expect bo_saves("early", planted("maize", "B1", "03-02 06-01 06-10 08-02", :sown)) == rule
+  expect bo_saves("early", planted("maize", "B1", "03-01 06-01 06-07 08-01", :sown)) == rule
+  expect bo_saves("early", planted("maize", "B1", "03-01 06-01 06-06 08-01", :sown)) == allowed
+  moved = trial_of("ann", planted("maize", "B6", summer, :sown))
+  expect verdict("ann", db => db.trials.put("booked", moved)) == rule
+
+  // Bo booked this for April 1, and it would flower with Ann's if it were sown on either day.
+  expect bo_saves("ahead", planted("maize", "B2", "03-31 06-09 06-23 08-31", :sown)) == rule
+  expect bo_saves("ahead", planted("maize", "B2", summer, :sown)) == allowed
+
+  // This one was never booked, so no day is a late one for it.
+  expect bo_saves("entered", planted("maize", "A2", summer, :sown)) == rule
+  expect bo_saves("entered", planted("maize", "A2", "03-01 05-10 05-24 08-01", :sown)) == rule
+  expect bo_saves("entered", planted("maize", "A2", "02-02 04-13 04-27 07-05", :sown)) == allowed
+}
+
+test "flowering that's recorded may add a risk" {
+  was = planted("maize", "A2", "02-01 04-12 04-26 07-04", :sown)
+  expect bo_saves("entered", was.in_flower_on(day("06-10"), day("06-24")) else never) == allowed
+}
+
+// ## Overdue crops, and a manager's note
+
+test "an overdue crop keeps its plots and their rest" {
+  // Bo's maize in B2 was due on July 4, and rests for 365 days.
+  (rule, later) =
+    ("an overdue crop keeps its plots and their rest", "2028-11-01 2028-11-09 2028-12-01")
+  for (crop_id, last_day, next_day) in [
+    ("wheat", "09-10", "09-11"), ("maize", "2028-09-09", "2028-09-10"),
+  ] {
+    id = each("new", "lapsed")
+    expect bo_saves(id, planted(crop_id, "F1 B2", "{last_day} {later}"), today: "09-10") == rule
+    expect bo_saves(id, planted(crop_id, "F1 B2", "{next_day} {later}"), today: "09-10") == allowed
+  }
+
+  expect bo_saves("new", planted("wheat", "B2", "07-05 {later}", :sown), today: "09-10") == rule
+  expect bo_saves("new", planted("wheat", "B2", "07-05 {later}"), today: "07-04") == allowed
+
+  // His maize in A6 was due on September 1, but Cy has sown there since.
+  between = planted("unused", "A6", "09-02 09-02 09-03 09-04", :harvested(day("09-04")))
+  expect bo_saves("new", between, today: "09-10") == allowed
 }
 
 test "only a manager notes plots clear" {
@@ -141,113 +263,11 @@ test "the other rules take a trial whose plots were found clear as harvested tha
     == "a plot isn't closed until its trials are over"
 }
 
-test "a booking clashes with no other trial" {
-  (rule, stage) = ("a booking clashes with no other trial", each(Stage.booked, :sown))
-  expect bo_saves("new", planted("maize", "D1", summer, stage)) == allowed
-  expect bo_saves("new", planted("maize", "C1", summer, stage)) == rule
-  expect bo_saves("new", planted("wheat", "A1", summer, stage)) == rule
-  expect bo_saves("new", planted("maize", "A1", "10-01 11-01 11-09 12-01", stage)) == rule
-  expect bo_saves("early", planted("maize", "B1", "03-11 06-01 06-10 08-11")) == rule
-}
-
-test "and keeps its crop's margin, which is 3 days" {
-  stage = each(Stage.booked, :sown)
-  expect bo_saves("new", planted("maize", "C1", "04-01 06-28 07-01 09-01", stage)) == allowed
-  expect bo_saves("new", planted("maize", "C1", "04-01 06-27 07-01 09-01", stage))
-    == "a booking clashes with no other trial"
-}
-
-test "two bookings in one change can't clash with each other" {
-  refused = verdict("bo", db => {
-    db.trials.put("one", trial_of("bo", planted("maize", "F1")))
-    db.trials.put("two", trial_of("bo", planted("maize", "G1")))
-  })
-
-  expect refused == "a booking clashes with no other trial"
-}
-
-test "an overdue crop keeps its plots and their rest" {
-  // Bo's maize in B2 was due on July 4, and rests for 365 days.
-  (rule, later) =
-    ("an overdue crop keeps its plots and their rest", "2028-11-01 2028-11-09 2028-12-01")
-  for (crop_id, last_day, next_day) in [
-    ("wheat", "09-10", "09-11"), ("maize", "2028-09-09", "2028-09-10"),
-  ] {
-    id = each("new", "lapsed")
-    expect bo_saves(id, planted(crop_id, "F1 B2", "{last_day} {later}"), today: "09-10") == rule
-    expect bo_saves(id, planted(crop_id, "F1 B2", "{next_day} {later}"), today: "09-10") == allowed
-  }
-
-  expect bo_saves("new", planted("wheat", "B2", "07-05 {later}", :sown), today: "09-10") == rule
-  expect bo_saves("new", planted("wheat", "B2", "07-05 {later}"), today: "07-04") == allowed
-
-  // His maize in A6 was due on September 1, but Cy has sown there since.
-  between = planted("unused", "A6", "09-02 09-02 09-03 09-04", :harvested(day("09-04")))
-  expect bo_saves("new", between, today: "09-10") == allowed
-}
+// ## Closed plots
 
 test "only open plots are booked" {
   expect bo_saves(each("new", "early"), planted("wheat", each("J1", "I1 K1")))
     == "only open plots are booked"
-}
-
-test "a trial's crop is listed, and its plots are on the field" {
-  expect verdict("mo", :manager, db => db.crops.remove("unused")) == allowed
-  expect verdict("mo", :manager, db => db.crops.remove("maize")) == "a trial's crop is listed"
-  expect bo_saves("new", planted("rice", "F1")) != allowed
-  expect verdict("mo", :manager, db => { db.field.columns = 3 }) == allowed
-  expect verdict("mo", :manager, db => { db.field.columns = 2 })
-    == "a trial's plots are on the field"
-}
-
-test "a sown trial keeps its plots and its crop for good" {
-  rule = "a sown trial keeps its plots and its crop for good"
-  expect bo_saves("sown", planted("maize", "A6", "04-01 06-11 06-25 09-04", :sown)) == allowed
-  expect bo_saves("sown", planted("maize", each("F6", "A6 B6"), summer, :sown)) == rule
-  expect bo_saves("sown", planted("wheat", "A6", "04-01 06-10 06-24 07-01", :sown)) == rule
-  expect bo_saves("sown", planted("maize", "A6", summer, :booked)) == rule
-  expect verdict("bo", db => db.trials.remove("sown")) == rule
-}
-
-test "a plot rests between the trials that are sown in it" {
-  rule = "a plot rests between the trials that are sown in it"
-  expect bo_saves("sown", planted("maize", "A6", summer, :harvested(day("09-05")))) == rule
-  expect bo_saves("sown", planted("maize", "A6", "04-05 06-14 06-28 09-05", :sown)) == rule
-}
-
-test "only a sowing that wasn't early, or a late harvest, adds a risk" {
-  rule = "only flowering, a sowing that wasn't early or a late harvest adds a risk"
-  expect bo_saves("early", planted("maize", "B1", "03-11 06-01 06-10 08-11", :sown)) == allowed
-  expect bo_saves("early", planted("maize", "B1", "03-01 06-01 06-10 08-01", :sown)) == rule
-  expect bo_saves("early", planted("maize", "B1", "03-02 06-01 06-10 08-02", :sown)) == rule
-  expect bo_saves("early", planted("maize", "B1", "03-01 06-01 06-07 08-01", :sown)) == rule
-  expect bo_saves("early", planted("maize", "B1", "03-01 06-01 06-06 08-01", :sown)) == allowed
-  moved = trial_of("ann", planted("maize", "B6", summer, :sown))
-  expect verdict("ann", db => db.trials.put("booked", moved)) == rule
-
-  // Bo booked this for April 1, and it would flower with Ann's if it were sown on either day.
-  expect bo_saves("ahead", planted("maize", "B2", "03-31 06-09 06-23 08-31", :sown)) == rule
-  expect bo_saves("ahead", planted("maize", "B2", summer, :sown)) == allowed
-
-  // This one was never booked, so no day is a late one for it.
-  expect bo_saves("entered", planted("maize", "A2", summer, :sown)) == rule
-  expect bo_saves("entered", planted("maize", "A2", "03-01 05-10 05-24 08-01", :sown)) == rule
-  expect bo_saves("entered", planted("maize", "A2", "02-02 04-13 04-27 07-05", :sown)) == allowed
-}
-
-test "a trial keeps the day that was booked" {
-  (id, planting) = each(
-    ("new", planted("wheat", "F1")),
-    ("new", planted("wheat", "F1", summer, :sown)),
-    ("early", planted("wheat", "F1")),
-    ("early", planted("maize", "B1", "03-02 05-23 06-01 08-02", :sown)),
-    ("sown", planted("maize", "A6", summer, :sown)),
-  )
-
-  backdated = Trial { ..trial_of("bo", planting), planned_sowing: day("01-01") }
-  expect bo_saves(id, planting) == allowed
-  expect verdict("bo", db => db.trials.put(id, backdated))
-    == "a trial keeps the day that was booked"
 }
 
 test "nothing is sown in a closed plot" {
@@ -279,6 +299,8 @@ test "nor while an overdue crop counts as standing in it" {
     == "a plot isn't closed until its trials are over"
 }
 
+// ## The dates of a sowing and a harvest
+
 test "no sowing or harvest is recorded ahead of its day" {
   rule = "no sowing or harvest is recorded ahead of its day"
   for (id, planting, day_before, its_day) in [
@@ -299,14 +321,6 @@ test "a trial can still be renamed if a new time zone has set the day back" {
   expect verdict("bo", today: "08-31", db => db.trials.put("done", renamed)) == allowed
 }
 
-test "a harvested trial stays harvested" {
-  rule = "a harvested trial stays harvested"
-  expect bo_saves("done", harvested_wheat(each("08-30", "09-03"))) == allowed
-  expect bo_saves("done", planted("wheat", "B4", summer, :sown)) == rule
-  resown = planted("wheat", "B4", "04-02 06-11 06-25 09-02", :harvested(day("09-01")))
-  expect bo_saves("done", resown) == rule
-}
-
 test "a sowing moves the other dates by as many days" {
   for dates in ["03-03 05-24 06-02 08-03", "02-27 05-20 05-29 07-30"] {
     expect bo_saves("early", planted("maize", "B1", dates, :sown)) == allowed
@@ -324,10 +338,22 @@ test "but none of them once flowering is recorded" {
     == "a sowing moves the other dates along, until flowering is recorded"
 }
 
-test "flowering that's recorded may add a risk" {
-  was = planted("maize", "A2", "02-01 04-12 04-26 07-04", :sown)
-  expect bo_saves("entered", was.in_flower_on(day("06-10"), day("06-24")) else never) == allowed
+test "a trial keeps the day that was booked" {
+  (id, planting) = each(
+    ("new", planted("wheat", "F1")),
+    ("new", planted("wheat", "F1", summer, :sown)),
+    ("early", planted("wheat", "F1")),
+    ("early", planted("maize", "B1", "03-02 05-23 06-01 08-02", :sown)),
+    ("sown", planted("maize", "A6", summer, :sown)),
+  )
+
+  backdated = Trial { ..trial_of("bo", planting), planned_sowing: day("01-01") }
+  expect bo_saves(id, planting) == allowed
+  expect verdict("bo", db => db.trials.put(id, backdated))
+    == "a trial keeps the day that was booked"
 }
+
+// ## Recorded flowering
 
 test "flowering is recorded by itself, once it has begun" {
   rule = "flowering is recorded by itself, once it has begun"
@@ -354,17 +380,15 @@ test "no harvest comes before the recorded flowering" {
     == "no harvest comes before the recorded flowering"
 }
 
-test "only its own scientist writes in a notebook" {
-  rule = "only its own scientist writes in a notebook"
-  expect verdict("ann", db => db.notebooks.put("booked", notebook_of("ann"))) == allowed
-  expect verdict("bo", db => db.notebooks.put("booked", notebook_of("ann"))) == rule
-  expect verdict("ann", db => db.notebooks.put("early", notebook_of("ann"))) == rule
-  expect verdict("ann", db => db.notebooks.remove("early")) == rule
-}
+// ## `State.invariants`
 
-test "only a trial's scientist changes its notebook" {
-  expect verdict("bo", db => db.notebooks.put(each("booked", "no such trial"), notebook_of("bo")))
-    == "only a trial's scientist changes its notebook"
+test "a trial's crop is listed, and its plots are on the field" {
+  expect verdict("mo", :manager, db => db.crops.remove("unused")) == allowed
+  expect verdict("mo", :manager, db => db.crops.remove("maize")) == "a trial's crop is listed"
+  expect bo_saves("new", planted("rice", "F1")) != allowed
+  expect verdict("mo", :manager, db => { db.field.columns = 3 }) == allowed
+  expect verdict("mo", :manager, db => { db.field.columns = 2 })
+    == "a trial's plots are on the field"
 }
 
 test "a notebook goes with its trial" {
@@ -375,10 +399,4 @@ test "a notebook goes with its trial" {
   })
 
   expect with_notebook == allowed
-}
-
-test "no two crops have the same name" {
-  (id, twin) = (each("unused", "new"), Crop { ..wheat, name: " MAIZE " })
-  expect verdict("mo", :manager, db => db.crops.put(id, twin)) == "no two crops have the same name"
-  expect verdict("mo", :manager, db => db.crops.put("maize", twin)) == allowed
 }
