@@ -8,7 +8,9 @@ import ../share/planting { maize, planted }
 import ./account { joined, signed_in }
 import ./crops
 import ./farm
-import ./helpers { booking, canceling, flowering, harvesting, open_farm, plan_of, refusal, revising, sowing }
+import ./helpers {
+  booking, canceling, flowering, harvesting, open_farm, plan_of, refusal, revising, sowing,
+}
 import ./main { play }
 import ./notebook
 import ./people { id_of, invited }

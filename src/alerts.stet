@@ -11,9 +11,9 @@ import ../share/new_risks { gains_a_shared_day, needs_warning, newly_at_risk, ne
 import ../share/overdue { is_overdue }
 import ../share/schedule { Day }
 import ./access
-import ./farm { today_at }
 import ./mail_settings { Mailer }
 import ./state { State, database }
+import ./today { today_at }
 
 // Each job holds a trial's id.
 data Alerts {}

@@ -6,12 +6,12 @@ import server/scenarios { checkpoint, wait }
 import server/verbs { Verbs }
 import ../share/schedule { day }
 import ./booking
-import ./farm { today_at }
 import ./helpers { open_farm }
 import ./main { play_on }
 import ./people
 import ./routes
 import ./state { Trial, database }
+import ./today { today_at }
 
 // The app's routes, and one more, which saves a sowing for March 7 and does nothing else.
 fn main_with_a_careless_route() -> u8 {

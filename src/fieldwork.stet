@@ -7,8 +7,8 @@ import ../share/planting { Planting }
 import ../share/schedule { Day, Span, farthest_days }
 import ./access
 import ./booking
-import ./farm { today_at }
 import ./state { State, Trial }
+import ./today { today_at }
 
 export mutation record_sowing(
   user: User,

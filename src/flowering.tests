@@ -2,7 +2,10 @@
 import server/scenarios { checkpoint }
 import ../share/schedule { Span, dates, day }
 import ./account { signed_in }
-import ./helpers { booking, clashes_of_unharvested, farm_with_margin, flowering, harvesting, last_mail_to, mail_counts, noting_clear, on, open_farm, plan_of, race, refusal, revising, shown, sowing }
+import ./helpers {
+  booking, clashes_of_unharvested, farm_with_margin, flowering, harvesting, last_mail_to,
+  mail_counts, noting_clear, on, open_farm, plan_of, race, refusal, revising, shown, sowing,
+}
 import ./main { play }
 import ./sample_trials { book_sweet, sow_both, sow_first, sow_hybrids }
 import ./trials

@@ -2,7 +2,10 @@
 import calls { Edit, ExportCall }
 import server/scenarios { Checkpoint, TestClient, checkpoint, last_as_reply }
 import ../share/plan { Plan }
-import ./helpers { Farm, booking, clashes_of_unharvested, farm_with_margin, harvesting, last_mail_to, mail_counts, on, plan_of, race, refusal, revising, setting_margin, sowing }
+import ./helpers {
+  Farm, booking, clashes_of_unharvested, farm_with_margin, harvesting, last_mail_to, mail_counts,
+  on, plan_of, race, refusal, revising, setting_margin, sowing,
+}
 import ./main { play }
 import ./sample_trials { book_sweet, sow_both, sow_hybrids }
 import ./trials

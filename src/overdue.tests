@@ -5,7 +5,10 @@ import ../share/field { Field, plots }
 import ../share/schedule { dates, day }
 import ./account { signed_in }
 import ./farm
-import ./helpers { Farm, booking, canceling, harvesting, mail_counts, names_at_risk, noting_clear, on, open_farm, plan_of, race, refusal, revising, shown, sowing }
+import ./helpers {
+  Farm, booking, canceling, harvesting, mail_counts, names_at_risk, noting_clear, on, open_farm,
+  plan_of, race, refusal, revising, shown, sowing,
+}
 import ./main { play }
 import ./people { id_of }
 import ./sample_trials { book_first, book_second, sow_first }

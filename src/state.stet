@@ -11,8 +11,8 @@ import ../share/plan { TrialName }
 import ../share/planting { Planting }
 import ../share/schedule { Day }
 import ./alerts
-import ./farm { today_at }
 import ./roles { Role }
+import ./today { today_at }
 import ./trial_rules
 
 // A form shows the message that follows each `where`.

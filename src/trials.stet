@@ -7,8 +7,8 @@ import ../share/planting { Planting, Stage }
 import ../share/schedule { Day }
 import ./access
 import ./booking
-import ./farm { today_at }
 import ./state { State, Trial }
+import ./today { today_at }
 
 export query board(user: User, db: State, now: Now) -> Board {
   access.board(db, user.id, today_at(db.field, now))

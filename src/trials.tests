@@ -7,6 +7,7 @@ import ./account { joined }
 import ./crops { ListedCrop }
 import ./helpers { booking, canceling, open_farm, plan_of, race, refusal, revising, shown }
 import ./main { play }
+import ./farm
 
 with scenarios
 

@@ -183,9 +183,7 @@ view TrialMap(board: Board, trial: ShownTrial, risks: [Risk]) {
       tiles={@tiles}
       label="This trial's plots"
       on.pick={
-        if risks_from(value, risks).first() is some(risk) {
-          router.push("/trials/{risk.other.id}")
-        }
+        if risks_from(value, risks).first() is some(risk) { router.push("/trials/{risk.other.id}") }
       }
     >
       <Key look={:flowering} color={@crop.color} label="This trial"/>
