@@ -73,10 +73,10 @@ pub fn own_trial_as_seen(db: State, user: User, id: Str, seen: Seen<Planting>) -
   trial
 }
 
+// Fails as `own_trial` does if the trial is canceled, or is someone else's.
 pub fn own_notes(db: State, user: User, trial_id: Str) -> Notes {
   _ = own_trial(db, user, trial_id)
-  stored = db.notebooks.get(trial_id) else return ""
-  open_notebook(user, stored)?.text else fail calls.not_found()
+  notes_if_own(db, user, trial_id) else fail calls.not_found()
 }
 
 // The same for several trials, with their ids. Here one that's canceled, or someone else's, has
@@ -85,9 +85,10 @@ pub fn own_notes_among(db: State, user: User, trial_ids: [Text]) -> List<(Text, 
   trial_ids.map(id => (id, notes_if_own(db, user, id) else ""))
 }
 
+// A notebook that hasn't been begun is empty.
 fn notes_if_own(db: State, user: User, trial_id: Str) -> Notes? {
   if db.trials.get(trial_id)?.scientist_id != user.id { return none }
-  stored = try db.notebooks.get(trial_id)
+  stored = db.notebooks.get(trial_id) else return ""
   open_notebook(user, stored)?.text
 }
 

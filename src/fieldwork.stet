@@ -61,6 +61,9 @@ export mutation record_flowering(
 
   trial = access.own_trial_as_seen(db, user, id, seen)
   (was, today) = (db.planting_of(id, trial), today_at(db.field, now))
+
+  // The rule that a plot rests reads this crop after any change to a sown trial, and its proof
+  // can't take from `State.invariants` that the crop is listed.
   if not db.crops.has(was.crop_id) { panic("a crop that has trials is never removed") }
 
   // No other trial can stand in the way of this, so it doesn't go through `booking.save`.

@@ -81,6 +81,8 @@ fn revised(was: Planting, asked: Planting, today: Day) -> Planting {
   claim if succeeds and was.is_sown() { result.schedule.sowing == was.schedule.sowing }
 
   match was.stage {
+    // No call gives a booked trial a record of flowering. But a proof starts from any row at all,
+    // and `booking.save` needs one that no record is moved, so this covers `:booked` too.
     :booked | :sown if was.has_recorded_flowering() and asked.flowering() != was.flowering() =>
       fail calls.invalid(
         "Its flowering is recorded. To change that, correct it on the trial's page."
