@@ -1,10 +1,12 @@
 // The parts of a plan that can't change once its trial has been sown, has flowered or is harvested.
-// An unsaved change can be older than that, and still have other entries for them.
+// The planner's fields and its map both go by this. An unsaved change can be older than that, and
+// still have other entries for them.
 import editing { Draft }
 import time { Date }
 import ../../share/board { Board, ShownTrial }
 import ../../share/field { Plot, plot_names }
 import ../../share/plan { Plan }
+import ../../share/planting { Planting }
 import ../../share/schedule { date_of, day_text }
 
 // The saved value of each part that's fixed.
@@ -17,9 +19,11 @@ pub data Fixed {
   harvest: Date? = none,
 }
 
-pub fn Fixed.of(trial: ShownTrial) -> Fixed {
-  (planting, schedule) = (trial.planting, trial.planting.schedule)
+// `saved` is none for a trial that's new.
+pub fn Fixed.of(saved: read Planting?) -> Fixed {
+  planting = saved else return Fixed {}
   if not planting.is_sown() { return Fixed {} }
+  schedule = planting.schedule
   is_over = planting.stage is :harvested(_)
   has_flowered = is_over or planting.has_recorded_flowering()
   Fixed {
@@ -32,9 +36,15 @@ pub fn Fixed.of(trial: ShownTrial) -> Fixed {
   }
 }
 
+// The plots that a plan is shown and judged in.
+pub fn Fixed.plots_for(self, plan: Draft<Plan>) -> List<Plot> {
+  @plots else plan.plots.value() else []
+}
+
 // Gives each fixed part its saved value, and returns a line for each entry that this replaces.
 pub fn take_back(edit plan: Draft<Plan>, board: Board, trial: ShownTrial) -> List<Text> {
-  var fixed = Fixed.of(trial), lost = List<Text>()
+  (fixed, saved) = (Fixed.of(trial.planting), Plan.of(trial.name, trial.planting))
+  var lost = List<Text>()
   if fixed.crop_id is some(id) and plan.crop_id.text() != id {
     lost.push("Crop: {board.crops.get(plan.crop_id.text())?.name else "none"}")
     plan.crop_id.set(id)
@@ -46,36 +56,26 @@ pub fn take_back(edit plan: Draft<Plan>, board: Board, trial: ShownTrial) -> Lis
     plan.plots.set(plots)
   }
 
-  // Dates that were meant for another sowing day go with it.
-  if take_back_date(edit plan.sowing, fixed.sowing, "Sowing", edit lost) {
-    saved = Plan.of(trial.name, trial.planting)
-    fixed = Fixed {
-      flowering_start: saved.flowering_start,
-      flowering_end: saved.flowering_end,
-      harvest: saved.harvest,
-    }
+  // Dates that were meant for another sowing day go with it, even those that aren't fixed.
+  has_other_sowing = fixed.sowing is some(day) and plan.sowing.value() != day
+  if has_other_sowing { take_back_date(edit plan.sowing, saved.sowing, "Sowing", edit lost) }
+  if has_other_sowing or fixed.flowering_start is not none {
+    take_back_date(edit plan.flowering_start, saved.flowering_start, "Flowering starts", edit lost)
   }
 
-  _ = take_back_date(
-    edit plan.flowering_start,
-    fixed.flowering_start,
-    "Flowering starts",
-    edit lost,
-  )
-  _ = take_back_date(edit plan.flowering_end, fixed.flowering_end, "Flowering ends", edit lost)
-  _ = take_back_date(edit plan.harvest, fixed.harvest, "Harvest", edit lost)
+  if has_other_sowing or fixed.flowering_end is not none {
+    take_back_date(edit plan.flowering_end, saved.flowering_end, "Flowering ends", edit lost)
+  }
+
+  if has_other_sowing or fixed.harvest is not none {
+    take_back_date(edit plan.harvest, saved.harvest, "Harvest", edit lost)
+  }
+
   lost
 }
 
-fn take_back_date(
-  edit entry: Draft<Date>,
-  fixed: Date?,
-  label: Str,
-  edit lost: List<Text>,
-) -> Bool {
-  saved = fixed else return false
-  if entry.value() == saved { return false }
+fn take_back_date(edit entry: Draft<Date>, saved: Date, label: Str, edit lost: List<Text>) {
+  if entry.value() == saved { return }
   lost.push("{label}: {entry.value().map(date => day_text(date.day_number())) else "none"}")
   entry.set(saved)
-  true
 }

@@ -9,6 +9,7 @@ import ../../share/plan { Plan, read_schedule }
 import ../../share/planting { Clash, Planting }
 import ../../share/schedule { day_text, farthest_days }
 import ./field_map { FieldMap, Key, Look, Tile }
+import ./fixed_parts { Fixed }
 import ./timeline { SameCropTimeline }
 
 // `saved` is the trial that's being changed, and `children` are the form's buttons.
@@ -19,15 +20,15 @@ pub view PlanMap(
   children: view(),
 ) {
   live id = saved?.id else ""
-  live is_fixed = saved?.planting.is_sown() else false
-  live chosen = plots_of(@plan, saved?.planting)
+  live fixed = Fixed.of(saved?.planting)
+  live chosen = @fixed.plots_for(@plan)
   live lost = @chosen.filter(plot => not board.field.is_open(plot))
   live reading = read_draft(@plan, board, saved?.planting)
   live tiles = tiles_for(board, @id, @reading, @chosen)
-    .map(tile => if @is_fixed { without_offer(tile) } else { tile })
+    .map(tile => if @fixed.plots is not none { without_offer(tile) } else { tile })
 
   fn toggle(plot: Plot) {
-    if @is_fixed { return }
+    if @fixed.plots is not none { return }
     if @chosen.has(plot) {
       @plan.plots.set(@chosen.filter(it => it != plot))
     } else if board.field.is_open(plot) {
@@ -39,7 +40,7 @@ pub view PlanMap(
     // The buttons come before the map, which can be taller than the window.
     <div class="row choice">
       <div>
-        <strong class="verdict" role="status">{verdict(@reading, @tiles, @is_fixed)}</strong>
+        <strong class="verdict" role="status">{verdict(@reading, @tiles, @fixed)}</strong>
         <span class="chosen">
           if @chosen.is_empty() {
             "Press the plots that you want."
@@ -62,13 +63,13 @@ pub view PlanMap(
         board={board}
         id={@id}
         planting={planting}
-        is_fixed={@is_fixed}
+        fixed={@fixed}
         on.move={move_dates(edit @plan, value)}
       />
     }
 
     // A plot that has been taken off the field isn't on the map to be pressed.
-    if not @is_fixed and not @lost.is_empty() {
+    if @fixed.plots is none and not @lost.is_empty() {
       <div class="alert warning lost-plots" role="status">
         <span>"{plot_names(@lost)} can no longer be booked."</span>
         <button
@@ -95,8 +96,10 @@ fn read_draft(plan: Draft<Plan>, board: Board, was: Planting?) -> Reading {
     it.plots == sown.plots
   }
 
+  fixed = Fixed.of(was)
+
   // The form has the planned harvest, but the one that was recorded counts, and can't change here.
-  if was is some(saved) and saved.stage is :harvested(_) { return :complete(saved) }
+  if was is some(saved) and fixed.harvest is not none { return :complete(saved) }
 
   crop_id = plan.crop_id.text()
   if not board.crops.has(crop_id) {
@@ -113,7 +116,7 @@ fn read_draft(plan: Draft<Plan>, board: Board, was: Planting?) -> Reading {
     return :incomplete(error.message)
   }
 
-  if was?.is_sown() == false and schedule.sowing < board.today {
+  if was is not none and fixed.sowing is none and schedule.sowing < board.today {
     return :incomplete("Choose a new sowing date to see which plots would work.")
   }
 
@@ -122,12 +125,8 @@ fn read_draft(plan: Draft<Plan>, board: Board, was: Planting?) -> Reading {
     return :incomplete("Check the year.")
   }
 
-  plots = plots_of(plan, was)
+  plots = fixed.plots_for(plan)
   :complete(Planting { crop_id, plots, schedule, expected_flowering: was?.expected_flowering })
-}
-
-fn plots_of(plan: Draft<Plan>, was: Planting?) -> List<Plot> {
-  if was is some(saved) and saved.is_sown() { saved.plots } else { plan.plots.value() else [] }
 }
 
 pub fn move_dates(edit plan: Draft<Plan>, days: Int) {
@@ -141,9 +140,9 @@ fn move_date(edit date: Draft<Date>, days: Int) {
   if date.value() is some(old_date) and old_date.plus_days(days) is some(moved) { date.set(moved) }
 }
 
-fn verdict(reading: Reading, tiles: [Tile], is_fixed: Bool) -> Text {
+fn verdict(reading: Reading, tiles: [Tile], fixed: Fixed) -> Text {
   if reading is :incomplete(hint) { return hint }
-  if is_fixed { return "These plots are sown, and can't change." }
+  if fixed.plots is not none { return "These plots are sown, and can't change." }
   working = tiles.count(tile => tile.look is :works)
   if working == 0 {
     return "No plot works on these dates. Press one to see when it would."
@@ -199,14 +198,14 @@ table look_of(clash: Clash) -> Look {
 }
 
 // Says what's wrong with the chosen plots, and offers the nearest dates on which they'd all work.
-view Advice(board: Board, id: Str, planting: Planting, is_fixed: Bool, on.move: Int) {
+view Advice(board: Board, id: Str, planting: Planting, fixed: Fixed, on.move: Int) {
   live problems = board.risks_to(id, planting)
 
   if @problems.is_empty() { return }
   <div class="alert warning advice" role="status">
     <div class="stack">
       // The offers come first, so that no number of reasons pushes them out of the window.
-      if not is_fixed {
+      if fixed.sowing is none {
         <div class="row">
           for day in fit.nearest_sowings(board, id, planting) {
             shift = day - planting.schedule.sowing

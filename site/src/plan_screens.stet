@@ -125,7 +125,7 @@ view TrialEditor(board: Board, trial: ShownTrial) {
           </div>
         </div>
       }
-      <PlanFields plan={edit @draft} board={board} fixed={Fixed.of(trial)}/>
+      <PlanFields plan={edit @draft} board={board} fixed={Fixed.of(trial.planting)}/>
     </div>
     <PlanMap plan={edit @draft} board={board} saved={trial}>
       <button
