@@ -1,5 +1,6 @@
 // A trial as its scientist enters it.
 import calls
+import json { Json }
 import time { Date }
 import ./field { Plot }
 import ./planting { Planting, Stage }
@@ -17,10 +18,12 @@ pub data Plan {
   flowering_end: Date,
   harvest: Date,
 
-  // This keeps the planner's tick with an unsaved plan. The server goes by `book`'s own `is_sown`,
-  // which the form sends only while the box is shown.
+  // The planner's tick is here because an unsaved plan only keeps what's in this record. It stays
+  // on the device. The server is sent `book`'s `is_sown`, and only while the box is shown.
   is_ticked_sown: Bool = false,
 }
+
+pub Plan is Json { skip is_ticked_sown }
 
 pub fn Plan.of(name: TrialName, planting: Planting) -> Plan {
   schedule = planting.schedule

@@ -84,6 +84,16 @@ test "a trial from before the app can be entered, and its plot then rests" {
   })
 }
 
+test "the planner's tick isn't sent with a plan, and makes no trial sown" {
+  play(() => {
+    farm = open_farm()
+    plan = plan_of("Hybrids", farm.maize, "A1", "03-01 06-01 06-10 09-01")
+    ticked = Server.trials.book(Plan { ..plan, is_ticked_sown: true }, false)
+    expect not farm.ann.new_call(ticked).body.contains("is_ticked_sown")
+    expect shown(farm.ann, farm.ann.send(ticked)).planting.stage is :booked
+  })
+}
+
 test "one that's entered on its harvest day is still in the ground" {
   play(() => {
     farm = open_farm()
