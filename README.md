@@ -1,175 +1,64 @@
 # Field Plots
 
-A research farm's plot planner. It keeps trials that could cross-pollinate apart, in distance or in
-flowering time, and sees that each plot gets its rest.
+Field Plots is a web app in which the scientists of a research farm book plots for their trials. It
+keeps trials that could cross-pollinate apart, in distance or in flowering time, and sees that each
+plot gets its rest.
 
-- **A manager** lays out the field, lists the crops and invites the scientists.
-- **A scientist** enters a crop and its dates, and the map shades the plots that would work. For a
-  plot that wouldn't, it says why and offers the nearest dates that would.
-- **Recording a late sowing** moves the trial's dates, flags the trials that are now at risk, and
-  mails their scientists.
-- **Recording flowering** as it's seen replaces the expected days, whatever they clash with, and
-  flags and mails in the same way.
-- **A crop's margin** is the days that neighbors keep between their flowering. Fewer is a close
-  call, which counts as the lesser pollen clash.
-- **A crop whose harvest is overdue** counts as standing, and keeps its plots, until its scientist
-  records the harvest or a manager notes on the trial's page that its plots were found clear.
-- **A harvested trial** that shared a day of flowering with a neighbor is "Possibly crossed" in the
-  table and the download. Its scientist is mailed when another's change gives it such a day.
-- **Everyone** sees the field on any day from 180 days back to 540 ahead, a calendar of flowering and
-  a table of trials to search. Each trial also has a notebook for its scientist alone.
-- **Download,** on the table of trials, saves those that its search and filters leave as a CSV file
-  for a spreadsheet. It has your own notes, and nobody else's.
+A manager lays out the field, lists the crops and invites the scientists. A scientist enters a crop
+and its dates, and the map shades the plots that would work. For a plot that wouldn't, it says why
+and offers the nearest dates that would. As the season goes on, each scientist records their
+sowing, flowering and harvest. If that puts a trial at risk, the app flags it and mails its scientist.
 
-NOTES.md has the rules. There are four limits to know:
+Everyone sees a map of the field, a calendar of flowering, and a table of trials that they can
+search and download. Each trial also has a notebook for its scientist alone. NOTES.md has the rules.
+
+## Trying it
+
+You need Stet, and Node 22.15 or later. This starts the server with an empty farm, in a temporary
+folder:
+
+    DATA=$(mktemp -d) ADMIN_EMAIL=you@example.com ADMIN_PASSWORD=a-long-password stet run
+
+1. Open http://127.0.0.1:8080, and sign in with that address and password. The field begins as 10 by
+   6 plots of 10 m, with paths of 2 m.
+2. Press **Crops** and then **Add a crop**. Name it Maize, with pollen that travels 25 m and a rest
+   of 365 days, and press **Save**.
+3. Press **Trials** and then **Plan a trial**. Name it Hybrids and choose Maize. Enter April 1 for
+   the sowing, June 1 to June 10 for the flowering and September 1 for the harvest, all of next year.
+4. Press plot A1, at the map's top left, and then **Book these plots**. The trial's page opens, and
+   says "Booked".
+5. Plan a second trial, named Sweet, with the same crop and dates. The planner now says "51 of 60
+   plots would work."
+6. Press B1, which is next to Hybrids and isn't one of those, and then **Book these plots**. The
+   booking is refused, and the screen says this, with next year in place of YEAR:
+
+   > That doesn't fit. “Hybrids” (Admin) is 2 m away, and also flowers from Jun 1 to Jun 10, YEAR.
+   > Maize pollen travels 25 m.
+
+7. Press B1 again to let it go, and book D1. It's 26 m from Hybrids, so it's accepted.
+
+To keep a farm, leave out DATA, and it's saved in the folder data/. The server starts without the
+admin's two settings too, but nobody can sign in until it has had them. Other people join by an
+invitation from the People screen, and `stet run` prints the mail that it would send. An admin gives
+out roles, and can demote or disable any other admin.
+
+## Limits
 
 - Flowering can't be recorded past a trial's planned harvest, so its scientist has to put that off
   first. If a clash over the plot refuses that, no neighbor is warned of the later days.
-- A sowing that's never recorded counts at its booked dates, whenever the seed really went in.
-- Full-width letters, or look-alikes from another alphabet, make a different crop name, and trials of
-  the two crops aren't kept apart.
+- A booking whose sowing is never recorded counts at its booked dates, even once they have passed,
+  whenever the seed really went in.
+- Nobody can cancel the bookings of someone who has left. So before you disable someone, have them
+  cancel those that aren't sown.
+- Some names that look alike make different crops, whose trials aren't kept apart. That happens with
+  full-width letters, with look-alikes from another alphabet, and with U+0001 or U+2800 after a name.
 - A mail that can't be sent for 72 hours is dropped. The flag remains.
-
-Before you disable someone, have them cancel their unsown bookings, since nobody else can.
-
-## Starting it
-
-    ADMIN_EMAIL=you@example.com ADMIN_PASSWORD=a-long-password stet run
-
-Open http://127.0.0.1:8080 and sign in with those. The first screen says what to set up. People join
-by invitation, and `stet run` prints the mail that it would send. The server starts without the two
-settings too, but nobody can sign in until it has had them. An admin gives out roles, and can demote
-or disable any other admin. Running and testing need Node 22.15 or later.
-
-    stet prove --thorough && stet test --thorough --scripts
-
-## What's proved
-
-For every call that the server takes (`State.rules` in src/state.stet):
-
-- A trial is never booked or rebooked where it would clash with another. So it's out of pollen
-  distance of every trial of its crop that flowers on any of the same days, or with fewer days
-  between than the margin. Its plots aren't held by another trial, and they have their full rest
-  before and after it.
-- A trial is never recorded as sown in a plot that another sown trial holds or is resting, and no
-  later change to its dates cuts into that rest.
-- An overdue crop counts as standing through today exactly when it's sown, its planned harvest has
-  passed with none recorded or noted, and no trial is recorded as sown after it in any of its plots.
-  No trial is booked or sown in its plots for those days, or during the rest that follows.
-- Only a manager or an admin notes plots clear, only for today and under such a crop, and a note is
-  never changed. Until its scientist records the harvest, the trial counts as harvested on that day.
-- A change to a trial gives it no new clash, unless it records flowering, a harvest on a later day
-  than it had, or a sowing on or after the day that was booked. A trial that was entered as sown has
-  no booked day. A close call that becomes an overlap counts as new.
-- That rule doesn't stop an overlap from widening or a close call from narrowing. Nor does it cover
-  a clash that comes from standing overdue, a manager's note, or a change to a crop or the field.
-- Only its own scientist books, changes or cancels a trial.
-- A sown trial keeps its plots and its crop, and is never unsown or removed. A harvested trial stays
-  harvested, and keeps its other dates.
-- A sowing that's recorded for another day moves the trial's other three dates by as many days, or
-  none of them once its flowering is recorded.
-- Flowering is recorded or corrected only on a sown trial that isn't harvested or noted clear, by a
-  change that moves no other date. The record is never removed, no harvest is recorded before its
-  start, and the days that were expected before the first record are kept.
-- No sowing, start of flowering or harvest is recorded ahead of its day.
-- Nothing is booked in a closed plot, or first recorded as sown there, and no planned harvest there
-  is put off to today or later. A plot isn't closed until the day after the harvest of each trial
-  that has it, or while an overdue crop counts as standing in it.
-- Only a manager or an admin changes the crops or the field, and no two crops get the same name.
-  Which spellings count as the same is only tested.
-- A trial's crop is listed and its plots are on the field, and neither is taken from under it.
-- Only a trial's scientist changes its notebook, which is deleted with the trial.
-
-Working out what day it is at the farm is only tested, for every rule that depends on it. And those
-proofs are about changes. Of the data that a release starts with, it checks only that each trial's
-crop and plots exist, and that each notebook is on its owner's trial.
-
-For booking:
-
-- A booking that's accepted is saved with the name, crop, plots and dates that were entered.
-- A booking or a change is refused as not fitting only for an unlisted crop, a plot that isn't open,
-  or a clash that the rules above forbid. Refusing it for a date, such as one that has passed, is
-  only tested.
-- If two plots count as apart, no point of one is within pollen distance of any point of the other.
-  That two which count as near really are is only tested.
-
-For recording flowering:
-
-- Its own scientist's record, from a screen that's up to date, is accepted exactly when the trial is
-  sown and isn't harvested or noted clear, the start is from its sowing through today, and the end is
-  from the start through its planned harvest. So no clash can refuse it. It's saved as it was entered.
-- Changing a trial's dates, or recording its sowing or harvest, never moves the record. That renaming
-  it doesn't is only tested.
-
-For the flags and the mail:
-
-- A screen is sent every trial's plots and dates as they're saved or noted, and is told just which
-  crops count as standing. The flags and the planner go by that.
-- Until it's harvested, a trial is flagged exactly when it could cross-pollinate with another, has a
-  close call or, before it's sown, lacks its plot or its rest. It makes no difference whose the other
-  trial is. Its flag shows a close call exactly when it has nothing worse.
-- The table has a trial as "Possibly crossed" exactly when it's harvested, and shared a day of
-  flowering with a trial of its crop within pollen distance. Drawing any flag is only tested, and so
-  is that the trial's page agrees.
-- Neighbors of one crop are a close call exactly when both flower, on no shared day but with fewer
-  days between than the margin, and at least one has no record.
-- When a change is checked for new risks, a mail is queued for each trial that has gained a risk, a
-  close call or a shared day of flowering, even one that an overdue crop had already flagged. That
-  leaves out a harvested trial, a change by its own scientist, and an overlap that eases to a close
-  call.
-- One is also queued, harvested or not, for each trial that has a new shared day of flowering because
-  another trial has changed, unless its own scientist made the change. That nobody else is mailed, as
-  of a harvested trial after a manager's new figure, is only tested.
-- Which changes get that check is only tested, and so is sending the mail to the right person. All
-  should get it but those that put nobody at risk: booking, moving, renaming or canceling a trial,
-  and adding or removing a crop.
-- A mail is only written for a trial that's flagged at that moment, which includes "Possibly crossed".
-
-For the planner:
-
-- For a trial that isn't sown, a plot is marked as working exactly when it's open and the trial there
-  would clash with no other.
-- On any date that it offers, all of the chosen plots are open and free of clashes, the sowing
-  hasn't passed and the harvest is within ten years.
-- A sown trial is judged in its own plots, whatever an unsaved change has chosen.
-- Reading the rest of the form, drawing the map and moving the form to an offered date are only
-  tested. So is that it offers a date whenever there is one, and the nearest.
-
-For notebooks:
-
-- The compiler checks that just one function can open a notebook, and it's proved to open only the
-  notebook of the user that it's given.
-- Someone else's notebook, or its absence, makes no difference to what you're sent of the trials, the
-  field, the crops or your own name, or when you read, save or download notes (src/privacy.stet).
-  Other calls are only tested.
-
-For the download:
-
-- Read as CSV with commas, the file has its headings and then one row of twelve cells for each trial
-  that the table hands it, in that order. So no name or note splits a row or shifts a column.
-- No cell begins with =, +, -, @, a tab or a carriage return. Each has its whole text, with an
-  apostrophe in front just if it began with one of those.
-- Which trials the table hands it, what goes in each column, and the file's name are only tested.
-  No real spreadsheet was tried, and the file is only for one that splits at commas.
-
-The proofs trust Stet's store and its sign-in, and say nothing of a call that panics.
-
-## What's checked on every save, and tested
-
-- That only a manager sets someone else's name.
-
-## What's only tested
-
-Besides what's named above:
-
-- That each fair change is accepted and saved as it was asked for. src/season.tests compares the
-  server with a model of NOTES.md, and share/model.tests is a slow model of the clashes.
-- Everything that the screens show, including whom a change would put at risk, and the wording of
-  refusals.
-- The table's search, the warnings before a harvest, and what comes back of an unsaved plan or change.
-- Races, stale screens, lost replies, crashes and a mail relay that's down, which are simulated.
-- Who may make each call, that someone who has left may make none, and that no reply gives away an
-  email address.
+- The map of the field shows any day from 180 days back to 540 ahead.
+- The download is for a spreadsheet that splits at commas. One that splits at semicolons or tabs
+  could run what follows one of those, or a line break, inside a name or a note.
+- The planner's map can move once about 25 plots are chosen.
+- Very long names spill off a narrow screen.
+- With a thousand trials all flagged against each other, a sowing and some screens take seconds.
 
 Each screen loads every trial. These figures are for the largest field. A record of flowering, a
 harvest, a note, a change to a sown trial's dates and a manager's new figure each take as long as a
@@ -190,14 +79,79 @@ With ten years of harvested trials in every plot, which is 10,400, the table ope
 sowing takes 0.02 s, whether none of them is possibly crossed or all are. slow/harvested.mjs times
 that, and isn't in the gate either.
 
-## Where things are
+## What's proved, and what's only tested
 
-- share/ has the field, the dates and the clashes. Start with share/planting.stet. overdue.stet says
-  which crops count as standing, and crossing.stet whose seed may be crossed.
-- src/ is the server. state.stet and trial_rules.stet hold the rules, booking.stet decides what's
-  refused, and access.stet says who may do what.
-- site/src/ is the page, with a file for each screen.
-- The .tests files are the tests. `busy_farm()` in src/demo.tests fills a farm for `stet eval`.
+This command proves the claims and runs the tests:
+
+    stet prove --thorough && stet test --thorough --scripts
+
+Two trials *clash* if they need a plot at once, leave it too little rest, or are of one crop within
+pollen distance and flower together or within its margin. What's proved holds for every input.
+
+**Saved trials.** It's proved that no call to the server breaks any of these (`State.rules` in
+src/state.stet):
+
+- A trial is never booked where it would clash with another, or sown in a plot that a sown trial
+  holds or is resting. An overdue crop keeps its plots until it's harvested or noted clear, unless
+  another trial is already recorded as sown after it.
+- A change to a trial gives it no new clash, unless it records flowering, a late harvest or a sowing
+  that wasn't early. It may still worsen a clash that the trial has, and a new one can also come
+  from an overdue crop, a manager's note, or a change to a crop or the field.
+- Only its own scientist changes a trial or its notebook. Only a manager or an admin changes the
+  crops or the field, or notes plots clear.
+- A sown trial keeps its plots and its crop, and a harvested trial stays harvested. Neither a record
+  of flowering nor a manager's note is taken back.
+- A sowing moves the other dates along until flowering is recorded. No sowing, start of flowering
+  or harvest is recorded ahead of its day.
+- Nothing is booked or first sown in a closed plot, and a plot isn't closed until its trials are over.
+- Every trial's crop is listed and its plots exist, and no two crops have the same name.
+
+Working out today's date at the farm is only tested, and so is which spellings are the same name.
+That only a manager sets someone else's name is checked on every save.
+
+**Fair answers.** It's proved that a booking is saved as it was entered, that a trial is only refused
+as not fitting when it breaks one of those rules, and that no clash can refuse a record of flowering.
+Plots that count as apart are proved to be out of each other's pollen distance. It's only tested
+that those which count as near really are, and that every other fair change is accepted and saved as
+it was asked for.
+
+**Flags.** Until it's harvested, a trial is proved to be flagged exactly when it has a pollen clash
+or, before it's sown, lacks its plot or its rest. The flag is "Close call" exactly when there's
+nothing worse. Once it's harvested, it's "Possibly crossed" exactly when it shared a day of flowering
+with a neighbor of its crop. Drawing the flags is only tested.
+
+**Mail.** When a change is checked for new risks, it's proved that a mail is queued for each
+unharvested trial that has gained one, and for any trial to which a change in another gives a new
+shared day of flowering, unless its own scientist made the change. A mail is only written for a trial
+that has a flag. Which changes get that check is only tested, and so are sending the mail and that
+nobody else gets one.
+
+**The planner.** It's proved that a plot is marked as working for an unsown trial exactly when it's
+open and free of clashes, that the chosen plots work on any date that's offered, and that a sown
+trial is judged in its own plots. Reading the rest of the form is only tested, and so is that the
+nearest date is offered whenever there is one.
+
+**Notebooks.** It's proved that someone else's notebook makes no difference to what you're sent of
+the trials, the field, the crops, your name or your notes (src/privacy.stet). Other calls are only
+tested.
+
+**The download.** It's proved that no name or note splits a row, shifts a column or begins a formula,
+when the file is read as CSV with commas. Which trials it has and what goes in each column are only
+tested, and no real spreadsheet was tried.
+
+**Everything else is only tested.** That includes all that the screens show, the example above, the
+search, unsaved plans and changes, and who may make each call. Races, stale screens, lost replies,
+crashes and a mail relay that's down are simulated. src/season.tests plays whole seasons on the server
+and on a model of NOTES.md, and compares them.
+
+The proofs trust Stet's store and its sign-in, and say nothing of a call that panics. They're about
+changes, so of the data that a release starts with, it checks only that each trial's crop and plots
+exist, and that each notebook is on its owner's trial.
+
+## The code
+
+The server is in src/, the page is in site/, and the rules that both use are in share/. Start with
+share/planting.stet. AGENTS.md says where everything else is.
 
 The page uses Stet's look, data table, dialogs, drafts, toasts, tooltips and combobox, and the data
 table's rules for the map's arrow keys. It leaves out extra/zoomable, since the map is a grid of
