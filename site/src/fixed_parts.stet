@@ -58,7 +58,10 @@ pub fn take_back(edit plan: Draft<Plan>, board: Board, trial: ShownTrial) -> Lis
 
   // Dates that were meant for another sowing day go with it, even those that aren't fixed.
   has_other_sowing = fixed.sowing is some(day) and plan.sowing.value() != day
-  if has_other_sowing { take_back_date(edit plan.sowing, saved.sowing, "Sowing", edit lost) }
+  if has_other_sowing {
+    take_back_date(edit plan.sowing, saved.sowing, "Sowing", edit lost)
+  }
+
   if has_other_sowing or fixed.flowering_start is not none {
     take_back_date(edit plan.flowering_start, saved.flowering_start, "Flowering starts", edit lost)
   }

@@ -1,5 +1,5 @@
-// Searching the table of trials. The table looks for each word in a row's fields, and this file adds
-// the two things that it lacks: some more text to look in, and dates that are taken whole.
+// Searching the table of trials. The table looks for each word in a row's fields, and this file
+// adds the two things that it lacks: some more text to look in, and dates that are taken whole.
 import text_search
 import time { Date }
 import ../../share/schedule { day_text }
@@ -7,8 +7,8 @@ import ./trial_rows { TrialRow }
 
 // ## More text to look in
 
-// What the table wouldn't find by itself: the flowering's words, the flag, and each date as this app
-// writes it, whatever the browser's language.
+// What the table wouldn't find by itself: the flowering's words, the flag, and each date as this
+// app writes it, whatever the browser's language.
 pub fn text_of(row: TrialRow) -> Text {
   dates = dates_of(row).map(date => "{day_text(date.day_number())} {date}")
   "{row.flowering.text()} {row.flag?.label else ""} {dates.join(" ")}"
